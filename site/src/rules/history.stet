@@ -1,0 +1,158 @@
+// What's been seen and done at a patch, and the rule for clearing it. A patch's stage is never
+// stored. It's worked out from the visits, so no edit can leave a card cleared without its seasons.
+import json { Json }
+import ./months { Month }
+
+pub const earliest_year = 1900
+pub const latest_year = 2999
+pub const most_hours = 100_000
+pub const longest_run = 30
+
+pub type Year = Int where earliest_year <= it <= latest_year
+pub type Hours = Int where 0 <= it <= most_hours, "Use whole hours, from 0 to 100,000."
+
+// How many empty seasons in a row it takes to clear a patch.
+pub type RunLength = Int where 1 <= it <= longest_run, "Use a whole number from 1 to 30."
+
+pub table Stage | label: Str {
+  found         | "Found"
+  treated       | "Treated"
+  watching      | "Watching"
+  cleared       | "Cleared"
+}
+
+pub table Finding | label: Str {
+  treated         | "Treated the plants"
+  empty           | "Inspected, and found none"
+  standing        | "Saw plants, and left them"
+}
+
+pub data Visit { key id: Int, year: Year, month: Month, finding: Finding, hours: Hours }
+
+// What a season's visits add up to.
+pub type Season = skipped | empty | treated(Month) | standing
+
+pub fn Season.had_plants(self) -> Bool { self is :treated(_) | :standing }
+
+// `signed_off` is the last season of the run on which a steward cleared the patch.
+pub data History { found_in: Year, visits: List<Visit> = [], signed_off: Year? = none }
+
+pub Finding is Json
+pub Visit is Json
+pub History is Json
+
+// Someone looked that season, and nobody saw a plant at any time in it.
+pub spec fn History.was_inspected_empty(self, year: Int) -> Bool {
+  year != @found_in
+    and (any visit in @visits { visit.year == year })
+    and (every visit in @visits { visit.year != year or visit.finding == :empty })
+}
+
+// The brief's rule: `needed` seasons in a row up to `last` were empty, and no plant has shown
+// since.
+pub spec fn History.meets_clearing_rule(self, last: Int, needed: Int) -> Bool {
+  (every year in last - needed + 1..=last { @was_inspected_empty(year) })
+    and (every visit in @visits { visit.year <= last or visit.finding == :empty })
+}
+
+// If there were plants, the last visit that saw them says how the season ended.
+pub fn History.season(self, year: Int) -> Season {
+  claim (result == :empty) == @was_inspected_empty(year)
+
+  sightings = @visits.filter(visit => visit.year == year and visit.finding != :empty)
+  if sightings.sorted_by(visit => Int(visit.month)).last() is some(last) {
+    return if last.finding == :treated { :treated(last.month) } else { :standing }
+  }
+
+  if year == @found_in { return :standing }
+  if @visits.any(visit => visit.year == year) { :empty } else { :skipped }
+}
+
+// The last season up to `year` that wasn't skipped.
+pub fn History.last_known(self, year: Int) -> Season {
+  for earlier in reverse @found_in..=year {
+    season = @season(earlier)
+    if season != :skipped { return season }
+  }
+
+  :standing
+}
+
+// How many seasons in a row were empty, counting back from `last`. A skipped one ends the run.
+pub fn History.run_ending(self, last: Year) -> Size {
+  claim every year in last - result + 1..=last { @was_inspected_empty(year) }
+  claim not @was_inspected_empty(last - result)
+
+  var run: Size = 0
+  while @season(last - run) == :empty {
+    invariant every year in last - run + 1..=last { @was_inspected_empty(year) }
+
+    run += 1
+  }
+
+  run
+}
+
+// The run that this season can add to. Until the season is closed, it hasn't been skipped.
+pub fn History.current_run(self, now: Year) -> Size {
+  is_open = @season(now) == :skipped and now > earliest_year
+  @run_ending(if is_open { now - 1 } else { now })
+}
+
+fn History.is_clean_since(self, last: Year, needed: RunLength) -> Bool {
+  claim result == @meets_clearing_rule(last, needed)
+
+  @run_ending(last) >= needed
+    and not @visits.any(visit => visit.year > last and visit.finding != :empty)
+}
+
+// The latest season that completes a run on which the patch may be cleared.
+pub fn History.completed_run(self, now: Year, needed: RunLength) -> Year? {
+  claim if result is some(last) { last <= now and @meets_clearing_rule(last, needed) }
+  claim if result is none {
+    every last in @found_in..=now { not @meets_clearing_rule(last, needed) }
+  }
+
+  for last in reverse @found_in..=now {
+    if @is_clean_since(last, needed) { return last }
+  }
+
+  none
+}
+
+pub fn History.stage(self, now: Year, needed: RunLength) -> Stage {
+  claim (result == :cleared)
+    == (@signed_off is some(last) and last <= now and @meets_clearing_rule(last, needed))
+
+  // The harm would be to stop watching a patch in which someone has just seen plants.
+  claim if result == :cleared {
+    every visit in @visits { visit.finding == :empty or visit.year <= now - needed }
+  }
+
+  if @signed_off is some(last) and last <= now and @is_clean_since(last, needed) { return :cleared }
+  match @last_known(now) {
+    :treated(_) => :treated
+    :empty => :watching
+    :standing | :skipped => :found
+  }
+}
+
+// Clears the patch if it has had its run, and returns whether it did.
+pub fn History.sign_off(edit self, now: Year, needed: RunLength) -> Bool {
+  claim identical(self, History { ..old self, signed_off: @signed_off })
+  claim if result { @stage(now, needed) == :cleared } else { identical(self, old self) }
+  claim if any last in old @found_in..=now { (old self).meets_clearing_rule(last, needed) } {
+    result
+  }
+
+  @signed_off = some(@completed_run(now, needed) else return false)
+  true
+}
+
+pub fn History.was_treated_before(self, year: Int) -> Bool {
+  @visits.any(visit => visit.year < year and visit.finding == :treated)
+}
+
+pub fn History.hours_in(self, year: Int) -> Int {
+  @visits.sum(visit => if visit.year == year { visit.hours } else { 0 })
+}

@@ -1,0 +1,63 @@
+// The months of a season, and when in them a patch sets seed. A season is a calendar year.
+import json { Json }
+
+pub table Month | label: Str  | short: Str {
+  january       | "January"   | "Jan"
+  february      | "February"  | "Feb"
+  march         | "March"     | "Mar"
+  april         | "April"     | "Apr"
+  may           | "May"       | "May"
+  june          | "June"      | "Jun"
+  july          | "July"      | "Jul"
+  august        | "August"    | "Aug"
+  september     | "September" | "Sep"
+  october       | "October"   | "Oct"
+  november      | "November"  | "Nov"
+  december      | "December"  | "Dec"
+}
+
+pub Month is Json
+
+pub type Seeding = List<Month> where it.size >= 1, "needs at least one month"
+
+pub fn Month.previous(self) -> Month { Month.all[(Int(self) + 11) % 12] }
+
+pub fn Month.next(self) -> Month { Month.all[(Int(self) + 1) % 12] }
+
+// The months from `first` to `last`, which may run over the new year.
+pub fn span(first: Month, last: Month) -> Seeding {
+  var months: List<Month> = [first], month = first
+  while month != last {
+    month = month.next()
+    months.push(month)
+  }
+
+  months
+}
+
+// The month in which a season's seed starts to fall. Seed that falls from November to January is
+// one crop, which starts in November.
+pub fn onset(seeding: [Month]) -> Month {
+  Month.all.first_where(month => seeding.has(month) and not seeding.has(month.previous()))
+    else Month.january
+}
+
+// Whether plants that are still standing in this month may have dropped seed.
+pub fn has_seeded_by(seeding: [Month], month: Month) -> Bool {
+  seeding.has(month) or Int(month) >= Int(onset(seeding))
+}
+
+// Writes the months as runs, such as "Apr, Jul–Sep".
+pub fn describe(seeding: [Month]) -> Text {
+  if Month.all.all(month => seeding.has(month)) { return "all year" }
+
+  var runs = List<Text>()
+  for first in Month.all {
+    if not seeding.has(first) or seeding.has(first.previous()) { continue }
+    var last = first
+    while seeding.has(last.next()) { last = last.next() }
+    runs.push(if last == first { "{first.short}" } else { "{first.short}–{last.short}" })
+  }
+
+  runs.join(", ")
+}
