@@ -1,5 +1,6 @@
 import ./history { Finding, History, Visit, Year }
-import ./months { Month }
+import ./months { Month, span }
+import ./patch { Patch }
 
 pub fn visit(year: Year, finding: Finding, month: Month = :may) -> Visit {
   Visit { id: 0, year, month, finding, hours: 0 }
@@ -22,4 +23,23 @@ pub fn seasons(letters: Str) -> History {
   }
 
   history
+}
+
+// A patch that seeds from July to October, with the history that `seasons` makes of the letters.
+pub fn patch(
+  id: Int,
+  letters: Str = "-",
+  species: Int = 1,
+  to: List<Int> = [],
+  area: Int = 400,
+) -> Patch {
+  Patch {
+    id,
+    name: "Patch {id}",
+    species,
+    area,
+    seeding: span(:july, :october),
+    downstream: to,
+    history: seasons(letters),
+  }
 }

@@ -1,0 +1,134 @@
+// The patches and the links between them, and the rule for reseeding. Seed rides the entered links,
+// past any other patch on the way, and only counts where it reaches a patch of its own species.
+import json { Json }
+import ./history { History, Year }
+import ./patch { Patch }
+
+// The patches are kept in flow order, so that every link leads to a later one. That rules out
+// loops, and lets one pass find everything that's upstream of a patch.
+pub type Stream { pub readonly patches: List<Patch> = [] }
+  claim is_in_flow_order(@patches)
+
+pub Stream is Json
+
+fn is_in_flow_order(patches: [Patch]) -> Bool {
+  every later in 0..patches.size {
+    every earlier in 0..=later {
+      not patches[later].downstream.has(patches[earlier].id)
+        and (earlier == later or patches[earlier].id != patches[later].id)
+    }
+  }
+}
+
+pub fn Stream.empty() -> Stream { Stream {} }
+
+// Puts the patches in flow order. It's none if their links make a loop, or two have the same id.
+pub fn Stream.of(patches: [Patch]) -> Stream? {
+  ordered = try upstream_first(patches)
+  if is_in_flow_order(ordered) { Stream { patches: ordered } } else { none }
+}
+
+// Repeatedly takes the first patch that nothing left flows into, so an order that's already right
+// is kept.
+fn upstream_first(patches: [Patch]) -> List<Patch>? {
+  var left: List<Patch> = patches, ordered = List<Patch>()
+  while not left.is_empty() {
+    head = try left.find_where(patch => not left.any(other => other.downstream.has(patch.id)))
+    ordered.push(left.remove(head))
+  }
+
+  ordered
+}
+
+pub fn Stream.position_of(self, id: Int) -> Size? { @patches.find_where(patch => patch.id == id) }
+
+pub fn Stream.set_history(edit self, at: Size, take history: History) {
+  require at < @patches.size
+
+  @patches[at].history = history
+}
+
+pub fn Stream.set_aside(edit self, at: Size, season: Year?) {
+  require at < @patches.size
+
+  @patches[at].set_aside_in = season
+}
+
+pub spec fn Stream.is_linked(self, from: Int, to: Int) -> Bool {
+  0 <= from < @patches.size
+    and 0 <= to < @patches.size
+    and @patches[from].downstream.has(@patches[to].id)
+}
+
+// A chain of entered links leads from one position to the other.
+pub spec fn Stream.flows(self, from: Int, to: Int) -> Bool {
+  decreases max(0, to - from)
+
+  0 <= from < to < @patches.size
+    and (@is_linked(from, to)
+      or any next in from + 1..to { @is_linked(from, next) and @flows(next, to) })
+}
+
+// The brief's rule.
+pub spec fn Stream.can_reseed(self, from: Int, to: Int) -> Bool {
+  @flows(from, to) and @patches[from].species == @patches[to].species
+}
+
+// `flows` only looks further down the list, and this shows that it misses no chain by doing so.
+pub proof fn every_chain_flows(stream: Stream, chain: [Int]) {
+  require chain.size >= 2
+  require every step in 1..chain.size { stream.is_linked(chain[step - 1], chain[step]) }
+  claim stream.flows(chain[0], chain[chain.size - 1])
+
+  if chain.size > 2 { every_chain_flows(stream, chain[1..]) }
+}
+
+// The positions of all the patches whose water reaches this one, nearest in the list first.
+pub fn Stream.above(self, to: Size) -> List<Size> {
+  require to < @patches.size
+  claim every from: Size { result.has(from) == @flows(from, to) }
+
+  var found = List<Size>(), on_the_way = Set<Int>()
+  on_the_way.add(@patches[to].id)
+  for from in reverse 0..to {
+    invariant every other: Size { found.has(other) == (other >= from and @flows(other, to)) }
+    invariant every id: Int {
+      on_the_way.has(id) == (id == @patches[to].id or found.any(other => @patches[other].id == id))
+    }
+
+    if @patches[from].downstream.any(id => on_the_way.has(id)) {
+      prove @flows(from, to)
+      found.push(from)
+      on_the_way.add(@patches[from].id)
+    }
+  }
+
+  found
+}
+
+// The positions of the patches that would reseed this one, if they set seed.
+pub fn Stream.kin_above(self, to: Size) -> List<Size> {
+  require to < @patches.size
+  claim every from: Size { result.has(from) == @can_reseed(from, to) }
+
+  @above(to).filter(from => @patches[from].species == @patches[to].species)
+}
+
+// The positions of the patches that are reseeding this one in the open season.
+pub fn Stream.sources(self, to: Size, now: Year) -> List<Size> {
+  require to < @patches.size
+  claim every from: Size {
+    result.has(from) == (@can_reseed(from, to) and @patches[from].is_seeding(now))
+  }
+
+  @kin_above(to).filter(from => @patches[from].is_seeding(now))
+}
+
+// The last season up to `year` in which seed may have landed here, from the patch or from upstream.
+pub fn Stream.last_seedfall(self, at: Size, year: Int) -> Int {
+  require at < @patches.size
+
+  var last = @patches[at].last_seeded(year)
+  for from in @kin_above(at) { last = max(last, @patches[from].last_seeded(year)) }
+  last
+}
