@@ -1,3 +1,4 @@
+import ./board { Board, Details }
 import ./history { Finding, History, Visit, Year }
 import ./months { Month, span }
 import ./patch { Patch }
@@ -42,4 +43,33 @@ pub fn patch(
     downstream: to,
     history: seasons(letters),
   }
+}
+
+// A board with these patches, which are given their links and visits as a steward would give them.
+// Species 1 is balsam: its seed lasts 2 years, it needs 2 empty seasons, and 400 m² takes 16 hours.
+pub fn board_of(patches: [Patch], season: Year = 2020, hours: Int = 1000) -> Board {
+  var board = Board("Test Creek", season, hours), ids = Map<Int, Int>()
+  for it in patches { ids[it.id] = board.save_patch(none, details_of(it)) }
+  for it in patches {
+    id = ids.get(it.id) else panic("it was just added")
+    downstream = it.downstream.filter_map(to => ids.get(to))
+    upstream =
+      patches.filter(other => other.downstream.has(it.id)).filter_map(other => ids.get(other.id))
+    _ = board.save_patch(id, Details { ..details_of(it), upstream, downstream })
+    for past in it.history.visits { board.log_visit(id, past) }
+  }
+
+  board
+}
+
+// The patch's details, without its links.
+pub fn details_of(patch: Patch) -> Details {
+  Patch { name, species, area, seeding, .. } = patch
+  Details { name, species, area, seeding, found_in: patch.history.found_in }
+}
+
+// The id that a board gave to `patch(number)`.
+pub fn id_of(board: Board, number: Int) -> Int {
+  board.stream.patches.first_where(it => it.name == "Patch {number}")?.id
+    else panic("no such patch")
 }

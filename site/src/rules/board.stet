@@ -1,0 +1,207 @@
+// Everything that's saved, and every change that a steward can make to it.
+import json { Json }
+import unicode
+import ./history { History, Hours, Stage, Visit, Year }
+import ./months { Seeding }
+import ./patch { Area, Patch }
+import ./species { Name, Species, starting_species }
+import ./stream { Stream }
+
+pub type Board {
+  pub name: Name,
+  pub hours: Hours,  // The volunteer hours that the open season has.
+  pub is_example: Bool = false,
+  pub readonly season: Year,
+  pub readonly species: List<Species>,
+  pub readonly stream: Stream,
+  next_id: Int,  // Patches, visits and species all take their ids from this.
+} where is_consistent(season, species, stream.patches, next_id), "has records that don't agree"
+
+pub Board is Json
+
+pub type Refusal =
+  | gone  // Another tab has removed what was being changed.
+  | name_taken
+  | makes_a_loop
+  | found_in_the_future
+  | found_after_visit(Year)
+  | visit_out_of_range
+  | run_too_short
+  | species_in_use
+  | last_species
+  | season_has_records
+  | no_such_season
+
+// What the form for a patch gives. The links are ids.
+pub data Details {
+  name: Name,
+  species: Int,
+  area: Area,
+  seeding: Seeding,
+  found_in: Year,
+  upstream: List<Int> = [],
+  downstream: List<Int> = [],
+  notes: Text = "",
+}
+
+// A file may have been edited by hand, so this is checked whenever a board is read.
+fn is_consistent(season: Year, species: [Species], patches: [Patch], next_id: Int) -> Bool {
+  not species.is_empty()
+    and species.all(kind => kind.id < next_id and species.count(it => it.id == kind.id) == 1)
+    and patches.all(patch => {
+      patch.id < next_id
+        and species.any(kind => kind.id == patch.species)
+        and has_sound_history(patch.history, season, next_id)
+    })
+}
+
+fn has_sound_history(history: History, season: Year, next_id: Int) -> Bool {
+  history.found_in <= season
+    and Set.of(history.visits.map(visit => visit.id)).size == history.visits.size
+    and history.visits.all(visit => visit.id < next_id and history.found_in <= visit.year <= season)
+}
+
+pub fn Board.new(name: Name, season: Year, hours: Hours) -> Board {
+  species = starting_species()
+  Board { name, season, hours, next_id: species.size + 1, species, stream: Stream.empty() }
+}
+
+pub fn Board.patch(self, id: Int) -> read Patch? { @stream.patches[try @stream.position_of(id)] }
+
+pub fn Board.species_of(self, patch: Patch) -> read Species {
+  @species.first_where(kind => kind.id == patch.species) else panic("a patch's species is listed")
+}
+
+pub fn Board.stage_of(self, patch: Patch) -> Stage {
+  patch.history.stage(@season, @species_of(patch).empty_seasons)
+}
+
+fn Board.position_of(self, id: Int) -> Size { @stream.position_of(id) else fail Refusal.gone }
+
+fn is_same_name(a: Str, b: Str) -> Bool { unicode.name_key(a) == unicode.name_key(b) }
+
+// Changes the patch that has this id, or adds one if there's no id. Returns the patch's id.
+pub fn Board.save_patch(edit self, existing: Int?, details: Details) -> Int {
+  id = existing else @next_id
+  var patches = copy @stream.patches
+  if patches.any(other => other.id != id and is_same_name(other.name, details.name)) {
+    fail Refusal.name_taken
+  }
+
+  if not @species.any(kind => kind.id == details.species) { fail Refusal.gone }
+  if details.found_in > @season { fail Refusal.found_in_the_future }
+  if existing is none { patches.push(new_patch(id, details)) }
+  at = patches.find_where(patch => patch.id == id) else fail Refusal.gone
+  patches[at] = revised(patches[at], details)
+  for edit other in patches {
+    if other.id != id { set_link(edit other, id, details.upstream.has(other.id)) }
+  }
+
+  stream = Stream.of(patches) else fail Refusal.makes_a_loop
+  if existing is none { @next_id += 1 }
+  @stream = stream
+  id
+}
+
+fn new_patch(id: Int, details: Details) -> Patch {
+  Details { name, species, area, seeding, found_in, .. } = details
+  Patch { id, name, species, area, seeding, history: History { found_in } }
+}
+
+fn revised(patch: Patch, details: Details) -> Patch {
+  Details { name, species, area, seeding, found_in, downstream, notes, .. } = details
+  if patch.history.visits.map(visit => visit.year).min() is some(first) and first < found_in {
+    fail Refusal.found_after_visit(first)
+  }
+
+  history = History { ..patch.history, found_in }
+  Patch { ..patch, name, species, area, seeding, downstream, notes, history }
+}
+
+fn set_link(edit patch: Patch, to: Int, is_linked: Bool) {
+  if not is_linked {
+    patch.downstream.retain(id => id != to)
+  } else if not patch.downstream.has(to) {
+    patch.downstream.push(to)
+  }
+}
+
+// The patch's links go with it. Its neighbors aren't joined up, since nobody entered that link.
+pub fn Board.remove_patch(edit self, id: Int) {
+  var patches = copy @stream.patches
+  _ = patches.remove(@position_of(id))
+  for edit other in patches { set_link(edit other, id, false) }
+  @stream = Stream.of(patches) else panic("removing a patch can't make a loop")
+}
+
+// The board gives the visit its id.
+pub fn Board.log_visit(edit self, id: Int, visit: Visit) {
+  at = @position_of(id)
+  var history = copy @stream.patches[at].history
+  if not history.found_in <= visit.year <= @season { fail Refusal.visit_out_of_range }
+  history.visits.push(Visit { ..visit, id: @next_id })
+  @next_id += 1
+  @stream.set_history(at, history)
+}
+
+pub fn Board.remove_visit(edit self, id: Int, visit_id: Int) {
+  at = @position_of(id)
+  var history = copy @stream.patches[at].history
+  history.visits.retain(visit => visit.id != visit_id)
+  @stream.set_history(at, history)
+}
+
+pub fn Board.mark_cleared(edit self, id: Int) {
+  at = @position_of(id)
+  var history = copy @stream.patches[at].history
+  needed = @species_of(@stream.patches[at]).empty_seasons
+  if not history.sign_off(@season, needed) { fail Refusal.run_too_short }
+  @stream.set_history(at, history)
+}
+
+pub fn Board.watch_again(edit self, id: Int) {
+  at = @position_of(id)
+  @stream.set_history(at, History { ..@stream.patches[at].history, signed_off: none })
+}
+
+pub fn Board.set_aside(edit self, id: Int, is_aside: Bool) {
+  @stream.set_aside(@position_of(id), if is_aside { some(@season) } else { none })
+}
+
+// Changes the species that has this id, or adds one if there's no id.
+pub fn Board.save_species(edit self, existing: Int?, kind: Species) {
+  id = existing else @next_id
+  if @species.any(other => other.id != id and is_same_name(other.name, kind.name)) {
+    fail Refusal.name_taken
+  }
+
+  if existing is none {
+    @next_id += 1
+    @species.push(Species { ..kind, id })
+  } else {
+    at = @species.find_where(other => other.id == id) else fail Refusal.gone
+    @species[at] = Species { ..kind, id }
+  }
+}
+
+pub fn Board.remove_species(edit self, id: Int) {
+  if @stream.patches.any(patch => patch.species == id) { fail Refusal.species_in_use }
+  if @species.size == 1 { fail Refusal.last_species }
+  @species = @species.filter(kind => kind.id != id)
+}
+
+// From here on, a patch that had no visit in the old season has skipped it.
+pub fn Board.close_season(edit self, next_hours: Hours) {
+  @season = Year.of(@season + 1) else fail Refusal.no_such_season
+  @hours = next_hours
+}
+
+// Goes back a season, for one that was closed by mistake.
+pub fn Board.reopen_season(edit self) {
+  earlier = Year.of(@season - 1) else fail Refusal.no_such_season
+  if not @stream.patches.all(patch => has_sound_history(patch.history, earlier, @next_id)) {
+    fail Refusal.season_has_records
+  }
+
+  @season = earlier
+}

@@ -1,0 +1,85 @@
+import ./helpers { board_of, details_of, id_of, patch, visit }
+
+fn names(board: Board) -> List<Text> { board.stream.patches.map(it => it.name) }
+
+fn stages(board: Board) -> List<Stage> { board.stream.patches.map(it => board.stage_of(it)) }
+
+test "a patch can be put between two others" {
+  var board = board_of([patch(1), patch(2)])
+  links = Details {
+    ..details_of(patch(3)),
+    upstream: [id_of(board, 2)],
+    downstream: [id_of(board, 1)],
+  }
+
+  _ = board.save_patch(none, links)
+  expect names(board) == ["Patch 2", "Patch 3", "Patch 1"]
+}
+
+test "a patch that's refused leaves the board as it was" {
+  var board = board_of([patch(1, "T", to: [2]), patch(2)], season: 2022)
+  before = copy board
+  (first, second) = (id_of(board, 1), id_of(board, 2))
+  fresh = details_of(patch(3))
+  expect board.save_patch(none, Details {
+    ..fresh,
+    upstream: [second],
+    downstream: [first],
+  }) fails :makes_a_loop
+
+  expect board.save_patch(first, Details { ..fresh, downstream: [first] }) fails :makes_a_loop
+  expect board.save_patch(none, Details { ..fresh, name: "PATCH 2" }) fails :name_taken
+  expect board.save_patch(none, Details { ..fresh, found_in: 2023 }) fails :found_in_the_future
+  expect board.save_patch(first, Details { ..fresh, found_in: 2021 }) fails :found_after_visit(2020)
+  expect board.save_patch(999, fresh) fails :gone
+  expect board == before
+}
+
+test "removing a patch removes its links, and makes up no others" {
+  var board = board_of([patch(1, to: [2]), patch(2, to: [3]), patch(3)])
+  board.remove_patch(id_of(board, 2))
+  expect names(board) == ["Patch 1", "Patch 3"]
+  expect board.stream.patches.all(it => it.downstream.is_empty())
+}
+
+test "a visit can't be in the future, or before the patch was found" (year: Year) {
+  var board = board_of([patch(1)], season: 2022)
+  if 2020 <= year <= 2022 { return }
+  expect board.log_visit(id_of(board, 1), visit(year, :empty)) fails :visit_out_of_range
+}
+
+test "each species asks for its own run, and removing a visit takes a clearing back" {
+  var board = board_of([patch(1, "TEE"), patch(2, "TEE", species: 2)], season: 2022)
+  board.mark_cleared(id_of(board, 1))
+  expect board.mark_cleared(id_of(board, 2)) fails :run_too_short
+  expect stages(board) == [:cleared, :watching]
+
+  board.remove_visit(id_of(board, 1), board.stream.patches[0].history.visits[1].id)
+  expect stages(board) == [:watching, :watching]
+}
+
+test "a species can't be removed while a patch has it" {
+  var board = board_of([patch(1)])
+  expect board.remove_species(1) fails :species_in_use
+  board.remove_patch(id_of(board, 1))
+  for id in 1..=5 { board.remove_species(id) }
+  expect board.remove_species(6) fails :last_species
+}
+
+test "a season can be reopened until the next one has records" {
+  var board = board_of([patch(1)])
+  board.close_season(50)
+  board.reopen_season()
+  board.close_season(60)
+  board.log_visit(id_of(board, 1), visit(2021, :treated))
+  expect board.reopen_season() fails :season_has_records
+  expect (board.season, board.hours) == (2021, 60)
+}
+
+test "a board reads back, unless its records don't agree" {
+  board = board_of([patch(1, "TE", to: [2]), patch(2)], season: 2021)
+  saved = json.encode(board)
+  expect json.try_decode<Board>(saved) == board
+  expect json.try_decode<Board>(saved.replace(`"season":2021`, `"season":2020`)) is none
+  expect json.try_decode<Board>(saved.replace(`"species":1`, `"species":99`)) is none
+}
