@@ -38,6 +38,11 @@ pub fn Patch.is_seeding(self, now: Year) -> Bool {
   not awaits_follow_up and @seeded_in(now)
 }
 
+// Whether it will set seed in the open season unless someone treats it.
+pub fn Patch.is_left_to_seed(self, now: Year) -> Bool {
+  @is_seeding(now) and @history.season(now) is not :treated(_)
+}
+
 // The last season up to `year` in which it may have set seed. The plants that were first found came
 // from seed, so that's never earlier than the season before.
 pub fn Patch.last_seeded(self, year: Int) -> Int {

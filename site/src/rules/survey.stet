@@ -1,0 +1,116 @@
+// Where each patch stands in the open season, and what it needs next.
+import ./board { Board }
+import ./effort { Estimate }
+import ./history { Stage, Year }
+import ./patch { Patch }
+import ./species { Species }
+
+// The cases are in the order that they're given hours. Inspections come first, since they're quick
+// and a missed one loses a whole run.
+pub table Work | label: Str   | is_treatment: Bool {
+  inspection   | "Inspection" | false
+  follow_up    | "Re-treat"   | true
+  spot_check   | "Spot check" | false
+  start        | "New start"  | true
+}
+
+// Other patches are given by their positions in the stream, which are their positions in a survey.
+pub data Status {
+  patch: Patch,
+  species: Species,
+  stage: Stage,
+  run: Size,
+  has_full_run: Bool,
+  is_seeding: Bool,
+  kin_above: List<Size>,
+  sources: List<Size>,
+  seed_until: Int,  // The last season in which buried seed may come up.
+  due: Work?,
+}
+
+pub fn survey(board: Board) -> List<Status> {
+  claim result.size == board.stream.patches.size
+  claim every at, status in result { status.is_true_of(board, at) }
+
+  var statuses = List<Status>()
+  for at in 0..board.stream.patches.size { statuses.push(status_at(board, at)) }
+  statuses
+}
+
+// What the cards, the map and the plan rely on.
+pub spec fn Status.is_true_of(self, board: Board, at: Int) -> Bool {
+  stream = board.stream
+  0 <= at < stream.patches.size
+    and @patch == stream.patches[at]
+    and (every from: Size { @kin_above.has(from) == stream.can_reseed(from, at) })
+    and (every from: Size {
+      @sources.has(from)
+        == (stream.can_reseed(from, at) and stream.patches[from].is_seeding(board.season))
+    })
+    and (not @patch.is_left_to_seed(board.season) or @needs_treatment())
+}
+
+fn status_at(board: Board, at: Size) -> Status {
+  require at < board.stream.patches.size
+  claim result.is_true_of(board, at)
+
+  (now, patch) = (board.season, board.stream.patches[at])
+  species = board.species_of(patch)
+  sources = board.stream.sources(at, now)
+  is_seeding = patch.is_seeding(now)
+  is_getting_seed = is_seeding or not sources.is_empty()
+  last_seedfall = if is_getting_seed { now } else { board.stream.last_seedfall(at, now - 1) }
+  seed_until = last_seedfall + species.seed_life
+  has_full_run = patch.history.completed_run(now, species.empty_seasons) is not none
+  Status {
+    patch,
+    species,
+    stage: board.stage_of(patch),
+    run: patch.history.current_run(now),
+    has_full_run,
+    is_seeding,
+    kin_above: board.stream.kin_above(at),
+    sources,
+    seed_until,
+    due: work_due(patch, now, has_full_run, seed_until >= now),
+  }
+}
+
+fn work_due(patch: Patch, now: Year, has_full_run: Bool, has_seed: Bool) -> Work? {
+  history = patch.history
+  if history.season(now) is :treated(_) | :empty { return none }
+  if patch.is_seeding(now) {
+    return if history.was_treated_before(now + 1) { :follow_up } else { :start }
+  }
+
+  if history.last_known(now).had_plants() {
+    return if has_seed { :follow_up } else { :inspection }
+  }
+
+  if not has_full_run { return :inspection }
+  if has_seed { :spot_check } else { none }
+}
+
+pub fn Status.needs_treatment(self) -> Bool { @due?.is_treatment else false }
+
+pub fn Status.is_resupplied(self) -> Bool { not @sources.is_empty() }
+
+// Whether no plants were left at the last look, so that fresh seed would undo finished work.
+pub fn Status.is_finished(self) -> Bool { @stage is :watching | :cleared }
+
+// The hours that treating the patch would take in the open season.
+pub fn Status.treatment_hours(self, now: Year) -> Estimate {
+  history = @patch.history
+  is_second_pass = history.visits.any(visit => visit.year == now and visit.finding == :treated)
+  control = effort.seasons_of_control(history, now) + (if is_second_pass { 1 } else { 0 })
+  effort.treatment_hours(@patch.area, @species.rate, control)
+}
+
+pub fn Status.hours_for(self, work: Work, now: Year) -> Estimate {
+  if work.is_treatment { @treatment_hours(now) } else { effort.inspection_hours(@patch.area) }
+}
+
+// The patches that this one would reseed, if it set seed.
+pub fn kin_below(statuses: [Status], at: Size) -> List<Status> {
+  statuses.filter(other => other.kin_above.has(at))
+}

@@ -1,0 +1,46 @@
+import ./helpers { board_of, patch, visit }
+
+// A balsam patch of 400 m², as it stands in the season after these.
+fn next_season(letters: Str) -> Status {
+  survey(board_of([patch(1, letters)], season: 2020 + letters.size))[0]
+}
+
+test "buried seed lasts from the last season in which any fell" {
+  expect ["S", "T", "L", "TT", "TL", "T-"].map(letters => next_season(letters).seed_until)
+    == [2023, 2021, 2022, 2021, 2023, 2024]
+}
+
+test "a patch that's being resupplied keeps its buried seed, however long it's been empty" {
+  [_, below, apart] = survey(
+    board_of([patch(1, to: [2]), patch(2, "TEEEE"), patch(3, "TEEEE")], season: 2025)
+  ) else panic("there are three")
+  expect (below.sources, below.seed_until, below.due) == ([0], 2027, some(:spot_check))
+  expect (apart.is_resupplied(), apart.seed_until, apart.due) == (false, 2021, none)
+}
+
+test "what's due follows from the history" {
+  expect next_season("S").due == :start
+  expect next_season("T").due == :follow_up
+  expect next_season("TES").due == :follow_up
+  expect next_season("TT").due == :inspection
+  expect next_season("TE").due == :inspection
+  expect next_season("TE-").due == :inspection
+  expect next_season("TEE").due is none
+}
+
+test "nothing more is due once this season's visit is made, unless it left plants" {
+  statuses = survey(board_of([patch(1, "TT"), patch(2, "TE"), patch(3, "TS")], season: 2021))
+  expect statuses.map(it => it.due) == [none, none, some(:follow_up)]
+}
+
+test "treatments get shorter with each season of control, and longer when one is missed" {
+  expect ["S", "T", "TT", "TT-", "TE-", "S--T"].map(
+    letters => next_season(letters).treatment_hours(2020 + letters.size)
+  ) == [16, 8, 4, 8, 4, 8]
+}
+
+test "a second pass in one season takes half as long" {
+  var regrown = patch(1, "T")
+  regrown.history.visits.push(visit(2020, :standing, month: :june))
+  expect survey(board_of([regrown]))[0].treatment_hours(2020) == 8
+}
