@@ -15,7 +15,7 @@ pub type Board {
   pub readonly species: List<Species>,
   pub readonly stream: Stream,
   next_id: Int,  // Patches, visits and species all take their ids from this.
-} where is_consistent(season, species, stream.patches, next_id), "has records that don't agree"
+}
 
 pub Board is Json
 
@@ -44,14 +44,19 @@ pub data Details {
   notes: Text = "",
 }
 
-// A file may have been edited by hand, so this is checked whenever a board is read.
-fn is_consistent(season: Year, species: [Species], patches: [Patch], next_id: Int) -> Bool {
-  not species.is_empty()
-    and species.all(kind => kind.id < next_id and species.count(it => it.id == kind.id) == 1)
-    and patches.all(patch => {
-      patch.id < next_id
-        and species.any(kind => kind.id == patch.species)
-        and has_sound_history(patch.history, season, next_id)
+// Reads a saved board. A file may have been edited by hand, so its records have to agree.
+pub fn read_board(saved: Str) -> Board? {
+  board = try json.try_decode<Board>(saved)
+  if board.is_consistent() { board } else { none }
+}
+
+pub fn Board.is_consistent(self) -> Bool {
+  not @species.is_empty()
+    and @species.all(kind => kind.id < @next_id and @species.count(it => it.id == kind.id) == 1)
+    and @stream.patches.all(patch => {
+      patch.id < @next_id
+        and @species.any(kind => kind.id == patch.species)
+        and has_sound_history(patch.history, @season, @next_id)
     })
 }
 

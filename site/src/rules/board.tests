@@ -1,4 +1,5 @@
 import ./helpers { board_of, details_of, id_of, patch, visit }
+import ./history { Finding }
 
 fn names(board: Board) -> List<Text> { board.stream.patches.map(it => it.name) }
 
@@ -79,7 +80,46 @@ test "a season can be reopened until the next one has records" {
 test "a board reads back, unless its records don't agree" {
   board = board_of([patch(1, "TE", to: [2]), patch(2)], season: 2021)
   saved = json.encode(board)
-  expect json.try_decode<Board>(saved) == board
-  expect json.try_decode<Board>(saved.replace(`"season":2021`, `"season":2020`)) is none
-  expect json.try_decode<Board>(saved.replace(`"species":1`, `"species":99`)) is none
+  expect read_board(saved) == board
+  expect read_board(saved.replace(`"season":2021`, `"season":2020`)) is none
+  expect read_board(saved.replace(`"species":1`, `"species":99`)) is none
+}
+
+// The numbers pick among a few ids, of which some have been removed or were never given out.
+type Change =
+  | save(id: u8?, name: u8, species: u8, above: u8, below: u8)
+  | remove(u8)
+  | log(id: u8, years_ago: u8, finding: Finding)
+  | clear(u8)
+  | add_species(u8)
+  | remove_species(u8)
+  | close
+  | reopen
+
+fn some_id(number: u8) -> Int { 7 + Int(number % 5) }
+
+fn make(edit board: Board, change: Change) {
+  match change {
+    :save(id, name, species, above, below) => {
+      plain = details_of(patch(name % 8, species: species % 8))
+      details = Details { ..plain, upstream: [some_id(above)], downstream: [some_id(below)] }
+      _ = board.save_patch(id.map(number => some_id(number)), details)
+    }
+    :remove(id) => board.remove_patch(some_id(id))
+    :log(id, ago, finding) => board.log_visit(some_id(id), visit(board.season - ago % 4, finding))
+    :clear(id) => board.mark_cleared(some_id(id))
+    :add_species(name) => board.save_species(none, Species { ..board.species[0], name: "{name}" })
+    :remove_species(id) => board.remove_species(id % 8)
+    :close => board.close_season(10)
+    :reopen => board.reopen_season()
+  }
+}
+
+test "every change leaves a board that reads back, or is refused whole" (changes: List<Change>) {
+  var board = board_of([patch(1, "TEE", to: [2]), patch(2, "T"), patch(3)], season: 2022)
+  for change in changes[..min(changes.size, 30)] {
+    before = copy board
+    make(edit board, change) catch _ { expect board == before }
+    expect read_board(json.encode(board)) == board
+  }
 }
