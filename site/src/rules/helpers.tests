@@ -73,3 +73,24 @@ pub fn id_of(board: Board, number: Int) -> Int {
   board.stream.patches.first_where(it => it.name == "Patch {number}")?.id
     else panic("no such patch")
 }
+
+// The makings of a patch on a generated board.
+pub data Sketch { seasons: [u8; 4], is_mustard: Bool, area: u16, to: [u8; 2], is_aside: Bool }
+
+// A board in 2024 with up to eight patches, each of which may flow into any of the later ones.
+pub fn sketched_board(sketches: [Sketch], hours: Int) -> Board {
+  var patches = List<Patch>()
+  for id, sketch in sketches[..min(sketches.size, 8)] {
+    letters = sketch.seasons.map(pick => ["-", "T", "E", "S", "L", "E"][pick % 6]).join("")
+    to = sketch.to.map(step => id + 1 + Int(step % 4))
+    species = if sketch.is_mustard { 2 } else { 1 }
+    patches.push(patch(id, letters, species: species, to: to, area: Int(sketch.area % 900) + 1))
+  }
+
+  var board = board_of(patches, season: 2024, hours: hours)
+  for it in patches {
+    board.set_aside(id_of(board, it.id), sketches[it.id].is_aside)
+  }
+
+  board
+}

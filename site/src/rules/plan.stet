@@ -1,0 +1,130 @@
+// The open season's plan: which jobs get the hours, and the order to do them in.
+import ./board { Board }
+import ./budget { Job, Waiting, divide, total_hours, treats }
+import ./months { onset }
+import ./survey { Status, Work, kin_below, survey }
+
+pub data Plan {
+  available: Int,
+  logged: Int,      // The hours that this season's visits have already used.
+  jobs: List<Job>,  // What's proposed, in the order to do it.
+  waiting: List<Waiting>,
+  set_aside: List<Job>,
+}
+
+pub fn Plan.new_start_hours(self) -> Int { total_hours(@jobs.filter(job => job.work == :start)) }
+
+pub fn Plan.follow_up_hours(self) -> Int { total_hours(@jobs) - @new_start_hours() }
+
+// This is negative only if more hours have been logged than the season has.
+pub fn Plan.spare(self) -> Int { @available - @logged - total_hours(@jobs) }
+
+pub fn plan_season(board: Board) -> Plan {
+  spec stream = board.stream
+  spec now = board.season
+  spec logged = stream.patches.sum(patch => {
+    patch.history.visits.sum(visit => if visit.year == now { visit.hours } else { 0 })
+  })
+
+  // The brief's rule. Hours that have been worked aren't available any more.
+  claim result.jobs.sum(job => job.hours) <= max(0, board.hours - logged)
+  claim result.available == board.hours and result.logged == logged
+
+  // The harm would be to start on a patch that's about to be reseeded from above.
+  claim every job in result.jobs {
+    every from: Size {
+      if job.work == :start
+          and stream.can_reseed(from, job.at)
+          and stream.patches[from].is_left_to_seed(now) {
+        treats(result.jobs, from)
+      }
+    }
+  }
+
+  statuses = survey(board)
+  due = jobs_due(statuses, board.season)
+  used = board.stream.patches.sum(patch => patch.history.hours_in(board.season))
+  division = divide(by_priority(statuses, due.filter(job => not job.is_aside)), board.hours - used)
+  jobs = in_field_order(statuses, division.funded)
+  prove every job in jobs { division.funded.has(job) and due.has(job) }
+  prove every job in jobs { waits_for_its_kin(statuses, job) }
+  prove every job in jobs {
+    every above in job.after { treats(division.funded, above) }
+  }
+
+  prove every job in division.funded { jobs.has(job) }
+  prove every job in jobs {
+    every above in job.after { treats(jobs, above) }
+  }
+
+  prove every job in jobs {
+    every from: Size {
+      if job.work == :start
+          and stream.can_reseed(from, job.at)
+          and stream.patches[from].is_left_to_seed(now) {
+        statuses[job.at].kin_above.has(from)
+          and statuses[from].needs_treatment()
+          and job.after.has(from)
+      }
+    }
+  }
+
+  Plan {
+    available: board.hours,
+    logged: used,
+    jobs,
+    waiting: division.waiting,
+    set_aside: due.filter(job => job.is_aside),
+  }
+}
+
+fn jobs_due(statuses: [Status], now: Int) -> List<Job> {
+  claim every job in result { waits_for_its_kin(statuses, job) }
+
+  var jobs = List<Job>()
+  for at, status in statuses {
+    invariant every job in jobs { waits_for_its_kin(statuses, job) }
+
+    work = status.due else continue
+    untreated = status.kin_above.filter(above => statuses[above].needs_treatment())
+    jobs.push(Job {
+      at,
+      work,
+      hours: status.hours_for(work, now),
+      after: if work == :start { untreated } else { [] },
+      is_aside: status.patch.set_aside_in == now,
+    })
+  }
+
+  jobs
+}
+
+spec fn waits_for_its_kin(statuses: [Status], job: Job) -> Bool {
+  job.at < statuses.size and every above, status in statuses {
+    if job.work == :start and statuses[job.at].kin_above.has(above) and status.needs_treatment() {
+      job.after.has(above)
+    }
+  }
+}
+
+// Among jobs of a kind, the hours go first to the one with the most finished patches below it. A
+// patch has all that its kin downstream have below them, so it's never ranked behind one of those.
+fn by_priority(statuses: [Status], jobs: [Job]) -> List<Job> {
+  claim is_permutation(result, jobs)
+
+  jobs.sorted_by(job => {
+    below = kin_below(statuses, job.at)
+    (Int(job.work), -below.count(it => it.is_finished()), -below.size, job.at)
+  })
+}
+
+// In the field, the species that seeds soonest comes first, and is worked from the top down.
+fn in_field_order(statuses: [Status], jobs: [Job]) -> List<Job> {
+  claim is_permutation(result, jobs)
+
+  jobs.sorted_by(job => {
+    species = statuses[job.at].species.id
+    onsets = statuses.filter(it => it.species.id == species).map(it => Int(onset(it.patch.seeding)))
+    (onsets.min() else 0, species, job.at)
+  })
+}

@@ -1,0 +1,70 @@
+import ./helpers { Sketch, board_of, id_of, patch, sketched_board, visit }
+import ./history { Visit }
+
+// Each proposed job, such as "Patch 1 start 16".
+fn proposed(board: Board) -> List<Text> {
+  plan_season(board).jobs
+    .map(job => "{board.stream.patches[job.at].name} {job.work.name} {job.hours}")
+}
+
+fn holds(board: Board) -> List<budget.Hold> { plan_season(board).waiting.map(it => it.hold) }
+
+test "follow-ups are given hours before new starts" {
+  patches = [patch(1), patch(2, "T"), patch(3, "TE")]
+  expect proposed(board_of(patches[..2], season: 2021, hours: 24))
+    == ["Patch 1 start 16", "Patch 2 follow_up 8"]
+  expect proposed(board_of(patches[..2], season: 2021, hours: 23)) == ["Patch 2 follow_up 8"]
+  expect proposed(board_of(patches, season: 2022, hours: 16)) == ["Patch 3 inspection 1"]
+}
+
+test "nothing is started while a follow-up goes without, unless that's set aside" {
+  var board = board_of([patch(1, area: 50), patch(2, "T")], season: 2021, hours: 7)
+  expect proposed(board).is_empty() and holds(board) == [:too_long, :follow_ups_first]
+  board.set_aside(id_of(board, 2), true)
+  expect proposed(board) == ["Patch 1 start 2"]
+  board.close_season(100)
+  expect plan_season(board).set_aside.is_empty()
+}
+
+test "a patch waits for its own species upstream, and for no other" {
+  patches = [patch(1, to: [2]), patch(2, species: 2, to: [3], area: 50), patch(3, area: 50)]
+  board = board_of(patches, hours: 15)
+  expect proposed(board) == ["Patch 2 start 3"] and holds(board) == [:too_long, :upstream(0)]
+}
+
+test "the start that protects finished work goes first" {
+  patches = [patch(1, to: [2]), patch(2), patch(3, to: [4]), patch(4, "TE")]
+  expect proposed(board_of(patches, season: 2021, hours: 16)) == ["Patch 3 start 16"]
+}
+
+test "hours that have been logged aren't proposed again" {
+  var board = board_of([patch(1), patch(2)], hours: 32)
+  board.log_visit(id_of(board, 1), Visit { ..visit(2020, :treated), hours: 17 })
+  expect proposed(board).is_empty() and plan_season(board).spare() == 15
+  board.hours = 10
+  expect proposed(board).is_empty() and plan_season(board).spare() == -7
+}
+
+test "a species is always worked from the top down" (sketches: List<Sketch>, hours: u8) {
+  board = sketched_board(sketches, hours)
+  jobs = plan_season(board).jobs
+  for place, job in jobs {
+    expect jobs[place..].all(later => not board.stream.kin_above(job.at).has(later.at))
+  }
+}
+
+test "each due job is listed once, and waits only on a patch that isn't treated" (
+  sketches: List<Sketch>,
+  hours: u8,
+) {
+  board = sketched_board(sketches, hours)
+  plan = plan_season(board)
+  listed = (plan.jobs + plan.set_aside + plan.waiting.map(it => it.job)).map(job => job.at)
+  for at, status in survey(board) {
+    expect listed.count(it => it == at) == if status.due is none { 0 } else { 1 }
+  }
+
+  for left in plan.waiting {
+    if left.hold is :upstream(above) { expect not treats(plan.jobs, above) }
+  }
+}
