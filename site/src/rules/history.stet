@@ -156,3 +156,9 @@ pub fn History.was_treated_before(self, year: Int) -> Bool {
 pub fn History.hours_in(self, year: Int) -> Int {
   @visits.sum(visit => if visit.year == year { visit.hours } else { 0 })
 }
+
+// The first month from `earliest` on in which a visit would come after all the others that season.
+pub fn History.next_visit_month(self, year: Int, earliest: Month) -> Month {
+  months = @visits.filter(visit => visit.year == year).map(visit => visit.month) + [earliest]
+  months.max_by(month => Int(month)) else earliest
+}
