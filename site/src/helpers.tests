@@ -1,0 +1,12 @@
+// Steps that the page tests share. Their clock starts on March 1, 2027.
+import test_tabs { BrowserTab, css }
+
+// The names on the cards in a column.
+pub fn column(tab: BrowserTab, stage: Str) -> List<Text> {
+  tab.texts(css(".stage[data-stage={stage}] h3"))
+}
+
+// The text of each element that matches the selector, on one patch's card.
+pub fn on_card(tab: BrowserTab, name: Str, selector: Str) -> List<Text> {
+  tab.texts(css(".patch[aria-label='{name}'] {selector}"))
+}

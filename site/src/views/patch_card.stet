@@ -1,0 +1,43 @@
+// A patch's card on the board.
+import icons { Icon }
+import ../rules/survey { Status, kin_below }
+import ../state
+import ../words
+import ./season_marks { SeasonMarks }
+
+pub view PatchCard(status: Status) {
+  live patch = status.patch
+
+  <article class="patch" aria-label={@patch.name} data-hue={state.hue_of(@patch.species)}>
+    <h3>{@patch.name}</h3>
+    <p class="about">
+      <span class="species-dot"></span>"{status.species.name} · {words.area(@patch.area)}"
+    </p>
+    <p class="progress">
+      <SeasonMarks history={@patch.history} now={state.season}/>
+      if status.stage == :watching { <span class="run">{words.run_progress(status)}</span> }
+    </p>
+    <SeedFacts status={status}/>
+  </article>
+}
+
+view SeedFacts(status: Status) {
+  live at = state.board.stream.position_of(status.patch.id) else 0
+  live reseeded = if status.is_seeding { kin_below(state.statuses, @at) } else { [] }
+
+  <ul class="facts">
+    <li><Icon name={icons.hourglass}/>{words.buried_seed(status, state.season)}</li>
+    if status.is_resupplied() {
+      <li class="seed">
+        <Icon name={icons.waves}/>
+        "Resupplied by {words.names(status.sources.map(from => state.name_at(from)))}"
+      </li>
+    }
+    if not @reseeded.is_empty() {
+      <li class="seed">
+        <Icon name={icons.corner_right_down}/>
+        "Reseeds {words.names(@reseeded.map(it => it.patch.name))}"
+      </li>
+    }
+  </ul>
+}

@@ -1,0 +1,43 @@
+// Sentences that more than one view shows.
+import ./rules/history { Season }
+import ./rules/survey { Status }
+
+pub fn hours(count: Int) -> Text { "{count.with_commas()} h" }
+
+pub fn area(square_meters: Int) -> Text { "{square_meters.with_commas()} m²" }
+
+pub fn patches(count: Int) -> Text { count.with_noun("patch", "patches") }
+
+pub fn seasons(count: Int) -> Text { count.with_noun("season", "seasons") }
+
+// Lists up to two names, and counts the rest.
+pub fn names(all: [Text]) -> Text {
+  match all {
+    [] => ""
+    [only] => only
+    [first, second] => "{first} and {second}"
+    [first, ..] => "{first} and {all.size - 1} others"
+  }
+}
+
+pub fn season_result(season: Season, is_open: Bool) -> Text {
+  match season {
+    :skipped => if is_open { "no visit yet" } else { "skipped" }
+    :empty => "inspected, empty"
+    :treated(month) => "treated in {month.label}"
+    :standing => "plants left standing"
+  }
+}
+
+pub fn run_progress(status: Status) -> Text {
+  needed = status.species.empty_seasons
+  done = if status.has_full_run { needed } else { status.run }
+  "{done} of {needed.with_noun("empty season", "empty seasons")}"
+}
+
+pub fn buried_seed(status: Status, now: Int) -> Text {
+  if status.seed_until < now { return "Buried seed should be spent" }
+  "Buried seed may last to {status.seed_until}"
+}
+
+expect names(["Ash", "Elm", "Oak"]) == "Ash and 2 others"
