@@ -44,3 +44,8 @@ body { background: var(--paper) }
 }
 
 .page { max-width: 88rem; margin: 0 auto; padding: 0 clamp(0.75rem, 2.5vw, 2rem) 3rem }
+
+.form-dialog { width: min(36rem, calc(100vw - 1.5rem)); max-width: none }
+.form-dialog h2 { margin: 0; font-size: 1.4rem; overflow-wrap: anywhere }
+.fields { display: grid; grid-template-columns: repeat(auto-fit, minmax(8.5rem, 1fr)); align-items: start; gap: 0.8rem }
+.effect { display: block; padding: 0.7rem 0.9rem; border-radius: var(--radius); background: var(--muted) }

@@ -1,12 +1,26 @@
 // A stewardship board that carries weed patches from found to cleared over several seasons.
+import widgets/toasts
 import widgets/tooltips
+import ./dialogs
 import ./state
 import ./views/columns { Columns }
+import ./views/top_bar { TopBar }
+import ./views/visit_form { VisitForm }
 
 view Page() {
   <div class="page">
-    <h1>{state.board.name}</h1>
+    <TopBar/>
     <main><Columns/></main>
+    if dialogs.form is some(form) { <OpenForm form={form}/> }
+    <toasts.ToastList/>
     <tooltips.Tooltips/>
   </div>
+}
+
+view OpenForm(form: dialogs.Form) {
+  match form {
+    :visit(id, finding) => if state.status_of(id) is some(status) {
+      <VisitForm key={id} status={status} expected={finding}/>
+    }
+  }
 }

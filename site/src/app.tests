@@ -1,5 +1,5 @@
-import test_tabs { css, open_tab }
-import ./helpers { column, on_card }
+import test_tabs { css, open_tab, wait }
+import ./helpers { column, drag_card, last_toast, log_visit, on_card }
 
 with test_tabs
 
@@ -36,4 +36,108 @@ test "a watched card shows its run, which a skipped season has put back to nothi
   willow = ".patch[aria-label='Willow oxbow'] .mark"
   expect [3, 4, 5].map(nth => tab.attribute(css("{willow}:nth-child({nth})"), "aria-label") else "")
     == ["2025: inspected, empty", "2026: skipped", "2027: no visit yet"]
+}
+
+test "a dragged card moves only once its visit is saved" {
+  tab = open_tab("/")
+  tab.resize(1440, 1600)
+  drag_card(tab, "Beaver pond", "treated")
+  tab.click("Cancel")
+  expect column(tab, "found").has("Beaver pond") and tab.is_disabled("Undo")
+
+  drag_card(tab, "Beaver pond", "treated")
+  tab.click("Save visit")
+  expect column(tab, "treated") == ["Beaver pond", "Old mill race", "Fern hollow"]
+
+  drag_card(tab, "Beaver pond", "watching")
+  expect last_toast(tab)
+    == "Beaver pond had plants this season, so its first empty season can't be before 2028."
+}
+
+test "a card can't be dragged to Cleared without its run" {
+  tab = open_tab("/")
+  tab.resize(1440, 1600)
+  drag_card(tab, "Canoe launch", "cleared")
+  expect last_toast(tab)
+    == "Canoe launch can't be cleared yet. It has 2 of 3 empty seasons in a row."
+  drag_card(tab, "Spring seep", "cleared")
+  expect column(tab, "cleared") == ["Spring seep", "Heron flats", "Schoolhouse bank"]
+  drag_card(tab, "Heron flats", "watching")
+  expect column(tab, "cleared") == ["Spring seep", "Schoolhouse bank"]
+}
+
+test "the last inspection of a run lets a patch be cleared, and plants bring it back" {
+  tab = open_tab("/")
+  expect not tab.is_visible("Mark Canoe launch cleared")
+  log_visit(tab, "Canoe launch")
+  tab.click("Mark Canoe launch cleared")
+  expect last_toast(tab) == "Canoe launch is cleared. Seed is still reaching it from upstream."
+
+  tab.click("Log a visit to Canoe launch")
+  tab.click("Saw plants, and left them")
+  expect tab.texts(css(".effect"))
+    == ["Plants that are left will set seed. The card moves to Found."]
+  tab.click("Save visit")
+  expect column(tab, "found").has("Canoe launch")
+}
+
+test "a second inspection in a season doesn't add to the run" {
+  tab = open_tab("/")
+  log_visit(tab, "Willow oxbow")
+  tab.click("Log a visit to Willow oxbow")
+  expect tab.texts(css(".effect"))
+    == ["2027 has been counted already. The card stays in Watching, with 1 of 3 empty seasons."]
+}
+
+test "an inspection that was made but not logged can be filled in" {
+  tab = open_tab("/")
+  tab.click("Log a visit to Willow oxbow")
+  tab.type("Season", "2026")
+  tab.click("Save visit")
+  expect on_card(tab, "Willow oxbow", ".run") == ["2 of 3 empty seasons"]
+}
+
+test "only a treatment that's in time stops the seed going downstream" {
+  tab = open_tab("/")
+  tab.click("Log a visit to Beaver pond")
+  tab.type("Month", "July")
+  expect tab.texts(css(".effect"))
+    == ["Seed falls from July, so this is too late to stop it. The card moves to Treated."]
+  tab.click("Save visit")
+  expect on_card(tab, "Heron flats", ".facts li")
+    == ["Buried seed may last to 2029", "Resupplied by Beaver pond"]
+
+  tab.click("Undo")
+  log_visit(tab, "Beaver pond")
+  expect on_card(tab, "Heron flats", ".facts li") == ["Buried seed may last to 2028"]
+}
+
+test "the hours follow the finding until someone types their own, and can't be left out" {
+  tab = open_tab("/")
+  tab.click("Log a visit to Beaver pond")
+  expect tab.value("Hours spent") == "25"
+  tab.click("Inspected, and found none")
+  expect tab.value("Hours spent") == "2"
+  for hours in ["", "-1", "many"] {
+    tab.type("Hours spent", hours)
+    tab.click("Save visit")
+    expect tab.is_visible("Visit to Beaver pond")
+  }
+
+  tab.type("Hours spent", "9")
+  tab.click("Treated the plants")
+  expect tab.value("Hours spent") == "9"
+}
+
+test "changes are saved, and undo never takes back another tab's work" {
+  tab = open_tab("/")
+  log_visit(tab, "Beaver pond")
+  tab.click("Undo")
+  tab.click("Redo")
+  other = open_tab("/")
+  log_visit(other, "Sycamore bar")
+  wait(1s)
+  expect tab.is_disabled("Undo")
+  tab.reload()
+  expect column(tab, "found") == ["Quarry Road culvert", "Trailhead ditch"]
 }

@@ -1,5 +1,5 @@
 // Steps that the page tests share. Their clock starts on March 1, 2027.
-import test_tabs { BrowserTab, css }
+import test_tabs { BrowserTab, css, wait }
 
 // The names on the cards in a column.
 pub fn column(tab: BrowserTab, stage: Str) -> List<Text> {
@@ -9,4 +9,19 @@ pub fn column(tab: BrowserTab, stage: Str) -> List<Text> {
 // The text of each element that matches the selector, on one patch's card.
 pub fn on_card(tab: BrowserTab, name: Str, selector: Str) -> List<Text> {
   tab.texts(css(".patch[aria-label='{name}'] {selector}"))
+}
+
+pub fn drag_card(tab: BrowserTab, name: Str, stage: Str) {
+  tab.drag(css(".patch[aria-label='{name}'] .about"), css(".stage[data-stage={stage}] .cards"))
+  wait(1s)
+}
+
+pub fn last_toast(tab: BrowserTab) -> Text {
+  (tab.texts(css(".toast")).first() else "").replace(" ×", "")
+}
+
+// Logs what the form suggests.
+pub fn log_visit(tab: BrowserTab, name: Str) {
+  tab.click("Log a visit to {name}")
+  tab.click("Save visit")
 }

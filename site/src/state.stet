@@ -2,8 +2,9 @@
 import locale
 import storage
 import time
+import extra/undo
 import ./example { example_board }
-import ./rules/board { Board, read_board }
+import ./rules/board { Board, Refusal, read_board }
 import ./rules/forecast
 import ./rules/history { Year, earliest_year, latest_year }
 import ./rules/months { Month }
@@ -11,13 +12,21 @@ import ./rules/plan { plan_season }
 import ./rules/survey { Status, survey }
 
 var today = local_today()
+var steps = undo.History<Board>.new(max_steps: 100)
 
 // The example needs some years of history behind it.
 pub live this_year: Year = Int(@today.year).clamp(earliest_year + 10, latest_year)
 
-live store = storage.slot("weed-board", example_board(@this_year), from_text: read_board)
+live store = storage.slot(
+  "weed-board",
+  example_board(@this_year),
+  from_text: read_board,
+  on.outside_change: @steps.clear(),
+)
 
 pub live board = @store.value
+pub live can_undo = @steps.can_undo()
+pub live can_redo = @steps.can_redo()
 pub live season = @board.season
 pub live statuses = survey(@board)
 pub live plan = plan_season(@board)
@@ -40,6 +49,27 @@ task follow_the_calendar {
     await sleep(1h)
     @today = local_today()
   }
+}
+
+// Makes a change to the newest saved board, as one step that can be undone.
+pub fn change(make_change: pure fn(edit Board) fails Refusal) fails Refusal {
+  before = @store.change(saved => {
+    was = copy saved
+    make_change(edit saved)
+    was
+  })
+
+  if before != @board { @steps.record(before) }
+}
+
+pub fn undo_change() {
+  var restored = copy @board
+  if @steps.undo(edit restored) { @store.set(restored) }
+}
+
+pub fn redo_change() {
+  var restored = copy @board
+  if @steps.redo(edit restored) { @store.set(restored) }
 }
 
 pub fn status_of(id: Int) -> Status? { @statuses.first_where(status => status.patch.id == id) }

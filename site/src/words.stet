@@ -1,4 +1,5 @@
 // Sentences that more than one view shows.
+import ./rules/board { Refusal }
 import ./rules/history { Season }
 import ./rules/survey { Status }
 
@@ -38,6 +39,22 @@ pub fn run_progress(status: Status) -> Text {
 pub fn buried_seed(status: Status, now: Int) -> Text {
   if status.seed_until < now { return "Buried seed should be spent" }
   "Buried seed may last to {status.seed_until}"
+}
+
+pub fn explain(refusal: Refusal) -> Text {
+  match refusal {
+    :gone => "That has been removed, perhaps in another tab."
+    :name_taken => "That name is already in use. Choose another."
+    :makes_a_loop => "Those links would run in a loop, and water can't flow back upstream."
+    :found_in_the_future => "A patch can't be found in a season that hasn't begun."
+    :found_after_visit(year) => "It has a visit in {year}, so it was found by then."
+    :visit_out_of_range => "A visit has to be between the season the patch was found and this one."
+    :run_too_short => "It hasn't had its run of empty seasons."
+    :species_in_use => "Some patches are of this species. Change or remove those first."
+    :last_species => "A board needs at least one species."
+    :season_has_records => "This season has records in it. Remove those first."
+    :no_such_season => "The calendar doesn't go that far."
+  }
 }
 
 expect names(["Ash", "Elm", "Oak"]) == "Ash and 2 others"

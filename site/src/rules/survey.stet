@@ -1,7 +1,7 @@
 // Where each patch stands in the open season, and what it needs next.
 import ./board { Board }
 import ./effort { Estimate }
-import ./history { Stage, Year }
+import ./history { Finding, Stage, Year }
 import ./patch { Patch }
 import ./species { Species }
 
@@ -92,6 +92,15 @@ fn work_due(patch: Patch, now: Year, has_full_run: Bool, has_seed: Bool) -> Work
 }
 
 pub fn Status.needs_treatment(self) -> Bool { @due?.is_treatment else false }
+
+// What the next visit is expected to report.
+pub fn Status.likely_finding(self) -> Finding {
+  if @due is some(work) {
+    return if work.is_treatment { :treated } else { :empty }
+  }
+
+  if @is_finished() { :empty } else { :treated }
+}
 
 pub fn Status.is_resupplied(self) -> Bool { not @sources.is_empty() }
 

@@ -1,4 +1,6 @@
 // The four columns of cards, each with its upstream patches first.
+import extra/sortable
+import ../moves
 import ../rules/history { Stage }
 import ../state
 import ../words
@@ -13,6 +15,12 @@ table meaning(stage: Stage) -> Str {
 
 pub view Columns() {
   live lists = Stage.all.map(stage => state.statuses.filter(status => status.stage == stage))
+  live board = sortable.board(
+    @lists,
+    status => status.patch.id,
+    status => status.patch.name,
+    on.move: moves.move_card(value.id, Stage.all[value.to.list]),
+  )
 
   <div class="stages">
     for at, stage in Stage.all key stage {
@@ -24,9 +32,9 @@ pub view Columns() {
           </span>
           <p>{meaning(stage)}</p>
         </header>
-        <ul class="cards">
-          for status in @lists[at] key status.patch.id { <li><PatchCard status={status}/></li> }
-        </ul>
+        <sortable.Column board={@board} index={at} label={stage.label} class="cards">
+          view row(status) { <PatchCard status={status}/> }
+        </sortable.Column>
       </section>
     }
   </div>

@@ -10,3 +10,5 @@ h3 { margin: 0; font-size: 1.05rem; line-height: 1.2; overflow-wrap: anywhere }
 .facts li { display: flex; gap: 0.4rem; margin: 0; color: var(--muted-foreground); line-height: 1.3 }
 .facts :global(svg) { flex: none; width: 0.9rem; height: 0.9rem; margin-top: 0.1rem }
 .facts .seed { color: var(--seed-text) }
+
+footer { display: flex; flex-wrap: wrap; align-items: center; justify-content: flex-end; gap: 0.4rem; margin-top: 0.1rem }

@@ -1,5 +1,7 @@
 // A patch's card on the board.
 import icons { Icon }
+import ../dialogs
+import ../moves
 import ../rules/survey { Status, kin_below }
 import ../state
 import ../words
@@ -18,6 +20,24 @@ pub view PatchCard(status: Status) {
       if status.stage == :watching { <span class="run">{words.run_progress(status)}</span> }
     </p>
     <SeedFacts status={status}/>
+    <footer>
+      if status.stage == :watching and status.has_full_run {
+        <button
+          class="small primary"
+          aria-label="Mark {@patch.name} cleared"
+          on.click={moves.move_card(@patch.id, :cleared)}
+        >
+          "Mark cleared"
+        </button>
+      }
+      <button
+        class="small"
+        aria-label="Log a visit to {@patch.name}"
+        on.click={dialogs.open(:visit(@patch.id, status.likely_finding()))}
+      >
+        "Log visit"
+      </button>
+    </footer>
   </article>
 }
 

@@ -1,0 +1,54 @@
+// What it means to move a card. A column says what's known about a patch, so most moves ask for the
+// visit that would put the card there.
+import widgets/toasts
+import ./dialogs
+import ./rules/board { Board, Refusal }
+import ./rules/history { Stage }
+import ./rules/survey { Status }
+import ./state
+import ./words
+
+pub fn move_card(id: Int, to: Stage) {
+  status = state.status_of(id) else return
+  if to == status.stage {
+    return toasts.show("Cards in a column stay in stream order, upstream first.")
+  }
+
+  match to {
+    :found => dialogs.open(:visit(id, :standing))
+    :treated => dialogs.open(:visit(id, :treated))
+    :watching => start_watching(status)
+    :cleared => clear(status)
+  }
+}
+
+fn start_watching(status: Status) {
+  (id, name) = (status.patch.id, status.patch.name)
+  if status.stage == :cleared {
+    apply("{name} is being watched again.", board => board.watch_again(id))
+  } else if status.patch.history.season(state.season).had_plants() {
+    refuse(
+      "{name} had plants this season, so its first empty season can't be before {state.season + 1}."
+    )
+  } else {
+    dialogs.open(:visit(id, :empty))
+  }
+}
+
+fn clear(status: Status) {
+  (id, name) = (status.patch.id, status.patch.name)
+  if not status.has_full_run {
+    return refuse("{name} can't be cleared yet. It has {words.run_progress(status)} in a row.")
+  }
+
+  caution = if status.is_resupplied() { " Seed is still reaching it from upstream." } else { "" }
+  apply("{name} is cleared.{caution}", board => board.mark_cleared(id))
+}
+
+// Makes a change that has no form of its own, and says how it went.
+pub fn apply(news: Str, make_change: pure fn(edit Board) fails Refusal) {
+  state.change(make_change) catch refusal { return refuse(words.explain(refusal)) }
+  toasts.show(news, kind: :success)
+}
+
+fn refuse(reason: Str) { toasts.show(reason, kind: :warning, duration: 8s) }

@@ -1,0 +1,33 @@
+// The board's name, and the buttons that work on all of it.
+import icons { Icon }
+import ../state
+
+pub view TopBar() {
+  <header class="top-bar">
+    <img src="/icon.svg" alt="" width="42" height="42"/>
+    <hgroup>
+      <p>"Invasive Weed Patch Board"</p>
+      <h1>{state.board.name}</h1>
+    </hgroup>
+    <div class="tools">
+      <button
+        class="ghost icon"
+        aria-label="Undo"
+        data-tip="Undo"
+        disabled={not state.can_undo}
+        on.click={state.undo_change()}
+      >
+        <Icon name={icons.undo_2}/>
+      </button>
+      <button
+        class="ghost icon"
+        aria-label="Redo"
+        data-tip="Redo"
+        disabled={not state.can_redo}
+        on.click={state.redo_change()}
+      >
+        <Icon name={icons.redo_2}/>
+      </button>
+    </div>
+  </header>
+}

@@ -1,0 +1,116 @@
+// The form for logging a visit, which says what the visit will mean before it's saved.
+import widgets/toasts
+import ../dialogs
+import ../rules/effort
+import ../rules/history { Finding, Hours, Visit, Year }
+import ../rules/months { Month, has_seeded_by, onset }
+import ../rules/survey { Status, survey }
+import ../state
+import ../words
+import ./form_dialog { FormDialog }
+
+pub view VisitForm(status: Status, expected: Finding) {
+  var finding = expected
+  var year: Year = state.season
+  var month = status.patch.history.next_visit_month(state.season, state.month)
+  var hours: Hours? = estimate(status, expected)
+  var has_own_hours = false
+  var problem: Text? = none
+  live visit = Visit { id: 0, year: @year, month: @month, finding: @finding, hours: @hours else 0 }
+
+  fn choose(next: Finding) {
+    @finding = next
+    if not @has_own_hours { @hours = estimate(status, next) }
+  }
+
+  fn save() {
+    (id, made) = (status.patch.id, @visit)
+    state.change(board => board.log_visit(id, made)) catch refusal {
+      @problem = words.explain(refusal)
+      return
+    }
+
+    toasts.show("Logged a visit to {status.patch.name}.", kind: :success)
+    dialogs.close()
+  }
+
+  <FormDialog
+    title="Visit to {status.patch.name}"
+    accept="Save visit"
+    problem={@problem}
+    on.accept={save()}
+  >
+    <fieldset class="findings">
+      <legend>"What happened?"</legend>
+      for choice in Finding.all {
+        <label>
+          <input
+            type="radio"
+            name="finding"
+            checked={@finding == choice}
+            autofocus={choice == expected}
+            on.change={choose(choice)}
+          />
+          {choice.label}
+        </label>
+      }
+    </fieldset>
+    <div class="fields">
+      <label>
+        "Season"
+        <select value={edit @year}>
+          for choice in reverse status.patch.history.found_in..=state.season {
+            <option value="{choice}">"{choice}"</option>
+          }
+        </select>
+      </label>
+      <label>
+        "Month"
+        <select value={edit @month}>
+          for choice in Month.all { <option value={choice.name}>{choice.label}</option> }
+        </select>
+      </label>
+      <label>
+        "Hours spent"
+        <input inputmode="numeric" required value={edit @hours} on.input={@has_own_hours = true}/>
+      </label>
+    </div>
+    <output class="effect">{effect(status, @visit)}</output>
+  </FormDialog>
+}
+
+fn estimate(status: Status, finding: Finding) -> Hours? {
+  is_treatment = finding == :treated
+  Hours.of(
+    if is_treatment {
+      status.treatment_hours(state.season)
+    } else {
+      effort.inspection_hours(status.patch.area)
+    }
+  )
+}
+
+// Tries the visit on a copy of the board, and describes what comes of it.
+fn effect(before: Status, visit: Visit) -> Text {
+  var board = copy state.board
+  board.log_visit(before.patch.id, visit) catch refusal { return words.explain(refusal) }
+  after = survey(board).first_where(it => it.patch.id == before.patch.id) else return ""
+  verb = if after.stage == before.stage { "stays in" } else { "moves to" }
+  progress = if after.stage == :watching { ", with {words.run_progress(after)}" } else { "" }
+  "{remark(before, visit)}The card {verb} {after.stage.label}{progress}."
+}
+
+fn remark(status: Status, visit: Visit) -> Text {
+  seeding = status.patch.seeding
+  season = status.patch.history.season(visit.year)
+  match visit.finding {
+    :treated if has_seeded_by(seeding, visit.month) =>
+      "Seed falls from {onset(seeding).label}, so this is too late to stop it. "
+    :treated => "This is in time, before seed falls in {onset(seeding).label}. "
+    :empty if season.had_plants() =>
+      "It had plants in {visit.year}, so that can't count as an empty season. "
+    :empty if season == :empty => "{visit.year} has been counted already. "
+    :empty => ""
+    :standing => "Plants that are left will set seed. "
+  }
+}
