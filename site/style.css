@@ -19,6 +19,8 @@
 
 body { background: var(--paper) }
 
+h2, h3 { font-family: var(--font-heading) }
+
 [data-stage="found"] { --stage: var(--found) }
 [data-stage="treated"] { --stage: var(--treated) }
 [data-stage="watching"] { --stage: var(--watching) }
@@ -48,4 +50,5 @@ body { background: var(--paper) }
 .form-dialog { width: min(36rem, calc(100vw - 1.5rem)); max-width: none }
 .form-dialog h2 { margin: 0; font-size: 1.4rem; overflow-wrap: anywhere }
 .fields { display: grid; grid-template-columns: repeat(auto-fit, minmax(8.5rem, 1fr)); align-items: start; gap: 0.8rem }
+.link-picker { display: grid; gap: 0.35rem }
 .effect { display: block; padding: 0.7rem 0.9rem; border-radius: var(--radius); background: var(--muted) }

@@ -4,6 +4,7 @@ import widgets/tooltips
 import ./dialogs
 import ./state
 import ./views/columns { Columns }
+import ./views/patch_form { PatchForm }
 import ./views/top_bar { TopBar }
 import ./views/visit_form { VisitForm }
 
@@ -19,6 +20,10 @@ view Page() {
 
 view OpenForm(form: dialogs.Form) {
   match form {
+    :new_patch => <PatchForm key="new" saved={none}/>
+    :edit_patch(id) => if state.board.patch(id) is some(patch) {
+      <PatchForm key={id} saved={patch}/>
+    }
     :visit(id, finding) => if state.status_of(id) is some(status) {
       <VisitForm key={id} status={status} expected={finding}/>
     }

@@ -1,7 +1,7 @@
 // Which form is open, if any.
 import ./rules/history { Finding }
 
-pub type Form = visit(patch: Int, finding: Finding)
+pub type Form = visit(patch: Int, finding: Finding) | new_patch | edit_patch(Int)
 
 pub var form: Form? = none
 

@@ -25,3 +25,16 @@ pub fn log_visit(tab: BrowserTab, name: Str) {
   tab.click("Log a visit to {name}")
   tab.click("Save visit")
 }
+
+pub fn link(tab: BrowserTab, field: Str, name: Str) {
+  tab.type(field, name)
+  tab.click(css("[role=option]", text: name))
+}
+
+// Opens the form and fills it in, but doesn't save it.
+pub fn enter_patch(tab: BrowserTab, name: Str, species: Str, area: Str) {
+  tab.click("Add patch")
+  tab.type("Name", name)
+  tab.type("Species", species)
+  tab.type("Size in m²", area)
+}

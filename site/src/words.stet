@@ -3,6 +3,11 @@ import ./rules/board { Refusal }
 import ./rules/history { Season }
 import ./rules/survey { Status }
 
+// What's wrong with a form's entries.
+pub data Problem { message: Text }
+
+pub fn Problem.new(message: Str) -> Problem { Problem { message } }
+
 pub fn hours(count: Int) -> Text { "{count.with_commas()} h" }
 
 pub fn area(square_meters: Int) -> Text { "{square_meters.with_commas()} m²" }

@@ -42,6 +42,11 @@ fn upstream_first(patches: [Patch]) -> List<Patch>? {
 
 pub fn Stream.position_of(self, id: Int) -> Size? { @patches.find_where(patch => patch.id == id) }
 
+// The ids of the patches that link straight to this one.
+pub fn Stream.linked_to(self, id: Int) -> List<Int> {
+  @patches.filter(patch => patch.downstream.has(id)).map(patch => patch.id)
+}
+
 pub fn Stream.set_history(edit self, at: Size, take history: History) {
   require at < @patches.size
 

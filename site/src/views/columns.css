@@ -25,6 +25,9 @@ header p, .tally { font-size: 0.8rem; color: var(--muted-foreground) }
   box-shadow: 0 1px 2px rgb(40 40 20 / 0.06);
 }
 
+/* The handle for dragging sits in the corner, to leave the card its full width. */
+.cards > :global(li > button) { position: absolute; top: 0.4rem; inset-inline-end: 0.25rem }
+
 @media (max-width: 66rem) {
   .stages { grid-template-columns: repeat(2, minmax(0, 1fr)) }
 }

@@ -1,5 +1,6 @@
 // The board's name, and the buttons that work on all of it.
 import icons { Icon }
+import ../dialogs
 import ../state
 
 pub view TopBar() {
@@ -27,6 +28,9 @@ pub view TopBar() {
         on.click={state.redo_change()}
       >
         <Icon name={icons.redo_2}/>
+      </button>
+      <button class="primary" on.click={dialogs.open(:new_patch)}>
+        <Icon name={icons.plus}/>"Add patch"
       </button>
     </div>
   </header>

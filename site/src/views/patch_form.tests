@@ -1,0 +1,71 @@
+import test_tabs { BrowserTab, css, open_tab, role }
+import ../helpers { column, enter_patch, link, on_card }
+
+with test_tabs
+
+fn ticked_months(tab: BrowserTab) -> List<Text> {
+  Month.all.filter(month => tab.is_checked(month.label)).map(month => month.short)
+}
+
+fn problem_on_saving(tab: BrowserTab) -> List<Text> {
+  tab.click("Save patch")
+  tab.texts(css("dialog [role=alert]"))
+}
+
+test "a new patch reseeds its own species down the links that it's given" {
+  tab = open_tab("/")
+  enter_patch(tab, "  Upper field ", "Garlic mustard", "75")
+  link(tab, "Flows down to", "Beaver pond")
+  tab.click("Save patch")
+  expect on_card(tab, "Upper field", ".about") == ["Garlic mustard · 75 m²"]
+  expect on_card(tab, "Upper field", ".facts li")
+    == ["Buried seed may last to 2034", "Reseeds Old mill race"]
+}
+
+test "a patch can be linked from above, but not into a loop" {
+  tab = open_tab("/")
+  enter_patch(tab, "Estuary", "Himalayan balsam", "10")
+  link(tab, "Gets water from", "Canoe launch")
+  link(tab, "Flows down to", "Spring seep")
+  expect problem_on_saving(tab)
+    == ["Those links would run in a loop, and water can't flow back upstream."]
+  tab.click(css(".link-picker:has([aria-label='Flows down to']) .chip-remove"))
+  tab.click("Save patch")
+  expect on_card(tab, "Estuary", ".seed") == ["Resupplied by Beaver pond"]
+}
+
+test "the months follow the species until someone picks their own" {
+  tab = open_tab("/")
+  enter_patch(tab, "Bank", "Japanese knotweed", "10")
+  expect ticked_months(tab) == ["Sep", "Oct"]
+  tab.click("November")
+  tab.type("Species", "Garlic mustard")
+  expect ticked_months(tab) == ["Sep", "Oct", "Nov"]
+}
+
+test "each mistake is explained, and what was typed is kept" {
+  tab = open_tab("/")
+  enter_patch(tab, " ", "Japanese knotweed", "")
+  expect problem_on_saving(tab) == ["Give the patch a name."]
+  tab.type("Name", "beaver POND")
+  expect problem_on_saving(tab) == ["Give the patch's size."]
+  tab.type("Size in m²", "12")
+  for month in ["September", "October"] { tab.click(month) }
+  expect problem_on_saving(tab) == ["Pick at least one seeding month."]
+  tab.click("May")
+  expect problem_on_saving(tab) == ["That name is already in use. Choose another."]
+  tab.type("Name", "Otter pond")
+  tab.type("Year found", "2028")
+  expect problem_on_saving(tab) == ["A patch can't be found in a season that hasn't begun."]
+  tab.type("Year found", "2025")
+  expect problem_on_saving(tab).is_empty() and column(tab, "found").has("Otter pond")
+}
+
+test "a form that's abandoned adds nothing, and starts afresh" {
+  tab = open_tab("/")
+  enter_patch(tab, "Bank", "Giant hogweed", "10")
+  tab.press("escape")
+  expect tab.count(css(".patch")) == 12
+  tab.click("Add patch")
+  expect tab.value("Name") == "" and tab.value("Size in m²") == ""
+}
