@@ -5,6 +5,7 @@ import ./dialogs
 import ./state
 import ./views/columns { Columns }
 import ./views/patch_form { PatchForm }
+import ./views/patch_sheet { PatchSheet }
 import ./views/top_bar { TopBar }
 import ./views/visit_form { VisitForm }
 
@@ -12,6 +13,9 @@ view Page() {
   <div class="page">
     <TopBar/>
     <main><Columns/></main>
+    if dialogs.sheet is some(id) and state.status_of(id) is some(status) {
+      <PatchSheet status={status}/>
+    }
     if dialogs.form is some(form) { <OpenForm form={form}/> }
     <toasts.ToastList/>
     <tooltips.Tooltips/>

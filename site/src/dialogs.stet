@@ -1,10 +1,33 @@
-// Which form is open, if any.
+// What's open over the page: a patch's sheet, a form, or a form over a sheet.
 import ./rules/history { Finding }
+import ./state
 
 pub type Form = visit(patch: Int, finding: Finding) | new_patch | edit_patch(Int)
 
 pub var form: Form? = none
 
+// The id of the patch whose sheet is open.
+pub var sheet: Int? = none
+
+live is_sheet_stale = @sheet is some(id) and state.board.patch(id) is none
+
+live is_form_stale = match @form {
+  some(:visit(id, _)) | some(:edit_patch(id)) => state.board.patch(id) is none
+  else => false
+}
+
+// Another tab may remove what's open here.
+task close_what_has_gone {
+  restart on @is_sheet_stale, @is_form_stale
+
+  if @is_sheet_stale { close_sheet() }
+  if @is_form_stale { close() }
+}
+
 pub fn open(next: Form) { @form = next }
 
 pub fn close() { @form = none }
+
+pub fn open_sheet(id: Int) { @sheet = id }
+
+pub fn close_sheet() { @sheet = none }

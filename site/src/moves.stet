@@ -45,6 +45,37 @@ fn clear(status: Status) {
   apply("{name} is cleared.{caution}", board => board.mark_cleared(id))
 }
 
+pub fn remove_patch(id: Int) {
+  name = copy (state.board.patch(id)?.name else return)
+  dialogs.close_sheet()
+  state.change(board => board.remove_patch(id)) catch refusal {
+    return refuse(words.explain(refusal))
+  }
+
+  offer_undo("Removed {name} and its links.")
+}
+
+pub fn remove_visit(id: Int, visit_id: Int) {
+  state.change(board => board.remove_visit(id, visit_id)) catch refusal {
+    return refuse(words.explain(refusal))
+  }
+
+  offer_undo("Removed the visit.")
+}
+
+// The toast can outlast later changes, and its button mustn't undo one of those instead.
+pub action offer_undo(news: Text) {
+  overlap if running
+
+  changed = copy state.board
+  if not await toasts.show_with_button(news, "Undo that") { return }
+  if state.board == changed {
+    state.undo_change()
+  } else {
+    refuse("The board has changed since then. Step back with Undo at the top of the page.")
+  }
+}
+
 // Makes a change that has no form of its own, and says how it went.
 pub fn apply(news: Str, make_change: pure fn(edit Board) fails Refusal) {
   state.change(make_change) catch refusal { return refuse(words.explain(refusal)) }

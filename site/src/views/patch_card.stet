@@ -11,7 +11,15 @@ pub view PatchCard(status: Status) {
   live patch = status.patch
 
   <article class="patch" aria-label={@patch.name} data-hue={state.hue_of(@patch.species)}>
-    <h3>{@patch.name}</h3>
+    <h3>
+      <button
+        class="plain"
+        aria-label="Open {@patch.name}"
+        on.click={dialogs.open_sheet(@patch.id)}
+      >
+        {@patch.name}
+      </button>
+    </h3>
     <p class="about">
       <span class="species-dot"></span>"{status.species.name} · {words.area(@patch.area)}"
     </p>
@@ -41,7 +49,7 @@ pub view PatchCard(status: Status) {
   </article>
 }
 
-view SeedFacts(status: Status) {
+pub view SeedFacts(status: Status) {
   live at = state.board.stream.position_of(status.patch.id) else 0
   live reseeded = if status.is_seeding { kin_below(state.statuses, @at) } else { [] }
 

@@ -1,0 +1,75 @@
+import test_tabs { css, open_tab, wait }
+import ../helpers { column, last_toast, log_visit, on_card }
+
+with test_tabs
+
+test "the sheet lists every season, and leads to the patch's neighbors" {
+  tab = open_tab("/")
+  tab.click("Open Willow oxbow")
+  expect tab.texts(css(".log li")) == [
+    "2027 No visit yet",
+    "2026 Skipped",
+    "2025 May: Inspected, and found none · 1 h",
+    "2024 May: Treated the plants · 11 h",
+    "2023 First found May: Treated the plants · 21 h",
+  ]
+  expect tab.texts(css(".neighbors button")) == ["Fern hollow", "Schoolhouse bank", "Canoe launch"]
+  tab.click("Fern hollow")
+  expect tab.texts(css(".patch-sheet header p")) == ["Japanese stiltgrass · 520 m² · seeds Sep–Nov"]
+}
+
+test "removing one of its inspections puts a cleared patch back under watch" {
+  tab = open_tab("/")
+  tab.click("Open Heron flats")
+  tab.click("Remove the visit in May 2025")
+  expect column(tab, "watching").has("Heron flats")
+  tab.click("Move to Cleared")
+  expect last_toast(tab)
+    == "Heron flats can't be cleared yet. It has 1 of 2 empty seasons in a row."
+}
+
+test "editing a patch keeps its visits, links and months" {
+  tab = open_tab("/")
+  tab.click("Open Heron flats")
+  before = tab.texts(css(".patch-sheet section"))
+  tab.click("Edit patch")
+  tab.type("Notes", "Park at the gate.")
+  tab.click("Save patch")
+  expect tab.texts(css(".patch-sheet section")) == before
+  expect tab.texts(css(".notes")) == ["Park at the gate."]
+    and column(tab, "cleared").has("Heron flats")
+}
+
+test "removing a patch breaks the chain through it, and can be undone" {
+  tab = open_tab("/")
+  tab.click("Open Old mill race")
+  tab.click("Remove patch")
+  expect on_card(tab, "Heron flats", ".seed").is_empty()
+  tab.click("Undo that")
+  expect on_card(tab, "Heron flats", ".seed") == ["Resupplied by Beaver pond"]
+  expect tab.count(css("dialog")) == 0
+}
+
+test "an old toast's button doesn't undo a later change" {
+  tab = open_tab("/")
+  tab.click("Open Old mill race")
+  tab.click("Remove patch")
+  log_visit(tab, "Beaver pond")
+  tab.click("Undo that")
+  expect column(tab, "treated") == ["Beaver pond", "Fern hollow"]
+}
+
+test "a form closes if another tab removes its patch" {
+  tab = open_tab("/")
+  tab.click("Log a visit to Beaver pond")
+  other = open_tab("/")
+  other.click("Open Beaver pond")
+  other.click("Remove patch")
+  wait(1s)
+  expect tab.count(css("dialog")) == 0
+
+  // It doesn't come back with the patch.
+  other.click("Undo that")
+  wait(1s)
+  expect tab.count(css("dialog")) == 0 and tab.count(css(".patch")) == 12
+}
