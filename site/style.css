@@ -7,7 +7,7 @@
   --radius: 0.55rem;
 
   --paper: light-dark(#f7f5ee, #161814);
-  --water: light-dark(#a9d0dc, #2d5461);
+  --water: light-dark(#bfdde6, #2d5461);
   --seed: light-dark(#d9641e, #f59a56);
   --seed-text: light-dark(#a8450c, #f5a66b);
 
@@ -52,3 +52,10 @@ h2, h3 { font-family: var(--font-heading) }
 .fields { display: grid; grid-template-columns: repeat(auto-fit, minmax(8.5rem, 1fr)); align-items: start; gap: 0.8rem }
 .link-picker { display: grid; gap: 0.35rem }
 .effect { display: block; padding: 0.7rem 0.9rem; border-radius: var(--radius); background: var(--muted) }
+
+.screen { display: grid; grid-template-columns: minmax(0, 1fr); gap: 0.9rem }
+
+.panel { min-width: 0; padding: 1rem 1.2rem; border: 1px solid var(--border); border-radius: 0.9rem; background: var(--card) }
+.panel > header { display: flex; flex-wrap: wrap; align-items: baseline; justify-content: space-between; gap: 0.1rem 1rem; margin-bottom: 0.5rem }
+.panel h2 { margin: 0; font-size: 1.25rem }
+.panel > header p { margin: 0; font-size: 0.85rem; color: var(--muted-foreground) }

@@ -3,7 +3,7 @@ import widgets/toasts
 import widgets/tooltips
 import ./dialogs
 import ./state
-import ./views/columns { Columns }
+import ./views/board_screen { BoardScreen }
 import ./views/patch_form { PatchForm }
 import ./views/patch_sheet { PatchSheet }
 import ./views/top_bar { TopBar }
@@ -12,7 +12,7 @@ import ./views/visit_form { VisitForm }
 view Page() {
   <div class="page">
     <TopBar/>
-    <main><Columns/></main>
+    <main><BoardScreen/></main>
     if dialogs.sheet is some(id) and state.status_of(id) is some(status) {
       <PatchSheet status={status}/>
     }

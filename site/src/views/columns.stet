@@ -1,5 +1,6 @@
 // The four columns of cards, each with its upstream patches first.
 import extra/sortable
+import ../filter
 import ../moves
 import ../rules/history { Stage }
 import ../state
@@ -14,7 +15,8 @@ table meaning(stage: Stage) -> Str {
 }
 
 pub view Columns() {
-  live lists = Stage.all.map(stage => state.statuses.filter(status => status.stage == stage))
+  live shown = state.statuses.filter(status => filter.shows(status.species.id))
+  live lists = Stage.all.map(stage => @shown.filter(status => status.stage == stage))
   live board = sortable.board(
     @lists,
     status => status.patch.id,

@@ -4,6 +4,7 @@ import unicode
 import widgets/combobox
 import widgets/toasts
 import ../dialogs
+import ../filter
 import ../rules/board { Details }
 import ../rules/history { Year }
 import ../rules/months { Month, Seeding }
@@ -56,6 +57,7 @@ pub view PatchForm(saved: Patch?) {
       return
     }
 
+    filter.make_room_for(entered.species)
     toasts.show("Saved {entered.name}.", kind: :success)
     dialogs.close()
   }
