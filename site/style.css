@@ -10,6 +10,8 @@
   --water: light-dark(#bfdde6, #2d5461);
   --seed: light-dark(#d9641e, #f59a56);
   --seed-text: light-dark(#a8450c, #f5a66b);
+  --follow-up: light-dark(#28678f, #7dbbe3);
+  --new-start: light-dark(#4d7c1c, #a6d06c);
 
   --found: light-dark(#b13c35, #f08c82);
   --treated: light-dark(#8d6508, #e2b653);
@@ -44,6 +46,10 @@ h2, h3 { font-family: var(--font-heading) }
   border-radius: 0 60% 0 60%;
   background: var(--species);
 }
+
+/* A patch's name, which opens its sheet. */
+button.name { padding: 0; font: inherit; text-align: start; white-space: normal; overflow-wrap: anywhere }
+button.name:hover { background: none; text-decoration: underline }
 
 .page { max-width: 88rem; margin: 0 auto; padding: 0 clamp(0.75rem, 2.5vw, 2rem) 3rem }
 

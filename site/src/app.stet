@@ -1,4 +1,5 @@
 // A stewardship board that carries weed patches from found to cleared over several seasons.
+import widgets/tabs
 import widgets/toasts
 import widgets/tooltips
 import ./dialogs
@@ -6,13 +7,37 @@ import ./state
 import ./views/board_screen { BoardScreen }
 import ./views/patch_form { PatchForm }
 import ./views/patch_sheet { PatchSheet }
+import ./views/plan_screen { PlanScreen }
 import ./views/top_bar { TopBar }
 import ./views/visit_form { VisitForm }
+
+table Screen | label: Str {
+  board      | "Board"
+  plan       | "Season plan"
+}
+
+var screen = Screen.board
 
 view Page() {
   <div class="page">
     <TopBar/>
-    <main><BoardScreen/></main>
+    <main>
+      <tabs.Tabs
+        id="screens"
+        aria-label="Screens"
+        items={Screen.all}
+        selected={@screen}
+        on.select={@screen = value}
+      >
+        view label(tab) { {tab.label} }
+      </tabs.Tabs>
+      <tabs.Panel id="screens">
+        match @screen {
+          :board => <BoardScreen/>
+          :plan => <PlanScreen/>
+        }
+      </tabs.Panel>
+    </main>
     if dialogs.sheet is some(id) and state.status_of(id) is some(status) {
       <PatchSheet status={status}/>
     }

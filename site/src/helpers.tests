@@ -1,5 +1,5 @@
 // Steps that the page tests share. Their clock starts on March 1, 2027.
-import test_tabs { BrowserTab, css, wait }
+import test_tabs { BrowserTab, css, open_tab, wait }
 
 // The names on the cards in a column.
 pub fn column(tab: BrowserTab, stage: Str) -> List<Text> {
@@ -37,4 +37,15 @@ pub fn enter_patch(tab: BrowserTab, name: Str, species: Str, area: Str) {
   tab.type("Name", name)
   tab.type("Species", species)
   tab.type("Size in m²", area)
+}
+
+pub fn open_plan() -> BrowserTab {
+  tab = open_tab("/")
+  tab.click("Season plan")
+  tab
+}
+
+pub fn set_hours(tab: BrowserTab, hours: Str) {
+  tab.type("Hours available", hours)
+  tab.press("enter")
 }

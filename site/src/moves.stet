@@ -45,6 +45,17 @@ fn clear(status: Status) {
   apply("{name} is cleared.{caution}", board => board.mark_cleared(id))
 }
 
+pub fn set_aside(id: Int, is_aside: Bool) {
+  name = state.board.patch(id)?.name else return
+  news = if is_aside {
+    "{name} is set aside until next season."
+  } else {
+    "{name} is no longer set aside."
+  }
+
+  apply(news, board => board.set_aside(id, is_aside))
+}
+
 pub fn remove_patch(id: Int) {
   name = copy (state.board.patch(id)?.name else return)
   dialogs.close_sheet()

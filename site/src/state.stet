@@ -6,13 +6,16 @@ import extra/undo
 import ./example { example_board }
 import ./rules/board { Board, Refusal, read_board }
 import ./rules/forecast
-import ./rules/history { Year, earliest_year, latest_year }
+import ./rules/history { Hours, Year, earliest_year, latest_year }
 import ./rules/months { Month }
 import ./rules/plan { plan_season }
 import ./rules/survey { Status, survey }
 
 var today = local_today()
 var steps = undo.History<Board>.new(max_steps: 100)
+
+// The board as the last change to its hours left it.
+var after_hours: Board? = none
 
 // The example needs some years of history behind it.
 pub live this_year: Year = Int(@today.year).clamp(earliest_year + 10, latest_year)
@@ -60,6 +63,14 @@ pub fn change(make_change: pure fn(edit Board) fails Refusal) fails Refusal {
   })
 
   if before != @board { @steps.record(before) }
+}
+
+// A run of changes to the hours, as from the slider, is one step.
+pub fn set_hours(hours: Hours) {
+  if hours == @board.hours { return }
+  if @after_hours != @board or not @can_undo or @can_redo { @steps.record(@board) }
+  @store.change(saved => saved.hours = hours)
+  @after_hours = @board
 }
 
 pub fn undo_change() {

@@ -1,8 +1,6 @@
 .patch { display: grid; gap: 0.4rem; flex: 1; min-width: 0; font-size: 0.85rem }
 .patch p { margin: 0 }
 h3 { margin: 0 1.5rem 0 0; font-size: 1.05rem; line-height: 1.2; overflow-wrap: anywhere }
-h3 button { padding: 0; font: inherit; text-align: start; white-space: normal }
-h3 button:hover { background: none; text-decoration: underline }
 
 .about { color: var(--muted-foreground) }
 .progress { display: flex; flex-wrap: wrap; align-items: center; gap: 0.2rem 0.5rem }
@@ -14,3 +12,4 @@ h3 button:hover { background: none; text-decoration: underline }
 .facts .seed { color: var(--seed-text) }
 
 footer { display: flex; flex-wrap: wrap; align-items: center; justify-content: flex-end; gap: 0.4rem; margin-top: 0.1rem }
+.planned { margin-inline-end: auto; font-size: 0.8rem; font-weight: 600 }

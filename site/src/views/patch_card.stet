@@ -13,7 +13,7 @@ pub view PatchCard(status: Status) {
   <article class="patch" aria-label={@patch.name} data-hue={state.hue_of(@patch.species)}>
     <h3>
       <button
-        class="plain"
+        class="plain name"
         aria-label="Open {@patch.name}"
         on.click={dialogs.open_sheet(@patch.id)}
       >
@@ -29,6 +29,7 @@ pub view PatchCard(status: Status) {
     </p>
     <SeedFacts status={status}/>
     <footer>
+      <PlanNote id={@patch.id}/>
       if status.stage == :watching and status.has_full_run {
         <button
           class="small primary"
@@ -47,6 +48,19 @@ pub view PatchCard(status: Status) {
       </button>
     </footer>
   </article>
+}
+
+// What the season's plan has for the patch.
+view PlanNote(id: Int) {
+  live at = state.board.stream.position_of(id)
+
+  if state.plan.jobs.first_where(job => job.at == @at) is some(job) {
+    <span class="planned">"{job.work.label} · {words.hours(job.hours)}"</span>
+  } else if state.plan.waiting.any(left => left.job.at == @at) {
+    <span class="planned muted">"Waiting"</span>
+  } else if state.plan.set_aside.any(job => job.at == @at) {
+    <span class="planned muted">"Set aside"</span>
+  }
 }
 
 pub view SeedFacts(status: Status) {

@@ -1,0 +1,97 @@
+import test_tabs { BrowserTab, css }
+import ../helpers { log_visit, on_card, open_plan, set_hours }
+
+with test_tabs
+
+// Worked, follow-ups, new starts and unplanned.
+fn shares(tab: BrowserTab) -> List<Text> { tab.texts(css(".shares dd")) }
+
+fn new_starts(tab: BrowserTab) -> List<Text> { tab.texts(css(".proposed [data-work=start] h3")) }
+
+test "the example's 80 hours go to follow-ups and then to the starts that fit" {
+  tab = open_plan()
+  expect shares(tab) == ["0 h", "18 h", "46 h", "16 h"]
+  expect tab.texts(css(".enough")) == ["150 h would cover everything that's due."]
+  expect tab.texts(css(".proposed h3, .proposed .work")).chunks(2).map(row => row.join(": ")) == [
+    "Spring seep: Spot check · 1 h",
+    "Old mill race: Re-treat · 7 h",
+    "Beaver pond: New start · 25 h",
+    "Footbridge bend: Inspection · 1 h",
+    "Heron flats: Spot check · 2 h",
+    "Schoolhouse bank: Spot check · 1 h",
+    "Willow oxbow: Inspection · 1 h",
+    "Canoe launch: Inspection · 1 h",
+    "Trailhead ditch: New start · 21 h",
+    "Fern hollow: Re-treat · 4 h",
+  ]
+  expect tab.texts(css(".proposed .calendar small"))[1..3] == ["Go before June", "Go before July"]
+  expect tab.texts(css(".proposed .note"))[..4] == [
+    "It's had its run, but seed may come up until 2027.",
+    "Seedlings may come up until 2031.",
+    "Protects Footbridge bend and Heron flats.",
+    "If it's empty, that makes 2 of 2.",
+  ]
+  expect tab.texts(css(".waiting .note")) == [
+    "It doesn't fit in the 16 h left.",
+    "Quarry Road culvert would reseed it, so that has to be treated first.",
+  ]
+}
+
+test "the cards show the same plan" {
+  tab = open_plan()
+  tab.click("Set aside Sycamore bar")
+  tab.click("Board")
+  expect tab.texts(css("[data-stage=found] .planned"))
+    == ["New start · 25 h", "Waiting", "Set aside", "New start · 21 h"]
+}
+
+test "more hours bring in more starts, and too few stop them all" {
+  tab = open_plan()
+  set_hours(tab, "150")
+  expect shares(tab) == ["0 h", "18 h", "132 h", "0 h"] and tab.count(css(".waiting")) == 0
+  set_hours(tab, "10")
+  expect shares(tab) == ["0 h", "10 h", "0 h", "0 h"]
+  expect tab.is_visible("Nothing new is started while a follow-up is short of hours.")
+  set_hours(tab, "0")
+  expect tab.is_visible("No job can be proposed. Each one's reason is below.")
+}
+
+test "hours that make no sense aren't taken" {
+  tab = open_plan()
+  for hours in ["-5", "lots", "", "1000000"] {
+    set_hours(tab, hours)
+    expect shares(tab) == ["0 h", "18 h", "46 h", "16 h"]
+  }
+}
+
+test "work that's logged uses up hours, even when it runs over" {
+  tab = open_plan()
+  log_visit(tab, "Beaver pond")
+  expect shares(tab) == ["25 h", "18 h", "21 h", "16 h"]
+  tab.click("Log a visit to Trailhead ditch")
+  tab.type("Hours spent", "60")
+  tab.click("Save visit")
+  expect shares(tab) == ["85 h", "0 h", "0 h", "0 h"]
+  expect tab.is_visible(
+    "The visits that are logged took 5 h more than the season has, so nothing more is proposed."
+  )
+}
+
+test "setting a start aside frees its hours for the next" {
+  tab = open_plan()
+  set_hours(tab, "104")
+  expect new_starts(tab) == ["Beaver pond", "Trailhead ditch"]
+  tab.click("Set aside Beaver pond")
+  expect new_starts(tab) == ["Quarry Road culvert", "Sycamore bar"]
+  tab.click("Bring back Beaver pond")
+  expect new_starts(tab) == ["Beaver pond", "Trailhead ditch"]
+}
+
+test "a slide through the hours is undone in one step" {
+  tab = open_plan()
+  tab.click("Set aside Beaver pond")
+  for hours in ["90", "100", "110"] { tab.type("Try more or fewer hours", hours) }
+  expect tab.value("Hours available") == "110"
+  tab.click("Undo")
+  expect tab.value("Hours available") == "80" and tab.is_visible("Bring back Beaver pond")
+}

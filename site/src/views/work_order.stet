@@ -1,0 +1,138 @@
+// The jobs that are proposed, in the order to do them, and those that have to wait.
+import ../dialogs
+import ../moves
+import ../rules/budget { Hold, Job }
+import ../rules/months { Month, describe, has_seeded_by, onset }
+import ../rules/survey { Status, kin_below }
+import ../state
+import ../words
+
+pub view WorkOrder() {
+  <section class="panel">
+    <header>
+      <h2>"Work order"</h2>
+      <p>"The earliest seeders come first, each from upstream down."</p>
+    </header>
+    if state.plan.jobs.is_empty() {
+      <p class="muted">
+        if state.statuses.all(status => status.due is none) {
+          "Nothing more is due this season."
+        } else {
+          "No job can be proposed. Each one's reason is below."
+        }
+      </p>
+    }
+    <ol class="jobs proposed" tabindex="-1">
+      for place, job in state.plan.jobs key state.statuses[job.at].patch.id {
+        <JobRow job={job} place={place + 1} note={purpose(job)}/>
+      }
+    </ol>
+  </section>
+}
+
+pub view WaitingList() {
+  if not state.plan.waiting.is_empty() or not state.plan.set_aside.is_empty() {
+    <section class="panel">
+      <header><h2>"Waiting"</h2><p>"These are due, but aren't in the plan."</p></header>
+      <ul class="jobs waiting" tabindex="-1">
+        for left in state.plan.waiting key state.statuses[left.job.at].patch.id {
+          <JobRow job={left.job} place={none} note={reason(left.hold)}/>
+        }
+        for job in state.plan.set_aside key state.statuses[job.at].patch.id {
+          <JobRow job={job} place={none} note="You set this aside for {state.season}."/>
+        }
+      </ul>
+    </section>
+  }
+}
+
+view JobRow(job: Job, place: Int?, note: Str) {
+  live status = state.statuses[job.at]
+  live patch = @status.patch
+
+  <li data-hue={state.hue_of(@patch.species)} data-work={job.work.name}>
+    if place is some(number) { <span class="place">"{number}"</span> }
+    <div class="what">
+      <h3>
+        <button
+          class="plain name"
+          aria-label="Open {@patch.name}"
+          on.click={dialogs.open_sheet(@patch.id)}
+        >
+          {@patch.name}
+        </button>
+      </h3>
+      <span class="work">"{job.work.label} · {words.hours(job.hours)}"</span>
+      <p class="muted">
+        <span class="species-dot"></span>"{@status.species.name} · {words.area(@patch.area)}"
+      </p>
+      <p class="note">{note}</p>
+    </div>
+    <Calendar seeding={@patch.seeding}/>
+    <div class="buttons">
+      if place is not none {
+        <button
+          class="small"
+          aria-label="Log a visit to {@patch.name}"
+          on.click={dialogs.open(:visit(@patch.id, @status.likely_finding()))}
+        >
+          "Log visit"
+        </button>
+      }
+      if job.is_aside {
+        <button
+          class="small"
+          aria-label="Bring back {@patch.name}"
+          on.click={moves.set_aside(@patch.id, false)}
+        >
+          "Bring back"
+        </button>
+      } else {
+        <button
+          class="small ghost"
+          aria-label="Set aside {@patch.name}"
+          on.click={moves.set_aside(@patch.id, true)}
+        >
+          "Set aside"
+        </button>
+      }
+    </div>
+  </li>
+}
+
+view Calendar(seeding: [Month]) {
+  live is_late = has_seeded_by(seeding, state.month)
+
+  <div class="calendar">
+    <div role="img" aria-label="Seeds {describe(seeding)}">
+      for month in Month.all {
+        <span class.seeding={seeding.has(month)} class.now={month == state.month}>
+          {month.short.first_bytes(1)}
+        </span>
+      }
+    </div>
+    <small class.late={@is_late}>
+      if @is_late { "Seeding has begun: go soon" } else { "Go before {onset(seeding).label}" }
+    </small>
+  </div>
+}
+
+fn purpose(job: Job) -> Text {
+  status = state.statuses[job.at]
+  below = kin_below(state.statuses, job.at).map(it => it.patch.name)
+  match job.work {
+    :inspection => "If it's empty, that makes {status.run + 1} of {status.species.empty_seasons}."
+    :spot_check => "It's had its run, but seed may come up until {status.seed_until}."
+    :start | :follow_up if not below.is_empty() => "Protects {words.names(below)}."
+    :follow_up => "Seedlings may come up until {status.seed_until}."
+    :start => "Nothing upstream is left untreated."
+  }
+}
+
+fn reason(hold: Hold) -> Text {
+  match hold {
+    :upstream(above) => "{state.name_at(above)} would reseed it, so that has to be treated first."
+    :follow_ups_first => "Nothing new is started while a follow-up is short of hours."
+    :too_long => "It doesn't fit in the {words.hours(max(0, state.plan.spare()))} left."
+  }
+}
