@@ -12,6 +12,7 @@
   --seed-text: light-dark(#a8450c, #f5a66b);
   --follow-up: light-dark(#28678f, #7dbbe3);
   --new-start: light-dark(#4d7c1c, #a6d06c);
+  --new-start-fill: light-dark(#93bd57, #a6d06c);
 
   --found: light-dark(#b13c35, #f08c82);
   --treated: light-dark(#8d6508, #e2b653);
@@ -59,6 +60,7 @@ button.name:hover { background: none; text-decoration: underline }
 .link-picker { display: grid; gap: 0.35rem }
 .effect { display: block; padding: 0.7rem 0.9rem; border-radius: var(--radius); background: var(--muted) }
 
+[role="tabpanel"] { padding-top: 0.9rem }
 .screen { display: grid; grid-template-columns: minmax(0, 1fr); gap: 0.9rem }
 
 .panel { min-width: 0; padding: 1rem 1.2rem; border: 1px solid var(--border); border-radius: 0.9rem; background: var(--card) }

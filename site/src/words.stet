@@ -1,5 +1,6 @@
 // Sentences that more than one view shows.
 import ./rules/board { Refusal }
+import ./rules/forecast { Commitment }
 import ./rules/history { Season }
 import ./rules/survey { Status }
 
@@ -44,6 +45,12 @@ pub fn run_progress(status: Status) -> Text {
 pub fn buried_seed(status: Status, now: Int) -> Text {
   if status.seed_until < now { return "Buried seed should be spent" }
   "Buried seed may last to {status.seed_until}"
+}
+
+pub fn commitment(ahead: Commitment, now: Int) -> Text {
+  span = ahead.hours.size
+  caution = if ahead.is_open_ended { " It will take longer until upstream is treated." } else { "" }
+  "{hours(ahead.hours.sum())} over {seasons(span)}, through {now + span}.{caution}"
 }
 
 pub fn explain(refusal: Refusal) -> Text {

@@ -7,6 +7,7 @@ h2 { margin: 0; font-size: 1.6rem; overflow-wrap: anywhere }
 h3 { display: flex; align-items: baseline; justify-content: space-between; margin: 0; font-size: 1.1rem }
 h3 small { font: 0.85rem var(--font-sans); color: var(--muted-foreground) }
 section { display: grid; gap: 0.5rem }
+.work-ahead p { margin: 0 }
 
 .steps { display: grid; grid-template-columns: repeat(4, 1fr); gap: 3px }
 .steps button { min-width: 0; padding-inline: 0; color: var(--stage); background: color-mix(in oklab, var(--stage) 10%, transparent) }

@@ -9,6 +9,7 @@ import ../rules/patch { Patch }
 import ../rules/survey { Status }
 import ../state
 import ../words
+import ./forecast_panel { HoursAhead }
 import ./patch_card { SeedFacts }
 import ./season_marks { SeasonMark }
 
@@ -50,6 +51,7 @@ pub view PatchSheet(status: Status) {
       <Neighbors label="Gets water from" ids={state.board.stream.linked_to(@patch.id)}/>
       <Neighbors label="Flows down to" ids={@patch.downstream}/>
     </section>
+    <WorkAhead id={@patch.id}/>
     <section>
       <h3>"Seasons" <small>{words.run_progress(status)}</small></h3>
       <SeasonLog patch={@patch}/>
@@ -62,6 +64,18 @@ pub view PatchSheet(status: Status) {
       <button class="ghost danger" on.click={moves.remove_patch(@patch.id)}>"Remove patch"</button>
     </footer>
   </dialog.Sheet>
+}
+
+view WorkAhead(id: Int) {
+  if state.board.stream.position_of(id) is some(at) and state.outlook.for_patch(at) is some(ahead) {
+    <section class="work-ahead">
+      <h3>
+        if ahead.is_new { "Hours ahead, once it's started" } else { "Hours ahead" }
+      </h3>
+      <p>{words.commitment(ahead, state.season)}</p>
+      <HoursAhead ahead={ahead}/>
+    </section>
+  }
 }
 
 view Neighbors(label: Str, ids: [Int]) {

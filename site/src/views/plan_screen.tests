@@ -1,5 +1,5 @@
 import test_tabs { BrowserTab, css }
-import ../helpers { log_visit, on_card, open_plan, set_hours }
+import ../helpers { log_visit, open_plan, set_hours }
 
 with test_tabs
 
@@ -94,4 +94,48 @@ test "a slide through the hours is undone in one step" {
   expect tab.value("Hours available") == "110"
   tab.click("Undo")
   expect tab.value("Hours available") == "80" and tab.is_visible("Bring back Beaver pond")
+}
+
+test "each new start shows what it commits the stewards to" {
+  tab = open_plan()
+  expect tab.texts(css(".starts h3")) == [
+    "Beaver pond",
+    "Trailhead ditch",
+    "Quarry Road culvert if it were started",
+    "Sycamore bar if it were started",
+  ]
+  expect tab.texts(css(".starts p")) == [
+    "25 h now, then 17 h over 3 seasons, through 2030.",
+    "21 h now, then 28 h over 7 seasons, through 2034.",
+    "68 h now, then 63 h over 6 seasons, through 2033.",
+    "18 h now, then 22 h over 7 seasons, through 2034. It will take longer until upstream is treated.",
+  ]
+  expect tab.texts(css(".starts > li:first-child .ahead li")) == ["13 2028", "2 2029", "2 2030"]
+  tab.click("Open Old mill race")
+  expect tab.texts(css(".work-ahead p")) == ["11 h over 7 seasons, through 2034."]
+}
+
+// The work under way after 2027 is the mill's 4, 2, 1, 1, 1, 1, 1, the hollow's 2 for seven
+// seasons, the willow's 1 for two, the canoe launch's 1 for four, and in 2028 the footbridge's 1,
+// the flats' 2 and the schoolhouse's 1.
+test "the chart adds up every patch's hours in each season" {
+  tab = open_plan()
+  expect tab.texts(css(".chart b")) == ["64", "36", "14", "9", "6", "5", "5", "5"]
+  expect tab.attribute(css(".chart li:nth-child(2)"), "aria-label")
+    == "2028: 12 h under way, 24 h from new starts"
+  expect tab.texts(css(".summary")) == [
+    "This plan leaves 80 hours of follow-up, through 2034. The new starts account for 45 of them.",
+  ]
+}
+
+test "the bars are drawn to scale" {
+  tab = open_plan()
+  heights = [".chart .now .earlier", ".chart .now .new", ".chart li:nth-child(2) .new"].map(
+    bar => tab.bounding_box(css(bar)).height
+  )
+  expect heights.map(height => (18.0 * height / heights[0]).round()) == [18.0, 46.0, 24.0]
+  widths = ["follow_ups", "new_starts", "spare"].map(
+    share => tab.bounding_box(css(".bar [data-share={share}]")).width
+  )
+  expect widths.map(width => (18.0 * width / widths[0]).round()) == [18.0, 46.0, 16.0]
 }
