@@ -5,6 +5,7 @@ import widgets/tooltips
 import ./dialogs
 import ./state
 import ./views/board_screen { BoardScreen }
+import ./views/close_season_form { CloseSeasonForm }
 import ./views/patch_form { PatchForm }
 import ./views/patch_sheet { PatchSheet }
 import ./views/plan_screen { PlanScreen }
@@ -49,6 +50,7 @@ view Page() {
 
 view OpenForm(form: dialogs.Form) {
   match form {
+    :close_season(season) => <CloseSeasonForm key={season} season={season}/>
     :new_patch => <PatchForm key="new" saved={none}/>
     :edit_patch(id) => if state.board.patch(id) is some(patch) {
       <PatchForm key={id} saved={patch}/>

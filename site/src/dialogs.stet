@@ -2,7 +2,11 @@
 import ./rules/history { Finding }
 import ./state
 
-pub type Form = visit(patch: Int, finding: Finding) | new_patch | edit_patch(Int)
+pub type Form =
+  | visit(patch: Int, finding: Finding)
+  | new_patch
+  | edit_patch(Int)
+  | close_season(Int)
 
 pub var form: Form? = none
 
@@ -13,10 +17,11 @@ live is_sheet_stale = @sheet is some(id) and state.board.patch(id) is none
 
 live is_form_stale = match @form {
   some(:visit(id, _)) | some(:edit_patch(id)) => state.board.patch(id) is none
+  some(:close_season(season)) => season != state.season
   else => false
 }
 
-// Another tab may remove what's open here.
+// Another tab may remove the patch that's open here, or close the season first.
 task close_what_has_gone {
   restart on @is_sheet_stale, @is_form_stale
 

@@ -29,6 +29,9 @@ pub view TopBar() {
       >
         <Icon name={icons.redo_2}/>
       </button>
+      <button on.click={dialogs.open(:close_season(state.season))}>
+        <Icon name={icons.calendar_check}/>"Close {state.season} season"
+      </button>
       <button class="primary" on.click={dialogs.open(:new_patch)}>
         <Icon name={icons.plus}/>"Add patch"
       </button>

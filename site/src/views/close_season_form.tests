@@ -1,0 +1,54 @@
+import test_tabs { BrowserTab, css, open_tab, wait }
+import ../helpers { column, log_visit, on_card }
+
+with test_tabs
+
+fn close(tab: BrowserTab, season: Int) {
+  tab.click("Close {season} season")
+  tab.click("Start {season + 1}")
+}
+
+test "closing a season warns of the runs that it will break, and then breaks them" {
+  tab = open_tab("/")
+  log_visit(tab, "Footbridge bend")
+  tab.click("Close 2027 season")
+  expect tab.texts(css(".unfinished .loss")) == ["Canoe launch loses its run of 2 empty seasons."]
+  expect tab.count(css(".unfinished li")) == 11
+  tab.type("Volunteer hours in 2028", "95")
+  tab.click("Start 2028")
+  expect on_card(tab, "Canoe launch", ".run") == ["0 of 3 empty seasons"]
+  expect on_card(tab, "Footbridge bend", ".run") == ["2 of 2 empty seasons"]
+  expect column(tab, "cleared") == ["Heron flats", "Schoolhouse bank"]
+
+  // Its follow-up was missed, so it seeded in 2027 and will again in 2028.
+  expect on_card(tab, "Old mill race", ".facts li") == ["Buried seed may last to 2035"]
+  tab.click("Season plan")
+  expect tab.value("Hours available") == "95"
+}
+
+test "a season isn't closed twice from two tabs" {
+  tab = open_tab("/")
+  tab.click("Close 2027 season")
+  close(open_tab("/"), 2027)
+  wait(1s)
+  expect tab.count(css("dialog")) == 0 and tab.is_visible("Close 2028 season")
+}
+
+test "a patch goes from found to cleared in the seasons that its forecast gave" {
+  tab = open_tab("/")
+  for season in 2027..=2030 {
+    expect not tab.is_visible("Mark Beaver pond cleared")
+    log_visit(tab, "Beaver pond")
+    close(tab, season)
+  }
+
+  tab.click("Mark Beaver pond cleared")
+  tab.click("Open Beaver pond")
+  expect tab.texts(css(".log p > span")) == [
+    "Jan: Inspected, and found none · 2 h",
+    "Jan: Inspected, and found none · 2 h",
+    "Jan: Treated the plants · 13 h",
+    "Mar: Treated the plants · 25 h",
+  ]
+  expect column(tab, "cleared").has("Beaver pond")
+}
