@@ -9,12 +9,15 @@ import ./views/close_season_form { CloseSeasonForm }
 import ./views/patch_form { PatchForm }
 import ./views/patch_sheet { PatchSheet }
 import ./views/plan_screen { PlanScreen }
+import ./views/species_form { SpeciesForm }
+import ./views/species_screen { SpeciesScreen }
 import ./views/top_bar { TopBar }
 import ./views/visit_form { VisitForm }
 
 table Screen | label: Str {
   board      | "Board"
   plan       | "Season plan"
+  species    | "Species and rules"
 }
 
 var screen = Screen.board
@@ -36,6 +39,7 @@ view Page() {
         match @screen {
           :board => <BoardScreen/>
           :plan => <PlanScreen/>
+          :species => <SpeciesScreen/>
         }
       </tabs.Panel>
     </main>
@@ -50,6 +54,10 @@ view Page() {
 
 view OpenForm(form: dialogs.Form) {
   match form {
+    :new_species => <SpeciesForm key="new" saved={none}/>
+    :edit_species(id) => if state.board.species.first_where(it => it.id == id) is some(kind) {
+      <SpeciesForm key={id} saved={kind}/>
+    }
     :close_season(season) => <CloseSeasonForm key={season} season={season}/>
     :new_patch => <PatchForm key="new" saved={none}/>
     :edit_patch(id) => if state.board.patch(id) is some(patch) {

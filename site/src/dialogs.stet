@@ -6,6 +6,8 @@ pub type Form =
   | visit(patch: Int, finding: Finding)
   | new_patch
   | edit_patch(Int)
+  | new_species
+  | edit_species(Int)
   | close_season(Int)
 
 pub var form: Form? = none
@@ -17,11 +19,12 @@ live is_sheet_stale = @sheet is some(id) and state.board.patch(id) is none
 
 live is_form_stale = match @form {
   some(:visit(id, _)) | some(:edit_patch(id)) => state.board.patch(id) is none
+  some(:edit_species(id)) => not state.board.species.any(kind => kind.id == id)
   some(:close_season(season)) => season != state.season
   else => false
 }
 
-// Another tab may remove the patch that's open here, or close the season first.
+// Another tab may remove what's open here, or close the season first.
 task close_what_has_gone {
   restart on @is_sheet_stale, @is_form_stale
 

@@ -59,23 +59,25 @@ pub fn set_aside(id: Int, is_aside: Bool) {
 pub fn remove_patch(id: Int) {
   name = copy (state.board.patch(id)?.name else return)
   dialogs.close_sheet()
-  state.change(board => board.remove_patch(id)) catch refusal {
-    return refuse(words.explain(refusal))
-  }
-
-  offer_undo("Removed {name} and its links.")
+  discard("Removed {name} and its links.", board => board.remove_patch(id))
 }
 
 pub fn remove_visit(id: Int, visit_id: Int) {
-  state.change(board => board.remove_visit(id, visit_id)) catch refusal {
-    return refuse(words.explain(refusal))
-  }
+  discard("Removed the visit.", board => board.remove_visit(id, visit_id))
+}
 
-  offer_undo("Removed the visit.")
+pub fn remove_species(id: Int) {
+  discard("Removed the species.", board => board.remove_species(id))
+}
+
+// Makes a change that loses something, and offers to undo it.
+pub fn discard(news: Str, make_change: pure fn(edit Board) fails Refusal) {
+  state.change(make_change) catch refusal { return refuse(words.explain(refusal)) }
+  offer_undo(news)
 }
 
 // The toast can outlast later changes, and its button mustn't undo one of those instead.
-pub action offer_undo(news: Text) {
+action offer_undo(news: Text) {
   overlap if running
 
   changed = copy state.board

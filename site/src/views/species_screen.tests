@@ -1,0 +1,55 @@
+import test_tabs { BrowserTab, css, open_tab }
+import ../helpers { column, enter_patch, last_toast, on_card }
+
+with test_tabs
+
+fn open_species() -> BrowserTab {
+  tab = open_tab("/")
+  tab.click("Species and rules")
+  tab
+}
+
+test "the table has each species' figures" {
+  tab = open_species()
+  expect tab.texts(css("tbody td"))[..13] == [
+    "Himalayan balsam", "Jul–Oct", "2", "2", "4", "3", "",
+    "Garlic mustard", "Jun–Aug", "7", "3", "6", "2",
+  ]
+}
+
+test "a species' new figures reach its cards, and can take a clearing back" {
+  tab = open_species()
+  tab.click("Edit Himalayan balsam")
+  tab.type("Empty seasons needed", "3")
+  tab.type("Years that seed lasts", "4")
+  tab.click("Save species")
+  tab.click("Board")
+  expect column(tab, "cleared") == ["Schoolhouse bank"]
+  expect on_card(tab, "Heron flats", ".run") == ["2 of 3 empty seasons"]
+  expect on_card(tab, "Heron flats", ".facts li")[0] == "Buried seed may last to 2031"
+}
+
+test "a species of one's own needs all its figures, and is then planned by them" {
+  tab = open_species()
+  tab.click("Add species")
+  tab.type("Name", "Yellow flag")
+  tab.click("August")
+  tab.type("Years that seed lasts", "3")
+  tab.click("Save species")
+  expect tab.texts(css("dialog [role=alert]")) == ["Say how long it takes to treat."]
+  tab.type("Hours to treat 100 m²", "9")
+  tab.click("Save species")
+
+  tab.click("Board")
+  enter_patch(tab, "Pond edge", "Yellow flag", "150")
+  tab.click("Save patch")
+  expect on_card(tab, "Pond edge", ".planned, .patch[aria-label='Pond edge'] .facts li")
+    == ["Buried seed may last to 2030", "New start · 14 h"]
+}
+
+test "a species that's in use isn't removed" {
+  tab = open_species()
+  tab.click("Remove Giant hogweed")
+  expect last_toast(tab) == "Some patches are of this species. Change or remove those first."
+  expect tab.is_visible("Giant hogweed")
+}
