@@ -1,9 +1,12 @@
 // A stewardship board that carries weed patches from found to cleared over several seasons.
+import widgets/dialog
 import widgets/tabs
 import widgets/toasts
 import widgets/tooltips
 import ./dialogs
 import ./state
+import ./views/backup_dialog { BackupDialog }
+import ./views/board_forms { NewBoardForm, RenameForm }
 import ./views/board_screen { BoardScreen }
 import ./views/close_season_form { CloseSeasonForm }
 import ./views/patch_form { PatchForm }
@@ -11,7 +14,7 @@ import ./views/patch_sheet { PatchSheet }
 import ./views/plan_screen { PlanScreen }
 import ./views/species_form { SpeciesForm }
 import ./views/species_screen { SpeciesScreen }
-import ./views/top_bar { TopBar }
+import ./views/top_bar { Banners, TopBar }
 import ./views/visit_form { VisitForm }
 
 table Screen | label: Str {
@@ -25,6 +28,7 @@ var screen = Screen.board
 view Page() {
   <div class="page">
     <TopBar/>
+    <Banners/>
     <main>
       <tabs.Tabs
         id="screens"
@@ -47,6 +51,7 @@ view Page() {
       <PatchSheet status={status}/>
     }
     if dialogs.form is some(form) { <OpenForm form={form}/> }
+    <dialog.ConfirmDialog/>
     <toasts.ToastList/>
     <tooltips.Tooltips/>
   </div>
@@ -58,10 +63,13 @@ view OpenForm(form: dialogs.Form) {
     :edit_species(id) => if state.board.species.first_where(it => it.id == id) is some(kind) {
       <SpeciesForm key={id} saved={kind}/>
     }
+    :new_board => <NewBoardForm/>
+    :rename => <RenameForm/>
+    :backups => <BackupDialog/>
     :close_season(season) => <CloseSeasonForm key={season} season={season}/>
     :new_patch => <PatchForm key="new" saved={none}/>
     :edit_patch(id) => if state.board.patch(id) is some(patch) {
-      <PatchForm key={id} saved={patch}/>
+      <PatchForm key={id} saved={copy patch}/>
     }
     :visit(id, finding) => if state.status_of(id) is some(status) {
       <VisitForm key={id} status={status} expected={finding}/>

@@ -9,6 +9,9 @@ pub type Form =
   | new_species
   | edit_species(Int)
   | close_season(Int)
+  | new_board
+  | rename
+  | backups
 
 pub var form: Form? = none
 

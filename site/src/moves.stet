@@ -1,7 +1,9 @@
 // What it means to move a card. A column says what's known about a patch, so most moves ask for the
 // visit that would put the card there.
+import widgets/dialog
 import widgets/toasts
 import ./dialogs
+import ./example { example_board }
 import ./rules/board { Board, Refusal }
 import ./rules/history { Stage }
 import ./rules/survey { Status }
@@ -68,6 +70,32 @@ pub fn remove_visit(id: Int, visit_id: Int) {
 
 pub fn remove_species(id: Int) {
   discard("Removed the species.", board => board.remove_species(id))
+}
+
+pub fn may_replace_board(detail: Str) -> Bool {
+  await dialog.confirm(
+    "Replace {state.board.name}?",
+    detail: detail,
+    accept: "Replace it",
+    is_destructive: true,
+  )
+}
+
+pub fn replace_board(news: Str, next: Board) {
+  dialogs.close()
+  discard(news, board => board = next)
+}
+
+pub action load_example() {
+  skip if running
+
+  if await may_replace_board("To keep it, cancel and download a backup first.") {
+    replace_board("Loaded the example.", example_board(state.this_year))
+  }
+}
+
+pub fn reopen_season() {
+  apply("The {state.season - 1} season is open again.", board => board.reopen_season())
 }
 
 // Makes a change that loses something, and offers to undo it.

@@ -28,6 +28,7 @@ live store = storage.slot(
 )
 
 pub live board = @store.value
+pub live is_unreadable = @store.is_unreadable
 pub live can_undo = @steps.can_undo()
 pub live can_redo = @steps.can_redo()
 pub live season = @board.season

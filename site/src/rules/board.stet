@@ -14,7 +14,8 @@ pub type Board {
   pub readonly season: Year,
   pub readonly species: List<Species>,
   pub readonly stream: Stream,
-  next_id: Int,  // Patches, visits and species all take their ids from this.
+  closed_hours: List<Hours> = [],  // What each closed season had, in case it's reopened.
+  next_id: Int,                    // Patches, visits and species all take their ids from this.
 }
 
 pub Board is Json
@@ -198,6 +199,7 @@ pub fn Board.remove_species(edit self, id: Int) {
 // From here on, a patch that had no visit in the old season has skipped it.
 pub fn Board.close_season(edit self, next_hours: Hours) {
   @season = Year.of(@season + 1) else fail Refusal.no_such_season
+  @closed_hours.push(@hours)
   @hours = next_hours
 }
 
@@ -209,4 +211,5 @@ pub fn Board.reopen_season(edit self) {
   }
 
   @season = earlier
+  @hours = @closed_hours.pop() else @hours
 }

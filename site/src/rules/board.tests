@@ -71,6 +71,7 @@ test "a season can be reopened until the next one has records" {
   var board = board_of([patch(1)])
   board.close_season(50)
   board.reopen_season()
+  expect (board.season, board.hours) == (2020, 1000)
   board.close_season(60)
   board.log_visit(id_of(board, 1), visit(2021, :treated))
   expect board.reopen_season() fails :season_has_records

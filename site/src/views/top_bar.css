@@ -5,3 +5,9 @@ hgroup p { margin: 0; font-size: 0.7rem; font-weight: 600; letter-spacing: 0.09e
 h1 { margin: 0; font-size: 1.65rem; line-height: 1.15; overflow-wrap: anywhere }
 
 .tools { display: flex; flex-wrap: wrap; align-items: center; gap: 0.4rem }
+
+.example { margin: 0 0 0.2rem; padding: 0.4rem 0.8rem; border-radius: var(--radius); background: color-mix(in oklab, var(--primary) 10%, var(--paper)); font-size: 0.9rem }
+
+@media print {
+  .tools, .example { display: none }
+}

@@ -1,6 +1,8 @@
 // The board's name, and the buttons that work on all of it.
 import icons { Icon }
+import widgets/menus
 import ../dialogs
+import ../moves
 import ../state
 
 pub view TopBar() {
@@ -35,6 +37,33 @@ pub view TopBar() {
       <button class="primary" on.click={dialogs.open(:new_patch)}>
         <Icon name={icons.plus}/>"Add patch"
       </button>
+      <BoardMenu/>
     </div>
   </header>
+}
+
+view BoardMenu() {
+  <menus.Menu aria-label="More" class="ghost icon">
+    view label() { <Icon name={icons.ellipsis_vertical}/> }
+    <menus.MenuItem on.click={dialogs.open(:backups)}>"Back up or open a file"</menus.MenuItem>
+    <menus.MenuItem on.click={dialogs.open(:rename)}>"Rename the board"</menus.MenuItem>
+    <menus.MenuItem on.click={moves.reopen_season()}>
+      "Reopen the {state.season - 1} season"
+    </menus.MenuItem>
+    <menus.MenuItem on.click={dialogs.open(:new_board)}>"Start a new board"</menus.MenuItem>
+    <menus.MenuItem on.click={moves.load_example()}>"Load the example"</menus.MenuItem>
+  </menus.Menu>
+}
+
+pub view Banners() {
+  if state.is_unreadable {
+    <p class="alert danger" role="alert">
+      "The board that was saved here can't be read, so this is the example. If you have a backup, open it from the menu."
+    </p>
+  } else if state.board.is_example {
+    <p class="example">
+      "This is an example to play with. Drag Beaver pond to Treated, and watch its seed stop. "
+      <button class="link" on.click={dialogs.open(:new_board)}>"Start your own board"</button>
+    </p>
+  }
 }

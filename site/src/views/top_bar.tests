@@ -1,0 +1,90 @@
+import test_tabs { BrowserTab, css, open_tab, wait }
+import ../helpers { column, enter_patch, last_toast, log_visit }
+
+with test_tabs
+
+fn pick(tab: BrowserTab, item: Str) {
+  tab.click("More")
+  tab.click(item)
+}
+
+fn start_own_board(tab: BrowserTab) {
+  tab.click("Start your own board")
+  tab.type("Name", "Mill Brook")
+  tab.click("Start board")
+}
+
+fn open_file(tab: BrowserTab, bytes: [u8]) {
+  tab.add_file("board.json", "application/json", bytes)
+  tab.type(css("input[type=file]"), "board.json")
+  wait(1s)
+}
+
+test "a new board is empty on every screen, and takes its first patch" {
+  tab = open_tab("/")
+  start_own_board(tab)
+  expect tab.is_visible("No patches yet") and not tab.is_visible("Start your own board")
+  tab.click("Season plan")
+  expect tab.is_visible("Nothing more is due this season.")
+  expect tab.is_visible("This plan leaves no work for later seasons.")
+  enter_patch(tab, "Ford", "Giant hogweed", "50")
+  tab.click("Save patch")
+  tab.reload()
+  expect tab.texts(css("h1")) == ["Mill Brook"]
+    and tab.texts(css(".planned")) == ["New start · 6 h"]
+}
+
+test "the example only replaces a board once that's confirmed" {
+  tab = open_tab("/")
+  start_own_board(tab)
+  pick(tab, "Load the example")
+  tab.click("Cancel")
+  expect tab.texts(css("h1")) == ["Mill Brook"]
+  pick(tab, "Load the example")
+  tab.click("Replace it")
+  expect tab.count(css(".patch")) == 12
+}
+
+test "a backup carries a board to another browser" {
+  tab = open_tab("/")
+  log_visit(tab, "Beaver pond")
+  pick(tab, "Rename the board")
+  tab.type("Name", "Our creek")
+  tab.click("Rename")
+  pick(tab, "Back up or open a file")
+  tab.click("Download a backup")
+
+  other = open_tab("/", browser: "laptop")
+  pick(other, "Back up or open a file")
+  open_file(other, tab.downloads()[0].body)
+  other.click("Replace it")
+  expect other.texts(css("h1")) == ["Our creek"] and column(other, "treated").has("Beaver pond")
+}
+
+test "a file that isn't a board changes nothing" {
+  tab = open_tab("/")
+  pick(tab, "Back up or open a file")
+  open_file(tab, `{"name":"Half a board"}`)
+  expect tab.is_visible("That file isn't a board's backup, or it's damaged. Nothing has changed.")
+  expect tab.count(css(".patch")) == 12
+}
+
+test "a saved board that's damaged is reported, and isn't thrown away" {
+  tab = open_tab("/")
+  tab.store(:local, "weed-board", "damaged")
+  tab.reload()
+  expect tab.has_text(css("[role=alert].danger"), "can't be read")
+  log_visit(tab, "Beaver pond")
+  expect tab.stored(:local, "weed-board.unread") == "damaged"
+}
+
+test "a season that was closed by mistake can be reopened, until it has records" {
+  tab = open_tab("/")
+  tab.click("Close 2027 season")
+  tab.click("Start 2028")
+  tab.reload()
+  pick(tab, "Reopen the 2027 season")
+  expect tab.texts(css(".run")).has("2 of 3 empty seasons")
+  pick(tab, "Reopen the 2026 season")
+  expect last_toast(tab) == "This season has records in it. Remove those first."
+}
