@@ -67,3 +67,8 @@ button.name:hover { background: none; text-decoration: underline }
 .panel > header { display: flex; flex-wrap: wrap; align-items: baseline; justify-content: space-between; gap: 0.1rem 1rem; margin-bottom: 0.5rem }
 .panel h2 { margin: 0; font-size: 1.25rem }
 .panel > header p { margin: 0; font-size: 0.85rem; color: var(--muted-foreground) }
+
+@media print {
+  body { background: none; print-color-adjust: exact }
+  [role="tablist"] { display: none }
+}

@@ -1,8 +1,10 @@
 // A stewardship board that carries weed patches from found to cleared over several seasons.
 import widgets/dialog
+import widgets/shortcuts
 import widgets/tabs
 import widgets/toasts
 import widgets/tooltips
+import ./commands
 import ./dialogs
 import ./state
 import ./views/backup_dialog { BackupDialog }
@@ -17,30 +19,27 @@ import ./views/species_screen { SpeciesScreen }
 import ./views/top_bar { Banners, TopBar }
 import ./views/visit_form { VisitForm }
 
-table Screen | label: Str {
-  board      | "Board"
-  plan       | "Season plan"
-  species    | "Species and rules"
-}
-
-var screen = Screen.board
-
 view Page() {
-  <div class="page">
+  var listener = shortcuts.Listener()
+
+  <div
+    class="page"
+    on.keydown={if @listener.press(event, commands.all) is some(order) { commands.run(order) }}
+  >
     <TopBar/>
     <Banners/>
     <main>
       <tabs.Tabs
         id="screens"
         aria-label="Screens"
-        items={Screen.all}
-        selected={@screen}
-        on.select={@screen = value}
+        items={commands.Screen.all}
+        selected={commands.screen}
+        on.select={commands.run(:show(value))}
       >
         view label(tab) { {tab.label} }
       </tabs.Tabs>
       <tabs.Panel id="screens">
-        match @screen {
+        match commands.screen {
           :board => <BoardScreen/>
           :plan => <PlanScreen/>
           :species => <SpeciesScreen/>
@@ -64,6 +63,7 @@ view OpenForm(form: dialogs.Form) {
       <SpeciesForm key={id} saved={kind}/>
     }
     :new_board => <NewBoardForm/>
+    :finder => <Finder/>
     :rename => <RenameForm/>
     :backups => <BackupDialog/>
     :close_season(season) => <CloseSeasonForm key={season} season={season}/>
@@ -75,4 +75,12 @@ view OpenForm(form: dialogs.Form) {
       <VisitForm key={id} status={status} expected={finding}/>
     }
   }
+}
+
+view Finder() {
+  <shortcuts.Palette
+    commands={commands.all.filter(command => command.id != :find)}
+    on.run={commands.run(value)}
+    on.close={if dialogs.form == :finder { dialogs.close() }}
+  />
 }

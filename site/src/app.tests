@@ -141,3 +141,39 @@ test "changes are saved, and undo never takes back another tab's work" {
   tab.reload()
   expect column(tab, "found") == ["Quarry Road culvert", "Trailhead ditch"]
 }
+
+test "the keys find a patch, change screens and undo" {
+  tab = open_tab("/")
+  log_visit(tab, "Beaver pond")
+  tab.press("ctrl+z")
+  expect column(tab, "found").has("Beaver pond")
+  tab.press("g")
+  tab.press("p")
+  expect tab.is_visible("Work order")
+  tab.press("ctrl+k")
+  tab.type(css("dialog input"), "heron")
+  tab.press("enter")
+  expect tab.texts(css("dialog h2")) == ["Heron flats"] and tab.count(css("dialog")) == 1
+}
+
+test "a command from the finder can open a form" {
+  tab = open_tab("/")
+  tab.click("Find a patch")
+  tab.type(css("dialog input"), "add a")
+  tab.press("enter")
+  expect tab.texts(css("dialog h2")) == ["Add a patch"]
+}
+
+test "every screen fits a phone" {
+  tab = open_tab("/")
+  tab.resize(360, 740)
+  for screen in ["Season plan", "Species and rules", "Board"] {
+    tab.click(screen)
+    expect not tab.overflows_horizontally(css("html"))
+  }
+}
+
+test "clicking about at random breaks nothing" {
+  set_time_limit(3m)
+  open_tab("/").run_random_steps(150)
+}

@@ -12,6 +12,7 @@ pub type Form =
   | new_board
   | rename
   | backups
+  | finder
 
 pub var form: Form? = none
 

@@ -14,6 +14,14 @@ pub view TopBar() {
     </hgroup>
     <div class="tools">
       <button
+        class="ghost icon wide-only"
+        aria-label="Find a patch"
+        data-tip="Find a patch or a command"
+        on.click={dialogs.open(:finder)}
+      >
+        <Icon name={icons.search}/>
+      </button>
+      <button
         class="ghost icon"
         aria-label="Undo"
         data-tip="Undo"

@@ -22,5 +22,5 @@ h3 { margin: 0; font-size: 1.05rem }
 .buttons { display: grid; gap: 0.15rem; width: 5.6rem; margin-inline-start: auto }
 
 @media print {
-  .buttons { display: none }
+  .buttons, .print { display: none }
 }

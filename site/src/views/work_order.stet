@@ -11,7 +11,10 @@ pub view WorkOrder() {
   <section class="panel">
     <header>
       <h2>"Work order"</h2>
-      <p>"The earliest seeders come first, each from upstream down."</p>
+      <p>
+        "The earliest seeders come first, each from upstream down. "
+        <button class="link print" on.click={Window.print()}>"Print"</button>
+      </p>
     </header>
     if state.plan.jobs.is_empty() {
       <p class="muted">
