@@ -20,7 +20,7 @@
   --cleared: light-dark(#2d7343, #7fcb96);
 }
 
-body { background: var(--paper) }
+html, body { background: var(--paper) }
 
 h2, h3 { font-family: var(--font-heading) }
 
@@ -64,11 +64,11 @@ button.name:hover { background: none; text-decoration: underline }
 .screen { display: grid; grid-template-columns: minmax(0, 1fr); gap: 0.9rem }
 
 .panel { min-width: 0; padding: 1rem 1.2rem; border: 1px solid var(--border); border-radius: 0.9rem; background: var(--card) }
-.panel > header { display: flex; flex-wrap: wrap; align-items: baseline; justify-content: space-between; gap: 0.1rem 1rem; margin-bottom: 0.5rem }
+.panel > header { display: flex; flex-wrap: wrap; align-items: baseline; justify-content: space-between; gap: 0.3rem 1rem; margin-bottom: 0.5rem }
 .panel h2 { margin: 0; font-size: 1.25rem }
 .panel > header p { margin: 0; font-size: 0.85rem; color: var(--muted-foreground) }
 
 @media print {
-  body { background: none; print-color-adjust: exact }
+  html, body { background: none; print-color-adjust: exact }
   [role="tablist"] { display: none }
 }

@@ -17,14 +17,12 @@ pub fn patches(count: Int) -> Text { count.with_noun("patch", "patches") }
 
 pub fn seasons(count: Int) -> Text { count.with_noun("season", "seasons") }
 
-// Lists up to two names, and counts the rest.
-pub fn names(all: [Text]) -> Text {
-  match all {
-    [] => ""
-    [only] => only
-    [first, second] => "{first} and {second}"
-    [first, ..] => "{first} and {all.size - 1} others"
-  }
+// Lists up to `most` names. If there are more, it gives the first and counts the rest.
+pub fn names(all: [Text], most: Int = 2) -> Text {
+  last = all.last() else return ""
+  if all.size == 1 { return last }
+  if all.size > most { return "{all[0]} and {all.size - 1} others" }
+  "{all[..all.size - 1].join(", ")} and {last}"
 }
 
 pub fn season_result(season: Season, is_open: Bool) -> Text {
@@ -70,3 +68,4 @@ pub fn explain(refusal: Refusal) -> Text {
 }
 
 expect names(["Ash", "Elm", "Oak"]) == "Ash and 2 others"
+expect names(["Ash", "Elm", "Oak"], most: 3) == "Ash, Elm and Oak"

@@ -5,3 +5,5 @@
 .legend { display: flex; flex-wrap: wrap; gap: 0.2rem; margin-top: 0.3rem }
 .legend button { gap: 0; border-radius: 1rem }
 .legend [aria-pressed="true"] { background: color-mix(in oklab, var(--species) 22%, var(--card)); font-weight: 600 }
+
+.panel.empty { padding-block: 3rem }

@@ -10,6 +10,7 @@
 
 header { display: flex; flex-wrap: wrap; align-items: baseline; justify-content: space-between; padding: 0.1rem 0.3rem 0.6rem }
 h2 { margin: 0; font-size: 1.2rem; color: var(--stage) }
+h2 :global(svg) { width: 1.05rem; height: 1.05rem; margin-inline-end: 0.35rem }
 header p { width: 100%; margin: 0 }
 header p, .tally { font-size: 0.8rem; color: var(--muted-foreground) }
 

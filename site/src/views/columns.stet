@@ -3,9 +3,11 @@ import extra/sortable
 import ../filter
 import ../moves
 import ../rules/history { Stage }
+import ../rules/survey { Status }
 import ../state
 import ../words
 import ./patch_card { PatchCard }
+import ./stage_icon { StageIcon }
 
 table meaning(stage: Stage) -> Str {
   :found    => "Plants are standing"
@@ -28,10 +30,8 @@ pub view Columns() {
     for at, stage in Stage.all key stage {
       <section class="stage" data-stage={stage.name}>
         <header>
-          <h2>{stage.label}</h2>
-          <span class="tally">
-            "{@lists[at].size} · {words.area(@lists[at].sum(it => it.patch.area))}"
-          </span>
+          <h2><StageIcon stage={stage}/>{stage.label}</h2>
+          <span class="tally">{tally(@lists[at])}</span>
           <p>{meaning(stage)}</p>
         </header>
         <sortable.Column board={@board} index={at} label={stage.label} class="cards">
@@ -40,4 +40,9 @@ pub view Columns() {
       </section>
     }
   </div>
+}
+
+fn tally(statuses: [Status]) -> Text {
+  if statuses.is_empty() { return "None" }
+  "{statuses.size} · {words.area(statuses.sum(status => status.patch.area))}"
 }

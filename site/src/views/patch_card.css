@@ -13,3 +13,4 @@ h3 { margin: 0 1.5rem 0 0; font-size: 1.05rem; line-height: 1.2; overflow-wrap: 
 
 footer { display: flex; flex-wrap: wrap; align-items: center; justify-content: flex-end; gap: 0.4rem; margin-top: 0.1rem }
 .planned { margin-inline-end: auto; font-size: 0.8rem; font-weight: 600 }
+footer .primary { order: 1; width: 100% }

@@ -63,7 +63,7 @@ view PlanNote(id: Int) {
   }
 }
 
-pub view SeedFacts(status: Status) {
+pub view SeedFacts(status: Status, most_names: Int = 2) {
   live at = state.board.stream.position_of(status.patch.id) else 0
   live reseeded = if status.is_seeding { kin_below(state.statuses, @at) } else { [] }
 
@@ -72,13 +72,13 @@ pub view SeedFacts(status: Status) {
     if status.is_resupplied() {
       <li class="seed">
         <Icon name={icons.waves}/>
-        "Resupplied by {words.names(status.sources.map(from => state.name_at(from)))}"
+        "Resupplied by {words.names(status.sources.map(from => state.name_at(from)), most: most_names)}"
       </li>
     }
     if not @reseeded.is_empty() {
       <li class="seed">
         <Icon name={icons.corner_right_down}/>
-        "Reseeds {words.names(@reseeded.map(it => it.patch.name))}"
+        "Reseeds {words.names(@reseeded.map(it => it.patch.name), most: most_names)}"
       </li>
     }
   </ul>

@@ -47,7 +47,7 @@ pub view PatchSheet(status: Status) {
     if not @patch.notes.is_empty() { <p class="notes">{@patch.notes}</p> }
     <section>
       <h3>"Seed and water"</h3>
-      <SeedFacts status={status}/>
+      <SeedFacts status={status} most_names={state.statuses.size}/>
       <Neighbors label="Gets water from" ids={state.board.stream.linked_to(@patch.id)}/>
       <Neighbors label="Flows down to" ids={@patch.downstream}/>
     </section>

@@ -1,42 +1,48 @@
 // A diagram of the links, with seed drifting down from each source to the patches that it reseeds.
-import icons { Icon }
 import ../dialogs
 import ../filter
 import ../rules/layout { Layout, Link, lay_out, links_of, seed_route }
 import ../rules/survey { Status }
 import ../state
+import ./map_geometry { Point, channel_for, height_of, points_of }
+import ./stage_icon { StageIcon }
 
-const usual_width = 1300.0
-const narrowest_column = 170.0
-const row_height = 62.0
-const margin = 30.0
-
-data Point { x: F64, y: F64 }
+const widest_map = 1300.0
+const narrowest_column = 135.0
 
 pub view StreamMap() {
   var pointed_at: Size? = none
+  var window_width = Window.size().0
   live grid = lay_out(state.board.stream)
   live links = links_of(state.board.stream)
   live drifts = seed_drifts(@links, @pointed_at)
-  live width = max(usual_width, F64(@grid.columns) * narrowest_column)
+  live width = max(min(widest_map, 0.9 * F64(@window_width)), F64(@grid.columns) * narrowest_column)
   live points = points_of(@grid, @width)
+  live paths = Map.of(@links, link => (link, channel_for(link, @points, height_of(@grid)).path()))
+
+  task follow_window {
+    loop {
+      await Window.wait_for(["resize"])
+      @window_width = Window.size().0
+    }
+  }
 
   <div class="map">
     <svg
-      viewBox="0 0 {@width} {F64(@grid.rows) * row_height + margin}"
-      style.min-width="{@width * 0.8}px"
+      viewBox="0 0 {@width} {height_of(@grid)}"
+      style.min-width="{@width * 0.85}px"
       role="group"
       aria-label="Map of the stream"
     >
       for link in @links key (link.from, link.to) {
-        <path class="water" d={channel(@points, @grid, link)} stroke-width={breadth(link)}/>
+        <path class="water" d={@paths.get(link)} stroke-width={breadth(link, @grid)}/>
       }
       for (link, species) in @drifts key (link.from, link.to, species) {
         <path
           class="seeds"
           data-hue={state.hue_of(species)}
           style.animation-delay="{-340 * state.hue_of(species)}ms"
-          d={channel(@points, @grid, link)}
+          d={@paths.get(link)}
           role="img"
           aria-label="Seed from {state.name_at(link.from)} to {state.name_at(link.to)}"
         />
@@ -75,41 +81,15 @@ view Marker(status: Status, point: Point, is_faded: Bool, on.point: Bool) {
   >
     if status.is_resupplied() { <circle class="alarm" r={@radius + 5.0}/> }
     <circle class="body" r={@radius}/>
-    <StageIcon status={status}/>
+    <g class="glyph" transform="translate(-7 -7)"><StageIcon stage={status.stage}/></g>
     <text y={@radius + 18.0}>{shortened(@patch.name)}</text>
   </g>
 }
 
-view StageIcon(status: Status) {
-  <g class="glyph" transform="translate(-7 -7)">
-    match status.stage {
-      :found => <Icon name={icons.sprout} width="14" height="14"/>
-      :treated => <Icon name={icons.shovel} width="14" height="14"/>
-      :watching => <Icon name={icons.eye} width="14" height="14"/>
-      :cleared => <Icon name={icons.check} width="14" height="14"/>
-    }
-  </g>
-}
-
-fn points_of(grid: Layout, width: F64) -> List<Point> {
-  column_width = width / F64(grid.columns)
-  grid.spots.map(spot => Point {
-    x: (F64(spot.column) + 0.5) * column_width,
-    y: margin + spot.row * row_height,
-  })
-}
-
-// A link that skips columns bows out, so that it doesn't seem to join the patches that it passes.
-fn channel(points: [Point], grid: Layout, link: Link) -> Text {
-  (from, to) = (points[link.from], points[link.to])
-  is_long = grid.spots[link.to].column - grid.spots[link.from].column > 1
-  (reach, bow) = if is_long { (80.0, 0.65 * row_height) } else { ((to.x - from.x) / 2.0, 0.0) }
-  "M{from.x} {from.y} C{from.x + reach} {from.y + bow} {to.x - reach} {to.y + bow} {to.x} {to.y}"
-}
-
-// The stream widens as it gathers water.
-fn breadth(link: Link) -> F64 {
-  min(20.0, 8.0 + 2.0 * F64(state.board.stream.above(link.from).size))
+// The stream widens as it gathers water. A side channel that passes other patches stays narrow.
+fn breadth(link: Link, grid: Layout) -> F64 {
+  if grid.spots[link.to].column > grid.spots[link.from].column + 1 { return 6.0 }
+  min(17.0, 8.0 + 1.5 * F64(state.board.stream.above(link.from).size))
 }
 
 // Each link that carries seed, with the seed's species. While the pointer is on a patch, that's
@@ -139,5 +119,5 @@ fn is_faded(at: Size, pointed_at: Size?) -> Bool {
 }
 
 fn shortened(name: Str) -> Text {
-  if name.size > 26 { "{name.first_bytes(24)}…" } else { name }
+  if name.char_count() > 20 { "{name.first_bytes(18)}…" } else { name }
 }

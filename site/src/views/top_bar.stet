@@ -70,7 +70,7 @@ pub view Banners() {
     </p>
   } else if state.board.is_example {
     <p class="example">
-      "This is an example to play with. Drag Beaver pond to Treated, and watch its seed stop. "
+      "This is an example to play with. Drag a card to Treated before its seeding months, and watch its seed stop. "
       <button class="link" on.click={dialogs.open(:new_board)}>"Start your own board"</button>
     </p>
   }
