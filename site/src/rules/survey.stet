@@ -42,12 +42,21 @@ pub spec fn Status.is_true_of(self, board: Board, at: Int) -> Bool {
   stream = board.stream
   0 <= at < stream.patches.size
     and @patch == stream.patches[at]
+    and board.species.has(@species)
+    and @species.id == @patch.species
+    and (@stage != :cleared or @has_earned_clearing(board.season))
     and (every from: Size { @kin_above.has(from) == stream.can_reseed(from, at) })
     and (every from: Size {
       @sources.has(from)
         == (stream.can_reseed(from, at) and stream.patches[from].is_seeding(board.season))
     })
     and (not @patch.is_left_to_seed(board.season) or @needs_treatment())
+}
+
+pub spec fn Status.has_earned_clearing(self, now: Year) -> Bool {
+  @patch.history.signed_off is some(last)
+    and last <= now
+    and @patch.history.meets_clearing_rule(last, @species.empty_seasons)
 }
 
 fn status_at(board: Board, at: Size) -> Status {
