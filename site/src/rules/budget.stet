@@ -38,16 +38,13 @@ pub fn divide(jobs: [Job], spare: Int) -> Division {
 
   var division = Division {}
   for at, job in jobs {
-    invariant division.has_true_reasons(spare)
     invariant every seen in jobs[..at] { seen.work == :start or division.lists(seen) }
 
     if job.work != :start { division.offer(job, spare) }
   }
 
-  for at, job in jobs {
+  for job in jobs {
     invariant division.has_true_reasons(spare)
-    invariant every seen in jobs { seen.work == :start or division.lists(seen) }
-    invariant every seen in jobs[..at] { division.lists(seen) }
 
     if job.work == :start { division.offer(job, spare) }
   }

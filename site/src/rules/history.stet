@@ -84,11 +84,7 @@ pub fn History.run_ending(self, last: Year) -> Size {
   claim not @was_inspected_empty(last - result)
 
   var run: Size = 0
-  while @season(last - run) == :empty {
-    invariant every year in last - run + 1..=last { @was_inspected_empty(year) }
-
-    run += 1
-  }
+  while @season(last - run) == :empty { run += 1 }
 
   run
 }

@@ -83,8 +83,6 @@ fn jobs_due(statuses: [Status], now: Int) -> List<Job> {
 
   var jobs = List<Job>()
   for at, status in statuses {
-    invariant every job in jobs { waits_for_its_kin(statuses, job) }
-
     work = status.due else continue
     untreated = status.kin_above.filter(above => statuses[above].needs_treatment())
     jobs.push(Job {
