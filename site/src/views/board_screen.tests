@@ -54,3 +54,33 @@ test "the board can be narrowed to a species, which never hides a new patch" {
   tab.click("Save patch")
   expect column(tab, "found").has("Lay-by")
 }
+
+// Where a patch's marker is drawn, such as "115.2 30".
+fn place_of(tab: BrowserTab, name: Str) -> Text {
+  transform = tab.attribute(css(".marker[aria-label^='{name}:']"), "transform") else ""
+  transform.replace("translate(", "").replace(")", "")
+}
+
+fn across(place: Str) -> F64 {
+  place.cut(' ').0.to_float() else panic("a place begins with a number")
+}
+
+test "each channel runs rightward, from its patch's marker to the next one downstream" {
+  tab = open_tab("/")
+  for chain in [
+    ["Beaver pond", "Old mill race", "Footbridge bend", "Heron flats", "Canoe launch"],
+    ["Quarry Road culvert", "Sycamore bar", "Heron flats"],
+    ["Trailhead ditch", "Fern hollow", "Willow oxbow", "Canoe launch"],
+    ["Spring seep", "Old mill race"],
+    ["Schoolhouse bank", "Willow oxbow"],
+  ] {
+    for step in 1..chain.size {
+      (from, to) = (place_of(tab, chain[step - 1]), place_of(tab, chain[step]))
+      expect across(from) < across(to)
+      expect tab.count(css(".water[d^='M{from} '][d$=' {to}']")) == 1
+    }
+  }
+
+  (from, to) = (place_of(tab, "Trailhead ditch"), place_of(tab, "Fern hollow"))
+  expect tab.count(css(".seeds[data-hue='3'][d^='M{from} '][d$=' {to}']")) == 1
+}

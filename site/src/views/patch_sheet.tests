@@ -31,11 +31,11 @@ test "removing one of its inspections puts a cleared patch back under watch" {
 test "editing a patch keeps its visits, links and months" {
   tab = open_tab("/")
   tab.click("Open Heron flats")
-  before = tab.texts(css(".patch-sheet section"))
+  before = tab.texts(css(".patch-sheet header, .patch-sheet section"))
   tab.click("Edit patch")
   tab.type("Notes", "Park at the gate.")
   tab.click("Save patch")
-  expect tab.texts(css(".patch-sheet section")) == before
+  expect tab.texts(css(".patch-sheet header, .patch-sheet section")) == before
   expect tab.texts(css(".notes")) == ["Park at the gate."]
     and column(tab, "cleared").has("Heron flats")
 }

@@ -1,5 +1,5 @@
 import test_tabs { BrowserTab, css }
-import ../helpers { log_visit, open_plan, set_hours }
+import ../helpers { enter_patch, log_visit, open_plan, set_hours }
 
 with test_tabs
 
@@ -138,4 +138,18 @@ test "the bars are drawn to scale" {
     share => tab.bounding_box(css(".bar [data-share={share}]")).width
   )
   expect widths.map(width => (18.0 * width / widths[0]).round()) == [18.0, 46.0, 16.0]
+}
+
+test "a patch that is already seeding brings its species forward, and costs a season more" {
+  tab = open_plan()
+  enter_patch(tab, "Early bank", "Himalayan balsam", "200")
+  tab.click("February")
+  tab.click("Save patch")
+  early = ".proposed li:has([aria-label='Open Early bank'])"
+  expect tab.texts(css("{early} .calendar .seeding")) == ["F", "J", "A", "S", "O"]
+  expect tab.texts(css("{early} .calendar .now")) == ["M"]
+  expect tab.texts(css("{early} .calendar small")) == ["Seeding has begun: go soon"]
+  expect tab.texts(css(".proposed h3"))[..4]
+    == ["Beaver pond", "Footbridge bend", "Heron flats", "Early bank"]
+  expect tab.texts(css(".starts p"))[1] == "8 h now, then 8 h over 4 seasons, through 2031."
 }
