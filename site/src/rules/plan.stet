@@ -31,21 +31,15 @@ pub fn plan_season(board: Board) -> Plan {
   claim result.available == board.hours and result.logged == logged
 
   // The harm would be to start on a patch that's about to be reseeded from above.
-  claim every job in result.jobs {
-    every from: Size {
-      if job.work == :start
-          and stream.can_reseed(from, job.at)
-          and stream.patches[from].is_left_to_seed(now) {
-        treats(result.jobs, from)
-      }
-    }
-  }
+  claim every job in result.jobs { is_safe_from_above(board, result.jobs, job) }
 
   statuses = survey(board)
   due = jobs_due(statuses, board.season)
   used = board.stream.patches.sum(patch => patch.history.hours_in(board.season))
   division = divide(by_priority(statuses, due.filter(job => not job.is_aside)), board.hours - used)
   jobs = in_field_order(statuses, division.funded)
+
+  // Sorting the jobs loses none of them, so those that a start waited for are still in the plan.
   prove every job in jobs { division.funded.has(job) and due.has(job) }
   prove every job in jobs { waits_for_its_kin(statuses, job) }
   prove every job in jobs {
@@ -57,16 +51,8 @@ pub fn plan_season(board: Board) -> Plan {
     every above in job.after { treats(jobs, above) }
   }
 
-  prove every job in jobs {
-    every from: Size {
-      if job.work == :start
-          and stream.can_reseed(from, job.at)
-          and stream.patches[from].is_left_to_seed(now) {
-        statuses[job.at].kin_above.has(from)
-          and statuses[from].needs_treatment()
-          and job.after.has(from)
-      }
-    }
+  prove every job in jobs { is_safe_from_above(board, jobs, job) } by {
+    waiting_is_enough(board, statuses, jobs, job)
   }
 
   Plan {
@@ -76,6 +62,22 @@ pub fn plan_season(board: Board) -> Plan {
     waiting: division.waiting,
     set_aside: due.filter(job => job.is_aside),
   }
+}
+
+pub spec fn is_safe_from_above(board: Board, jobs: [Job], job: Job) -> Bool {
+  job.work != :start or every from, patch in board.stream.patches {
+    if board.stream.can_reseed(from, job.at) and patch.is_left_to_seed(board.season) {
+      treats(jobs, from)
+    }
+  }
+}
+
+proof fn waiting_is_enough(board: Board, statuses: [Status], jobs: [Job], job: Job) {
+  require statuses.size == board.stream.patches.size
+  require every at, status in statuses { status.is_true_of(board, at) }
+  require waits_for_its_kin(statuses, job)
+  require every above in job.after { treats(jobs, above) }
+  claim is_safe_from_above(board, jobs, job)
 }
 
 fn jobs_due(statuses: [Status], now: Int) -> List<Job> {
