@@ -42,7 +42,7 @@ Everything else is only tested: how long buried seed may last, the order of the 
 - A first treatment takes the species' rate. Each season of control halves that, and each season of neglect doubles it back. An inspection takes an hour for every 500 m², and no treatment takes less.
 - Hours go to inspections, re-treatments, spot checks and new starts, in that order. Within each, they go first to the patch with the most finished ones below it. Jobs aren't split, so enter a very large patch as several.
 - **Set aside** leaves a patch out of one season's plan. New starts below it still wait, though any visit can be logged whatever the plan says.
-- The forecast assumes that later visits are all made in time, and that no more seed arrives after this season. It says when an unstarted patch upstream makes that too hopeful.
+- The forecast assumes that later visits are all made in time, and that no more seed arrives after this season. It says when that is too hopeful: below an unstarted patch, or where a crop starts in January, so that no treatment can be in time.
 
 ## Stet's parts
 

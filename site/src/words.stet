@@ -47,7 +47,14 @@ pub fn buried_seed(status: Status, now: Int) -> Text {
 
 pub fn commitment(ahead: Commitment, now: Int) -> Text {
   span = ahead.hours.size
-  caution = if ahead.is_open_ended { " It will take longer until upstream is treated." } else { "" }
+  caution = if ahead.is_open_ended {
+    " It will take longer until upstream is treated."
+  } else if ahead.is_never_in_time {
+    " It may take longer, since plants here or upstream seed from January, before any treatment."
+  } else {
+    ""
+  }
+
   "{hours(ahead.hours.sum())} over {seasons(span)}, through {now + span}.{caution}"
 }
 

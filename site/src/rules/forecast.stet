@@ -4,7 +4,7 @@ import ./board { Board }
 import ./budget { Job }
 import ./effort
 import ./history { Visit }
-import ./months { Month }
+import ./months { Month, can_be_beaten }
 import ./plan { Plan }
 
 // `hours` has an entry for each season after this one, until the patch needs no more visits.
@@ -12,7 +12,8 @@ pub data Commitment {
   key at: Size,
   is_new: Bool,
   hours: List<Int>,
-  is_open_ended: Bool,  // A patch upstream that nobody has started on will go on reseeding it.
+  is_open_ended: Bool,     // A patch upstream that nobody has started on will go on reseeding it.
+  is_never_in_time: Bool,  // Plants here or upstream seed too early in the year for any treatment.
 }
 
 pub data Forecast {
@@ -62,9 +63,17 @@ pub fn carry_out(edit board: Board, job: Job, month: Month) {
 }
 
 fn commitment(board: Board, at: Size, is_new: Bool) -> Commitment {
-  is_open_ended = board.stream.kin_above(at).any(above => not is_under_way(board, above))
+  kin = board.stream.kin_above(at)
+  is_open_ended = kin.any(above => not is_under_way(board, above))
+  is_never_in_time =
+    outruns_treatment(board, at) or kin.any(above => outruns_treatment(board, above))
   hours = if is_under_way(board, at) { hours_ahead(board, at) } else { [] }
-  Commitment { at, is_new, hours, is_open_ended }
+  Commitment { at, is_new, hours, is_open_ended, is_never_in_time }
+}
+
+fn outruns_treatment(board: Board, at: Size) -> Bool {
+  patch = board.stream.patches[at]
+  not can_be_beaten(patch.seeding) and patch.history.last_known(board.season).had_plants()
 }
 
 fn is_under_way(board: Board, at: Size) -> Bool {

@@ -1,5 +1,6 @@
 import ./budget
 import ./helpers { Sketch, board_of, patch, sketched_board }
+import ./months { has_seeded_by, span }
 import ./plan { plan_season }
 
 fn ahead(board: Board, month: Month = :may) -> List<List<Int>> {
@@ -24,10 +25,26 @@ test "an inspection that gets no hours loses the run" {
 test "a start that waits isn't in the forecast, but says what it would add" {
   board = board_of([patch(1, to: [2]), patch(2, "T", to: [3]), patch(3)], hours: 0)
   outlook = forecast(board, plan_season(board), :may)
-  expect outlook.commitments
-    == [Commitment { at: 1, is_new: false, hours: [8, 4, 1, 1], is_open_ended: true }]
+  expect outlook.commitments == [
+    Commitment {
+      at: 1,
+      is_new: false,
+      hours: [8, 4, 1, 1],
+      is_open_ended: true,
+      is_never_in_time: false,
+    },
+  ]
   expect outlook.if_started.map(it => (it.hours, it.is_open_ended))
     == [([8, 1, 1], false), ([8, 4, 1, 1], true)]
+}
+
+test "a patch that no treatment can be in time for is warned of, as are its kin below" {
+  early = patch(1, to: [2, 3], seeding: span(:january, :march))
+  winter = patch(4, seeding: span(:november, :january))
+  all_year = patch(5, seeding: span(:february, :january))
+  board = board_of([early, patch(2), patch(3, species: 2), winter, all_year])
+  expect forecast(board, plan_season(board), :may).commitments.map(it => it.is_never_in_time)
+    == [true, true, false, false, true]
 }
 
 test "each season's load tells new starts from earlier work" {
@@ -38,24 +55,41 @@ test "each season's load tells new starts from earlier work" {
     == [(2022, 1, 8), (2023, 1, 1), (2024, 0, 1)]
 }
 
+// A month that beats the patch's seed, if it has one.
+fn best_month(board: Board, job: Job) -> Month {
+  seeding = board.stream.patches[job.at].seeding
+  Month.all.first_where(month => not has_seeded_by(seeding, month)) else :january
+}
+
 test "the forecast comes true if each season's plan is followed" (
   sketches: List<Sketch>,
   month: Month,
 ) {
   var board = sketched_board(sketches, 100_000)
   for it in copy board.stream.patches { board.set_aside(it.id, false) }
-  loads = forecast(board, plan_season(board), month).loads(board.season)
+  outlook = forecast(board, plan_season(board), month)
+  endless = outlook.commitments.filter(it => it.is_never_in_time).map(it => it.at)
+  loads = outlook.loads(board.season)
   for job in plan_season(board).jobs { carry_out(edit board, job, month) }
 
-  for load in loads {
+  for later, load in loads {
     board.close_season(100_000)
     jobs = plan_season(board).jobs
-    expect (board.season, budget.total_hours(jobs)) == (load.year, load.total())
-    for job in jobs { carry_out(edit board, job, :may) }
+    expect (board.season, outlook.commitments.sum(it => it.hours_in(later)))
+      == (load.year, load.total())
+    for at in 0..board.stream.patches.size {
+      spent = budget.total_hours(jobs.filter(job => job.at == at))
+      foreseen = outlook.for_patch(at)?.hours_in(later) else 0
+      if endless.has(at) { expect spent >= foreseen } else { expect spent == foreseen }
+    }
+
+    for job in jobs { carry_out(edit board, job, best_month(board, job)) }
   }
 
-  // By then there's nothing left to do, and every patch can be cleared.
+  // By then just the patches that were warned of have work left, and every other can be cleared.
   board.close_season(100_000)
-  expect plan_season(board).jobs.is_empty()
-  for it in copy board.stream.patches { board.mark_cleared(it.id) }
+  expect plan_season(board).jobs.map(job => job.at).sorted() == endless
+  for at, it in copy board.stream.patches {
+    if not endless.has(at) { board.mark_cleared(it.id) }
+  }
 }

@@ -1,6 +1,6 @@
 import ./board { Board, Details }
 import ./history { Finding, History, Visit, Year }
-import ./months { Month, span }
+import ./months { Month, Seeding, span }
 import ./patch { Patch }
 
 pub fn visit(year: Year, finding: Finding, month: Month = :may) -> Visit {
@@ -26,20 +26,23 @@ pub fn seasons(letters: Str) -> History {
   history
 }
 
-// A patch that seeds from July to October, with the history that `seasons` makes of the letters.
+const summer = span(:july, :october)
+
+// A patch with the history that `seasons` makes of the letters.
 pub fn patch(
   id: Int,
   letters: Str = "-",
   species: Int = 1,
   to: List<Int> = [],
   area: Int = 400,
+  seeding: Seeding = summer,
 ) -> Patch {
   Patch {
     id,
     name: "Patch {id}",
     species,
     area,
-    seeding: span(:july, :october),
+    seeding,
     downstream: to,
     history: seasons(letters),
   }
@@ -74,22 +77,77 @@ pub fn id_of(board: Board, number: Int) -> Int {
     else panic("no such patch")
 }
 
-// The makings of a patch on a generated board.
-pub data Sketch { seasons: [u8; 4], is_mustard: Bool, area: u16, to: [u8; 2], is_aside: Bool }
+// The makings of a patch on a generated board. With no `crops`, it seeds from July to October.
+pub data Sketch {
+  seasons: [u8; 4],
+  is_mustard: Bool,
+  area: u16,
+  to: [u8; 2],
+  is_aside: Bool,
+  crops: List<Crop>,
+  more_visits: List<ExtraVisit>,
+  is_found_late: Bool,
+  is_signed_off: Bool,
+}
+
+pub data Crop { first: Month, more_months: u8 }
+pub data ExtraVisit { years_ago: u8, month: Month, finding: Finding, hours: u8 }
+
+const open_season = 2024
+
+// Up to two runs of months. Most are short, but one may go over the new year, or last all year.
+fn sketched_seeding(crops: [Crop]) -> Seeding {
+  months = crops[..min(crops.size, 2)].flat_map(crop => {
+    more = [2, 0, 1, 3, 2, 4, 1, 11][crop.more_months % 8]
+    span(crop.first, Month.all[(Int(crop.first) + more) % 12])
+  })
+
+  Seeding.of(Month.all.filter(month => months.has(month))) else summer
+}
+
+// The extra visits are in no order. They may share a season or a month, and many are in the open
+// season.
+fn sketched_history(sketch: Sketch) -> History {
+  var history =
+    seasons(sketch.seasons.map(pick => ["-", "T", "E", "S", "L", "E"][pick % 6]).join(""))
+  for extra in sketch.more_visits[..min(sketch.more_visits.size, 4)] {
+    year = open_season - [0, 1, 2, 3, 4, 0][extra.years_ago % 6]
+    history.visits.push(Visit {
+      ..visit(year, extra.finding, month: extra.month),
+      hours: extra.hours % 20,
+    })
+  }
+
+  found_in = if sketch.is_found_late {
+    open_season - Int(sketch.area % 3)
+  } else {
+    history.found_in
+  }
+
+  History { found_in, visits: history.visits.filter(it => it.year >= found_in) }
+}
 
 // A board in 2024 with up to eight patches, each of which may flow into any of the later ones.
 pub fn sketched_board(sketches: [Sketch], hours: Int) -> Board {
   var patches = List<Patch>()
   for id, sketch in sketches[..min(sketches.size, 8)] {
-    letters = sketch.seasons.map(pick => ["-", "T", "E", "S", "L", "E"][pick % 6]).join("")
     to = sketch.to.map(step => id + 1 + Int(step % 4))
     species = if sketch.is_mustard { 2 } else { 1 }
-    patches.push(patch(id, letters, species: species, to: to, area: Int(sketch.area % 900) + 1))
+    plain = patch(id, species: species, to: to, area: Int(sketch.area % 900) + 1)
+    patches.push(Patch {
+      ..plain,
+      seeding: sketched_seeding(sketch.crops),
+      history: sketched_history(sketch),
+    })
   }
 
-  var board = board_of(patches, season: 2024, hours: hours)
+  var board = board_of(patches, season: open_season, hours: hours)
   for it in patches {
-    board.set_aside(id_of(board, it.id), sketches[it.id].is_aside)
+    (id, sketch) = (id_of(board, it.id), sketches[it.id])
+    board.set_aside(id, sketch.is_aside)
+    if sketch.is_signed_off {
+      board.mark_cleared(id) catch :run_too_short {}
+    }
   }
 
   board

@@ -47,6 +47,11 @@ pub fn has_seeded_by(seeding: [Month], month: Month) -> Bool {
   seeding.has(month) or Int(month) >= Int(onset(seeding))
 }
 
+// Whether any month is early enough for a treatment. None is, if a crop starts in January.
+pub fn can_be_beaten(seeding: [Month]) -> Bool {
+  Month.all.any(month => not has_seeded_by(seeding, month))
+}
+
 // Writes the months as runs, such as "Apr, Jul–Sep".
 pub fn describe(seeding: [Month]) -> Text {
   if Month.all.all(month => seeding.has(month)) { return "all year" }

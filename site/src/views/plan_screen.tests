@@ -153,3 +153,12 @@ test "a patch that is already seeding brings its species forward, and costs a se
     == ["Beaver pond", "Footbridge bend", "Heron flats", "Early bank"]
   expect tab.texts(css(".starts p"))[1] == "8 h now, then 8 h over 4 seasons, through 2031."
 }
+
+test "a start that can never beat its seed says that it may take longer" {
+  tab = open_plan()
+  enter_patch(tab, "Early bank", "Himalayan balsam", "200")
+  tab.click("January")
+  tab.click("Save patch")
+  expect tab.texts(css(".starts p"))[1]
+    == "8 h now, then 8 h over 4 seasons, through 2031. It may take longer, since plants here or upstream seed from January, before any treatment."
+}
