@@ -1,5 +1,5 @@
 import test_tabs { css, open_tab, wait }
-import ./helpers { column, drag_card, last_toast, log_visit, on_card }
+import ./helpers { column, drag_card, enter_patch, last_toast, log_visit, on_card }
 
 with test_tabs
 
@@ -110,6 +110,22 @@ test "only a treatment that's in time stops the seed going downstream" {
   tab.click("Undo")
   log_visit(tab, "Beaver pond")
   expect on_card(tab, "Heron flats", ".facts li") == ["Buried seed may last to 2028"]
+}
+
+test "a treatment isn't called in time once plants have been seen in a seeding month" {
+  tab = open_tab("/")
+  enter_patch(tab, "Winter bank", "Japanese stiltgrass", "10")
+  for month in ["December", "January"] { tab.click(month) }
+  tab.click("Save patch")
+  tab.click("Log a visit to Winter bank")
+  expect tab.texts(css(".effect"))
+    == ["This is in time, before seed falls in September. The card moves to Treated."]
+  tab.type("Month", "January")
+  tab.click("Save visit")
+  tab.click("Log a visit to Winter bank")
+  expect tab.texts(css(".effect")) == [
+    "It had plants in a seeding month of 2027, so this is too late to stop them. The card stays in Treated.",
+  ]
 }
 
 test "the hours follow the finding until someone types their own, and can't be left out" {

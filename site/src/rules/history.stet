@@ -55,9 +55,46 @@ pub spec fn History.meets_clearing_rule(self, last: Int, needed: Int) -> Bool {
     and (every visit in @visits { visit.year <= last or visit.finding == :empty })
 }
 
+// Nobody came that season.
+pub spec fn History.was_skipped(self, year: Int) -> Bool {
+  year != @found_in and every visit in @visits { visit.year != year }
+}
+
+// This visit saw plants, and none saw any later that season. Within a month, the log's order
+// decides.
+pub spec fn History.is_last_sighting(self, at: Int) -> Bool {
+  0 <= at < @visits.size and @visits[at].finding != :empty and every other_at, other in @visits {
+    if other.year == @visits[at].year and other.finding != :empty {
+      Int(other.month) < Int(@visits[at].month)
+        or (other.month == @visits[at].month and other_at <= at)
+    }
+  }
+}
+
+// The last plants that were seen that season were treated, in this month.
+pub spec fn History.ended_treated(self, year: Int, month: Month) -> Bool {
+  any at, visit in @visits {
+    visit.year == year
+      and visit.month == month
+      and visit.finding == :treated
+      and @is_last_sighting(at)
+  }
+}
+
+// Nobody has found the patch empty since it last had plants, as of the end of this season.
+pub spec fn History.is_presumed_to_have_plants(self, year: Int) -> Bool {
+  every empty in @found_in..=year {
+    if @was_inspected_empty(empty) {
+      any visit in @visits { empty < visit.year <= year and visit.finding != :empty }
+    }
+  }
+}
+
 // If there were plants, the last visit that saw them says how the season ended.
 pub fn History.season(self, year: Int) -> Season {
   claim (result == :empty) == @was_inspected_empty(year)
+  claim (result == :skipped) == @was_skipped(year)
+  claim every month: Month { (result == :treated(month)) == @ended_treated(year, month) }
 
   sightings = @visits.filter(visit => visit.year == year and visit.finding != :empty)
   if sightings.sorted_by(visit => Int(visit.month)).last() is some(last) {
@@ -70,6 +107,9 @@ pub fn History.season(self, year: Int) -> Season {
 
 // The last season up to `year` that wasn't skipped.
 pub fn History.last_known(self, year: Int) -> Season {
+  claim result != :skipped
+  claim result.had_plants() == @is_presumed_to_have_plants(year)
+
   for earlier in reverse @found_in..=year {
     season = @season(earlier)
     if season != :skipped { return season }

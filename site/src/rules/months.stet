@@ -42,13 +42,33 @@ pub fn onset(seeding: [Month]) -> Month {
     else Month.january
 }
 
+// A run of seeding months begins in this one.
+pub spec fn starts_crop(seeding: [Month], month: Month) -> Bool {
+  seeding.has(month) and every other in seeding { (Int(other) + 1) % 12 != Int(month) }
+}
+
+// Seed is falling in this month, or a crop started earlier in the year.
+pub spec fn is_too_late(seeding: [Month], month: Month) -> Bool {
+  any seeds in seeding {
+    seeds == month or (Int(seeds) < Int(month) and starts_crop(seeding, seeds))
+  }
+}
+
 // Whether plants that are still standing in this month may have dropped seed.
-pub fn has_seeded_by(seeding: [Month], month: Month) -> Bool {
+pub fn has_seeded_by(seeding: Seeding, month: Month) -> Bool {
+  claim result == is_too_late(seeding, month)
+
+  // The harm would be to call a treatment in time when seed had been falling before it. Only the
+  // end of a crop from last year, which runs from December into January, is let off.
+  claim if not (seeding.has(:december) and seeding.has(:january)) {
+    result == any seeds in seeding { Int(seeds) <= Int(month) }
+  }
+
   seeding.has(month) or Int(month) >= Int(onset(seeding))
 }
 
 // Whether any month is early enough for a treatment. None is, if a crop starts in January.
-pub fn can_be_beaten(seeding: [Month]) -> Bool {
+pub fn can_be_beaten(seeding: Seeding) -> Bool {
   Month.all.any(month => not has_seeded_by(seeding, month))
 }
 

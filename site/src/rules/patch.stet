@@ -1,7 +1,7 @@
 // A patch of one weed, and the seed that it sheds.
 import json { Json }
 import ./history { History, Year }
-import ./months { Seeding, has_seeded_by }
+import ./months { Month, Seeding, has_seeded_by, is_too_late }
 import ./species { Name }
 
 pub type Area = Int where 1 <= it <= 1_000_000, "Use whole square meters, from 1 to 1,000,000."
@@ -20,26 +20,67 @@ pub data Patch {
 
 pub Patch is Json
 
+// The last plants of the season were treated before their seed, and none were seen while it fell.
+pub spec fn Patch.was_treated_in_time(self, year: Int) -> Bool {
+  (any month: Month {
+    @history.ended_treated(year, month) and not is_too_late(@seeding, month)
+  })
+    and every visit in @history.visits {
+      visit.year != year or visit.finding == :empty or not @seeding.has(visit.month)
+    }
+}
+
+// The rule for a season that's over: plants set seed unless they're treated in time.
+pub spec fn Patch.may_have_seeded(self, year: Int) -> Bool {
+  if @history.was_skipped(year) { return @history.is_presumed_to_have_plants(year) }
+  not @history.was_inspected_empty(year) and not @was_treated_in_time(year)
+}
+
+// The rule for the open season, in which a follow-up may be still to come.
+pub spec fn Patch.is_source(self, now: Int) -> Bool {
+  awaits_follow_up = @history.was_skipped(now)
+    and any month: Month { @history.ended_treated(now - 1, month) }
+  @may_have_seeded(now) and not awaits_follow_up
+}
+
 // Whether the patch may have set seed in a season that's over. If nobody came, any plants that were
 // last seen there are taken to have grown back.
 pub fn Patch.seeded_in(self, year: Int) -> Bool {
+  claim result == @may_have_seeded(year)
+
+  // The harm would be to overlook seed from plants that someone saw in a seeding month.
+  claim every visit in @history.visits {
+    if visit.year == year and visit.finding != :empty and @seeding.has(visit.month) { result }
+  }
+
   match @history.season(year) {
     :standing => true
-    :treated(month) => has_seeded_by(@seeding, month)
+    :treated(month) => has_seeded_by(@seeding, month) or @was_seen_seeding(year)
     :empty => false
     :skipped => @history.last_known(year).had_plants()
   }
 }
 
+// A crop that runs over the new year can be seen falling before a treatment that looks to be in
+// time.
+pub fn Patch.was_seen_seeding(self, year: Int) -> Bool {
+  @history.visits.any(it => it.year == year and it.finding != :empty and @seeding.has(it.month))
+}
+
 // Whether the patch is a source of seed in the open season. One that was treated last season isn't
 // counted while its follow-up is still to come.
 pub fn Patch.is_seeding(self, now: Year) -> Bool {
+  claim result == @is_source(now)
+
   awaits_follow_up = @history.season(now) == :skipped and @history.season(now - 1) is :treated(_)
   not awaits_follow_up and @seeded_in(now)
 }
 
 // Whether it will set seed in the open season unless someone treats it.
 pub fn Patch.is_left_to_seed(self, now: Year) -> Bool {
+  claim result
+    == (@is_source(now) and every month: Month { not @history.ended_treated(now, month) })
+
   @is_seeding(now) and @history.season(now) is not :treated(_)
 }
 

@@ -123,7 +123,7 @@ pub fn Stream.kin_above(self, to: Size) -> List<Size> {
 pub fn Stream.sources(self, to: Size, now: Year) -> List<Size> {
   require to < @patches.size
   claim every from: Size {
-    result.has(from) == (@can_reseed(from, to) and @patches[from].is_seeding(now))
+    result.has(from) == (@can_reseed(from, to) and @patches[from].is_source(now))
   }
 
   @kin_above(to).filter(from => @patches[from].is_seeding(now))

@@ -45,10 +45,11 @@ pub spec fn Status.is_true_of(self, board: Board, at: Int) -> Bool {
     and board.species.has(@species)
     and @species.id == @patch.species
     and (@stage != :cleared or @has_earned_clearing(board.season))
+    and @is_seeding == @patch.is_source(board.season)
     and (every from: Size { @kin_above.has(from) == stream.can_reseed(from, at) })
     and (every from: Size {
       @sources.has(from)
-        == (stream.can_reseed(from, at) and stream.patches[from].is_seeding(board.season))
+        == (stream.can_reseed(from, at) and stream.patches[from].is_source(board.season))
     })
     and (not @patch.is_left_to_seed(board.season) or @needs_treatment())
 }

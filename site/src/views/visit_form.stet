@@ -106,6 +106,8 @@ fn remark(status: Status, visit: Visit) -> Text {
   match visit.finding {
     :treated if has_seeded_by(seeding, visit.month) =>
       "Seed falls from {onset(seeding).label}, so this is too late to stop it. "
+    :treated if status.patch.was_seen_seeding(visit.year) =>
+      "It had plants in a seeding month of {visit.year}, so this is too late to stop them. "
     :treated => "This is in time, before seed falls in {onset(seeding).label}. "
     :empty if season.had_plants() =>
       "It had plants in {visit.year}, so that can't count as an empty season. "

@@ -2,7 +2,7 @@
 import ../dialogs
 import ../moves
 import ../rules/budget { Hold, Job }
-import ../rules/months { Month, describe, has_seeded_by, onset }
+import ../rules/months { Month, Seeding, describe, has_seeded_by, onset }
 import ../rules/survey { Status, kin_below }
 import ../state
 import ../words
@@ -103,7 +103,7 @@ view JobRow(job: Job, place: Int?, note: Str) {
   </li>
 }
 
-view Calendar(seeding: [Month]) {
+view Calendar(seeding: Seeding) {
   live is_late = has_seeded_by(seeding, state.month)
 
   <div class="calendar">
