@@ -17,6 +17,10 @@ pub type Board {
   closed_hours: List<Hours> = [],  // What each closed season had, in case it's reopened.
   next_id: Int,                    // Patches, visits and species all take their ids from this.
 }
+  // A file that breaks these is refused, so no change may save one.
+  claim has_sound_species(@species, @next_id)
+  // allow(slow-guard): a board has a few species, and a patch has a few visits a year.
+  claim every patch in @stream.patches { is_sound(patch, @species, @season, @next_id) }
 
 pub Board is Json
 
@@ -45,26 +49,27 @@ pub data Details {
   notes: Text = "",
 }
 
-// Reads a saved board. A file may have been edited by hand, so its records have to agree.
-pub fn read_board(saved: Str) -> Board? {
-  board = try json.try_decode<Board>(saved)
-  if board.is_consistent() { board } else { none }
+// Reads a saved board. A file may have been edited by hand, so it's tested against Board's claims.
+pub fn read_board(saved: Str) -> Board? { json.try_decode<Board>(saved) }
+
+fn has_sound_species(species: [Species], next_id: Int) -> Bool {
+  not species.is_empty() and every at, kind in species {
+    kind.id < next_id and every earlier in 0..at { species[earlier].id != kind.id }
+  }
 }
 
-pub fn Board.is_consistent(self) -> Bool {
-  not @species.is_empty()
-    and @species.all(kind => kind.id < @next_id and @species.count(it => it.id == kind.id) == 1)
-    and @stream.patches.all(patch => {
-      patch.id < @next_id
-        and @species.any(kind => kind.id == patch.species)
-        and has_sound_history(patch.history, @season, @next_id)
-    })
+fn is_sound(patch: Patch, species: [Species], season: Year, next_id: Int) -> Bool {
+  patch.id < next_id
+    and species.any(kind => kind.id == patch.species)
+    and has_sound_history(patch.history, season, next_id)
 }
 
 fn has_sound_history(history: History, season: Year, next_id: Int) -> Bool {
-  history.found_in <= season
-    and Set.of(history.visits.map(visit => visit.id)).size == history.visits.size
-    and history.visits.all(visit => visit.id < next_id and history.found_in <= visit.year <= season)
+  history.found_in <= season and every at, visit in history.visits {
+    visit.id < next_id
+      and history.found_in <= visit.year <= season
+      and every earlier in 0..at { history.visits[earlier].id != visit.id }
+  }
 }
 
 pub fn Board.new(name: Name, season: Year, hours: Hours) -> Board {
@@ -75,6 +80,8 @@ pub fn Board.new(name: Name, season: Year, hours: Hours) -> Board {
 pub fn Board.patch(self, id: Int) -> read Patch? { @stream.patches[try @stream.position_of(id)] }
 
 pub fn Board.species_of(self, patch: Patch) -> read Species {
+  claim every kind in @species { (kind.id == patch.species) == (kind == result) }
+
   @species.first_where(kind => kind.id == patch.species) else panic("a patch's species is listed")
 }
 

@@ -24,6 +24,8 @@ pub fn Stream.empty() -> Stream { Stream {} }
 
 // Puts the patches in flow order. It's none if their links make a loop, or two have the same id.
 pub fn Stream.of(patches: [Patch]) -> Stream? {
+  claim if result is some(stream) { is_permutation(stream.patches, patches) }
+
   ordered = try upstream_first(patches)
   if is_in_flow_order(ordered) { Stream { patches: ordered } } else { none }
 }
@@ -31,8 +33,12 @@ pub fn Stream.of(patches: [Patch]) -> Stream? {
 // Repeatedly takes the first patch that nothing left flows into, so an order that's already right
 // is kept.
 fn upstream_first(patches: [Patch]) -> List<Patch>? {
+  claim if result is some(ordered) { is_permutation(ordered, patches) }
+
   var left: List<Patch> = patches, ordered = List<Patch>()
   while not left.is_empty() {
+    invariant is_permutation(ordered + left, patches)
+
     head = try left.find_where(patch => not left.any(other => other.downstream.has(patch.id)))
     ordered.push(left.remove(head))
   }
