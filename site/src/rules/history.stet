@@ -55,6 +55,10 @@ pub spec fn History.meets_clearing_rule(self, last: Int, needed: Int) -> Bool {
     and (every visit in @visits { visit.year <= last or visit.finding == :empty })
 }
 
+pub spec fn History.may_be_cleared(self, now: Year, needed: Int) -> Bool {
+  any last in @found_in..=now { @meets_clearing_rule(last, needed) }
+}
+
 // Nobody came that season.
 pub spec fn History.was_skipped(self, year: Int) -> Bool {
   year != @found_in and every visit in @visits { visit.year != year }
@@ -79,6 +83,11 @@ pub spec fn History.ended_treated(self, year: Int, month: Month) -> Bool {
       and visit.finding == :treated
       and @is_last_sighting(at)
   }
+}
+
+// The season's visit has been made, and left no plants.
+pub spec fn History.was_seen_to(self, year: Int) -> Bool {
+  @was_inspected_empty(year) or any month: Month { @ended_treated(year, month) }
 }
 
 // Nobody has found the patch empty since it last had plants, as of the end of this season.

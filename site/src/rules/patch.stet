@@ -84,9 +84,18 @@ pub fn Patch.is_left_to_seed(self, now: Year) -> Bool {
   @is_seeding(now) and @history.season(now) is not :treated(_)
 }
 
-// The last season up to `year` in which it may have set seed. The plants that were first found came
-// from seed, so that's never earlier than the season before.
+// The plants that were first found came from seed, which fell in the season before.
+pub spec fn Patch.shed_seed(self, year: Int, now: Int) -> Bool {
+  if year < @history.found_in { return year == @history.found_in - 1 }
+  if year == now { @is_source(now) } else { year < now and @may_have_seeded(year) }
+}
+
+// The last season up to `year` in which it may have set seed, or else the one before it was found.
 pub fn Patch.last_seeded(self, year: Int) -> Int {
+  claim result == @history.found_in - 1
+    or (@history.found_in <= result <= year and @may_have_seeded(result))
+  claim every later in result + 1..=year { not @may_have_seeded(later) }
+
   for earlier in reverse @history.found_in..=year {
     if @seeded_in(earlier) { return earlier }
   }

@@ -135,11 +135,31 @@ pub fn Stream.sources(self, to: Size, now: Year) -> List<Size> {
   @kin_above(to).filter(from => @patches[from].is_seeding(now))
 }
 
+// Seed may have landed here in that season, from the patch itself or from its kin upstream.
+pub spec fn Stream.got_seed(self, at: Int, year: Int, now: Int) -> Bool {
+  any from, patch in @patches {
+    (from == at or @can_reseed(from, at)) and patch.shed_seed(year, now)
+  }
+}
+
 // The last season up to `year` in which seed may have landed here, from the patch or from upstream.
 pub fn Stream.last_seedfall(self, at: Size, year: Int) -> Int {
   require at < @patches.size
+  claim any from, patch in @patches {
+    (from == at or @can_reseed(from, at)) and patch.last_seeded(year) == result
+  }
+
+  claim every from, patch in @patches {
+    if from == at or @can_reseed(from, at) { patch.last_seeded(year) <= result }
+  }
 
   var last = @patches[at].last_seeded(year)
-  for from in @kin_above(at) { last = max(last, @patches[from].last_seeded(year)) }
+  kin = @kin_above(at)
+  for done, from in kin {
+    invariant every seen in kin[..done] + [at] { @patches[seen].last_seeded(year) <= last }
+
+    last = max(last, @patches[from].last_seeded(year))
+  }
+
   last
 }

@@ -31,6 +31,11 @@ pub data Status {
 pub fn survey(board: Board) -> List<Status> {
   claim result.size == board.stream.patches.size
   claim every at, status in result { status.is_true_of(board, at) }
+  claim every at, status in result { status.has_true_seed_life(board, at) }
+  claim every status in result { status.has_true_work(board.season) }
+
+  // The harm would be to stop visiting a patch in which seed may still come up.
+  claim every at, status in result { status.is_visited_while_seed_lasts(board, at) }
 
   var statuses = List<Status>()
   for at in 0..board.stream.patches.size { statuses.push(status_at(board, at)) }
@@ -60,9 +65,40 @@ pub spec fn Status.has_earned_clearing(self, now: Year) -> Bool {
     and @patch.history.meets_clearing_rule(last, @species.empty_seasons)
 }
 
+// Seed life is counted from the last season in which any landed.
+pub spec fn Status.has_true_seed_life(self, board: Board, at: Int) -> Bool {
+  last = @seed_until - @species.seed_life
+  board.stream.got_seed(at, last, board.season) and every later in last + 1..=board.season {
+    not board.stream.got_seed(at, later, board.season)
+  }
+}
+
+pub spec fn Status.has_true_work(self, now: Year) -> Bool {
+  history = @patch.history
+  has_seed = @seed_until >= now
+  if history.was_seen_to(now) { return @due is none }
+  if @patch.is_source(now) {
+    was_started = any visit in history.visits { visit.finding == :treated }
+    return if was_started { @due == :follow_up } else { @due == :start }
+  }
+
+  if history.is_presumed_to_have_plants(now) and has_seed { return @due == :follow_up }
+  if not history.may_be_cleared(now, @species.empty_seasons) { return @due == :inspection }
+  if has_seed { @due == :spot_check } else { @due is none }
+}
+
+pub spec fn Status.is_visited_while_seed_lasts(self, board: Board, at: Int) -> Bool {
+  now = board.season
+  @due is not none
+    or @patch.history.was_seen_to(now)
+    or every year in now - @species.seed_life..=now { not board.stream.got_seed(at, year, now) }
+}
+
 fn status_at(board: Board, at: Size) -> Status {
   require at < board.stream.patches.size
   claim result.is_true_of(board, at)
+  claim result.has_true_seed_life(board, at)
+  claim result.has_true_work(board.season)
 
   (now, patch) = (board.season, board.stream.patches[at])
   species = board.species_of(patch)
