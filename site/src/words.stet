@@ -36,8 +36,7 @@ pub fn season_result(season: Season, is_open: Bool) -> Text {
 
 pub fn run_progress(status: Status) -> Text {
   needed = status.species.empty_seasons
-  done = if status.has_full_run { needed } else { status.run }
-  "{done} of {needed.with_noun("empty season", "empty seasons")}"
+  "{status.seasons_counted()} of {needed.with_noun("empty season", "empty seasons")}"
 }
 
 pub fn buried_seed(status: Status, now: Int) -> Text {

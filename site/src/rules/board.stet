@@ -164,7 +164,24 @@ pub fn Board.remove_visit(edit self, id: Int, visit_id: Int) {
   @stream.set_history(at, history)
 }
 
+spec fn Board.may_clear(self, patch: Patch) -> Bool {
+  any kind in @species {
+    kind.id == patch.species and patch.history.may_be_cleared(@season, kind.empty_seasons)
+  }
+}
+
 pub fn Board.mark_cleared(edit self, id: Int) {
+  claim succeeds
+    == any patch in old @stream.patches { patch.id == id and (old self).may_clear(patch) }
+  claim if fails { identical(self, old self) }
+  claim every patch in @stream.patches {
+    every kind in @species {
+      if succeeds and patch.id == id and kind.id == patch.species {
+        patch.history.stage(@season, kind.empty_seasons) == :cleared
+      }
+    }
+  }
+
   at = @position_of(id)
   var history = copy @stream.patches[at].history
   needed = @species_of(@stream.patches[at]).empty_seasons

@@ -95,7 +95,7 @@ fn hours_ahead(board: Board, at: Size) -> List<Int> {
     return treatments + List.filled(species.empty_seasons, inspection)
   }
 
-  has_full_run = history.completed_run(now, species.empty_seasons) is not none
+  has_full_run = history.has_full_run(now, species.empty_seasons)
   still_needed = if has_full_run { 0 } else { species.empty_seasons - history.run_ending(now) }
   List.filled(max(still_needed, seasons_of_seed), inspection)
 }

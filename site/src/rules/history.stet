@@ -59,6 +59,14 @@ pub spec fn History.may_be_cleared(self, now: Year, needed: Int) -> Bool {
   any last in @found_in..=now { @meets_clearing_rule(last, needed) }
 }
 
+// Just this many seasons in a row were empty, up to the open one, or the one before if nobody has
+// come yet.
+pub spec fn History.is_current_run(self, run: Int, now: Year) -> Bool {
+  last = if @was_skipped(now) { now - 1 } else { now }
+  (every year in last - run + 1..=last { @was_inspected_empty(year) })
+    and not @was_inspected_empty(last - run)
+}
+
 // Nobody came that season.
 pub spec fn History.was_skipped(self, year: Int) -> Bool {
   year != @found_in and every visit in @visits { visit.year != year }
@@ -140,6 +148,8 @@ pub fn History.run_ending(self, last: Year) -> Size {
 
 // The run that this season can add to. Until the season is closed, it hasn't been skipped.
 pub fn History.current_run(self, now: Year) -> Size {
+  claim if @found_in <= now { @is_current_run(result, now) }
+
   is_open = @season(now) == :skipped and now > earliest_year
   @run_ending(if is_open { now - 1 } else { now })
 }
@@ -165,9 +175,19 @@ pub fn History.completed_run(self, now: Year, needed: RunLength) -> Year? {
   none
 }
 
+pub fn History.has_full_run(self, now: Year, needed: RunLength) -> Bool {
+  claim result == @may_be_cleared(now, needed)
+
+  @completed_run(now, needed) is not none
+}
+
 pub fn History.stage(self, now: Year, needed: RunLength) -> Stage {
   claim (result == :cleared)
     == (@signed_off is some(last) and last <= now and @meets_clearing_rule(last, needed))
+
+  claim if result != :cleared {
+    (result == :watching) == not @is_presumed_to_have_plants(now)
+  }
 
   // The harm would be to stop watching a patch in which someone has just seen plants.
   claim if result == :cleared {
@@ -179,6 +199,28 @@ pub fn History.stage(self, now: Year, needed: RunLength) -> Stage {
     :treated(_) => :treated
     :empty => :watching
     :standing | :skipped => :found
+  }
+}
+
+// A run that's long enough meets the rule, and a patch that meets it has no plants.
+pub proof fn full_run_clears(history: History, now: Year, run: Size, needed: RunLength) {
+  require every visit in history.visits { history.found_in <= visit.year <= now }
+  require history.is_current_run(run, now)
+  claim if run >= needed { history.may_be_cleared(now, needed) }
+  claim if history.may_be_cleared(now, needed) { not history.is_presumed_to_have_plants(now) }
+  claim if history.stage(now, needed) == :cleared { history.may_be_cleared(now, needed) }
+
+  prove if history.signed_off is some(end) and history.meets_clearing_rule(end, needed) {
+    history.was_inspected_empty(end) and history.found_in <= end
+  }
+
+  last = if history.was_skipped(now) { now - 1 } else { now }
+  prove if run >= needed {
+    history.was_inspected_empty(last) and history.meets_clearing_rule(last, needed)
+  }
+
+  prove every end in history.found_in..=now {
+    if history.meets_clearing_rule(end, needed) { history.was_inspected_empty(end) }
   }
 }
 

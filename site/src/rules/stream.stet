@@ -142,6 +142,10 @@ pub spec fn Stream.got_seed(self, at: Int, year: Int, now: Int) -> Bool {
   }
 }
 
+pub spec fn Stream.last_got_seed_in(self, at: Int, year: Int, now: Int) -> Bool {
+  @got_seed(at, year, now) and every later in year + 1..=now { not @got_seed(at, later, now) }
+}
+
 // The last season up to `year` in which seed may have landed here, from the patch or from upstream.
 pub fn Stream.last_seedfall(self, at: Size, year: Int) -> Int {
   require at < @patches.size

@@ -1,7 +1,7 @@
 // Where each patch stands in the open season, and what it needs next.
 import ./board { Board }
 import ./effort { Estimate }
-import ./history { Finding, Stage, Year }
+import ./history { Finding, Stage, Year, full_run_clears }
 import ./patch { Patch }
 import ./species { Species }
 
@@ -31,6 +31,7 @@ pub data Status {
 pub fn survey(board: Board) -> List<Status> {
   claim result.size == board.stream.patches.size
   claim every at, status in result { status.is_true_of(board, at) }
+  claim every status in result { status.has_true_count(board.season) }
   claim every at, status in result { status.has_true_seed_life(board, at) }
   claim every status in result { status.has_true_work(board.season) }
 
@@ -49,7 +50,7 @@ pub spec fn Status.is_true_of(self, board: Board, at: Int) -> Bool {
     and @patch == stream.patches[at]
     and board.species.has(@species)
     and @species.id == @patch.species
-    and (@stage != :cleared or @has_earned_clearing(board.season))
+    and (@stage == :cleared) == @has_earned_clearing(board.season)
     and @is_seeding == @patch.is_source(board.season)
     and (every from: Size { @kin_above.has(from) == stream.can_reseed(from, at) })
     and (every from: Size {
@@ -65,12 +66,21 @@ pub spec fn Status.has_earned_clearing(self, now: Year) -> Bool {
     and @patch.history.meets_clearing_rule(last, @species.empty_seasons)
 }
 
+// A card's count is full, and it offers to clear the patch, just when the clearing rule is met.
+// Until then, the count is the run of empty seasons that this one has added to or still can.
+pub spec fn Status.has_true_count(self, now: Year) -> Bool {
+  (history, needed) = (@patch.history, @species.empty_seasons)
+  is_earned = history.may_be_cleared(now, needed)
+  history.is_current_run(@run, now)
+    and @has_full_run == is_earned
+    and (if is_earned { @seasons_counted() == needed } else { @seasons_counted() == @run < needed })
+    and @offers_clearing() == (is_earned and @stage != :cleared)
+    and @is_finished() == not history.is_presumed_to_have_plants(now)
+}
+
 // Seed life is counted from the last season in which any landed.
 pub spec fn Status.has_true_seed_life(self, board: Board, at: Int) -> Bool {
-  last = @seed_until - @species.seed_life
-  board.stream.got_seed(at, last, board.season) and every later in last + 1..=board.season {
-    not board.stream.got_seed(at, later, board.season)
-  }
+  board.stream.last_got_seed_in(at, @seed_until - @species.seed_life, board.season)
 }
 
 pub spec fn Status.has_true_work(self, now: Year) -> Bool {
@@ -97,6 +107,7 @@ pub spec fn Status.is_visited_while_seed_lasts(self, board: Board, at: Int) -> B
 fn status_at(board: Board, at: Size) -> Status {
   require at < board.stream.patches.size
   claim result.is_true_of(board, at)
+  claim result.has_true_count(board.season)
   claim result.has_true_seed_life(board, at)
   claim result.has_true_work(board.season)
 
@@ -104,15 +115,18 @@ fn status_at(board: Board, at: Size) -> Status {
   species = board.species_of(patch)
   sources = board.stream.sources(at, now)
   is_seeding = patch.is_seeding(now)
-  is_getting_seed = is_seeding or not sources.is_empty()
-  last_seedfall = if is_getting_seed { now } else { board.stream.last_seedfall(at, now - 1) }
-  seed_until = last_seedfall + species.seed_life
-  has_full_run = patch.history.completed_run(now, species.empty_seasons) is not none
+  seed_until = last_seedfall(board, at, is_seeding or not sources.is_empty()) + species.seed_life
+  run = patch.history.current_run(now)
+  proof full_run_clears(patch.history, now, run, species.empty_seasons)
+  has_full_run = patch.history.has_full_run(now, species.empty_seasons)
+  stage = board.stage_of(patch)
+  prove stage == patch.history.stage(now, species.empty_seasons)
+  prove if stage == :cleared { has_full_run }
   Status {
     patch,
     species,
-    stage: board.stage_of(patch),
-    run: patch.history.current_run(now),
+    stage,
+    run,
     has_full_run,
     is_seeding,
     kin_above: board.stream.kin_above(at),
@@ -120,6 +134,14 @@ fn status_at(board: Board, at: Size) -> Status {
     seed_until,
     due: work_due(patch, now, has_full_run, seed_until >= now),
   }
+}
+
+fn last_seedfall(board: Board, at: Size, is_getting_seed: Bool) -> Int {
+  require at < board.stream.patches.size
+  proved require is_getting_seed == board.stream.got_seed(at, board.season, board.season)
+  claim board.stream.last_got_seed_in(at, result, board.season)
+
+  if is_getting_seed { board.season } else { board.stream.last_seedfall(at, board.season - 1) }
 }
 
 fn work_due(patch: Patch, now: Year, has_full_run: Bool, has_seed: Bool) -> Work? {
@@ -136,6 +158,13 @@ fn work_due(patch: Patch, now: Year, has_full_run: Bool, has_seed: Bool) -> Work
   if not has_full_run { return :inspection }
   if has_seed { :spot_check } else { none }
 }
+
+// The first number in a card's "2 of 3 empty seasons". A full run stands through skipped seasons.
+pub fn Status.seasons_counted(self) -> Int {
+  if @has_full_run { @species.empty_seasons } else { @run }
+}
+
+pub fn Status.offers_clearing(self) -> Bool { @stage == :watching and @has_full_run }
 
 pub fn Status.needs_treatment(self) -> Bool { @due?.is_treatment else false }
 

@@ -44,3 +44,10 @@ test "a second pass in one season takes half as long" {
   regrown.history.visits.push(visit(2020, :standing, month: :june))
   expect survey(board_of([regrown]))[0].treatment_hours(2020) == 8
 }
+
+test "the count is full, and clearing is offered, from the last empty season of a run on" {
+  expect ["TE", "TE-", "TE-E", "TEE", "TEEE", "TEE--", "TEE-S"].map(letters => {
+    status = next_season(letters)
+    (status.seasons_counted(), status.offers_clearing())
+  }) == [(1, false), (0, false), (1, false), (2, true), (2, true), (2, true), (0, false)]
+}

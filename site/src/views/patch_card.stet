@@ -30,7 +30,7 @@ pub view PatchCard(status: Status) {
     <SeedFacts status={status}/>
     <footer>
       <PlanNote id={@patch.id}/>
-      if status.stage == :watching and status.has_full_run {
+      if status.offers_clearing() {
         <button
           class="small primary"
           aria-label="Mark {@patch.name} cleared"
