@@ -7,6 +7,8 @@ import ./patch { Area, Patch }
 import ./species { Name, Species, starting_species }
 import ./stream { Stream }
 
+part proofs/board
+
 pub type Board {
   pub name: Name,
   pub hours: Hours,  // The volunteer hours that the open season has.
@@ -95,6 +97,32 @@ fn is_same_name(a: Str, b: Str) -> Bool { unicode.name_key(a) == unicode.name_ke
 
 // Changes the patch that has this id, or adds one if there's no id. Returns the patch's id.
 pub fn Board.save_patch(edit self, existing: Int?, details: Details) -> Int {
+  spec before = old @stream
+  claim if fails { identical(self, old self) }
+  claim if succeeds {
+    if existing is some(id) { result == id } else { not before.has_patch(result) }
+  }
+
+  claim if succeeds {
+    every id: Int {
+      @stream.has_patch(id) == (id == result or before.has_patch(id))
+    }
+  }
+
+  // The patch has just the links that were entered, and every other link is as it was.
+  claim if succeeds {
+    every from: Int {
+      every to: Int {
+        @stream.has_link(from, to) == is_link_wanted(before, result, details, from, to)
+      }
+    }
+  }
+
+  // It has the details that were entered, and no patch loses or gains a visit.
+  claim if succeeds {
+    every patch in @stream.patches { is_as_saved(before, result, details, patch) }
+  }
+
   id = existing else @next_id
   var patches = copy @stream.patches
   if patches.any(other => other.id != id and is_same_name(other.name, details.name)) {
@@ -106,14 +134,44 @@ pub fn Board.save_patch(edit self, existing: Int?, details: Details) -> Int {
   if existing is none { patches.push(new_patch(id, details)) }
   at = patches.find_where(patch => patch.id == id) else fail Refusal.gone
   patches[at] = revised(patches[at], details)
-  for edit other in patches {
-    if other.id != id { set_link(edit other, id, details.upstream.has(other.id)) }
+  prove every other, patch in patches {
+    other == at or (patch.id != id and before.patches.has(patch))
   }
 
+  prove is_as_saved(before, id, details, patches[at])
+    and patches[at].downstream == details.downstream
+  spec unlinked = patches
+  set_inflows(edit patches, id, details.upstream)
   stream = Stream.of(patches) else fail Refusal.makes_a_loop
+  proof saved_as_entered(before, id, details, at, unlinked, patches, stream)
   if existing is none { @next_id += 1 }
   @stream = stream
   id
+}
+
+spec fn is_link_wanted(before: Stream, id: Int, details: Details, from: Int, to: Int) -> Bool {
+  if from == id { return details.downstream.has(to) }
+  if to == id {
+    details.upstream.has(from) and before.has_patch(from)
+  } else {
+    before.has_link(from, to)
+  }
+}
+
+spec fn is_as_saved(before: Stream, id: Int, details: Details, patch: Patch) -> Bool {
+  if patch.id != id { return is_kept(before, patch) }
+  (patch.name, patch.species, patch.area, patch.seeding, patch.history.found_in)
+      == (details.name, details.species, details.area, details.seeding, details.found_in)
+    and if before.has_patch(id) {
+      any was in before.patches { was.id == id and was.history.visits == patch.history.visits }
+    } else {
+      patch.history.visits.is_empty()
+    }
+}
+
+// The patch was there before, and nothing but its links has changed.
+spec fn is_kept(before: Stream, patch: Patch) -> Bool {
+  any was in before.patches { patch == Patch { ..was, downstream: patch.downstream } }
 }
 
 fn new_patch(id: Int, details: Details) -> Patch {
@@ -131,7 +189,34 @@ fn revised(patch: Patch, details: Details) -> Patch {
   Patch { ..patch, name, species, area, seeding, downstream, notes, history }
 }
 
+// Links just these patches to the one that has this id.
+fn set_inflows(edit patches: List<Patch>, id: Int, upstream: [Int]) {
+  claim has_new_inflows(patches, old patches, id, upstream)
+
+  for edit other in patches {
+    if other.id != id { set_link(edit other, id, upstream.has(other.id)) }
+  }
+}
+
+spec fn has_new_inflows(patches: [Patch], before: [Patch], id: Int, upstream: [Int]) -> Bool {
+  patches.size == before.size and every at, patch in patches {
+    patch == Patch { ..before[at], downstream: patch.downstream } and every to: Int {
+      patch.downstream.has(to)
+        == if to == id and patch.id != id {
+          upstream.has(patch.id)
+        } else {
+          before[at].downstream.has(to)
+        }
+    }
+  }
+}
+
 fn set_link(edit patch: Patch, to: Int, is_linked: Bool) {
+  claim identical(patch, Patch { ..old patch, downstream: patch.downstream })
+  claim every id: Int {
+    patch.downstream.has(id) == if id == to { is_linked } else { (old patch).downstream.has(id) }
+  }
+
   if not is_linked {
     patch.downstream.retain(id => id != to)
   } else if not patch.downstream.has(to) {
@@ -141,9 +226,25 @@ fn set_link(edit patch: Patch, to: Int, is_linked: Bool) {
 
 // The patch's links go with it. Its neighbors aren't joined up, since nobody entered that link.
 pub fn Board.remove_patch(edit self, id: Int) {
+  spec before = old @stream
+  claim succeeds == before.has_patch(id)
+  claim if fails { identical(self, old self) }
+  claim every other: Int {
+    @stream.has_patch(other) == (other != id and before.has_patch(other))
+  }
+
+  claim every patch in @stream.patches { is_kept(before, patch) }
+  claim if succeeds {
+    every from: Int {
+      every to: Int {
+        @stream.has_link(from, to) == (from != id and to != id and before.has_link(from, to))
+      }
+    }
+  }
+
   var patches = copy @stream.patches
   _ = patches.remove(@position_of(id))
-  for edit other in patches { set_link(edit other, id, false) }
+  set_inflows(edit patches, id, [])
   @stream = Stream.of(patches) else panic("removing a patch can't make a loop")
 }
 

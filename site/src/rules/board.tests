@@ -130,3 +130,17 @@ test "every change leaves a board that reads back, or is refused whole" (changes
     expect read_board(json.encode(board)) == board
   }
 }
+
+test "editing a patch replaces its links both ways, and leaves the others" {
+  var board = board_of([patch(1, to: [2, 4]), patch(2, to: [3]), patch(3), patch(4)])
+  links = Details {
+    ..details_of(patch(2)),
+    upstream: [id_of(board, 3)],
+    downstream: [id_of(board, 4)],
+  }
+
+  _ = board.save_patch(id_of(board, 2), links)
+  expect names(board) == ["Patch 1", "Patch 3", "Patch 2", "Patch 4"]
+  expect board.stream.patches.map(it => it.downstream)
+    == [[id_of(board, 4)], [id_of(board, 2)], [id_of(board, 4)], []]
+}

@@ -48,8 +48,19 @@ fn upstream_first(patches: [Patch]) -> List<Patch>? {
 
 pub fn Stream.position_of(self, id: Int) -> Size? { @patches.find_where(patch => patch.id == id) }
 
+pub spec fn Stream.has_patch(self, id: Int) -> Bool {
+  any patch in @patches { patch.id == id }
+}
+
+// A link between two ids, which unlike positions stay the same when the patches are reordered.
+pub spec fn Stream.has_link(self, from: Int, to: Int) -> Bool {
+  any patch in @patches { patch.id == from and patch.downstream.has(to) }
+}
+
 // The ids of the patches that link straight to this one.
 pub fn Stream.linked_to(self, id: Int) -> List<Int> {
+  claim every from: Int { result.has(from) == @has_link(from, id) }
+
   @patches.filter(patch => patch.downstream.has(id)).map(patch => patch.id)
 }
 

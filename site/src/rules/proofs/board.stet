@@ -1,0 +1,45 @@
+part of board
+
+// `unlinked` is the list with the patch revised in place, and `patches` also has its inflows.
+proof fn saved_as_entered(
+  before: Stream,
+  id: Int,
+  details: Details,
+  at: Size,
+  unlinked: [Patch],
+  patches: [Patch],
+  stream: Stream,
+) {
+  require at < unlinked.size
+    and unlinked[at].id == id
+    and unlinked[at].downstream == details.downstream
+  require is_as_saved(before, id, details, unlinked[at])
+  require every other, patch in unlinked {
+    other == at or (patch.id != id and before.patches.has(patch))
+  }
+
+  require every was in before.patches { was.id == id or unlinked.has(was) }
+  require has_new_inflows(patches, unlinked, id, details.upstream)
+  require is_permutation(stream.patches, patches)
+  claim every from: Int {
+    every to: Int {
+      stream.has_link(from, to) == is_link_wanted(before, id, details, from, to)
+    }
+  }
+
+  claim every patch in stream.patches { is_as_saved(before, id, details, patch) }
+  claim every other: Int {
+    stream.has_patch(other) == (other == id or before.has_patch(other))
+  }
+
+  prove every patch in patches { is_as_saved(before, id, details, patch) }
+  prove every patch in patches {
+    every to: Int {
+      patch.downstream.has(to) == is_link_wanted(before, id, details, patch.id, to)
+    }
+  }
+
+  prove every other: Int {
+    (any patch in patches { patch.id == other }) == (other == id or before.has_patch(other))
+  }
+}
