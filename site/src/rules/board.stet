@@ -250,6 +250,22 @@ pub fn Board.remove_patch(edit self, id: Int) {
 
 // The board gives the visit its id.
 pub fn Board.log_visit(edit self, id: Int, visit: Visit) {
+  claim succeeds == any patch in old @stream.patches {
+    patch.id == id and patch.history.found_in <= visit.year <= @season
+  }
+
+  claim if fails { identical(self, old self) }
+  claim @stream.patches.size == old @stream.patches.size
+  claim every place, was in old @stream.patches {
+    added: [Visit] = if succeeds and was.id == id {
+      [Visit { ..visit, id: old @next_id }]
+    } else {
+      []
+    }
+
+    differs_only_in_visits(@stream.patches[place], was, was.history.visits + added)
+  }
+
   at = @position_of(id)
   var history = copy @stream.patches[at].history
   if not history.found_in <= visit.year <= @season { fail Refusal.visit_out_of_range }
@@ -259,10 +275,21 @@ pub fn Board.log_visit(edit self, id: Int, visit: Visit) {
 }
 
 pub fn Board.remove_visit(edit self, id: Int, visit_id: Int) {
+  claim @stream.patches.size == old @stream.patches.size
+  claim every place, was in old @stream.patches {
+    kept = was.history.visits.filter(visit => was.id != id or visit.id != visit_id)
+    differs_only_in_visits(@stream.patches[place], was, kept)
+  }
+
   at = @position_of(id)
   var history = copy @stream.patches[at].history
   history.visits.retain(visit => visit.id != visit_id)
   @stream.set_history(at, history)
+}
+
+spec fn differs_only_in_visits(patch: Patch, was: Patch, visits: [Visit]) -> Bool {
+  patch.history.visits == visits
+    and patch == Patch { ..was, history: History { ..was.history, visits: patch.history.visits } }
 }
 
 spec fn Board.may_clear(self, patch: Patch) -> Bool {
@@ -323,6 +350,9 @@ pub fn Board.remove_species(edit self, id: Int) {
 
 // From here on, a patch that had no visit in the old season has skipped it.
 pub fn Board.close_season(edit self, next_hours: Hours) {
+  claim identical(@stream, old @stream)
+  claim if succeeds { @season == old @season + 1 and @hours == next_hours }
+
   @season = Year.of(@season + 1) else fail Refusal.no_such_season
   @closed_hours.push(@hours)
   @hours = next_hours
