@@ -2,7 +2,7 @@
 import ./board { Board }
 import ./budget { Job, Waiting, divide, total_hours, treats }
 import ./months { onset }
-import ./survey { Status, Work, kin_below, survey }
+import ./survey { Status, Work, is_survey_of, kin_below, survey }
 
 pub data Plan {
   available: Int,
@@ -73,8 +73,7 @@ pub spec fn is_safe_from_above(board: Board, jobs: [Job], job: Job) -> Bool {
 }
 
 proof fn waiting_is_enough(board: Board, statuses: [Status], jobs: [Job], job: Job) {
-  require statuses.size == board.stream.patches.size
-  require every at, status in statuses { status.is_true_of(board, at) }
+  require is_survey_of(statuses, board)
   require waits_for_its_kin(statuses, job)
   require every above in job.after { treats(jobs, above) }
   claim is_safe_from_above(board, jobs, job)

@@ -105,6 +105,40 @@ pub proof fn every_chain_flows(stream: Stream, chain: [Int]) {
   if chain.size > 2 { every_chain_flows(stream, chain[1..]) }
 }
 
+pub proof fn flows_on(stream: Stream, from: Int, through: Int, to: Int) {
+  require stream.flows(from, through) and stream.flows(through, to)
+  claim stream.flows(from, to)
+  decreases max(0, through - from)
+
+  prove every next in from + 1..through {
+    if stream.is_linked(from, next) and stream.flows(next, through) { stream.flows(next, to) }
+  } by {
+    flows_on(stream, next, through, to)
+  }
+}
+
+// A chain can be taken apart from its lower end too.
+pub proof fn flows_by_a_last_link(stream: Stream, from: Int, to: Int) {
+  require stream.flows(from, to)
+  claim any last in from..to {
+    stream.is_linked(last, to) and (last == from or stream.flows(from, last))
+  }
+
+  decreases max(0, to - from)
+
+  prove every next in from + 1..to {
+    if stream.is_linked(from, next) and stream.flows(next, to) {
+      any last in from..to { stream.is_linked(last, to) and stream.flows(from, last) }
+    }
+  } by {
+    flows_by_a_last_link(stream, next, to)
+    prove stream.flows(from, next)
+    prove every last in next..to {
+      if stream.flows(next, last) { stream.flows(from, last) }
+    }
+  }
+}
+
 // The positions of all the patches whose water reaches this one, nearest in the list first.
 pub fn Stream.above(self, to: Size) -> List<Size> {
   require to < @patches.size

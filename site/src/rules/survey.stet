@@ -29,8 +29,7 @@ pub data Status {
 }
 
 pub fn survey(board: Board) -> List<Status> {
-  claim result.size == board.stream.patches.size
-  claim every at, status in result { status.is_true_of(board, at) }
+  claim is_survey_of(result, board)
   claim every status in result { status.has_true_count(board.season) }
   claim every at, status in result { status.has_true_seed_life(board, at) }
   claim every status in result { status.has_true_work(board.season) }
@@ -41,6 +40,11 @@ pub fn survey(board: Board) -> List<Status> {
   var statuses = List<Status>()
   for at in 0..board.stream.patches.size { statuses.push(status_at(board, at)) }
   statuses
+}
+
+pub spec fn is_survey_of(statuses: [Status], board: Board) -> Bool {
+  statuses.size == board.stream.patches.size
+    and every at, status in statuses { status.is_true_of(board, at) }
 }
 
 // What the cards, the map and the plan rely on.
@@ -197,4 +201,24 @@ pub fn Status.hours_for(self, work: Work, now: Year) -> Estimate {
 // The patches that this one would reseed, if it set seed.
 pub fn kin_below(statuses: [Status], at: Size) -> List<Status> {
   statuses.filter(other => other.kin_above.has(at))
+}
+
+// The positions of the patches that this one is reseeding, as its card lists them.
+pub fn reseeded_by(statuses: [Status], at: Size) -> List<Size> {
+  claim every to: Size {
+    result.has(to) == (to < statuses.size and statuses[to].sources.has(at))
+  }
+
+  var reseeded = List<Size>()
+  for to, other in statuses {
+    if other.sources.has(at) { reseeded.push(to) }
+  }
+
+  reseeded
+}
+
+pub proof fn reseeds_just_its_kin(board: Board, statuses: [Status], at: Size, to: Size) {
+  require is_survey_of(statuses, board)
+  claim reseeded_by(statuses, at).has(to)
+    == (board.stream.can_reseed(at, to) and board.stream.patches[at].is_source(board.season))
 }

@@ -2,7 +2,7 @@
 import icons { Icon }
 import ../dialogs
 import ../moves
-import ../rules/survey { Status, kin_below }
+import ../rules/survey { Status, reseeded_by }
 import ../state
 import ../words
 import ./season_marks { SeasonMarks }
@@ -65,7 +65,7 @@ view PlanNote(id: Int) {
 
 pub view SeedFacts(status: Status, most_names: Int = 2) {
   live at = state.board.stream.position_of(status.patch.id) else 0
-  live reseeded = if status.is_seeding { kin_below(state.statuses, @at) } else { [] }
+  live reseeded = reseeded_by(state.statuses, @at)
 
   <ul class="facts">
     <li><Icon name={icons.hourglass}/>{words.buried_seed(status, state.season)}</li>
@@ -78,7 +78,7 @@ pub view SeedFacts(status: Status, most_names: Int = 2) {
     if not @reseeded.is_empty() {
       <li class="seed">
         <Icon name={icons.corner_right_down}/>
-        "Reseeds {words.names(@reseeded.map(it => it.patch.name), most: most_names)}"
+        "Reseeds {words.names(@reseeded.map(to => state.name_at(to)), most: most_names)}"
       </li>
     }
   </ul>

@@ -1,7 +1,7 @@
 // A diagram of the links, with seed drifting down from each source to the patches that it reseeds.
 import ../dialogs
 import ../filter
-import ../rules/layout { Layout, Link, lay_out, links_of, seed_route }
+import ../rules/layout { Focus, Layout, Link, lay_out, links_of, seed_drifts }
 import ../rules/survey { Status }
 import ../state
 import ./map_geometry { Point, channel_for, height_of, points_of }
@@ -15,7 +15,8 @@ pub view StreamMap() {
   var window_width = Window.size().0
   live grid = lay_out(state.board.stream)
   live links = links_of(state.board.stream)
-  live drifts = seed_drifts(@links, @pointed_at)
+  live drifts =
+    seed_drifts(state.board, state.statuses, Focus { species: filter.species, patch: @pointed_at })
   live width = max(min(widest_map, 0.9 * F64(@window_width)), F64(@grid.columns) * narrowest_column)
   live points = points_of(@grid, @width)
   live paths = Map.of(@links, link => (link, channel_for(link, @points, height_of(@grid)).path()))
@@ -90,24 +91,6 @@ view Marker(status: Status, point: Point, is_faded: Bool, on.point: Bool) {
 fn breadth(link: Link, grid: Layout) -> F64 {
   if grid.spots[link.to].column > grid.spots[link.from].column + 1 { return 6.0 }
   min(17.0, 8.0 + 1.5 * F64(state.board.stream.above(link.from).size))
-}
-
-// Each link that carries seed, with the seed's species. While the pointer is on a patch, that's
-// only the seed that it sends or gets.
-fn seed_drifts(links: [Link], pointed_at: Size?) -> Set<(Link, Int)> {
-  var drifts = Set<(Link, Int)>()
-  for target, status in state.statuses {
-    if not filter.shows(status.species.id) { continue }
-    sources = status.sources.filter(
-      from => pointed_at is none or pointed_at == from or pointed_at == target
-    )
-    if sources.is_empty() { continue }
-    for link in seed_route(state.board.stream, links, sources, target) {
-      drifts.add((link, status.species.id))
-    }
-  }
-
-  drifts
 }
 
 fn is_faded(at: Size, pointed_at: Size?) -> Bool {
