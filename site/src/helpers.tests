@@ -26,6 +26,11 @@ pub fn log_visit(tab: BrowserTab, name: Str) {
   tab.click("Save visit")
 }
 
+pub fn close_season(tab: BrowserTab, season: Int) {
+  tab.click("Close {season} season")
+  tab.click("Start {season + 1}")
+}
+
 pub fn link(tab: BrowserTab, field: Str, name: Str) {
   tab.type(field, name)
   tab.click(css("[role=option]", text: name))

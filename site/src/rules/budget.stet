@@ -3,7 +3,7 @@ import ./effort { Estimate }
 import ./survey { Work }
 
 // `at` is the patch's position in the stream. A new start has to wait until each of the patches in
-// `after` is being treated.
+// `after` is being visited.
 pub data Job { key at: Size, work: Work, hours: Estimate, after: List<Size>, is_aside: Bool }
 
 // Why a job got no hours.
@@ -13,6 +13,8 @@ pub data Waiting { job: Job, hold: Hold }
 pub data Division { funded: List<Job> = [], waiting: List<Waiting> = [] }
 
 pub fn total_hours(jobs: [Job]) -> Int { jobs.sum(job => job.hours) }
+
+pub fn visits(jobs: [Job], at: Size) -> Bool { jobs.any(job => job.at == at) }
 
 pub fn treats(jobs: [Job], at: Size) -> Bool {
   jobs.any(job => job.at == at and job.work.is_treatment)
@@ -26,7 +28,7 @@ pub fn divide(jobs: [Job], spare: Int) -> Division {
   claim every job in jobs { result.lists(job) }
 
   claim every job in result.funded {
-    every above in job.after { treats(result.funded, above) }
+    every above in job.after { visits(result.funded, above) }
   }
 
   // Nothing new is started while earlier work is left to slide back.
@@ -76,7 +78,7 @@ fn Division.offer(edit self, job: Job, spare: Int) {
 }
 
 fn Division.hold_for(self, job: Job, spare: Int) -> Hold? {
-  if job.after.first_where(above => not treats(@funded, above)) is some(above) {
+  if job.after.first_where(above => not visits(@funded, above)) is some(above) {
     return :upstream(above)
   }
 

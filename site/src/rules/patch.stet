@@ -43,6 +43,11 @@ pub spec fn Patch.is_source(self, now: Int) -> Bool {
   @may_have_seeded(now) and not awaits_follow_up
 }
 
+// If the open season were closed now, the patch would be taken to have seeded, untreated.
+pub spec fn Patch.seeds_unless_visited(self, now: Int) -> Bool {
+  @may_have_seeded(now) and not @history.was_seen_to(now)
+}
+
 // Whether the patch may have set seed in a season that's over. If nobody came, any plants that were
 // last seen there are taken to have grown back.
 pub fn Patch.seeded_in(self, year: Int) -> Bool {

@@ -1,6 +1,7 @@
 // The open season's plan: which jobs get the hours, and the order to do them in.
 import ./board { Board }
-import ./budget { Job, Waiting, divide, total_hours, treats }
+import ./budget { Job, Waiting, divide, total_hours, treats, visits }
+import ./history { Year }
 import ./months { onset }
 import ./survey { Status, Work, is_survey_of, kin_below, survey }
 
@@ -41,14 +42,14 @@ pub fn plan_season(board: Board) -> Plan {
 
   // Sorting the jobs loses none of them, so those that a start waited for are still in the plan.
   prove every job in jobs { division.funded.has(job) and due.has(job) }
-  prove every job in jobs { waits_for_its_kin(statuses, job) }
+  prove every job in jobs { is_job_of(statuses, now, job) }
   prove every job in jobs {
-    every above in job.after { treats(division.funded, above) }
+    every above in job.after { visits(division.funded, above) }
   }
 
   prove every job in division.funded { jobs.has(job) }
   prove every job in jobs {
-    every above in job.after { treats(jobs, above) }
+    every above in job.after { visits(jobs, above) }
   }
 
   prove every job in jobs { is_safe_from_above(board, jobs, job) } by {
@@ -64,33 +65,37 @@ pub fn plan_season(board: Board) -> Plan {
   }
 }
 
+// Each patch that could reseed a start is in the plan too: to be treated if its plants are
+// standing, and at least inspected if they may have grown back.
 pub spec fn is_safe_from_above(board: Board, jobs: [Job], job: Job) -> Bool {
   job.work != :start or every from, patch in board.stream.patches {
-    if board.stream.can_reseed(from, job.at) and patch.is_left_to_seed(board.season) {
-      treats(jobs, from)
+    if board.stream.can_reseed(from, job.at) {
+      (not patch.is_left_to_seed(board.season) or treats(jobs, from))
+        and (not patch.seeds_unless_visited(board.season) or visits(jobs, from))
     }
   }
 }
 
 proof fn waiting_is_enough(board: Board, statuses: [Status], jobs: [Job], job: Job) {
   require is_survey_of(statuses, board)
-  require waits_for_its_kin(statuses, job)
-  require every above in job.after { treats(jobs, above) }
+  require jobs.has(job)
+  require every other in jobs { is_job_of(statuses, board.season, other) }
+  require every above in job.after { visits(jobs, above) }
   claim is_safe_from_above(board, jobs, job)
 }
 
-fn jobs_due(statuses: [Status], now: Int) -> List<Job> {
-  claim every job in result { waits_for_its_kin(statuses, job) }
+fn jobs_due(statuses: [Status], now: Year) -> List<Job> {
+  claim every job in result { is_job_of(statuses, now, job) }
 
   var jobs = List<Job>()
   for at, status in statuses {
     work = status.due else continue
-    untreated = status.kin_above.filter(above => statuses[above].needs_treatment())
+    unseen = status.kin_above.filter(above => statuses[above].holds_up_starts())
     jobs.push(Job {
       at,
       work,
       hours: status.hours_for(work, now),
-      after: if work == :start { untreated } else { [] },
+      after: if work == :start { unseen } else { [] },
       is_aside: status.patch.set_aside_in == now,
     })
   }
@@ -98,12 +103,18 @@ fn jobs_due(statuses: [Status], now: Int) -> List<Job> {
   jobs
 }
 
-spec fn waits_for_its_kin(statuses: [Status], job: Job) -> Bool {
-  job.at < statuses.size and every above, status in statuses {
-    if job.work == :start and statuses[job.at].kin_above.has(above) and status.needs_treatment() {
+// The job is the visit that's due at its patch.
+pub spec fn is_job_of(statuses: [Status], now: Year, job: Job) -> Bool {
+  status = statuses.get(job.at) else return false
+  status.due == job.work
+    and job.is_aside == (status.patch.set_aside_in == now)
+    and every above: Size {
       job.after.has(above)
+        == (job.work == :start
+          and above < statuses.size
+          and status.kin_above.has(above)
+          and statuses[above].holds_up_starts())
     }
-  }
 }
 
 // Among jobs of a kind, the hours go first to the one with the most finished patches below it. A

@@ -1,5 +1,7 @@
+import ./forecast { carry_out }
 import ./helpers { Sketch, board_of, id_of, patch, sketched_board, visit }
 import ./history { Visit }
+import ./months { Month }
 
 // Each proposed job, such as "Patch 1 start 16".
 fn proposed(board: Board) -> List<Text> {
@@ -53,7 +55,7 @@ test "a species is always worked from the top down" (sketches: List<Sketch>, hou
   }
 }
 
-test "each due job is listed once, and waits only on a patch that isn't treated" (
+test "each due job is listed once, and waits only on a patch that isn't in the plan" (
   sketches: List<Sketch>,
   hours: u8,
 ) {
@@ -65,6 +67,34 @@ test "each due job is listed once, and waits only on a patch that isn't treated"
   }
 
   for left in plan.waiting {
-    if left.hold is :upstream(above) { expect not treats(plan.jobs, above) }
+    if left.hold is :upstream(above) { expect not visits(plan.jobs, above) }
+  }
+}
+
+test "a start waits for a treated patch upstream whose inspection is set aside" {
+  var board = board_of([patch(1, "TT", to: [2]), patch(2)], season: 2022)
+  expect proposed(board) == ["Patch 1 inspection 1", "Patch 2 start 16"]
+  board.set_aside(id_of(board, 1), true)
+  expect proposed(board).is_empty() and holds(board) == [:upstream(0)]
+}
+
+test "a start doesn't wait for a patch upstream that was last found empty" {
+  var board = board_of([patch(1, "TE", to: [2]), patch(2)], season: 2022)
+  board.set_aside(id_of(board, 1), true)
+  expect proposed(board) == ["Patch 2 start 16"]
+}
+
+test "if the plan is followed, no start is reseeded by a patch that went untreated" (
+  sketches: List<Sketch>,
+  hours: u8,
+  month: Month,
+) {
+  var board = sketched_board(sketches, hours)
+  (now, jobs) = (board.season, plan_season(board).jobs)
+  for job in jobs { carry_out(edit board, job, month) }
+  for job in jobs.filter(it => it.work == :start) {
+    for above in board.stream.kin_above(job.at).map(at => board.stream.patches[at]) {
+      expect above.history.season(now) is :treated(_) or not above.seeded_in(now)
+    }
   }
 }

@@ -62,6 +62,8 @@ pub spec fn Status.is_true_of(self, board: Board, at: Int) -> Bool {
         == (stream.can_reseed(from, at) and stream.patches[from].is_source(board.season))
     })
     and (not @patch.is_left_to_seed(board.season) or @needs_treatment())
+    and @holds_up_starts() == @patch.seeds_unless_visited(board.season)
+    and (not @needs_treatment() or @holds_up_starts())
 }
 
 pub spec fn Status.has_earned_clearing(self, now: Year) -> Bool {
@@ -171,6 +173,10 @@ pub fn Status.seasons_counted(self) -> Int {
 pub fn Status.offers_clearing(self) -> Bool { @stage == :watching and @has_full_run }
 
 pub fn Status.needs_treatment(self) -> Bool { @due?.is_treatment else false }
+
+// Whether it had plants at the last look, and hasn't been seen to this season. That includes a
+// treated patch that's only due an inspection, since it's taken to have seeded if that's missed.
+pub fn Status.holds_up_starts(self) -> Bool { @due is not none and not @is_finished() }
 
 // What the next visit is expected to report.
 pub fn Status.likely_finding(self) -> Finding {

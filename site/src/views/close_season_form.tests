@@ -1,12 +1,7 @@
-import test_tabs { BrowserTab, css, open_tab, wait }
-import ../helpers { column, log_visit, on_card }
+import test_tabs { css, open_tab, wait }
+import ../helpers { close_season, column, log_visit, on_card }
 
 with test_tabs
-
-fn close(tab: BrowserTab, season: Int) {
-  tab.click("Close {season} season")
-  tab.click("Start {season + 1}")
-}
 
 test "closing a season warns of the runs that it will break, and then breaks them" {
   tab = open_tab("/")
@@ -29,7 +24,7 @@ test "closing a season warns of the runs that it will break, and then breaks the
 test "a season isn't closed twice from two tabs" {
   tab = open_tab("/")
   tab.click("Close 2027 season")
-  close(open_tab("/"), 2027)
+  close_season(open_tab("/"), 2027)
   wait(1s)
   expect tab.count(css("dialog")) == 0 and tab.is_visible("Close 2028 season")
 }
@@ -39,7 +34,7 @@ test "a patch goes from found to cleared in the seasons that its forecast gave" 
   for season in 2027..=2030 {
     expect not tab.is_visible("Mark Beaver pond cleared")
     log_visit(tab, "Beaver pond")
-    close(tab, season)
+    close_season(tab, season)
   }
 
   tab.click("Mark Beaver pond cleared")

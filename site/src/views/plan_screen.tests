@@ -1,5 +1,5 @@
-import test_tabs { BrowserTab, css }
-import ../helpers { enter_patch, log_visit, open_plan, set_hours }
+import test_tabs { BrowserTab, css, open_tab }
+import ../helpers { close_season, enter_patch, link, log_visit, open_plan, set_hours }
 
 with test_tabs
 
@@ -161,4 +161,24 @@ test "a start that can never beat its seed says that it may take longer" {
   tab.click("Save patch")
   expect tab.texts(css(".starts p"))[1]
     == "8 h now, then 8 h over 4 seasons, through 2031. It may take longer, since plants here or upstream seed from January, before any treatment."
+}
+
+test "a start waits for the inspection of a treated patch upstream" {
+  tab = open_tab("/")
+  for season in 2027..=2028 {
+    log_visit(tab, "Beaver pond")
+    close_season(tab, season)
+  }
+
+  tab.click("Season plan")
+  set_hours(tab, "900")
+  enter_patch(tab, "Sluice", "Himalayan balsam", "10")
+  link(tab, "Gets water from", "Beaver pond")
+  tab.click("Save patch")
+  expect new_starts(tab).has("Sluice")
+  tab.click("Set aside Beaver pond")
+  expect tab.texts(css(".waiting .note")) == [
+    "Beaver pond may have grown back, so that has to be inspected first.",
+    "You set this aside for 2029.",
+  ]
 }

@@ -134,6 +134,8 @@ fn purpose(job: Job) -> Text {
 
 fn reason(hold: Hold) -> Text {
   match hold {
+    :upstream(above) if state.statuses.get(above)?.due == :inspection =>
+      "{state.name_at(above)} may have grown back, so that has to be inspected first."
     :upstream(above) => "{state.name_at(above)} would reseed it, so that has to be treated first."
     :follow_ups_first => "Nothing new is started while a follow-up is short of hours."
     :too_long => "It doesn't fit in the {words.hours(max(0, state.plan.spare()))} left."
