@@ -23,9 +23,12 @@ pub fn treats(jobs: [Job], at: Size) -> Bool {
 // Gives hours to the follow-ups and then to the new starts, each in the order given. A job that
 // doesn't fit is passed over, so that a smaller one can use what's left.
 pub fn divide(jobs: [Job], spare: Int) -> Division {
+  proved require is_upstream_first(jobs)
   claim result.funded.sum(job => job.hours) <= max(0, spare)
   claim every job in result.funded { jobs.has(job) }
+  claim every left in result.waiting { jobs.has(left.job) }
   claim every job in jobs { result.lists(job) }
+  claim every at: Size { result.times_listed(at) == jobs.count(job => job.at == at) }
 
   claim every job in result.funded {
     every above in job.after { visits(result.funded, above) }
@@ -39,14 +42,29 @@ pub fn divide(jobs: [Job], spare: Int) -> Division {
   claim result.has_true_reasons(spare)
 
   var division = Division {}
-  for at, job in jobs {
-    invariant every seen in jobs[..at] { seen.work == :start or division.lists(seen) }
+  for done, job in jobs {
+    invariant every seen in jobs[..done] { seen.work == :start or division.lists(seen) }
+    invariant every left in division.waiting { left.hold == :too_long }
+    invariant every at: Size {
+      division.times_listed(at) == jobs[..done].count(it => it.at == at and it.work != :start)
+    }
 
     if job.work != :start { division.offer(job, spare) }
   }
 
-  for job in jobs {
+  for done, job in jobs {
     invariant division.has_true_reasons(spare)
+    invariant every left in division.waiting {
+      if left.hold is :upstream(above) {
+        every later in done..jobs.size { jobs[later].work != :start or jobs[later].at != above }
+      }
+    }
+
+    invariant every at: Size {
+      division.times_listed(at)
+        == jobs.count(it => it.at == at and it.work != :start)
+          + jobs[..done].count(it => it.at == at and it.work == :start)
+    }
 
     if job.work == :start { division.offer(job, spare) }
   }
@@ -54,8 +72,25 @@ pub fn divide(jobs: [Job], spare: Int) -> Division {
   division
 }
 
+// Only starts wait for other jobs, and never for a start that's later in the list.
+pub spec fn is_upstream_first(jobs: [Job]) -> Bool {
+  every place, job in jobs {
+    every other_place, other in jobs {
+      if job.work != :start {
+        job.after.is_empty()
+      } else {
+        not job.after.has(other.at) or other.work != :start or other_place < place
+      }
+    }
+  }
+}
+
 pub spec fn Division.lists(self, job: Job) -> Bool {
   @funded.has(job) or @waiting.any(left => left.job == job)
+}
+
+pub spec fn Division.times_listed(self, at: Size) -> Int {
+  @funded.count(job => job.at == at) + @waiting.count(left => left.job.at == at)
 }
 
 // No job is held without cause, so a plan can't keep within its hours by refusing everything.
@@ -63,8 +98,9 @@ pub spec fn Division.has_true_reasons(self, spare: Int) -> Bool {
   every left in @waiting {
     match left.hold {
       :too_long => left.job.hours + @funded.sum(job => job.hours) > spare
-      :follow_ups_first => @waiting.any(other => other.job.work != :start)
-      :upstream(above) => left.job.after.has(above)
+      :follow_ups_first =>
+        left.job.work == :start and @waiting.any(other => other.job.work != :start)
+      :upstream(above) => left.job.after.has(above) and not visits(@funded, above)
     }
   }
 }

@@ -1,9 +1,12 @@
 // The open season's plan: which jobs get the hours, and the order to do them in.
 import ./board { Board }
-import ./budget { Job, Waiting, divide, total_hours, treats, visits }
+import ./budget { Job, Waiting, divide, total_hours, treats, visits, is_upstream_first }
 import ./history { Year }
 import ./months { onset }
+import ./stream { flows_on }
 import ./survey { Status, Work, is_survey_of, kin_below, survey }
+
+part proofs/plan
 
 pub data Plan {
   available: Int,
@@ -37,7 +40,10 @@ pub fn plan_season(board: Board) -> Plan {
   statuses = survey(board)
   due = jobs_due(statuses, board.season)
   used = board.stream.patches.sum(patch => patch.history.hours_in(board.season))
-  division = divide(by_priority(statuses, due.filter(job => not job.is_aside)), board.hours - used)
+  ranked = by_priority(statuses, due.filter(job => not job.is_aside))
+  prove every job in ranked { is_job_of(statuses, now, job) }
+  proof ranks_upstream_first(board, statuses, ranked)
+  division = divide(ranked, board.hours - used)
   jobs = in_field_order(statuses, division.funded)
 
   // Sorting the jobs loses none of them, so those that a start waited for are still in the plan.
@@ -76,16 +82,11 @@ pub spec fn is_safe_from_above(board: Board, jobs: [Job], job: Job) -> Bool {
   }
 }
 
-proof fn waiting_is_enough(board: Board, statuses: [Status], jobs: [Job], job: Job) {
-  require is_survey_of(statuses, board)
-  require jobs.has(job)
-  require every other in jobs { is_job_of(statuses, board.season, other) }
-  require every above in job.after { visits(jobs, above) }
-  claim is_safe_from_above(board, jobs, job)
-}
-
 fn jobs_due(statuses: [Status], now: Year) -> List<Job> {
   claim every job in result { is_job_of(statuses, now, job) }
+  claim every at, status in statuses {
+    result.count(job => job.at == at) == if status.due is none { 0 } else { 1 }
+  }
 
   var jobs = List<Job>()
   for at, status in statuses {
@@ -107,6 +108,7 @@ fn jobs_due(statuses: [Status], now: Year) -> List<Job> {
 pub spec fn is_job_of(statuses: [Status], now: Year, job: Job) -> Bool {
   status = statuses.get(job.at) else return false
   status.due == job.work
+    and job.hours == status.hours_for(job.work, now)
     and job.is_aside == (status.patch.set_aside_in == now)
     and every above: Size {
       job.after.has(above)
@@ -121,11 +123,20 @@ pub spec fn is_job_of(statuses: [Status], now: Year, job: Job) -> Bool {
 // patch has all that its kin downstream have below them, so it's never ranked behind one of those.
 fn by_priority(statuses: [Status], jobs: [Job]) -> List<Job> {
   claim is_permutation(result, jobs)
+  claim is_ranked(statuses, result)
 
-  jobs.sorted_by(job => {
-    below = kin_below(statuses, job.at)
-    (Int(job.work), -below.count(it => it.is_finished()), -below.size, job.at)
-  })
+  jobs.sorted_by(job => rank(statuses, job))
+}
+
+fn rank(statuses: [Status], job: Job) -> (Int, Int, Int, Size) {
+  below = kin_below(statuses, job.at)
+  (Int(job.work), -below.count(it => it.is_finished()), -below.size, job.at)
+}
+
+spec fn is_ranked(statuses: [Status], jobs: [Job]) -> Bool {
+  every later in 0..jobs.size {
+    every earlier in 0..later { rank(statuses, jobs[earlier]) <= rank(statuses, jobs[later]) }
+  }
 }
 
 // In the field, the species that seeds soonest comes first, and is worked from the top down.
