@@ -1,6 +1,6 @@
 // The open season's plan: which jobs get the hours, and the order to do them in.
 import ./board { Board }
-import ./budget { Job, Waiting, divide, total_hours, treats, visits, is_upstream_first }
+import ./budget { Division, Job, Waiting, divide, total_hours, treats, visits, is_upstream_first }
 import ./history { Year }
 import ./months { onset }
 import ./stream { flows_on }
@@ -26,6 +26,7 @@ pub fn Plan.spare(self) -> Int { @available - @logged - total_hours(@jobs) }
 pub fn plan_season(board: Board) -> Plan {
   spec stream = board.stream
   spec now = board.season
+  spec surveyed = survey(board)
   spec logged = stream.patches.sum(patch => {
     patch.history.visits.sum(visit => if visit.year == now { visit.hours } else { 0 })
   })
@@ -37,6 +38,21 @@ pub fn plan_season(board: Board) -> Plan {
   // The harm would be to start on a patch that's about to be reseeded from above.
   claim every job in result.jobs { is_safe_from_above(board, result.jobs, job) }
 
+  // Each visit that's due is listed once: as proposed, as waiting or as set aside.
+  claim result.lists_what_is_due(surveyed, now)
+
+  // Nothing new is started while earlier work is left to slide back.
+  claim if result.jobs.any(job => job.work == :start) {
+    every left in result.waiting { left.job.work == :start }
+  }
+
+  // No job is held without cause, so a plan can't keep the other claims by proposing nothing.
+  claim every left in result.waiting { result.has_true_reason(board, left) }
+  claim if result.has_hours_for_everything() { result.waiting.is_empty() }
+
+  // The harm would be to finish a patch, and only then go to the one that reseeds it.
+  claim is_top_down(board, result.jobs)
+
   statuses = survey(board)
   due = jobs_due(statuses, board.season)
   used = board.stream.patches.sum(patch => patch.history.hours_in(board.season))
@@ -46,28 +62,60 @@ pub fn plan_season(board: Board) -> Plan {
   division = divide(ranked, board.hours - used)
   jobs = in_field_order(statuses, division.funded)
 
-  // Sorting the jobs loses none of them, so those that a start waited for are still in the plan.
-  prove every job in jobs { division.funded.has(job) and due.has(job) }
-  prove every job in jobs { is_job_of(statuses, now, job) }
-  prove every job in jobs {
-    every above in job.after { visits(division.funded, above) }
-  }
-
-  prove every job in division.funded { jobs.has(job) }
-  prove every job in jobs {
-    every above in job.after { visits(jobs, above) }
-  }
-
-  prove every job in jobs { is_safe_from_above(board, jobs, job) } by {
-    waiting_is_enough(board, statuses, jobs, job)
-  }
-
-  Plan {
+  spec divided = division
+  prove jobs.sum(job => job.hours) == division.funded.sum(job => job.hours) and used == logged
+  plan = Plan {
     available: board.hours,
     logged: used,
     jobs,
     waiting: division.waiting,
     set_aside: due.filter(job => job.is_aside),
+  }
+
+  // Sorting the jobs loses none of them, so what's true of the division is true of the plan.
+  proof nothing_is_lost(statuses, now, due, ranked, divided, plan)
+  proof waiting_is_enough(board, statuses, divided.funded, plan.jobs)
+  proof reasons_carry_over(board, statuses, divided, plan)
+  proof enough_hours_fund_everything(board, statuses, plan)
+  plan
+}
+
+pub spec fn Plan.lists_what_is_due(self, statuses: [Status], now: Year) -> Bool {
+  (every job in @jobs { is_job_of(statuses, now, job) and not job.is_aside })
+    and (every left in @waiting { is_job_of(statuses, now, left.job) and not left.job.is_aside })
+    and (every job in @set_aside { is_job_of(statuses, now, job) and job.is_aside })
+    and every at, status in statuses {
+      @times_listed(at) == if status.due is none { 0 } else { 1 }
+    }
+}
+
+spec fn Plan.times_listed(self, at: Size) -> Int {
+  @jobs.count(job => job.at == at)
+    + @waiting.count(left => left.job.at == at)
+    + @set_aside.count(job => job.at == at)
+}
+
+pub spec fn Plan.has_true_reason(self, board: Board, left: Waiting) -> Bool {
+  match left.hold {
+    :too_long => left.job.hours > @available - @logged - @jobs.sum(job => job.hours)
+    :follow_ups_first => left.job.work == :start and @waiting.any(other => other.job.work != :start)
+    :upstream(above) => left.job.work == :start
+      and board.stream.can_reseed(above, left.job.at)
+      and board.stream.patches[above].seeds_unless_visited(board.season)
+      and not visits(@jobs, above)
+  }
+}
+
+pub spec fn Plan.has_hours_for_everything(self) -> Bool {
+  @set_aside.is_empty()
+    and @logged + @jobs.sum(job => job.hours) + @waiting.sum(left => left.job.hours) <= @available
+}
+
+pub spec fn is_top_down(board: Board, jobs: [Job]) -> Bool {
+  every later in 0..jobs.size {
+    every earlier in 0..later {
+      not board.stream.can_reseed(jobs[later].at, jobs[earlier].at)
+    }
   }
 }
 
@@ -142,6 +190,12 @@ spec fn is_ranked(statuses: [Status], jobs: [Job]) -> Bool {
 // In the field, the species that seeds soonest comes first, and is worked from the top down.
 fn in_field_order(statuses: [Status], jobs: [Job]) -> List<Job> {
   claim is_permutation(result, jobs)
+  claim every later in 0..result.size {
+    every earlier in 0..later {
+      statuses[result[earlier].at].species.id != statuses[result[later].at].species.id
+        or result[earlier].at <= result[later].at
+    }
+  }
 
   jobs.sorted_by(job => {
     species = statuses[job.at].species.id

@@ -1,11 +1,84 @@
 part of plan
 
-proof fn waiting_is_enough(board: Board, statuses: [Status], jobs: [Job], job: Job) {
+proof fn nothing_is_lost(
+  statuses: [Status],
+  now: Year,
+  due: [Job],
+  ranked: [Job],
+  division: Division,
+  plan: Plan,
+) {
+  require every job in due { is_job_of(statuses, now, job) }
+  require every at, status in statuses {
+    due.count(job => job.at == at) == if status.due is none { 0 } else { 1 }
+  }
+
+  require is_permutation(ranked, due.filter(job => not job.is_aside))
+  require every job in division.funded { ranked.has(job) }
+  require every left in division.waiting { ranked.has(left.job) }
+  require every at: Size {
+    division.times_listed(at) == ranked.count(job => job.at == at)
+  }
+
+  require is_permutation(plan.jobs, division.funded) and plan.waiting == division.waiting
+  require plan.set_aside == due.filter(job => job.is_aside)
+  claim plan.lists_what_is_due(statuses, now)
+
+  prove every job in ranked { due.has(job) and not job.is_aside }
+  prove every job in plan.jobs { ranked.has(job) }
+  prove every at in 0..statuses.size {
+    plan.times_listed(at) == due.count(job => job.at == at)
+  } by {
+    prove plan.jobs.count(job => job.at == at) == division.funded.count(job => job.at == at)
+    prove ranked.count(job => job.at == at)
+      == due.filter(job => not job.is_aside).count(job => job.at == at)
+    prove division.times_listed(at) == ranked.count(job => job.at == at)
+  }
+}
+
+proof fn waiting_is_enough(board: Board, statuses: [Status], funded: [Job], jobs: [Job]) {
+  require is_survey_of(statuses, board) and is_permutation(jobs, funded)
+  require every job in jobs { is_job_of(statuses, board.season, job) }
+  require every job in funded {
+    every above in job.after { visits(funded, above) }
+  }
+
+  claim every job in jobs { is_safe_from_above(board, jobs, job) }
+
+  prove every job in jobs { funded.has(job) }
+  prove every job in funded { jobs.has(job) }
+  prove every job in jobs {
+    every above in job.after { visits(jobs, above) }
+  }
+}
+
+proof fn reasons_carry_over(board: Board, statuses: [Status], division: Division, plan: Plan) {
   require is_survey_of(statuses, board)
-  require jobs.has(job)
-  require every other in jobs { is_job_of(statuses, board.season, other) }
-  require every above in job.after { visits(jobs, above) }
-  claim is_safe_from_above(board, jobs, job)
+  require every left in plan.waiting { is_job_of(statuses, board.season, left.job) }
+  require is_permutation(plan.jobs, division.funded) and plan.waiting == division.waiting
+  require division.has_true_reasons(plan.available - plan.logged)
+  claim every left in plan.waiting { plan.has_true_reason(board, left) }
+
+  prove every job in plan.jobs { division.funded.has(job) }
+  prove plan.jobs.sum(job => job.hours) == division.funded.sum(job => job.hours)
+}
+
+// Only a patch upstream could hold a job up, and then that one would be waiting too.
+proof fn enough_hours_fund_everything(board: Board, statuses: [Status], plan: Plan) {
+  require is_survey_of(statuses, board) and plan.lists_what_is_due(statuses, board.season)
+  require every left in plan.waiting { plan.has_true_reason(board, left) }
+  claim if plan.has_hours_for_everything() { plan.waiting.is_empty() }
+
+  if plan.has_hours_for_everything() and plan.waiting.min_by(left => left.job.at) is some(top) {
+    prove every left in plan.waiting { left.job.hours <= plan.waiting.sum(it => it.job.hours) }
+    prove every left in plan.waiting { left.hold != :too_long and left.job.work == :start }
+    prove top.hold is :upstream(_)
+    if top.hold is :upstream(above) {
+      prove above < top.job.at and statuses[above].due is not none
+      prove plan.times_listed(above) == 1
+      prove plan.waiting.any(left => left.job.at == above)
+    }
+  }
 }
 
 proof fn ranks_upstream_first(board: Board, statuses: [Status], jobs: [Job]) {
