@@ -1,5 +1,7 @@
 // Steps that the page tests share. Their clock starts on March 1, 2027.
+import json
 import test_tabs { BrowserTab, css, open_tab, wait }
+import ./rules/board { Board }
 
 // The names on the cards in a column.
 pub fn column(tab: BrowserTab, stage: Str) -> List<Text> {
@@ -42,6 +44,13 @@ pub fn enter_patch(tab: BrowserTab, name: Str, species: Str, area: Str) {
   tab.type("Name", name)
   tab.type("Species", species)
   tab.type("Size in m²", area)
+}
+
+pub fn open_board(board: Board) -> BrowserTab {
+  tab = open_tab("/")
+  tab.store(:local, "weed-board", json.encode(board))
+  tab.reload()
+  tab
 }
 
 pub fn open_plan() -> BrowserTab {

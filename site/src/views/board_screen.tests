@@ -1,5 +1,9 @@
 import test_tabs { BrowserTab, css, open_tab }
-import ../helpers { column, enter_patch, log_visit }
+import ../helpers { column, enter_patch, log_visit, on_card, open_board }
+import ../rules/helpers as sketches { Sketch, sketched_board }
+import ../rules/history { Stage }
+import ../rules/stream { Stream }
+import ../rules/survey { survey }
 
 with test_tabs
 
@@ -83,4 +87,63 @@ test "each channel runs rightward, from its patch's marker to the next one downs
 
   (from, to) = (place_of(tab, "Trailhead ditch"), place_of(tab, "Fern hollow"))
   expect tab.count(css(".seeds[data-hue='3'][d^='M{from} '][d$=' {to}']")) == 1
+}
+
+test "the cards show what the survey found" (drawn: List<Sketch>) {
+  set_time_limit(5m)
+  board = sketched_board(drawn, 0)
+  (tab, statuses) = (open_board(board), survey(board))
+  for stage in Stage.all {
+    expect column(tab, stage.name)
+      == statuses.filter(it => it.stage == stage).map(it => it.patch.name)
+  }
+
+  for at, status in statuses {
+    (name, needed) = (status.patch.name, status.species.empty_seasons)
+    is_watched = status.stage == :watching
+    count = if status.has_full_run { needed } else { status.run }
+    expect on_card(tab, name, ".run")
+      == if is_watched { ["{count} of {needed} empty seasons"] } else { [] }
+    expect tab.is_visible("Mark {name} cleared") == (is_watched and status.has_full_run)
+
+    var facts: List<Text> = ["Buried seed should be spent"]
+    if status.seed_until >= board.season { facts = ["Buried seed may last to {status.seed_until}"] }
+    above = status.sources.map(from => statuses[from].patch.name)
+    below =
+      statuses.filter(it => status.is_seeding and it.kin_above.has(at)).map(it => it.patch.name)
+    if not above.is_empty() { facts.push("Resupplied by {words.names(above)}") }
+    if not below.is_empty() { facts.push("Reseeds {words.names(below)}") }
+    expect on_card(tab, name, ".facts li") == facts
+  }
+}
+
+// The links of every chain from one patch to another, found by walking them all.
+fn links_walked(stream: Stream, from: Size, to: Size) -> List<(Size, Size)> {
+  var walked = List<(Size, Size)>()
+  for id in stream.patches[from].downstream {
+    next = stream.position_of(id) else panic("a link leads to a patch")
+    rest = links_walked(stream, next, to)
+    if next == to or not rest.is_empty() { walked += [(from, next)] + rest }
+  }
+
+  walked
+}
+
+test "the map's seed is on just the chains from a seeding patch to its kin" (drawn: List<Sketch>) {
+  set_time_limit(5m)
+  board = sketched_board(drawn, 0)
+  (tab, patches) = (open_board(board), board.stream.patches)
+  var seeds = Set<Text>()
+  for source, upper in patches {
+    for target, lower in patches {
+      if upper.species != lower.species or not upper.is_seeding(board.season) { continue }
+      for (from, to) in links_walked(board.stream, source, target) {
+        label = "Seed from {patches[from].name} to {patches[to].name}"
+        seeds.add(".seeds[data-hue='{upper.species - 1}'][aria-label='{label}']")
+      }
+    }
+  }
+
+  expect tab.count(css(".seeds")) == seeds.size
+  for selector in seeds { expect tab.count(css(selector)) == 1 }
 }

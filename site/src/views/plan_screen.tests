@@ -1,5 +1,7 @@
 import test_tabs { BrowserTab, css, open_tab }
-import ../helpers { close_season, enter_patch, link, log_visit, open_plan, set_hours }
+import ../helpers { close_season, enter_patch, link, log_visit, open_board, open_plan, set_hours }
+import ../rules/helpers as sketches { Sketch, sketched_board }
+import ../rules/plan { plan_season }
 
 with test_tabs
 
@@ -181,4 +183,34 @@ test "a start waits for the inspection of a treated patch upstream" {
     "Beaver pond may have grown back, so that has to be inspected first.",
     "You set this aside for 2029.",
   ]
+}
+
+test "the work order and the waiting list show the whole plan" (drawn: List<Sketch>, hours: u8) {
+  set_time_limit(5m)
+  board = sketched_board(drawn, hours)
+  (tab, plan, patches) = (open_board(board), plan_season(board), board.stream.patches)
+  tab.click("Season plan")
+  left_out = plan.waiting.map(it => it.job) + plan.set_aside
+  for (list, jobs) in [(".proposed", plan.jobs), (".waiting", left_out)] {
+    expect tab.texts(css("{list} h3")) == jobs.map(job => patches[job.at].name)
+    expect tab.texts(css("{list} .work")) == jobs.map(job => "{job.work.label} · {job.hours} h")
+  }
+
+  worked = patches
+    .flat_map(it => it.history.visits)
+    .filter(it => it.year == board.season)
+    .sum(it => it.hours)
+  follow_ups = plan.jobs.filter(job => job.work != :start).sum(job => job.hours)
+  starts = plan.jobs.filter(job => job.work == :start).sum(job => job.hours)
+  spare = max(0, board.hours - worked - follow_ups - starts)
+  expect shares(tab) == [worked, follow_ups, starts, spare].map(it => "{it} h")
+
+  notes = tab.texts(css(".waiting .note"))
+  for place, left in plan.waiting {
+    expect match left.hold {
+      :too_long => notes[place] == "It doesn't fit in the {spare} h left."
+      :follow_ups_first => notes[place].starts_with("Nothing new is started")
+      :upstream(above) => notes[place].starts_with("{patches[above].name} ")
+    }
+  }
 }
