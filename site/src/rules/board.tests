@@ -92,6 +92,13 @@ test "a board reads back, unless its records don't agree" {
   expect read_board(saved.replace(`"id":10,`, `"id":9,`)) is none
 }
 
+test "a backup is refused if it has no ids left to give out" {
+  board = board_of([patch(1)])
+  saved = json.encode(board)
+  expect read_backup(saved) == board
+  expect read_backup(saved.replace(`"next_id":8`, `"next_id":9223372036854775807`)) is none
+}
+
 // The numbers pick among a few ids, of which some have been removed or were never given out.
 type Change =
   | save(id: u8?, name: u8, species: u8, above: u8, below: u8)

@@ -1,7 +1,10 @@
+import ./board { Details }
 import ./budget
-import ./helpers { Sketch, board_of, patch, sketched_board }
+import ./helpers { Sketch, board_of, details_of, patch, sketched_board }
+import ./history { earliest_year, latest_year, most_hours }
 import ./months { has_seeded_by, span }
 import ./plan { plan_season }
+import ./species { Species }
 
 fn ahead(board: Board, month: Month = :may) -> List<List<Int>> {
   forecast(board, plan_season(board), month).commitments.map(it => it.hours)
@@ -91,5 +94,29 @@ test "the forecast comes true if each season's plan is followed" (
   expect plan_season(board).jobs.map(job => job.at).sorted() == endless
   for at, it in copy board.stream.patches {
     if not endless.has(at) { board.mark_cleared(it.id) }
+  }
+}
+
+test "the largest figures can be planned and forecast, at either end of the calendar" {
+  for season in [earliest_year, latest_year] {
+    var board = Board("Long Creek", season, most_hours)
+    board.save_species(1, Species {
+      ..board.species[0],
+      seed_life: 100,
+      empty_seasons: 30,
+      rate: 1000,
+    })
+
+    _ = board.save_patch(none, Details {
+      ..details_of(patch(1, area: 1_000_000)),
+      found_in: earliest_year,
+    })
+
+    plan = plan_season(board)
+    expect plan.waiting.map(it => (it.job.hours, it.hold)) == [(10_000_000, :too_long)]
+
+    // It has 99 more seasons of seedlings, and then 30 inspections.
+    hours = forecast(board, plan, :may).if_started[0].hours
+    expect (hours.size, hours[0], hours[128]) == (129, 5_000_000, 2000)
   }
 }

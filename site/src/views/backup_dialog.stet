@@ -6,7 +6,7 @@ import uploads
 import widgets/dialog
 import ../dialogs
 import ../moves
-import ../rules/board { read_board }
+import ../rules/board { read_backup }
 import ../state
 import ../words
 
@@ -17,7 +17,7 @@ pub view BackupDialog() {
     skip if running
 
     @problem = none
-    opened = read_board(await Files.read_text(file) else "") else {
+    opened = read_backup(await Files.read_text(file) else "") else {
       @problem = "That file isn't a board's backup, or it's damaged. Nothing has changed."
       return
     }
