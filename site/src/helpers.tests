@@ -1,6 +1,6 @@
 // Steps that the page tests share. Their clock starts on March 1, 2027.
 import json
-import test_tabs { BrowserTab, css, open_tab, wait }
+import test_tabs { BrowserTab, css, open_blank_tab, open_tab, wait }
 import ./rules/board { Board }
 
 // The names on the cards in a column.
@@ -47,9 +47,9 @@ pub fn enter_patch(tab: BrowserTab, name: Str, species: Str, area: Str) {
 }
 
 pub fn open_board(board: Board) -> BrowserTab {
-  tab = open_tab("/")
+  tab = open_blank_tab()
   tab.store(:local, "weed-board", json.encode(board))
-  tab.reload()
+  tab.visit("/")
   tab
 }
 

@@ -90,7 +90,6 @@ test "each channel runs rightward, from its patch's marker to the next one downs
 }
 
 test "the cards show what the survey found" (drawn: List<Sketch>) {
-  set_time_limit(5m)
   board = sketched_board(drawn, 0)
   (tab, statuses) = (open_board(board), survey(board))
   for stage in Stage.all {
@@ -130,7 +129,6 @@ fn links_walked(stream: Stream, from: Size, to: Size) -> List<(Size, Size)> {
 }
 
 test "the map's seed is on just the chains from a seeding patch to its kin" (drawn: List<Sketch>) {
-  set_time_limit(5m)
   board = sketched_board(drawn, 0)
   (tab, patches) = (open_board(board), board.stream.patches)
   var seeds = Set<Text>()

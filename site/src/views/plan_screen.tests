@@ -186,7 +186,6 @@ test "a start waits for the inspection of a treated patch upstream" {
 }
 
 test "the work order and the waiting list show the whole plan" (drawn: List<Sketch>, hours: u8) {
-  set_time_limit(5m)
   board = sketched_board(drawn, hours)
   (tab, plan, patches) = (open_board(board), plan_season(board), board.stream.patches)
   tab.click("Season plan")
