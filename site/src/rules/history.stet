@@ -210,17 +210,9 @@ pub proof fn full_run_clears(history: History, now: Year, run: Size, needed: Run
   claim if history.may_be_cleared(now, needed) { not history.is_presumed_to_have_plants(now) }
   claim if history.stage(now, needed) == :cleared { history.may_be_cleared(now, needed) }
 
-  prove if history.signed_off is some(end) and history.meets_clearing_rule(end, needed) {
-    history.was_inspected_empty(end) and history.found_in <= end
-  }
-
   last = if history.was_skipped(now) { now - 1 } else { now }
   prove if run >= needed {
     history.was_inspected_empty(last) and history.meets_clearing_rule(last, needed)
-  }
-
-  prove every end in history.found_in..=now {
-    if history.meets_clearing_rule(end, needed) { history.was_inspected_empty(end) }
   }
 }
 

@@ -39,8 +39,6 @@ pub fn links_of(stream: Stream) -> List<Link> {
 
   var links = List<Link>()
   for from, patch in stream.patches {
-    invariant lists_links_before(links, stream, from, 0)
-
     for to, other in stream.patches {
       invariant lists_links_before(links, stream, from, to)
 

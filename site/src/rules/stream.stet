@@ -132,10 +132,6 @@ pub proof fn flows_by_a_last_link(stream: Stream, from: Int, to: Int) {
     }
   } by {
     flows_by_a_last_link(stream, next, to)
-    prove stream.flows(from, next)
-    prove every last in next..to {
-      if stream.flows(next, last) { stream.flows(from, last) }
-    }
   }
 }
 

@@ -31,15 +31,4 @@ proof fn saved_as_entered(
   claim every other: Int {
     stream.has_patch(other) == (other == id or before.has_patch(other))
   }
-
-  prove every patch in patches { is_as_saved(before, id, details, patch) }
-  prove every patch in patches {
-    every to: Int {
-      patch.downstream.has(to) == is_link_wanted(before, id, details, patch.id, to)
-    }
-  }
-
-  prove every other: Int {
-    (any patch in patches { patch.id == other }) == (other == id or before.has_patch(other))
-  }
 }

@@ -60,7 +60,6 @@ proof fn reasons_carry_over(board: Board, statuses: [Status], division: Division
   claim every left in plan.waiting { plan.has_true_reason(board, left) }
 
   prove every job in plan.jobs { division.funded.has(job) }
-  prove plan.jobs.sum(job => job.hours) == division.funded.sum(job => job.hours)
 }
 
 // Only a patch upstream could hold a job up, and then that one would be waiting too.
@@ -70,12 +69,10 @@ proof fn enough_hours_fund_everything(board: Board, statuses: [Status], plan: Pl
   claim if plan.has_hours_for_everything() { plan.waiting.is_empty() }
 
   if plan.has_hours_for_everything() and plan.waiting.min_by(left => left.job.at) is some(top) {
-    prove every left in plan.waiting { left.job.hours <= plan.waiting.sum(it => it.job.hours) }
-    prove every left in plan.waiting { left.hold != :too_long and left.job.work == :start }
-    prove top.hold is :upstream(_)
     if top.hold is :upstream(above) {
       prove above < top.job.at and statuses[above].due is not none
-      prove plan.times_listed(above) == 1
+
+      // So `top` isn't the highest job that waits after all.
       prove plan.waiting.any(left => left.job.at == above)
     }
   }
