@@ -14,9 +14,13 @@ pub data Division { funded: List<Job> = [], waiting: List<Waiting> = [] }
 
 pub fn total_hours(jobs: [Job]) -> Int { jobs.sum(job => job.hours) }
 
-pub fn visits(jobs: [Job], at: Size) -> Bool { jobs.any(job => job.at == at) }
+pub fn visits(jobs: [Job], at: Size) -> Bool {
+  claim result == any job in jobs { job.at == at }
 
-pub fn treats(jobs: [Job], at: Size) -> Bool {
+  jobs.any(job => job.at == at)
+}
+
+pub spec fn treats(jobs: [Job], at: Size) -> Bool {
   jobs.any(job => job.at == at and job.work.is_treatment)
 }
 

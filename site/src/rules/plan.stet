@@ -21,7 +21,11 @@ pub fn Plan.new_start_hours(self) -> Int { total_hours(@jobs.filter(job => job.w
 pub fn Plan.follow_up_hours(self) -> Int { total_hours(@jobs) - @new_start_hours() }
 
 // This is negative only if more hours have been logged than the season has.
-pub fn Plan.spare(self) -> Int { @available - @logged - total_hours(@jobs) }
+pub fn Plan.spare(self) -> Int {
+  claim result == @available - @logged - @jobs.sum(job => job.hours)
+
+  @available - @logged - total_hours(@jobs)
+}
 
 pub fn plan_season(board: Board) -> Plan {
   spec stream = board.stream
