@@ -20,17 +20,28 @@ The board is kept only in this browser, so download a backup from the menu now a
 
 ## The rules, and what's proved
 
-The rules are in site/src/rules, which has no vars or views.
+The rules are in site/src/rules, which has no vars or views, and their longer lemmas are in its proofs/. What's proved holds for every board, including one from a file.
 
-1. **A patch is cleared only after its species' number of empty seasons in a row,** with no plant seen since. A season counts only if someone inspected the patch and nobody saw a plant in it, so a skipped one doesn't. The column is worked out from the visits each time, so this holds after any edit, and for any file that's opened. It's also proved that a history with such a run can always be signed off. (history.stet, survey.stet)
-2. **Reseeding follows only the entered links and the same species.** A patch's sources are exactly the seeding patches of its species from which a chain of links leads to it. Whether a patch is seeding is only tested. (stream.stet, survey.stet)
-3. **Proposed work never exceeds the season's hours,** less those that its visits have already used. If those have run over, nothing is proposed. This is about the estimates, which are only tested. (plan.stet)
-4. **No new start is proposed below a patch that would reseed it,** unless that has been treated this season or its treatment is in the same plan. This rests on the same tested rule for whether a patch is seeding. (plan.stet)
-5. **Follow-ups come first.** In dividing the hours, nothing new is funded while a follow-up waits, every job is either funded or listed as waiting, and one that's said not to fit really doesn't. Finding which jobs are due, and leaving out those that are set aside, is only tested. (budget.stet)
+1. **A patch is cleared only after its species' number of empty seasons in a row,** with no plant seen since. A season counts only if someone inspected the patch and nobody saw a plant in it, so a skipped one doesn't. The column is worked out from the visits each time, so this holds after any edit. A card's count is full, the card offers **Mark cleared**, and that's accepted, just when the rule is met. Until then the count is the run so far. (history.stet, survey.stet, board.stet)
+2. **A patch is seeding unless it's found empty, or treated in time.** It's in time if the season's last plants were treated before their seed, and none were seen in a seeding month. With no visit, a patch that last had plants is seeding, except in the open season after one in which it was treated. (months.stet, history.stet, patch.stet)
+3. **Reseeding follows only the entered links and the same species.** Saving a patch leaves exactly the links that were entered for it, and removing one removes just its own. Neither changes any other link, or another patch's visits. A patch's sources are exactly the seeding patches of its species from which a chain of links leads to it, and a card's "Reseeds" list is the same the other way round. The map's seed is on exactly the links of those chains. (board.stet, stream.stet, survey.stet, layout.stet)
+4. **Visits go on while buried seed may last.** That's the species' seed life, from the last season in which the patch or its kin upstream shed any. Until then, and until it has had its run, a patch is due a visit each season. Which kind is due is proved too. (stream.stet, survey.stet)
+5. **Proposed work never exceeds the season's hours,** less those that its visits have already used. If those have run over, nothing is proposed. This is about the estimates, which are only tested. (plan.stet)
+6. **No new start is proposed below a patch that would reseed it,** unless that has been treated this season or its treatment is in the same plan. If it was treated last season and its seed is spent, its inspection has to be in the plan. The work order never puts a patch before one that could reseed it. (plan.stet)
+7. **Follow-ups come first, and nothing waits without cause.** The plan lists each visit that's due once: as proposed, as waiting or as set aside. Nothing new is proposed while a follow-up waits. Each reason for waiting is true: the job doesn't fit in the hours left, a follow-up is waiting, or the patch that's named could reseed it, hasn't been seen to and isn't in the plan. If the hours cover everything and nothing is set aside, nothing waits. (plan.stet, budget.stet)
+8. **A board's records always agree,** whatever is changed. Each patch has a listed species, each visit is between the season the patch was found and the open one, and no two patches, species or visits of a patch share an id. Logging or removing a visit changes no other. (board.stet, stream.stet)
 
-Links never make a loop, which is checked each time that they're saved or loaded.
+**Where the proofs stop.** They end at the values that the views are given, and start from those that the forms hand over. Most say nothing about a call that panics.
 
-Everything else is only tested: how long buried seed may last, the order of the work, the forecast, saving, and all that the page draws. One test follows the plan season by season on generated boards, and checks that the forecast comes true to the hour. The page tests compare the figures, lists and drawings with answers that were worked out by hand.
+**Checked as it runs.** Links never make a loop, which is checked each time that they're saved or loaded. A saved board or a backup is checked against rule 8 as it's read, and refused if it fails.
+
+**Only tested:**
+
+- That a valid patch is accepted, and that links are refused only if they make a loop.
+- The estimates, which job gets the hours among those of a kind, and which species comes first in the work order.
+- The forecast. One test follows the plan season by season on generated boards, and checks that each patch's forecast comes true to the hour, unless it warns that no treatment can be in time. Those boards have any seeding months, several visits in a season, and visits and hours in the open one.
+- Saving, undo and backups.
+- The forms, and all that the page draws. Page tests compare the example's figures, lists and drawings with answers that were worked out by hand, and read back the cards, the map's seed and the work order on generated boards.
 
 ## Where the brief was silent
 
@@ -38,10 +49,11 @@ Everything else is only tested: how long buried seed may last, the order of the 
 - A skipped season starts the count again. The season in which a patch was found is never empty.
 - Clearing is a steward's choice, once it's earned. A patch can be cleared while seed is buried in it or still arriving. Its card says so, and the plan proposes spot checks until the seed is spent.
 - Seed rides past patches of other species, and past finished ones. Removing a patch removes its links and its logged hours, and doesn't join up its neighbors.
-- A patch sets seed unless it's treated before its seeding months. If a season is closed with no visit to a patch that last had plants, it's taken to have seeded.
+- A patch sets seed unless it's treated before its seeding months. A crop that runs over the new year counts from its first month, but plants seen in its January end count as seeding too, whatever is done later. A crop that starts in January can't be beaten, so that patch is re-treated until a visit finds it empty.
+- If a season is closed with no visit to a patch that last had plants, it's taken to have seeded.
 - A first treatment takes the species' rate. Each season of control halves that, and each season of neglect doubles it back. An inspection takes an hour for every 500 m², and no treatment takes less.
 - Hours go to inspections, re-treatments, spot checks and new starts, in that order. Within each, they go first to the patch with the most finished ones below it. Jobs aren't split, so enter a very large patch as several.
-- **Set aside** leaves a patch out of one season's plan. New starts below it still wait, though any visit can be logged whatever the plan says.
+- **Set aside** leaves a patch out of one season's plan. If it had plants at the last look, new starts of its species below it still wait, though any visit can be logged whatever the plan says.
 - The forecast assumes that later visits are all made in time, and that no more seed arrives after this season. It says when that is too hopeful: below an unstarted patch, or where a crop starts in January, so that no treatment can be in time.
 
 ## Stet's parts
