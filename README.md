@@ -24,7 +24,7 @@ The rules are in site/src/rules, which has no vars or views, and their longer le
 
 1. **A patch is cleared only after its species' number of empty seasons in a row,** with no plant seen since. A season counts only if someone inspected the patch and nobody saw a plant in it, so a skipped one doesn't. The column is worked out from the visits each time, so this holds after any edit. A card's count is full, the card offers **Mark cleared**, and that's accepted, just when the rule is met. Until then the count is the run so far. (history.stet, survey.stet, board.stet)
 2. **A patch is seeding unless it's found empty, or treated in time.** It's in time if the season's last plants were treated before their seed, and none were seen in a seeding month. With no visit, a patch that last had plants is seeding, except in the open season after one in which it was treated. (months.stet, history.stet, patch.stet)
-3. **Reseeding follows only the entered links and the same species.** Saving a patch leaves exactly the links that were entered for it, and removing one removes just its own. Neither changes any other link, or another patch's visits. A patch's sources are exactly the seeding patches of its species from which a chain of links leads to it, and a card's "Reseeds" list is the same the other way round. The map's seed is on exactly the links of those chains. (board.stet, stream.stet, survey.stet, layout.stet)
+3. **Reseeding follows only the entered links and the same species.** Saving a patch leaves exactly the links that were entered for it, and removing one removes just its own. Neither changes any other link, or another patch's visits. A patch's sources are exactly the seeding patches of its species from which a chain of links leads to it, and a card's "Reseeds" list is the same the other way round. The map's seed is on exactly the links of those chains, or of those for the species or the patch that it's narrowed to. (board.stet, stream.stet, survey.stet, layout.stet)
 4. **Visits go on while buried seed may last.** That's the species' seed life, from the last season in which the patch or its kin upstream shed any. Until then, and until it has had its run, a patch is due a visit each season. Which kind is due is proved too. (stream.stet, survey.stet)
 5. **Proposed work never exceeds the season's hours,** less those that its visits have already used. If those have run over, nothing is proposed. This is about the estimates, which are only tested. (plan.stet)
 6. **No new start is proposed below a patch that would reseed it,** unless that has been treated this season or its treatment is in the same plan. If it was treated last season and its seed is spent, its inspection has to be in the plan. The work order never puts a patch before one that could reseed it. (plan.stet)
