@@ -1,4 +1,4 @@
-import test_tabs { BrowserTab, css, open_tab, role }
+import test_tabs { BrowserTab, css, open_tab, role, wait }
 import ../helpers { column, enter_patch, link, on_card }
 
 with test_tabs
@@ -68,4 +68,22 @@ test "a form that's abandoned adds nothing, and starts afresh" {
   expect tab.count(css(".patch")) == 12
   tab.click("Add patch")
   expect tab.value("Name") == "" and tab.value("Size in m²") == ""
+}
+
+fn edit_patch(tab: BrowserTab, name: Str) {
+  tab.click("Open {name}")
+  tab.click("Edit patch")
+}
+
+test "a form that was left open doesn't erase a link that another tab has added" {
+  (tab, other) = (open_tab("/"), open_tab("/"))
+  edit_patch(tab, "Heron flats")
+  enter_patch(other, "Ford", "Himalayan balsam", "10")
+  link(other, "Flows down to", "Heron flats")
+  other.click("Save patch")
+  wait(1s)
+  tab.type("Notes", "Park at the gate.")
+  tab.click("Save patch")
+  wait(1s)
+  expect on_card(other, "Ford", ".seed") == ["Reseeds Heron flats"]
 }
