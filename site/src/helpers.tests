@@ -1,7 +1,7 @@
 // Steps that the page tests share. Their clock starts on March 1, 2027.
 import json
 import test_tabs { BrowserTab, css, open_blank_tab, open_tab, wait }
-import ./rules/board { Board }
+import ./rules/board { Board, read_board }
 
 // The names on the cards in a column.
 pub fn column(tab: BrowserTab, stage: Str) -> List<Text> {
@@ -62,4 +62,8 @@ pub fn open_plan() -> BrowserTab {
 pub fn set_hours(tab: BrowserTab, hours: Str) {
   tab.type("Hours available", hours)
   tab.press("enter")
+}
+
+pub fn saved_board(tab: BrowserTab) -> Board {
+  read_board(tab.stored(:local, "weed-board") else "") else panic("a board has been saved")
 }

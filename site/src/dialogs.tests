@@ -1,0 +1,72 @@
+import json
+import test_tabs { css, wait }
+import ./helpers { open_board, saved_board }
+import ./rules/board { Board, Details }
+import ./rules/helpers as sketches { board_of, details_of, id_of, patch, visit }
+import ./rules/species { Species }
+
+with test_tabs
+
+// What another tab may do while this one has a form open on Patch 2, or on its species.
+table Meanwhile   | touches_patch: Bool | touches_species: Bool {
+  name            | true                | false
+  species         | true                | false
+  area            | true                | false
+  months          | true                | false
+  found_in        | true                | false
+  notes           | true                | false
+  link_down       | true                | false
+  link_from_above | true                | false
+  remove_above    | true                | false
+  figures         | false               | true
+  visit           | false               | false
+  reorder         | false               | false
+}
+
+fn make(edit board: Board, change: Meanwhile) {
+  (first, second, third, fourth) =
+    (id_of(board, 1), id_of(board, 2), id_of(board, 3), id_of(board, 4))
+  var details = Details { ..details_of(patch(2)), upstream: [first, third] }
+  match change {
+    :name => details.name = "Ford"
+    :species => details.species = 2
+    :area => details.area = 5
+    :months => details.seeding = [:may]
+    :found_in => details.found_in = 2019
+    :notes => details.notes = "Park at the gate."
+    :link_down => details.downstream = [fourth]
+    :link_from_above => details.upstream.push(fourth)
+    :remove_above => return board.remove_patch(first)
+    :figures => return board.save_species(1, Species { ..board.species[0], empty_seasons: 5 })
+    :visit => return board.log_visit(second, visit(2020, :treated))
+    :reorder => {
+      _ = board.save_patch(third, Details { ..details_of(patch(3)), downstream: [first, second] })
+      return
+    }
+  }
+
+  _ = board.save_patch(second, details)
+}
+
+test "a form never takes back what another tab did while it was open" {
+  (change, is_species_form) = (each(Meanwhile.all), each(false, true))
+  var board = board_of([patch(1, to: [2]), patch(2), patch(3, to: [2]), patch(4)])
+  tab = open_board(board)
+  steps: List<Text> = if is_species_form {
+    ["Species and rules", "Edit Himalayan balsam"]
+  } else {
+    ["Open Patch 2", "Edit patch"]
+  }
+
+  for step in steps { tab.click(step) }
+  make(edit board, change)
+  tab.store(:local, "weed-board", json.encode(board))
+  wait(1s)
+  tab.click(if is_species_form { "Save species" } else { "Save patch" })
+  expect saved_board(tab) == board
+
+  // It's refused just if what it shows has changed, and then stays open with what was typed.
+  is_stale = if is_species_form { change.touches_species } else { change.touches_patch }
+  expect tab.count(css(".form-dialog [role=alert]")) == if is_stale { 1 } else { 0 }
+  expect tab.count(css(".form-dialog")) == if is_stale { 1 } else { 0 }
+}
