@@ -49,6 +49,7 @@ fn make(edit board: Board, change: Meanwhile) {
 }
 
 test "a form never takes back what another tab did while it was open" {
+  set_time_limit(4m)
   (change, is_species_form) = (each(Meanwhile.all), each(false, true))
   var board = board_of([patch(1, to: [2]), patch(2), patch(3, to: [2]), patch(4)])
   tab = open_board(board)

@@ -60,6 +60,8 @@ pub fn commitment(ahead: Commitment, now: Int) -> Text {
 pub fn explain(refusal: Refusal) -> Text {
   match refusal {
     :gone => "That has been removed, perhaps in another tab."
+    :changed_elsewhere =>
+      "This was changed in another tab. Cancel, and open it again to see what's new."
     :name_taken => "That name is already in use. Choose another."
     :makes_a_loop => "Those links would run in a loop, and water can't flow back upstream."
     :found_in_the_future => "A patch can't be found in a season that hasn't begun."

@@ -28,6 +28,7 @@ pub Board is Json
 
 pub type Refusal =
   | gone  // Another tab has removed what was being changed.
+  | changed_elsewhere
   | name_taken
   | makes_a_loop
   | found_in_the_future
@@ -155,6 +156,20 @@ pub fn Board.save_patch(edit self, existing: Int?, details: Details) -> Int {
   if existing is none { @next_id += 1 }
   @stream = stream
   id
+}
+
+// What a patch's form starts with.
+pub fn Board.details_of(self, patch: Patch) -> Details {
+  Patch { id, name, species, area, seeding, downstream, notes, history, .. } = patch
+  upstream = @stream.linked_to(id).sorted()
+  Details { name, species, area, seeding, found_in: history.found_in, upstream, downstream, notes }
+}
+
+// A form saves all its fields, so it would take back any change that was made since it was `shown`.
+pub fn Board.edit_patch(edit self, id: Int, shown: Details, entered: Details) {
+  patch = @patch(id) else fail Refusal.gone
+  if @details_of(patch) != shown { fail Refusal.changed_elsewhere }
+  _ = @save_patch(id, entered)
 }
 
 spec fn is_link_wanted(before: Stream, id: Int, details: Details, from: Int, to: Int) -> Bool {
@@ -348,6 +363,12 @@ pub fn Board.save_species(edit self, existing: Int?, kind: Species) {
     at = @species.find_where(other => other.id == id) else fail Refusal.gone
     @species[at] = Species { ..kind, id }
   }
+}
+
+// As with a patch, this is refused if the species is no longer as its form was `shown`.
+pub fn Board.edit_species(edit self, shown: Species, entered: Species) {
+  if not @species.has(shown) { fail Refusal.changed_elsewhere }
+  @save_species(shown.id, entered)
 }
 
 pub fn Board.remove_species(edit self, id: Int) {

@@ -16,6 +16,8 @@ import ./form_dialog { FormDialog }
 import ./month_picker { MonthPicker }
 
 pub view PatchForm(saved: Patch?) {
+  // `saved` follows the board, and this stays as it was when the form opened.
+  var shown = saved.map(patch => (patch.id, state.board.details_of(patch)))
   var name: Text = saved?.name else ""
   var species: Int = saved?.species else state.board.species[0].id
   var area: Area? = saved?.area
@@ -51,8 +53,11 @@ pub view PatchForm(saved: Patch?) {
       return
     }
 
-    id = saved?.id
-    state.change(board => _ = board.save_patch(id, entered)) catch refusal {
+    editing = copy @shown
+    state.change(board => match editing {
+      some((id, was)) => board.edit_patch(id, was, entered)
+      none => _ = board.save_patch(none, entered)
+    }) catch refusal {
       @problem = words.explain(refusal)
       return
     }

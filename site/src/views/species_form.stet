@@ -11,6 +11,8 @@ import ./form_dialog { FormDialog }
 import ./month_picker { MonthPicker }
 
 pub view SpeciesForm(saved: Species?) {
+  // `saved` follows the board, and this stays as it was when the form opened.
+  var shown: Species? = saved
   var name: Text = saved?.name else ""
   var seeding: List<Month> = saved?.seeding else []
   var seed_life: SeedLife? = saved?.seed_life
@@ -35,8 +37,11 @@ pub view SpeciesForm(saved: Species?) {
       return
     }
 
-    id = saved?.id
-    state.change(board => board.save_species(id, entered)) catch refusal {
+    editing = copy @shown
+    state.change(board => match editing {
+      some(was) => board.edit_species(was, entered)
+      none => board.save_species(none, entered)
+    }) catch refusal {
       @problem = words.explain(refusal)
       return
     }
