@@ -88,3 +88,14 @@ test "a season that was closed by mistake can be reopened, until it has records"
   pick(tab, "Reopen the 2026 season")
   expect last_toast(tab) == "This season has records in it. Remove those first."
 }
+
+test "opening a backup of the board as it stands doesn't offer to undo an earlier visit" {
+  tab = open_tab("/")
+  log_visit(tab, "Beaver pond")
+  pick(tab, "Back up or open a file")
+  tab.click("Download a backup")
+  open_file(tab, tab.downloads()[0].body)
+  tab.click("Replace it")
+  if tab.is_visible("Undo that") { tab.click("Undo that") }
+  expect column(tab, "treated").has("Beaver pond")
+}
