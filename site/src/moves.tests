@@ -1,0 +1,42 @@
+import test_tabs { BrowserTab }
+import ./example { example_board }
+import ./helpers { last_toast, open_board, saved_board }
+
+with test_tabs
+
+type Step = aside | undo | redo
+
+fn take_step(tab: BrowserTab, step: Step) {
+  choices: List<Text> = match step {
+    :aside => ["Set aside Beaver pond", "Bring back Beaver pond"]
+    :undo => ["Undo"]
+    :redo => ["Redo"]
+  }
+
+  if choices.first_where(it => tab.is_visible(it) and tab.is_enabled(it)) is some(button) {
+    tab.click(button)
+  }
+}
+
+// Loading the example changes nothing if the earlier steps have left the board as the example.
+test "a toast's button takes back its own change or nothing" (
+  earlier: List<Step>,
+  later: List<Step>,
+) {
+  tab = open_board(example_board(2027))
+  tab.click("Season plan")
+  for step in earlier[..min(earlier.size, 4)] { take_step(tab, step) }
+  before = saved_board(tab)
+  for button in ["More", "Load the example", "Replace it"] { tab.click(button) }
+  expect tab.is_visible("Undo that") == (saved_board(tab) != before)
+  if not tab.is_visible("Undo that") { return }
+
+  for step in later[..min(later.size, 2)] { take_step(tab, step) }
+  latest = saved_board(tab)
+  tab.click("Undo that")
+  if later.is_empty() or not last_toast(tab).starts_with("The board has changed since then.") {
+    expect saved_board(tab) == before
+  } else {
+    expect saved_board(tab) == latest
+  }
+}
