@@ -100,19 +100,18 @@ pub fn reopen_season() {
 
 // Makes a change that loses something, and offers to undo it.
 pub fn discard(news: Str, make_change: pure fn(edit Board) fails Refusal) {
+  before = copy state.board
   state.change(make_change) catch refusal { return refuse(words.explain(refusal)) }
-  offer_undo(news)
+  if state.board == before { toasts.show(news) } else { offer_undo(news, before) }
 }
 
 // The toast can outlast later changes, and its button mustn't undo one of those instead.
-action offer_undo(news: Text) {
+action offer_undo(news: Text, before: Board) {
   overlap if running
 
-  changed = copy state.board
+  after = copy state.board
   if not await toasts.show_with_button(news, "Undo that") { return }
-  if state.board == changed {
-    state.undo_change()
-  } else {
+  if not state.take_back(before, after) {
     refuse("The board has changed since then. Step back with Undo at the top of the page.")
   }
 }

@@ -79,6 +79,20 @@ pub fn undo_change() {
   if @steps.undo(edit restored) { @store.set(restored) }
 }
 
+// Undoes the latest step if it's the one that led from `before` to `after`, and says whether it
+// was.
+pub fn take_back(before: Board, after: Board) -> Bool {
+  var restored = copy @board
+  if restored != after or not @steps.undo(edit restored) { return false }
+  if restored != before {
+    @steps.redo(edit restored)
+    return false
+  }
+
+  @store.set(restored)
+  true
+}
+
 pub fn redo_change() {
   var restored = copy @board
   if @steps.redo(edit restored) { @store.set(restored) }

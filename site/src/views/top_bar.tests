@@ -96,6 +96,6 @@ test "opening a backup of the board as it stands doesn't offer to undo an earlie
   tab.click("Download a backup")
   open_file(tab, tab.downloads()[0].body)
   tab.click("Replace it")
-  if tab.is_visible("Undo that") { tab.click("Undo that") }
+  expect last_toast(tab) == "Opened Alder Creek Preserve." and not tab.is_visible("Undo that")
   expect column(tab, "treated").has("Beaver pond")
 }
