@@ -87,3 +87,15 @@ test "a form that was left open doesn't erase a link that another tab has added"
   wait(1s)
   expect on_card(other, "Ford", ".seed") == ["Reseeds Heron flats"]
 }
+
+test "a link that's typed but not picked isn't dropped" {
+  tab = open_tab("/")
+  enter_patch(tab, "Ford", "Himalayan balsam", "10")
+  tab.type("Flows down to", "Heron flats")
+  tab.press("tab")
+  expect problem_on_saving(tab)
+    == ["\"Heron flats\" isn't linked yet. Pick it from the list, or clear that field."]
+  link(tab, "Flows down to", "Heron flats")
+  expect problem_on_saving(tab).is_empty()
+  expect on_card(tab, "Ford", ".seed") == ["Reseeds Heron flats"]
+}
