@@ -99,3 +99,22 @@ test "a link that's typed but not picked isn't dropped" {
   expect problem_on_saving(tab).is_empty()
   expect on_card(tab, "Ford", ".seed") == ["Reseeds Heron flats"]
 }
+
+test "a patch is saved just when no words are left in its link fields" {
+  set_time_limit(3m)
+  field = each("Flows down to", "Gets water from")
+  tab = open_tab("/")
+  enter_patch(tab, "Ford", "Himalayan balsam", "10")
+  link(tab, field, "Beaver pond")
+  tab.type(field, each("Her", "Nowhere"))
+  match each("leave", "escape", "clear") {
+    "escape" => tab.press("escape")
+    "clear" => tab.type(field, "")
+    else => {}
+  }
+
+  tab.click("Name")
+  is_left = not tab.value(field).is_blank()
+  expect problem_on_saving(tab).size == if is_left { 1 } else { 0 }
+  expect column(tab, "found").has("Ford") == not is_left
+}
