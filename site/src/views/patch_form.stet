@@ -26,6 +26,8 @@ pub view PatchForm(saved: Patch?) {
   var found_in: Year? = saved?.history.found_in else state.season
   var upstream = if saved is some(patch) { state.board.stream.linked_to(patch.id) } else { [] }
   var downstream: List<Int> = saved?.downstream else []
+  var upstream_search = ""
+  var downstream_search = ""
   var notes: Text = saved?.notes else ""
   var problem: Text? = none
 
@@ -35,6 +37,14 @@ pub view PatchForm(saved: Patch?) {
   }
 
   fn details() -> Details {
+    for search in [@downstream_search, @upstream_search] {
+      if not search.is_blank() {
+        fail words.Problem(
+          "\"{search}\" isn't linked yet. Pick it from the list, or clear that field."
+        )
+      }
+    }
+
     Details {
       name: Name.of(unicode.trim(@name)) else fail words.Problem("Give the patch a name."),
       species: @species,
@@ -93,8 +103,18 @@ pub view PatchForm(saved: Patch?) {
       <label>"Year found" <input inputmode="numeric" value={edit @found_in}/></label>
     </div>
     <MonthPicker chosen={@seeding} on.change={(@seeding, @has_own_seeding) = (value, true)}/>
-    <LinkPicker label="Flows down to" own_id={saved?.id} linked={edit @downstream}/>
-    <LinkPicker label="Gets water from" own_id={saved?.id} linked={edit @upstream}/>
+    <LinkPicker
+      label="Flows down to"
+      own_id={saved?.id}
+      linked={edit @downstream}
+      search={edit @downstream_search}
+    />
+    <LinkPicker
+      label="Gets water from"
+      own_id={saved?.id}
+      linked={edit @upstream}
+      search={edit @upstream_search}
+    />
     <small class="muted">
       "Link only the next patches along, of any species. Seed is followed on from there."
     </small>
@@ -104,8 +124,7 @@ pub view PatchForm(saved: Patch?) {
   </FormDialog>
 }
 
-view LinkPicker(label: Str, own_id: Int?, edit linked: List<Int>) {
-  var search = ""
+view LinkPicker(label: Str, own_id: Int?, edit linked: List<Int>, edit search: Text) {
   live others = state.board.stream.patches.filter(patch => patch.id != own_id)
 
   <div class="link-picker">
