@@ -134,7 +134,7 @@ test "the hours follow the finding until someone types their own, and can't be l
   expect tab.value("Hours spent") == "25"
   tab.click("Inspected, and found none")
   expect tab.value("Hours spent") == "2"
-  for hours in ["", "-1", "many"] {
+  for hours in ["", " ", "-1", "many"] {
     tab.type("Hours spent", hours)
     tab.click("Save visit")
     expect tab.is_visible("Visit to Beaver pond")
