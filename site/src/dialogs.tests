@@ -71,3 +71,26 @@ test "a form never takes back what another tab did while it was open" {
   expect tab.count(css(".form-dialog [role=alert]")) == if is_stale { 1 } else { 0 }
   expect tab.count(css(".form-dialog")) == if is_stale { 1 } else { 0 }
 }
+
+table NumberField | opened_by: Str                           | label: Str                | accept: Str {
+  visit_hours     | "Log a visit to Patch 1"                 | "Hours spent"             | "Save visit"
+  next_hours      | "Close 2020 season"                      | "Volunteer hours in 2021" | "Start 2021"
+  area            | "Open Patch 1, Edit patch"               | "Size in m²"              | "Save patch"
+  found_in        | "Open Patch 1, Edit patch"               | "Year found"              | "Save patch"
+  seed_life       | "Species and rules, Edit Garlic mustard" | "Years that seed lasts"   | "Save species"
+  empty_seasons   | "Species and rules, Edit Garlic mustard" | "Empty seasons needed"    | "Save species"
+  rate            | "Species and rules, Edit Garlic mustard" | "Hours to treat 100 m²"   | "Save species"
+  first_season    | "More, Start a new board"                | "This season"             | "Start board"
+  first_hours     | "More, Start a new board"                | "Volunteer hours"         | "Start board"
+}
+
+test "a form with a blank for a number saves nothing, and says why" {
+  set_time_limit(2m)
+  (field, board) = (each(NumberField.all), board_of([patch(1)]))
+  tab = open_board(board)
+  for button in field.opened_by.split_text(", ") { tab.click(button) }
+  if field is :first_season | :first_hours { tab.type("Name", "Mill Brook") }
+  tab.type(field.label, " ")
+  tab.click(field.accept)
+  expect saved_board(tab) == board and tab.count(css(".form-dialog [role=alert]")) == 1
+}
