@@ -13,7 +13,11 @@ pub view CloseSeasonForm(season: Int) {
   live unfinished = state.statuses.filter(status => status.due is not none)
 
   fn close_season() {
-    next_hours = @hours else return
+    next_hours = @hours else {
+      @problem = "Say how many hours {season + 1} has."
+      return
+    }
+
     state.change(board => board.close_season(next_hours)) catch refusal {
       @problem = words.explain(refusal)
       return

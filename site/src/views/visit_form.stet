@@ -16,7 +16,9 @@ pub view VisitForm(status: Status, expected: Finding) {
   var hours: Hours? = estimate(status, expected)
   var has_own_hours = false
   var problem: Text? = none
-  live visit = Visit { id: 0, year: @year, month: @month, finding: @finding, hours: @hours else 0 }
+
+  // The hours make no difference to a visit's effect, and are added as it's saved.
+  live visit = Visit { id: 0, year: @year, month: @month, finding: @finding, hours: 0 }
 
   fn choose(next: Finding) {
     @finding = next
@@ -24,7 +26,12 @@ pub view VisitForm(status: Status, expected: Finding) {
   }
 
   fn save() {
-    (id, made) = (status.patch.id, @visit)
+    spent = @hours else {
+      @problem = "Say how many hours it took."
+      return
+    }
+
+    (id, made) = (status.patch.id, Visit { ..@visit, hours: spent })
     state.change(board => board.log_visit(id, made)) catch refusal {
       @problem = words.explain(refusal)
       return
