@@ -118,3 +118,13 @@ test "a patch is saved just when no words are left in its link fields" {
   expect problem_on_saving(tab).size == if is_left { 1 } else { 0 }
   expect column(tab, "found").has("Ford") == not is_left
 }
+
+test "a saved patch keeps its own months while the arrow keys pass over other species" {
+  tab = open_tab("/")
+  enter_patch(tab, "Ford", "Himalayan balsam", "10")
+  tab.click("May")
+  tab.click("Save patch")
+  edit_patch(tab, "Ford")
+  for key in ["down", "up"] { tab.press_in("Species", key) }
+  expect ticked_months(tab) == ["May", "Jul", "Aug", "Sep", "Oct"]
+}
