@@ -1,5 +1,7 @@
 import test_tabs { BrowserTab, css, open_tab, role, wait }
-import ../helpers { column, enter_patch, link, on_card }
+import ../helpers { column, enter_patch, link, on_card, open_board }
+import ../rules/helpers as sketches { board_of, patch }
+import ../rules/months { span }
 
 with test_tabs
 
@@ -127,4 +129,16 @@ test "a saved patch keeps its own months while the arrow keys pass over other sp
   edit_patch(tab, "Ford")
   for key in ["down", "up"] { tab.press_in("Species", key) }
   expect ticked_months(tab) == ["May", "Jul", "Aug", "Sep", "Oct"]
+}
+
+test "a saved patch's months follow a new species just if they were the old one's" {
+  seeding =
+    each(span(:july, :october), span(:july, :july), span(:june, :august), span(:may, :april))
+  tab = open_board(board_of([patch(1, seeding: seeding)]))
+  edit_patch(tab, "Patch 1")
+  own = ticked_months(tab)
+  tab.type("Species", "Japanese knotweed")
+  expect ticked_months(tab) == if seeding == span(:july, :october) { ["Sep", "Oct"] } else { own }
+  for species in ["Garlic mustard", "Himalayan balsam"] { tab.type("Species", species) }
+  expect ticked_months(tab) == own
 }
