@@ -22,7 +22,8 @@ pub view PatchForm(saved: Patch?) {
   var species: Int = saved?.species else state.board.species[0].id
   var area: Area? = saved?.area
   var seeding: List<Month> = saved?.seeding else state.board.species[0].seeding
-  var has_own_seeding = false
+  var has_own_seeding =
+    saved is some(patch) and patch.seeding != state.board.species_of(patch).seeding
   var found_in: Year? = saved?.history.found_in else state.season
   var upstream = if saved is some(patch) { state.board.stream.linked_to(patch.id) } else { [] }
   var downstream: List<Int> = saved?.downstream else []
