@@ -145,3 +145,12 @@ test "the map's seed is on just the chains from a seeding patch to its kin" (dra
   expect tab.count(css(".seeds")) == seeds.size
   for selector in seeds { expect tab.count(css(selector)) == 1 }
 }
+
+test "the map shows all its seed again once the patch under the pointer has gone" {
+  tab = open_tab("/")
+  enter_patch(tab, "Ford", "Himalayan balsam", "10")
+  tab.click("Save patch")
+  tab.hover("Ford: Himalayan balsam, Found")
+  tab.press("ctrl+z")
+  expect (tab.count(css(".marker.faded")), tab.count(css(".seeds"))) == (0, 7)
+}
