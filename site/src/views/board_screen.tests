@@ -1,4 +1,5 @@
-import test_tabs { BrowserTab, css, open_tab }
+import json
+import test_tabs { BrowserTab, css, open_tab, wait }
 import ../helpers { column, enter_patch, log_visit, on_card, open_board }
 import ../rules/helpers as sketches { Sketch, sketched_board }
 import ../rules/history { Stage }
@@ -153,4 +154,22 @@ test "the map shows all its seed again once the patch under the pointer has gone
   tab.hover("Ford: Himalayan balsam, Found")
   tab.press("ctrl+z")
   expect (tab.count(css(".marker.faded")), tab.count(css(".seeds"))) == (0, 7)
+}
+
+test "the map is never left narrowed to a patch that nobody pointed at" (
+  drawn: List<Sketch>,
+  pointed: u8,
+  removed: u8,
+) {
+  var board = sketched_board(drawn, 0)
+  patches = copy board.stream.patches
+  if patches.is_empty() { return }
+  tab = open_board(board)
+  tab.hover(css(".marker[aria-label^='{patches[pointed % patches.size].name}:']"))
+  board.remove_patch(patches[removed % patches.size].id)
+  tab.store(:local, "weed-board", json.encode(board))
+  wait(1s)
+  shown = (tab.count(css(".marker.faded")), tab.count(css(".seeds")))
+  tab.reload()
+  expect shown == (0, tab.count(css(".seeds")))
 }
