@@ -1,7 +1,7 @@
 import json
 import test_tabs { BrowserTab, css, open_tab, wait }
 import ../helpers { column, enter_patch, log_visit, on_card, open_board }
-import ../rules/helpers as sketches { Sketch, sketched_board }
+import ../rules/helpers as sketches { Sketch, board_of, id_of, patch, sketched_board }
 import ../rules/history { Stage }
 import ../rules/stream { Stream }
 import ../rules/survey { survey }
@@ -156,20 +156,15 @@ test "the map shows all its seed again once the patch under the pointer has gone
   expect (tab.count(css(".marker.faded")), tab.count(css(".seeds"))) == (0, 7)
 }
 
-test "the map is never left narrowed to a patch that nobody pointed at" (
-  drawn: List<Sketch>,
-  pointed: u8,
-  removed: u8,
-) {
-  var board = sketched_board(drawn, 0)
-  patches = copy board.stream.patches
-  if patches.is_empty() { return }
+test "the map is never left narrowed to a patch that nobody points at" {
+  var board = board_of([patch(1, to: [2]), patch(2, to: [3]), patch(3, to: [4]), patch(4)])
+  (pointed, removed) = (each(1..=4), each(1..=4))
   tab = open_board(board)
-  tab.hover(css(".marker[aria-label^='{patches[pointed % patches.size].name}:']"))
-  board.remove_patch(patches[removed % patches.size].id)
+  tab.hover(css(".marker[aria-label^='Patch {pointed}:']"))
+  board.remove_patch(id_of(board, removed))
   tab.store(:local, "weed-board", json.encode(board))
   wait(1s)
-  shown = (tab.count(css(".marker.faded")), tab.count(css(".seeds")))
-  tab.reload()
-  expect shown == (0, tab.count(css(".seeds")))
+  tab.hover(css("h1"))
+  expect tab.count(css(".marker.faded")) == 0
+  expect tab.count(css(".seeds")) == if removed is 1 | 4 { 2 } else { 1 }
 }

@@ -21,6 +21,14 @@ pub view StreamMap() {
   live points = points_of(@grid, @width)
   live paths = Map.of(@links, link => (link, channel_for(link, @points, height_of(@grid)).path()))
 
+  // A position means nothing in a changed stream, and a marker that goes never hears the pointer
+  // leave.
+  task forget_the_pointer {
+    restart on state.board.stream
+
+    @pointed_at = none
+  }
+
   task follow_window {
     loop {
       await Window.wait_for(["resize"])
