@@ -128,6 +128,18 @@ test "a treatment isn't called in time once plants have been seen in a seeding m
   ]
 }
 
+test "a treatment that's filled in isn't called in time if plants were left later that season" {
+  tab = open_tab("/")
+  tab.click("Log a visit to Beaver pond")
+  tab.click("Saw plants, and left them")
+  tab.type("Month", "June")
+  tab.click("Save visit")
+  tab.click("Log a visit to Beaver pond")
+  tab.type("Month", "May")
+  expect tab.texts(css(".effect"))
+    == ["It had plants later in 2027, so this doesn't stop its seed. The card stays in Found."]
+}
+
 test "the hours follow the finding until someone types their own, and can't be left out" {
   tab = open_tab("/")
   tab.click("Log a visit to Beaver pond")
