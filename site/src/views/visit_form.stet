@@ -1,6 +1,7 @@
 // The form for logging a visit, which says what the visit will mean before it's saved.
 import widgets/toasts
 import ../dialogs
+import ../rules/board { Board }
 import ../rules/effort
 import ../rules/history { Finding, Hours, Visit, Year }
 import ../rules/months { Month, has_seeded_by, onset }
@@ -82,7 +83,7 @@ pub view VisitForm(status: Status, expected: Finding) {
         <input inputmode="numeric" required value={edit @hours} on.input={@has_own_hours = true}/>
       </label>
     </div>
-    <output class="effect">{effect(status, @visit)}</output>
+    <output class="effect">{effect(state.board, status, @visit)}</output>
   </FormDialog>
 }
 
@@ -98,28 +99,31 @@ fn estimate(status: Status, finding: Finding) -> Hours? {
 }
 
 // Tries the visit on a copy of the board, and describes what comes of it.
-fn effect(before: Status, visit: Visit) -> Text {
-  var board = copy state.board
+fn effect(take board: Board, before: Status, visit: Visit) -> Text {
   board.log_visit(before.patch.id, visit) catch refusal { return words.explain(refusal) }
-  after = survey(board).first_where(it => it.patch.id == before.patch.id) else return ""
+  after = survey(board).first_where(it => it.patch.id == before.patch.id)
+    else panic("it was just visited")
   verb = if after.stage == before.stage { "stays in" } else { "moves to" }
   progress = if after.stage == :watching { ", with {words.run_progress(after)}" } else { "" }
-  "{remark(before, visit)}The card {verb} {after.stage.label}{progress}."
+  "{remark(before, visit, after.patch.seeded_in(visit.year))}The card {verb} {after.stage.label}{progress}."
 }
 
-fn remark(status: Status, visit: Visit) -> Text {
+// `has_seeded` is the board's own verdict on that season, with the visit in it.
+fn remark(status: Status, visit: Visit, has_seeded: Bool) -> Text {
   seeding = status.patch.seeding
   season = status.patch.history.season(visit.year)
   match visit.finding {
+    :treated if not has_seeded => "This is in time, before seed falls in {onset(seeding).label}. "
     :treated if has_seeded_by(seeding, visit.month) =>
       "Seed falls from {onset(seeding).label}, so this is too late to stop it. "
     :treated if status.patch.was_seen_seeding(visit.year) =>
       "It had plants in a seeding month of {visit.year}, so this is too late to stop them. "
-    :treated => "This is in time, before seed falls in {onset(seeding).label}. "
+    :treated => "It had plants later in {visit.year}, so this doesn't stop its seed. "
     :empty if season.had_plants() =>
       "It had plants in {visit.year}, so that can't count as an empty season. "
     :empty if season == :empty => "{visit.year} has been counted already. "
     :empty => ""
-    :standing => "Plants that are left will set seed. "
+    :standing if has_seeded => "Plants that are left will set seed. "
+    :standing => "They were treated in time, later in {visit.year}. "
   }
 }

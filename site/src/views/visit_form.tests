@@ -1,8 +1,4 @@
-import test_tabs { css }
-import ../helpers { open_board, saved_board }
-import ../rules/helpers as sketches { Sketch, sketched_board }
-
-with test_tabs
+import ../rules/helpers { Sketch, sketched_board, visit }
 
 test "what the form says of a season's seed is what the board goes by" (
   drawn: Sketch,
@@ -10,17 +6,14 @@ test "what the form says of a season's seed is what the board goes by" (
   month: Month,
   finding: Finding,
 ) {
-  board = sketched_board([drawn], 0)
-  year = max(board.season - years_ago % 3, board.stream.patches[0].history.found_in)
-  tab = open_board(board)
-  tab.click("Log a visit to Patch 0")
-  tab.click(finding.label)
-  tab.type("Season", "{year}")
-  tab.type("Month", month.label)
-  said = tab.texts(css(".effect"))[0]
-  tab.click("Save visit")
+  var board = sketched_board([drawn], 0)
+  status = survey(board)[0]
+  year = max(board.season - years_ago % 3, status.patch.history.found_in)
+  made = visit(year, finding, month: month)
+  said = effect(board, status, made)
+  board.log_visit(status.patch.id, made)
 
-  has_seeded = saved_board(tab).stream.patches[0].seeded_in(year)
+  has_seeded = board.stream.patches[0].seeded_in(year)
   if finding != :empty { expect said.contains("in time") == not has_seeded }
   expect said.contains("will set seed") == (finding == :standing and has_seeded)
 }
