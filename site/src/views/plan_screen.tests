@@ -89,6 +89,12 @@ test "setting a start aside frees its hours for the next" {
   expect new_starts(tab) == ["Beaver pond", "Trailhead ditch"]
 }
 
+test "the hours that would cover everything that's due include what's set aside" {
+  tab = open_plan()
+  tab.click("Set aside Quarry Road culvert")
+  expect tab.texts(css(".enough")) == ["150 h would cover everything that's due."]
+}
+
 test "a slide through the hours is undone in one step" {
   tab = open_plan()
   tab.click("Set aside Beaver pond")
