@@ -2,6 +2,7 @@ import test_tabs { BrowserTab, css, open_tab }
 import ../helpers { close_season, enter_patch, link, log_visit, open_board, open_plan, set_hours }
 import ../rules/helpers as sketches { Sketch, sketched_board }
 import ../rules/plan { plan_season }
+import ../rules/survey { survey }
 
 with test_tabs
 
@@ -209,6 +210,10 @@ test "the work order and the waiting list show the whole plan" (drawn: List<Sket
   starts = plan.jobs.filter(job => job.work == :start).sum(job => job.hours)
   spare = max(0, board.hours - worked - follow_ups - starts)
   expect shares(tab) == [worked, follow_ups, starts, spare].map(it => "{it} h")
+
+  due = survey(board).filter_map(it => it.due.map(work => it.hours_for(work, board.season)))
+  expect tab.texts(css(".enough"))
+    == ["{(worked + due.sum()).with_commas()} h would cover everything that's due."]
 
   notes = tab.texts(css(".waiting .note"))
   for place, left in plan.waiting {
