@@ -20,6 +20,11 @@ pub fn Plan.new_start_hours(self) -> Int { total_hours(@jobs.filter(job => job.w
 
 pub fn Plan.follow_up_hours(self) -> Int { total_hours(@jobs) - @new_start_hours() }
 
+// What the season needs for the work that's been done, and all that's still due.
+pub fn Plan.needed(self) -> Int {
+  @logged + total_hours(@jobs + @waiting.map(it => it.job) + @set_aside)
+}
+
 // This is negative only if more hours have been logged than the season has.
 pub fn Plan.spare(self) -> Int {
   claim result == @available - @logged - @jobs.sum(job => job.hours)

@@ -1,5 +1,4 @@
 // The season's volunteer hours, and how the plan divides them.
-import ../rules/budget { total_hours }
 import ../rules/history { Hours, most_hours }
 import ../rules/plan { Plan }
 import ../state
@@ -23,8 +22,7 @@ fn Share.hours(self, plan: Plan) -> Int {
 
 pub view HoursPanel() {
   live plan = state.plan
-  live enough =
-    @plan.logged + total_hours(@plan.jobs) + total_hours(@plan.waiting.map(it => it.job))
+  live enough = @plan.needed()
 
   // The slider's range comes from the work and not from the hours, so it holds still under a drag.
   live slider_end = min(most_hours, (@enough / 50 + 2) * 50)
