@@ -137,6 +137,14 @@ test "the chart adds up every patch's hours in each season" {
   ]
 }
 
+test "the chart says which work under way will outlast it" {
+  tab = open_plan()
+  expect tab.texts(css(".caution"))
+    == ["It will take longer at Canoe launch, until upstream is treated."]
+  set_hours(tab, "150")
+  expect tab.count(css(".caution")) == 0
+}
+
 test "the bars are drawn to scale" {
   tab = open_plan()
   heights = [".chart .now .earlier", ".chart .now .new", ".chart li:nth-child(2) .new"].map(
