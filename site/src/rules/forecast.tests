@@ -97,6 +97,31 @@ test "the forecast comes true if each season's plan is followed" (
   }
 }
 
+test "a forecast comes true unless it warns, even if hours are short and some are never started" (
+  sketches: List<Sketch>,
+  month: Month,
+  hours: u8,
+) {
+  var board = sketched_board(sketches, hours)
+  outlook = forecast(board, plan_season(board), month)
+  for job in plan_season(board).jobs { carry_out(edit board, job, month) }
+
+  // It looks two seasons past the end, to see that the work does stop.
+  for later in 0..outlook.loads(board.season).size + 2 {
+    board.close_season(100_000)
+    jobs = plan_season(board).jobs.filter(job => job.work != :start)
+    for at in 0..board.stream.patches.size {
+      spent = budget.total_hours(jobs.filter(job => job.at == at))
+      ahead = outlook.commitments.first_where(it => it.at == at)
+      foreseen = ahead?.hours_in(later) else 0
+      is_warned = ahead is some(it) and (it.is_open_ended or it.is_never_in_time)
+      if is_warned { expect spent >= foreseen } else { expect spent == foreseen }
+    }
+
+    for job in jobs { carry_out(edit board, job, best_month(board, job)) }
+  }
+}
+
 test "the largest figures can be planned and forecast, at either end of the calendar" {
   for season in [earliest_year, latest_year] {
     var board = Board("Long Creek", season, most_hours)

@@ -1,5 +1,6 @@
 import test_tabs { BrowserTab, css, open_tab }
 import ../helpers { close_season, enter_patch, link, log_visit, open_board, open_plan, set_hours }
+import ../rules/forecast { forecast }
 import ../rules/helpers as sketches { Sketch, sketched_board }
 import ../rules/plan { plan_season }
 import ../rules/survey { survey }
@@ -230,5 +231,25 @@ test "the work order and the waiting list show the whole plan" (drawn: List<Sket
       :follow_ups_first => notes[place].starts_with("Nothing new is started")
       :upstream(above) => notes[place].starts_with("{patches[above].name} ")
     }
+  }
+}
+
+test "the chart warns of just the patches whose work has no sure end" (
+  drawn: List<Sketch>,
+  hours: u8,
+) {
+  board = sketched_board(drawn, hours)
+  tab = open_board(board)
+  tab.click("Season plan")
+
+  // The board's season is over by the page's clock, so its work is forecast for December.
+  commitments = forecast(board, plan_season(board), :december).commitments
+  expect tab.count(css(".caution"))
+    == [commitments.any(it => it.is_open_ended), commitments.any(it => it.is_never_in_time)].count(
+      it => it
+    )
+  for ahead in commitments.filter(it => not it.is_open_ended and not it.is_never_in_time) {
+    expect tab.texts(css(".caution"))
+      .all(it => not it.contains(board.stream.patches[ahead.at].name))
   }
 }
