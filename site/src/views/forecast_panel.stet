@@ -7,6 +7,8 @@ import ../words
 pub view ForecastPanel() {
   live later = state.outlook.loads(state.season)
   live loads = [this_season()] + @later
+  live open_ended = state.outlook.commitments.filter(it => it.is_open_ended)
+  live never_in_time = state.outlook.commitments.filter(it => it.is_never_in_time)
   live tallest = max(1, @loads.map(load => load.total()).max() else 0)
 
   <section class="panel">
@@ -20,6 +22,16 @@ pub view ForecastPanel() {
       </p>
     </header>
     <p class="summary">{summary(@later)}</p>
+    if not @open_ended.is_empty() {
+      <p class="caution">
+        "It will take longer at {names_of(@open_ended)}, until upstream is treated."
+      </p>
+    }
+    if not @never_in_time.is_empty() {
+      <p class="caution">
+        "It may take longer at {names_of(@never_in_time)}, since plants there or upstream seed from January, before any treatment."
+      </p>
+    }
     <ol class="chart" tabindex="0" aria-label="Hours by season">
       for load in @loads { <Bar load={load} tallest={@tallest}/> }
     </ol>
@@ -27,6 +39,10 @@ pub view ForecastPanel() {
       "This allows for seedlings as long as buried seed may last. It assumes that later visits are all made in time, and leaves out patches that haven't been started."
     </p>
   </section>
+}
+
+fn names_of(commitments: [Commitment]) -> Text {
+  words.names(commitments.map(it => state.name_at(it.at)))
 }
 
 fn this_season() -> Load {
