@@ -55,6 +55,14 @@ test "a species is always worked from the top down" (sketches: List<Sketch>, hou
   }
 }
 
+test "a patch that needs no visit doesn't bring its species forward" {
+  long_gone = patch(1, "TEEEEEEEE", species: 3, seeding: [:april])
+  (knotweed, mustard) =
+    (patch(2, species: 3, seeding: [:september]), patch(3, species: 2, seeding: [:june]))
+  expect proposed(board_of([long_gone, knotweed, mustard], season: 2029))
+    == ["Patch 3 start 24", "Patch 2 start 80"]
+}
+
 test "each due job is listed once, and waits only on a patch that isn't in the plan" (
   sketches: List<Sketch>,
   hours: u8,
