@@ -62,6 +62,9 @@ pub fn plan_season(board: Board) -> Plan {
   // The harm would be to finish a patch, and only then go to the one that reseeds it.
   claim is_top_down(board, result.jobs)
 
+  // The harm would be to let one patch go to seed while the crew is at a species that can wait.
+  claim is_soonest_first(surveyed, result.jobs)
+
   statuses = survey(board)
   due = jobs_due(statuses, board.season)
   used = board.stream.patches.sum(patch => patch.history.hours_in(board.season))
@@ -124,6 +127,19 @@ pub spec fn is_top_down(board: Board, jobs: [Job]) -> Bool {
   every later in 0..jobs.size {
     every earlier in 0..later {
       not board.stream.can_reseed(jobs[later].at, jobs[earlier].at)
+    }
+  }
+}
+
+// A job only comes before another if its species has a job that seeds no later than that one.
+pub spec fn is_soonest_first(statuses: [Status], jobs: [Job]) -> Bool {
+  every later in 0..jobs.size {
+    every earlier in 0..later {
+      any urgent in jobs {
+        statuses[urgent.at].species.id == statuses[jobs[earlier].at].species.id
+          and Int(onset(statuses[urgent.at].patch.seeding))
+            <= Int(onset(statuses[jobs[later].at].patch.seeding))
+      }
     }
   }
 }
@@ -199,6 +215,7 @@ spec fn is_ranked(statuses: [Status], jobs: [Job]) -> Bool {
 // In the field, the species that seeds soonest comes first, and is worked from the top down.
 fn in_field_order(statuses: [Status], jobs: [Job]) -> List<Job> {
   claim is_permutation(result, jobs)
+  claim is_soonest_first(statuses, result)
   claim every later in 0..result.size {
     every earlier in 0..later {
       statuses[result[earlier].at].species.id != statuses[result[later].at].species.id
