@@ -225,7 +225,21 @@ fn in_field_order(statuses: [Status], jobs: [Job]) -> List<Job> {
 
   jobs.sorted_by(job => {
     species = statuses[job.at].species.id
-    onsets = statuses.filter(it => it.species.id == species).map(it => Int(onset(it.patch.seeding)))
-    (onsets.min() else 0, species, job.at)
+    (soonest_onset(statuses, jobs, species), species, job.at)
   })
+}
+
+// The first month in which any of a species' jobs starts to seed.
+fn soonest_onset(statuses: [Status], jobs: [Job], species: Int) -> Int {
+  claim every job in jobs {
+    statuses[job.at].species.id != species or result <= Int(onset(statuses[job.at].patch.seeding))
+  }
+
+  claim any job in jobs {
+    statuses[job.at].species.id == species and result == Int(onset(statuses[job.at].patch.seeding))
+  }
+
+  own = jobs.filter(job => statuses[job.at].species.id == species)
+  own.map(job => Int(onset(statuses[job.at].patch.seeding))).min()
+    else panic("the species has a job")
 }
