@@ -1,4 +1,4 @@
-import test_tabs { BrowserTab, css, open_tab }
+import test_tabs { BrowserTab, css, open_tab, role, wait }
 import ../helpers { close_season, enter_patch, link, log_visit, open_board, open_plan, set_hours }
 import ../rules/forecast { forecast }
 import ../rules/helpers as sketches { Sketch, sketched_board }
@@ -144,6 +144,20 @@ test "the chart says which work under way will outlast it" {
     == ["It will take longer at Canoe launch, until upstream is treated."]
   set_hours(tab, "150")
   expect tab.count(css(".caution")) == 0
+}
+
+test "the keyboard can find out how each season's hours divide" {
+  tab = open_plan()
+  tab.focus(css(".waiting li:last-child .buttons button"))
+  var tips = List<Text>()
+  for _ in 0..2 {
+    tab.press("tab")
+    wait(1s)
+    tips += tab.texts(role(:tooltip))
+  }
+
+  expect tips
+    == ["2027: 18 h under way, 46 h from new starts", "2028: 12 h under way, 24 h from new starts"]
 }
 
 test "the bars are drawn to scale" {
