@@ -192,6 +192,16 @@ test "a command from the finder can open a form" {
   expect tab.texts(css("dialog h2")) == ["Add a patch"]
 }
 
+// A season's mark is left out, since the patch's sheet spells out the same in its log.
+test "whatever has a tooltip can take the focus" {
+  tab = open_tab("/")
+  for screen in ["Season plan", "Species and rules", "Board"] {
+    tab.click(screen)
+    expect tab.count(css("[data-tip]")) > 0
+    expect tab.count(css("[data-tip]:not(button, [tabindex='0'], .mark)")) == 0
+  }
+}
+
 test "every screen fits a phone" {
   tab = open_tab("/")
   tab.resize(360, 740)
