@@ -8,6 +8,7 @@
 
 .chart { display: flex; gap: 0.35rem; margin: 0.8rem 0; padding: 0; overflow-x: auto; list-style: none }
 .chart li { display: flex; flex: 1 0 2rem; flex-direction: column; justify-content: flex-end; max-width: 5rem; height: 13rem; margin: 0; text-align: center }
+.chart li:focus-visible { outline-offset: -2px }
 .chart span { flex: none; height: calc(var(--part) * 10rem); transition: height 0.2s }
 .chart b { font-size: 0.85rem }
 .chart small { border-top: 1px solid var(--input); padding-top: 0.15rem; color: var(--muted-foreground) }

@@ -32,7 +32,7 @@ pub view ForecastPanel() {
         "It may take longer at {names_of(@never_in_time)}, since plants there or upstream seed from January, before any treatment."
       </p>
     }
-    <ol class="chart" tabindex="0" aria-label="Hours by season">
+    <ol class="chart" aria-label="Hours by season">
       for load in @loads { <Bar load={load} tallest={@tallest}/> }
     </ol>
     <p class="small-print">
@@ -70,7 +70,7 @@ fn summary(later: [Load]) -> Text {
 view Bar(load: Load, tallest: Int) {
   live label = "{load.year}: {words.hours(load.earlier_work)} under way, {words.hours(load.new_starts)} from new starts"
 
-  <li class.now={load.year == state.season} aria-label={@label} data-tip={@label}>
+  <li class.now={load.year == state.season} tabindex="0" aria-label={@label} data-tip={@label}>
     <b>{load.total().with_commas()}</b>
     <span class="new" style.--part="{fraction(load.new_starts, tallest)}"></span>
     <span class="earlier" style.--part="{fraction(load.earlier_work, tallest)}"></span>

@@ -149,15 +149,18 @@ test "the chart says which work under way will outlast it" {
 test "the keyboard can find out how each season's hours divide" {
   tab = open_plan()
   tab.focus(css(".waiting li:last-child .buttons button"))
-  var tips = List<Text>()
-  for _ in 0..2 {
-    tab.press("tab")
-    wait(1s)
-    tips += tab.texts(role(:tooltip))
-  }
 
-  expect tips
-    == ["2027: 18 h under way, 46 h from new starts", "2028: 12 h under way, 24 h from new starts"]
+  // The first Tab scrolls up to the chart, and a scroll hides any tooltip.
+  tab.press("tab")
+  for (key, tip) in [
+    ("tab", "2028: 12 h under way, 24 h from new starts"),
+    ("shift+tab", "2027: 18 h under way, 46 h from new starts"),
+  ] {
+    wait(1s)
+    tab.press(key)
+    wait(1s)
+    expect tab.texts(role(:tooltip)) == [tip]
+  }
 }
 
 test "the bars are drawn to scale" {
