@@ -167,6 +167,15 @@ pub fn Board.details_of(self, patch: Patch) -> Details {
 
 // A form saves all its fields, so it would take back any change that was made since it was `shown`.
 pub fn Board.edit_patch(edit self, id: Int, shown: Details, entered: Details) {
+  claim if fails { identical(self, old self) }
+
+  // The harm would be to remove a link from above that the steward was never shown.
+  claim every from: Int {
+    if (old @stream).has_link(from, id) and not @stream.has_link(from, id) {
+      shown.upstream.has(from)
+    }
+  }
+
   patch = @patch(id) else fail Refusal.gone
   if @details_of(patch) != shown { fail Refusal.changed_elsewhere }
   _ = @save_patch(id, entered)
@@ -185,8 +194,14 @@ spec fn is_as_saved(before: Stream, id: Int, details: Details, patch: Patch) -> 
   if patch.id != id { return is_kept(before, patch) }
   (patch.name, patch.species, patch.area, patch.seeding, patch.history.found_in)
       == (details.name, details.species, details.area, details.seeding, details.found_in)
+    and patch.notes == details.notes
     and if before.has_patch(id) {
-      any was in before.patches { was.id == id and was.history.visits == patch.history.visits }
+      any was in before.patches {
+        was.id == id
+          and was.history.visits == patch.history.visits
+          and was.history.signed_off == patch.history.signed_off
+          and was.set_aside_in == patch.set_aside_in
+      }
     } else {
       patch.history.visits.is_empty()
     }
@@ -321,7 +336,17 @@ spec fn Board.may_clear(self, patch: Patch) -> Bool {
   }
 }
 
+// Every patch has the details, links and visits that it had.
+spec fn keeps_records(stream: Stream, before: Stream) -> Bool {
+  stream.patches.size == before.patches.size and every at, patch in stream.patches {
+    was = before.patches[at]
+    history = History { ..was.history, signed_off: patch.history.signed_off }
+    patch == Patch { ..was, history, set_aside_in: patch.set_aside_in }
+  }
+}
+
 pub fn Board.mark_cleared(edit self, id: Int) {
+  claim keeps_records(@stream, old @stream)
   claim succeeds
     == any patch in old @stream.patches { patch.id == id and (old self).may_clear(patch) }
   claim if fails { identical(self, old self) }
@@ -341,16 +366,22 @@ pub fn Board.mark_cleared(edit self, id: Int) {
 }
 
 pub fn Board.watch_again(edit self, id: Int) {
+  claim keeps_records(@stream, old @stream)
+
   at = @position_of(id)
   @stream.set_history(at, History { ..@stream.patches[at].history, signed_off: none })
 }
 
 pub fn Board.set_aside(edit self, id: Int, is_aside: Bool) {
+  claim keeps_records(@stream, old @stream)
+
   @stream.set_aside(@position_of(id), if is_aside { some(@season) } else { none })
 }
 
 // Changes the species that has this id, or adds one if there's no id.
 pub fn Board.save_species(edit self, existing: Int?, kind: Species) {
+  claim identical(@stream, old @stream)
+
   id = existing else @next_id
   if @species.any(other => other.id != id and is_same_name(other.name, kind.name)) {
     fail Refusal.name_taken
@@ -372,6 +403,8 @@ pub fn Board.edit_species(edit self, shown: Species, entered: Species) {
 }
 
 pub fn Board.remove_species(edit self, id: Int) {
+  claim identical(@stream, old @stream)
+
   if @stream.patches.any(patch => patch.species == id) { fail Refusal.species_in_use }
   if @species.size == 1 { fail Refusal.last_species }
   @species = @species.filter(kind => kind.id != id)
@@ -389,6 +422,8 @@ pub fn Board.close_season(edit self, next_hours: Hours) {
 
 // Goes back a season, for one that was closed by mistake.
 pub fn Board.reopen_season(edit self) {
+  claim identical(@stream, old @stream)
+
   earlier = Year.of(@season - 1) else fail Refusal.no_such_season
   if not @stream.patches.all(patch => has_sound_history(patch.history, earlier, @next_id)) {
     fail Refusal.season_has_records

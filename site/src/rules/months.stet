@@ -38,6 +38,11 @@ pub fn span(first: Month, last: Month) -> Seeding {
 // The month in which a season's seed starts to fall. Seed that falls from November to January is
 // one crop, which starts in November.
 pub fn onset(seeding: [Month]) -> Month {
+  claim starts_crop(seeding, result) or result == :january
+  claim every month: Month {
+    if starts_crop(seeding, month) { starts_crop(seeding, result) and Int(result) <= Int(month) }
+  }
+
   Month.all.first_where(month => seeding.has(month) and not seeding.has(month.previous()))
     else Month.january
 }
