@@ -239,5 +239,5 @@ pub fn History.hours_in(self, year: Int) -> Int {
 // The first month from `earliest` on in which a visit would come after all the others that season.
 pub fn History.next_visit_month(self, year: Int, earliest: Month) -> Month {
   months = @visits.filter(visit => visit.year == year).map(visit => visit.month) + [earliest]
-  months.max_by(month => Int(month)) else earliest
+  months.max_by(month => Int(month)) else panic("`earliest` is among them")
 }

@@ -64,7 +64,7 @@ view PlanNote(id: Int) {
 }
 
 pub view SeedFacts(status: Status, most_names: Int = 2) {
-  live at = state.board.stream.position_of(status.patch.id) else 0
+  live at = state.board.stream.position_of(status.patch.id) else panic("the patch is on the board")
   live reseeded = reseeded_by(state.statuses, @at)
 
   <ul class="facts">
