@@ -167,13 +167,23 @@ pub fn Board.details_of(self, patch: Patch) -> Details {
 
 // A form saves all its fields, so it would take back any change that was made since it was `shown`.
 pub fn Board.edit_patch(edit self, id: Int, shown: Details, entered: Details) {
+  spec before = old @stream
   claim if fails { identical(self, old self) }
+  claim if succeeds {
+    every from: Int {
+      every to: Int {
+        @stream.has_link(from, to) == is_link_wanted(before, id, entered, from, to)
+      }
+    }
+  }
+
+  claim if succeeds {
+    every saved in @stream.patches { is_as_saved(before, id, entered, saved) }
+  }
 
   // The harm would be to remove a link from above that the steward was never shown.
   claim every from: Int {
-    if (old @stream).has_link(from, id) and not @stream.has_link(from, id) {
-      shown.upstream.has(from)
-    }
+    if before.has_link(from, id) and not @stream.has_link(from, id) { shown.upstream.has(from) }
   }
 
   patch = @patch(id) else fail Refusal.gone
@@ -398,6 +408,8 @@ pub fn Board.save_species(edit self, existing: Int?, kind: Species) {
 
 // As with a patch, this is refused if the species is no longer as its form was `shown`.
 pub fn Board.edit_species(edit self, shown: Species, entered: Species) {
+  claim identical(@stream, old @stream)
+
   if not @species.has(shown) { fail Refusal.changed_elsewhere }
   @save_species(shown.id, entered)
 }
