@@ -7,6 +7,18 @@ A board for land trust stewards that carries weed patches from found to cleared 
     stet test           # runs the tests
     stet release        # writes the site to site/dist
 
+## Open questions for the owner
+
+The rules and their proofs allow each of these, and each could hurt a steward. The brief doesn't settle them.
+
+1. **Should an inspection count whenever it's made?** Two empty walks, in December and January, clear a balsam patch that was never seen in leaf. Seasons can also be closed ahead of the calendar, and while last year's is still open, a visit is offered as its December. Inspections could be limited to each species' growing months, and to dates that have come.
+2. **Should a missed follow-up count as seeding before the season is closed?** A patch that was treated last season isn't shown as a source all this season, even if it's set aside and its seeding months have passed. It could count from its first seeding month.
+3. **Should a start wait below a patch that was treated too late?** It's proposed, though its card says that it's being resupplied. It could wait a season, but below a January crop it would then wait until that was found empty.
+4. **Should protecting finished patches ever come before follow-ups?** One follow-up that doesn't fit holds every start, even a 2 h one above an emptied patch, until it's set aside. And a re-treatment is proposed below one that got no hours. Hours could go by stream instead of by kind.
+5. **Should removing a patch give back the hours that were worked on it?** It does, so the plan can then propose hours that the crew has spent. They could stay on the season's account.
+6. **Should a season be able to start in another month?** A crop that starts in January can never be treated in time. For one that runs from November to January, the work order says "go soon" in January, though a treatment counts as in time only from February.
+7. **Is a backup enough against a crash?** A browser that's killed can lose the last minute's changes. Stet's `:unsent` storage wouldn't, but saved boards would have to be moved to it, and an older build wouldn't see them there. A saved board that can't be read is kept under "weed-board.unread", but the page has no way to download it.
+
 ## Using it
 
 It opens on an example creek. Play with that, or choose **Start your own board**.
@@ -16,7 +28,7 @@ It opens on an example creek. Play with that, or choose **Start your own board**
 - **Species and rules.** Set how long each weed's seed lasts, how many empty seasons clear it, and how fast your crew treats it. The starting figures are rough guesses, and not expert guidance.
 - **Close the season** when the year's work is done.
 
-The board is kept only in this browser, so download a backup from the menu now and then. Ctrl+Z undoes, and Ctrl+K finds a patch or a command.
+The board is kept only in this browser, so download a backup from the menu now and then. Ctrl+Z undoes, and Ctrl+K finds a patch or a command. If another tab changes a patch or a species while its form is open, the form has to be opened again before it's saved.
 
 ## The rules, and what's proved
 
@@ -27,9 +39,9 @@ The rules are in site/src/rules, which has no vars or views, and their longer le
 3. **Reseeding follows only the entered links and the same species.** Saving a patch leaves exactly the links that were entered for it, and removing one removes just its own. Neither changes any other link, or another patch's visits. A patch's sources are exactly the seeding patches of its species from which a chain of links leads to it, and a card's "Reseeds" list is the same the other way round. The map's seed is on exactly the links of those chains, or of those for the species or the patch that it's narrowed to. (board.stet, stream.stet, survey.stet, layout.stet)
 4. **Visits go on while buried seed may last.** That's the species' seed life, from the last season in which the patch or its kin upstream shed any. Until then, and until it has had its run, a patch is due a visit each season. Which kind is due is proved too. (stream.stet, survey.stet)
 5. **Proposed work never exceeds the season's hours,** less those that its visits have already used. If those have run over, nothing is proposed. This is about the estimates, which are only tested. (plan.stet)
-6. **No new start is proposed below a patch that would reseed it,** unless that has been treated this season or its treatment is in the same plan. If it was treated last season and its seed is spent, its inspection has to be in the plan. The work order never puts a patch before one that could reseed it. (plan.stet)
+6. **No new start is proposed below a patch that would reseed it,** unless that has been treated this season, even too late, or its treatment is in the same plan. If it was treated last season and its seed is spent, its inspection has to be in the plan. The work order never puts a patch before one that could reseed it, and takes first the species that has the job that seeds soonest. (plan.stet)
 7. **Follow-ups come first, and nothing waits without cause.** The plan lists each visit that's due once: as proposed, as waiting or as set aside. Nothing new is proposed while a follow-up waits. Each reason for waiting is true: the job doesn't fit in the hours left, a follow-up is waiting, or the patch that's named could reseed it, hasn't been seen to and isn't in the plan. If the hours cover everything and nothing is set aside, nothing waits. (plan.stet, budget.stet)
-8. **A board's records always agree,** whatever is changed. Each patch has a listed species, each visit is between the season the patch was found and the open one, and no two patches, species or visits of a patch share an id. Logging or removing a visit changes no other. (board.stet, stream.stet)
+8. **A board's records always agree,** whatever is changed. Each patch has a listed species, each visit is between the season the patch was found and the open one, and no two patches, species or visits of a patch share an id. Logging or removing a visit changes no other. No visit or link is changed by clearing a patch, watching it again, setting it aside, changing the species list, or closing or reopening a season. (board.stet, stream.stet)
 
 **Where the proofs stop.** They end at the values that the views are given, and start from those that the forms hand over. Most say nothing about a call that panics.
 
@@ -38,9 +50,9 @@ The rules are in site/src/rules, which has no vars or views, and their longer le
 **Only tested:**
 
 - That a valid patch is accepted, and that links are refused only if they make a loop.
-- The estimates, which job gets the hours among those of a kind, and which species comes first in the work order.
-- The forecast. One test follows the plan season by season on generated boards, and checks that each patch's forecast comes true to the hour, unless it warns that no treatment can be in time. Those boards have any seeding months, several visits in a season, and visits and hours in the open one.
-- Saving, undo and backups.
+- The estimates, which job gets the hours among those of a kind, and the hours that would cover everything.
+- The forecast. One test follows the plan season by season on generated boards, and checks that each patch's forecast comes true to the hour, unless it warns that no treatment can be in time. Those boards have any seeding months, several visits in a season, and visits and hours in the open one. Another does the same where hours are short and some patches are never started.
+- Saving, undo and backups, and that a form is refused if another tab has changed what it shows.
 - The forms, and all that the page draws. Page tests compare the example's figures, lists and drawings with answers that were worked out by hand, and read back the cards, the map's seed and the work order on generated boards.
 
 ## Where the brief was silent
@@ -63,4 +75,4 @@ The page uses the look, sortable, data_table, undo, uploads, icons, and the dial
 - **zoomable, for the map.** That starts by fitting the whole picture in its frame, where a long stream's names would be too small to read. The map scrolls instead.
 - **data_table, for the work order and a patch's log.** Their order is their meaning, so they're plain lists that can't be sorted.
 
-The map is a diagram, and on a crowded one a side channel may pass behind a patch that it doesn't join. A patch's sheet lists its real links.
+The map is a diagram. Where water forks, even among six patches, a side channel may pass behind a patch that it doesn't join. A patch's sheet lists its real links.
