@@ -18,23 +18,28 @@ fn take_step(tab: BrowserTab, step: Step) {
   }
 }
 
+// Tries every run of up to two steps, and returns how many were taken.
+fn take_steps(tab: BrowserTab) -> Int {
+  count = each(0..=2)
+  for _ in 0..count { take_step(tab, each(Step.all)) }
+  count
+}
+
 // Loading the example changes nothing if the earlier steps have left the board as the example.
-test "a toast's button takes back its own change or nothing" (
-  earlier: List<Step>,
-  later: List<Step>,
-) {
+test "a toast's button takes back its own change or nothing" {
+  set_time_limit(3m)
   tab = open_board(example_board(2027))
   tab.click("Season plan")
-  for step in earlier[..min(earlier.size, 4)] { take_step(tab, step) }
+  _ = take_steps(tab)
   before = saved_board(tab)
   for button in ["More", "Load the example", "Replace it"] { tab.click(button) }
   expect tab.is_visible("Undo that") == (saved_board(tab) != before)
   if not tab.is_visible("Undo that") { return }
 
-  for step in later[..min(later.size, 2)] { take_step(tab, step) }
+  later = take_steps(tab)
   latest = saved_board(tab)
   tab.click("Undo that")
-  if later.is_empty() or not last_toast(tab).starts_with("The board has changed since then.") {
+  if later == 0 or not last_toast(tab).starts_with("The board has changed since then.") {
     expect saved_board(tab) == before
   } else {
     expect saved_board(tab) == latest
