@@ -7,28 +7,16 @@ A board for land trust stewards that carries weed patches from found to cleared 
     stet test           # runs the tests
     stet release        # writes the site to site/dist
 
-## Open questions for the owner
-
-The rules and their proofs allow each of these, and each could hurt a steward. The brief doesn't settle them.
-
-1. **Should an inspection count whenever it's made?** Two empty walks, in December and January, clear a balsam patch that was never seen in leaf. Seasons can also be closed ahead of the calendar, and while last year's is still open, a visit is offered as its December. Inspections could be limited to each species' growing months, and to dates that have come.
-2. **Should a missed follow-up count as seeding before the season is closed?** A patch that was treated last season isn't shown as a source all this season, even if it's set aside and its seeding months have passed. It could count from its first seeding month.
-3. **Should a start wait below a patch that was treated too late?** It's proposed, though its card says that it's being resupplied. It could wait a season, but below a January crop it would then wait until that was found empty.
-4. **Should protecting finished patches ever come before follow-ups?** One follow-up that doesn't fit holds every start, even a 2 h one above an emptied patch, until it's set aside. And a re-treatment is proposed below one that got no hours. Hours could go by stream instead of by kind.
-5. **Should removing a patch give back the hours that were worked on it?** It does, so the plan can then propose hours that the crew has spent. They could stay on the season's account.
-6. **Should a season be able to start in another month?** A crop that starts in January can never be treated in time. For one that runs from November to January, the work order says "go soon" in January, though a treatment counts as in time only from February.
-7. **Is a backup enough against a crash?** A browser that's killed can lose the last minute's changes. Stet's `:unsent` storage wouldn't, but saved boards would have to be moved to it, and an older build wouldn't see them there. A saved board that can't be read is kept under "weed-board.unread", but the page has no way to download it.
-
 ## Using it
 
 It opens on an example creek. Play with that, or choose **Start your own board**.
 
 - **Board.** Add each patch with its size, species, seeding months and links. The map shows seed drifting down to the patches that it resupplies. Drag a card to another column, or press **Log visit**, to record what you did. A card's name opens its log.
 - **Season plan.** Enter the volunteer hours. You get a work order to print, the reason why anything has to wait, and the hours that each new start commits you to in later seasons.
-- **Species and rules.** Set how long each weed's seed lasts, how many empty seasons clear it, and how fast your crew treats it. The starting figures are rough guesses, and not expert guidance.
+- **Species and rules.** Set each weed's growing months, how long its seed lasts, how many empty seasons clear it, and how fast your crew treats it. The starting figures are rough guesses, and not expert guidance.
 - **Close the season** when the year's work is done.
 
-The board is kept only in this browser, so download a backup from the menu now and then. Ctrl+Z undoes, and Ctrl+K finds a patch or a command. If another tab changes a patch or a species while its form is open, the form has to be opened again before it's saved.
+The board is kept only in this browser, so download a backup from the menu now and then. A saved board that can't be read is kept, and Backups offers each such board for download, exactly as it was saved. Ctrl+Z undoes, and Ctrl+K finds a patch or a command. If another tab changes a patch or a species while its form is open, the form has to be opened again before it's saved.
 
 ## The rules, and what's proved
 
@@ -55,18 +43,23 @@ The rules are in site/src/rules, which has no vars or views, and their longer le
 - Saving, undo and backups, and that a form is refused if another tab has changed what it shows.
 - The forms, and all that the page draws. Page tests compare the example's figures, lists and drawings with answers that were worked out by hand, and read back the cards, the map's seed and the work order on generated boards.
 
-## Where the brief was silent
+## Decisions where the brief was silent
 
-- A season is a calendar year, and stays open until a steward closes it. Visits can be filled in for earlier seasons.
+- A season is a calendar year, and stays open until a steward closes it. Visits can be filled in for earlier seasons. Dates are trusted, so visits and closed seasons may run ahead of the calendar.
+- "Inspected, and found none" is accepted only in the species' growing months, which the work order gives for each inspection and spot check. Other findings are accepted in any month. Starting species and new ones grow from April to October, and those on older boards and backups get all twelve months.
+- **The growing months are only checked as a visit is logged.** Visits that are already logged count as before, even if the months or the patch's species change. So a winter walk on an older board still counts until someone removes it.
 - A skipped season starts the count again. The season in which a patch was found is never empty.
 - Clearing is a steward's choice, once it's earned. A patch can be cleared while seed is buried in it or still arriving. Its card says so, and the plan proposes spot checks until the seed is spent.
 - Seed rides past patches of other species, and past finished ones. Removing a patch removes its links and its logged hours, and doesn't join up its neighbors.
-- A patch sets seed unless it's treated before its seeding months. A crop that runs over the new year counts from its first month, but plants seen in its January end count as seeding too, whatever is done later. A crop that starts in January can't be beaten, so that patch is re-treated until a visit finds it empty.
+- A patch sets seed unless it's treated before its seeding months. A crop that runs over the new year counts from its first month, but plants seen in its January end count as seeding too, whatever is done later. A crop that starts in January can't be beaten, so that patch is re-treated until a visit finds it empty. The forecast warns of that, and a season can't start in another month.
+- A patch that was treated last season, and has no visit in this one, is **overdue** while it's set aside, and in any case from its first seeding month. That's November for a crop that runs from November to January, and it goes by the month that the work order marks. The patches that it could reseed say "May be resupplied". It's only a warning: the map's seed, the buried seed's dates and the plan stay as they are until the season is closed. A patch whose plants were seen standing after last season's treatment isn't called overdue, since it's shown as seeding already.
 - If a season is closed with no visit to a patch that last had plants, it's taken to have seeded.
 - A first treatment takes the species' rate. Each season of control halves that, and each season of neglect doubles it back. An inspection takes an hour for every 500 m², and no treatment takes less.
-- Hours go to inspections, re-treatments, spot checks and new starts, in that order. Within each, they go first to the patch with the most finished ones below it. Jobs aren't split, so enter a very large patch as several.
+- Hours go to inspections, re-treatments, spot checks and new starts, in that order. Within each, they go first to the patch with the most finished ones below it. Jobs aren't split, so enter a very large patch as several. Follow-ups always get hours first, and **Set aside** is the way round that.
+- A start may be proposed below a patch that was treated too late.
 - **Set aside** leaves a patch out of one season's plan. If it had plants at the last look, new starts of its species below it still wait, though any visit can be logged whatever the plan says.
 - The forecast assumes that later visits are all made in time, and that no more seed arrives after this season. It says when that is too hopeful: below an unstarted patch, or where a crop starts in January, so that no treatment can be in time.
+- The board stays in the browser's ordinary storage, where a crash can lose the last minute's changes. Backups cover that.
 
 ## Stet's parts
 
