@@ -86,6 +86,7 @@ test "a board reads back, unless its records don't agree" {
   expect read_board(saved.replace(`"species":1`, `"species":99`)) is none
   expect read_board(saved.replace(`"found_in":2020`, `"found_in":2021`)) is none
   expect read_board(saved.replace(`"next_id":11`, `"next_id":10`)) is none
+  expect read_board(saved.replace(json.encode(board.species[0].growing), "[]")) is none
 
   // Two species, and then two visits, are given one id.
   expect read_board(saved.replace(`"id":3,`, `"id":2,`)) is none

@@ -20,6 +20,9 @@ pub Month is Json
 
 pub type Seeding = List<Month> where it.size >= 1, "needs at least one month"
 
+// The months in which a weed can be seen.
+pub type Growing = List<Month> where it.size >= 1, "needs at least one month"
+
 pub fn Month.previous(self) -> Month { Month.all[(Int(self) + 11) % 12] }
 
 pub fn Month.next(self) -> Month { Month.all[(Int(self) + 1) % 12] }
@@ -78,14 +81,14 @@ pub fn can_be_beaten(seeding: Seeding) -> Bool {
 }
 
 // Writes the months as runs, such as "Apr, Jul–Sep".
-pub fn describe(seeding: [Month]) -> Text {
-  if Month.all.all(month => seeding.has(month)) { return "all year" }
+pub fn describe(months: [Month]) -> Text {
+  if Month.all.all(month => months.has(month)) { return "all year" }
 
   var runs = List<Text>()
   for first in Month.all {
-    if not seeding.has(first) or seeding.has(first.previous()) { continue }
+    if not months.has(first) or months.has(first.previous()) { continue }
     var last = first
-    while seeding.has(last.next()) { last = last.next() }
+    while months.has(last.next()) { last = last.next() }
     runs.push(if last == first { "{first.short}" } else { "{first.short}–{last.short}" })
   }
 

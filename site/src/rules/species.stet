@@ -1,9 +1,10 @@
 // The weeds that a board knows about, and the figures that its plans rest on.
 import json { Json }
 import ./history { RunLength }
-import ./months { Seeding, span }
+import ./months { Growing, Month, Seeding, span }
 
 pub const longest_name = 60
+pub const usual_growing: Growing = span(:april, :october)
 
 pub type Name = Text where 1 <= it.char_count() <= longest_name, "Use 1 to 60 characters."
 pub type SeedLife = Int where 1 <= it <= 100, "Use whole years, from 1 to 100."
@@ -16,6 +17,7 @@ pub data Species {
   seed_life: SeedLife,  // The years that buried seed may last.
   empty_seasons: RunLength,
   rate: Rate,  // The hours that a first treatment of 100 m² takes.
+  growing: Growing = Month.all,  // The default is for boards that were saved without any.
 }
 
 pub Species is Json
@@ -28,7 +30,7 @@ fn entry(
   run: RunLength,
   rate: Rate,
 ) -> Species {
-  Species { id, name, seeding, seed_life: life, empty_seasons: run, rate }
+  Species { id, name, seeding, seed_life: life, empty_seasons: run, rate, growing: usual_growing }
 }
 
 // Rough figures for a temperate northern streambank, which stewards are expected to adjust.

@@ -103,7 +103,11 @@ pub view PatchForm(saved: Patch?) {
       <label>"Size in m²" <input inputmode="numeric" value={edit @area}/></label>
       <label>"Year found" <input inputmode="numeric" value={edit @found_in}/></label>
     </div>
-    <MonthPicker chosen={@seeding} on.change={(@seeding, @has_own_seeding) = (value, true)}/>
+    <MonthPicker
+      legend="Seeding months"
+      chosen={@seeding}
+      on.change={(@seeding, @has_own_seeding) = (value, true)}
+    />
     <LinkPicker
       label="Flows down to"
       own_id={saved?.id}

@@ -3,8 +3,8 @@ import unicode
 import widgets/toasts
 import ../dialogs
 import ../rules/history { RunLength }
-import ../rules/months { Month, Seeding }
-import ../rules/species { Name, Rate, SeedLife, Species, longest_name }
+import ../rules/months { Growing, Month, Seeding }
+import ../rules/species { Name, Rate, SeedLife, Species, longest_name, usual_growing }
 import ../state
 import ../words { Problem }
 import ./form_dialog { FormDialog }
@@ -14,6 +14,7 @@ pub view SpeciesForm(saved: Species?) {
   // `saved` follows the board, and this stays as it was when the form opened.
   var shown: Species? = saved
   var name: Text = saved?.name else ""
+  var growing: List<Month> = saved?.growing else usual_growing
   var seeding: List<Month> = saved?.seeding else []
   var seed_life: SeedLife? = saved?.seed_life
   var empty_seasons: RunLength? = saved?.empty_seasons else 3
@@ -24,6 +25,7 @@ pub view SpeciesForm(saved: Species?) {
     Species {
       id: 0,
       name: Name.of(unicode.trim(@name)) else fail Problem("Give the species a name."),
+      growing: Growing.of(@growing) else fail Problem("Pick at least one growing month."),
       seeding: Seeding.of(@seeding) else fail Problem("Pick at least one seeding month."),
       seed_life: @seed_life else fail Problem("Say how long its seed may last."),
       empty_seasons: @empty_seasons else fail Problem("Say how many empty seasons clear it."),
@@ -57,7 +59,8 @@ pub view SpeciesForm(saved: Species?) {
     on.accept={save()}
   >
     <label>"Name" <input autofocus maxlength={longest_name} value={edit @name}/></label>
-    <MonthPicker chosen={@seeding} on.change={@seeding = value}/>
+    <MonthPicker legend="Growing months" prefix="Grows in " chosen={@growing} on.change={@growing = value}/>
+    <MonthPicker legend="Seeding months" chosen={@seeding} on.change={@seeding = value}/>
     <div class="fields">
       <label>"Years that seed lasts" <input inputmode="numeric" value={edit @seed_life}/></label>
       <label>"Empty seasons needed" <input inputmode="numeric" value={edit @empty_seasons}/></label>
@@ -65,7 +68,7 @@ pub view SpeciesForm(saved: Species?) {
     </div>
     if saved is not none {
       <small class="muted">
-        "The months are for new patches. The other figures apply to all, so asking for more empty seasons can send a cleared patch back to Watching."
+        "The growing months are for visits that are logged from now on, and the seeding months are for new patches. The other figures apply to all, so asking for more empty seasons can send a cleared patch back to Watching."
       </small>
     }
   </FormDialog>

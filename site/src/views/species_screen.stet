@@ -12,6 +12,7 @@ import ../state
 data Row {
   id: Int,
   name: Text,
+  growing: Text,
   seeding: Text,
   seed_life: Int,
   empty_seasons: Int,
@@ -24,12 +25,14 @@ Row is fields.Fields
 fn row_for(kind: Species) -> Row {
   Species { id, name, seed_life, empty_seasons, rate, .. } = kind
   patches = state.statuses.count(status => status.species.id == id)
-  Row { id, name, seeding: describe(kind.seeding), seed_life, empty_seasons, rate, patches }
+  (growing, seeding) = (describe(kind.growing), describe(kind.seeding))
+  Row { id, name, growing, seeding, seed_life, empty_seasons, rate, patches }
 }
 
 pub view SpeciesScreen() {
   live columns = [
     data_table.column("name", "Species"),
+    data_table.column("growing", "Growing months", sortable: false),
     data_table.column("seeding", "Usually seeds", sortable: false),
     data_table.column("seed_life", "Seed life, years", numeric: true),
     data_table.column("empty_seasons", "Empty seasons to clear", numeric: true),

@@ -1,5 +1,6 @@
 import test_tabs { BrowserTab, css, open_tab }
 import ../helpers { column, enter_patch, last_toast, on_card }
+import ../rules/months { span }
 
 with test_tabs
 
@@ -11,10 +12,28 @@ fn open_species() -> BrowserTab {
 
 test "the table has each species' figures" {
   tab = open_species()
-  expect tab.texts(css("tbody td"))[..13] == [
-    "Himalayan balsam", "Jul–Oct", "2", "2", "4", "3", "",
-    "Garlic mustard", "Jun–Aug", "7", "3", "6", "2",
+  expect tab.texts(css("tbody td"))[..15] == [
+    "Himalayan balsam", "Apr–Oct", "Jul–Oct", "2", "2", "4", "3", "",
+    "Garlic mustard", "Apr–Oct", "Jun–Aug", "7", "3", "6", "2",
   ]
+}
+
+fn growing_months(tab: BrowserTab) -> List<Text> { tab.texts(css("tbody td:nth-child(2)")) }
+
+test "a species' growing months are set on its form, and it needs at least one" {
+  tab = open_species()
+  tab.click("Edit Garlic mustard")
+  for month in span(:april, :october) { tab.click("Grows in {month.label}") }
+  tab.click("Save species")
+  expect tab.texts(css("dialog [role=alert]")) == ["Pick at least one growing month."]
+  expect growing_months(tab) == List.filled(6, "Apr–Oct")
+
+  for month in ["March", "April", "November"] { tab.click("Grows in {month}") }
+  tab.click("Save species")
+  expect tab.texts(css("tbody td"))[8..11] == ["Garlic mustard", "Mar–Apr, Nov", "Jun–Aug"]
+  tab.click("Edit Garlic mustard")
+  tab.click("Save species")
+  expect growing_months(tab)[..3] == ["Apr–Oct", "Mar–Apr, Nov", "Apr–Oct"]
 }
 
 test "a species' new figures reach its cards, and can take a clearing back" {
@@ -39,6 +58,7 @@ test "a species of one's own needs all its figures, and is then planned by them"
   expect tab.texts(css("dialog [role=alert]")) == ["Say how long it takes to treat."]
   tab.type("Hours to treat 100 m²", "9")
   tab.click("Save species")
+  expect growing_months(tab)[6] == "Apr–Oct"
 
   tab.click("Board")
   enter_patch(tab, "Pond edge", "Yellow flag", "150")

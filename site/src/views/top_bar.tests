@@ -61,6 +61,33 @@ test "a backup carries a board to another browser" {
   expect other.texts(css("h1")) == ["Our creek"] and column(other, "treated").has("Beaver pond")
 }
 
+// As the page wrote it before species had growing months.
+const older_backup = `{"name":"Mill Brook","hours":40,"is_example":false,"season":2027,"species":[`
+  + `{"id":1,"name":"Himalayan balsam","seeding":["july","august","september","october"],`
+  + `"seed_life":2,"empty_seasons":2,"rate":4}],"stream":{"patches":[{"id":7,"name":"Ford",`
+  + `"species":1,"area":500,"seeding":["july","august","september","october"],"downstream":[],`
+  + `"notes":"","history":{"found_in":2025,"visits":[`
+  + `{"id":8,"year":2025,"month":"may","finding":"treated","hours":20},`
+  + `{"id":9,"year":2026,"month":"december","finding":"empty","hours":1},`
+  + `{"id":10,"year":2027,"month":"january","finding":"empty","hours":1}],"signed_off":2027}}]},`
+  + `"closed_hours":[],"next_id":11}`
+
+test "an older board or backup keeps its clearings, and its species grow all year" {
+  tab = open_tab("/")
+  if each("backup", "saved here") == "backup" {
+    pick(tab, "Back up or open a file")
+    open_file(tab, older_backup)
+    tab.click("Replace it")
+  } else {
+    tab.store(:local, "weed-board", older_backup)
+    tab.reload()
+  }
+
+  expect column(tab, "cleared") == ["Ford"]
+  tab.click("Species and rules")
+  expect tab.texts(css("tbody td"))[..3] == ["Himalayan balsam", "all year", "Jul–Oct"]
+}
+
 test "a file that isn't a board changes nothing" {
   tab = open_tab("/")
   pick(tab, "Back up or open a file")
