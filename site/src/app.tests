@@ -1,5 +1,5 @@
 import test_tabs { css, open_tab, wait }
-import ./helpers { column, drag_card, enter_patch, last_toast, log_visit, on_card }
+import ./helpers { column, drag_card, enter_patch, last_toast, log_visit, log_visit_in, on_card }
 
 with test_tabs
 
@@ -69,7 +69,7 @@ test "a card can't be dragged to Cleared without its run" {
 test "the last inspection of a run lets a patch be cleared, and plants bring it back" {
   tab = open_tab("/")
   expect not tab.is_visible("Mark Canoe launch cleared")
-  log_visit(tab, "Canoe launch")
+  log_visit_in(tab, "Canoe launch", "April")
   tab.click("Mark Canoe launch cleared")
   expect last_toast(tab) == "Canoe launch is cleared. Seed is still reaching it from upstream."
 
@@ -81,9 +81,30 @@ test "the last inspection of a run lets a patch be cleared, and plants bring it 
   expect column(tab, "found").has("Canoe launch")
 }
 
+test "an empty inspection is refused outside the growing months, which the form names" {
+  tab = open_tab("/")
+  tab.click("Log a visit to Canoe launch")
+  refusal = "An empty inspection can only be logged in this species' growing months, Apr–Oct."
+  for month in ["March", "November"] {
+    tab.type("Month", month)
+    expect tab.texts(css(".effect")) == [refusal]
+    tab.click("Save visit")
+    expect tab.texts(css("dialog [role=alert]")) == [refusal]
+    expect on_card(tab, "Canoe launch", ".run") == ["2 of 3 empty seasons"]
+    expect tab.stored(:local, "weed-board") is none
+  }
+
+  tab.type("Month", "April")
+  tab.click("Save visit")
+  expect on_card(tab, "Canoe launch", ".run") == ["3 of 3 empty seasons"]
+  expect tab.is_visible("Mark Canoe launch cleared")
+  log_visit_in(tab, "Beaver pond", "March")
+  expect column(tab, "treated").has("Beaver pond")
+}
+
 test "a second inspection in a season doesn't add to the run" {
   tab = open_tab("/")
-  log_visit(tab, "Willow oxbow")
+  log_visit_in(tab, "Willow oxbow", "April")
   tab.click("Log a visit to Willow oxbow")
   expect tab.texts(css(".effect"))
     == ["2027 has been counted already. The card stays in Watching, with 1 of 3 empty seasons."]
@@ -93,6 +114,7 @@ test "an inspection that was made but not logged can be filled in" {
   tab = open_tab("/")
   tab.click("Log a visit to Willow oxbow")
   tab.type("Season", "2026")
+  tab.type("Month", "April")
   tab.click("Save visit")
   expect on_card(tab, "Willow oxbow", ".run") == ["2 of 3 empty seasons"]
 }

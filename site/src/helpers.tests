@@ -28,6 +28,13 @@ pub fn log_visit(tab: BrowserTab, name: Str) {
   tab.click("Save visit")
 }
 
+// Logs the finding that the form suggests, in another month.
+pub fn log_visit_in(tab: BrowserTab, name: Str, month: Str) {
+  tab.click("Log a visit to {name}")
+  tab.type("Month", month)
+  tab.click("Save visit")
+}
+
 pub fn close_season(tab: BrowserTab, season: Int) {
   tab.click("Close {season} season")
   tab.click("Start {season + 1}")

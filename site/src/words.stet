@@ -2,6 +2,7 @@
 import ./rules/board { Refusal }
 import ./rules/forecast { Commitment }
 import ./rules/history { Season }
+import ./rules/months { describe }
 import ./rules/survey { Status }
 
 // What's wrong with a form's entries.
@@ -67,6 +68,8 @@ pub fn explain(refusal: Refusal) -> Text {
     :found_in_the_future => "A patch can't be found in a season that hasn't begun."
     :found_after_visit(year) => "It has a visit in {year}, so it was found by then."
     :visit_out_of_range => "A visit has to be between the season the patch was found and this one."
+    :outside_growing_months(growing) =>
+      "An empty inspection can only be logged in this species' growing months, {describe(growing)}."
     :run_too_short => "It hasn't had its run of empty seasons."
     :species_in_use => "Some patches are of this species. Change or remove those first."
     :last_species => "A board needs at least one species."

@@ -2,7 +2,7 @@
 import json { Json }
 import unicode
 import ./history { History, Hours, Stage, Visit, Year }
-import ./months { Seeding }
+import ./months { Growing, Month, Seeding }
 import ./patch { Area, Patch }
 import ./species { Name, Species, starting_species }
 import ./stream { Stream }
@@ -34,6 +34,7 @@ pub type Refusal =
   | found_in_the_future
   | found_after_visit(Year)
   | visit_out_of_range
+  | outside_growing_months(Growing)
   | run_too_short
   | species_in_use
   | last_species
@@ -296,10 +297,16 @@ pub fn Board.remove_patch(edit self, id: Int) {
   @stream = Stream.of(patches) else panic("removing a patch can't make a loop")
 }
 
+spec fn Board.grows_in(self, patch: Patch, month: Month) -> Bool {
+  any kind in @species { kind.id == patch.species and kind.growing.has(month) }
+}
+
 // The board gives the visit its id.
 pub fn Board.log_visit(edit self, id: Int, visit: Visit) {
   claim succeeds == any patch in old @stream.patches {
-    patch.id == id and patch.history.found_in <= visit.year <= @season
+    patch.id == id
+      and patch.history.found_in <= visit.year <= @season
+      and (visit.finding != :empty or (old self).grows_in(patch, visit.month))
   }
 
   claim if fails { identical(self, old self) }
@@ -317,6 +324,11 @@ pub fn Board.log_visit(edit self, id: Int, visit: Visit) {
   at = @position_of(id)
   var history = copy @stream.patches[at].history
   if not history.found_in <= visit.year <= @season { fail Refusal.visit_out_of_range }
+  growing = @species_of(@stream.patches[at]).growing
+  if visit.finding == :empty and not growing.has(visit.month) {
+    fail Refusal.outside_growing_months(growing)
+  }
+
   history.visits.push(Visit { ..visit, id: @next_id })
   @next_id += 1
   @stream.set_history(at, history)

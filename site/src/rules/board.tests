@@ -1,5 +1,6 @@
 import ./helpers { board_of, details_of, id_of, patch, visit }
 import ./history { Finding }
+import ./months { span }
 
 fn names(board: Board) -> List<Text> { board.stream.patches.map(it => it.name) }
 
@@ -47,6 +48,36 @@ test "a visit can't be in the future, or before the patch was found" (year: Year
   var board = board_of([patch(1)], season: 2022)
   if 2020 <= year <= 2022 { return }
   expect board.log_visit(id_of(board, 1), visit(year, :empty)) fails :visit_out_of_range
+}
+
+test "only an empty inspection is held to the growing months, and to its own species'" (
+  growing: Growing,
+  month: Month,
+  finding: Finding,
+  is_filled_in: Bool,
+) {
+  var board = board_of([patch(1), patch(2, species: 2)], season: 2022)
+  board.save_species(2, Species { ..board.species[1], growing })
+  made = visit(if is_filled_in { 2021 } else { 2022 }, finding, month: month)
+  for (number, months) in [(1, span(:april, :october)), (2, growing)] {
+    if finding != :empty or months.has(month) {
+      board.log_visit(id_of(board, number), made)
+    } else {
+      expect board.log_visit(id_of(board, number), made) fails :outside_growing_months(_)
+    }
+  }
+}
+
+test "logged inspections still count once the months or the patch's species have changed" {
+  var board = board_of([patch(1, "TEEE")], season: 2023)
+  board.mark_cleared(id_of(board, 1))
+  for kind in copy board.species {
+    board.save_species(kind.id, Species { ..kind, growing: [:june] })
+  }
+
+  expect stages(board) == [:cleared]
+  _ = board.save_patch(id_of(board, 1), details_of(patch(1, species: 2)))
+  expect stages(board) == [:cleared] and read_board(json.encode(board)) == board
 }
 
 test "each species asks for its own run, and removing a visit takes a clearing back" {

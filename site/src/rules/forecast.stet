@@ -3,7 +3,7 @@
 import ./board { Board }
 import ./budget { Job }
 import ./effort
-import ./history { Visit }
+import ./history { Finding, Visit }
 import ./months { Month, can_be_beaten }
 import ./plan { Plan }
 
@@ -48,16 +48,18 @@ pub fn forecast(board: Board, plan: Plan, month: Month) -> Forecast {
   Forecast { commitments, if_started }
 }
 
-// Logs the job as if it had gone as expected, after any visit that's already been made.
+// Logs the job as if it had gone as expected. A treatment comes after any visit that's already been
+// made. An inspection counts the same in any growing month, so it's put in one of those.
 pub fn carry_out(edit board: Board, job: Job, month: Month) {
   patch = copy board.stream.patches[job.at]
-  board.log_visit(patch.id, Visit {
-    id: 0,
-    year: board.season,
-    month: patch.history.next_visit_month(board.season, month),
-    finding: if job.work.is_treatment { :treated } else { :empty },
-    hours: 0,
-  }) catch _ {
+  (finding, made_in) = if job.work.is_treatment {
+    (Finding.treated, patch.history.next_visit_month(board.season, month))
+  } else {
+    (Finding.empty, board.species_of(patch).growing[0])
+  }
+
+  visit = Visit { id: 0, year: board.season, month: made_in, finding, hours: 0 }
+  board.log_visit(patch.id, visit) catch _ {
     panic("a patch on the board can be visited in the open season")
   }
 }

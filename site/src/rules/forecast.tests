@@ -2,7 +2,7 @@ import ./board { Details }
 import ./budget
 import ./helpers { Sketch, board_of, details_of, patch, sketched_board }
 import ./history { earliest_year, latest_year, most_hours }
-import ./months { has_seeded_by, span }
+import ./months { Growing, has_seeded_by, span }
 import ./plan { plan_season }
 import ./species { Species }
 
@@ -56,6 +56,18 @@ test "each season's load tells new starts from earlier work" {
       .loads(2021)
       .map(it => (it.year, it.earlier_work, it.new_starts))
     == [(2022, 1, 8), (2023, 1, 1), (2024, 0, 1)]
+}
+
+test "the growing months change neither the plan nor the forecast" (
+  sketches: List<Sketch>,
+  hours: u8,
+  growing: Growing,
+  month: Month,
+) {
+  var board = sketched_board(sketches, hours)
+  (plan, outlook) = (plan_season(board), forecast(board, plan_season(board), month))
+  for kind in copy board.species { board.save_species(kind.id, Species { ..kind, growing }) }
+  expect plan_season(board) == plan and forecast(board, plan, month) == outlook
 }
 
 // A month that beats the patch's seed, if it has one.

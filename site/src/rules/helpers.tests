@@ -2,6 +2,7 @@ import ./board { Board, Details }
 import ./history { Finding, History, Visit, Year }
 import ./months { Month, Seeding, span }
 import ./patch { Patch }
+import ./species { Species }
 
 pub fn visit(year: Year, finding: Finding, month: Month = :may) -> Visit {
   Visit { id: 0, year, month, finding, hours: 0 }
@@ -53,6 +54,13 @@ pub fn patch(
 pub fn board_of(patches: [Patch], season: Year = 2020, hours: Int = 1000) -> Board {
   var board = Board("Test Creek", season, hours), ids = Map<Int, Int>()
   for it in patches { ids[it.id] = board.save_patch(none, details_of(it)) }
+
+  // The visits may be in any month, as they may if they were logged under other growing months.
+  species = copy board.species
+  for kind in species {
+    board.save_species(kind.id, Species { ..kind, growing: Month.all })
+  }
+
   for it in patches {
     id = ids.get(it.id) else panic("it was just added")
     downstream = it.downstream.filter_map(to => ids.get(to))
@@ -62,6 +70,7 @@ pub fn board_of(patches: [Patch], season: Year = 2020, hours: Int = 1000) -> Boa
     for past in it.history.visits { board.log_visit(id, past) }
   }
 
+  for kind in species { board.save_species(kind.id, kind) }
   board
 }
 

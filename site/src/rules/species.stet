@@ -16,7 +16,7 @@ pub data Species {
   seeding: Seeding,     // What a new patch starts with.
   seed_life: SeedLife,  // The years that buried seed may last.
   empty_seasons: RunLength,
-  rate: Rate,  // The hours that a first treatment of 100 m² takes.
+  rate: Rate,                    // The hours that a first treatment of 100 m² takes.
   growing: Growing = Month.all,  // The default is for boards that were saved without any.
 }
 

@@ -1,11 +1,11 @@
 import test_tabs { css, open_tab, wait }
-import ../helpers { close_season, column, log_visit, on_card }
+import ../helpers { close_season, column, log_visit, log_visit_in, on_card }
 
 with test_tabs
 
 test "closing a season warns of the runs that it will break, and then breaks them" {
   tab = open_tab("/")
-  log_visit(tab, "Footbridge bend")
+  log_visit_in(tab, "Footbridge bend", "April")
   tab.click("Close 2027 season")
   expect tab.texts(css(".unfinished .loss")) == ["Canoe launch loses its run of 2 empty seasons."]
   expect tab.count(css(".unfinished li")) == 11
@@ -33,15 +33,20 @@ test "a patch goes from found to cleared in the seasons that its forecast gave" 
   tab = open_tab("/")
   for season in 2027..=2030 {
     expect not tab.is_visible("Mark Beaver pond cleared")
-    log_visit(tab, "Beaver pond")
+    if season <= 2028 {
+      log_visit(tab, "Beaver pond")
+    } else {
+      log_visit_in(tab, "Beaver pond", "April")
+    }
+
     close_season(tab, season)
   }
 
   tab.click("Mark Beaver pond cleared")
   tab.click("Open Beaver pond")
   expect tab.texts(css(".log p > span")) == [
-    "Jan: Inspected, and found none · 2 h",
-    "Jan: Inspected, and found none · 2 h",
+    "Apr: Inspected, and found none · 2 h",
+    "Apr: Inspected, and found none · 2 h",
     "Jan: Treated the plants · 13 h",
     "Mar: Treated the plants · 25 h",
   ]

@@ -59,7 +59,12 @@ pub view SpeciesForm(saved: Species?) {
     on.accept={save()}
   >
     <label>"Name" <input autofocus maxlength={longest_name} value={edit @name}/></label>
-    <MonthPicker legend="Growing months" prefix="Grows in " chosen={@growing} on.change={@growing = value}/>
+    <MonthPicker
+      legend="Growing months"
+      prefix="Grows in "
+      chosen={@growing}
+      on.change={@growing = value}
+    />
     <MonthPicker legend="Seeding months" chosen={@seeding} on.change={@seeding = value}/>
     <div class="fields">
       <label>"Years that seed lasts" <input inputmode="numeric" value={edit @seed_life}/></label>

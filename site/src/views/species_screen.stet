@@ -100,7 +100,7 @@ view Method() {
       <div>
         <dt>"Clearing"</dt>
         <dd>
-          "A season is empty if someone inspected the patch and nobody saw a plant all year. The empty seasons have to be in a row, so a skipped one starts the count again."
+          "A season is empty if someone inspected the patch and nobody saw a plant all year. An empty inspection is only accepted in the species' growing months. The empty seasons have to be in a row, so a skipped one starts the count again."
         </dd>
       </div>
       <div>

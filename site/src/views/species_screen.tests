@@ -1,5 +1,5 @@
 import test_tabs { BrowserTab, css, open_tab }
-import ../helpers { column, enter_patch, last_toast, on_card }
+import ../helpers { column, enter_patch, last_toast, log_visit_in, on_card }
 import ../rules/months { span }
 
 with test_tabs
@@ -34,6 +34,30 @@ test "a species' growing months are set on its form, and it needs at least one" 
   tab.click("Edit Garlic mustard")
   tab.click("Save species")
   expect growing_months(tab)[..3] == ["Apr–Oct", "Mar–Apr, Nov", "Apr–Oct"]
+}
+
+fn toggle_march_for_knotweed(tab: BrowserTab) {
+  for button in [
+    "Species and rules",
+    "Edit Japanese knotweed",
+    "Grows in March",
+    "Save species",
+    "Board",
+  ] {
+    tab.click(button)
+  }
+}
+
+test "an inspection in a month that was added still counts once that's taken off again" {
+  tab = open_tab("/")
+  toggle_march_for_knotweed(tab)
+  log_visit_in(tab, "Canoe launch", "March")
+  expect on_card(tab, "Canoe launch", ".run") == ["3 of 3 empty seasons"]
+  toggle_march_for_knotweed(tab)
+  tab.reload()
+  expect on_card(tab, "Canoe launch", ".run") == ["3 of 3 empty seasons"]
+  log_visit_in(tab, "Canoe launch", "March")
+  expect tab.has_text(css("dialog [role=alert]"), "Apr–Oct")
 }
 
 test "a species' new figures reach its cards, and can take a clearing back" {

@@ -11,7 +11,9 @@ test "what the form says of a season's seed is what the board goes by" (
   year = max(board.season - years_ago % 3, status.patch.history.found_in)
   made = visit(year, finding, month: month)
   said = effect(board, status, made)
-  board.log_visit(status.patch.id, made)
+  is_refused = finding == :empty and month is :january | :february | :march | :november | :december
+  expect said.contains("growing months, Apr–Oct") == is_refused
+  if not is_refused { board.log_visit(status.patch.id, made) }
 
   has_seeded = board.stream.patches[0].seeded_in(year)
   if finding != :empty { expect said.contains("in time") == not has_seeded }
