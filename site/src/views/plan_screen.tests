@@ -1,8 +1,12 @@
+import json
 import test_tabs { BrowserTab, css, open_tab, role, wait }
+import ../example { example_board }
 import ../helpers { close_season, enter_patch, link, log_visit, open_board, open_plan, set_hours }
 import ../rules/forecast { forecast }
 import ../rules/helpers as sketches { Sketch, sketched_board }
+import ../rules/months { Month }
 import ../rules/plan { plan_season }
+import ../rules/species { Species }
 import ../rules/survey { survey }
 
 with test_tabs
@@ -38,6 +42,27 @@ test "the example's 80 hours go to follow-ups and then to the starts that fit" {
   expect tab.texts(css(".waiting .note")) == [
     "It doesn't fit in the 16 h left.",
     "Quarry Road culvert would reseed it, so that has to be treated first.",
+  ]
+}
+
+test "inspections and spot checks say when to look, by their own species' months" {
+  tab = open_plan()
+  expect tab.texts(css(".proposed li:has([aria-label='Open Canoe launch']) .look"))
+    == ["Look in Apr–Oct"]
+
+  var board = example_board(2027)
+  board.save_species(1, Species { ..board.species[0], growing: [:may, :june, :september] })
+  board.save_species(2, Species { ..board.species[1], growing: Month.all })
+  tab.store(:local, "weed-board", json.encode(board))
+  wait(1s)
+  expect shares(tab) == ["0 h", "18 h", "46 h", "16 h"]
+  expect tab.texts(css("li:has(> .what .look) h3, .look")).chunks(2).map(row => row.join(": ")) == [
+    "Spring seep: Look in any month",
+    "Footbridge bend: Look in May–Jun, Sep",
+    "Heron flats: Look in May–Jun, Sep",
+    "Schoolhouse bank: Look in Apr–Oct",
+    "Willow oxbow: Look in Apr–Oct",
+    "Canoe launch: Look in Apr–Oct",
   ]
 }
 

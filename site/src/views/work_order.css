@@ -10,6 +10,7 @@
 .what p { width: 100%; margin: 0; font-size: 0.85rem }
 h3 { margin: 0; font-size: 1.05rem }
 .work { color: var(--work); font-size: 0.85rem; font-weight: 600 }
+.look { color: var(--work) }
 
 .calendar { flex: none }
 .calendar div { display: flex; gap: 1px }

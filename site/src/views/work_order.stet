@@ -2,7 +2,7 @@
 import ../dialogs
 import ../moves
 import ../rules/budget { Hold, Job }
-import ../rules/months { Month, Seeding, describe, has_seeded_by, onset }
+import ../rules/months { Growing, Month, Seeding, describe, has_seeded_by, onset }
 import ../rules/survey { Status, kin_below }
 import ../state
 import ../words
@@ -70,6 +70,9 @@ view JobRow(job: Job, place: Int?, note: Str) {
         <span class="species-dot"></span>"{@status.species.name} · {words.area(@patch.area)}"
       </p>
       <p class="note">{note}</p>
+      if not job.work.is_treatment {
+        <p class="look">{when_to_look(@status.species.growing)}</p>
+      }
     </div>
     <Calendar seeding={@patch.seeding}/>
     <div class="buttons">
@@ -118,6 +121,11 @@ view Calendar(seeding: Seeding) {
       if @is_late { "Seeding has begun: go soon" } else { "Go before {onset(seeding).label}" }
     </small>
   </div>
+}
+
+fn when_to_look(growing: Growing) -> Text {
+  if Month.all.all(month => growing.has(month)) { return "Look in any month" }
+  "Look in {describe(growing)}"
 }
 
 fn purpose(job: Job) -> Text {
