@@ -22,6 +22,9 @@ pub fn last_toast(tab: BrowserTab) -> Text {
   (tab.texts(css(".toast")).first() else "").replace(" ×", "")
 }
 
+// The words of a toast that offers to undo its change.
+pub fn last_undo_toast(tab: BrowserTab) -> Text { last_toast(tab).cut_text(" Undo that").0 }
+
 // Logs what the form suggests.
 pub fn log_visit(tab: BrowserTab, name: Str) {
   tab.click("Log a visit to {name}")
@@ -51,6 +54,17 @@ pub fn enter_patch(tab: BrowserTab, name: Str, species: Str, area: Str) {
   tab.type("Name", name)
   tab.type("Species", species)
   tab.type("Size in m²", area)
+}
+
+pub fn pick(tab: BrowserTab, item: Str) {
+  tab.click("More")
+  tab.click(item)
+}
+
+pub fn open_file(tab: BrowserTab, bytes: [u8]) {
+  tab.add_file("board.json", "application/json", bytes)
+  tab.type(css("input[type=file]"), "board.json")
+  wait(1s)
 }
 
 pub fn open_board(board: Board) -> BrowserTab {

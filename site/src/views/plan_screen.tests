@@ -1,7 +1,10 @@
 import json
 import test_tabs { BrowserTab, css, open_tab, role, wait }
 import ../example { example_board }
-import ../helpers { close_season, enter_patch, link, log_visit, open_board, open_plan, set_hours }
+import ../helpers {
+  close_season, enter_patch, last_undo_toast, link, log_visit, open_board, open_file, open_plan,
+  pick, set_hours,
+}
 import ../rules/forecast { forecast }
 import ../rules/helpers as sketches { Sketch, sketched_board }
 import ../rules/months { Month }
@@ -104,6 +107,55 @@ test "work that's logged uses up hours, even when it runs over" {
   expect tab.is_visible(
     "The visits that are logged took 5 h more than the season has, so nothing more is proposed."
   )
+}
+
+// The example with 50 h, of which 25 have been worked at Beaver pond, whose sheet is open.
+fn after_beaver_pond() -> BrowserTab {
+  tab = open_plan()
+  set_hours(tab, "50")
+  log_visit(tab, "Beaver pond")
+  for button in ["Board", "Open Beaver pond"] { tab.click(button) }
+  wait(10s)  // The visit's toast covers the sheet's buttons until it fades.
+  tab
+}
+
+test "a removed patch's hours stay counted as worked" {
+  tab = after_beaver_pond()
+  tab.click("Remove patch")
+  message = last_undo_toast(tab)
+  tab.click("Season plan")
+  expect shares(tab) == ["25 h", "16 h", "0 h", "9 h"]
+  expect tab.texts(css(".waiting h3")).has("Trailhead ditch")
+  expect tab.texts(css(".enough")) == ["148 h would cover everything that's due."]
+  expect message == "Removed Beaver pond and its links. 25 h stay counted as worked in 2027."
+  tab.click("Undo")
+  expect shares(tab) == ["25 h", "18 h", "0 h", "7 h"]
+}
+
+test "a removed patch's hours stay in their season, through closing, a backup and reopening" {
+  tab = after_beaver_pond()
+  for button in ["Remove patch", "Season plan"] { tab.click(button) }
+  close_season(tab, 2027)
+  expect shares(tab)[0] == "0 h"
+  pick(tab, "Back up or open a file")
+  tab.click("Download a backup")
+
+  other = open_tab("/", browser: "laptop")
+  pick(other, "Back up or open a file")
+  open_file(other, tab.downloads()[0].body)
+  other.click("Replace it")
+  pick(other, "Reopen the 2027 season")
+  other.click("Season plan")
+  expect shares(other) == ["25 h", "16 h", "0 h", "9 h"]
+}
+
+test "a visit that's removed before its patch gives its hours back" {
+  tab = after_beaver_pond()
+  tab.click("Remove the visit in March 2027")
+  tab.press_in("Remove patch", "enter")
+  tab.click("Season plan")
+  expect last_undo_toast(tab) == "Removed Beaver pond and its links."
+  expect shares(tab) == ["0 h", "16 h", "21 h", "13 h"]
 }
 
 test "setting a start aside frees its hours for the next" {

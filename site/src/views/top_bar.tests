@@ -1,23 +1,12 @@
-import test_tabs { BrowserTab, css, open_tab, wait }
-import ../helpers { column, enter_patch, last_toast, log_visit }
+import test_tabs { BrowserTab, css, open_tab }
+import ../helpers { column, enter_patch, last_toast, log_visit, open_file, pick }
 
 with test_tabs
-
-fn pick(tab: BrowserTab, item: Str) {
-  tab.click("More")
-  tab.click(item)
-}
 
 fn start_own_board(tab: BrowserTab) {
   tab.click("Start your own board")
   tab.type("Name", "Mill Brook")
   tab.click("Start board")
-}
-
-fn open_file(tab: BrowserTab, bytes: [u8]) {
-  tab.add_file("board.json", "application/json", bytes)
-  tab.type(css("input[type=file]"), "board.json")
-  wait(1s)
 }
 
 test "a new board is empty on every screen, and takes its first patch" {
