@@ -101,6 +101,26 @@ pub fn Board.stage_of(self, patch: Patch) -> Stage {
   patch.history.stage(@season, @species_of(patch).empty_seasons)
 }
 
+spec fn hours_of(visits: [Visit], year: Int) -> Int {
+  visits.sum(visit => if visit.year == year { visit.hours } else { 0 })
+}
+
+// The hours that a season's visits took.
+pub spec fn Board.time_spent(self, year: Int) -> Int {
+  @stream.patches.sum(patch => hours_of(patch.history.visits, year))
+}
+
+pub fn Board.hours_worked(self, year: Int) -> Int {
+  claim result == @time_spent(year)
+
+  @stream.patches.sum(patch => patch.history.hours_in(year))
+}
+
+// Work that's been done can't be undone, so only logging or removing a visit changes these hours.
+spec fn Board.keeps_hours_of(self, before: Board) -> Bool {
+  every year: Int { @time_spent(year) == before.time_spent(year) }
+}
+
 fn Board.position_of(self, id: Int) -> Size { @stream.position_of(id) else fail Refusal.gone }
 
 fn is_same_name(a: Str, b: Str) -> Bool { unicode.name_key(a) == unicode.name_key(b) }
@@ -108,6 +128,7 @@ fn is_same_name(a: Str, b: Str) -> Bool { unicode.name_key(a) == unicode.name_ke
 // Changes the patch that has this id, or adds one if there's no id. Returns the patch's id.
 pub fn Board.save_patch(edit self, existing: Int?, details: Details) -> Int {
   spec before = old @stream
+  claim @keeps_hours_of(old self)
   claim if fails { identical(self, old self) }
   claim if succeeds {
     if existing is some(id) { result == id } else { not before.has_patch(result) }
@@ -169,6 +190,7 @@ pub fn Board.details_of(self, patch: Patch) -> Details {
 // A form saves all its fields, so it would take back any change that was made since it was `shown`.
 pub fn Board.edit_patch(edit self, id: Int, shown: Details, entered: Details) {
   spec before = old @stream
+  claim @keeps_hours_of(old self)
   claim if fails { identical(self, old self) }
   claim if succeeds {
     every from: Int {
@@ -276,6 +298,7 @@ fn set_link(edit patch: Patch, to: Int, is_linked: Bool) {
 // The patch's links go with it. Its neighbors aren't joined up, since nobody entered that link.
 pub fn Board.remove_patch(edit self, id: Int) {
   spec before = old @stream
+  claim @keeps_hours_of(old self)
   claim succeeds == before.has_patch(id)
   claim if fails { identical(self, old self) }
   claim every other: Int {
@@ -319,6 +342,11 @@ pub fn Board.log_visit(edit self, id: Int, visit: Visit) {
     }
 
     differs_only_in_visits(@stream.patches[place], was, was.history.visits + added)
+  }
+
+  claim every year: Int {
+    added = if succeeds and year == visit.year { visit.hours } else { 0 }
+    @time_spent(year) == (old self).time_spent(year) + added
   }
 
   at = @position_of(id)
@@ -369,6 +397,7 @@ spec fn keeps_records(stream: Stream, before: Stream) -> Bool {
 
 pub fn Board.mark_cleared(edit self, id: Int) {
   claim keeps_records(@stream, old @stream)
+  claim @keeps_hours_of(old self)
   claim succeeds
     == any patch in old @stream.patches { patch.id == id and (old self).may_clear(patch) }
   claim if fails { identical(self, old self) }
@@ -389,6 +418,7 @@ pub fn Board.mark_cleared(edit self, id: Int) {
 
 pub fn Board.watch_again(edit self, id: Int) {
   claim keeps_records(@stream, old @stream)
+  claim @keeps_hours_of(old self)
 
   at = @position_of(id)
   @stream.set_history(at, History { ..@stream.patches[at].history, signed_off: none })
@@ -396,6 +426,7 @@ pub fn Board.watch_again(edit self, id: Int) {
 
 pub fn Board.set_aside(edit self, id: Int, is_aside: Bool) {
   claim keeps_records(@stream, old @stream)
+  claim @keeps_hours_of(old self)
 
   @stream.set_aside(@position_of(id), if is_aside { some(@season) } else { none })
 }
@@ -403,6 +434,7 @@ pub fn Board.set_aside(edit self, id: Int, is_aside: Bool) {
 // Changes the species that has this id, or adds one if there's no id.
 pub fn Board.save_species(edit self, existing: Int?, kind: Species) {
   claim identical(@stream, old @stream)
+  claim @keeps_hours_of(old self)
 
   id = existing else @next_id
   if @species.any(other => other.id != id and is_same_name(other.name, kind.name)) {
@@ -421,6 +453,7 @@ pub fn Board.save_species(edit self, existing: Int?, kind: Species) {
 // As with a patch, this is refused if the species is no longer as its form was `shown`.
 pub fn Board.edit_species(edit self, shown: Species, entered: Species) {
   claim identical(@stream, old @stream)
+  claim @keeps_hours_of(old self)
 
   if not @species.has(shown) { fail Refusal.changed_elsewhere }
   @save_species(shown.id, entered)
@@ -428,6 +461,7 @@ pub fn Board.edit_species(edit self, shown: Species, entered: Species) {
 
 pub fn Board.remove_species(edit self, id: Int) {
   claim identical(@stream, old @stream)
+  claim @keeps_hours_of(old self)
 
   if @stream.patches.any(patch => patch.species == id) { fail Refusal.species_in_use }
   if @species.size == 1 { fail Refusal.last_species }
@@ -437,6 +471,7 @@ pub fn Board.remove_species(edit self, id: Int) {
 // From here on, a patch that had no visit in the old season has skipped it.
 pub fn Board.close_season(edit self, next_hours: Hours) {
   claim identical(@stream, old @stream)
+  claim @keeps_hours_of(old self)
   claim if succeeds { @season == old @season + 1 and @hours == next_hours }
 
   @season = Year.of(@season + 1) else fail Refusal.no_such_season
@@ -447,6 +482,7 @@ pub fn Board.close_season(edit self, next_hours: Hours) {
 // Goes back a season, for one that was closed by mistake.
 pub fn Board.reopen_season(edit self) {
   claim identical(@stream, old @stream)
+  claim @keeps_hours_of(old self)
 
   earlier = Year.of(@season - 1) else fail Refusal.no_such_season
   if not @stream.patches.all(patch => has_sound_history(patch.history, earlier, @next_id)) {

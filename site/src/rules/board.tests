@@ -1,6 +1,7 @@
 import ./helpers { board_of, details_of, id_of, patch, visit }
 import ./history { Finding }
 import ./months { span }
+import ./plan { plan_season }
 
 fn names(board: Board) -> List<Text> { board.stream.patches.map(it => it.name) }
 
@@ -135,7 +136,8 @@ test "a backup is refused if it has no ids left to give out" {
 type Change =
   | save(id: u8?, name: u8, species: u8, above: u8, below: u8)
   | remove(u8)
-  | log(id: u8, years_ago: u8, finding: Finding)
+  | log(id: u8, years_ago: u8, finding: Finding, hours: u8)
+  | remove_last_visit(u8)
   | clear(u8)
   | add_species(u8)
   | remove_species(u8)
@@ -143,6 +145,10 @@ type Change =
   | reopen
 
 fn some_id(number: u8) -> Int { 7 + Int(number % 5) }
+
+fn last_visit(board: Board, number: u8) -> Visit? {
+  (try board.patch(some_id(number))).history.visits.last()
+}
 
 fn make(edit board: Board, change: Change) {
   match change {
@@ -152,7 +158,9 @@ fn make(edit board: Board, change: Change) {
       _ = board.save_patch(id.map(number => some_id(number)), details)
     }
     :remove(id) => board.remove_patch(some_id(id))
-    :log(id, ago, finding) => board.log_visit(some_id(id), visit(board.season - ago % 4, finding))
+    :log(id, ago, finding, hours) =>
+      board.log_visit(some_id(id), Visit { ..visit(board.season - ago % 4, finding), hours })
+    :remove_last_visit(id) => board.remove_visit(some_id(id), last_visit(board, id)?.id else 0)
     :clear(id) => board.mark_cleared(some_id(id))
     :add_species(name) => board.save_species(none, Species { ..board.species[0], name: "{name}" })
     :remove_species(id) => board.remove_species(id % 8)
@@ -167,6 +175,26 @@ test "every change leaves a board that reads back, or is refused whole" (changes
     before = copy board
     make(edit board, change) catch _ { expect board == before }
     expect read_board(json.encode(board)) == board
+  }
+}
+
+test "the plan counts every hour that was logged, until that visit is removed" (
+  changes: List<Change>,
+) {
+  var board = board_of([patch(1, "TEE", to: [2]), patch(2, "T"), patch(3)], season: 2022, hours: 30)
+  var timesheet = List<(Int, Int)>()
+  for change in changes[..min(changes.size, 30)] {
+    before = copy board
+    make(edit board, change) catch _ { continue }
+    if change is :log(_, ago, _, hours) { timesheet.push((board.season - ago % 4, hours)) }
+    if change is :remove_last_visit(id) and last_visit(before, id) is some(mistake) {
+      timesheet.push((mistake.year, -mistake.hours))
+    }
+
+    worked = timesheet.filter(((year, _)) => year == board.season).sum(((_, hours)) => hours)
+    plan = plan_season(board)
+    expect plan.logged == worked
+    expect plan.jobs.sum(job => job.hours) <= max(0, board.hours - worked)
   }
 }
 

@@ -33,12 +33,9 @@ pub fn Plan.spare(self) -> Int {
 }
 
 pub fn plan_season(board: Board) -> Plan {
-  spec stream = board.stream
   spec now = board.season
   spec surveyed = survey(board)
-  spec logged = stream.patches.sum(patch => {
-    patch.history.visits.sum(visit => if visit.year == now { visit.hours } else { 0 })
-  })
+  spec logged = board.time_spent(now)
 
   // The brief's rule. Hours that have been worked aren't available any more.
   claim result.jobs.sum(job => job.hours) <= max(0, board.hours - logged)
@@ -67,7 +64,7 @@ pub fn plan_season(board: Board) -> Plan {
 
   statuses = survey(board)
   due = jobs_due(statuses, board.season)
-  used = board.stream.patches.sum(patch => patch.history.hours_in(board.season))
+  used = board.hours_worked(board.season)
   ranked = by_priority(statuses, due.filter(job => not job.is_aside))
   prove every job in ranked { is_job_of(statuses, now, job) }
   proof ranks_upstream_first(board, statuses, ranked)
