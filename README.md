@@ -26,7 +26,7 @@ The rules are in site/src/rules, which has no vars or views, and their longer le
 2. **A patch is seeding unless it's found empty, or treated in time.** It's in time if the season's last plants were treated before their seed, and none were seen in a seeding month. With no visit, a patch that last had plants is seeding, except in the open season after one in which it was treated. (months.stet, history.stet, patch.stet)
 3. **Reseeding follows only the entered links and the same species.** Saving a patch leaves exactly the links that were entered for it, and removing one removes just its own. Neither changes any other link, or another patch's visits. A patch's sources are exactly the seeding patches of its species from which a chain of links leads to it, and a card's "Reseeds" list is the same the other way round. The map's seed is on exactly the links of those chains, or of those for the species or the patch that it's narrowed to. (board.stet, stream.stet, survey.stet, layout.stet)
 4. **Visits go on while buried seed may last.** That's the species' seed life, from the last season in which the patch or its kin upstream shed any. Until then, and until it has had its run, a patch is due a visit each season. Which kind is due is proved too. (stream.stet, survey.stet)
-5. **Proposed work never exceeds the season's hours,** less those that its visits have already used. If those have run over, nothing is proposed. This is about the estimates, which are only tested. (plan.stet)
+5. **Proposed work never exceeds the season's hours,** less all that were worked in it, on removed patches too. If those have run over, nothing is proposed. Only logging or removing a visit changes a season's worked hours. This is about the estimates, which are only tested. (plan.stet, board.stet)
 6. **No new start is proposed below a patch that would reseed it,** unless that has been treated this season, even too late, or its treatment is in the same plan. If it was treated last season and its seed is spent, its inspection has to be in the plan. The work order never puts a patch before one that could reseed it, and takes first the species that has the job that seeds soonest. (plan.stet)
 7. **Follow-ups come first, and nothing waits without cause.** The plan lists each visit that's due once: as proposed, as waiting or as set aside. Nothing new is proposed while a follow-up waits. Each reason for waiting is true: the job doesn't fit in the hours left, a follow-up is waiting, or the patch that's named could reseed it, hasn't been seen to and isn't in the plan. If the hours cover everything and nothing is set aside, nothing waits. (plan.stet, budget.stet)
 8. **A board's records always agree,** whatever is changed. Each patch has a listed species, each visit is between the season the patch was found and the open one, and no two patches, species or visits of a patch share an id. Logging or removing a visit changes no other. No visit or link is changed by clearing a patch, watching it again, setting it aside, changing the species list, or closing or reopening a season. (board.stet, stream.stet)
@@ -50,7 +50,8 @@ The rules are in site/src/rules, which has no vars or views, and their longer le
 - **The growing months are only checked as a visit is logged.** Visits that are already logged count as before, even if the months or the patch's species change. So a winter walk on an older board still counts until someone removes it.
 - A skipped season starts the count again. The season in which a patch was found is never empty.
 - Clearing is a steward's choice, once it's earned. A patch can be cleared while seed is buried in it or still arriving. Its card says so, and the plan proposes spot checks until the seed is spent.
-- Seed rides past patches of other species, and past finished ones. Removing a patch removes its links and its logged hours, and doesn't join up its neighbors.
+- Seed rides past patches of other species, and past finished ones. Removing a patch removes its links, and doesn't join up its neighbors.
+- A removed patch's hours stay counted as worked, each in its own season. They don't stop an earlier season from being reopened. Removing a single visit gives its hours back, so correct a mistaken visit before removing its patch.
 - A patch sets seed unless it's treated before its seeding months. A crop that runs over the new year counts from its first month, but plants seen in its January end count as seeding too, whatever is done later. A crop that starts in January can't be beaten, so that patch is re-treated until a visit finds it empty. The forecast warns of that, and a season can't start in another month.
 - A patch that was treated last season, and has no visit in this one, is **overdue** while it's set aside, and in any case from its first seeding month. That's November for a crop that runs from November to January, and it goes by the month that the work order marks. The patches that it could reseed say "May be resupplied". It's only a warning: the map's seed, the buried seed's dates and the plan stay as they are until the season is closed. A patch whose plants were seen standing after last season's treatment isn't called overdue, since it's shown as seeding already.
 - If a season is closed with no visit to a patch that last had plants, it's taken to have seeded.

@@ -5,7 +5,7 @@ import widgets/toasts
 import ./dialogs
 import ./example { example_board }
 import ./rules/board { Board, Refusal }
-import ./rules/history { Stage }
+import ./rules/history { Stage, hours_in }
 import ./rules/survey { Status }
 import ./state
 import ./words
@@ -59,9 +59,17 @@ pub fn set_aside(id: Int, is_aside: Bool) {
 }
 
 pub fn remove_patch(id: Int) {
-  name = copy (state.board.patch(id)?.name else return)
+  patch = copy (state.board.patch(id) else return)
+  worked = hours_in(patch.history.visits, state.season)
+  stay = if worked == 1 { "stays" } else { "stay" }
+  kept = if worked > 0 {
+    " {words.hours(worked)} {stay} counted as worked in {state.season}."
+  } else {
+    ""
+  }
+
   dialogs.close_sheet()
-  discard("Removed {name} and its links.", board => board.remove_patch(id))
+  discard("Removed {patch.name} and its links.{kept}", board => board.remove_patch(id))
 }
 
 pub fn remove_visit(id: Int, visit_id: Int) {

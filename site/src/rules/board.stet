@@ -1,7 +1,7 @@
 // Everything that's saved, and every change that a steward can make to it.
 import json { Json }
 import unicode
-import ./history { History, Hours, Stage, Visit, Year }
+import ./history { History, Hours, Stage, Visit, Year, hours_in }
 import ./months { Growing, Month, Seeding }
 import ./patch { Area, Patch }
 import ./species { Name, Species, starting_species }
@@ -17,7 +17,8 @@ pub type Board {
   pub readonly species: List<Species>,
   pub readonly stream: Stream,
   closed_hours: List<Hours> = [],  // What each closed season had, in case it's reopened.
-  next_id: Int,                    // Patches, visits and species all take their ids from this.
+  next_id: Int,  // Patches, visits and species all take their ids from this.
+  removed_patch_visits: List<Visit> = [],  // Their hours stay counted as worked.
 }
   // A file that breaks these is refused, so no change may save one.
   claim has_sound_species(@species, @next_id)
@@ -105,15 +106,17 @@ spec fn hours_of(visits: [Visit], year: Int) -> Int {
   visits.sum(visit => if visit.year == year { visit.hours } else { 0 })
 }
 
-// The hours that a season's visits took.
+// The hours that a season's visits took, even at patches that have since been removed.
 pub spec fn Board.time_spent(self, year: Int) -> Int {
   @stream.patches.sum(patch => hours_of(patch.history.visits, year))
+    + hours_of(@removed_patch_visits, year)
 }
 
 pub fn Board.hours_worked(self, year: Int) -> Int {
   claim result == @time_spent(year)
 
-  @stream.patches.sum(patch => patch.history.hours_in(year))
+  @stream.patches.sum(patch => hours_in(patch.history.visits, year))
+    + hours_in(@removed_patch_visits, year)
 }
 
 // Work that's been done can't be undone, so only logging or removing a visit changes these hours.
@@ -315,9 +318,10 @@ pub fn Board.remove_patch(edit self, id: Int) {
   }
 
   var patches = copy @stream.patches
-  _ = patches.remove(@position_of(id))
+  removed = patches.remove(@position_of(id))
   set_inflows(edit patches, id, [])
   @stream = Stream.of(patches) else panic("removing a patch can't make a loop")
+  @removed_patch_visits += removed.history.visits
 }
 
 spec fn Board.grows_in(self, patch: Patch, month: Month) -> Bool {
@@ -368,6 +372,8 @@ pub fn Board.remove_visit(edit self, id: Int, visit_id: Int) {
     kept = was.history.visits.filter(visit => was.id != id or visit.id != visit_id)
     differs_only_in_visits(@stream.patches[place], was, kept)
   }
+
+  claim @removed_patch_visits == old @removed_patch_visits
 
   at = @position_of(id)
   var history = copy @stream.patches[at].history

@@ -110,6 +110,20 @@ test "a season can be reopened until the next one has records" {
   expect (board.season, board.hours) == (2021, 60)
 }
 
+test "a removed patch's hours wait in their own seasons, and don't stop one from being reopened" {
+  var board = board_of([patch(1)], season: 2021)
+  for (year, hours) in [(2020, 100_000), (2020, 3), (2021, 5)] {
+    board.log_visit(id_of(board, 1), Visit { ..visit(year, :treated), hours })
+  }
+
+  board.remove_patch(id_of(board, 1))
+  board.reopen_season()
+  board = read_backup(json.encode(board)) else panic("it's refused")
+  expect plan_season(board).logged == 100_003
+  board.close_season(10)
+  expect plan_season(board).logged == 5
+}
+
 test "a board reads back, unless its records don't agree" {
   board = board_of([patch(1, "TE", to: [2]), patch(2)], season: 2021)
   saved = json.encode(board)

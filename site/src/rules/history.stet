@@ -232,8 +232,8 @@ pub fn History.was_treated_before(self, year: Int) -> Bool {
   @visits.any(visit => visit.year < year and visit.finding == :treated)
 }
 
-pub fn History.hours_in(self, year: Int) -> Int {
-  @visits.sum(visit => if visit.year == year { visit.hours } else { 0 })
+pub fn hours_in(visits: [Visit], year: Int) -> Int {
+  visits.sum(visit => if visit.year == year { visit.hours } else { 0 })
 }
 
 // The first month from `earliest` on in which a visit would come after all the others that season.

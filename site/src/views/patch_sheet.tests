@@ -1,5 +1,5 @@
 import test_tabs { css, open_tab, wait }
-import ../helpers { column, last_toast, log_visit, on_card }
+import ../helpers { column, last_toast, last_undo_toast, log_visit, log_visit_in, on_card }
 
 with test_tabs
 
@@ -48,6 +48,19 @@ test "removing a patch breaks the chain through it, and can be undone" {
   tab.click("Undo that")
   expect on_card(tab, "Heron flats", ".seed") == ["Resupplied by Beaver pond"]
   expect tab.count(css("dialog")) == 0
+}
+
+test "removing a patch says how many of its hours stay, counting just the open season's" {
+  tab = open_tab("/")
+  log_visit_in(tab, "Canoe launch", "April")
+  for (name, more) in [
+    ("Old mill race", ""),
+    ("Canoe launch", " 1 h stays counted as worked in 2027."),
+  ] {
+    tab.click("Open {name}")
+    tab.press_in("Remove patch", "enter")
+    expect last_undo_toast(tab) == "Removed {name} and its links.{more}"
+  }
 }
 
 test "an old toast's button doesn't undo a later change" {
