@@ -2,6 +2,7 @@
 import json
 import test_tabs { BrowserTab, css, open_blank_tab, open_tab, wait }
 import ./rules/board { Board, read_board }
+import ./rules/months { Month }
 
 // The names on the cards in a column.
 pub fn column(tab: BrowserTab, stage: Str) -> List<Text> {
@@ -73,6 +74,9 @@ pub fn open_board(board: Board) -> BrowserTab {
   tab.visit("/")
   tab
 }
+
+// Leaves a new page open until that month of 2027, or of 2028 for January and February.
+pub fn wait_until(month: Month) { wait(24h * 31 * ((Int(month) + 10) % 12)) }
 
 pub fn open_plan() -> BrowserTab {
   tab = open_tab("/")

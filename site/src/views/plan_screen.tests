@@ -3,7 +3,7 @@ import test_tabs { BrowserTab, css, open_tab, role, wait }
 import ../example { example_board }
 import ../helpers {
   close_season, enter_patch, last_undo_toast, link, log_visit, open_board, open_file, open_plan,
-  pick, set_hours,
+  pick, set_hours, wait_until,
 }
 import ../rules/forecast { forecast }
 import ../rules/helpers as sketches { Sketch, sketched_board }
@@ -264,6 +264,19 @@ test "a patch that is already seeding brings its species forward, and costs a se
   expect tab.texts(css(".proposed h3"))[..4]
     == ["Beaver pond", "Footbridge bend", "Heron flats", "Early bank"]
   expect tab.texts(css(".starts p"))[1] == "8 h now, then 8 h over 4 seasons, through 2031."
+}
+
+test "a job says that it's too late once its patch's seeding is over" {
+  (month, advice) = each(
+    (Month.june, "Go before July"),
+    (Month.july, "Seeding has begun: go soon"),
+    (Month.october, "Seeding has begun: go soon"),
+    (Month.november, "Too late for this season's seed"),
+    (Month.december, "Too late for this season's seed"),
+  )
+  tab = open_plan()
+  wait_until(month)
+  expect tab.texts(css("li:has([aria-label='Open Beaver pond']) .calendar small")) == [advice]
 }
 
 test "a start that can never beat its seed says that it may take longer" {
