@@ -117,10 +117,16 @@ view Calendar(seeding: Seeding) {
         </span>
       }
     </div>
-    <small class.late={@is_late}>
-      if @is_late { "Seeding has begun: go soon" } else { "Go before {onset(seeding).label}" }
-    </small>
+    <small class.late={@is_late}>{when_to_go(seeding, state.month)}</small>
   </div>
+}
+
+fn when_to_go(seeding: Seeding, month: Month) -> Text {
+  if has_seeded_by(seeding, month) {
+    "Seeding has begun: go soon"
+  } else {
+    "Go before {onset(seeding).label}"
+  }
 }
 
 fn when_to_look(growing: Growing) -> Text {
