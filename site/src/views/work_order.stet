@@ -122,6 +122,7 @@ view Calendar(seeding: Seeding) {
 }
 
 fn when_to_go(seeding: Seeding, month: Month) -> Text {
+  if seeding.all(seeds => Int(seeds) < Int(month)) { return "Too late for this season's seed" }
   if has_seeded_by(seeding, month) {
     "Seeding has begun: go soon"
   } else {
