@@ -1,7 +1,7 @@
 // A patch of one weed, and the seed that it sheds.
 import json { Json }
 import ./history { History, Year }
-import ./months { Month, Seeding, has_seeded_by, is_too_late }
+import ./months { Month, Seeding, has_seeded_by, is_too_late, onset, starts_crop }
 import ./species { Name }
 
 pub type Area = Int where 1 <= it <= 1_000_000, "Use whole square meters, from 1 to 1,000,000."
@@ -36,11 +36,14 @@ pub spec fn Patch.may_have_seeded(self, year: Int) -> Bool {
   not @history.was_inspected_empty(year) and not @was_treated_in_time(year)
 }
 
+// It was treated last season, and has no visit in this one.
+pub spec fn Patch.is_owed_a_follow_up(self, now: Int) -> Bool {
+  @history.was_skipped(now) and any month: Month { @history.ended_treated(now - 1, month) }
+}
+
 // The rule for the open season, in which a follow-up may be still to come.
 pub spec fn Patch.is_source(self, now: Int) -> Bool {
-  awaits_follow_up = @history.was_skipped(now)
-    and any month: Month { @history.ended_treated(now - 1, month) }
-  @may_have_seeded(now) and not awaits_follow_up
+  @may_have_seeded(now) and not @is_owed_a_follow_up(now)
 }
 
 // If the open season were closed now, the patch would be taken to have seeded, untreated.
@@ -77,8 +80,30 @@ pub fn Patch.was_seen_seeding(self, year: Int) -> Bool {
 pub fn Patch.is_seeding(self, now: Year) -> Bool {
   claim result == @is_source(now)
 
-  awaits_follow_up = @history.season(now) == :skipped and @history.season(now - 1) is :treated(_)
-  not awaits_follow_up and @seeded_in(now)
+  not @awaits_follow_up(now) and @seeded_in(now)
+}
+
+fn Patch.awaits_follow_up(self, now: Year) -> Bool {
+  @history.season(now) == :skipped and @history.season(now - 1) is :treated(_)
+}
+
+// Whether its follow-up has been set aside, or left until its seeding months. This is only for
+// warnings, so the survey and the plan don't go by it.
+pub fn Patch.is_overdue(self, now: Year, month: Month) -> Bool {
+  spec seeds_all_year = every other: Month { @seeding.has(other) }
+  spec has_crop_started = any first in @seeding {
+    starts_crop(@seeding, first) and Int(first) <= Int(month)
+  }
+
+  claim result
+    == (@is_owed_a_follow_up(now) and (@set_aside_in == now or has_crop_started or seeds_all_year))
+
+  // The harm would be to say nothing of a patch that will be taken to have seeded, untreated.
+  claim if @seeds_unless_visited(now) and (@set_aside_in == now or month == :december) {
+    result or @is_source(now)
+  }
+
+  @awaits_follow_up(now) and (@set_aside_in == now or Int(month) >= Int(onset(@seeding)))
 }
 
 // Whether it will set seed in the open season unless someone treats it.

@@ -2,6 +2,7 @@
 import ./board { Board }
 import ./effort { Estimate }
 import ./history { Finding, Stage, Year, full_run_clears }
+import ./months { Month }
 import ./patch { Patch }
 import ./species { Species }
 
@@ -202,6 +203,21 @@ pub fn Status.treatment_hours(self, now: Year) -> Estimate {
 
 pub fn Status.hours_for(self, work: Work, now: Year) -> Estimate {
   if work.is_treatment { @treatment_hours(now) } else { effort.inspection_hours(@patch.area) }
+}
+
+// The positions of the overdue patches that could reseed this one.
+pub fn overdue_above(board: Board, status: Status, month: Month) -> List<Size> {
+  claim every at, _ in board.stream.patches {
+    if status.is_true_of(board, at) {
+      every from: Size {
+        result.has(from)
+          == (board.stream.can_reseed(from, at)
+            and board.stream.patches[from].is_overdue(board.season, month))
+      }
+    }
+  }
+
+  status.kin_above.filter(from => board.stream.patches[from].is_overdue(board.season, month))
 }
 
 // The patches that this one would reseed, if it set seed.

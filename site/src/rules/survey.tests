@@ -18,6 +18,18 @@ test "a patch that's being resupplied keeps its buried seed, however long it's b
   expect (apart.is_resupplied(), apart.seed_until, apart.due) == (false, 2021, none)
 }
 
+test "an overdue patch may resupply just its own species, down the entered links" {
+  patches = [
+    patch(1, "T", to: [2]),
+    patch(2, "T", species: 2, to: [3]),
+    patch(3, "T"),
+    patch(4, "T"),
+  ]
+  board = board_of(patches, season: 2021)
+  expect survey(board).map(it => overdue_above(board, it, :july)) == [[], [], [0], []]
+  expect survey(board).all(it => overdue_above(board, it, :june).is_empty())
+}
+
 test "what's due follows from the history" {
   expect next_season("S").due == :start
   expect next_season("T").due == :follow_up
