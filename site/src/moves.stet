@@ -44,7 +44,9 @@ fn clear(status: Status) {
   }
 
   caution = if status.is_resupplied() { " Seed is still reaching it from upstream." } else { "" }
-  apply("{name} is cleared.{caution}", board => board.mark_cleared(id))
+  overdue = state.overdue_kin(status)
+  warning = if overdue.is_empty() { "" } else { " May be resupplied by {words.names(overdue)}." }
+  apply("{name} is cleared.{caution}{warning}", board => board.mark_cleared(id))
 }
 
 pub fn set_aside(id: Int, is_aside: Bool) {

@@ -9,7 +9,7 @@ import ./rules/forecast
 import ./rules/history { Hours, Year, earliest_year, latest_year }
 import ./rules/months { Month }
 import ./rules/plan { plan_season }
-import ./rules/survey { Status, survey }
+import ./rules/survey { Status, overdue_above, survey }
 
 var today = local_today()
 var steps = undo.History<Board>.new(max_steps: 100)
@@ -101,6 +101,13 @@ pub fn redo_change() {
 pub fn status_of(id: Int) -> Status? { @statuses.first_where(status => status.patch.id == id) }
 
 pub fn name_at(at: Size) -> Text { @statuses.get(at)?.patch.name else "" }
+
+pub fn is_overdue(status: Status) -> Bool { status.patch.is_overdue(@season, @month) }
+
+// The names of the overdue patches that could reseed this one.
+pub fn overdue_kin(status: Status) -> List<Text> {
+  overdue_above(@board, status, @month).map(from => name_at(from))
+}
 
 // Which of the style sheet's eight colors a species has.
 pub fn hue_of(species: Int) -> Int {

@@ -19,7 +19,7 @@ pub view BoardScreen() {
     } else {
       <section class="panel stream">
         <header>
-          <h2>{headline()}</h2>
+          <h2>"{headline()}{overdue_note()}"</h2>
           <p>
             "Seed drifts from left to right. "
             <span class="ring"></span>
@@ -40,6 +40,11 @@ fn headline() -> Text {
   finished = resupplied.count(status => status.is_finished())
   loss = if finished > 0 { ", including {finished} that you've emptied" } else { "" }
   "Seed is still reaching {words.patches(resupplied.size)}{loss}"
+}
+
+fn overdue_note() -> Text {
+  overdue = state.statuses.count(status => state.is_overdue(status))
+  if overdue == 0 { "" } else { " · {overdue.with_noun("patch is", "patches are")} overdue" }
 }
 
 view SpeciesFilter() {

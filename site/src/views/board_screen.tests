@@ -98,6 +98,15 @@ test "the cards show what the survey found" (drawn: List<Sketch>) {
       == statuses.filter(it => it.stage == stage).map(it => it.patch.name)
   }
 
+  // The board's season is over by the page's clock, so every follow-up that it's owed is overdue.
+  overdue = statuses.map(it => {
+    history = it.patch.history
+    history.season(board.season) == :skipped and history.season(board.season - 1) is :treated(_)
+  })
+
+  count_shown = tab.texts(css(".stream h2")).join("").cut_text(" · ").1?.cut(' ').0
+  expect count_shown == if overdue.has(true) { some("{overdue.count(it => it)}") } else { none }
+
   for at, status in statuses {
     (name, needed) = (status.patch.name, status.species.empty_seasons)
     is_watched = status.stage == :watching
@@ -111,7 +120,14 @@ test "the cards show what the survey found" (drawn: List<Sketch>) {
     above = status.sources.map(from => statuses[from].patch.name)
     below =
       statuses.filter(it => status.is_seeding and it.kin_above.has(at)).map(it => it.patch.name)
+    overdue_above =
+      status.kin_above.filter(from => overdue[from]).map(from => statuses[from].patch.name)
+    if overdue[at] { facts.push("Overdue: may be seeding") }
     if not above.is_empty() { facts.push("Resupplied by {words.names(above)}") }
+    if not overdue_above.is_empty() {
+      facts.push("May be resupplied by {words.names(overdue_above)}")
+    }
+
     if not below.is_empty() { facts.push("Reseeds {words.names(below)}") }
     expect on_card(tab, name, ".facts li") == facts
   }

@@ -66,13 +66,23 @@ view PlanNote(id: Int) {
 pub view SeedFacts(status: Status, most_names: Int = 2) {
   live at = state.board.stream.position_of(status.patch.id) else panic("the patch is on the board")
   live reseeded = reseeded_by(state.statuses, @at)
+  live overdue_kin = state.overdue_kin(status)
 
   <ul class="facts">
     <li><Icon name={icons.hourglass}/>{words.buried_seed(status, state.season)}</li>
+    if state.is_overdue(status) {
+      <li class="overdue"><Icon name={icons.triangle_alert}/>"Overdue: may be seeding"</li>
+    }
     if status.is_resupplied() {
       <li class="seed">
         <Icon name={icons.waves}/>
         "Resupplied by {words.names(status.sources.map(from => state.name_at(from)), most: most_names)}"
+      </li>
+    }
+    if not @overdue_kin.is_empty() {
+      <li class="overdue">
+        <Icon name={icons.triangle_alert}/>
+        "May be resupplied by {words.names(@overdue_kin, most: most_names)}"
       </li>
     }
     if not @reseeded.is_empty() {
