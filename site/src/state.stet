@@ -11,6 +11,8 @@ import ./rules/months { Month }
 import ./rules/plan { plan_season }
 import ./rules/survey { Status, overdue_above, survey }
 
+const board_key = "weed-board"
+
 var today = local_today()
 var steps = undo.History<Board>.new(max_steps: 100)
 
@@ -21,7 +23,7 @@ var after_hours: Board? = none
 pub live this_year: Year = Int(@today.year).clamp(earliest_year + 10, latest_year)
 
 live store = storage.slot(
-  "weed-board",
+  board_key,
   example_board(@this_year),
   from_text: read_board,
   on.outside_change: @steps.clear(),
@@ -53,6 +55,15 @@ task follow_the_calendar {
     await sleep(1h)
     @today = local_today()
   }
+}
+
+// The text of each saved board that can't be read, oldest first. One stays under the board's own
+// key until the next save, when the slot moves it to ".unread", or to ".unread.2" and so on.
+pub fn unreadable_boards() -> List<Text> {
+  var keys = Storage.keys(:local).filter(key => key.starts_with("{board_key}.unread"))
+  keys.sort_by(key => key.size)
+  if @is_unreadable { keys.push(board_key) }
+  keys.filter_map(key => Storage.get(:local, key))
 }
 
 // Makes a change to the newest saved board, as one step that can be undone.

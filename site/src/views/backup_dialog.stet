@@ -12,6 +12,7 @@ import ../words
 
 pub view BackupDialog() {
   var problem: Text? = none
+  var unreadable = state.unreadable_boards()
 
   action open(file: File) {
     skip if running
@@ -34,6 +35,7 @@ pub view BackupDialog() {
       "This board is kept only in this browser. Download it now and then, and open the file to bring it back or to hand it to another steward."
     </p>
     if @problem is some(message) { <p class="alert danger" role="alert">{message}</p> }
+    if not @unreadable.is_empty() { <UnreadableBoards texts={@unreadable}/> }
     <div class="row">
       <button class="primary" on.click={download()}>
         <Icon name={icons.download}/>"Download a backup"
@@ -48,6 +50,24 @@ pub view BackupDialog() {
       <button class="ghost end" on.click={dialogs.close()}>"Done"</button>
     </div>
   </dialog.Dialog>
+}
+
+view UnreadableBoards(texts: [Text]) {
+  <div class="panel stack">
+    <p>"What was saved here but can't be read has been kept, exactly as it was."</p>
+    <div class="row">
+      for at, text in texts key at {
+        <button on.click={Files.download(File([text], "weed-board-unreadable.json"))}>
+          <Icon name={icons.download}/>
+          if texts.size == 1 {
+            "Download the unreadable board"
+          } else {
+            "Download unreadable board {at + 1}"
+          }
+        </button>
+      }
+    </div>
+  </div>
 }
 
 fn download() {

@@ -66,7 +66,10 @@ view BoardMenu() {
 pub view Banners() {
   if state.is_unreadable {
     <p class="alert danger" role="alert">
-      "The board that was saved here can't be read, so this is the example. If you have a backup, open it from the menu."
+      <span>
+        "The board that was saved here can't be read, so this is the example. To download it as it was saved, or to open a backup, go to "
+        <button class="link" on.click={dialogs.open(:backups)}>"Backups"</button>"."
+      </span>
     </p>
   } else if state.board.is_example {
     <p class="example">

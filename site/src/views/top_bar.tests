@@ -94,6 +94,46 @@ test "a saved board that's damaged is reported, and isn't thrown away" {
   expect tab.stored(:local, "weed-board.unread") == "damaged"
 }
 
+fn downloaded(tab: BrowserTab) -> List<Text> { tab.downloads().map(file => file.text()) }
+
+test "an unreadable board is offered exactly as it was saved, before a change and after" {
+  set_time_limit(2m)
+  broken: Text = each(`{"name":"Alder`, "", " Ruisseau d'été\r\n")
+  tab = open_tab("/")
+  tab.store(:local, "weed-board", broken)
+  tab.reload()
+  expect tab.texts(css("h1")) == ["Alder Creek Preserve"]
+  tab.click(css("[role=alert] button", text: "Backups"))
+  for button in ["Download the unreadable board", "Done"] { tab.click(button) }
+  expect downloaded(tab) == [broken]
+
+  log_visit(tab, "Beaver pond")
+  tab.reload()
+  pick(tab, "Back up or open a file")
+  tab.click("Download the unreadable board")
+  expect downloaded(tab) == [broken, broken]
+}
+
+test "each unreadable board is offered, if there have been several" {
+  tab = open_tab("/")
+  for broken in ["first", "second", "third"] {
+    log_visit(tab, "Beaver pond")
+    tab.store(:local, "weed-board", broken)
+    tab.reload()
+  }
+
+  pick(tab, "Back up or open a file")
+  for number in 1..=3 { tab.click("Download unreadable board {number}") }
+  expect downloaded(tab) == ["first", "second", "third"]
+}
+
+test "no unreadable board is offered where none is kept" {
+  tab = open_tab("/")
+  if each(false, true) { log_visit(tab, "Beaver pond") }
+  pick(tab, "Back up or open a file")
+  expect tab.texts(css("dialog .row button")) == ["Download a backup", "Open a backup", "Done"]
+}
+
 test "a season that was closed by mistake can be reopened, until it has records" {
   tab = open_tab("/")
   tab.click("Close 2027 season")
