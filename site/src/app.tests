@@ -87,9 +87,9 @@ test "an empty inspection is refused outside the growing months, which the form 
   refusal = "An empty inspection can only be logged in this species' growing months, Apr–Oct."
   for month in ["March", "November"] {
     tab.type("Month", month)
-    expect tab.texts(css(".effect")) == [refusal]
+    expect (tab.texts(css(".effect")), tab.count(css("dialog [role=alert]"))) == ([refusal], 0)
     tab.click("Save visit")
-    expect tab.texts(css("dialog [role=alert]")) == [refusal]
+    expect (tab.texts(css("dialog [role=alert]")), tab.count(css(".effect"))) == ([refusal], 0)
     expect on_card(tab, "Canoe launch", ".run") == ["2 of 3 empty seasons"]
     expect tab.stored(:local, "weed-board") is none
   }

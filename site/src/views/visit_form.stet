@@ -20,6 +20,13 @@ pub view VisitForm(status: Status, expected: Finding) {
 
   // The hours make no difference to a visit's effect, and are added as it's saved.
   live visit = Visit { id: 0, year: @year, month: @month, finding: @finding, hours: 0 }
+  live outcome = effect(state.board, status, @visit)
+
+  task forget_the_problem {
+    restart on @visit
+
+    @problem = none
+  }
 
   fn choose(next: Finding) {
     @finding = next
@@ -83,7 +90,7 @@ pub view VisitForm(status: Status, expected: Finding) {
         <input inputmode="numeric" required value={edit @hours} on.input={@has_own_hours = true}/>
       </label>
     </div>
-    <output class="effect">{effect(state.board, status, @visit)}</output>
+    if @problem != @outcome { <output class="effect">{@outcome}</output> }
   </FormDialog>
 }
 
