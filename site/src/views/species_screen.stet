@@ -35,9 +35,9 @@ pub view SpeciesScreen() {
     data_table.column("growing", "Growing months", sortable: false),
     data_table.column("seeding", "Usually seeds", sortable: false),
     data_table.column("seed_life", "Seed life, years", numeric: true),
-    data_table.column("empty_seasons", "Empty seasons to clear", numeric: true),
+    data_table.column("empty_seasons", "Empty seasons to clear", width: 210, numeric: true),
     data_table.column("rate", "Hours per 100 m²", numeric: true),
-    data_table.column("patches", "Patches", numeric: true),
+    data_table.column("patches", "Patches", width: 110, numeric: true),
     data_table.actions_column("Actions", width: 104),
   ]
   live table =
