@@ -22,11 +22,11 @@ The board is kept only in this browser, so download a backup from the menu now a
 
 The rules are in site/src/rules, which has no vars or views, and their longer lemmas are in its proofs/. What's proved holds for every board, including one from a file.
 
-1. **A patch is cleared only after its species' number of empty seasons in a row,** with no plant seen since. A season counts only if someone inspected the patch and nobody saw a plant in it, so a skipped one doesn't. The column is worked out from the visits each time, so this holds after any edit. A card's count is full, the card offers **Mark cleared**, and that's accepted, just when the rule is met. Until then the count is the run so far. (history.stet, survey.stet, board.stet)
-2. **A patch is seeding unless it's found empty, or treated in time.** It's in time if the season's last plants were treated before their seed, and none were seen in a seeding month. With no visit, a patch that last had plants is seeding, except in the open season after one in which it was treated. (months.stet, history.stet, patch.stet)
-3. **Reseeding follows only the entered links and the same species.** Saving a patch leaves exactly the links that were entered for it, and removing one removes just its own. Neither changes any other link, or another patch's visits. A patch's sources are exactly the seeding patches of its species from which a chain of links leads to it, and a card's "Reseeds" list is the same the other way round. The map's seed is on exactly the links of those chains, or of those for the species or the patch that it's narrowed to. (board.stet, stream.stet, survey.stet, layout.stet)
+1. **A patch is cleared only after its species' number of empty seasons in a row,** with no plant seen since. A season counts only if someone inspected the patch and nobody saw a plant in it, so a skipped one doesn't. An empty inspection can be logged only in its species' growing months, and the other findings in any. That says nothing of visits that are already logged, or that come in a file. The column is worked out from the visits each time, so this holds after any edit. A card's count is full, the card offers **Mark cleared**, and that's accepted, just when the rule is met. Until then the count is the run so far. (history.stet, survey.stet, board.stet)
+2. **A patch is seeding unless it's found empty, or treated in time.** It's in time if the season's last plants were treated before their seed, and none were seen in a seeding month. With no visit, a patch that last had plants is seeding, except in the open season after one in which it was treated. Then it's overdue, just while it's set aside or from its first seeding month. (months.stet, history.stet, patch.stet)
+3. **Reseeding follows only the entered links and the same species.** Saving a patch leaves exactly the links that were entered for it, and removing one removes just its own. Neither changes any other link, or another patch's visits. A patch's sources are exactly the seeding patches of its species from which a chain of links leads to it, and a card's "Reseeds" list is the same the other way round. Its "May be resupplied by" list is exactly the overdue patches of its species from which such a chain leads. The map's seed is on exactly the links of those chains, or of those for the species or the patch that it's narrowed to. (board.stet, stream.stet, survey.stet, layout.stet)
 4. **Visits go on while buried seed may last.** That's the species' seed life, from the last season in which the patch or its kin upstream shed any. Until then, and until it has had its run, a patch is due a visit each season. Which kind is due is proved too. (stream.stet, survey.stet)
-5. **Proposed work never exceeds the season's hours,** less all that were worked in it, on removed patches too. If those have run over, nothing is proposed. Only logging or removing a visit changes a season's worked hours. This is about the estimates, which are only tested. (plan.stet, board.stet)
+5. **Proposed work never exceeds the season's hours,** less all that were worked in it, on removed patches too. If those have run over, nothing is proposed. Logging a visit adds its hours to its own season, and no other edit but removing a visit changes any season's worked hours. A job's hours are estimates, which are only tested. (plan.stet, board.stet)
 6. **No new start is proposed below a patch that would reseed it,** unless that has been treated this season, even too late, or its treatment is in the same plan. If it was treated last season and its seed is spent, its inspection has to be in the plan. The work order never puts a patch before one that could reseed it, and takes first the species that has the job that seeds soonest. (plan.stet)
 7. **Follow-ups come first, and nothing waits without cause.** The plan lists each visit that's due once: as proposed, as waiting or as set aside. Nothing new is proposed while a follow-up waits. Each reason for waiting is true: the job doesn't fit in the hours left, a follow-up is waiting, or the patch that's named could reseed it, hasn't been seen to and isn't in the plan. If the hours cover everything and nothing is set aside, nothing waits. (plan.stet, budget.stet)
 8. **A board's records always agree,** whatever is changed. Each patch has a listed species, each visit is between the season the patch was found and the open one, and no two patches, species or visits of a patch share an id. Logging or removing a visit changes no other. No visit or link is changed by clearing a patch, watching it again, setting it aside, changing the species list, or closing or reopening a season. (board.stet, stream.stet)
@@ -40,7 +40,9 @@ The rules are in site/src/rules, which has no vars or views, and their longer le
 - That a valid patch is accepted, and that links are refused only if they make a loop.
 - The estimates, which job gets the hours among those of a kind, and the hours that would cover everything.
 - The forecast. One test follows the plan season by season on generated boards, and checks that each patch's forecast comes true to the hour, unless it warns that no treatment can be in time. Those boards have any seeding months, several visits in a season, and visits and hours in the open one. Another does the same where hours are short and some patches are never started.
-- Saving, undo and backups, and that a form is refused if another tab has changed what it shows.
+- The work order's advice on when to go, which is tried for every set of seeding months in every month.
+- That growing months change neither the plan nor the forecast, and that overdue warnings leave the plan and the map's seed alone.
+- Saving, undo and backups, opening an older board, downloading an unreadable one, and that a form is refused if another tab has changed what it shows.
 - The forms, and all that the page draws. Page tests compare the example's figures, lists and drawings with answers that were worked out by hand, and read back the cards, the map's seed and the work order on generated boards.
 
 ## Decisions where the brief was silent
