@@ -174,9 +174,11 @@ pub fn Board.save_patch(edit self, existing: Int?, details: Details) -> Int {
 
   prove is_as_saved(before, id, details, patches[at])
     and patches[at].downstream == details.downstream
+  prove has_same_hours(patches, before.patches)
   spec unlinked = patches
   set_inflows(edit patches, id, details.upstream)
   stream = Stream.of(patches) else fail Refusal.makes_a_loop
+  proof relinking_keeps_hours(id, details.upstream, unlinked, patches, stream)
   proof saved_as_entered(before, id, details, at, unlinked, patches, stream)
   if existing is none { @next_id += 1 }
   @stream = stream

@@ -32,3 +32,22 @@ proof fn saved_as_entered(
     stream.has_patch(other) == (other == id or before.has_patch(other))
   }
 }
+
+spec fn has_same_hours(patches: [Patch], before: [Patch]) -> Bool {
+  every year: Int {
+    patches.sum(patch => hours_of(patch.history.visits, year))
+      == before.sum(patch => hours_of(patch.history.visits, year))
+  }
+}
+
+proof fn relinking_keeps_hours(
+  id: Int,
+  upstream: [Int],
+  unlinked: [Patch],
+  patches: [Patch],
+  stream: Stream,
+) {
+  require has_new_inflows(patches, unlinked, id, upstream)
+  require is_permutation(stream.patches, patches)
+  claim has_same_hours(stream.patches, unlinked)
+}
