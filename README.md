@@ -61,7 +61,7 @@ The rules are in site/src/rules, which has no vars or views, and their longer le
 - Hours go to inspections, re-treatments, spot checks and new starts, in that order. Within each, they go first to the patch with the most finished ones below it. Jobs aren't split, so enter a very large patch as several. Follow-ups always get hours first, and **Set aside** is the way round that.
 - A job says "Too late for this season's seed" after its patch's last seeding month of the year, so never between two crops, or for one that runs into December.
 - A start may be proposed below a patch that was treated too late.
-- **Set aside** leaves a patch out of one season's plan. If it had plants at the last look, new starts of its species below it still wait, though any visit can be logged whatever the plan says.
+- **Set aside** leaves a patch out of one season's plan. If it had plants at the last look, new starts of its species below it still wait, though the plan never stops a visit from being logged.
 - The forecast assumes that later visits are all made in time, and that no more seed arrives after this season. It says when that is too hopeful: below an unstarted patch, or where a crop starts in January, so that no treatment can be in time.
 - The board stays in the browser's ordinary storage, where a crash can lose the last minute's changes. Backups cover that.
 
