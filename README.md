@@ -45,6 +45,22 @@ The rules are in site/src/rules, which has no vars or views, and their longer le
 - Saving, undo and backups, opening an older board, downloading an unreadable one, and that a form is refused if another tab has changed what it shows.
 - The forms, and all that the page draws. Page tests compare the example's figures, lists and drawings with answers that were worked out by hand, and read back the cards, the map's seed and the work order on generated boards.
 
+## Treating a patch in parts
+
+- **"Treated part of it"** is logged with its area. For the column, seed, clearing and overdue warnings it counts as plants left standing, so only "Treated the plants" finishes a patch.
+- **Parts add up** within a season, from its last full treatment. One that would bring them to the whole area is refused. If other edits do that, 1 m² is left.
+- **A job covers the ground that's left** this season. A patch that has had a part, but never a full treatment, gets **Carry on**, which is a follow-up.
+- **Ground is gained** from the same end each season. When a season ends unfinished, what its parts covered gains a season of control, and the rest loses one. A job's cost is added up exactly, and rounded up once.
+- **Work in stages** marks a patch until a steward unmarks it. Whole jobs get hours first. What's left goes to one part: as many whole m² as fit, of the first marked treatment that waits only because it doesn't fit, and of which 1 m² does. A follow-up that gets only a part is still short of hours, so nothing new is started. The hours that "would cover everything" count finishing every job.
+- **The forecast** takes a partly treated patch to seed this season, and to be finished in time in the next. It says so.
+
+Where the ticket was silent:
+
+- Visits are ordered by month, and then as they were logged. A part that's filled in before a full treatment adds to nothing, so it's refused only if it alone is the whole area.
+- A part's row gives its own area and the patch's, as in "100 of 620 m²". If parts are already logged that season, the row says how much they covered too.
+- Only the work order's **Log visit** starts with the planned part. The card's and the sheet's start with "Treated the plants".
+- The forecast also calls a patch partly treated if its last part was in an earlier season, and it hasn't been finished or found empty since.
+
 ## Decisions where the brief was silent
 
 - A season is a calendar year, and stays open until a steward closes it. Visits can be filled in for earlier seasons. Dates are trusted, so visits and closed seasons may run ahead of the calendar.
@@ -57,8 +73,8 @@ The rules are in site/src/rules, which has no vars or views, and their longer le
 - A patch sets seed unless it's treated before its seeding months. A crop that runs over the new year counts from its first month, but plants seen in its January end count as seeding too, whatever is done later. A crop that starts in January can't be beaten, so that patch is re-treated until a visit finds it empty. The forecast warns of that, and a season can't start in another month.
 - A patch that was treated last season, and has no visit in this one, is **overdue** while it's set aside, and in any case from its first seeding month. That's November for a crop that runs from November to January, and it goes by the month that the work order marks. The patches that it could reseed say "May be resupplied". It's only a warning: the map's seed, the buried seed's dates and the plan stay as they are until the season is closed. A patch whose plants were seen standing after last season's treatment isn't called overdue, since it's shown as seeding already.
 - If a season is closed with no visit to a patch that last had plants, it's taken to have seeded.
-- A first treatment takes the species' rate. Each season of control halves that, and each season of neglect doubles it back. An inspection takes an hour for every 500 m², and no treatment takes less.
-- Hours go to inspections, re-treatments, spot checks and new starts, in that order. Within each, they go first to the patch with the most finished ones below it. Jobs aren't split, so enter a very large patch as several. Follow-ups always get hours first, and **Set aside** is the way round that.
+- A first treatment takes the species' rate. Each season of control halves that, and each season of neglect doubles it back. An inspection takes an hour for every 500 m², and no treatment takes less than inspecting its own area.
+- Hours go to inspections, re-treatments, spot checks, **Carry on** jobs and new starts, in that order. Within each, they go first to the patch with the most finished ones below it. Follow-ups always get hours first, and **Set aside** is the way round that.
 - A job says "Too late for this season's seed" after its patch's last seeding month of the year, so never between two crops, or for one that runs into December.
 - A start may be proposed below a patch that was treated too late.
 - **Set aside** leaves a patch out of one season's plan. If it had plants at the last look, new starts of its species below it still wait, though the plan never stops a visit from being logged.
