@@ -32,9 +32,19 @@ pub fn log_visit(tab: BrowserTab, name: Str) {
   tab.click("Save visit")
 }
 
-// Logs the finding that the form suggests, in another month.
-pub fn log_visit_in(tab: BrowserTab, name: Str, month: Str) {
+// Logs a part, with the hours that the form suggests unless others are given.
+pub fn log_part(tab: BrowserTab, name: Str, area: Str, hours: Str? = none) {
   tab.click("Log a visit to {name}")
+  tab.click("Treated part of it")
+  tab.type("Area treated in m²", area)
+  if hours is some(spent) { tab.type("Hours spent", spent) }
+  tab.click("Save visit")
+}
+
+// Logs a visit in another month, with the finding that the form suggests unless one is given.
+pub fn log_visit_in(tab: BrowserTab, name: Str, month: Str, finding: Str? = none) {
+  tab.click("Log a visit to {name}")
+  if finding is some(label) { tab.click(label) }
   tab.type("Month", month)
   tab.click("Save visit")
 }

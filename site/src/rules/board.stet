@@ -36,6 +36,7 @@ pub type Refusal =
   | found_after_visit(Year)
   | visit_out_of_range
   | outside_growing_months(Growing)
+  | part_too_large
   | run_too_short
   | species_in_use
   | last_species
@@ -330,12 +331,21 @@ spec fn Board.grows_in(self, patch: Patch, month: Month) -> Bool {
   any kind in @species { kind.id == patch.species and kind.growing.has(month) }
 }
 
+spec fn leaves_some_ground(patch: Patch, visit: Visit) -> Bool {
+  if visit.finding is :part(area) {
+    patch.history.area_to_add_to(visit.year, visit.month) + area < patch.area
+  } else {
+    true
+  }
+}
+
 // The board gives the visit its id.
 pub fn Board.log_visit(edit self, id: Int, visit: Visit) {
   claim succeeds == any patch in old @stream.patches {
     patch.id == id
       and patch.history.found_in <= visit.year <= @season
       and (visit.finding != :empty or (old self).grows_in(patch, visit.month))
+      and leaves_some_ground(patch, visit)
   }
 
   claim if fails { identical(self, old self) }
@@ -361,6 +371,11 @@ pub fn Board.log_visit(edit self, id: Int, visit: Visit) {
   growing = @species_of(@stream.patches[at]).growing
   if visit.finding == :empty and not growing.has(visit.month) {
     fail Refusal.outside_growing_months(growing)
+  }
+
+  if visit.finding is :part(area)
+      and area >= @stream.patches[at].area - history.area_to_add_to(visit.year, visit.month) {
+    fail Refusal.part_too_large
   }
 
   history.visits.push(Visit { ..visit, id: @next_id })

@@ -1,4 +1,4 @@
-import ./helpers { board_of, details_of, id_of, patch, visit }
+import ./helpers { board_of, details_of, id_of, patch, visit, within }
 import ./history { Finding }
 import ./months { span }
 import ./plan { plan_season }
@@ -59,7 +59,7 @@ test "only an empty inspection is held to the growing months, and to its own spe
 ) {
   var board = board_of([patch(1), patch(2, species: 2)], season: 2022)
   board.save_species(2, Species { ..board.species[1], growing })
-  made = visit(if is_filled_in { 2021 } else { 2022 }, finding, month: month)
+  made = visit(if is_filled_in { 2021 } else { 2022 }, within(400, finding), month: month)
   for (number, months) in [(1, span(:april, :october)), (2, growing)] {
     if finding != :empty or months.has(month) {
       board.log_visit(id_of(board, number), made)
@@ -67,6 +67,35 @@ test "only an empty inspection is held to the growing months, and to its own spe
       expect board.log_visit(id_of(board, number), made) fails :outside_growing_months(_)
     }
   }
+}
+
+test "a part is refused if it would bring its own season's parts to the whole area" {
+  var board = board_of([patch(1, "PP")], season: 2022)
+  id = id_of(board, 1)
+  expect board.log_visit(id, visit(2021, :part(300))) fails :part_too_large
+  expect board.log_visit(id, visit(2021, :part(300), month: :april)) fails :part_too_large
+  expect board.log_visit(id, visit(2022, :part(400))) fails :part_too_large
+  board.log_visit(id, visit(2021, :part(299)))
+  board.log_visit(id, visit(2022, :part(399)))
+  expect [2020, 2021, 2022].map(year => board.stream.patches[0].area_covered(year))
+    == [100, 399, 399]
+}
+
+test "parts add up from the last full treatment, and leave 1 m² if that's removed" {
+  var board = board_of([patch(1, "P")])
+  id = id_of(board, 1)
+  board.log_visit(id, visit(2020, :treated))
+  board.log_visit(id, visit(2020, :part(350)))
+  board.log_visit(id, visit(2020, :standing, month: :june))
+
+  // This one is filled in before the full treatment.
+  expect board.log_visit(id, visit(2020, :part(400), month: :april)) fails :part_too_large
+  board.log_visit(id, visit(2020, :part(60), month: :april))
+  expect board.stream.patches[0].area_covered(2020) == 350
+
+  board.remove_visit(id, board.stream.patches[0].history.visits[1].id)
+  expect board.stream.patches[0].area_covered(2020) == 399 and stages(board) == [:found]
+  expect board.log_visit(id, visit(2020, :part(1))) fails :part_too_large
 }
 
 test "logged inspections still count once the months or the patch's species have changed" {
@@ -172,8 +201,10 @@ fn make(edit board: Board, change: Change) {
       _ = board.save_patch(id.map(number => some_id(number)), details)
     }
     :remove(id) => board.remove_patch(some_id(id))
-    :log(id, ago, finding, hours) =>
-      board.log_visit(some_id(id), Visit { ..visit(board.season - ago % 4, finding), hours })
+    :log(id, ago, finding, hours) => board.log_visit(some_id(id), Visit {
+      ..visit(board.season - ago % 4, within(400, finding)),
+      hours,
+    })
     :remove_last_visit(id) => board.remove_visit(some_id(id), last_visit(board, id)?.id else 0)
     :clear(id) => board.mark_cleared(some_id(id))
     :add_species(name) => board.save_species(none, Species { ..board.species[0], name: "{name}" })

@@ -8,9 +8,14 @@ pub fn visit(year: Year, finding: Finding, month: Month = :may) -> Visit {
   Visit { id: 0, year, month, finding, hours: 0 }
 }
 
+// A generated part may have any area, so this brings it below a patch's.
+pub fn within(area: Int, finding: Finding) -> Finding {
+  if finding is :part(drawn) { :part((drawn - 1) % (area - 1) + 1) } else { finding }
+}
+
 // A history with a letter for each season from 2020, when the patch was found: S for plants left
-// standing, T for a treatment in May, L for a late one in October, E for an empty inspection, and
-// a dash for no visit.
+// standing, T for a treatment in May, L for a late one in October, P for a part of 100 m², E for an
+// empty inspection, and a dash for no visit.
 pub fn seasons(letters: Str) -> History {
   var history = History { found_in: 2020 }
   for at, letter in letters.bytes {
@@ -19,6 +24,7 @@ pub fn seasons(letters: Str) -> History {
       'S' => history.visits.push(visit(year, :standing))
       'T' => history.visits.push(visit(year, :treated))
       'L' => history.visits.push(visit(year, :treated, month: :october))
+      'P' => history.visits.push(visit(year, :part(100)))
       'E' => history.visits.push(visit(year, :empty))
       else => {}
     }
@@ -53,7 +59,11 @@ pub fn patch(
 // Species 1 is balsam: its seed lasts 2 years, it needs 2 empty seasons, and 400 m² takes 16 hours.
 pub fn board_of(patches: [Patch], season: Year = 2020, hours: Int = 1000) -> Board {
   var board = Board("Test Creek", season, hours), ids = Map<Int, Int>()
-  for it in patches { ids[it.id] = board.save_patch(none, details_of(it)) }
+
+  // A patch starts out large, so its parts may add up to more than it, as they may after an edit.
+  for it in patches {
+    ids[it.id] = board.save_patch(none, Details { ..details_of(it), area: 1_000_000 })
+  }
 
   // The visits may be in any month, as they may if they were logged under other growing months.
   species = copy board.species
@@ -66,8 +76,8 @@ pub fn board_of(patches: [Patch], season: Year = 2020, hours: Int = 1000) -> Boa
     downstream = it.downstream.filter_map(to => ids.get(to))
     upstream =
       patches.filter(other => other.downstream.has(it.id)).filter_map(other => ids.get(other.id))
-    _ = board.save_patch(id, Details { ..details_of(it), upstream, downstream })
     for past in it.history.visits { board.log_visit(id, past) }
+    _ = board.save_patch(id, Details { ..details_of(it), upstream, downstream })
   }
 
   for kind in species { board.save_species(kind.id, kind) }
@@ -118,11 +128,11 @@ fn sketched_seeding(crops: [Crop]) -> Seeding {
 // season.
 fn sketched_history(sketch: Sketch) -> History {
   var history =
-    seasons(sketch.seasons.map(pick => ["-", "T", "E", "S", "L", "E"][pick % 6]).join(""))
+    seasons(sketch.seasons.map(pick => ["-", "T", "E", "S", "L", "E", "P"][pick % 7]).join(""))
   for extra in sketch.more_visits[..min(sketch.more_visits.size, 4)] {
     year = open_season - [0, 1, 2, 3, 4, 0][extra.years_ago % 6]
     history.visits.push(Visit {
-      ..visit(year, extra.finding, month: extra.month),
+      ..visit(year, within(300, extra.finding), month: extra.month),
       hours: extra.hours % 20,
     })
   }

@@ -2,6 +2,7 @@
 // stored. It's worked out from the visits, so no edit can leave a card cleared without its seasons.
 import json { Json }
 import ./months { Month }
+import ./patch { Area }
 
 pub const earliest_year = 1900
 pub const latest_year = 2999
@@ -21,10 +22,11 @@ pub table Stage | label: Str {
   cleared       | "Cleared"
 }
 
-pub table Finding | label: Str {
-  treated         | "Treated the plants"
-  empty           | "Inspected, and found none"
-  standing        | "Saw plants, and left them"
+// A part leaves the rest of the plants standing. Only `treated` finishes a patch.
+pub type Finding = treated | part(Area) | empty | standing
+
+pub fn Finding.area_of_part(self) -> Int {
+  if self is :part(area) { area } else { 0 }
 }
 
 pub data Visit { key id: Int, year: Year, month: Month, finding: Finding, hours: Hours }
@@ -230,6 +232,23 @@ pub fn History.sign_off(edit self, now: Year, needed: RunLength) -> Bool {
 
 pub fn History.was_treated_before(self, year: Int) -> Bool {
   @visits.any(visit => visit.year < year and visit.finding == :treated)
+}
+
+// What a season's parts add up to, from its last full treatment if it has one.
+pub fn History.area_in_parts(self, year: Int) -> Int {
+  var total = 0
+  for visit in @visits.filter(it => it.year == year).sorted_by(it => Int(it.month)) {
+    total = if visit.finding == :treated { 0 } else { total + visit.finding.area_of_part() }
+  }
+
+  total
+}
+
+// What a new part would be added to. That's nothing, if it's filled in before a full treatment.
+pub fn History.area_to_add_to(self, year: Int, month: Month) -> Int {
+  is_finished_later =
+    @visits.any(it => it.year == year and it.finding == :treated and Int(it.month) > Int(month))
+  if is_finished_later { 0 } else { @area_in_parts(year) }
 }
 
 pub fn hours_in(visits: [Visit], year: Int) -> Int {

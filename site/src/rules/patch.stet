@@ -20,6 +20,10 @@ pub data Patch {
 
 pub Patch is Json
 
+// The ground that a season's parts have covered. If an edit has brought them to the whole area,
+// 1 m² is left, since only a full treatment finishes a patch.
+pub fn Patch.area_covered(self, year: Int) -> Int { min(@history.area_in_parts(year), @area - 1) }
+
 // The last plants of the season were treated before their seed, and none were seen while it fell.
 pub spec fn Patch.was_treated_in_time(self, year: Int) -> Bool {
   (any month: Month {

@@ -1,4 +1,4 @@
-import ./helpers { board_of, patch, visit }
+import ./helpers { Sketch, board_of, patch, sketched_board, visit }
 
 // A balsam patch of 400 m², as it stands in the season after these.
 fn next_season(letters: Str) -> Status {
@@ -62,4 +62,34 @@ test "the count is full, and clearing is offered, from the last empty season of 
     status = next_season(letters)
     (status.seasons_counted(), status.offers_clearing())
   }) == [(1, false), (0, false), (1, false), (2, true), (2, true), (2, true), (0, false)]
+}
+
+test "for the column, seed, clearing and warnings, a part counts as plants left standing" (
+  sketches: List<Sketch>,
+  month: Month,
+) {
+  board = sketched_board(sketches, 0)
+  var patches = copy board.stream.patches
+  for edit it in patches {
+    for edit made in it.history.visits {
+      if made.finding is :part(_) { made.finding = :standing }
+    }
+  }
+
+  var left = board_of(patches, season: board.season)
+  for at, it in patches {
+    if it.history.signed_off is not none { left.mark_cleared(left.stream.patches[at].id) }
+    left.set_aside(left.stream.patches[at].id, it.set_aside_in is not none)
+  }
+
+  [with_parts, without] = [board, left].map(
+    it => survey(it).map(
+      status => (
+        (status.stage, status.run, status.has_full_run),
+        (status.is_seeding, status.sources, status.seed_until),
+        status.patch.is_overdue(it.season, month),
+      )
+    )
+  ) else panic("there are two")
+  expect with_parts == without
 }

@@ -5,6 +5,7 @@ h3 { margin: 0 1.5rem 0 0; font-size: 1.05rem; line-height: 1.2; overflow-wrap: 
 .about { color: var(--muted-foreground) }
 .progress { display: flex; flex-wrap: wrap; align-items: center; gap: 0.2rem 0.5rem }
 .run { color: var(--watching); font-weight: 600; font-size: 0.8rem }
+.covered { color: var(--treated); font-weight: 600; font-size: 0.8rem }
 
 .facts { display: grid; gap: 0.2rem; margin: 0; padding: 0; list-style: none }
 .facts li { display: flex; gap: 0.4rem; margin: 0; color: var(--muted-foreground); line-height: 1.3 }

@@ -9,6 +9,7 @@ import ./season_marks { SeasonMarks }
 
 pub view PatchCard(status: Status) {
   live patch = status.patch
+  live covered = @patch.area_covered(state.season)
 
   <article class="patch" aria-label={@patch.name} data-hue={state.hue_of(@patch.species)}>
     <h3>
@@ -26,6 +27,9 @@ pub view PatchCard(status: Status) {
     <p class="progress">
       <SeasonMarks history={@patch.history} now={state.season}/>
       if status.stage == :watching { <span class="run">{words.run_progress(status)}</span> }
+      if @covered > 0 {
+        <span class="covered">"{words.part_of(@covered, @patch.area)} treated"</span>
+      }
     </p>
     <SeedFacts status={status}/>
     <footer>

@@ -4,6 +4,7 @@ import ../rules/board { Board, Details }
 import ../rules/helpers as sketches { details_of, patch, visit }
 import ../rules/history { Finding }
 import ../rules/months { Month, Seeding, span }
+import ../words
 
 with test_tabs
 
@@ -97,6 +98,9 @@ test "any visit ends the warning" {
   tab = open_upper_and_lower(summer)
   wait_until(:july)
   expect shown(tab) == warned
-  for step in ["Log a visit to Upper", each(Finding.all).label, "Save visit"] { tab.click(step) }
+  finding = each<Finding>(:treated, :part(10), :empty, :standing)
+  for step in ["Log a visit to Upper", words.finding(finding)] { tab.click(step) }
+  if finding is :part(area) { tab.type("Area treated in m²", "{area}") }
+  tab.click("Save visit")
   expect tab.count(css(".overdue, dialog")) == 0 and not tab.has_text(css(".stream h2"), "overdue")
 }

@@ -115,8 +115,12 @@ view SeasonLog(patch: Patch) {
 }
 
 view LoggedVisit(patch: Int, visit: Visit) {
+  live extent = if visit.finding is :part(area) { " · {words.area(area)}" } else { "" }
+
   <p>
-    <span>"{visit.month.short}: {visit.finding.label} · {words.hours(visit.hours)}"</span>
+    <span>
+      "{visit.month.short}: {words.finding(visit.finding)}{@extent} · {words.hours(visit.hours)}"
+    </span>
     <button
       class="ghost icon small"
       aria-label="Remove the visit in {visit.month.label} {visit.year}"

@@ -5,22 +5,37 @@ import ../rules/board { Board }
 import ../rules/effort
 import ../rules/history { Finding, Hours, Visit, Year }
 import ../rules/months { Month, has_seeded_by, onset }
+import ../rules/patch { Area, Patch }
 import ../rules/survey { Status, survey }
 import ../state
 import ../words
 import ./form_dialog { FormDialog }
 
+// A part's area has a field of its own, so the one here only stands in for it.
+const choices: List<Finding> = [:treated, :part(1), :empty, :standing]
+
+const area_wanted =
+  "Give the area in whole m², at least 1. If it's finished, choose \"Treated the plants\"."
+
 pub view VisitForm(status: Status, expected: Finding) {
-  var finding = expected
+  var choice: Finding = if expected is :part(_) { :part(1) } else { expected }
+  var area: Area? = if expected is :part(planned) { planned } else { none }
   var year: Year = state.season
   var month = status.patch.history.next_visit_month(state.season, state.month)
   var hours: Hours? = estimate(status, expected)
   var has_own_hours = false
   var problem: Text? = none
 
+  live finding: Finding? = if @choice is :part(_) {
+    @area.map(it => Finding.part(it))
+  } else {
+    @choice
+  }
+
   // The hours make no difference to a visit's effect, and are added as it's saved.
-  live visit = Visit { id: 0, year: @year, month: @month, finding: @finding, hours: 0 }
-  live outcome = effect(state.board, status, @visit)
+  live visit =
+    @finding.map(finding => Visit { id: 0, year: @year, month: @month, finding, hours: 0 })
+  live outcome = @visit.map(made => effect(state.board, status, made)) else area_wanted
 
   task forget_the_problem {
     restart on @visit
@@ -29,17 +44,22 @@ pub view VisitForm(status: Status, expected: Finding) {
   }
 
   fn choose(next: Finding) {
-    @finding = next
+    @choice = next
     if not @has_own_hours { @hours = estimate(status, next) }
   }
 
   fn save() {
+    entered = @visit else {
+      @problem = area_wanted
+      return
+    }
+
     spent = @hours else {
       @problem = "Say how many hours it took."
       return
     }
 
-    (id, made) = (status.patch.id, Visit { ..@visit, hours: spent })
+    (id, made) = (status.patch.id, Visit { ..entered, hours: spent })
     state.change(board => board.log_visit(id, made)) catch refusal {
       @problem = words.explain(refusal)
       return
@@ -57,19 +77,22 @@ pub view VisitForm(status: Status, expected: Finding) {
   >
     <fieldset class="findings">
       <legend>"What happened?"</legend>
-      for choice in Finding.all {
+      for place, option in choices key place {
         <label>
           <input
             type="radio"
             name="finding"
-            checked={@finding == choice}
-            autofocus={choice == expected}
-            on.change={choose(choice)}
+            checked={@choice == option}
+            autofocus={words.finding(option) == words.finding(expected)}
+            on.change={choose(option)}
           />
-          {choice.label}
+          {words.finding(option)}
         </label>
       }
     </fieldset>
+    if @choice is :part(_) {
+      <label>"Area treated in m²" <input inputmode="numeric" required value={edit @area}/></label>
+    }
     <div class="fields">
       <label>
         "Season"
@@ -112,11 +135,12 @@ fn effect(take board: Board, before: Status, visit: Visit) -> Text {
     else panic("it was just visited")
   verb = if after.stage == before.stage { "stays in" } else { "moves to" }
   progress = if after.stage == :watching { ", with {words.run_progress(after)}" } else { "" }
-  "{remark(before, visit, after.patch.seeded_in(visit.year))}The card {verb} {after.stage.label}{progress}."
+  "{remark(before, visit, after.patch)}The card {verb} {after.stage.label}{progress}."
 }
 
-// `has_seeded` is the board's own verdict on that season, with the visit in it.
-fn remark(status: Status, visit: Visit, has_seeded: Bool) -> Text {
+// `visited` has the visit in it, so it gives the board's own verdict on that season.
+fn remark(status: Status, visit: Visit, visited: Patch) -> Text {
+  (has_seeded, covered) = (visited.seeded_in(visit.year), visited.area_covered(visit.year))
   seeding = status.patch.seeding
   season = status.patch.history.season(visit.year)
   match visit.finding {
@@ -130,7 +154,8 @@ fn remark(status: Status, visit: Visit, has_seeded: Bool) -> Text {
       "It had plants in {visit.year}, so that can't count as an empty season. "
     :empty if season == :empty => "{visit.year} has been counted already. "
     :empty => ""
-    :standing if has_seeded => "Plants that are left will set seed. "
-    :standing => "They were treated in time, later in {visit.year}. "
+    :part(_) if covered > 0 => "That makes {words.part_of(covered, visited.area)} in {visit.year}, and the rest will set seed. "
+    :standing | :part(_) if has_seeded => "Plants that are left will set seed. "
+    :standing | :part(_) => "They were treated in time, later in {visit.year}. "
   }
 }
