@@ -89,10 +89,9 @@ fn hours_ahead(board: Board, at: Size) -> List<Int> {
   seasons_of_seed = max(0, board.stream.last_seedfall(at, now) + species.seed_life - now)
   inspection: Int = effort.inspection_hours(patch.area)
   if history.last_known(now).had_plants() {
-    control = effort.seasons_of_control(history, now + 1)
-    treatments: List<Int> = List.filled_by(seasons_of_seed, later => {
-      effort.treatment_hours(patch.area, species.rate, control + later)
-    })
+    ground = effort.ground_at_start_of(patch, now + 1)
+    treatments: List<Int> =
+      List.filled_by(seasons_of_seed, later => { ground.gaining(later).hours(species.rate) })
 
     return treatments + List.filled(species.empty_seasons, inspection)
   }

@@ -3,7 +3,7 @@ import ./board { Board }
 import ./effort { Estimate }
 import ./history { Finding, Stage, Year, full_run_clears }
 import ./months { Month }
-import ./patch { Patch }
+import ./patch { Area, Patch }
 import ./species { Species }
 
 // The cases are in the order that they're given hours. Inspections come first, since they're quick
@@ -193,12 +193,14 @@ pub fn Status.is_resupplied(self) -> Bool { not @sources.is_empty() }
 // Whether no plants were left at the last look, so that fresh seed would undo finished work.
 pub fn Status.is_finished(self) -> Bool { @stage is :watching | :cleared }
 
-// The hours that treating the patch would take in the open season.
+// The hours that finishing the patch would take in the open season.
 pub fn Status.treatment_hours(self, now: Year) -> Estimate {
-  history = @patch.history
-  is_second_pass = history.visits.any(visit => visit.year == now and visit.finding == :treated)
-  control = effort.seasons_of_control(history, now) + (if is_second_pass { 1 } else { 0 })
-  effort.treatment_hours(@patch.area, @species.rate, control)
+  effort.ground_left(@patch, now).hours(@species.rate)
+}
+
+// The hours for the next `area` square meters in that season, or for as many as are left.
+pub fn Status.part_hours(self, area: Area, year: Year) -> Estimate {
+  effort.ground_left(@patch, year).split(area).0.hours(@species.rate)
 }
 
 pub fn Status.hours_for(self, work: Work, now: Year) -> Estimate {

@@ -22,7 +22,7 @@ pub view VisitForm(status: Status, expected: Finding) {
   var area: Area? = if expected is :part(planned) { planned } else { none }
   var year: Year = state.season
   var month = status.patch.history.next_visit_month(state.season, state.month)
-  var hours: Hours? = estimate(status, expected)
+  var hours: Hours? = estimate(status, expected, state.season)
   var has_own_hours = false
   var problem: Text? = none
 
@@ -43,9 +43,15 @@ pub view VisitForm(status: Status, expected: Finding) {
     @problem = none
   }
 
+  fn follow_estimate() {
+    if not @has_own_hours {
+      @hours = if @finding is some(finding) { estimate(status, finding, @year) } else { none }
+    }
+  }
+
   fn choose(next: Finding) {
     @choice = next
-    if not @has_own_hours { @hours = estimate(status, next) }
+    follow_estimate()
   }
 
   fn save() {
@@ -91,12 +97,15 @@ pub view VisitForm(status: Status, expected: Finding) {
       }
     </fieldset>
     if @choice is :part(_) {
-      <label>"Area treated in m²" <input inputmode="numeric" required value={edit @area}/></label>
+      <label>
+        "Area treated in m²"
+        <input inputmode="numeric" required value={edit @area} on.input={follow_estimate()}/>
+      </label>
     }
     <div class="fields">
       <label>
         "Season"
-        <select value={edit @year}>
+        <select value={edit @year} on.change={follow_estimate()}>
           for choice in reverse status.patch.history.found_in..=state.season {
             <option value="{choice}">"{choice}"</option>
           }
@@ -117,15 +126,13 @@ pub view VisitForm(status: Status, expected: Finding) {
   </FormDialog>
 }
 
-fn estimate(status: Status, finding: Finding) -> Hours? {
-  is_treatment = finding == :treated
-  Hours.of(
-    if is_treatment {
-      status.treatment_hours(state.season)
-    } else {
-      effort.inspection_hours(status.patch.area)
-    }
-  )
+// A part takes up where its own season's parts left off.
+fn estimate(status: Status, finding: Finding, year: Year) -> Hours? {
+  Hours.of(match finding {
+    :treated => status.treatment_hours(state.season)
+    :part(area) => status.part_hours(area, year)
+    :empty | :standing => effort.inspection_hours(status.patch.area)
+  })
 }
 
 // Tries the visit on a copy of the board, and describes what comes of it.

@@ -119,3 +119,20 @@ test "a part takes any card back to Found, and its season can't be empty" with t
   tab.click("Move to Cleared")
   expect column(tab, "cleared") == ["Schoolhouse bank"]
 }
+
+test "the form's hours are for the ground that's left, or for the part that's entered"
+    with test_tabs {
+  tab = open_with_two_parts()
+  tab.click("Log a visit to Beaver pond")
+  expect tab.is_checked("Treated the plants") and tab.value("Hours spent") == "7"
+  tab.click("Treated part of it")
+  expect tab.value("Hours spent") == ""
+  tab.type("Area treated in m²", "110")
+  expect tab.value("Hours spent") == "5"
+  tab.type("Season", "2026")
+  tab.type("Area treated in m²", "500")
+  expect tab.value("Hours spent") == "20"
+  tab.type("Hours spent", "9")
+  tab.type("Area treated in m²", "50")
+  expect tab.value("Hours spent") == "9"
+}
