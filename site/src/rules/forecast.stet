@@ -80,7 +80,9 @@ fn outruns_treatment(board: Board, at: Size) -> Bool {
 
 fn is_under_way(board: Board, at: Size) -> Bool {
   history = board.stream.patches[at].history
-  history.was_treated_before(board.season + 1) or history.last_known(board.season) == :empty
+  history.was_treated_before(board.season + 1)
+    or history.has_had_a_part()
+    or history.last_known(board.season) == :empty
 }
 
 fn hours_ahead(board: Board, at: Size) -> List<Int> {

@@ -234,6 +234,8 @@ pub fn History.was_treated_before(self, year: Int) -> Bool {
   @visits.any(visit => visit.year < year and visit.finding == :treated)
 }
 
+pub fn History.has_had_a_part(self) -> Bool { @visits.any(visit => visit.finding is :part(_)) }
+
 // What a season's parts add up to, from its last full treatment if it has one.
 pub fn History.area_in_parts(self, year: Int) -> Int {
   var total = 0

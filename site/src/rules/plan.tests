@@ -19,6 +19,22 @@ test "follow-ups are given hours before new starts" {
   expect proposed(board_of(patches, season: 2022, hours: 16)) == ["Patch 3 inspection 1"]
 }
 
+test "carrying on gets hours after spot checks, and before new starts" {
+  patches = [patch(1, area: 25), patch(2, "-P"), patch(3, "LEEE", species: 2)]
+  expect proposed(board_of(patches, season: 2024, hours: 18))
+    == ["Patch 1 start 1", "Patch 2 carry_on 16", "Patch 3 spot_check 1"]
+  short = board_of(patches, season: 2024, hours: 16)
+  expect proposed(short) == ["Patch 3 spot_check 1"]
+    and holds(short) == [:too_long, :follow_ups_first]
+}
+
+test "a start waits until the patch above it is finished, and not just begun" {
+  var board = board_of([patch(1, "P", to: [2]), patch(2, area: 25)])
+  expect proposed(board) == ["Patch 1 carry_on 12", "Patch 2 start 1"]
+  board.set_aside(id_of(board, 1), true)
+  expect proposed(board).is_empty() and holds(board) == [:upstream(0)]
+}
+
 test "nothing is started while a follow-up goes without, unless that's set aside" {
   var board = board_of([patch(1, area: 50), patch(2, "T")], season: 2021, hours: 7)
   expect proposed(board).is_empty() and holds(board) == [:too_long, :follow_ups_first]

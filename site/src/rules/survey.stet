@@ -12,6 +12,7 @@ pub table Work | label: Str   | is_treatment: Bool {
   inspection   | "Inspection" | false
   follow_up    | "Re-treat"   | true
   spot_check   | "Spot check" | false
+  carry_on     | "Carry on"   | true
   start        | "New start"  | true
 }
 
@@ -95,8 +96,9 @@ pub spec fn Status.has_true_work(self, now: Year) -> Bool {
   has_seed = @seed_until >= now
   if history.was_seen_to(now) { return @due is none }
   if @patch.is_source(now) {
-    was_started = any visit in history.visits { visit.finding == :treated }
-    return if was_started { @due == :follow_up } else { @due == :start }
+    if any visit in history.visits { visit.finding == :treated } { return @due == :follow_up }
+    was_started = any visit in history.visits { visit.finding is :part(_) }
+    return if was_started { @due == :carry_on } else { @due == :start }
   }
 
   if history.is_presumed_to_have_plants(now) and has_seed { return @due == :follow_up }
@@ -155,7 +157,8 @@ fn work_due(patch: Patch, now: Year, has_full_run: Bool, has_seed: Bool) -> Work
   history = patch.history
   if history.season(now) is :treated(_) | :empty { return none }
   if patch.is_seeding(now) {
-    return if history.was_treated_before(now + 1) { :follow_up } else { :start }
+    if history.was_treated_before(now + 1) { return :follow_up }
+    return if history.has_had_a_part() { :carry_on } else { :start }
   }
 
   if history.last_known(now).had_plants() {

@@ -34,6 +34,9 @@ test "what's due follows from the history" {
   expect next_season("S").due == :start
   expect next_season("T").due == :follow_up
   expect next_season("TES").due == :follow_up
+  expect ["P", "P-", "PES"].all(letters => next_season(letters).due == :carry_on)
+  expect ["TP", "PT", "PTS"].all(letters => next_season(letters).due == :follow_up)
+  expect next_season("PE").due == :inspection
   expect next_season("TT").due == :inspection
   expect next_season("TE").due == :inspection
   expect next_season("TE-").due == :inspection

@@ -2,8 +2,8 @@ import json
 import test_tabs { BrowserTab, css, open_tab, role, wait }
 import ../example { example_board }
 import ../helpers {
-  close_season, enter_patch, last_undo_toast, link, log_visit, open_board, open_file, open_plan,
-  pick, set_hours, wait_until,
+  close_season, enter_patch, last_undo_toast, link, log_part, log_visit, open_board, open_file,
+  open_plan, pick, set_hours, wait_until,
 }
 import ../rules/forecast { forecast }
 import ../rules/helpers as sketches { Sketch, sketched_board }
@@ -107,6 +107,46 @@ test "work that's logged uses up hours, even when it runs over" {
   expect tab.is_visible(
     "The visits that are logged took 5 h more than the season has, so nothing more is proposed."
   )
+}
+
+// The text of each element that matches the selector, in one patch's row of the work order.
+fn in_job(tab: BrowserTab, name: Str, selector: Str) -> List<Text> {
+  tab.texts(css(".proposed li:has([aria-label='Open {name}']) :is({selector})"))
+}
+
+test "a patch that has had parts is carried on, over the ground that's left" {
+  tab = open_plan()
+  log_part(tab, "Beaver pond", "150", hours: "6")
+  expect in_job(tab, "Beaver pond", ".work, .done")
+    == ["Carry on · 19 h", "Start after the 150 m² done so far."]
+  expect shares(tab) == ["6 h", "37 h", "21 h", "16 h"]
+  log_part(tab, "Beaver pond", "300", hours: "12")
+  expect in_job(tab, "Beaver pond", ".work") == ["Carry on · 7 h"]
+
+  match each("a third part", "one part fewer", "a smaller patch") {
+    "a third part" => {
+      log_part(tab, "Beaver pond", "169")
+      expect in_job(tab, "Beaver pond", ".work") == ["Carry on · 1 h"]
+    }
+    "one part fewer" => {
+      tab.click("Open Beaver pond")
+      tab.click(css(".log li:first-child p:first-child button"))
+      expect in_job(tab, "Beaver pond", ".work") == ["Carry on · 13 h"]
+    }
+    else => {
+      tab.click("Open Beaver pond")
+      tab.press_in("Edit patch", "enter")
+      tab.type("Size in m²", "400")
+      tab.click("Save patch")
+      expect in_job(tab, "Beaver pond", ".work") == ["Carry on · 1 h"]
+    }
+  }
+}
+
+test "a patch that has been treated before is re-treated after a part" {
+  tab = open_plan()
+  log_part(tab, "Old mill race", "200")
+  expect in_job(tab, "Old mill race", ".work") == ["Re-treat · 4 h"]
 }
 
 // The example with 50 h, of which 25 have been worked at Beaver pond, whose sheet is open.

@@ -52,6 +52,7 @@ pub view WaitingList() {
 view JobRow(job: Job, place: Int?, note: Str) {
   live status = state.statuses[job.at]
   live patch = @status.patch
+  live covered = @patch.area_covered(state.season)
 
   <li data-hue={state.hue_of(@patch.species)} data-work={job.work.name}>
     if place is some(number) { <span class="place">"{number}"</span> }
@@ -69,6 +70,9 @@ view JobRow(job: Job, place: Int?, note: Str) {
       <p class="muted">
         <span class="species-dot"></span>"{@status.species.name} · {words.area(@patch.area)}"
       </p>
+      if @covered > 0 {
+        <p class="done">"Start after the {words.area(@covered)} done so far."</p>
+      }
       <p class="note">{note}</p>
       if not job.work.is_treatment {
         <p class="look">{when_to_look(@status.species.growing)}</p>
@@ -141,8 +145,9 @@ fn purpose(job: Job) -> Text {
   match job.work {
     :inspection => "If it's empty, that makes {status.run + 1} of {status.species.empty_seasons}."
     :spot_check => "It's had its run, but seed may come up until {status.seed_until}."
-    :start | :follow_up if not below.is_empty() => "Protects {words.names(below)}."
+    :start | :carry_on | :follow_up if not below.is_empty() => "Protects {words.names(below)}."
     :follow_up => "Seedlings may come up until {status.seed_until}."
+    :carry_on => "It sets seed until it's finished."
     :start => "Nothing upstream is left untreated."
   }
 }
