@@ -60,6 +60,11 @@ pub fn set_aside(id: Int, is_aside: Bool) {
   apply(news, board => board.set_aside(id, is_aside))
 }
 
+pub fn work_in_stages(id: Int) {
+  name = state.board.patch(id)?.name else return
+  apply("{name} can be worked in stages.", board => board.work_in_stages(id))
+}
+
 pub fn remove_patch(id: Int) {
   patch = copy (state.board.patch(id) else return)
   worked = hours_in(patch.history.visits, state.season)

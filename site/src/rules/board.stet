@@ -53,6 +53,7 @@ pub data Details {
   upstream: List<Int> = [],
   downstream: List<Int> = [],
   notes: Text = "",
+  is_staged: Bool = false,
 }
 
 // Reads a saved board. A file may have been edited by hand, so it's tested against Board's claims.
@@ -188,9 +189,19 @@ pub fn Board.save_patch(edit self, existing: Int?, details: Details) -> Int {
 
 // What a patch's form starts with.
 pub fn Board.details_of(self, patch: Patch) -> Details {
-  Patch { id, name, species, area, seeding, downstream, notes, history, .. } = patch
+  Patch { id, name, species, area, seeding, downstream, notes, history, is_staged, .. } = patch
   upstream = @stream.linked_to(id).sorted()
-  Details { name, species, area, seeding, found_in: history.found_in, upstream, downstream, notes }
+  Details {
+    name,
+    species,
+    area,
+    seeding,
+    found_in: history.found_in,
+    upstream,
+    downstream,
+    notes,
+    is_staged,
+  }
 }
 
 // A form saves all its fields, so it would take back any change that was made since it was `shown`.
@@ -234,6 +245,7 @@ spec fn is_as_saved(before: Stream, id: Int, details: Details, patch: Patch) -> 
   (patch.name, patch.species, patch.area, patch.seeding, patch.history.found_in)
       == (details.name, details.species, details.area, details.seeding, details.found_in)
     and patch.notes == details.notes
+    and patch.is_staged == details.is_staged
     and if before.has_patch(id) {
       any was in before.patches {
         was.id == id
@@ -257,13 +269,13 @@ fn new_patch(id: Int, details: Details) -> Patch {
 }
 
 fn revised(patch: Patch, details: Details) -> Patch {
-  Details { name, species, area, seeding, found_in, downstream, notes, .. } = details
+  Details { name, species, area, seeding, found_in, downstream, notes, is_staged, .. } = details
   if patch.history.visits.map(visit => visit.year).min() is some(first) and first < found_in {
     fail Refusal.found_after_visit(first)
   }
 
   history = History { ..patch.history, found_in }
-  Patch { ..patch, name, species, area, seeding, downstream, notes, history }
+  Patch { ..patch, name, species, area, seeding, downstream, notes, history, is_staged }
 }
 
 // Links just these patches to the one that has this id.
@@ -452,6 +464,17 @@ pub fn Board.set_aside(edit self, id: Int, is_aside: Bool) {
   claim @keeps_hours_of(old self)
 
   @stream.set_aside(@position_of(id), if is_aside { some(@season) } else { none })
+}
+
+// The mark is taken off on the patch's form.
+pub fn Board.work_in_stages(edit self, id: Int) {
+  claim @keeps_hours_of(old self)
+  claim @stream.patches.size == old @stream.patches.size
+  claim every place, was in old @stream.patches {
+    @stream.patches[place] == Patch { ..was, is_staged: was.is_staged or was.id == id }
+  }
+
+  @stream.mark_staged(@position_of(id))
 }
 
 // Changes the species that has this id, or adds one if there's no id.

@@ -182,6 +182,7 @@ type Change =
   | log(id: u8, years_ago: u8, finding: Finding, hours: u8)
   | remove_last_visit(u8)
   | clear(u8)
+  | stage(u8)
   | add_species(u8)
   | remove_species(u8)
   | close
@@ -207,6 +208,7 @@ fn make(edit board: Board, change: Change) {
     })
     :remove_last_visit(id) => board.remove_visit(some_id(id), last_visit(board, id)?.id else 0)
     :clear(id) => board.mark_cleared(some_id(id))
+    :stage(id) => board.work_in_stages(some_id(id))
     :add_species(name) => board.save_species(none, Species { ..board.species[0], name: "{name}" })
     :remove_species(id) => board.remove_species(id % 8)
     :close => board.close_season(10)

@@ -86,8 +86,8 @@ pub fn board_of(patches: [Patch], season: Year = 2020, hours: Int = 1000) -> Boa
 
 // The patch's details, without its links.
 pub fn details_of(patch: Patch) -> Details {
-  Patch { name, species, area, seeding, .. } = patch
-  Details { name, species, area, seeding, found_in: patch.history.found_in }
+  Patch { name, species, area, seeding, is_staged, .. } = patch
+  Details { name, species, area, seeding, found_in: patch.history.found_in, is_staged }
 }
 
 // The id that a board gave to `patch(number)`.
@@ -107,6 +107,7 @@ pub data Sketch {
   more_visits: List<ExtraVisit>,
   is_found_late: Bool,
   is_signed_off: Bool,
+  is_staged: Bool,
 }
 
 pub data Crop { first: Month, more_months: u8 }
@@ -157,6 +158,7 @@ pub fn sketched_board(sketches: [Sketch], hours: Int) -> Board {
       ..plain,
       seeding: sketched_seeding(sketch.crops),
       history: sketched_history(sketch),
+      is_staged: sketch.is_staged,
     })
   }
 

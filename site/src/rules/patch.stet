@@ -16,6 +16,7 @@ pub data Patch {
   notes: Text = "",
   history: History,
   set_aside_in: Year? = none,  // A season whose plan leaves this patch out.
+  is_staged: Bool = false,     // Whether the plan may propose a part of it.
 }
 
 pub Patch is Json

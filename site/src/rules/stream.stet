@@ -76,6 +76,12 @@ pub fn Stream.set_aside(edit self, at: Size, season: Year?) {
   @patches[at].set_aside_in = season
 }
 
+pub fn Stream.mark_staged(edit self, at: Size) {
+  require at < @patches.size
+
+  @patches[at].is_staged = true
+}
+
 pub spec fn Stream.is_linked(self, from: Int, to: Int) -> Bool {
   0 <= from < @patches.size
     and 0 <= to < @patches.size

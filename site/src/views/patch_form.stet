@@ -30,6 +30,7 @@ pub view PatchForm(saved: Patch?) {
   var upstream_search = ""
   var downstream_search = ""
   var notes: Text = saved?.notes else ""
+  var is_staged: Bool = saved?.is_staged else false
   var problem: Text? = none
 
   fn follow_species() {
@@ -55,6 +56,7 @@ pub view PatchForm(saved: Patch?) {
       upstream: @upstream,
       downstream: @downstream,
       notes: unicode.trim(@notes),
+      is_staged: @is_staged,
     }
   }
 
@@ -123,6 +125,8 @@ pub view PatchForm(saved: Patch?) {
     <small class="muted">
       "Link only the next patches along, of any species. Seed is followed on from there."
     </small>
+    <label><input type="checkbox" checked={edit @is_staged}/>"Work in stages"</label>
+    <small class="muted">"If its treatment doesn't fit, the plan may give a part of it the hours that are left."</small>
     <label>
       "Notes" <textarea placeholder="Access, landowner, method" value={edit @notes}></textarea>
     </label>

@@ -3,7 +3,7 @@ import test_tabs { BrowserTab, css, open_tab, role, wait }
 import ../example { example_board }
 import ../helpers {
   close_season, enter_patch, last_undo_toast, link, log_part, log_visit, open_board, open_file,
-  open_plan, pick, set_hours, wait_until,
+  open_plan, pick, saved_board, set_hours, wait_until,
 }
 import ../rules/forecast { forecast }
 import ../rules/helpers as sketches { Sketch, sketched_board }
@@ -212,6 +212,37 @@ test "the hours that would cover everything that's due include what's set aside"
   tab = open_plan()
   tab.click("Set aside Quarry Road culvert")
   expect tab.texts(css(".enough")) == ["150 h would cover everything that's due."]
+}
+
+fn marked(tab: BrowserTab) -> List<Text> {
+  saved_board(tab).stream.patches.filter(it => it.is_staged).map(it => it.name)
+}
+
+test "a mark is made beside a waiting treatment, and lasts until the form takes it off" {
+  tab = open_plan()
+  expect tab.texts(css(".staging")) == ["Work in stages", "Work in stages"]
+  tab.click("Work in stages at Sycamore bar")
+  expect tab.texts(css(".staging")) == ["Work in stages", "It's marked to be worked in stages."]
+  tab.click("Undo")
+  expect marked(tab).is_empty()
+  tab.click("Redo")
+  close_season(tab, 2027)
+  tab.reload()
+  expect marked(tab) == ["Sycamore bar"]
+
+  for button in ["Open Sycamore bar", "Edit patch"] { tab.click(button) }
+  expect tab.is_checked("Work in stages")
+  for button in ["Work in stages", "Save patch"] { tab.click(button) }
+  expect marked(tab).is_empty()
+}
+
+test "a new patch can be marked on its form, and a waiting inspection offers no mark" {
+  tab = open_plan()
+  enter_patch(tab, "Long bank", "Himalayan balsam", "3000")
+  for button in ["Work in stages", "Save patch"] { tab.click(button) }
+  expect marked(tab) == ["Long bank"]
+  set_hours(tab, "0")
+  expect (tab.count(css(".waiting li")), tab.count(css(".staging"))) == (13, 7)
 }
 
 test "a slide through the hours is undone in one step" {

@@ -73,6 +73,9 @@ test "an older board or backup keeps its clearings, and its species grow all yea
   }
 
   expect column(tab, "cleared") == ["Ford"]
+  for button in ["Open Ford", "Edit patch"] { tab.click(button) }
+  expect not tab.is_checked("Work in stages")
+  for button in ["Cancel", "Close"] { tab.click(button) }
   tab.click("Species and rules")
   expect tab.texts(css("tbody td"))[..3] == ["Himalayan balsam", "all year", "Jul–Oct"]
 }

@@ -10,6 +10,7 @@
 .what p { width: 100%; margin: 0; font-size: 0.85rem }
 h3 { margin: 0; font-size: 1.05rem }
 .work { color: var(--work); font-size: 0.85rem; font-weight: 600 }
+.what .staging { margin-top: 0.25rem }
 .look { color: var(--work) }
 
 .calendar { flex: none }
@@ -23,5 +24,5 @@ h3 { margin: 0; font-size: 1.05rem }
 .buttons { display: grid; gap: 0.15rem; width: 5.6rem; margin-inline-start: auto }
 
 @media print {
-  .buttons, .print { display: none }
+  .buttons, .print, .staging button { display: none }
 }

@@ -3,6 +3,7 @@ import ../dialogs
 import ../moves
 import ../rules/budget { Hold, Job }
 import ../rules/months { Growing, Month, Seeding, describe, has_seeded_by, onset }
+import ../rules/patch { Patch }
 import ../rules/survey { Status, kin_below }
 import ../state
 import ../words
@@ -76,6 +77,8 @@ view JobRow(job: Job, place: Int?, note: Str) {
       <p class="note">{note}</p>
       if not job.work.is_treatment {
         <p class="look">{when_to_look(@status.species.growing)}</p>
+      } else if place is none {
+        <Staging patch={@patch}/>
       }
     </div>
     <Calendar seeding={@patch.seeding}/>
@@ -108,6 +111,18 @@ view JobRow(job: Job, place: Int?, note: Str) {
       }
     </div>
   </li>
+}
+
+view Staging(patch: Patch) {
+  <p class="staging">
+    if patch.is_staged {
+      <span class="muted">"It's marked to be worked in stages."</span>
+    } else {
+      <button class="small" aria-label="Work in stages at {patch.name}" on.click={moves.work_in_stages(patch.id)}>
+        "Work in stages"
+      </button>
+    }
+  </p>
 }
 
 view Calendar(seeding: Seeding) {
