@@ -1,10 +1,22 @@
 // Divides a season's hours among the jobs that are due.
 import ./effort { Estimate }
+import ./patch { Area }
 import ./survey { Work }
 
 // `at` is the patch's position in the stream. A new start has to wait until each of the patches in
-// `after` is being visited.
-pub data Job { key at: Size, work: Work, hours: Estimate, after: List<Size>, is_aside: Bool }
+// `after` is getting its whole job. If a job has a `part`, its hours are for just that.
+pub data Job {
+  key at: Size,
+  work: Work,
+  hours: Estimate,
+  after: List<Size>,
+  is_aside: Bool,
+  part: Part? = none,
+}
+
+pub data Part { area: Area, hours_to_finish: Estimate }
+
+pub fn Job.hours_to_finish(self) -> Estimate { @part?.hours_to_finish else @hours }
 
 // Why a job got no hours.
 pub type Hold = upstream(Size) | follow_ups_first | too_long

@@ -53,14 +53,15 @@ pub fn forecast(board: Board, plan: Plan, month: Month) -> Forecast {
 pub fn carry_out(edit board: Board, job: Job, month: Month) {
   patch = copy board.stream.patches[job.at]
   (finding, made_in) = if job.work.is_treatment {
-    (Finding.treated, patch.history.next_visit_month(board.season, month))
+    treatment: Finding = if job.part is some(part) { :part(part.area) } else { :treated }
+    (treatment, patch.history.next_visit_month(board.season, month))
   } else {
     (Finding.empty, board.species_of(patch).growing[0])
   }
 
   visit = Visit { id: 0, year: board.season, month: made_in, finding, hours: 0 }
   board.log_visit(patch.id, visit) catch _ {
-    panic("a patch on the board can be visited in the open season")
+    panic("a patch on the board can be visited in the open season, and a part leaves some of it")
   }
 }
 

@@ -43,6 +43,7 @@ pub fn patch(
   to: List<Int> = [],
   area: Int = 400,
   seeding: Seeding = summer,
+  is_staged: Bool = false,
 ) -> Patch {
   Patch {
     id,
@@ -52,6 +53,7 @@ pub fn patch(
     seeding,
     downstream: to,
     history: seasons(letters),
+    is_staged,
   }
 }
 

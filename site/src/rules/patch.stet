@@ -25,6 +25,8 @@ pub Patch is Json
 // 1 m² is left, since only a full treatment finishes a patch.
 pub fn Patch.area_covered(self, year: Int) -> Int { min(@history.area_in_parts(year), @area - 1) }
 
+pub fn Patch.area_left(self, year: Int) -> Area { @area - @area_covered(year) }
+
 // The last plants of the season were treated before their seed, and none were seen while it fell.
 pub spec fn Patch.was_treated_in_time(self, year: Int) -> Bool {
   (any month: Month {

@@ -3,6 +3,7 @@ import ./board { Board }
 import ./budget { Division, Job, Waiting, divide, total_hours, treats, visits, is_upstream_first }
 import ./history { Year }
 import ./months { onset }
+import ./stages { with_a_part }
 import ./stream { flows_on }
 import ./survey { Status, Work, is_survey_of, kin_below, survey }
 
@@ -20,9 +21,9 @@ pub fn Plan.new_start_hours(self) -> Int { total_hours(@jobs.filter(job => job.w
 
 pub fn Plan.follow_up_hours(self) -> Int { total_hours(@jobs) - @new_start_hours() }
 
-// What the season needs for the work that's been done, and all that's still due.
+// What the season needs for the work that's been done, and to finish all that's still due.
 pub fn Plan.needed(self) -> Int {
-  @logged + total_hours(@jobs + @waiting.map(it => it.job) + @set_aside)
+  @logged + (@jobs + @waiting.map(it => it.job) + @set_aside).sum(job => job.hours_to_finish())
 }
 
 // This is negative only if more hours have been logged than the season has.
@@ -68,7 +69,9 @@ pub fn plan_season(board: Board) -> Plan {
   ranked = by_priority(statuses, due.filter(job => not job.is_aside))
   prove every job in ranked { is_job_of(statuses, now, job) }
   proof ranks_upstream_first(board, statuses, ranked)
-  division = divide(ranked, board.hours - used)
+  whole = divide(ranked, board.hours - used)
+  division =
+    with_a_part(statuses, board.season, whole, board.hours - used - total_hours(whole.funded))
   jobs = in_field_order(statuses, division.funded)
 
   spec divided = division

@@ -79,7 +79,7 @@ test "a patch that needs no visit doesn't bring its species forward" {
     == ["Patch 3 start 24", "Patch 2 start 80"]
 }
 
-test "each due job is listed once, and waits only on a patch that isn't in the plan" (
+test "each due job is listed once, and waits only on a patch that the plan doesn't finish" (
   sketches: List<Sketch>,
   hours: u8,
 ) {
@@ -91,7 +91,9 @@ test "each due job is listed once, and waits only on a patch that isn't in the p
   }
 
   for left in plan.waiting {
-    if left.hold is :upstream(above) { expect not visits(plan.jobs, above) }
+    if left.hold is :upstream(above) {
+      expect not plan.jobs.any(job => job.at == above and job.part is none)
+    }
   }
 }
 

@@ -59,7 +59,10 @@ view PlanNote(id: Int) {
   live at = state.board.stream.position_of(id)
 
   if state.plan.jobs.first_where(job => job.at == @at) is some(job) {
-    <span class="planned">"{job.work.label} · {words.hours(job.hours)}"</span>
+    <span class="planned">
+      <span>"{job.work.label} · {words.hours(job.hours)}"</span>
+      if job.part is some(part) { <span class="muted">" for {words.area(part.area)}"</span> }
+    </span>
   } else if state.plan.waiting.any(left => left.job.at == @at) {
     <span class="planned muted">"Waiting"</span>
   } else if state.plan.set_aside.any(job => job.at == @at) {

@@ -2,8 +2,8 @@ import json
 import test_tabs { BrowserTab, css, open_tab, role, wait }
 import ../example { example_board }
 import ../helpers {
-  close_season, enter_patch, last_undo_toast, link, log_part, log_visit, open_board, open_file,
-  open_plan, pick, saved_board, set_hours, wait_until,
+  close_season, enter_patch, last_undo_toast, link, log_part, log_visit, on_card, open_board,
+  open_file, open_plan, pick, saved_board, set_hours, wait_until,
 }
 import ../rules/forecast { forecast }
 import ../rules/helpers as sketches { Sketch, sketched_board }
@@ -243,6 +243,58 @@ test "a new patch can be marked on its form, and a waiting inspection offers no 
   expect marked(tab) == ["Long bank"]
   set_hours(tab, "0")
   expect (tab.count(css(".waiting li")), tab.count(css(".staging"))) == (13, 7)
+}
+
+test "a marked treatment gets the hours that are left, unless it waits for another reason" {
+  tab = open_plan()
+  tab.click("Work in stages at Sycamore bar")
+  expect shares(tab) == ["0 h", "18 h", "46 h", "16 h"]
+  tab.click("Work in stages at Quarry Road culvert")
+  pick(tab, "Back up or open a file")
+  tab.click("Download a backup")
+
+  other = open_tab("/", browser: "laptop")
+  pick(other, "Back up or open a file")
+  open_file(other, tab.downloads()[0].body)
+  other.click("Replace it")
+  expect on_card(other, "Quarry Road culvert", ".planned") == ["New start · 16 h for 80 m²"]
+  other.click("Season plan")
+  for it in [tab, other] {
+    expect in_job(it, "Quarry Road culvert", ".work, p")
+      == ["New start · 16 h", "Japanese knotweed · 80 of 340 m²", "The rest will still set seed"]
+    expect shares(it) == ["0 h", "18 h", "62 h", "0 h"]
+    expect it.texts(css(".waiting h3, .waiting .note"))
+      == ["Sycamore bar", "Quarry Road culvert would reseed it, so that has to be treated first."]
+    expect it.texts(css(".enough")) == ["150 h would cover everything that's due."]
+  }
+}
+
+test "whole jobs get hours before a part does" {
+  tab = open_plan()
+  tab.click("Work in stages at Quarry Road culvert")
+  set_hours(tab, "110")
+  expect in_job(tab, "Quarry Road culvert", ".work, p.muted")
+    == ["New start · 46 h", "Japanese knotweed · 230 of 340 m²"]
+  expect new_starts(tab).has("Trailhead ditch")
+  set_hours(tab, "111")
+  expect in_job(tab, "Quarry Road culvert", ".work, p.muted")
+    == ["New start · 68 h", "Japanese knotweed · 340 m²"]
+  expect tab.count(css(".partial")) == 0
+  expect tab.texts(css(".waiting h3")) == ["Sycamore bar", "Trailhead ditch"]
+}
+
+test "a part's row logs that part, with its hours" {
+  tab = open_plan()
+  tab.click("Work in stages at Quarry Road culvert")
+  tab.click("Log a visit to Quarry Road culvert")
+  expect tab.is_checked("Treated part of it")
+  expect (tab.value("Area treated in m²"), tab.value("Hours spent")) == ("80", "16")
+  tab.click("Treated the plants")
+  expect tab.value("Hours spent") == "68"
+  for button in ["Treated part of it", "Save visit"] { tab.click(button) }
+  expect shares(tab)[0] == "16 h"
+  tab.click("Board")
+  expect on_card(tab, "Quarry Road culvert", ".covered") == ["80 of 340 m² treated"]
 }
 
 test "a slide through the hours is undone in one step" {

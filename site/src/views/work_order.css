@@ -11,6 +11,7 @@
 h3 { margin: 0; font-size: 1.05rem }
 .work { color: var(--work); font-size: 0.85rem; font-weight: 600 }
 .what .staging { margin-top: 0.25rem }
+.partial { color: var(--seed-text) }
 .look { color: var(--work) }
 
 .calendar { flex: none }

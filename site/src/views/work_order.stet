@@ -2,6 +2,7 @@
 import ../dialogs
 import ../moves
 import ../rules/budget { Hold, Job }
+import ../rules/history { Finding }
 import ../rules/months { Growing, Month, Seeding, describe, has_seeded_by, onset }
 import ../rules/patch { Patch }
 import ../rules/survey { Status, kin_below }
@@ -53,6 +54,8 @@ pub view WaitingList() {
 view JobRow(job: Job, place: Int?, note: Str) {
   live status = state.statuses[job.at]
   live patch = @status.patch
+  live extent = if job.part is some(part) { words.part_of(part.area, @patch.area) } else { words.area(@patch.area) }
+  live finding: Finding = if job.part is some(part) { :part(part.area) } else { @status.likely_finding() }
   live covered = @patch.area_covered(state.season)
 
   <li data-hue={state.hue_of(@patch.species)} data-work={job.work.name}>
@@ -69,12 +72,12 @@ view JobRow(job: Job, place: Int?, note: Str) {
       </h3>
       <span class="work">"{job.work.label} · {words.hours(job.hours)}"</span>
       <p class="muted">
-        <span class="species-dot"></span>"{@status.species.name} · {words.area(@patch.area)}"
+        <span class="species-dot"></span>"{@status.species.name} · {@extent}"
       </p>
       if @covered > 0 {
         <p class="done">"Start after the {words.area(@covered)} done so far."</p>
       }
-      <p class="note">{note}</p>
+      <p class="note" class.partial={job.part is not none}>{note}</p>
       if not job.work.is_treatment {
         <p class="look">{when_to_look(@status.species.growing)}</p>
       } else if place is none {
@@ -87,7 +90,7 @@ view JobRow(job: Job, place: Int?, note: Str) {
         <button
           class="small"
           aria-label="Log a visit to {@patch.name}"
-          on.click={dialogs.open(:visit(@patch.id, @status.likely_finding()))}
+          on.click={dialogs.open(:visit(@patch.id, @finding))}
         >
           "Log visit"
         </button>
@@ -155,6 +158,7 @@ fn when_to_look(growing: Growing) -> Text {
 }
 
 fn purpose(job: Job) -> Text {
+  if job.part is not none { return "The rest will still set seed" }
   status = state.statuses[job.at]
   below = kin_below(state.statuses, job.at).map(it => it.patch.name)
   match job.work {

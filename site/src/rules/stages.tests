@@ -1,0 +1,104 @@
+import ./board { Board, Details }
+import ./budget { Hold }
+import ./forecast { carry_out }
+import ./helpers { Sketch, board_of, details_of, id_of, patch, sketched_board, visit }
+import ./months { Month }
+import ./plan { plan_season }
+import ./species { Species }
+import ./survey { survey }
+
+// Each proposed job, such as "Patch 1 start 16", or "Patch 1 start 4 for 100" if it's a part.
+fn proposed(board: Board) -> List<Text> {
+  plan_season(board).jobs.map(job => {
+    extent = if job.part is some(part) { " for {part.area}" } else { "" }
+    "{board.stream.patches[job.at].name} {job.work.name} {job.hours}{extent}"
+  })
+}
+
+fn holds(board: Board) -> List<Hold> { plan_season(board).waiting.map(it => it.hold) }
+
+fn follow_the_plan(edit board: Board) {
+  for job in plan_season(board).jobs { carry_out(edit board, job, :may) }
+  board.close_season(board.hours)
+}
+
+fn big_above_small() -> Board {
+  board_of([patch(1, to: [2], area: 3000, is_staged: true), patch(2, area: 50)], hours: 50)
+}
+
+test "a patch that's too big for a season is won over several, while the one below waits" {
+  var board = big_above_small()
+  for part in ["start 50 for 1250", "carry_on 50 for 1875", "carry_on 50 for 2500"] {
+    expect proposed(board) == ["Patch 1 {part}"] and holds(board) == [:upstream(0)]
+    follow_the_plan(edit board)
+  }
+
+  expect proposed(board) == ["Patch 1 carry_on 45", "Patch 2 start 2"]
+}
+
+test "a season with no visit loses the ground that a part gained" {
+  var board = big_above_small()
+  follow_the_plan(edit board)
+  board.close_season(50)
+  expect proposed(board) == ["Patch 1 carry_on 50 for 1250"]
+}
+
+test "a follow-up that gets only a part still holds up new starts, unless it's set aside" {
+  var board =
+    board_of([patch(1, "T", area: 1000), patch(2, species: 2, area: 50)], season: 2021, hours: 12)
+  expect proposed(board).is_empty()
+  board.work_in_stages(id_of(board, 1))
+  expect proposed(board) == ["Patch 1 follow_up 12 for 600"] and holds(board) == [:follow_ups_first]
+  board.set_aside(id_of(board, 1), true)
+  expect proposed(board) == ["Patch 2 start 3"]
+}
+
+test "the part goes to the first marked treatment of which a square meter fits" {
+  patches = [(1, 50), (2, 500), (3, 500)].map(
+    ((id, area)) => patch(id, species: id, area: area, is_staged: true)
+  )
+  var board = board_of(patches, hours: 9)
+  board.save_species(1, Species { ..board.species[0], rate: 1000 })
+  expect proposed(board) == ["Patch 2 start 9 for 150"] and holds(board) == [:too_long, :too_long]
+}
+
+test "a part takes up after the season's other parts, and no less than inspecting it" {
+  var board = board_of([patch(1, "P", is_staged: true)], season: 2021, hours: 3)
+  board.log_visit(id_of(board, 1), visit(2021, :part(50)))
+  expect proposed(board) == ["Patch 1 carry_on 3 for 100"]
+  worn = board_of([patch(1, "TTTTTTTS", area: 5000, is_staged: true)], season: 2027, hours: 3)
+  expect proposed(worn) == ["Patch 1 follow_up 3 for 1500"]
+}
+
+fn unmarked(take board: Board) -> Board {
+  for it in copy board.stream.patches {
+    _ = board.save_patch(it.id, Details { ..board.details_of(it), is_staged: false })
+  }
+
+  board
+}
+
+test "marks add at most one part to the plan, which is found by trying every area" (
+  sketches: List<Sketch>,
+  hours: u8,
+) {
+  board = sketched_board(sketches, hours % 64)
+  (plan, plain, statuses) = (plan_season(board), plan_season(unmarked(board)), survey(board))
+  expect plain.jobs.all(job => job.part is none) and plan.needed() == plain.needed()
+  expect plan.jobs.filter(job => job.part is none).sorted_by(job => job.at)
+    == plain.jobs.sorted_by(job => job.at)
+
+  var wanted: (Size, Int)? = none
+  for left in plain.waiting {
+    status = statuses[left.job.at]
+    if wanted is not none or left.hold != :too_long { continue }
+    if not status.patch.is_staged or not status.needs_treatment() { continue }
+    for area in 1..=status.patch.area {
+      if status.part_hours(area, board.season) <= plain.spare() { wanted = (left.job.at, area) }
+    }
+  }
+
+  parts = plan.jobs.filter_map(job => job.part.map(part => (job.at, Int(part.area))))
+  expect parts.size <= 1 and parts.first() == wanted
+  expect plan.waiting == plain.waiting.filter(left => left.job.at != wanted?.0)
+}
