@@ -64,7 +64,8 @@ pub fn commitment(ahead: Commitment, now: Int) -> Text {
     ""
   }
 
-  "{hours(ahead.hours.sum())} over {seasons(span)}, through {now + span}.{caution}"
+  assumed = if ahead.is_unfinished { " This assumes that it's finished in {now + 1}, before it sets seed." } else { "" }
+  "{hours(ahead.hours.sum())} over {seasons(span)}, through {now + span}.{assumed}{caution}"
 }
 
 pub fn explain(refusal: Refusal) -> Text {

@@ -1,5 +1,6 @@
 // The work that this season's plan leaves for later ones. It allows for seedlings as long as buried
-// seed may last, and assumes that from next season on every visit is made, before any seed falls.
+// seed may last, and assumes that from next season on every visit is made in full, before any seed
+// falls.
 import ./board { Board }
 import ./budget { Job }
 import ./effort
@@ -14,6 +15,7 @@ pub data Commitment {
   hours: List<Int>,
   is_open_ended: Bool,     // A patch upstream that nobody has started on will go on reseeding it.
   is_never_in_time: Bool,  // Plants here or upstream seed too early in the year for any treatment.
+  is_unfinished: Bool,     // It's left partly treated, and is taken to be finished next season.
 }
 
 pub data Forecast {
@@ -71,7 +73,8 @@ fn commitment(board: Board, at: Size, is_new: Bool) -> Commitment {
   is_never_in_time =
     outruns_treatment(board, at) or kin.any(above => outruns_treatment(board, above))
   hours = if is_under_way(board, at) { hours_ahead(board, at) } else { [] }
-  Commitment { at, is_new, hours, is_open_ended, is_never_in_time }
+  is_unfinished = board.stream.patches[at].history.is_partly_treated(board.season)
+  Commitment { at, is_new, hours, is_open_ended, is_never_in_time, is_unfinished }
 }
 
 fn outruns_treatment(board: Board, at: Size) -> Bool {

@@ -35,10 +35,28 @@ test "a start that waits isn't in the forecast, but says what it would add" {
       hours: [8, 4, 1, 1],
       is_open_ended: true,
       is_never_in_time: false,
+      is_unfinished: false,
     },
   ]
   expect outlook.if_started.map(it => (it.hours, it.is_open_ended))
     == [([8, 1, 1], false), ([8, 4, 1, 1], true)]
+}
+
+test "a patch that's left partly treated is under way, and seeds this season" {
+  board = board_of([patch(1, "P", to: [2]), patch(2, "T")], hours: 0)
+  expect forecast(board, plan_season(board), :may).commitments
+      .map(it => (it.hours, it.is_new, it.is_unfinished, it.is_open_ended))
+    == [([14, 7, 1, 1], false, true, false), ([8, 4, 1, 1], false, false, false)]
+}
+
+test "a patch is called unfinished until it has been treated in full, or found empty" {
+  expect ["P", "P-", "PS", "TP", "PT", "PTS", "PE", "PES", "TS"].map(letters => {
+    board = board_of([patch(1, letters)], season: 2019 + letters.size, hours: 0)
+    forecast(board, plan_season(board), :may).commitments[0].is_unfinished
+  }) == [true, true, true, true, false, false, false, false, false]
+
+  finished = board_of([patch(1, "P")])
+  expect not forecast(finished, plan_season(finished), :may).commitments[0].is_unfinished
 }
 
 test "a patch that no treatment can be in time for is warned of, as are its kin below" {

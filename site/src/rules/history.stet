@@ -246,6 +246,18 @@ pub fn History.area_in_parts(self, year: Int) -> Int {
   total
 }
 
+// Whether it has had a part, and hasn't been finished or found empty since.
+pub fn History.is_partly_treated(self, now: Year) -> Bool {
+  for year in reverse @found_in..=now {
+    if @area_in_parts(year) > 0 { return true }
+    if @season(year) == :empty or @visits.any(it => it.year == year and it.finding == :treated) {
+      return false
+    }
+  }
+
+  false
+}
+
 // What a new part would be added to. That's nothing, if it's filled in before a full treatment.
 pub fn History.area_to_add_to(self, year: Int, month: Month) -> Int {
   is_finished_later =

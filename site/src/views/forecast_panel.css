@@ -3,7 +3,7 @@
 .key span { display: inline-block; width: 0.65rem; height: 0.65rem; margin-inline: 0.7rem 0.3rem; border-radius: 2px }
 .key span:first-child { margin-inline-start: 0 }
 .summary { margin: 0 }
-.caution { margin: 0.3rem 0 0; font-size: 0.85rem; color: var(--seed-text) }
+.assumed, .caution { margin: 0.3rem 0 0; font-size: 0.85rem; color: var(--seed-text) }
 .small-print { margin: 0; font-size: 0.8rem; color: var(--muted-foreground) }
 
 .chart { display: flex; gap: 0.35rem; margin: 0.8rem 0; padding: 0; overflow-x: auto; list-style: none }

@@ -7,6 +7,7 @@ import ../words
 pub view ForecastPanel() {
   live later = state.outlook.loads(state.season)
   live loads = [this_season()] + @later
+  live unfinished = state.outlook.commitments.filter(it => it.is_unfinished)
   live open_ended = state.outlook.commitments.filter(it => it.is_open_ended)
   live never_in_time = state.outlook.commitments.filter(it => it.is_never_in_time)
   live tallest = max(1, @loads.map(load => load.total()).max() else 0)
@@ -22,6 +23,7 @@ pub view ForecastPanel() {
       </p>
     </header>
     <p class="summary">{summary(@later)}</p>
+    if not @unfinished.is_empty() { <p class="assumed">{assumption(@unfinished)}</p> }
     if not @open_ended.is_empty() {
       <p class="caution">
         "It will take longer at {names_of(@open_ended)}, until upstream is treated."
@@ -43,6 +45,12 @@ pub view ForecastPanel() {
 
 fn names_of(commitments: [Commitment]) -> Text {
   words.names(commitments.map(it => state.name_at(it.at)))
+}
+
+fn assumption(unfinished: [Commitment]) -> Text {
+  names = words.names(unfinished.map(it => state.name_at(it.at)), most: unfinished.size)
+  (verb, sets) = if unfinished.size == 1 { ("is", "it sets") } else { ("are", "they set") }
+  "This assumes that {names} {verb} finished in {state.season + 1}, before {sets} seed."
 }
 
 fn this_season() -> Load {

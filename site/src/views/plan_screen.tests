@@ -325,6 +325,31 @@ test "each new start shows what it commits the stewards to" {
   expect tab.texts(css(".work-ahead p")) == ["11 h over 7 seasons, through 2034."]
 }
 
+test "a start that's a part shows its commitment, and that it's assumed to be finished next season" {
+  tab = open_plan()
+  expect tab.count(css(".assumed")) == 0
+  tab.click("Work in stages at Quarry Road culvert")
+  quarry = ".starts > li:nth-child(2)"
+  expect tab.texts(css("{quarry} :is(h3, p)")) == [
+    "Quarry Road culvert",
+    "16 h now, then 116 h over 7 seasons, through 2034. This assumes that it's finished in 2028, before it sets seed.",
+  ]
+  expect tab.texts(css("{quarry} .ahead li"))
+    == ["60 2028", "30 2029", "15 2030", "8 2031", "1 2032", "1 2033", "1 2034"]
+  expect tab.texts(css(".assumed"))
+    == ["This assumes that Quarry Road culvert is finished in 2028, before it sets seed."]
+}
+
+test "the forecast names every patch that the plan leaves partly treated" {
+  tab = open_plan()
+  for name in ["Beaver pond", "Old mill race", "Trailhead ditch"] { log_part(tab, name, "10") }
+  expect tab.count(css(".assumed")) == 0
+  set_hours(tab, "0")
+  expect tab.texts(css(".assumed")) == [
+    "This assumes that Beaver pond, Old mill race and Trailhead ditch are finished in 2028, before they set seed.",
+  ]
+}
+
 // The work under way after 2027 is the mill's 4, 2, 1, 1, 1, 1, 1, the hollow's 2 for seven
 // seasons, the willow's 1 for two, the canoe launch's 1 for four, and in 2028 the footbridge's 1,
 // the flats' 2 and the schoolhouse's 1.

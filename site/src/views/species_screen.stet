@@ -121,6 +121,12 @@ view Method() {
           "A first treatment goes by the species' rate, and each season of control halves it. An inspection takes an hour for every {area_inspected_in_an_hour} m². Follow-ups get their hours before any new start."
         </dd>
       </div>
+      <div>
+        <dt>"Parts"</dt>
+        <dd>
+          "A patch sets seed until it's finished. If a season ends first, the ground that its parts covered gains a season of control and the rest loses one, so start from the same end each season."
+        </dd>
+      </div>
     </dl>
   </section>
 }
