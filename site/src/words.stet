@@ -29,9 +29,9 @@ pub fn names(all: [Text], most: Int = 2) -> Text {
 }
 
 pub table finding(found: Finding) -> Str {
-  :treated => "Treated the plants"
-  :part(_) => "Treated part of it"
-  :empty => "Inspected, and found none"
+  :treated  => "Treated the plants"
+  :part(_)  => "Treated part of it"
+  :empty    => "Inspected, and found none"
   :standing => "Saw plants, and left them"
 }
 
@@ -64,7 +64,12 @@ pub fn commitment(ahead: Commitment, now: Int) -> Text {
     ""
   }
 
-  assumed = if ahead.is_unfinished { " This assumes that it's finished in {now + 1}, before it sets seed." } else { "" }
+  assumed = if ahead.is_unfinished {
+    " This assumes that it's finished in {now + 1}, before it sets seed."
+  } else {
+    ""
+  }
+
   "{hours(ahead.hours.sum())} over {seasons(span)}, through {now + span}.{assumed}{caution}"
 }
 

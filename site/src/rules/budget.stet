@@ -18,6 +18,10 @@ pub data Part { area: Area, hours_to_finish: Estimate }
 
 pub fn Job.hours_to_finish(self) -> Estimate { @part?.hours_to_finish else @hours }
 
+pub spec fn Job.is_part_of(self, whole: Job) -> Bool {
+  @part is not none and whole == Job { ..self, hours: @hours_to_finish(), part: none }
+}
+
 // Why a job got no hours.
 pub type Hold = upstream(Size) | follow_ups_first | too_long
 
@@ -26,41 +30,37 @@ pub data Division { funded: List<Job> = [], waiting: List<Waiting> = [] }
 
 pub fn total_hours(jobs: [Job]) -> Int { jobs.sum(job => job.hours) }
 
-pub fn visits(jobs: [Job], at: Size) -> Bool {
-  claim result == any job in jobs { job.at == at }
+// Whether the patch gets the whole of the job that's due there.
+pub fn finishes(jobs: [Job], at: Size) -> Bool {
+  claim result == any job in jobs { job.at == at and job.part is none }
 
-  jobs.any(job => job.at == at)
+  jobs.any(job => job.at == at and job.part is none)
 }
 
 pub spec fn treats(jobs: [Job], at: Size) -> Bool {
-  jobs.any(job => job.at == at and job.work.is_treatment)
+  jobs.any(job => job.at == at and job.work.is_treatment and job.part is none)
 }
 
 // Gives hours to the follow-ups and then to the new starts, each in the order given. A job that
 // doesn't fit is passed over, so that a smaller one can use what's left.
 pub fn divide(jobs: [Job], spare: Int) -> Division {
-  proved require is_upstream_first(jobs)
+  proved require is_upstream_first(jobs) and every job in jobs { job.part is none }
   claim result.funded.sum(job => job.hours) <= max(0, spare)
   claim every job in result.funded { jobs.has(job) }
   claim every left in result.waiting { jobs.has(left.job) }
   claim every job in jobs { result.lists(job) }
   claim every at: Size { result.times_listed(at) == jobs.count(job => job.at == at) }
 
-  claim every job in result.funded {
-    every above in job.after { visits(result.funded, above) }
-  }
-
-  // Nothing new is started while earlier work is left to slide back.
-  claim if result.funded.any(job => job.work == :start) {
-    every left in result.waiting { left.job.work == :start }
-  }
-
+  claim result.starts_are_ready()
   claim result.has_true_reasons(spare)
 
   var division = Division {}
   for done, job in jobs {
     invariant every seen in jobs[..done] { seen.work == :start or division.lists(seen) }
     invariant every left in division.waiting { left.hold == :too_long }
+    invariant division.has_no_parts() and division.starts_are_ready()
+    invariant every left in division.waiting { left.job.work != :start }
+    invariant every it in division.funded { it.work != :start }
     invariant every at: Size {
       division.times_listed(at) == jobs[..done].count(it => it.at == at and it.work != :start)
     }
@@ -69,7 +69,8 @@ pub fn divide(jobs: [Job], spare: Int) -> Division {
   }
 
   for done, job in jobs {
-    invariant division.has_true_reasons(spare)
+    invariant division.has_true_reasons(spare) and division.starts_are_ready()
+    invariant division.has_no_parts()
     invariant every left in division.waiting {
       if left.hold is :upstream(above) {
         every later in done..jobs.size { jobs[later].work != :start or jobs[later].at != above }
@@ -109,14 +110,35 @@ pub spec fn Division.times_listed(self, at: Size) -> Int {
   @funded.count(job => job.at == at) + @waiting.count(left => left.job.at == at)
 }
 
+pub spec fn Division.has_no_parts(self) -> Bool {
+  (every job in @funded { job.part is none }) and every left in @waiting { left.job.part is none }
+}
+
+// A follow-up is waiting, or gets only a part.
+pub spec fn is_a_follow_up_short(funded: [Job], waiting: [Waiting]) -> Bool {
+  waiting.any(left => left.job.work != :start)
+    or funded.any(job => job.work != :start and job.part is not none)
+}
+
+// Its patches upstream are seen to, and it isn't started while earlier work is left to slide back.
+pub spec fn Division.is_ready(self, job: Job) -> Bool {
+  (every above in job.after { finishes(@funded, above) })
+    and (job.work != :start or not is_a_follow_up_short(@funded, @waiting))
+}
+
+// That's so of each job that's funded, and each that's only said not to fit.
+pub spec fn Division.starts_are_ready(self) -> Bool {
+  (every job in @funded { @is_ready(job) })
+    and every left in @waiting { left.hold != :too_long or @is_ready(left.job) }
+}
+
 // No job is held without cause, so a plan can't keep within its hours by refusing everything.
 pub spec fn Division.has_true_reasons(self, spare: Int) -> Bool {
   every left in @waiting {
     match left.hold {
       :too_long => left.job.hours + @funded.sum(job => job.hours) > spare
-      :follow_ups_first =>
-        left.job.work == :start and @waiting.any(other => other.job.work != :start)
-      :upstream(above) => left.job.after.has(above) and not visits(@funded, above)
+      :follow_ups_first => left.job.work == :start and is_a_follow_up_short(@funded, @waiting)
+      :upstream(above) => left.job.after.has(above) and not finishes(@funded, above)
     }
   }
 }
@@ -130,7 +152,7 @@ fn Division.offer(edit self, job: Job, spare: Int) {
 }
 
 fn Division.hold_for(self, job: Job, spare: Int) -> Hold? {
-  if job.after.first_where(above => not visits(@funded, above)) is some(above) {
+  if job.after.first_where(above => not finishes(@funded, above)) is some(above) {
     return :upstream(above)
   }
 

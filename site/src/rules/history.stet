@@ -109,6 +109,19 @@ pub spec fn History.is_presumed_to_have_plants(self, year: Int) -> Bool {
   }
 }
 
+// It has had a part, with no full treatment after it, and no later season has been empty.
+pub spec fn History.has_unfinished_part(self, now: Int) -> Bool {
+  any at, visit in @visits {
+    visit.finding is :part(_)
+      and @found_in <= visit.year <= now
+      and (every year in visit.year + 1..=now { not @was_inspected_empty(year) })
+      and every other_at, other in @visits {
+        other.finding != :treated
+          or (other.year, Int(other.month), other_at) < (visit.year, Int(visit.month), at)
+      }
+  }
+}
+
 // If there were plants, the last visit that saw them says how the season ended.
 pub fn History.season(self, year: Int) -> Season {
   claim (result == :empty) == @was_inspected_empty(year)
@@ -128,6 +141,7 @@ pub fn History.season(self, year: Int) -> Season {
 pub fn History.last_known(self, year: Int) -> Season {
   claim result != :skipped
   claim result.had_plants() == @is_presumed_to_have_plants(year)
+  claim if @has_unfinished_part(year) { result == :standing }
 
   for earlier in reverse @found_in..=year {
     season = @season(earlier)

@@ -1,6 +1,6 @@
 // A patch of one weed, and the seed that it sheds.
 import json { Json }
-import ./history { History, Year }
+import ./history { History, RunLength, Year }
 import ./months { Month, Seeding, has_seeded_by, is_too_late, onset, starts_crop }
 import ./species { Name }
 
@@ -119,6 +119,15 @@ pub fn Patch.is_left_to_seed(self, now: Year) -> Bool {
     == (@is_source(now) and every month: Month { not @history.ended_treated(now, month) })
 
   @is_seeding(now) and @history.season(now) is not :treated(_)
+}
+
+// However much its parts add up to, the patch is seeding and in Found until it's finished.
+pub proof fn a_part_never_finishes(patch: Patch, now: Year, needed: RunLength) {
+  claim if patch.history.has_unfinished_part(now) {
+    patch.is_seeding(now)
+      and patch.is_left_to_seed(now)
+      and patch.history.stage(now, needed) == :found
+  }
 }
 
 // The plants that were first found came from seed, which fell in the season before.

@@ -1,9 +1,13 @@
 // The open season's plan: which jobs get the hours, and the order to do them in.
 import ./board { Board }
-import ./budget { Division, Job, Waiting, divide, total_hours, treats, visits, is_upstream_first }
+import ./budget {
+  Division, Job, Waiting, divide, total_hours, treats, finishes, is_a_follow_up_short,
+  is_upstream_first,
+}
 import ./history { Year }
 import ./months { onset }
-import ./stages { with_a_part }
+import ./patch { a_part_never_finishes }
+import ./stages { has_true_part, with_a_part }
 import ./stream { flows_on }
 import ./survey { Status, Work, is_survey_of, kin_below, survey }
 
@@ -45,17 +49,25 @@ pub fn plan_season(board: Board) -> Plan {
   // The harm would be to start on a patch that's about to be reseeded from above.
   claim every job in result.jobs { is_safe_from_above(board, result.jobs, job) }
 
+  // The harm would be to let a part pass for a whole treatment, whether it's logged or proposed.
+  claim every job in result.jobs { waits_for_parts_above(board, result.jobs, job) }
+
   // Each visit that's due is listed once: as proposed, as waiting or as set aside.
   claim result.lists_what_is_due(surveyed, now)
 
   // Nothing new is started while earlier work is left to slide back.
   claim if result.jobs.any(job => job.work == :start) {
-    every left in result.waiting { left.job.work == :start }
+    not is_a_follow_up_short(result.jobs, result.waiting)
   }
+
+  // A part gets the hours that whole jobs have left, if a marked treatment can use them.
+  claim has_true_part(surveyed, now, result.jobs, result.waiting, board.hours - logged)
 
   // No job is held without cause, so a plan can't keep the other claims by proposing nothing.
   claim every left in result.waiting { result.has_true_reason(board, left) }
-  claim if result.has_hours_for_everything() { result.waiting.is_empty() }
+  claim if result.has_hours_for_everything() {
+    result.waiting.is_empty() and every job in result.jobs { job.part is none }
+  }
 
   // The harm would be to finish a patch, and only then go to the one that reseeds it.
   claim is_top_down(board, result.jobs)
@@ -67,11 +79,10 @@ pub fn plan_season(board: Board) -> Plan {
   due = jobs_due(statuses, board.season)
   used = board.hours_worked(board.season)
   ranked = by_priority(statuses, due.filter(job => not job.is_aside))
-  prove every job in ranked { is_job_of(statuses, now, job) }
+  prove every job in ranked { is_job_of(statuses, now, job) and job.part is none }
   proof ranks_upstream_first(board, statuses, ranked)
   whole = divide(ranked, board.hours - used)
-  division =
-    with_a_part(statuses, board.season, whole, board.hours - used - total_hours(whole.funded))
+  division = with_a_part(statuses, board.season, whole, board.hours - used)
   jobs = in_field_order(statuses, division.funded)
 
   spec divided = division
@@ -85,8 +96,10 @@ pub fn plan_season(board: Board) -> Plan {
   }
 
   // Sorting the jobs loses none of them, so what's true of the division is true of the plan.
-  proof nothing_is_lost(statuses, now, due, ranked, divided, plan)
+  proof nothing_is_lost(statuses, now, due, ranked, whole, divided, plan)
+  proof part_carries_over(statuses, now, divided, plan)
   proof waiting_is_enough(board, statuses, divided.funded, plan.jobs)
+  proof parts_hold_up_starts(board, plan.jobs)
   proof reasons_carry_over(board, statuses, divided, plan)
   proof enough_hours_fund_everything(board, statuses, plan)
   plan
@@ -94,8 +107,12 @@ pub fn plan_season(board: Board) -> Plan {
 
 pub spec fn Plan.lists_what_is_due(self, statuses: [Status], now: Year) -> Bool {
   (every job in @jobs { is_job_of(statuses, now, job) and not job.is_aside })
-    and (every left in @waiting { is_job_of(statuses, now, left.job) and not left.job.is_aside })
-    and (every job in @set_aside { is_job_of(statuses, now, job) and job.is_aside })
+    and (every left in @waiting {
+      is_job_of(statuses, now, left.job) and not left.job.is_aside and left.job.part is none
+    })
+    and (every job in @set_aside {
+      is_job_of(statuses, now, job) and job.is_aside and job.part is none
+    })
     and every at, status in statuses {
       @times_listed(at) == if status.due is none { 0 } else { 1 }
     }
@@ -110,17 +127,18 @@ spec fn Plan.times_listed(self, at: Size) -> Int {
 pub spec fn Plan.has_true_reason(self, board: Board, left: Waiting) -> Bool {
   match left.hold {
     :too_long => left.job.hours > @available - @logged - @jobs.sum(job => job.hours)
-    :follow_ups_first => left.job.work == :start and @waiting.any(other => other.job.work != :start)
+    :follow_ups_first => left.job.work == :start and is_a_follow_up_short(@jobs, @waiting)
     :upstream(above) => left.job.work == :start
       and board.stream.can_reseed(above, left.job.at)
       and board.stream.patches[above].seeds_unless_visited(board.season)
-      and not visits(@jobs, above)
+      and not finishes(@jobs, above)
   }
 }
 
 pub spec fn Plan.has_hours_for_everything(self) -> Bool {
   @set_aside.is_empty()
-    and @logged + @jobs.sum(job => job.hours) + @waiting.sum(left => left.job.hours) <= @available
+    and @logged + @jobs.sum(job => job.hours_to_finish()) + @waiting.sum(left => left.job.hours)
+      <= @available
 }
 
 pub spec fn is_top_down(board: Board, jobs: [Job]) -> Bool {
@@ -150,19 +168,32 @@ pub spec fn is_safe_from_above(board: Board, jobs: [Job], job: Job) -> Bool {
   job.work != :start or every from, patch in board.stream.patches {
     if board.stream.can_reseed(from, job.at) {
       (not patch.is_left_to_seed(board.season) or treats(jobs, from))
-        and (not patch.seeds_unless_visited(board.season) or visits(jobs, from))
+        and (not patch.seeds_unless_visited(board.season) or finishes(jobs, from))
+    }
+  }
+}
+
+pub spec fn waits_for_parts_above(board: Board, jobs: [Job], job: Job) -> Bool {
+  job.work != :start or every from, patch in board.stream.patches {
+    if board.stream.can_reseed(from, job.at) {
+      (not patch.history.has_unfinished_part(board.season) or treats(jobs, from))
     }
   }
 }
 
 fn jobs_due(statuses: [Status], now: Year) -> List<Job> {
-  claim every job in result { is_job_of(statuses, now, job) }
+  claim every job in result { is_job_of(statuses, now, job) and job.part is none }
   claim every at, status in statuses {
     result.count(job => job.at == at) == if status.due is none { 0 } else { 1 }
   }
 
   var jobs = List<Job>()
   for at, status in statuses {
+    invariant every other: Size {
+      jobs.count(job => job.at == other)
+        == if other < at and statuses[other].due is not none { 1 } else { 0 }
+    }
+
     work = status.due else continue
     unseen = status.kin_above.filter(above => statuses[above].holds_up_starts())
     jobs.push(Job {
@@ -181,7 +212,7 @@ fn jobs_due(statuses: [Status], now: Year) -> List<Job> {
 pub spec fn is_job_of(statuses: [Status], now: Year, job: Job) -> Bool {
   status = statuses.get(job.at) else return false
   status.due == job.work
-    and job.hours == status.hours_for(job.work, now)
+    and job.hours_to_finish() == status.hours_for(job.work, now)
     and job.is_aside == (status.patch.set_aside_in == now)
     and every above: Size {
       job.after.has(above)

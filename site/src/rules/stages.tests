@@ -2,7 +2,6 @@ import ./board { Board, Details }
 import ./budget { Hold }
 import ./forecast { carry_out }
 import ./helpers { Sketch, board_of, details_of, id_of, patch, sketched_board, visit }
-import ./months { Month }
 import ./plan { plan_season }
 import ./species { Species }
 import ./survey { survey }

@@ -126,7 +126,9 @@ pub view PatchForm(saved: Patch?) {
       "Link only the next patches along, of any species. Seed is followed on from there."
     </small>
     <label><input type="checkbox" checked={edit @is_staged}/>"Work in stages"</label>
-    <small class="muted">"If its treatment doesn't fit, the plan may give a part of it the hours that are left."</small>
+    <small class="muted">
+      "If its treatment doesn't fit, the plan may give a part of it the hours that are left."
+    </small>
     <label>
       "Notes" <textarea placeholder="Access, landowner, method" value={edit @notes}></textarea>
     </label>

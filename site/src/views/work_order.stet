@@ -54,8 +54,18 @@ pub view WaitingList() {
 view JobRow(job: Job, place: Int?, note: Str) {
   live status = state.statuses[job.at]
   live patch = @status.patch
-  live extent = if job.part is some(part) { words.part_of(part.area, @patch.area) } else { words.area(@patch.area) }
-  live finding: Finding = if job.part is some(part) { :part(part.area) } else { @status.likely_finding() }
+  live extent = if job.part is some(part) {
+    words.part_of(part.area, @patch.area)
+  } else {
+    words.area(@patch.area)
+  }
+
+  live finding: Finding = if job.part is some(part) {
+    :part(part.area)
+  } else {
+    @status.likely_finding()
+  }
+
   live covered = @patch.area_covered(state.season)
 
   <li data-hue={state.hue_of(@patch.species)} data-work={job.work.name}>
@@ -121,7 +131,11 @@ view Staging(patch: Patch) {
     if patch.is_staged {
       <span class="muted">"It's marked to be worked in stages."</span>
     } else {
-      <button class="small" aria-label="Work in stages at {patch.name}" on.click={moves.work_in_stages(patch.id)}>
+      <button
+        class="small"
+        aria-label="Work in stages at {patch.name}"
+        on.click={moves.work_in_stages(patch.id)}
+      >
         "Work in stages"
       </button>
     }

@@ -5,16 +5,22 @@ proof fn nothing_is_lost(
   now: Year,
   due: [Job],
   ranked: [Job],
+  whole: Division,
   division: Division,
   plan: Plan,
 ) {
-  require every job in due { is_job_of(statuses, now, job) }
+  require every job in due { is_job_of(statuses, now, job) and job.part is none }
   require every at, status in statuses {
     due.count(job => job.at == at) == if status.due is none { 0 } else { 1 }
   }
 
   require is_permutation(ranked, due.filter(job => not job.is_aside))
-  require every job in division.funded { ranked.has(job) }
+  require every job in whole.funded { ranked.has(job) }
+  require every left in whole.waiting { ranked.has(left.job) }
+  require every job in division.funded {
+    whole.funded.has(job) or whole.waiting.any(left => job.is_part_of(left.job))
+  }
+
   require every left in division.waiting { ranked.has(left.job) }
   require every at: Size {
     division.times_listed(at) == ranked.count(job => job.at == at)
@@ -25,14 +31,54 @@ proof fn nothing_is_lost(
   claim plan.lists_what_is_due(statuses, now)
 
   prove every job in ranked { due.has(job) and not job.is_aside }
-  prove every job in plan.jobs { ranked.has(job) }
+  prove every job in division.funded { is_job_of(statuses, now, job) and not job.is_aside }
+  prove every job in plan.jobs { division.funded.has(job) }
   prove every at in 0..statuses.size {
     plan.times_listed(at) == due.count(job => job.at == at)
   } by {
-    prove plan.jobs.count(job => job.at == at) == division.funded.count(job => job.at == at)
-    prove ranked.count(job => job.at == at)
-      == due.filter(job => not job.is_aside).count(job => job.at == at)
-    prove division.times_listed(at) == ranked.count(job => job.at == at)
+    listed_as_often(at, due, ranked, division, plan)
+  }
+}
+
+proof fn listed_as_often(at: Size, due: [Job], ranked: [Job], division: Division, plan: Plan) {
+  require is_permutation(ranked, due.filter(job => not job.is_aside))
+  require division.times_listed(at) == ranked.count(job => job.at == at)
+  require is_permutation(plan.jobs, division.funded) and plan.waiting == division.waiting
+  require plan.set_aside == due.filter(job => job.is_aside)
+  claim plan.times_listed(at) == due.count(job => job.at == at)
+
+  prove plan.jobs.count(job => job.at == at) == division.funded.count(job => job.at == at)
+  prove ranked.count(job => job.at == at)
+    == due.filter(job => not job.is_aside).count(job => job.at == at)
+}
+
+proof fn part_carries_over(statuses: [Status], now: Year, division: Division, plan: Plan) {
+  require is_permutation(plan.jobs, division.funded) and plan.waiting == division.waiting
+  require division.starts_are_ready()
+  require has_true_part(
+    statuses,
+    now,
+    division.funded,
+    division.waiting,
+    plan.available - plan.logged,
+  )
+  claim has_true_part(statuses, now, plan.jobs, plan.waiting, plan.available - plan.logged)
+  claim if plan.jobs.any(job => job.work == :start) {
+    not is_a_follow_up_short(plan.jobs, plan.waiting)
+  }
+
+  prove every job in plan.jobs { division.funded.has(job) }
+  prove every job in division.funded { plan.jobs.has(job) }
+}
+
+proof fn parts_hold_up_starts(board: Board, jobs: [Job]) {
+  require every job in jobs { is_safe_from_above(board, jobs, job) }
+  claim every job in jobs { waits_for_parts_above(board, jobs, job) }
+
+  prove every patch in board.stream.patches {
+    if patch.history.has_unfinished_part(board.season) { patch.is_left_to_seed(board.season) }
+  } by {
+    a_part_never_finishes(patch, board.season, 1)
   }
 }
 
@@ -40,7 +86,7 @@ proof fn waiting_is_enough(board: Board, statuses: [Status], funded: [Job], jobs
   require is_survey_of(statuses, board) and is_permutation(jobs, funded)
   require every job in jobs { is_job_of(statuses, board.season, job) }
   require every job in funded {
-    every above in job.after { visits(funded, above) }
+    every above in job.after { finishes(funded, above) }
   }
 
   claim every job in jobs { is_safe_from_above(board, jobs, job) }
@@ -48,7 +94,7 @@ proof fn waiting_is_enough(board: Board, statuses: [Status], funded: [Job], jobs
   prove every job in jobs { funded.has(job) }
   prove every job in funded { jobs.has(job) }
   prove every job in jobs {
-    every above in job.after { visits(jobs, above) }
+    every above in job.after { finishes(jobs, above) }
   }
 }
 
@@ -60,13 +106,31 @@ proof fn reasons_carry_over(board: Board, statuses: [Status], division: Division
   claim every left in plan.waiting { plan.has_true_reason(board, left) }
 
   prove every job in plan.jobs { division.funded.has(job) }
+  prove every job in division.funded { plan.jobs.has(job) }
 }
 
 // Only a patch upstream could hold a job up, and then that one would be waiting too.
 proof fn enough_hours_fund_everything(board: Board, statuses: [Status], plan: Plan) {
   require is_survey_of(statuses, board) and plan.lists_what_is_due(statuses, board.season)
   require every left in plan.waiting { plan.has_true_reason(board, left) }
-  claim if plan.has_hours_for_everything() { plan.waiting.is_empty() }
+  require has_true_part(
+    statuses,
+    board.season,
+    plan.jobs,
+    plan.waiting,
+    plan.available - plan.logged,
+  )
+  claim if plan.has_hours_for_everything() {
+    plan.waiting.is_empty() and every job in plan.jobs { job.part is none }
+  }
+
+  prove if plan.has_hours_for_everything() {
+    every job in plan.jobs { job.part is none }
+  }
+
+  prove if plan.has_hours_for_everything() {
+    plan.jobs.sum(job => job.hours) == plan.jobs.sum(job => job.hours_to_finish())
+  }
 
   if plan.has_hours_for_everything() and plan.waiting.min_by(left => left.job.at) is some(top) {
     if top.hold is :upstream(above) {
