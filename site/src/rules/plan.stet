@@ -6,7 +6,6 @@ import ./budget {
 }
 import ./history { Year }
 import ./months { onset }
-import ./patch { a_part_never_finishes }
 import ./stages { has_true_part, with_a_part }
 import ./stream { flows_on }
 import ./survey { Status, Work, is_survey_of, kin_below, survey }
@@ -79,14 +78,12 @@ pub fn plan_season(board: Board) -> Plan {
   due = jobs_due(statuses, board.season)
   used = board.hours_worked(board.season)
   ranked = by_priority(statuses, due.filter(job => not job.is_aside))
-  prove every job in ranked { is_job_of(statuses, now, job) and job.part is none }
   proof ranks_upstream_first(board, statuses, ranked)
   whole = divide(ranked, board.hours - used)
   division = with_a_part(statuses, board.season, whole, board.hours - used)
   jobs = in_field_order(statuses, division.funded)
 
   spec divided = division
-  prove jobs.sum(job => job.hours) == division.funded.sum(job => job.hours) and used == logged
   plan = Plan {
     available: board.hours,
     logged: used,

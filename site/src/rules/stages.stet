@@ -89,6 +89,7 @@ fn most_that_fits(status: Status, now: Year, unplanned: Int) -> Area {
 
   var fits: Area = 1, too_much: Area = status.patch.area_left(now)
   while too_much - fits > 1 {
+    // The answer is always from `fits` up to just below `too_much`.
     invariant fits < too_much <= left and status.part_hours(fits, now) <= unplanned
     invariant too_much == left or status.part_hours(too_much, now) > unplanned
 

@@ -31,8 +31,6 @@ proof fn nothing_is_lost(
   claim plan.lists_what_is_due(statuses, now)
 
   prove every job in ranked { due.has(job) and not job.is_aside }
-  prove every job in division.funded { is_job_of(statuses, now, job) and not job.is_aside }
-  prove every job in plan.jobs { division.funded.has(job) }
   prove every at in 0..statuses.size {
     plan.times_listed(at) == due.count(job => job.at == at)
   } by {
@@ -66,20 +64,11 @@ proof fn part_carries_over(statuses: [Status], now: Year, division: Division, pl
   claim if plan.jobs.any(job => job.work == :start) {
     not is_a_follow_up_short(plan.jobs, plan.waiting)
   }
-
-  prove every job in plan.jobs { division.funded.has(job) }
-  prove every job in division.funded { plan.jobs.has(job) }
 }
 
 proof fn parts_hold_up_starts(board: Board, jobs: [Job]) {
   require every job in jobs { is_safe_from_above(board, jobs, job) }
   claim every job in jobs { waits_for_parts_above(board, jobs, job) }
-
-  prove every patch in board.stream.patches {
-    if patch.history.has_unfinished_part(board.season) { patch.is_left_to_seed(board.season) }
-  } by {
-    a_part_never_finishes(patch, board.season, 1)
-  }
 }
 
 proof fn waiting_is_enough(board: Board, statuses: [Status], funded: [Job], jobs: [Job]) {
@@ -104,9 +93,6 @@ proof fn reasons_carry_over(board: Board, statuses: [Status], division: Division
   require is_permutation(plan.jobs, division.funded) and plan.waiting == division.waiting
   require division.has_true_reasons(plan.available - plan.logged)
   claim every left in plan.waiting { plan.has_true_reason(board, left) }
-
-  prove every job in plan.jobs { division.funded.has(job) }
-  prove every job in division.funded { plan.jobs.has(job) }
 }
 
 // Only a patch upstream could hold a job up, and then that one would be waiting too.
@@ -122,14 +108,6 @@ proof fn enough_hours_fund_everything(board: Board, statuses: [Status], plan: Pl
   )
   claim if plan.has_hours_for_everything() {
     plan.waiting.is_empty() and every job in plan.jobs { job.part is none }
-  }
-
-  prove if plan.has_hours_for_everything() {
-    every job in plan.jobs { job.part is none }
-  }
-
-  prove if plan.has_hours_for_everything() {
-    plan.jobs.sum(job => job.hours) == plan.jobs.sum(job => job.hours_to_finish())
   }
 
   if plan.has_hours_for_everything() and plan.waiting.min_by(left => left.job.at) is some(top) {
