@@ -233,6 +233,19 @@ test "every screen fits a phone" {
   }
 }
 
+test "a part can be planned and logged on a phone" {
+  tab = open_tab("/")
+  tab.resize(360, 640)
+  for button in ["Season plan", "Work in stages at Quarry Road culvert"] { tab.click(button) }
+  expect not tab.overflows_horizontally(css("html"))
+  wait(10s)  // The toast covers the foot of the screen until it fades.
+  tab.click("Log a visit to Quarry Road culvert")
+  expect not tab.overflows_horizontally(css(".form-dialog"))
+  for button in ["Save visit", "Board"] { tab.click(button) }
+  expect on_card(tab, "Quarry Road culvert", ".covered") == ["80 of 340 m² treated"]
+  expect not tab.overflows_horizontally(css("html"))
+}
+
 test "clicking about at random breaks nothing" {
   set_time_limit(3m)
   open_tab("/").run_random_steps(150)

@@ -173,5 +173,12 @@ test "the largest figures can be planned and forecast, at either end of the cale
     // It has 99 more seasons of seedlings, and then 30 inspections.
     hours = forecast(board, plan, :may).if_started[0].hours
     expect (hours.size, hours[0], hours[128]) == (129, 5_000_000, 2000)
+
+    // In stages it gets a hundredth of its area, and seeds for a season more.
+    board.work_in_stages(board.stream.patches[0].id)
+    staged = plan_season(board)
+    expect staged.jobs.map(job => (job.hours, job.part?.area else 1)) == [(100_000, 10_000)]
+    later = forecast(board, staged, :may).commitments[0].hours
+    expect (later.size, later[0], later[129]) == (130, 9_950_000, 2000)
   }
 }

@@ -77,11 +77,7 @@ fn unmarked(take board: Board) -> Board {
   board
 }
 
-test "marks add at most one part to the plan, which is found by trying every area" (
-  sketches: List<Sketch>,
-  hours: u8,
-) {
-  board = sketched_board(sketches, hours % 64)
+fn expect_the_right_part(board: Board) {
   (plan, plain, statuses) = (plan_season(board), plan_season(unmarked(board)), survey(board))
   expect plain.jobs.all(job => job.part is none) and plan.needed() == plain.needed()
   expect plan.jobs.filter(job => job.part is none).sorted_by(job => job.at)
@@ -100,4 +96,17 @@ test "marks add at most one part to the plan, which is found by trying every are
   parts = plan.jobs.filter_map(job => job.part.map(part => (job.at, Int(part.area))))
   expect parts.size <= 1 and parts.first() == wanted
   expect plan.waiting == plain.waiting.filter(left => left.job.at != wanted?.0)
+}
+
+// Hours that are drawn at random seldom run out at a marked job, so each board is tried with many.
+test "marks add at most one part to the plan, which is found by trying every area" (
+  sketches: List<Sketch>,
+  spare: u8,
+) {
+  var board = sketched_board(sketches, 0)
+  bare = plan_season(board)
+  for eighths in 0..8 {
+    board.hours = bare.logged + (bare.needed() - bare.logged) * eighths / 8 + Int(spare % 4)
+    expect_the_right_part(board)
+  }
 }

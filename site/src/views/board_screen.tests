@@ -115,6 +115,10 @@ test "the cards show what the survey found" (drawn: List<Sketch>) {
       == if is_watched { ["{count} of {needed} empty seasons"] } else { [] }
     expect tab.is_visible("Mark {name} cleared") == (is_watched and status.has_full_run)
 
+    covered = status.patch.area_covered(board.season)
+    expect on_card(tab, name, ".covered")
+      == if covered > 0 { ["{covered} of {status.patch.area} m² treated"] } else { [] }
+
     var facts: List<Text> = ["Buried seed should be spent"]
     if status.seed_until >= board.season { facts = ["Buried seed may last to {status.seed_until}"] }
     above = status.sources.map(from => statuses[from].patch.name)
