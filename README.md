@@ -11,8 +11,8 @@ A board for land trust stewards that carries weed patches from found to cleared 
 
 It opens on an example creek. Play with that, or choose **Start your own board**.
 
-- **Board.** Add each patch with its size, species, seeding months and links. The map shows seed drifting down to the patches that it resupplies. Drag a card to another column, or press **Log visit**, to record what you did. A card's name opens its log.
-- **Season plan.** Enter the volunteer hours. You get a work order to print, the reason why anything has to wait, and the hours that each new start commits you to in later seasons.
+- **Board.** Add each patch with its size, species, seeding months and links. The map shows seed drifting down to the patches that it resupplies. Drag a card to another column, or press **Log visit**, to record what you did, even if it was only part of a patch. A card's name opens its log.
+- **Season plan.** Enter the volunteer hours. You get a work order to print, the reason why anything has to wait, and the hours that each new start commits you to in later seasons. Mark a big patch **Work in stages**, and a part of it can have the hours that are left.
 - **Species and rules.** Set each weed's growing months, how long its seed lasts, how many empty seasons clear it, and how fast your crew treats it. The starting figures are rough guesses, and not expert guidance.
 - **Close the season** when the year's work is done.
 
@@ -23,13 +23,13 @@ The board is kept only in this browser, so download a backup from the menu now a
 The rules are in site/src/rules, which has no vars or views, and their longer lemmas are in its proofs/. What's proved holds for every board, including one from a file.
 
 1. **A patch is cleared only after its species' number of empty seasons in a row,** with no plant seen since. A season counts only if someone inspected the patch and nobody saw a plant in it, so a skipped one doesn't. An empty inspection can be logged only in its species' growing months, and the other findings in any. That says nothing of visits that are already logged, or that come in a file. The column is worked out from the visits each time, so this holds after any edit. A card's count is full, the card offers **Mark cleared**, and that's accepted, just when the rule is met. Until then the count is the run so far. (history.stet, survey.stet, board.stet)
-2. **A patch is seeding unless it's found empty, or treated in time.** It's in time if the season's last plants were treated before their seed, and none were seen in a seeding month. With no visit, a patch that last had plants is seeding, except in the open season after one in which it was treated. Then it's overdue, just while it's set aside or from its first seeding month. (months.stet, history.stet, patch.stet)
+2. **A patch is seeding unless it's found empty, or treated in time.** It's in time if the season's last plants were treated before their seed, and none were seen in a seeding month. With no visit, a patch that last had plants is seeding, except in the open season after one in which it was treated. Then it's overdue, just while it's set aside or from its first seeding month. A patch that has had a part is seeding, and in Found, until a full treatment comes after that part or a later season is empty. (months.stet, history.stet, patch.stet)
 3. **Reseeding follows only the entered links and the same species.** Saving a patch leaves exactly the links that were entered for it, and removing one removes just its own. Neither changes any other link, or another patch's visits. A patch's sources are exactly the seeding patches of its species from which a chain of links leads to it, and a card's "Reseeds" list is the same the other way round. Its "May be resupplied by" list is exactly the overdue patches of its species from which such a chain leads. The map's seed is on exactly the links of those chains, or of those for the species or the patch that it's narrowed to. (board.stet, stream.stet, survey.stet, layout.stet)
 4. **Visits go on while buried seed may last.** That's the species' seed life, from the last season in which the patch or its kin upstream shed any. Until then, and until it has had its run, a patch is due a visit each season. Which kind is due is proved too. (stream.stet, survey.stet)
-5. **Proposed work never exceeds the season's hours,** less all that were worked in it, on removed patches too. If those have run over, nothing is proposed. Logging a visit adds its hours to its own season, and no other edit but removing a visit changes any season's worked hours. A job's hours are estimates, which are only tested. (plan.stet, board.stet)
-6. **No new start is proposed below a patch that would reseed it,** unless that has been treated this season, even too late, or its treatment is in the same plan. If it was treated last season and its seed is spent, its inspection has to be in the plan. The work order never puts a patch before one that could reseed it, and takes first the species that has the job that seeds soonest. (plan.stet)
-7. **Follow-ups come first, and nothing waits without cause.** The plan lists each visit that's due once: as proposed, as waiting or as set aside. Nothing new is proposed while a follow-up waits. Each reason for waiting is true: the job doesn't fit in the hours left, a follow-up is waiting, or the patch that's named could reseed it, hasn't been seen to and isn't in the plan. If the hours cover everything and nothing is set aside, nothing waits. (plan.stet, budget.stet)
-8. **A board's records always agree,** whatever is changed. Each patch has a listed species, each visit is between the season the patch was found and the open one, and no two patches, species or visits of a patch share an id. Logging or removing a visit changes no other. No visit or link is changed by clearing a patch, watching it again, setting it aside, changing the species list, or closing or reopening a season. (board.stet, stream.stet)
+5. **Proposed work, parts included, never exceeds the season's hours,** less all that were worked in it, on removed patches too. If those have run over, nothing is proposed. Logging a visit adds its hours to its own season, and no other edit but removing a visit changes any season's worked hours. A job's hours are estimates, which are only tested. (plan.stet, board.stet)
+6. **No new start is proposed below a patch that would reseed it,** unless that has been finished this season, even too late, or its whole treatment is in the same plan. A part doesn't count, whether it's logged or proposed. If it was treated last season and its seed is spent, its inspection has to be in the plan. The work order never puts a patch before one that could reseed it, and takes first the species that has the job that seeds soonest. (plan.stet)
+7. **Follow-ups come first, and nothing waits without cause.** The plan lists each visit that's due once: as proposed, as waiting or as set aside. Nothing new is proposed while a follow-up waits or gets only a part. Each reason for waiting is true: the job doesn't fit in the hours left, a follow-up is short in that way, or the patch that's named could reseed it, hasn't been seen to and isn't finished by the plan. If the hours cover everything and nothing is set aside, nothing waits and no job is a part. A plan has one part at most. It's of a marked treatment that doesn't fit whole, and another m² would finish it or wouldn't fit. If there's none, no marked treatment that's said not to fit has room for a part of 1 m². (plan.stet, budget.stet, stages.stet)
+8. **A board's records always agree,** whatever is changed. Each patch has a listed species, each visit is between the season the patch was found and the open one, and no two patches, species or visits of a patch share an id. Logging or removing a visit changes no other. No visit or link is changed by clearing a patch, watching it again, setting it aside, marking it, changing the species list, or closing or reopening a season. (board.stet, stream.stet)
 
 **Where the proofs stop.** They end at the values that the views are given, and start from those that the forms hand over. Most say nothing about a call that panics.
 
@@ -38,8 +38,12 @@ The rules are in site/src/rules, which has no vars or views, and their longer le
 **Only tested:**
 
 - That a valid patch is accepted, and that links are refused only if they make a loop.
-- The estimates, which job gets the hours among those of a kind, and the hours that would cover everything.
-- The forecast. One test follows the plan season by season on generated boards, and checks that each patch's forecast comes true to the hour, unless it warns that no treatment can be in time. Those boards have any seeding months, several visits in a season, and visits and hours in the open one. Another does the same where hours are short and some patches are never started.
+- What a season's parts add up to, and so the card's count and just which parts are refused.
+- The estimates, which are compared with a model that costs each square meter separately.
+- Which job gets the hours among those of a kind, and the hours that would cover everything.
+- Which marked treatment gets the part, and that marks change no whole job. That's compared with trying every area.
+- That a board with no parts and no marks gives the answers that it did before there were any.
+- The forecast. One test follows the plan season by season on generated boards, and checks that each patch's forecast comes true to the hour, unless it warns that no treatment can be in time. Those boards have any seeding months, parts, marks, several visits in a season, and visits and hours in the open one. Another does the same where hours are short and some patches are never started.
 - The work order's advice on when to go, which is tried for every set of seeding months in every month.
 - That growing months change neither the plan nor the forecast, and that overdue warnings leave the plan and the map's seed alone.
 - Saving, undo and backups, opening an older board, downloading an unreadable one, and that a form is refused if another tab has changed what it shows.
@@ -59,6 +63,7 @@ Where the ticket was silent:
 - Visits are ordered by month, and then as they were logged. A part that's filled in before a full treatment adds to nothing, so it's refused only if it alone is the whole area.
 - A part's row gives its own area and the patch's, as in "100 of 620 m²". If parts are already logged that season, the row says how much they covered too.
 - Only the work order's **Log visit** starts with the planned part. The card's and the sheet's start with "Treated the plants".
+- Once a new start's part is logged, the rest is a follow-up, so it takes hours ahead of the plan's other new starts. To keep those in the plan, do them first, or set the patch aside.
 - The forecast also calls a patch partly treated if its last part was in an earlier season, and it hasn't been finished or found empty since.
 
 ## Decisions where the brief was silent
