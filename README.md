@@ -42,7 +42,7 @@ The rules are in site/src/rules, which has no vars or views, and their longer le
 - The estimates, which are compared with a model that costs each square meter separately.
 - Which job gets the hours among those of a kind, and the hours that would cover everything.
 - Which marked treatment gets the part, and that marks change no whole job. That's compared with trying every area.
-- That a board with no parts and no marks gives the answers that it did before there were any.
+- That a board with no parts and no marks gives the answers that it did before there were any. The older tests keep their figures for that.
 - The forecast. One test follows the plan season by season on generated boards, and checks that each patch's forecast comes true to the hour, unless it warns that no treatment can be in time. Those boards have any seeding months, parts, marks, several visits in a season, and visits and hours in the open one. Another does the same where hours are short and some patches are never started.
 - The work order's advice on when to go, which is tried for every set of seeding months in every month.
 - That growing months change neither the plan nor the forecast, and that overdue warnings leave the plan and the map's seed alone.
@@ -58,7 +58,7 @@ The rules are in site/src/rules, which has no vars or views, and their longer le
 - **Work in stages** marks a patch until a steward unmarks it. Whole jobs get hours first. What's left goes to one part: as many whole m² as fit, of the first marked treatment that waits only because it doesn't fit, and of which 1 m² does. A follow-up that gets only a part is still short of hours, so nothing new is started. The hours that "would cover everything" count finishing every job.
 - **The forecast** takes a partly treated patch to seed this season, and to be finished in time in the next. It says so.
 
-Where the ticket was silent:
+Decisions of detail:
 
 - Visits are ordered by month, and then as they were logged. A part that's filled in before a full treatment adds to nothing, so it's refused only if it alone is the whole area.
 - A part's row gives its own area and the patch's, as in "100 of 620 m²". If parts are already logged that season, the row says how much they covered too.
