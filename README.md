@@ -12,7 +12,7 @@ A board for land trust stewards that carries weed patches from found to cleared 
 It opens on an example creek. Play with that, or choose **Start your own board**.
 
 - **Board.** Add each patch with its size, species, seeding months and links. The map shows seed drifting down to the patches that it resupplies. Drag a card to another column, or press **Log visit**, to record what you did, even if it was only part of a patch. A card's name opens its log.
-- **Season plan.** Enter the volunteer hours. You get a work order to print, the reason why anything has to wait, and the hours that each new start commits you to in later seasons. Mark a big patch **Work in stages**, and a part of it can have the hours that are left.
+- **Season plan.** Enter the volunteer hours. You get a work order to print, the reason why anything has to wait, and the hours that each new start commits you to in later seasons. Mark a big patch **Work in stages**, and a part of it can have the hours that are left. **Promise** a job that's owed, and it's first in line for hours.
 - **Species and rules.** Set each weed's growing months, how long its seed lasts, how many empty seasons clear it, and how fast your crew treats it. The starting figures are rough guesses, and not expert guidance.
 - **Close the season** when the year's work is done.
 
@@ -63,8 +63,24 @@ Decisions of detail:
 - Visits are ordered by month, and then as they were logged. A part that's filled in before a full treatment adds to nothing, so it's refused only if it alone is the whole area.
 - A part's row gives its own area and the patch's, as in "100 of 620 m²". If parts are already logged that season, the row says how much they covered too.
 - Only the work order's **Log visit** starts with the planned part. The card's and the sheet's start with "Treated the plants".
-- Once a new start's part is logged, the rest is a follow-up, so it takes hours ahead of the plan's other new starts. To keep those in the plan, do them first, or set the patch aside.
+- Once a new start's part is logged, the rest is a follow-up, so it takes hours ahead of the plan's other new starts. Promising those starts keeps them in the plan.
 - The forecast also calls a patch partly treated if its last part was in an earlier season, and it hasn't been finished or found empty since.
+
+## Promising a job
+
+- **Promised jobs are first in line** for the season's hours, whatever their kind, and in the usual order among themselves. The other jobs share what's left as usual.
+- **A promised new start doesn't wait because a follow-up is short of hours.** Other new starts still do.
+- **A promise changes only who gets hours.** A job's kind, its estimate and the sorting of the work order stay the same, and so does every visit, link and column. A board with no promises is planned as it was before there were any.
+- **A promise belongs to the patch, for one season.** It stays when a visit is logged or the patch is edited. The card and the row say "Promised", but only while a job is due.
+- **Promising a patch brings it back** if it's set aside, and setting it aside takes the promise back.
+
+Decisions of detail:
+
+- **A promised new start still waits for upstream** (rule 6), and the promise doesn't pass to the patches there. It goes first if the hours that it leaves will finish their jobs. If they won't, it takes no hours from anything, and its row says which patches to promise too.
+- If promises can't all go first for that reason, they're tried one at a time, in the usual order. One that would leave a promised start without its upstream work gets only its usual turn.
+- **Whole jobs still get hours before a part does,** promised or not. So a promised job that doesn't fit whole is passed over. If it's marked **Work in stages**, it's first in line for the part.
+- Each season keeps its own promises, so nothing that's done in 2028 changes those that reopening 2027 brings back.
+- The waiting list keeps its usual order.
 
 ## Decisions where the brief was silent
 
@@ -79,7 +95,7 @@ Decisions of detail:
 - A patch that was treated last season, and has no visit in this one, is **overdue** while it's set aside, and in any case from its first seeding month. That's November for a crop that runs from November to January, and it goes by the month that the work order marks. The patches that it could reseed say "May be resupplied". It's only a warning: the map's seed, the buried seed's dates and the plan stay as they are until the season is closed. A patch whose plants were seen standing after last season's treatment isn't called overdue, since it's shown as seeding already.
 - If a season is closed with no visit to a patch that last had plants, it's taken to have seeded.
 - A first treatment takes the species' rate. Each season of control halves that, and each season of neglect doubles it back. An inspection takes an hour for every 500 m², and no treatment takes less than inspecting its own area.
-- Hours go to inspections, re-treatments, spot checks, **Carry on** jobs and new starts, in that order. Within each, they go first to the patch with the most finished ones below it. Follow-ups always get hours first, and **Set aside** is the way round that.
+- Hours go to inspections, re-treatments, spot checks, **Carry on** jobs and new starts, in that order. Within each, they go first to the patch with the most finished ones below it. Follow-ups get hours first, and **Promise** and **Set aside** are the ways round that.
 - A job says "Too late for this season's seed" after its patch's last seeding month of the year, so never between two crops, or for one that runs into December.
 - A start may be proposed below a patch that was treated too late.
 - **Set aside** leaves a patch out of one season's plan. If it had plants at the last look, new starts of its species below it still wait, though the plan never stops a visit from being logged.
