@@ -77,6 +77,7 @@ fn is_sound(patch: Patch, species: [Species], season: Year, next_id: Int) -> Boo
   patch.id < next_id
     and species.any(kind => kind.id == patch.species)
     and has_sound_history(patch.history, season, next_id)
+    and patch.promised_in.all(year => patch.set_aside_in != year)
 }
 
 fn has_sound_history(history: History, season: Year, next_id: Int) -> Bool {
@@ -252,9 +253,10 @@ spec fn is_as_saved(before: Stream, id: Int, details: Details, patch: Patch) -> 
           and was.history.visits == patch.history.visits
           and was.history.signed_off == patch.history.signed_off
           and was.set_aside_in == patch.set_aside_in
+          and was.promised_in == patch.promised_in
       }
     } else {
-      patch.history.visits.is_empty()
+      patch.history.visits.is_empty() and patch.promised_in.is_empty()
     }
 }
 
@@ -426,12 +428,17 @@ spec fn keeps_records(stream: Stream, before: Stream) -> Bool {
   stream.patches.size == before.patches.size and every at, patch in stream.patches {
     was = before.patches[at]
     history = History { ..was.history, signed_off: patch.history.signed_off }
-    patch == Patch { ..was, history, set_aside_in: patch.set_aside_in }
+    patch
+      == Patch { ..was, history, set_aside_in: patch.set_aside_in, promised_in: patch.promised_in }
   }
 }
 
+spec fn keeps_promises(stream: Stream, before: Stream) -> Bool {
+  every at, was in before.patches { stream.patches[at].promised_in == was.promised_in }
+}
+
 pub fn Board.mark_cleared(edit self, id: Int) {
-  claim keeps_records(@stream, old @stream)
+  claim keeps_records(@stream, old @stream) and keeps_promises(@stream, old @stream)
   claim @keeps_hours_of(old self)
   claim succeeds
     == any patch in old @stream.patches { patch.id == id and (old self).may_clear(patch) }
@@ -452,18 +459,53 @@ pub fn Board.mark_cleared(edit self, id: Int) {
 }
 
 pub fn Board.watch_again(edit self, id: Int) {
-  claim keeps_records(@stream, old @stream)
+  claim keeps_records(@stream, old @stream) and keeps_promises(@stream, old @stream)
   claim @keeps_hours_of(old self)
 
   at = @position_of(id)
   @stream.set_history(at, History { ..@stream.patches[at].history, signed_off: none })
 }
 
+// Setting a patch aside takes back this season's promise.
 pub fn Board.set_aside(edit self, id: Int, is_aside: Bool) {
   claim keeps_records(@stream, old @stream)
   claim @keeps_hours_of(old self)
+  claim every place, was in old @stream.patches {
+    every year: Year {
+      @stream.patches[place].is_promised(year)
+        == (was.is_promised(year) and not (is_aside and was.id == id and year == @season))
+    }
+  }
 
-  @stream.set_aside(@position_of(id), if is_aside { some(@season) } else { none })
+  at = @position_of(id)
+  if is_aside { @stream.set_promise(at, @season, false) }
+  @stream.set_aside(at, if is_aside { some(@season) } else { none })
+}
+
+// Makes this season's promise, which brings the patch back if it's set aside, or takes it back.
+pub fn Board.promise(edit self, id: Int, is_promised: Bool) {
+  claim succeeds == (old @stream).has_patch(id)
+  claim keeps_records(@stream, old @stream)
+  claim @keeps_hours_of(old self)
+  claim every place, was in old @stream.patches {
+    patch = @stream.patches[place]
+    is_brought_back = is_promised and was.id == id and was.set_aside_in == @season
+    patch.set_aside_in == (if is_brought_back { none } else { was.set_aside_in })
+      and every year: Year {
+        patch.is_promised(year)
+          == if was.id == id and year == @season { is_promised } else { was.is_promised(year) }
+      }
+  }
+
+  // The harm would be for work that's only promised to pass for work that's been done.
+  claim every place, was in old @stream.patches {
+    @stream.patches[place].history == was.history
+      and @stage_of(@stream.patches[place]) == (old self).stage_of(was)
+  }
+
+  at = @position_of(id)
+  if is_promised and @stream.patches[at].set_aside_in == @season { @stream.set_aside(at, none) }
+  @stream.set_promise(at, @season, is_promised)
 }
 
 // The mark is taken off on the patch's form.

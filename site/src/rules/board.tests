@@ -153,6 +153,54 @@ test "a removed patch's hours wait in their own seasons, and don't stop one from
   expect plan_season(board).logged == 5
 }
 
+// Whether the first patch is promised in the open season, and whether it's set aside.
+fn standing(board: Board) -> (Bool, Bool) {
+  first = board.stream.patches[0]
+  (first.is_promised(board.season), first.set_aside_in == board.season)
+}
+
+test "a patch is promised or set aside, whichever came last" {
+  var board = board_of([patch(1)])
+  (id, before) = (id_of(board, 1), copy board)
+  board.set_aside(id, true)
+  board.promise(id, true)
+  expect standing(board) == (true, false)
+  board.set_aside(id, true)
+  expect standing(board) == (false, true)
+  board.set_aside(id, false)
+  expect board == before
+  for is_promised in [true, true, false] { board.promise(id, is_promised) }
+  expect board == before
+  expect board.promise(999, true) fails :gone
+}
+
+test "what's promised or set aside in one season leaves another's promise alone" {
+  var board = board_of([patch(1)])
+  id = id_of(board, 1)
+  board.promise(id, true)
+  board.close_season(10)
+  expect standing(board) == (false, false)
+  board.promise(id, true)
+  board.set_aside(id, true)
+  board.reopen_season()
+  expect standing(board) == (true, false)
+
+  board.set_aside(id, true)
+  board.close_season(10)
+  board.promise(id, true)
+  board.reopen_season()
+  expect standing(board) == (false, true)
+}
+
+test "a file is refused if a patch is both promised and set aside" {
+  var board = board_of([patch(1)])
+  board.set_aside(id_of(board, 1), true)
+  [both, in_turn] = [2020, 2019].map(
+    year => read_board(json.encode(board).replace(`"promised_in":[]`, "\"promised_in\":[{year}]"))
+  ) else panic("there are two")
+  expect both is none and in_turn is not none
+}
+
 test "a board reads back, unless its records don't agree" {
   board = board_of([patch(1, "TE", to: [2]), patch(2)], season: 2021)
   saved = json.encode(board)
@@ -183,6 +231,8 @@ type Change =
   | remove_last_visit(u8)
   | clear(u8)
   | stage(u8)
+  | set_aside(id: u8, is_aside: Bool)
+  | promise(id: u8, is_promised: Bool)
   | add_species(u8)
   | remove_species(u8)
   | close
@@ -209,6 +259,8 @@ fn make(edit board: Board, change: Change) {
     :remove_last_visit(id) => board.remove_visit(some_id(id), last_visit(board, id)?.id else 0)
     :clear(id) => board.mark_cleared(some_id(id))
     :stage(id) => board.work_in_stages(some_id(id))
+    :set_aside(id, is_aside) => board.set_aside(some_id(id), is_aside)
+    :promise(id, is_promised) => board.promise(some_id(id), is_promised)
     :add_species(name) => board.save_species(none, Species { ..board.species[0], name: "{name}" })
     :remove_species(id) => board.remove_species(id % 8)
     :close => board.close_season(10)

@@ -17,9 +17,12 @@ pub data Patch {
   history: History,
   set_aside_in: Year? = none,  // A season whose plan leaves this patch out.
   is_staged: Bool = false,     // Whether the plan may propose a part of it.
+  promised_in: List<Year> = [],  // The seasons in which its job is first in line for hours.
 }
 
 pub Patch is Json
+
+pub fn Patch.is_promised(self, year: Year) -> Bool { @promised_in.has(year) }
 
 // The ground that a season's parts have covered. If an edit has brought them to the whole area,
 // 1 m² is left, since only a full treatment finishes a patch.

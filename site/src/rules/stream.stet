@@ -76,6 +76,13 @@ pub fn Stream.set_aside(edit self, at: Size, season: Year?) {
   @patches[at].set_aside_in = season
 }
 
+pub fn Stream.set_promise(edit self, at: Size, season: Year, is_promised: Bool) {
+  require at < @patches.size
+
+  @patches[at].promised_in.retain(year => year != season)
+  if is_promised { @patches[at].promised_in.push(season) }
+}
+
 pub fn Stream.mark_staged(edit self, at: Size) {
   require at < @patches.size
 
