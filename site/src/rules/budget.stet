@@ -11,12 +11,16 @@ pub data Job {
   hours: Estimate,
   after: List<Size>,
   is_aside: Bool,
+  is_promised: Bool,
   part: Part? = none,
 }
 
 pub data Part { area: Area, hours_to_finish: Estimate }
 
 pub fn Job.hours_to_finish(self) -> Estimate { @part?.hours_to_finish else @hours }
+
+// Whether it has to wait while a follow-up is short of hours.
+pub fn Job.yields_to_follow_ups(self) -> Bool { @work == :start and not @is_promised }
 
 pub spec fn Job.is_part_of(self, whole: Job) -> Bool {
   @part is not none and whole == Job { ..self, hours: @hours_to_finish(), part: none }
@@ -41,52 +45,76 @@ pub spec fn treats(jobs: [Job], at: Size) -> Bool {
   jobs.any(job => job.at == at and job.work.is_treatment and job.part is none)
 }
 
-// Gives hours to the follow-ups and then to the new starts, each in the order given. A job that
-// doesn't fit is passed over, so that a smaller one can use what's left.
+// Gives hours to the promised jobs, then to the follow-ups and then to the new starts, each in the
+// order given. A job that doesn't fit is passed over, so that a smaller one can use what's left.
 pub fn divide(jobs: [Job], spare: Int) -> Division {
   proved require is_upstream_first(jobs) and every job in jobs { job.part is none }
-  claim result.funded.sum(job => job.hours) <= max(0, spare)
-  claim every job in result.funded { jobs.has(job) }
-  claim every left in result.waiting { jobs.has(left.job) }
-  claim every job in jobs { result.lists(job) }
-  claim every at: Size { result.times_listed(at) == jobs.count(job => job.at == at) }
-
+  claim result.shares_out(jobs, spare)
   claim result.starts_are_ready()
   claim result.has_true_reasons(spare)
 
-  var division = Division {}
-  for done, job in jobs {
-    invariant every seen in jobs[..done] { seen.work == :start or division.lists(seen) }
-    invariant every left in division.waiting { left.hold == :too_long }
-    invariant division.has_no_parts() and division.starts_are_ready()
-    invariant every left in division.waiting { left.job.work != :start }
-    invariant every it in division.funded { it.work != :start }
-    invariant every at: Size {
-      division.times_listed(at) == jobs[..done].count(it => it.at == at and it.work != :start)
+  promised = jobs.filter(job => job.is_promised).map(job => job.at)
+  hoped_for = divide_with(promised, jobs, spare)
+  if hoped_for.sees_to_upstream() { return hoped_for }
+
+  // A promise can't put a start below a patch that would reseed it. So the promises are tried one
+  // at a time, and one that would do that gets only its usual turn.
+  var leaders = List<Size>(), division = divide_with([], jobs, spare)
+  for at in promised {
+    leaders.push(at)
+    trial = divide_with(leaders, jobs, spare)
+    if trial.sees_to_upstream() { division = trial } else { _ = leaders.pop() }
+  }
+
+  division
+}
+
+// The promised jobs at `leaders` take their hours before it's known what upstream will get.
+fn divide_with(leaders: [Size], jobs: [Job], spare: Int) -> Division {
+  var division = Division {}, rest = List<Job>()
+  for job in jobs {
+    if job.is_promised and leaders.has(job.at) and division.has_room_for(job, spare) {
+      division.funded.push(job)
+    } else {
+      rest.push(job)
     }
+  }
+
+  for done, job in rest {
+    invariant every seen in rest[..done] { seen.work == :start or division.lists(seen) }
+    invariant every left in division.waiting { left.hold == :too_long }
+    invariant division.has_no_parts()
+    invariant every left in division.waiting { left.job.work != :start }
 
     if job.work != :start { division.offer(job, spare) }
   }
 
-  for done, job in jobs {
-    invariant division.has_true_reasons(spare) and division.starts_are_ready()
-    invariant division.has_no_parts()
+  for done, job in rest {
+    invariant division.has_true_reasons(spare) and division.has_no_parts()
     invariant every left in division.waiting {
       if left.hold is :upstream(above) {
-        every later in done..jobs.size { jobs[later].work != :start or jobs[later].at != above }
+        every later in done..rest.size { rest[later].work != :start or rest[later].at != above }
       }
-    }
-
-    invariant every at: Size {
-      division.times_listed(at)
-        == jobs.count(it => it.at == at and it.work != :start)
-          + jobs[..done].count(it => it.at == at and it.work == :start)
     }
 
     if job.work == :start { division.offer(job, spare) }
   }
 
   division
+}
+
+// Whether each promised job that's funded has all the work that it needs upstream.
+fn Division.sees_to_upstream(self) -> Bool {
+  @funded.all(job => not job.is_promised or job.after.all(above => finishes(@funded, above)))
+}
+
+// It keeps within the hours, and lists just these jobs.
+pub spec fn Division.shares_out(self, jobs: [Job], spare: Int) -> Bool {
+  @funded.sum(job => job.hours) <= max(0, spare)
+    and (every job in @funded { jobs.has(job) })
+    and (every left in @waiting { jobs.has(left.job) })
+    and (every job in jobs { @lists(job) })
+    and every at: Size { @times_listed(at) == jobs.count(job => job.at == at) }
 }
 
 // Only starts wait for other jobs, and never for a start that's later in the list.
@@ -120,10 +148,11 @@ pub spec fn is_a_follow_up_short(funded: [Job], waiting: [Waiting]) -> Bool {
     or funded.any(job => job.work != :start and job.part is not none)
 }
 
-// Its patches upstream are seen to, and it isn't started while earlier work is left to slide back.
+// Its patches upstream are seen to, and only a promise starts it while earlier work is left to
+// slide back.
 pub spec fn Division.is_ready(self, job: Job) -> Bool {
   (every above in job.after { finishes(@funded, above) })
-    and (job.work != :start or not is_a_follow_up_short(@funded, @waiting))
+    and (job.work != :start or job.is_promised or not is_a_follow_up_short(@funded, @waiting))
 }
 
 // That's so of each job that's funded, and each that's only said not to fit.
@@ -137,7 +166,9 @@ pub spec fn Division.has_true_reasons(self, spare: Int) -> Bool {
   every left in @waiting {
     match left.hold {
       :too_long => left.job.hours + @funded.sum(job => job.hours) > spare
-      :follow_ups_first => left.job.work == :start and is_a_follow_up_short(@funded, @waiting)
+      :follow_ups_first => left.job.work == :start
+        and not left.job.is_promised
+        and is_a_follow_up_short(@funded, @waiting)
       :upstream(above) => left.job.after.has(above) and not finishes(@funded, above)
     }
   }
@@ -156,7 +187,13 @@ fn Division.hold_for(self, job: Job, spare: Int) -> Hold? {
     return :upstream(above)
   }
 
-  if job.work == :start and @waiting.any(it => it.job.work != :start) { return :follow_ups_first }
-  if job.hours + @funded.sum(other => other.hours) > spare { return :too_long }
-  none
+  if job.yields_to_follow_ups() and @waiting.any(it => it.job.work != :start) {
+    return :follow_ups_first
+  }
+
+  if @has_room_for(job, spare) { none } else { :too_long }
+}
+
+fn Division.has_room_for(self, job: Job, spare: Int) -> Bool {
+  job.hours + @funded.sum(other => other.hours) <= spare
 }

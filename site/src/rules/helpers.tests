@@ -110,6 +110,7 @@ pub data Sketch {
   is_found_late: Bool,
   is_signed_off: Bool,
   is_staged: Bool,
+  is_promised: Bool,
 }
 
 pub data Crop { first: Month, more_months: u8 }
@@ -167,6 +168,7 @@ pub fn sketched_board(sketches: [Sketch], hours: Int) -> Board {
   var board = board_of(patches, season: open_season, hours: hours)
   for it in patches {
     (id, sketch) = (id_of(board, it.id), sketches[it.id])
+    board.promise(id, sketch.is_promised)
     board.set_aside(id, sketch.is_aside)
     if sketch.is_signed_off {
       board.mark_cleared(id) catch :run_too_short {}

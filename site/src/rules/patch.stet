@@ -15,8 +15,8 @@ pub data Patch {
   downstream: List<Int> = [],  // The ids of the patches that water runs to next.
   notes: Text = "",
   history: History,
-  set_aside_in: Year? = none,  // A season whose plan leaves this patch out.
-  is_staged: Bool = false,     // Whether the plan may propose a part of it.
+  set_aside_in: Year? = none,    // A season whose plan leaves this patch out.
+  is_staged: Bool = false,       // Whether the plan may propose a part of it.
   promised_in: List<Year> = [],  // The seasons in which its job is first in line for hours.
 }
 

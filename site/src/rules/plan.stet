@@ -54,8 +54,8 @@ pub fn plan_season(board: Board) -> Plan {
   // Each visit that's due is listed once: as proposed, as waiting or as set aside.
   claim result.lists_what_is_due(surveyed, now)
 
-  // Nothing new is started while earlier work is left to slide back.
-  claim if result.jobs.any(job => job.work == :start) {
+  // Only a promise starts something new while earlier work is left to slide back.
+  claim if result.jobs.any(job => job.work == :start and not job.is_promised) {
     not is_a_follow_up_short(result.jobs, result.waiting)
   }
 
@@ -124,7 +124,8 @@ spec fn Plan.times_listed(self, at: Size) -> Int {
 pub spec fn Plan.has_true_reason(self, board: Board, left: Waiting) -> Bool {
   match left.hold {
     :too_long => left.job.hours > @available - @logged - @jobs.sum(job => job.hours)
-    :follow_ups_first => left.job.work == :start and is_a_follow_up_short(@jobs, @waiting)
+    :follow_ups_first =>
+      left.job.work == :start and not left.job.is_promised and is_a_follow_up_short(@jobs, @waiting)
     :upstream(above) => left.job.work == :start
       and board.stream.can_reseed(above, left.job.at)
       and board.stream.patches[above].seeds_unless_visited(board.season)
@@ -199,6 +200,7 @@ fn jobs_due(statuses: [Status], now: Year) -> List<Job> {
       hours: status.hours_for(work, now),
       after: if work == :start { unseen } else { [] },
       is_aside: status.patch.set_aside_in == now,
+      is_promised: status.patch.is_promised(now),
     })
   }
 
@@ -211,6 +213,7 @@ pub spec fn is_job_of(statuses: [Status], now: Year, job: Job) -> Bool {
   status.due == job.work
     and job.hours_to_finish() == status.hours_for(job.work, now)
     and job.is_aside == (status.patch.set_aside_in == now)
+    and job.is_promised == status.patch.is_promised(now)
     and every above: Size {
       job.after.has(above)
         == (job.work == :start

@@ -61,7 +61,7 @@ proof fn part_carries_over(statuses: [Status], now: Year, division: Division, pl
     plan.available - plan.logged,
   )
   claim has_true_part(statuses, now, plan.jobs, plan.waiting, plan.available - plan.logged)
-  claim if plan.jobs.any(job => job.work == :start) {
+  claim if plan.jobs.any(job => job.work == :start and not job.is_promised) {
     not is_a_follow_up_short(plan.jobs, plan.waiting)
   }
 }
