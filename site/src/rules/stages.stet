@@ -4,7 +4,8 @@ import ./history { Year }
 import ./patch { Area }
 import ./survey { Status }
 
-// `whole` divides the `spare` hours among whole jobs, which wait in the order that hours are given.
+// `whole` divides the `spare` hours among whole jobs, which wait in the usual order. A promised
+// job is first in line for the part.
 pub fn with_a_part(statuses: [Status], now: Year, whole: Division, spare: Int) -> Division {
   proved require whole.has_no_parts() and whole.has_true_reasons(spare) and whole.starts_are_ready()
   spec used = whole.funded.sum(job => job.hours)
@@ -21,8 +22,11 @@ pub fn with_a_part(statuses: [Status], now: Year, whole: Division, spare: Int) -
   claim has_true_part(statuses, now, result.funded, result.waiting, spare)
 
   unplanned = spare - total_hours(whole.funded)
-  place = whole.waiting.find_where(left => can_have_a_part(statuses, now, left, unplanned))
+  first = whole.waiting.find_where(left => can_have_a_part(statuses, now, left, unplanned))
     else return whole
+  place = whole.waiting.find_where(
+    left => left.job.is_promised and can_have_a_part(statuses, now, left, unplanned)
+  ) else first
   var division = whole
   job = division.waiting.remove(place).job
   status = statuses[job.at]

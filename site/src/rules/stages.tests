@@ -61,6 +61,23 @@ test "the part goes to the first marked treatment of which a square meter fits" 
   expect proposed(board) == ["Patch 2 start 9 for 150"] and holds(board) == [:too_long, :too_long]
 }
 
+test "a promised treatment is first in line for the part, but whole jobs still come before it" {
+  patches = [patch(1, "T", area: 1000, is_staged: true), patch(2, is_staged: true), patch(3, "T")]
+  var board = board_of(patches, season: 2021, hours: 12)
+  expect proposed(board) == ["Patch 1 follow_up 4 for 200", "Patch 3 follow_up 8"]
+  board.promise(id_of(board, 2), true)
+  expect proposed(board) == ["Patch 2 start 4 for 100", "Patch 3 follow_up 8"]
+}
+
+test "a promised start gets no part below a patch that would reseed it, and doesn't follow one" {
+  var board = big_above_small()
+  board.work_in_stages(id_of(board, 2))
+  for number in [2, 1] {
+    board.promise(id_of(board, number), true)
+    expect proposed(board) == ["Patch 1 start 50 for 1250"] and holds(board) == [:upstream(0)]
+  }
+}
+
 test "a part takes up after the season's other parts, and no less than inspecting it" {
   var board = board_of([patch(1, "P", is_staged: true)], season: 2021, hours: 3)
   board.log_visit(id_of(board, 1), visit(2021, :part(50)))
@@ -84,7 +101,7 @@ fn expect_the_right_part(board: Board) {
     == plain.jobs.sorted_by(job => job.at)
 
   var wanted: (Size, Int)? = none
-  for left in plain.waiting {
+  for left in plain.waiting.sorted_by(it => not it.job.is_promised) {
     status = statuses[left.job.at]
     if wanted is not none or left.hold != :too_long { continue }
     if not status.patch.is_staged or not status.needs_treatment() { continue }
