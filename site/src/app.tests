@@ -246,6 +246,22 @@ test "a part can be planned and logged on a phone" {
   expect not tab.overflows_horizontally(css("html"))
 }
 
+test "a job can be promised, and taken back, on a phone" {
+  tab = open_tab("/")
+  tab.resize(360, 640)
+  for button in ["Season plan", "Promise Quarry Road culvert"] { tab.click(button) }
+  expect not tab.overflows_horizontally(css("html"))
+  tab.click("Board")
+  expect on_card(tab, "Quarry Road culvert", ".promised") == ["Promised"]
+  expect not tab.overflows_horizontally(css("html"))
+  wait(10s)  // The toast covers the foot of the screen until it fades.
+  for button in ["Season plan", "Take back the promise for Quarry Road culvert"] {
+    tab.click(button)
+  }
+
+  expect tab.count(css(".promised")) == 0
+}
+
 test "clicking about at random breaks nothing" {
   set_time_limit(3m)
   open_tab("/").run_random_steps(150)

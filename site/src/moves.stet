@@ -60,6 +60,17 @@ pub fn set_aside(id: Int, is_aside: Bool) {
   apply(news, board => board.set_aside(id, is_aside))
 }
 
+pub fn promise(id: Int, is_promised: Bool) {
+  name = state.board.patch(id)?.name else return
+  news = if is_promised {
+    "{name} is promised for {state.season}."
+  } else {
+    "{name} is no longer promised."
+  }
+
+  apply(news, board => board.promise(id, is_promised))
+}
+
 pub fn work_in_stages(id: Int) {
   name = state.board.patch(id)?.name else return
   apply("{name} can be worked in stages.", board => board.work_in_stages(id))

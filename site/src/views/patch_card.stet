@@ -32,6 +32,9 @@ pub view PatchCard(status: Status) {
       }
     </p>
     <SeedFacts status={status}/>
+    if status.due is not none and @patch.is_promised(state.season) {
+      <p><span class="badge primary promised">"Promised"</span></p>
+    }
     <footer>
       <PlanNote id={@patch.id}/>
       if status.offers_clearing() {

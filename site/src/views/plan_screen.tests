@@ -297,6 +297,183 @@ test "a part's row logs that part, with its hours" {
   expect on_card(tab, "Quarry Road culvert", ".covered") == ["80 of 340 m² treated"]
 }
 
+fn open_plan_with(hours: Str) -> BrowserTab {
+  tab = open_plan()
+  set_hours(tab, hours)
+  tab
+}
+
+fn promised_rows(tab: BrowserTab) -> List<Text> { tab.texts(css(".jobs li:has(.promised) h3")) }
+
+fn promised_cards(tab: BrowserTab) -> List<Text> {
+  tab.click("Board")
+  names = tab.texts(css(".patch:has(.promised) h3"))
+  tab.click("Season plan")
+  names
+}
+
+fn waiting(tab: BrowserTab) -> List<Text> {
+  tab.texts(css(".waiting :is(h3, .note)")).chunks(2).map(row => row.join(": "))
+}
+
+test "a promised job comes first for hours, until the promise is taken back or undone" {
+  tab = open_plan_with("50")
+  expect shares(tab) == ["0 h", "18 h", "25 h", "7 h"]
+  expect tab.texts(css(".waiting h3")).has("Trailhead ditch")
+  expect tab.texts(css(".buttons button")).count(it => it == "Promise") == 12
+  tab.click("Promise Trailhead ditch")
+  expect shares(tab) == ["0 h", "18 h", "21 h", "11 h"]
+  expect in_job(tab, "Trailhead ditch", ".work, .promised, .buttons button")
+    == ["New start · 21 h", "Promised", "Log visit", "Take back", "Set aside"]
+  expect tab.texts(css(".proposed h3"))[7..] == ["Trailhead ditch", "Fern hollow"]
+  expect waiting(tab).has("Beaver pond: It doesn't fit in the 11 h left.")
+  expect tab.texts(css(".starts h3"))[..2] == ["Trailhead ditch", "Beaver pond if it were started"]
+  tab.click("Board")
+  expect tab.texts(css(".promised")) == ["Promised"]
+  expect on_card(tab, "Trailhead ditch", ":is(.promised, .planned)")
+    == ["Promised", "New start · 21 h"]
+  tab.click("Season plan")
+
+  tab.click(each("Take back the promise for Trailhead ditch", "Undo"))
+  expect shares(tab) == ["0 h", "18 h", "25 h", "7 h"]
+  expect promised_rows(tab).is_empty() and promised_cards(tab).is_empty()
+}
+
+test "promised starts take hours from follow-ups, and a backup keeps the promises" {
+  tab = open_plan_with("50")
+  for name in ["Trailhead ditch", "Beaver pond"] { tab.click("Promise {name}") }
+  pick(tab, "Back up or open a file")
+  tab.click("Download a backup")
+
+  other = open_tab("/", browser: "laptop")
+  pick(other, "Back up or open a file")
+  open_file(other, tab.downloads()[0].body)
+  other.click("Replace it")
+  tab.reload()
+  for it in [tab, other] {
+    it.click("Season plan")
+    expect shares(it) == ["0 h", "4 h", "46 h", "0 h"]
+    expect it.texts(css(".proposed li:not([data-work=start]) h3"))
+      == ["Spring seep", "Footbridge bend", "Willow oxbow", "Canoe launch"]
+    expect it.texts(css(".waiting li:not([data-work=start]) h3"))
+      == ["Old mill race", "Fern hollow", "Heron flats", "Schoolhouse bank"]
+    expect promised_rows(it) == ["Beaver pond", "Trailhead ditch"]
+  }
+}
+
+test "the starts that aren't promised still wait while a follow-up is short of hours" {
+  tab = open_plan()
+  tab.click("Promise Quarry Road culvert")
+  expect in_job(tab, "Quarry Road culvert", ".work") == ["New start · 68 h"]
+  expect shares(tab) == ["0 h", "12 h", "68 h", "0 h"]
+  short = "Unless it's promised, nothing new is started while a follow-up is short of hours."
+  expect waiting(tab) == [
+    "Fern hollow: It doesn't fit in the 0 h left.",
+    "Heron flats: It doesn't fit in the 0 h left.",
+    "Beaver pond: {short}",
+    "Sycamore bar: {short}",
+    "Trailhead ditch: {short}",
+  ]
+}
+
+test "a promised follow-up goes ahead of the inspections" {
+  tab = open_plan_with("8")
+  expect tab.texts(css(".waiting h3")).has("Old mill race")
+  tab.click("Promise Old mill race")
+  expect tab.texts(css(".proposed :is(h3, .work)"))
+    == ["Old mill race", "Re-treat · 7 h", "Footbridge bend", "Inspection · 1 h"]
+}
+
+test "promised starts stay in the plan once another start's part is logged" {
+  tab = open_plan()
+  tab.click("Work in stages at Quarry Road culvert")
+  for name in ["Beaver pond", "Trailhead ditch"] { tab.click("Promise {name}") }
+  expect shares(tab) == ["0 h", "18 h", "62 h", "0 h"]
+  log_part(tab, "Quarry Road culvert", "80", hours: "16")
+  expect new_starts(tab) == ["Beaver pond", "Trailhead ditch"]
+  expect shares(tab) == ["16 h", "18 h", "46 h", "0 h"]
+  expect tab.texts(css(".waiting :is(h3, .work)"))[..2]
+    == ["Quarry Road culvert", "Carry on · 52 h"]
+}
+
+test "a promise lasts through parts and edits, and is shown just while a job is due" {
+  tab = open_plan_with("30")
+  tab.click("Promise Beaver pond")
+  expect shares(tab) == ["0 h", "5 h", "25 h", "0 h"]
+  log_part(tab, "Beaver pond", "150", hours: "6")
+  tab.click("Open Beaver pond")
+  tab.press_in("Edit patch", "enter")
+  tab.type("Notes", "The grant pays for this.")
+  for button in ["Save patch", "Close"] { tab.click(button) }
+  expect in_job(tab, "Beaver pond", ".work, .promised") == ["Carry on · 19 h", "Promised"]
+  expect shares(tab) == ["6 h", "24 h", "0 h", "0 h"] and promised_cards(tab) == ["Beaver pond"]
+
+  log_visit(tab, "Beaver pond")
+  expect promised_cards(tab).is_empty()
+  for button in ["Board", "Open Beaver pond"] { tab.click(button) }
+  tab.click(css(".log li:first-child p:last-child button"))
+  expect on_card(tab, "Beaver pond", ":is(.covered, .promised)")
+    == ["150 of 620 m² treated", "Promised"]
+}
+
+test "promising a patch brings it back, and setting it aside takes the promise back" {
+  tab = open_plan_with("50")
+  for verb in ["Set aside", "Promise"] { tab.click("{verb} Trailhead ditch") }
+  expect shares(tab) == ["0 h", "18 h", "21 h", "11 h"]
+  for verb in ["Set aside", "Bring back"] {
+    tab.click("{verb} Trailhead ditch")
+    expect shares(tab) == ["0 h", "18 h", "25 h", "7 h"] and promised_rows(tab).is_empty()
+  }
+}
+
+test "a promise is for one season, and is there again if that's reopened" {
+  tab = open_plan_with("50")
+  tab.click("Promise Trailhead ditch")
+  close_season(tab, 2027)
+  expect promised_rows(tab).is_empty() and promised_cards(tab).is_empty()
+  pick(tab, "Reopen the 2027 season")
+  expect promised_rows(tab) == ["Trailhead ditch"] and promised_cards(tab) == ["Trailhead ditch"]
+  expect shares(tab) == ["0 h", "18 h", "21 h", "11 h"]
+}
+
+test "a promised start still waits for upstream, and says what else to promise" {
+  tab = open_plan_with("90")
+  tab.click("Promise Sycamore bar")
+  expect shares(tab) == ["0 h", "18 h", "46 h", "26 h"] and promised_cards(tab) == ["Sycamore bar"]
+  expect tab.texts(css(".waiting li:has(.promised) :is(h3, .note, .also)")) == [
+    "Sycamore bar",
+    "Quarry Road culvert would reseed it, so that has to be treated first.",
+    "To put it first in line, promise Quarry Road culvert too.",
+  ]
+
+  tab.click("Promise Quarry Road culvert")
+  expect new_starts(tab) == ["Quarry Road culvert", "Sycamore bar"]
+  expect shares(tab) == ["0 h", "4 h", "86 h", "0 h"]
+  set_hours(tab, "60")
+  expect promised_rows(tab).size == 2 and tab.count(css(".also")) == 0
+}
+
+test "a promise is printed, and its button isn't" {
+  tab = open_plan()
+  tab.click("Promise Beaver pond")
+  for screen in ["Board", "Season plan"] {
+    tab.set_printing(false)
+    tab.click(screen)
+    tab.set_printing(true)
+    expect tab.is_visible("Promised")
+  }
+
+  expect not tab.is_visible("Take back the promise for Beaver pond")
+}
+
+test "two tabs' promises are both kept" {
+  (tab, other) = (open_plan(), open_plan())
+  tab.click("Promise Beaver pond")
+  other.click("Promise Fern hollow")
+  wait(1s)
+  for it in [tab, other] { expect promised_rows(it) == ["Beaver pond", "Fern hollow"] }
+}
+
 test "a slide through the hours is undone in one step" {
   tab = open_plan()
   tab.click("Set aside Beaver pond")
@@ -373,7 +550,7 @@ test "the chart says which work under way will outlast it" {
 
 test "the keyboard can find out how each season's hours divide" {
   tab = open_plan()
-  tab.focus(css(".waiting li:last-child .buttons button"))
+  tab.focus(css(".waiting li:last-child .buttons button:last-child"))
 
   // The first Tab scrolls up to the chart, and a scroll hides any tooltip.
   tab.press("tab")
@@ -464,6 +641,11 @@ test "the work order and the waiting list show the whole plan" (drawn: List<Sket
   for (list, jobs) in [(".proposed", plan.jobs), (".waiting", left_out)] {
     expect tab.texts(css("{list} h3")) == jobs.map(job => patches[job.at].name)
     expect tab.texts(css("{list} .work")) == jobs.map(job => "{job.work.label} · {job.hours} h")
+    expect tab.texts(css("{list} li:has(.promised) h3"))
+      == jobs
+        .map(job => patches[job.at])
+        .filter(it => it.is_promised(board.season))
+        .map(it => it.name)
   }
 
   worked = patches
@@ -483,7 +665,13 @@ test "the work order and the waiting list show the whole plan" (drawn: List<Sket
   for place, left in plan.waiting {
     expect match left.hold {
       :too_long => notes[place] == "It doesn't fit in the {spare} h left."
-      :follow_ups_first => notes[place].starts_with("Nothing new is started")
+      :follow_ups_first => notes[place].starts_with(
+        if starts > 0 {
+          "Unless it's promised, nothing new is started"
+        } else {
+          "Nothing new is started"
+        }
+      )
       :upstream(above) => notes[place].starts_with("{patches[above].name} ")
     }
   }

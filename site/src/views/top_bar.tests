@@ -1,5 +1,6 @@
 import test_tabs { BrowserTab, css, open_tab }
 import ../helpers { column, enter_patch, last_toast, log_visit, open_file, pick }
+import ../rules/board { read_board }
 
 with test_tabs
 
@@ -73,6 +74,7 @@ test "an older board or backup keeps its clearings, and its species grow all yea
   }
 
   expect column(tab, "cleared") == ["Ford"]
+  expect read_board(older_backup) is some(older) and older.stream.patches[0].promised_in.is_empty()
   for button in ["Open Ford", "Edit patch"] { tab.click(button) }
   expect not tab.is_checked("Work in stages")
   for button in ["Cancel", "Close"] { tab.click(button) }

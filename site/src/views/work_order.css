@@ -22,7 +22,7 @@ h3 { margin: 0; font-size: 1.05rem }
 .calendar small { display: block; margin-top: 0.25rem; color: var(--muted-foreground) }
 .calendar .late { color: var(--seed-text) }
 
-.buttons { display: grid; gap: 0.15rem; width: 5.6rem; margin-inline-start: auto }
+.buttons { display: grid; gap: 0.3rem; width: 5.6rem; margin-inline-start: auto }
 
 @media print {
   .buttons, .print, .staging button { display: none }

@@ -81,6 +81,7 @@ view JobRow(job: Job, place: Int?, note: Str) {
         </button>
       </h3>
       <span class="work">"{job.work.label} · {words.hours(job.hours)}"</span>
+      if job.is_promised { <span class="badge primary promised">"Promised"</span> }
       <p class="muted">
         <span class="species-dot"></span>"{@status.species.name} · {@extent}"
       </p>
@@ -88,6 +89,7 @@ view JobRow(job: Job, place: Int?, note: Str) {
         <p class="done">"Start after the {words.area(@covered)} done so far."</p>
       }
       <p class="note" class.partial={job.part is not none}>{note}</p>
+      if job.is_promised and place is none { <AlsoToPromise job={job}/> }
       if not job.work.is_treatment {
         <p class="look">{when_to_look(@status.species.growing)}</p>
       } else if place is none {
@@ -105,6 +107,13 @@ view JobRow(job: Job, place: Int?, note: Str) {
           "Log visit"
         </button>
       }
+      <button
+        class="small"
+        aria-label={if job.is_promised { "Take back the promise for {@patch.name}" } else { "Promise {@patch.name}" }}
+        on.click={moves.promise(@patch.id, not job.is_promised)}
+      >
+        if job.is_promised { "Take back" } else { "Promise" }
+      </button>
       if job.is_aside {
         <button
           class="small"
@@ -124,6 +133,17 @@ view JobRow(job: Job, place: Int?, note: Str) {
       }
     </div>
   </li>
+}
+
+// A promise doesn't pass to the patches that a new start has to wait for.
+view AlsoToPromise(job: Job) {
+  live names = job.after
+    .filter(above => not state.statuses[above].patch.is_promised(state.season))
+    .map(above => state.name_at(above))
+
+  if not @names.is_empty() {
+    <p class="also">"To put it first in line, promise {words.names(@names)} too."</p>
+  }
 }
 
 view Staging(patch: Patch) {
@@ -190,6 +210,8 @@ fn reason(hold: Hold) -> Text {
     :upstream(above) if state.statuses.get(above)?.due == :inspection =>
       "{state.name_at(above)} may have grown back, so that has to be inspected first."
     :upstream(above) => "{state.name_at(above)} would reseed it, so that has to be treated first."
+    :follow_ups_first if state.plan.new_start_hours() > 0 =>
+      "Unless it's promised, nothing new is started while a follow-up is short of hours."
     :follow_ups_first => "Nothing new is started while a follow-up is short of hours."
     :too_long => "It doesn't fit in the {words.hours(max(0, state.plan.spare()))} left."
   }
