@@ -62,6 +62,9 @@ pub fn divide(jobs: [Job], spare: Int) -> Division {
   var leaders = List<Size>(), division = divide_with([], jobs, spare)
   for at in promised {
     leaders.push(at)
+
+    // Putting a job first changes nothing if it has its hours already.
+    if finishes(division.funded, at) { continue }
     trial = divide_with(leaders, jobs, spare)
     if trial.sees_to_upstream() { division = trial } else { _ = leaders.pop() }
   }
