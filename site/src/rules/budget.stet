@@ -52,6 +52,7 @@ pub fn divide(jobs: [Job], spare: Int) -> Division {
   claim result.shares_out(jobs, spare)
   claim result.starts_are_ready()
   claim result.has_true_reasons(spare)
+  claim puts_promises_first(result.funded, result.waiting, spare)
 
   promised = jobs.filter(job => job.is_promised).map(job => job.at)
   hoped_for = divide_with(promised, jobs, spare)
@@ -61,6 +62,9 @@ pub fn divide(jobs: [Job], spare: Int) -> Division {
   // at a time, and one that would do that gets only its usual turn.
   var leaders = List<Size>(), division = divide_with([], jobs, spare)
   for at in promised {
+    invariant division.shares_out(jobs, spare) and division.has_true_reasons(spare)
+    invariant division.starts_are_ready()
+
     leaders.push(at)
 
     // Putting a job first changes nothing if it has its hours already.
@@ -74,30 +78,89 @@ pub fn divide(jobs: [Job], spare: Int) -> Division {
 
 // The promised jobs at `leaders` take their hours before it's known what upstream will get.
 fn divide_with(leaders: [Size], jobs: [Job], spare: Int) -> Division {
-  var division = Division {}, rest = List<Job>()
-  for job in jobs {
-    if job.is_promised and leaders.has(job.at) and division.has_room_for(job, spare) {
-      division.funded.push(job)
+  proved require is_upstream_first(jobs) and every job in jobs { job.part is none }
+  claim result.shares_out(jobs, spare) and result.has_true_reasons(spare)
+  claim result.is_ready_but_for(jobs.filter(job => job.leads(leaders)))
+  claim every left in result.waiting {
+    if left.job.leads(leaders) { left.job.hours + promised_hours(result.funded) > spare }
+  }
+
+  (first, rest) = first_in_line(leaders, jobs, spare)
+  share_the_rest(first, rest, spare)
+}
+
+fn Job.leads(self, leaders: [Size]) -> Bool { @is_promised and leaders.has(@at) }
+
+// The leaders that fit, and then all the other jobs.
+fn first_in_line(leaders: [Size], jobs: [Job], spare: Int) -> (List<Job>, List<Job>) {
+  proved require is_upstream_first(jobs)
+  claim is_permutation(result.0 + result.1, jobs) and is_upstream_first(result.1)
+  claim result.0.sum(job => job.hours) <= max(0, spare)
+    and every job in result.0 { job.leads(leaders) }
+  claim every job in result.1 {
+    if job.leads(leaders) { job.hours + result.0.sum(it => it.hours) > spare }
+  }
+
+  var first = List<Job>(), rest = List<Job>()
+  for done, job in jobs {
+    invariant is_permutation(first + rest, jobs[..done]) and is_upstream_first(rest)
+
+    if job.leads(leaders) and job.hours + total_hours(first) <= spare {
+      first.push(job)
     } else {
       rest.push(job)
     }
   }
 
-  for done, job in rest {
-    invariant every seen in rest[..done] { seen.work == :start or division.lists(seen) }
+  (first, rest)
+}
+
+fn share_the_rest(first: [Job], jobs: [Job], spare: Int) -> Division {
+  proved require is_upstream_first(jobs) and first.sum(job => job.hours) <= max(0, spare)
+  proved require every job in first { job.is_promised and job.part is none }
+  proved require every job in jobs { job.part is none }
+  claim result.funded.sum(job => job.hours) <= max(0, spare)
+  claim result.has_true_reasons(spare) and result.is_ready_but_for(first)
+  claim every job in result.funded { first.has(job) or jobs.has(job) }
+  claim every job in first { result.funded.has(job) }
+  claim every job in jobs { result.lists(job) }
+  claim every at: Size {
+    result.times_listed(at) == first.count(job => job.at == at) + jobs.count(job => job.at == at)
+  }
+
+  claim every left in result.waiting { jobs.has(left.job) }
+  claim promised_hours(result.funded) >= first.sum(job => job.hours)
+
+  var division = Division { funded: first }
+  for done, job in jobs {
+    invariant every seen in jobs[..done] { seen.work == :start or division.lists(seen) }
     invariant every left in division.waiting { left.hold == :too_long }
-    invariant division.has_no_parts()
+    invariant division.has_no_parts() and division.is_ready_but_for(first)
     invariant every left in division.waiting { left.job.work != :start }
+    invariant every it in division.funded { it.work != :start or first.has(it) }
+    invariant every at: Size {
+      division.times_listed(at)
+        == first.count(it => it.at == at)
+          + jobs[..done].count(it => it.at == at and it.work != :start)
+    }
 
     if job.work != :start { division.offer(job, spare) }
   }
 
-  for done, job in rest {
-    invariant division.has_true_reasons(spare) and division.has_no_parts()
+  for done, job in jobs {
+    invariant division.has_true_reasons(spare) and division.is_ready_but_for(first)
+    invariant division.has_no_parts()
     invariant every left in division.waiting {
       if left.hold is :upstream(above) {
-        every later in done..rest.size { rest[later].work != :start or rest[later].at != above }
+        every later in done..jobs.size { jobs[later].work != :start or jobs[later].at != above }
       }
+    }
+
+    invariant every at: Size {
+      division.times_listed(at)
+        == first.count(it => it.at == at)
+          + jobs.count(it => it.at == at and it.work != :start)
+          + jobs[..done].count(it => it.at == at and it.work == :start)
     }
 
     if job.work == :start { division.offer(job, spare) }
@@ -164,6 +227,29 @@ pub spec fn Division.starts_are_ready(self) -> Bool {
     and every left in @waiting { left.hold != :too_long or @is_ready(left.job) }
 }
 
+spec fn Division.is_ready_but_for(self, first: [Job]) -> Bool {
+  (every job in @funded { first.has(job) or @is_ready(job) })
+    and every left in @waiting { left.hold != :too_long or @is_ready(left.job) }
+}
+
+// The hours of the promised jobs that are whole.
+pub spec fn promised_hours(jobs: [Job]) -> Int {
+  jobs.sum(job => if job.is_promised and job.part is none { job.hours } else { 0 })
+}
+
+// If no promised job needs work upstream, one goes short only if it doesn't fit beside the others.
+pub spec fn puts_promises_first(funded: [Job], waiting: [Waiting], spare: Int) -> Bool {
+  left_by_promises = spare - promised_hours(funded)
+  funded.any(job => job.is_promised and not job.after.is_empty())
+    or waiting.any(left => left.job.is_promised and not left.job.after.is_empty())
+    or ((every left in waiting {
+      not left.job.is_promised or left.job.hours > left_by_promises
+    })
+      and every job in funded {
+        not job.is_promised or job.part is none or job.hours_to_finish() > left_by_promises
+      })
+}
+
 // No job is held without cause, so a plan can't keep within its hours by refusing everything.
 pub spec fn Division.has_true_reasons(self, spare: Int) -> Bool {
   every left in @waiting {
@@ -194,9 +280,6 @@ fn Division.hold_for(self, job: Job, spare: Int) -> Hold? {
     return :follow_ups_first
   }
 
-  if @has_room_for(job, spare) { none } else { :too_long }
-}
-
-fn Division.has_room_for(self, job: Job, spare: Int) -> Bool {
-  job.hours + @funded.sum(other => other.hours) <= spare
+  if job.hours + @funded.sum(other => other.hours) > spare { return :too_long }
+  none
 }

@@ -2,7 +2,7 @@
 import ./board { Board }
 import ./budget {
   Division, Job, Waiting, divide, total_hours, treats, finishes, is_a_follow_up_short,
-  is_upstream_first,
+  is_upstream_first, puts_promises_first,
 }
 import ./history { Year }
 import ./months { onset }
@@ -58,6 +58,9 @@ pub fn plan_season(board: Board) -> Plan {
   claim if result.jobs.any(job => job.work == :start and not job.is_promised) {
     not is_a_follow_up_short(result.jobs, result.waiting)
   }
+
+  // The harm would be to break a promise for the sake of work that nobody is owed.
+  claim puts_promises_first(result.jobs, result.waiting, board.hours - logged)
 
   // A part gets the hours that whole jobs have left, if a marked treatment can use them.
   claim has_true_part(surveyed, now, result.jobs, result.waiting, board.hours - logged)

@@ -109,7 +109,13 @@ view JobRow(job: Job, place: Int?, note: Str) {
       }
       <button
         class="small"
-        aria-label={if job.is_promised { "Take back the promise for {@patch.name}" } else { "Promise {@patch.name}" }}
+        aria-label={
+          if job.is_promised {
+            "Take back the promise for {@patch.name}"
+          } else {
+            "Promise {@patch.name}"
+          }
+        }
         on.click={moves.promise(@patch.id, not job.is_promised)}
       >
         if job.is_promised { "Take back" } else { "Promise" }
