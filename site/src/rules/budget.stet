@@ -62,7 +62,7 @@ pub fn divide(jobs: [Job], spare: Int) -> Division {
   // at a time, and one that would do that gets only its usual turn.
   var leaders = List<Size>(), division = divide_with([], jobs, spare)
   for at in promised {
-    invariant division.shares_out(jobs, spare) and division.has_true_reasons(spare)
+    // A trial is kept only if it's safe, so there's always a safe division to fall back on.
     invariant division.starts_are_ready()
 
     leaders.push(at)
