@@ -27,9 +27,10 @@ The rules are in site/src/rules, which has no vars or views, and their longer le
 3. **Reseeding follows only the entered links and the same species.** Saving a patch leaves exactly the links that were entered for it, and removing one removes just its own. Neither changes any other link, or another patch's visits. A patch's sources are exactly the seeding patches of its species from which a chain of links leads to it, and a card's "Reseeds" list is the same the other way round. Its "May be resupplied by" list is exactly the overdue patches of its species from which such a chain leads. The map's seed is on exactly the links of those chains, or of those for the species or the patch that it's narrowed to. (board.stet, stream.stet, survey.stet, layout.stet)
 4. **Visits go on while buried seed may last.** That's the species' seed life, from the last season in which the patch or its kin upstream shed any. Until then, and until it has had its run, a patch is due a visit each season. Which kind is due is proved too. (stream.stet, survey.stet)
 5. **Proposed work, parts included, never exceeds the season's hours,** less all that were worked in it, on removed patches too. If those have run over, nothing is proposed. Logging a visit adds its hours to its own season, and no other edit but removing a visit changes any season's worked hours. A job's hours are estimates, which are only tested. (plan.stet, board.stet)
-6. **No new start is proposed below a patch that would reseed it,** unless that has been finished this season, even too late, or its whole treatment is in the same plan. A part doesn't count, whether it's logged or proposed. If it was treated last season and its seed is spent, its inspection has to be in the plan. The work order never puts a patch before one that could reseed it, and takes first the species that has the job that seeds soonest. (plan.stet)
-7. **Follow-ups come first, and nothing waits without cause.** The plan lists each visit that's due once: as proposed, as waiting or as set aside. Nothing new is proposed while a follow-up waits or gets only a part. Each reason for waiting is true: the job doesn't fit in the hours left, a follow-up is short in that way, or the patch that's named could reseed it, hasn't been seen to and isn't finished by the plan. If the hours cover everything and nothing is set aside, nothing waits and no job is a part. A plan has one part at most. It's of a marked treatment that doesn't fit whole, and another m² would finish it or wouldn't fit. If there's none, no marked treatment that's said not to fit has room for a part of 1 m². (plan.stet, budget.stet, stages.stet)
-8. **A board's records always agree,** whatever is changed. Each patch has a listed species, each visit is between the season the patch was found and the open one, and no two patches, species or visits of a patch share an id. Logging or removing a visit changes no other. No visit or link is changed by clearing a patch, watching it again, setting it aside, marking it, changing the species list, or closing or reopening a season. (board.stet, stream.stet)
+6. **No new start is proposed below a patch that would reseed it,** promised or not, unless that has been finished this season, even too late, or its whole treatment is in the same plan. A part doesn't count, whether it's logged or proposed. If it was treated last season and its seed is spent, its inspection has to be in the plan. The work order never puts a patch before one that could reseed it, and takes first the species that has the job that seeds soonest. (plan.stet)
+7. **Promises come first, then follow-ups, and nothing waits without cause.** The plan lists each visit that's due once: as proposed, as waiting or as set aside. So long as no promised start needs work upstream, a promised job waits or gets a part only if it doesn't fit beside the promised jobs that are proposed whole. No new start but a promised one is proposed while a follow-up waits or gets only a part. Each reason for waiting is true: the job doesn't fit in the hours left, it isn't promised and a follow-up is short in that way, or the patch that's named could reseed it, hasn't been seen to and isn't finished by the plan. If the hours cover everything and nothing is set aside, nothing waits and no job is a part. A plan has one part at most. It's of a marked treatment that doesn't fit whole, and another m² would finish it or wouldn't fit. If there's none, no marked treatment that's said not to fit has room for a part of 1 m². (plan.stet, budget.stet, stages.stet)
+8. **A board's records always agree,** whatever is changed. Each patch has a listed species, each visit is between the season the patch was found and the open one, no two patches, species or visits of a patch share an id, and no patch is both promised and set aside in a season. Logging or removing a visit changes no other. No visit or link is changed by clearing a patch, watching it again, setting it aside, marking it, changing the species list, or closing or reopening a season. (board.stet, stream.stet)
+9. **Making a promise, or taking it back, changes no visit, link or column.** It changes just that patch's promise for the open season, and making it brings the patch back if it's set aside. Setting a patch aside takes back just that promise. Editing a patch, logging or removing a visit, and closing or reopening a season keep every promise. (board.stet)
 
 **Where the proofs stop.** They end at the values that the views are given, and start from those that the forms hand over. Most say nothing about a call that panics.
 
@@ -41,9 +42,10 @@ The rules are in site/src/rules, which has no vars or views, and their longer le
 - What a season's parts add up to, and so the card's count and just which parts are refused.
 - The estimates, which are compared with a model that costs each square meter separately.
 - Which job gets the hours among those of a kind, and the hours that would cover everything.
+- Which promised jobs get hours, and what the others then get. That's compared with a model of the plain rule wherever that rule would reseed no start. Where it would, the tests check that no promised follow-up loses its hours, and have cases that were worked out by hand.
 - Which marked treatment gets the part, and that marks change no whole job. That's compared with trying every area.
-- That a board with no parts and no marks gives the answers that it did before there were any. The older tests keep their figures for that.
-- The forecast. One test follows the plan season by season on generated boards, and checks that each patch's forecast comes true to the hour, unless it warns that no treatment can be in time. Those boards have any seeding months, parts, marks, several visits in a season, and visits and hours in the open one. Another does the same where hours are short and some patches are never started.
+- That a board with no parts, marks or promises gives the answers that it did before there were any. The older tests keep their figures for that.
+- The forecast. One test follows the plan season by season on generated boards, and checks that each patch's forecast comes true to the hour, unless it warns that no treatment can be in time. Those boards have any seeding months, parts, marks, promises, several visits in a season, and visits and hours in the open one. Another does the same where hours are short and some patches are never started.
 - The work order's advice on when to go, which is tried for every set of seeding months in every month.
 - That growing months change neither the plan nor the forecast, and that overdue warnings leave the plan and the map's seed alone.
 - Saving, undo and backups, opening an older board, downloading an unreadable one, and that a form is refused if another tab has changed what it shows.
@@ -55,7 +57,7 @@ The rules are in site/src/rules, which has no vars or views, and their longer le
 - **Parts add up** within a season, from its last full treatment. One that would bring them to the whole area is refused. If other edits do that, 1 m² is left.
 - **A job covers the ground that's left** this season. A patch that has had a part, but never a full treatment, gets **Carry on**, which is a follow-up.
 - **Ground is gained** from the same end each season. When a season ends unfinished, what its parts covered gains a season of control, and the rest loses one. A job's cost is added up exactly, and rounded up once.
-- **Work in stages** marks a patch until a steward unmarks it. Whole jobs get hours first. What's left goes to one part: as many whole m² as fit, of the first marked treatment that waits only because it doesn't fit, and of which 1 m² does. A follow-up that gets only a part is still short of hours, so nothing new is started. The hours that "would cover everything" count finishing every job.
+- **Work in stages** marks a patch until a steward unmarks it. Whole jobs get hours first. What's left goes to one part: as many whole m² as fit, of the first marked treatment that waits only because it doesn't fit, and of which 1 m² does. A follow-up that gets only a part is still short of hours, so nothing new is started unless it's promised. The hours that "would cover everything" count finishing every job.
 - **The forecast** takes a partly treated patch to seed this season, and to be finished in time in the next. It says so.
 
 Decisions of detail:
@@ -63,7 +65,7 @@ Decisions of detail:
 - Visits are ordered by month, and then as they were logged. A part that's filled in before a full treatment adds to nothing, so it's refused only if it alone is the whole area.
 - A part's row gives its own area and the patch's, as in "100 of 620 m²". If parts are already logged that season, the row says how much they covered too.
 - Only the work order's **Log visit** starts with the planned part. The card's and the sheet's start with "Treated the plants".
-- Once a new start's part is logged, the rest is a follow-up, so it takes hours ahead of the plan's other new starts. Promising those starts keeps them in the plan.
+- Once a new start's part is logged, the rest is a follow-up, so it takes hours ahead of the plan's other new starts. Promising those starts, with any work that they need upstream, keeps them in the plan.
 - The forecast also calls a patch partly treated if its last part was in an earlier season, and it hasn't been finished or found empty since.
 
 ## Promising a job
@@ -76,7 +78,7 @@ Decisions of detail:
 
 Decisions of detail:
 
-- **A promised new start still waits for upstream** (rule 6), and the promise doesn't pass to the patches there. It goes first if the hours that it leaves will finish their jobs. If they won't, it takes no hours from anything, and its row says which patches to promise too.
+- **A promised new start still waits for upstream** (rule 6), and the promise doesn't pass to the patches there. It goes first if the hours that it leaves will finish their jobs. If they won't, it gets only its usual turn, and its row says which patches to promise too.
 - If promises can't all go first for that reason, they're tried one at a time, in the usual order. One that would leave a promised start without its upstream work gets only its usual turn.
 - **Whole jobs still get hours before a part does,** promised or not. So a promised job that doesn't fit whole is passed over. If it's marked **Work in stages**, it's first in line for the part.
 - Each season keeps its own promises, so nothing that's done in 2028 changes those that reopening 2027 brings back.
