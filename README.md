@@ -22,27 +22,54 @@ The board is kept only in this browser, so download a backup from the menu now a
 
 The rules are in site/src/rules, which has no vars or views, and their longer lemmas are in its proofs/. What's proved holds for every board, including one from a file.
 
-1. **A patch is cleared only after its species' number of empty seasons in a row,** with no plant seen since. A season counts only if someone inspected the patch and nobody saw a plant in it, so a skipped one doesn't. An empty inspection can be logged only in its species' growing months, and the other findings in any. That says nothing of visits that are already logged, or that come in a file. The column is worked out from the visits each time, so this holds after any edit. A card's count is full, the card offers **Mark cleared**, and that's accepted, just when the rule is met. Until then the count is the run so far. (history.stet, survey.stet, board.stet)
-2. **A patch is seeding unless it's found empty, or treated in time.** It's in time if the season's last plants were treated before their seed, and none were seen in a seeding month. With no visit, a patch that last had plants is seeding, except in the open season after one in which it was treated. Then it's overdue, just while it's set aside or from its first seeding month. A patch that has had a part is seeding, and in Found, until a full treatment comes after that part or a later season is empty. (months.stet, history.stet, patch.stet)
-3. **Reseeding follows only the entered links and the same species.** Saving a patch leaves exactly the links that were entered for it, and removing one removes just its own. Neither changes any other link, or another patch's visits. A patch's sources are exactly the seeding patches of its species from which a chain of links leads to it, and a card's "Reseeds" list is the same the other way round. Its "May be resupplied by" list is exactly the overdue patches of its species from which such a chain leads. The map's seed is on exactly the links of those chains, or of those for the species or the patch that it's narrowed to. (board.stet, stream.stet, survey.stet, layout.stet)
-4. **Visits go on while buried seed may last.** That's the species' seed life, from the last season in which the patch or its kin upstream shed any. Until then, and until it has had its run, a patch is due a visit each season. Which kind is due is proved too. (stream.stet, survey.stet)
-5. **Proposed work, parts included, never exceeds the season's hours,** less all that were worked in it, on removed patches too. If those have run over, nothing is proposed. Logging a visit adds its hours to its own season, and no other edit but removing a visit changes any season's worked hours. A job's hours are estimates, which are only tested. (plan.stet, board.stet)
-6. **No new start is proposed below a patch that would reseed it,** promised or not, unless that has been finished this season, even too late, or its whole treatment is in the same plan. A part doesn't count, whether it's logged or proposed. If it was treated last season and its seed is spent, its inspection has to be in the plan. The work order never puts a patch before one that could reseed it, and takes first the species that has the job that seeds soonest. (plan.stet)
-7. **Promises come first, then follow-ups, and nothing waits without cause.** The plan lists each visit that's due once: as proposed, as waiting or as set aside. So long as no promised start needs work upstream, a promised job waits or gets a part only if it doesn't fit beside the promised jobs that are proposed whole. No new start but a promised one is proposed while a follow-up waits or gets only a part. Each reason for waiting is true: the job doesn't fit in the hours left, it isn't promised and a follow-up is short in that way, or the patch that's named could reseed it, hasn't been seen to and isn't finished by the plan. If the hours cover everything and nothing is set aside, nothing waits and no job is a part. A plan has one part at most. It's of a marked treatment that doesn't fit whole, and another m² would finish it or wouldn't fit. If there's none, no marked treatment that's said not to fit has room for a part of 1 m². (plan.stet, budget.stet, stages.stet)
-8. **A board's records always agree,** whatever is changed. Each patch has a listed species, each visit is between the season the patch was found and the open one, no two patches, species or visits of a patch share an id, and no patch is both promised and set aside in a season. Logging or removing a visit changes no other. No visit or link is changed by clearing a patch, watching it again, setting it aside, marking it, changing the species list, or closing or reopening a season. (board.stet, stream.stet)
-9. **Making a promise, or taking it back, changes no visit, link or column.** It changes just that patch's promise for the open season, and making it brings the patch back if it's set aside. Setting a patch aside takes back just that promise. Editing a patch, logging or removing a visit, and closing or reopening a season keep every promise. (board.stet)
+1. **A patch is cleared only after its species' number of empty seasons in a row,** with no plant seen since. (history.stet, survey.stet, board.stet)
+   - A season counts only if someone inspected the patch and nobody saw a plant in it, so a skipped one doesn't. This holds after any edit.
+   - A card counts the run so far. Its count is full, and it can be marked cleared, just when the rule is met.
+   - An empty inspection can be logged only in its species' growing months, and the other findings in any. Visits that are already logged, or that come in a file, count whatever their month.
+2. **A patch is seeding unless it's found empty, or treated in time.** (months.stet, history.stet, patch.stet)
+   - It's in time if the season's last plants were treated before their seed, and none were seen in a seeding month.
+   - With no visit, a patch that last had plants is seeding. The exception is the open season, for a patch that was treated in the one before. That patch is called overdue instead, but only while it's set aside, or from its first seeding month.
+   - A patch that has had a part is seeding, and in Found, until a full treatment comes after that part or a later season is empty.
+3. **Reseeding follows only the entered links and the same species.** (board.stet, stream.stet, survey.stet, layout.stet)
+   - Saving a patch leaves exactly the links that were entered for it, and removing one removes just its own. Neither changes any other link, or another patch's visits.
+   - A patch is resupplied by exactly the seeding patches of its species from which a chain of links leads to it. A card's "Reseeds" list is the same the other way round, and "May be resupplied by" is the same for overdue patches.
+   - The map shows seed on exactly the chains that resupply a patch. If it's narrowed to a species or a patch, it shows just theirs.
+4. **A visit is due each season while buried seed may last,** and until the patch has had its run of empty seasons. (stream.stet, survey.stet)
+   - Seed lasts for the species' seed life, from the last season in which the patch, or one of its species upstream, shed any. Which kind of visit is due is proved too.
+   - This goes by the patches and links that are on the board now. Removing one forgets the seed that it has already sent downstream.
+5. **Proposed work, parts included, never exceeds the season's hours,** less those already worked. (plan.stet, board.stet)
+   - Hours worked on removed patches still count. If the worked hours have run over, nothing is proposed.
+   - Logging a visit adds its hours to its own season, and no other edit but removing a visit changes any season's worked hours.
+6. **No new start is proposed below a patch that would reseed it,** promised or not. (plan.stet)
+   - The patch above has to have been finished this season, even if too late, or have its whole job in the same plan. That job is a treatment, or an inspection if it was treated last season and its seed is spent. A part doesn't count, whether it's logged or proposed.
+   - Only new starts wait like this. A re-treatment or a **Carry on** job can be proposed below a patch that's still seeding.
+   - The work order never puts a patch before one that could reseed it. It begins with the species whose jobs seed soonest.
+7. **Promises come first, then follow-ups, and nothing waits without cause.** (plan.stet, budget.stet, stages.stet)
+   - A promised job waits, or gets only a part, only if it doesn't fit beside the promised jobs that are proposed whole. **That's proved only while no promised start needs work upstream,** even work that's in the plan. Once one does, another promise can lose its hours to unpromised work (REVIEWS.md).
+   - No new start but a promised one is proposed while a follow-up waits or gets only a part. A follow-up that's set aside doesn't count.
+   - The plan lists each visit that's due once: as proposed, as waiting or as set aside. If the hours cover everything and nothing is set aside, nothing waits and no job is a part.
+   - Each reason for waiting is true. The job doesn't fit in the hours that the plan leaves unplanned, or it's an unpromised start and a follow-up is short of hours, or the patch that's named could reseed it and still needs work that the plan doesn't finish.
+   - A plan has one part at most. It's of a treatment that's marked **Work in stages** and doesn't fit whole, and it's as large as fits. If there's no part, not even 1 m² fits of any marked treatment that's said not to fit.
+8. **A board's records always agree,** whatever is changed. (board.stet, stream.stet)
+   - Each patch has a listed species, and each visit is between the season the patch was found and the open one. No two patches, species or visits of a patch share an id, and no patch is both promised and set aside in a season.
+   - Logging or removing a visit changes no other. No visit or link is changed by clearing a patch, watching it again, setting it aside, marking it **Work in stages**, changing the species list, or closing or reopening a season.
+9. **Making a promise, or taking it back, changes no visit, link or column.** (board.stet)
+   - It changes just that patch's promise for the open season, and making it brings the patch back if it's set aside. Setting a patch aside takes back just that promise.
+   - Editing a patch, logging or removing a visit, and closing or reopening a season keep every promise.
 
-**Where the proofs stop.** They end at the values that the views are given, and start from those that the forms hand over. Most say nothing about a call that panics.
+**Where the proofs stop.** They cover the rules, and not the page: how it reads a form, which month it takes it to be, or what it draws. Undo, Redo and opening a backup replace the whole board, so what's said above about edits doesn't cover them. A job's hours are estimates, which the proofs take as given. Most say nothing about a call that panics.
 
 **Checked as it runs.** Links never make a loop, which is checked each time that they're saved or loaded. A saved board or a backup is checked against rule 8 as it's read, and refused if it fails.
 
 **Only tested:**
 
 - That a valid patch is accepted, and that links are refused only if they make a loop.
+- That a species' figures are saved as they were entered, and that **Set aside** does set the patch aside.
+- Whether a card with plants is in Found or in Treated, unless it has an unfinished part.
 - What a season's parts add up to, and so the card's count and just which parts are refused.
 - The estimates, which are compared with a model that costs each square meter separately.
-- Which job gets the hours among those of a kind, and the hours that would cover everything.
-- Which promised jobs get hours, and what the others then get. That's compared with a model of the plain rule wherever that rule would reseed no start. Where it would, the tests check that no promised follow-up loses its hours, and have cases that were worked out by hand.
+- Which follow-ups get hours ahead of other follow-ups, which new starts ahead of other new starts, and the hours that would cover everything.
+- Which promised jobs get hours, and what the others then get. That's compared with a model that simply puts promises first. Where the model would leave a start to be reseeded, the tests check only that no start is, that no promised follow-up loses its hours, and some cases that were worked out by hand.
 - Which marked treatment gets the part, and that marks change no whole job. That's compared with trying every area.
 - That a board with no parts, marks or promises gives the answers that it did before there were any. The older tests keep their figures for that.
 - The forecast. One test follows the plan season by season on generated boards, and checks that each patch's forecast comes true to the hour, unless it warns that no treatment can be in time. Those boards have any seeding months, parts, marks, promises, several visits in a season, and visits and hours in the open one. Another does the same where hours are short and some patches are never started.
@@ -65,7 +92,7 @@ Decisions of detail:
 - Visits are ordered by month, and then as they were logged. A part that's filled in before a full treatment adds to nothing, so it's refused only if it alone is the whole area.
 - A part's row gives its own area and the patch's, as in "100 of 620 m²". If parts are already logged that season, the row says how much they covered too.
 - Only the work order's **Log visit** starts with the planned part. The card's and the sheet's start with "Treated the plants".
-- Once a new start's part is logged, the rest is a follow-up, so it takes hours ahead of the plan's other new starts. Promising those starts, with any work that they need upstream, keeps them in the plan.
+- Once a new start's part is logged, the rest is a follow-up, so it takes hours ahead of the plan's other new starts. Promising those starts, with any work that they need upstream, keeps them in the plan. If the partly treated patch is promised too, its rest still goes ahead of them.
 - The forecast also calls a patch partly treated if its last part was in an earlier season, and it hasn't been finished or found empty since.
 
 ## Promising a job
@@ -78,7 +105,7 @@ Decisions of detail:
 
 Decisions of detail:
 
-- **A promised new start still waits for upstream** (rule 6), and the promise doesn't pass to the patches there. It goes first if the hours that it leaves will finish their jobs. If they won't, it gets only its usual turn, and its row says which patches to promise too.
+- **A promised new start still waits for upstream** (rule 6), and the promise doesn't pass to the patches there. It goes first if their jobs still get hours, in their own turns, from what it leaves. If they don't, it gets only its usual turn, and its row says which patches to promise too.
 - If promises can't all go first for that reason, they're tried one at a time, in the usual order. One that would leave a promised start without its upstream work gets only its usual turn.
 - **Whole jobs still get hours before a part does,** promised or not. So a promised job that doesn't fit whole is passed over. If it's marked **Work in stages**, it's first in line for the part.
 - Each season keeps its own promises, so nothing that's done in 2028 changes those that reopening 2027 brings back.
