@@ -453,6 +453,53 @@ test "a promised start still waits for upstream, and says what else to promise" 
   expect promised_rows(tab).size == 2 and tab.count(css(".also")) == 0
 }
 
+test "a promised start comes with its work upstream, ahead of the starts that nobody promised" {
+  tab = open_plan_with("130")
+  for name in ["Trailhead ditch", "Sycamore bar"] { tab.click("Promise {name}") }
+  expect shares(tab) == ["0 h", "18 h", "107 h", "5 h"]
+  expect waiting(tab) == ["Beaver pond: It doesn't fit in the 5 h left."]
+  expect new_starts(tab) == ["Quarry Road culvert", "Sycamore bar", "Trailhead ditch"]
+  expect promised_rows(tab) == ["Sycamore bar", "Trailhead ditch"]
+  expect promised_cards(tab) == ["Sycamore bar", "Trailhead ditch"]
+}
+
+test "a promise's work upstream goes ahead of follow-ups, but only if all of it can be done" {
+  tab = open_plan_with("100")
+  tab.click("Promise Sycamore bar")
+  expect shares(tab) == ["0 h", "14 h", "86 h", "0 h"]
+  expect tab.texts(css(".waiting h3")).sorted()
+    == ["Beaver pond", "Heron flats", "Schoolhouse bank", "Spring seep", "Trailhead ditch"]
+  set_hours(tab, "86")
+  expect shares(tab) == ["0 h", "0 h", "86 h", "0 h"]
+
+  reseeded = "Sycamore bar: Quarry Road culvert would reseed it, so that has to be treated first."
+  set_hours(tab, "85")
+  expect shares(tab) == ["0 h", "18 h", "46 h", "21 h"] and waiting(tab).has(reseeded)
+  expect not tab.has_text(css(".waiting"), "promise Quarry Road culvert")
+  set_hours(tab, "100")
+  tab.click("Set aside Quarry Road culvert")
+  expect shares(tab) == ["0 h", "18 h", "46 h", "36 h"] and waiting(tab).has(reseeded)
+}
+
+test "a promised part gets its hours after the follow-ups, and before the other new starts" {
+  tab = open_plan_with("64")
+  tab.click("Work in stages at Quarry Road culvert")
+  expect shares(tab) == ["0 h", "18 h", "46 h", "0 h"]
+  expect new_starts(tab) == ["Beaver pond", "Trailhead ditch"]
+
+  tab.click("Promise Quarry Road culvert")
+  expect shares(tab) == ["0 h", "18 h", "46 h", "0 h"]
+  expect in_job(tab, "Quarry Road culvert", ".work, p.muted")
+    == ["New start · 46 h", "Japanese knotweed · 230 of 340 m²"]
+  expect tab.texts(css(".waiting h3")) == ["Beaver pond", "Sycamore bar", "Trailhead ditch"]
+
+  tab.click("Promise Trailhead ditch")
+  expect shares(tab) == ["0 h", "18 h", "46 h", "0 h"]
+  expect in_job(tab, "Trailhead ditch", ".work") == ["New start · 21 h"]
+  expect in_job(tab, "Quarry Road culvert", ".work, p.muted")
+    == ["New start · 25 h", "Japanese knotweed · 125 of 340 m²"]
+}
+
 test "a promise is printed, and its button isn't" {
   tab = open_plan()
   tab.click("Promise Beaver pond")
