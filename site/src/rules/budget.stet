@@ -22,6 +22,9 @@ pub fn Job.hours_to_finish(self) -> Estimate { @part?.hours_to_finish else @hour
 // Whether it has to wait while a follow-up is short of hours.
 pub fn Job.yields_to_follow_ups(self) -> Bool { @work == :start and not @is_promised }
 
+// Whether the other job is this one, or one upstream that this one waits for.
+pub fn Job.needs(self, other: Job) -> Bool { other.at == @at or @after.has(other.at) }
+
 pub spec fn Job.is_part_of(self, whole: Job) -> Bool {
   @part is not none and whole == Job { ..self, hours: @hours_to_finish(), part: none }
 }
@@ -52,7 +55,7 @@ pub fn divide(jobs: [Job], spare: Int) -> Division {
   claim result.shares_out(jobs, spare)
   claim result.starts_are_ready()
   claim result.has_true_reasons(spare)
-  claim puts_promises_first(result.funded, result.waiting, spare)
+  claim puts_promises_first(jobs, result.funded, spare)
 
   promised = jobs.filter(job => job.is_promised).map(job => job.at)
   hoped_for = divide_with(promised, jobs, spare)
@@ -237,17 +240,25 @@ pub spec fn promised_hours(jobs: [Job]) -> Int {
   jobs.sum(job => if job.is_promised and job.part is none { job.hours } else { 0 })
 }
 
-// If no promised job needs work upstream, one goes short only if it doesn't fit beside the others.
-pub spec fn puts_promises_first(funded: [Job], waiting: [Waiting], spare: Int) -> Bool {
-  left_by_promises = spare - promised_hours(funded)
-  funded.any(job => job.is_promised and not job.after.is_empty())
-    or waiting.any(left => left.job.is_promised and not left.job.after.is_empty())
-    or ((every left in waiting {
-      not left.job.is_promised or left.job.hours > left_by_promises
-    })
-      and every job in funded {
-        not job.is_promised or job.part is none or job.hours_to_finish() > left_by_promises
-      })
+// A promised job that's funded whole needs this one.
+pub spec fn is_owed(funded: [Job], job: Job) -> Bool {
+  any kept in funded { kept.is_promised and kept.part is none and kept.needs(job) }
+}
+
+// What it would take to keep this promise, as well as those that are kept.
+spec fn hours_to_keep(promise: Job, jobs: [Job], funded: [Job]) -> Int {
+  jobs.sum(job => if promise.needs(job) or is_owed(funded, job) { job.hours } else { 0 })
+}
+
+// A promised job goes short only if it needs one that's been left out of `jobs`, or if it wouldn't
+// fit even with the hours of all the work that no promise needs.
+pub spec fn puts_promises_first(jobs: [Job], funded: [Job], spare: Int) -> Bool {
+  every job in jobs {
+    if job.is_promised and not finishes(funded, job.at) {
+      (any above in job.after { not finishes(jobs, above) })
+        or hours_to_keep(job, jobs, funded) > spare
+    }
+  }
 }
 
 // No job is held without cause, so a plan can't keep within its hours by refusing everything.

@@ -1,7 +1,8 @@
 import ./board { Board }
 import ./helpers { Sketch, board_of, id_of, patch, sketched_board }
 import ./patch as ground { Patch }
-import ./plan { Plan, plan_season }
+import ./plan { plan_season }
+import ./survey { survey }
 
 // A board in 2021, on which the patches with these numbers are promised.
 fn promising(numbers: [Int], patches: [Patch], hours: Int) -> Board {
@@ -71,49 +72,83 @@ fn in_usual_order(take board: Board) -> List<Job> {
   plan_season(board).waiting.map(left => left.job)
 }
 
-// The ticket's words: promised jobs take what fits, and the others share what's left.
-fn by_the_ticket(jobs: [Job], spare: Int) -> List<Job> {
-  var funded = List<Job>(), left = spare, is_short = false
-  for job in jobs.filter(it => it.is_promised) + jobs.filter(it => not it.is_promised) {
-    is_held = job.work == :start
-      and not job.is_promised
-      and (is_short or job.after.any(above => not funded.any(it => it.at == above)))
-    if job.hours <= left and not is_held {
-      funded.push(job)
-      left -= job.hours
-    } else if job.work != :start {
-      is_short = true
+// Each patch that gets hours, with its area if that's only a part.
+type Shares { areas: Map<Size, Int?> = Map(), left: Int }
+
+fn Shares.is_finished(self, at: Size) -> Bool { @areas.get(at) is some(none) }
+
+fn Shares.is_ready(self, job: Job, jobs: [Job]) -> Bool {
+  is_short = jobs.any(it => it.work != :start and not @is_finished(it.at))
+  not @areas.has(job.at)
+    and job.after.all(above => @is_finished(above))
+    and (job.work != :start or job.is_promised or not is_short)
+}
+
+fn Shares.give_all_or_none(edit self, together: [Job]) {
+  hours = together.sum(job => job.hours)
+  if hours > @left { return }
+  @left -= hours
+  for job in together { @areas[job.at] = none }
+}
+
+// Tries every area, unless there's a part already.
+fn Shares.give_a_part(edit self, board: Board, job: Job) {
+  status = copy survey(board)[job.at]
+  if @areas.any((_, area) => area is not none) { return }
+  if not status.patch.is_staged or not status.needs_treatment() { return }
+  for area in reverse 1..status.patch.area_left(board.season) {
+    hours = status.part_hours(area, board.season)
+    if hours <= @left {
+      @left -= hours
+      @areas[job.at] = some(area)
+      return
+    }
+  }
+}
+
+// A slow model of README.md's words on who gets hours.
+fn by_the_rules(board: Board, jobs: [Job], spare: Int) -> List<(Size, Int?)> {
+  var shares = Shares { left: spare }
+  promised = jobs.filter(job => job.is_promised)
+  for job in promised {
+    wanted = (job.after + [job.at]).filter(at => not shares.is_finished(at))
+    together = jobs.filter(it => wanted.has(it.at))
+    if together.size == wanted.size { shares.give_all_or_none(together) }
+  }
+
+  for (is_start, may_have_a_part) in [(false, promised), (true, promised + jobs)] {
+    for job in jobs.filter(it => (it.work == :start) == is_start) {
+      if shares.is_ready(job, jobs) { shares.give_all_or_none([job]) }
+    }
+
+    for job in may_have_a_part {
+      if shares.is_ready(job, jobs) { shares.give_a_part(board, job) }
     }
   }
 
-  funded
+  shares.areas.map((at, area) => (at, area)).sorted_by(share => share.0)
 }
 
-fn is_reseeded(job: Job, funded: [Job]) -> Bool {
-  job.after.any(above => not funded.any(it => it.at == above))
+// Few drawn patches are new starts, and half are set aside, so starts seldom vie for the hours.
+fn with_more_starts(sketch: Sketch) -> Sketch {
+  in_line = Sketch { ..sketch, is_aside: sketch.is_aside and sketch.area % 5 == 0 }
+  if sketch.area % 3 == 0 { return in_line }
+  Sketch { ..in_line, seasons: [0; 4], more_visits: [] }
 }
 
-fn whole_jobs(plan: Plan) -> List<Job> {
-  plan.jobs.filter(job => job.part is none).sorted_by(job => job.at)
-}
-
-test "hours go as the ticket says, unless that would put a start below a patch that reseeds it" (
+test "promises, follow-ups, new starts and the part each get hours in their turn" (
   sketches: List<Sketch>,
   more: u8,
 ) {
-  var board = sketched_board(sketches, 0)
-  (bare, jobs) = (plan_season(board), in_usual_order(board))
-  for eighths in 0..=8 {
-    spare = total_hours(jobs) * eighths / 8 + Int(more % 4)
-    board.hours = bare.logged + spare
-    (wanted, funded) = (by_the_ticket(jobs, spare), whole_jobs(plan_season(board)))
-    if not wanted.any(job => is_reseeded(job, wanted)) {
-      expect funded == wanted.sorted_by(job => job.at)
+  for drawn in [sketches, sketches.map(with_more_starts)] {
+    var board = sketched_board(drawn, 0)
+    (bare, jobs) = (plan_season(board), in_usual_order(board))
+    for eighths in 0..=8 {
+      spare = total_hours(jobs) * eighths / 8 + Int(more % 4)
+      board.hours = bare.logged + spare
+      shares = plan_season(board).jobs.map(job => (job.at, job.part.map(part => Int(part.area))))
+      expect shares.sorted_by(share => share.0) == by_the_rules(board, jobs, spare)
     }
-
-    // Even then, no promised follow-up loses its hours.
-    expect wanted.all(job => not job.is_promised or job.work == :start or funded.has(job))
-    expect not funded.any(job => is_reseeded(job, funded))
   }
 }
 

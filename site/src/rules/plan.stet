@@ -40,6 +40,7 @@ pub fn plan_season(board: Board) -> Plan {
   spec now = board.season
   spec surveyed = survey(board)
   spec logged = board.time_spent(now)
+  spec in_line = jobs_due(surveyed, now).filter(job => not job.is_aside)
 
   // The brief's rule. Hours that have been worked aren't available any more.
   claim result.jobs.sum(job => job.hours) <= max(0, board.hours - logged)
@@ -60,7 +61,7 @@ pub fn plan_season(board: Board) -> Plan {
   }
 
   // The harm would be to break a promise for the sake of work that nobody is owed.
-  claim puts_promises_first(result.jobs, result.waiting, board.hours - logged)
+  claim puts_promises_first(in_line, result.jobs, board.hours - logged)
 
   // A part gets the hours that whole jobs have left, if a marked treatment can use them.
   claim has_true_part(surveyed, now, result.jobs, result.waiting, board.hours - logged)

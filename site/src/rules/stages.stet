@@ -1,5 +1,5 @@
 // Gives the hours that whole jobs have left to a part of one more.
-import ./budget { Division, Job, Part, Waiting, puts_promises_first, total_hours }
+import ./budget { Division, Job, Part, Waiting, total_hours }
 import ./history { Year }
 import ./patch { Area }
 import ./survey { Status }
@@ -20,9 +20,6 @@ pub fn with_a_part(statuses: [Status], now: Year, whole: Division, spare: Int) -
   claim every left in result.waiting { whole.waiting.has(left) }
   claim every at: Size { result.times_listed(at) == whole.times_listed(at) }
   claim has_true_part(statuses, now, result.funded, result.waiting, spare)
-  claim if puts_promises_first(whole.funded, whole.waiting, spare) {
-    puts_promises_first(result.funded, result.waiting, spare)
-  }
 
   unplanned = spare - total_hours(whole.funded)
   first = whole.waiting.find_where(left => can_have_a_part(statuses, now, left, unplanned))
