@@ -45,8 +45,8 @@ The rules are in site/src/rules, which has no vars or views, and their longer le
    - Only new starts wait like this. A re-treatment or a **Carry on** job can be proposed below a patch that's still seeding.
    - The work order never puts a patch before one that could reseed it. It begins with the species whose jobs seed soonest.
 7. **Promises come first, then follow-ups, and nothing waits without cause.** (plan.stet, budget.stet, stages.stet)
-   - A promised job waits, or gets only a part, only if it doesn't fit beside the promised jobs that are proposed whole. **That's proved only while no promised start needs work upstream,** even work that's in the plan. Once one does, another promise can lose its hours to unpromised work (REVIEWS.md).
-   - No new start but a promised one is proposed while a follow-up waits or gets only a part. A follow-up that's set aside doesn't count.
+   - Work that no promised job needs never gets hours that would have kept a promise whole. A promised job waits, or gets only a part, only if a job that it waits for is set aside, or if it and those jobs don't fit beside the promises that are kept and the jobs that they wait for.
+   - While a follow-up waits or gets only a part, a new start is proposed only if it's promised, or if a promised start that's proposed whole waits for it. A follow-up that's set aside doesn't count.
    - The plan lists each visit that's due once: as proposed, as waiting or as set aside. If the hours cover everything and nothing is set aside, nothing waits and no job is a part.
    - Each reason for waiting is true. The job doesn't fit in the hours that the plan leaves unplanned, or it's an unpromised start and a follow-up is short of hours, or the patch that's named could reseed it and still needs work that the plan doesn't finish.
    - A plan has one part at most. It's of a treatment that's marked **Work in stages** and doesn't fit whole, and it's as large as fits. If there's no part, not even 1 m² fits of any marked treatment that's said not to fit.
@@ -69,8 +69,8 @@ The rules are in site/src/rules, which has no vars or views, and their longer le
 - What a season's parts add up to, and so the card's count and just which parts are refused.
 - The estimates, which are compared with a model that costs each square meter separately.
 - Which follow-ups get hours ahead of other follow-ups, which new starts ahead of other new starts, and the hours that would cover everything.
-- Which promised jobs get hours, and what the others then get. That's compared with a model that simply puts promises first. Where the model would leave a start to be reseeded, the tests check only that no start is, that no promised follow-up loses its hours, and some cases that were worked out by hand.
-- Which marked treatment gets the part, and that marks change no whole job. That's compared with trying every area.
+- Which promises are kept when not all can be, what the other jobs then get, and when a promised part has its turn. That's compared with a model of the rules under "Promising a job".
+- Which marked treatment gets the part, and that a mark changes no whole job unless it's on a promised new start. That's compared with trying every area.
 - That a board with no parts, marks or promises gives the answers that it did before there were any. The older tests keep their figures for that.
 - The forecast. One test follows the plan season by season on generated boards, and checks that each patch's forecast comes true to the hour, unless it warns that no treatment can be in time. Those boards have any seeding months, parts, marks, promises, several visits in a season, and visits and hours in the open one. Another does the same where hours are short and some patches are never started.
 - The work order's advice on when to go, which is tried for every set of seeding months in every month.
@@ -84,7 +84,7 @@ The rules are in site/src/rules, which has no vars or views, and their longer le
 - **Parts add up** within a season, from its last full treatment. One that would bring them to the whole area is refused. If other edits do that, 1 m² is left.
 - **A job covers the ground that's left** this season. A patch that has had a part, but never a full treatment, gets **Carry on**, which is a follow-up.
 - **Ground is gained** from the same end each season. When a season ends unfinished, what its parts covered gains a season of control, and the rest loses one. A job's cost is added up exactly, and rounded up once.
-- **Work in stages** marks a patch until a steward unmarks it. Whole jobs get hours first. What's left goes to one part: as many whole m² as fit, of the first marked treatment that waits only because it doesn't fit, and of which 1 m² does. A follow-up that gets only a part is still short of hours, so nothing new is started unless it's promised. The hours that "would cover everything" count finishing every job.
+- **Work in stages** marks a patch until a steward unmarks it. Whole jobs get hours first, unless the patch is promised. What's left goes to one part: as many whole m² as fit, of the first marked treatment that waits only because it doesn't fit, and of which 1 m² does. A follow-up that gets only a part is still short of hours, so nothing new is started except to keep a promise. The hours that "would cover everything" count finishing every job.
 - **The forecast** takes a partly treated patch to seed this season, and to be finished in time in the next. It says so.
 
 Decisions of detail:
@@ -92,22 +92,22 @@ Decisions of detail:
 - Visits are ordered by month, and then as they were logged. A part that's filled in before a full treatment adds to nothing, so it's refused only if it alone is the whole area.
 - A part's row gives its own area and the patch's, as in "100 of 620 m²". If parts are already logged that season, the row says how much they covered too.
 - Only the work order's **Log visit** starts with the planned part. The card's and the sheet's start with "Treated the plants".
-- Once a new start's part is logged, the rest is a follow-up, so it takes hours ahead of the plan's other new starts. Promising those starts, with any work that they need upstream, keeps them in the plan. If the partly treated patch is promised too, its rest still goes ahead of them.
+- Once a new start's part is logged, the rest is a follow-up, so it takes hours ahead of the plan's other new starts. Promising those starts keeps them in the plan. If the partly treated patch is promised too, its rest still goes ahead of them.
 - The forecast also calls a patch partly treated if its last part was in an earlier season, and it hasn't been finished or found empty since.
 
 ## Promising a job
 
 - **Promised jobs are first in line** for the season's hours, whatever their kind, and in the usual order among themselves. The other jobs share what's left as usual.
-- **A promised new start doesn't wait because a follow-up is short of hours.** Other new starts still do.
+- **A promised new start comes with the upstream jobs that it still waits for,** in its turn among the promises, and even while a follow-up is short of hours. Those jobs don't say "Promised". If together they don't fit, or one is set aside, none of them goes first for its sake. Other new starts still wait for the follow-ups.
+- **A promised treatment that's marked Work in stages,** and doesn't fit whole, gets its part after the follow-ups that fit and before the remaining new starts. If it's still waiting for upstream then, it's only first in line for what's left at the end.
 - **A promise changes only who gets hours.** A job's kind, its estimate and the sorting of the work order stay the same, and so does every visit, link and column. A board with no promises is planned as it was before there were any.
 - **A promise belongs to the patch, for one season.** It stays when a visit is logged or the patch is edited. The card and the row say "Promised", but only while a job is due.
 - **Promising a patch brings it back** if it's set aside, and setting it aside takes the promise back.
 
 Decisions of detail:
 
-- **A promised new start still waits for upstream** (rule 6), and the promise doesn't pass to the patches there. It goes first if their jobs still get hours, in their own turns, from what it leaves. If they don't, it gets only its usual turn, and its row says which patches to promise too.
-- If promises can't all go first for that reason, they're tried one at a time, in the usual order. One that would leave a promised start without its upstream work gets only its usual turn.
-- **Whole jobs still get hours before a part does,** promised or not. So a promised job that doesn't fit whole is passed over. If it's marked **Work in stages**, it's first in line for the part.
+- A promised job that doesn't fit whole is passed over, so a later promise that does fit comes before its part.
+- A promise doesn't bring a part of a marked patch upstream forward, since only a whole job there lets the promised start go ahead.
 - Each season keeps its own promises, so nothing that's done in 2028 changes those that reopening 2027 brings back.
 - The waiting list keeps its usual order.
 

@@ -1,7 +1,9 @@
 // Divides a season's hours among the jobs that are due.
 import ./effort { Estimate }
+import ./history { Year }
 import ./patch { Area }
-import ./survey { Work }
+import ./stages { can_have_a_part, has_true_part, largest_part }
+import ./survey { Status, Work }
 
 // `at` is the patch's position in the stream. A new start has to wait until each of the patches in
 // `after` is getting its whole job. If a job has a `part`, its hours are for just that.
@@ -19,7 +21,7 @@ pub data Part { area: Area, hours_to_finish: Estimate }
 
 pub fn Job.hours_to_finish(self) -> Estimate { @part?.hours_to_finish else @hours }
 
-// Whether it has to wait while a follow-up is short of hours.
+// Whether, in its own turn, it has to wait while a follow-up is short of hours.
 pub fn Job.yields_to_follow_ups(self) -> Bool { @work == :start and not @is_promised }
 
 // Whether the other job is this one, or one upstream that this one waits for.
@@ -48,141 +50,106 @@ pub spec fn treats(jobs: [Job], at: Size) -> Bool {
   jobs.any(job => job.at == at and job.work.is_treatment and job.part is none)
 }
 
-// Gives hours to the promised jobs, then to the follow-ups and then to the new starts, each in the
-// order given. A job that doesn't fit is passed over, so that a smaller one can use what's left.
-pub fn divide(jobs: [Job], spare: Int) -> Division {
-  proved require is_upstream_first(jobs) and every job in jobs { job.part is none }
+// The jobs that have hours so far, and the rest in their usual order.
+data Line { funded: List<Job> = [], left: List<Job> }
+
+// In each turn, the jobs go in the order given. One that doesn't fit is passed over, so that a
+// smaller one can use what's left.
+pub fn divide(statuses: [Status], now: Year, jobs: [Job], spare: Int) -> Division {
+  proved require is_upstream_first(jobs) and lists_all_upstream(jobs)
+  proved require every job in jobs { job.part is none }
   claim result.shares_out(jobs, spare)
   claim result.starts_are_ready()
   claim result.has_true_reasons(spare)
   claim puts_promises_first(jobs, result.funded, spare)
+  claim has_true_part(statuses, now, result.funded, result.waiting, spare)
 
-  promised = jobs.filter(job => job.is_promised).map(job => job.at)
-  hoped_for = divide_with(promised, jobs, spare)
-  if hoped_for.sees_to_upstream() { return hoped_for }
-
-  // A promise can't put a start below a patch that would reseed it. So the promises are tried one
-  // at a time, and one that would do that gets only its usual turn.
-  var leaders = List<Size>(), division = divide_with([], jobs, spare)
-  for at in promised {
-    // A trial is kept only if it's safe, so there's always a safe division to fall back on.
-    invariant division.starts_are_ready()
-
-    leaders.push(at)
-
-    // Putting a job first changes nothing if it has its hours already.
-    if finishes(division.funded, at) { continue }
-    trial = divide_with(leaders, jobs, spare)
-    if trial.sees_to_upstream() { division = trial } else { _ = leaders.pop() }
-  }
-
-  division
+  var line = promises_kept(jobs, spare)
+  line.fund(:follow_ups, spare)
+  line.give_a_part(statuses, now, spare, to_promised_only: true)
+  line.fund(:starts, spare)
+  line.give_a_part(statuses, now, spare, to_promised_only: true)
+  line.give_a_part(statuses, now, spare, to_promised_only: false)
+  waiting = line.left.map(job => Waiting { job, hold: line.hold_on(job) else :too_long })
+  Division { funded: line.funded, waiting }
 }
 
-// The promised jobs at `leaders` take their hours before it's known what upstream will get.
-fn divide_with(leaders: [Size], jobs: [Job], spare: Int) -> Division {
-  proved require is_upstream_first(jobs) and every job in jobs { job.part is none }
-  claim result.shares_out(jobs, spare) and result.has_true_reasons(spare)
-  claim result.is_ready_but_for(jobs.filter(job => job.leads(leaders)))
-  claim every left in result.waiting {
-    if left.job.leads(leaders) { left.job.hours + promised_hours(result.funded) > spare }
+// Each promised job gets its hours together with the jobs that it still waits for, or not at all.
+fn promises_kept(jobs: [Job], spare: Int) -> Line {
+  var line = Line { left: jobs }
+  for promise in jobs {
+    if not promise.is_promised { continue }
+    funded = line.funded + line.left.filter(job => promise.needs(job))
+    if total_hours(funded) <= spare and promise.after.all(above => finishes(funded, above)) {
+      line = Line { funded, left: line.left.filter(job => not promise.needs(job)) }
+    }
   }
 
-  (first, rest) = first_in_line(leaders, jobs, spare)
-  share_the_rest(first, rest, spare)
+  line
 }
 
-fn Job.leads(self, leaders: [Size]) -> Bool { @is_promised and leaders.has(@at) }
+type Turn = follow_ups | starts
 
-// The leaders that fit, and then all the other jobs.
-fn first_in_line(leaders: [Size], jobs: [Job], spare: Int) -> (List<Job>, List<Job>) {
-  proved require is_upstream_first(jobs)
-  claim is_permutation(result.0 + result.1, jobs) and is_upstream_first(result.1)
-  claim result.0.sum(job => job.hours) <= max(0, spare)
-    and every job in result.0 { job.leads(leaders) }
-  claim every job in result.1 {
-    if job.leads(leaders) { job.hours + result.0.sum(it => it.hours) > spare }
-  }
+fn Job.turn(self) -> Turn {
+  if @work == :start { :starts } else { :follow_ups }
+}
 
-  var first = List<Job>(), rest = List<Job>()
-  for done, job in jobs {
-    invariant is_permutation(first + rest, jobs[..done]) and is_upstream_first(rest)
-
-    if job.leads(leaders) and job.hours + total_hours(first) <= spare {
-      first.push(job)
+fn Line.fund(edit self, turn: Turn, spare: Int) {
+  var passed_over = List<Job>()
+  for job in copy @left {
+    if job.turn() == turn and @fits(job, spare) and @hold_on(job) is none {
+      @funded.push(job)
     } else {
-      rest.push(job)
+      passed_over.push(job)
     }
   }
 
-  (first, rest)
+  @left = passed_over
 }
 
-fn share_the_rest(first: [Job], jobs: [Job], spare: Int) -> Division {
-  proved require is_upstream_first(jobs) and first.sum(job => job.hours) <= max(0, spare)
-  proved require every job in first { job.is_promised and job.part is none }
-  proved require every job in jobs { job.part is none }
-  claim result.funded.sum(job => job.hours) <= max(0, spare)
-  claim result.has_true_reasons(spare) and result.is_ready_but_for(first)
-  claim every job in result.funded { first.has(job) or jobs.has(job) }
-  claim every job in first { result.funded.has(job) }
-  claim every job in jobs { result.lists(job) }
-  claim every at: Size {
-    result.times_listed(at) == first.count(job => job.at == at) + jobs.count(job => job.at == at)
-  }
-
-  claim every left in result.waiting { jobs.has(left.job) }
-  claim promised_hours(result.funded) >= first.sum(job => job.hours)
-
-  var division = Division { funded: first }
-  for done, job in jobs {
-    invariant every seen in jobs[..done] { seen.work == :start or division.lists(seen) }
-    invariant every left in division.waiting { left.hold == :too_long }
-    invariant division.has_no_parts() and division.is_ready_but_for(first)
-    invariant every left in division.waiting { left.job.work != :start }
-    invariant every it in division.funded { it.work != :start or first.has(it) }
-    invariant every at: Size {
-      division.times_listed(at)
-        == first.count(it => it.at == at)
-          + jobs[..done].count(it => it.at == at and it.work != :start)
-    }
-
-    if job.work != :start { division.offer(job, spare) }
-  }
-
-  for done, job in jobs {
-    invariant division.has_true_reasons(spare) and division.is_ready_but_for(first)
-    invariant division.has_no_parts()
-    invariant every left in division.waiting {
-      if left.hold is :upstream(above) {
-        every later in done..jobs.size { jobs[later].work != :start or jobs[later].at != above }
-      }
-    }
-
-    invariant every at: Size {
-      division.times_listed(at)
-        == first.count(it => it.at == at)
-          + jobs.count(it => it.at == at and it.work != :start)
-          + jobs[..done].count(it => it.at == at and it.work == :start)
-    }
-
-    if job.work == :start { division.offer(job, spare) }
-  }
-
-  division
+// Unless there's a part already, it goes to the first marked treatment that waits only because it
+// doesn't fit.
+fn Line.give_a_part(
+  edit self,
+  statuses: [Status],
+  now: Year,
+  spare: Int,
+  to_promised_only: Bool = false,
+) {
+  if @funded.any(job => job.part is not none) { return }
+  unplanned = spare - total_hours(@funded)
+  place = @left.find_where(
+    job => (job.is_promised or not to_promised_only)
+      and can_have_a_part(statuses, now, job, unplanned)
+      and not @fits(job, spare)
+      and @hold_on(job) is none
+  ) else return
+  @funded.push(largest_part(statuses, now, @left.remove(place), unplanned))
 }
 
-// Whether each promised job that's funded has all the work that it needs upstream.
-fn Division.sees_to_upstream(self) -> Bool {
-  @funded.all(job => not job.is_promised or job.after.all(above => finishes(@funded, above)))
+fn Line.fits(self, job: Job, spare: Int) -> Bool { job.hours + total_hours(@funded) <= spare }
+
+// What would keep the job waiting even if it fitted.
+fn Line.hold_on(self, job: Job) -> Hold? {
+  if job.after.first_where(above => not finishes(@funded, above)) is some(above) {
+    return :upstream(above)
+  }
+
+  if job.yields_to_follow_ups() and @has_a_follow_up_short() { :follow_ups_first } else { none }
 }
 
-// It keeps within the hours, and lists just these jobs.
+fn Line.has_a_follow_up_short(self) -> Bool {
+  @left.any(job => job.work != :start)
+    or @funded.any(job => job.work != :start and job.part is not none)
+}
+
+// It keeps within the hours, and lists just these jobs, or parts of them.
 pub spec fn Division.shares_out(self, jobs: [Job], spare: Int) -> Bool {
   @funded.sum(job => job.hours) <= max(0, spare)
-    and (every job in @funded { jobs.has(job) })
+    and (every job in @funded {
+      jobs.has(job) or any whole in jobs { job.is_part_of(whole) }
+    })
     and (every left in @waiting { jobs.has(left.job) })
-    and (every job in jobs { @lists(job) })
     and every at: Size { @times_listed(at) == jobs.count(job => job.at == at) }
 }
 
@@ -199,16 +166,19 @@ pub spec fn is_upstream_first(jobs: [Job]) -> Bool {
   }
 }
 
-pub spec fn Division.lists(self, job: Job) -> Bool {
-  @funded.has(job) or @waiting.any(left => left.job == job)
+// A job waits for all that the jobs upstream of it wait for.
+pub spec fn lists_all_upstream(jobs: [Job]) -> Bool {
+  every job in jobs {
+    every other in jobs {
+      if job.needs(other) {
+        every above in other.after { job.after.has(above) }
+      }
+    }
+  }
 }
 
 pub spec fn Division.times_listed(self, at: Size) -> Int {
   @funded.count(job => job.at == at) + @waiting.count(left => left.job.at == at)
-}
-
-pub spec fn Division.has_no_parts(self) -> Bool {
-  (every job in @funded { job.part is none }) and every left in @waiting { left.job.part is none }
 }
 
 // A follow-up is waiting, or gets only a part.
@@ -217,27 +187,20 @@ pub spec fn is_a_follow_up_short(funded: [Job], waiting: [Waiting]) -> Bool {
     or funded.any(job => job.work != :start and job.part is not none)
 }
 
-// Its patches upstream are seen to, and only a promise starts it while earlier work is left to
-// slide back.
+// Its patches upstream are seen to, and it's started while earlier work is left to slide back only
+// for the sake of a promise.
 pub spec fn Division.is_ready(self, job: Job) -> Bool {
   (every above in job.after { finishes(@funded, above) })
-    and (job.work != :start or job.is_promised or not is_a_follow_up_short(@funded, @waiting))
+    and (job.work != :start
+      or job.is_promised
+      or is_owed(@funded, job)
+      or not is_a_follow_up_short(@funded, @waiting))
 }
 
 // That's so of each job that's funded, and each that's only said not to fit.
 pub spec fn Division.starts_are_ready(self) -> Bool {
   (every job in @funded { @is_ready(job) })
     and every left in @waiting { left.hold != :too_long or @is_ready(left.job) }
-}
-
-spec fn Division.is_ready_but_for(self, first: [Job]) -> Bool {
-  (every job in @funded { first.has(job) or @is_ready(job) })
-    and every left in @waiting { left.hold != :too_long or @is_ready(left.job) }
-}
-
-// The hours of the promised jobs that are whole.
-pub spec fn promised_hours(jobs: [Job]) -> Int {
-  jobs.sum(job => if job.is_promised and job.part is none { job.hours } else { 0 })
 }
 
 // A promised job that's funded whole needs this one.
@@ -272,25 +235,4 @@ pub spec fn Division.has_true_reasons(self, spare: Int) -> Bool {
       :upstream(above) => left.job.after.has(above) and not finishes(@funded, above)
     }
   }
-}
-
-fn Division.offer(edit self, job: Job, spare: Int) {
-  if @hold_for(job, spare) is some(hold) {
-    @waiting.push(Waiting { job, hold })
-  } else {
-    @funded.push(job)
-  }
-}
-
-fn Division.hold_for(self, job: Job, spare: Int) -> Hold? {
-  if job.after.first_where(above => not finishes(@funded, above)) is some(above) {
-    return :upstream(above)
-  }
-
-  if job.yields_to_follow_ups() and @waiting.any(it => it.job.work != :start) {
-    return :follow_ups_first
-  }
-
-  if job.hours + @funded.sum(other => other.hours) > spare { return :too_long }
-  none
 }

@@ -41,19 +41,24 @@ test "a promised start goes first if the hours that it leaves will finish the pa
   expect outcome(promising([5], patches, 26)) == ([1, 4, 5], [])
 }
 
-test "a promised start that would be reseeded waits, and takes no hours from anything" {
+test "a promised start comes with the start above it, or takes no hours from anything" {
   patches = [patch(1, to: [2]), patch(2, area: 100), patch(3, "T")]
   expect outcome(promising([2], patches, 11)) == ([3], [:too_long, :upstream(0)])
-  expect outcome(promising([2], patches, 24)) == ([1, 3], [:too_long])
-  expect outcome(promising([2], patches, 28)) == ([1, 2, 3], [])
-
-  // The start above it goes ahead of the follow-up only if it's promised too.
-  expect outcome(promising([2], patches, 20)) == ([3], [:too_long, :upstream(0)])
+  expect outcome(promising([2], patches, 19)) == ([3], [:too_long, :upstream(0)])
+  expect outcome(promising([2], patches, 20)) == ([1, 2], [:too_long])
   expect outcome(promising([1, 2], patches, 20)) == ([1, 2], [:too_long])
+  expect outcome(promising([2], patches, 24)) == ([1, 2], [:too_long])
+  expect outcome(promising([2], patches, 28)) == ([1, 2, 3], [])
 
   var board = promising([2], patches, 1000)
   board.set_aside(id_of(board, 1), true)
   expect outcome(board) == ([3], [:upstream(0)])
+}
+
+test "work upstream that two promises need is paid for once" {
+  patches = [patch(1, to: [2, 3]), patch(2, area: 100), patch(3, area: 100), patch(4, "T")]
+  expect outcome(promising([2, 3], patches, 24)) == ([1, 2, 3], [:too_long])
+  expect outcome(promising([2, 3], patches, 23)) == ([1, 2], [:too_long, :too_long])
 }
 
 test "a promise that can't be kept doesn't cost another its place, before it or after" {

@@ -1,12 +1,12 @@
 // The open season's plan: which jobs get the hours, and the order to do them in.
 import ./board { Board }
 import ./budget {
-  Division, Job, Waiting, divide, total_hours, treats, finishes, is_a_follow_up_short,
-  is_upstream_first, puts_promises_first,
+  Division, Job, Waiting, divide, total_hours, treats, finishes, is_a_follow_up_short, is_owed,
+  is_upstream_first, lists_all_upstream, puts_promises_first,
 }
 import ./history { Year }
 import ./months { onset }
-import ./stages { has_true_part, with_a_part }
+import ./stages { has_true_part }
 import ./stream { flows_on }
 import ./survey { Status, Work, is_survey_of, kin_below, survey }
 
@@ -56,14 +56,14 @@ pub fn plan_season(board: Board) -> Plan {
   claim result.lists_what_is_due(surveyed, now)
 
   // Only a promise starts something new while earlier work is left to slide back.
-  claim if result.jobs.any(job => job.work == :start and not job.is_promised) {
-    not is_a_follow_up_short(result.jobs, result.waiting)
+  claim if is_a_follow_up_short(result.jobs, result.waiting) {
+    starts_only_for_promises(result.jobs)
   }
 
   // The harm would be to break a promise for the sake of work that nobody is owed.
   claim puts_promises_first(in_line, result.jobs, board.hours - logged)
 
-  // A part gets the hours that whole jobs have left, if a marked treatment can use them.
+  // A part gets the hours that are left, if a marked treatment can use them.
   claim has_true_part(surveyed, now, result.jobs, result.waiting, board.hours - logged)
 
   // No job is held without cause, so a plan can't keep the other claims by proposing nothing.
@@ -83,8 +83,7 @@ pub fn plan_season(board: Board) -> Plan {
   used = board.hours_worked(board.season)
   ranked = by_priority(statuses, due.filter(job => not job.is_aside))
   proof ranks_upstream_first(board, statuses, ranked)
-  whole = divide(ranked, board.hours - used)
-  division = with_a_part(statuses, board.season, whole, board.hours - used)
+  division = divide(statuses, board.season, ranked, board.hours - used)
   jobs = in_field_order(statuses, division.funded)
 
   spec divided = division
@@ -97,7 +96,7 @@ pub fn plan_season(board: Board) -> Plan {
   }
 
   // Sorting the jobs loses none of them, so what's true of the division is true of the plan.
-  proof nothing_is_lost(statuses, now, due, ranked, whole, divided, plan)
+  proof nothing_is_lost(statuses, now, due, ranked, divided, plan)
   proof part_carries_over(statuses, now, divided, plan)
   proof waiting_is_enough(board, statuses, divided.funded, plan.jobs)
   proof parts_hold_up_starts(board, plan.jobs)
@@ -141,6 +140,10 @@ pub spec fn Plan.has_hours_for_everything(self) -> Bool {
   @set_aside.is_empty()
     and @logged + @jobs.sum(job => job.hours_to_finish()) + @waiting.sum(left => left.job.hours)
       <= @available
+}
+
+pub spec fn starts_only_for_promises(jobs: [Job]) -> Bool {
+  every job in jobs { job.work != :start or job.is_promised or is_owed(jobs, job) }
 }
 
 pub spec fn is_top_down(board: Board, jobs: [Job]) -> Bool {

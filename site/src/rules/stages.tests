@@ -61,7 +61,7 @@ test "the part goes to the first marked treatment of which a square meter fits" 
   expect proposed(board) == ["Patch 2 start 9 for 150"] and holds(board) == [:too_long, :too_long]
 }
 
-test "a promised treatment is first in line for the part, but whole jobs still come before it" {
+test "a promised treatment is first in line for the part, but the follow-ups that fit come before it" {
   patches = [patch(1, "T", area: 1000, is_staged: true), patch(2, is_staged: true), patch(3, "T")]
   var board = board_of(patches, season: 2021, hours: 12)
   expect proposed(board) == ["Patch 1 follow_up 4 for 200", "Patch 3 follow_up 8"]
@@ -76,6 +76,24 @@ test "a promised start gets no part below a patch that would reseed it, and does
     board.promise(id_of(board, number), true)
     expect proposed(board) == ["Patch 1 start 50 for 1250"] and holds(board) == [:upstream(0)]
   }
+}
+
+// Patch 2 is promised and takes 16 h. Patch 1 is above it, and Patch 3 is a start of 6 h elsewhere.
+fn promised_below(letters: Str) -> Board {
+  patches = [
+    patch(1, letters, to: [2], area: 100),
+    patch(2, is_staged: true),
+    patch(3, species: 2, area: 100),
+  ]
+  var board = board_of(patches, season: 2021, hours: 14)
+  board.promise(id_of(board, 2), true)
+  board
+}
+
+test "a promised part goes ahead of the other starts, unless it has to wait for one of them" {
+  expect proposed(promised_below("T")) == ["Patch 1 follow_up 2", "Patch 2 start 12 for 300"]
+  expect proposed(promised_below("-"))
+    == ["Patch 1 start 4", "Patch 2 start 4 for 100", "Patch 3 start 6"]
 }
 
 test "a part takes up after the season's other parts, and no less than inspecting it" {
@@ -121,6 +139,12 @@ test "marks add at most one part to the plan, which is found by trying every are
   spare: u8,
 ) {
   var board = sketched_board(sketches, 0)
+
+  // A promised start's part goes ahead of whole jobs, so it's left to the model in budget.tests.
+  for status in survey(board).filter(it => it.due == :start and it.patch.is_staged) {
+    board.promise(status.patch.id, false)
+  }
+
   bare = plan_season(board)
   for eighths in 0..8 {
     board.hours = bare.logged + (bare.needed() - bare.logged) * eighths / 8 + Int(spare % 4)

@@ -436,23 +436,6 @@ test "a promise is for one season, and is there again if that's reopened" {
   expect shares(tab) == ["0 h", "18 h", "21 h", "11 h"]
 }
 
-test "a promised start still waits for upstream, and says what else to promise" {
-  tab = open_plan_with("90")
-  tab.click("Promise Sycamore bar")
-  expect shares(tab) == ["0 h", "18 h", "46 h", "26 h"] and promised_cards(tab) == ["Sycamore bar"]
-  expect tab.texts(css(".waiting li:has(.promised) :is(h3, .note, .also)")) == [
-    "Sycamore bar",
-    "Quarry Road culvert would reseed it, so that has to be treated first.",
-    "To put it first in line, promise Quarry Road culvert too.",
-  ]
-
-  tab.click("Promise Quarry Road culvert")
-  expect new_starts(tab) == ["Quarry Road culvert", "Sycamore bar"]
-  expect shares(tab) == ["0 h", "4 h", "86 h", "0 h"]
-  set_hours(tab, "60")
-  expect promised_rows(tab).size == 2 and tab.count(css(".also")) == 0
-}
-
 test "a promised start comes with its work upstream, ahead of the starts that nobody promised" {
   tab = open_plan_with("130")
   for name in ["Trailhead ditch", "Sycamore bar"] { tab.click("Promise {name}") }
@@ -469,13 +452,22 @@ test "a promise's work upstream goes ahead of follow-ups, but only if all of it 
   expect shares(tab) == ["0 h", "14 h", "86 h", "0 h"]
   expect tab.texts(css(".waiting h3")).sorted()
     == ["Beaver pond", "Heron flats", "Schoolhouse bank", "Spring seep", "Trailhead ditch"]
+  expect waiting(tab).has(
+    "Beaver pond: Except to keep a promise, nothing new is started while a follow-up is short of hours."
+  )
   set_hours(tab, "86")
   expect shares(tab) == ["0 h", "0 h", "86 h", "0 h"]
 
   reseeded = "Sycamore bar: Quarry Road culvert would reseed it, so that has to be treated first."
   set_hours(tab, "85")
   expect shares(tab) == ["0 h", "18 h", "46 h", "21 h"] and waiting(tab).has(reseeded)
-  expect not tab.has_text(css(".waiting"), "promise Quarry Road culvert")
+  expect tab.texts(css(".waiting li:has(.promised) :is(h3, .what > p)")) == [
+    "Sycamore bar",
+    "Japanese knotweed · 90 m²",
+    "Quarry Road culvert would reseed it, so that has to be treated first.",
+    "Work in stages",
+  ]
+  expect promised_cards(tab) == ["Sycamore bar"]
   set_hours(tab, "100")
   tab.click("Set aside Quarry Road culvert")
   expect shares(tab) == ["0 h", "18 h", "46 h", "36 h"] and waiting(tab).has(reseeded)
@@ -713,7 +705,9 @@ test "the work order and the waiting list show the whole plan" (drawn: List<Sket
     expect match left.hold {
       :too_long => notes[place] == "It doesn't fit in the {spare} h left."
       :follow_ups_first => notes[place].starts_with(
-        if starts > 0 {
+        if plan.jobs.any(job => job.work == :start and not job.is_promised) {
+          "Except to keep a promise, nothing new is started"
+        } else if starts > 0 {
           "Unless it's promised, nothing new is started"
         } else {
           "Nothing new is started"

@@ -89,7 +89,6 @@ view JobRow(job: Job, place: Int?, note: Str) {
         <p class="done">"Start after the {words.area(@covered)} done so far."</p>
       }
       <p class="note" class.partial={job.part is not none}>{note}</p>
-      if job.is_promised and place is none { <AlsoToPromise job={job}/> }
       if not job.work.is_treatment {
         <p class="look">{when_to_look(@status.species.growing)}</p>
       } else if place is none {
@@ -139,17 +138,6 @@ view JobRow(job: Job, place: Int?, note: Str) {
       }
     </div>
   </li>
-}
-
-// A promise doesn't pass to the patches that a new start has to wait for.
-view AlsoToPromise(job: Job) {
-  live names = job.after
-    .filter(above => not state.statuses[above].patch.is_promised(state.season))
-    .map(above => state.name_at(above))
-
-  if not @names.is_empty() {
-    <p class="also">"To put it first in line, promise {words.names(@names)} too."</p>
-  }
 }
 
 view Staging(patch: Patch) {
@@ -216,6 +204,8 @@ fn reason(hold: Hold) -> Text {
     :upstream(above) if state.statuses.get(above)?.due == :inspection =>
       "{state.name_at(above)} may have grown back, so that has to be inspected first."
     :upstream(above) => "{state.name_at(above)} would reseed it, so that has to be treated first."
+    :follow_ups_first if state.plan.jobs.any(job => job.yields_to_follow_ups()) =>
+      "Except to keep a promise, nothing new is started while a follow-up is short of hours."
     :follow_ups_first if state.plan.new_start_hours() > 0 =>
       "Unless it's promised, nothing new is started while a follow-up is short of hours."
     :follow_ups_first => "Nothing new is started while a follow-up is short of hours."

@@ -5,7 +5,6 @@ proof fn nothing_is_lost(
   now: Year,
   due: [Job],
   ranked: [Job],
-  whole: Division,
   division: Division,
   plan: Plan,
 ) {
@@ -15,10 +14,8 @@ proof fn nothing_is_lost(
   }
 
   require is_permutation(ranked, due.filter(job => not job.is_aside))
-  require every job in whole.funded { ranked.has(job) }
-  require every left in whole.waiting { ranked.has(left.job) }
   require every job in division.funded {
-    whole.funded.has(job) or whole.waiting.any(left => job.is_part_of(left.job))
+    ranked.has(job) or any whole in ranked { job.is_part_of(whole) }
   }
 
   require every left in division.waiting { ranked.has(left.job) }
@@ -61,9 +58,7 @@ proof fn part_carries_over(statuses: [Status], now: Year, division: Division, pl
     plan.available - plan.logged,
   )
   claim has_true_part(statuses, now, plan.jobs, plan.waiting, plan.available - plan.logged)
-  claim if plan.jobs.any(job => job.work == :start and not job.is_promised) {
-    not is_a_follow_up_short(plan.jobs, plan.waiting)
-  }
+  claim if is_a_follow_up_short(plan.jobs, plan.waiting) { starts_only_for_promises(plan.jobs) }
 }
 
 proof fn parts_hold_up_starts(board: Board, jobs: [Job]) {
@@ -123,7 +118,7 @@ proof fn enough_hours_fund_everything(board: Board, statuses: [Status], plan: Pl
 proof fn ranks_upstream_first(board: Board, statuses: [Status], jobs: [Job]) {
   require is_survey_of(statuses, board) and is_ranked(statuses, jobs)
   require every job in jobs { is_job_of(statuses, board.season, job) }
-  claim is_upstream_first(jobs)
+  claim is_upstream_first(jobs) and lists_all_upstream(jobs)
 
   prove every job in jobs {
     if job.after.size > 0 { job.after.has(job.after[0]) and job.work == :start }
