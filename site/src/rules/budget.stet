@@ -2,8 +2,12 @@
 import ./effort { Estimate }
 import ./history { Year }
 import ./patch { Area }
-import ./stages { can_have_a_part, has_true_part, largest_part }
+import ./stages {
+  can_have_a_part, could_have_a_part, has_a_true_part_at_most, has_true_part, largest_part,
+}
 import ./survey { Status, Work }
+
+part proofs/budget
 
 // `at` is the patch's position in the stream. A new start has to wait until each of the patches in
 // `after` is getting its whole job. If a job has a `part`, its hours are for just that.
@@ -25,7 +29,7 @@ pub fn Job.hours_to_finish(self) -> Estimate { @part?.hours_to_finish else @hour
 pub fn Job.yields_to_follow_ups(self) -> Bool { @work == :start and not @is_promised }
 
 // Whether the other job is this one, or one upstream that this one waits for.
-pub fn Job.needs(self, other: Job) -> Bool { other.at == @at or @after.has(other.at) }
+fn Job.needs(self, other: Job) -> Bool { other.at == @at or @after.has(other.at) }
 
 pub spec fn Job.is_part_of(self, whole: Job) -> Bool {
   @part is not none and whole == Job { ..self, hours: @hours_to_finish(), part: none }
@@ -65,23 +69,36 @@ pub fn divide(statuses: [Status], now: Year, jobs: [Job], spare: Int) -> Divisio
   claim has_true_part(statuses, now, result.funded, result.waiting, spare)
 
   var line = promises_kept(jobs, spare)
+  spec first = line.funded
   line.fund(:follow_ups, spare)
   line.give_a_part(statuses, now, spare, to_promised_only: true)
   line.fund(:starts, spare)
   line.give_a_part(statuses, now, spare, to_promised_only: true)
   line.give_a_part(statuses, now, spare, to_promised_only: false)
-  waiting = line.left.map(job => Waiting { job, hold: line.hold_on(job) else :too_long })
-  Division { funded: line.funded, waiting }
+  proof more_work_keeps_promises(jobs, first, line.funded, spare)
+  line.with_reasons(spare)
 }
 
 // Each promised job gets its hours together with the jobs that it still waits for, or not at all.
 fn promises_kept(jobs: [Job], spare: Int) -> Line {
+  proved require is_upstream_first(jobs) and lists_all_upstream(jobs)
+  proved require every job in jobs { job.part is none }
+  claim result.funds_only_promises(jobs, spare)
+  claim puts_promises_first(jobs, result.funded, spare)
+
   var line = Line { left: jobs }
-  for promise in jobs {
+  for done, promise in jobs {
+    invariant line.funds_only_promises(jobs, spare)
+    invariant every seen in jobs[..done] { is_kept_if_it_can_be(seen, jobs, line.funded, spare) }
+
     if not promise.is_promised { continue }
     funded = line.funded + line.left.filter(job => promise.needs(job))
     if total_hours(funded) <= spare and promise.after.all(above => finishes(funded, above)) {
-      line = Line { funded, left: line.left.filter(job => not promise.needs(job)) }
+      next = Line { funded, left: line.left.filter(job => not promise.needs(job)) }
+      proof keeps_one_more(jobs, promise, line, next, spare)
+      line = next
+    } else {
+      proof cannot_be_kept(jobs, promise, line, spare)
     }
   }
 
@@ -94,9 +111,37 @@ fn Job.turn(self) -> Turn {
   if @work == :start { :starts } else { :follow_ups }
 }
 
+// Gives hours to each whole job of that turn that fits, and that nothing holds up.
 fn Line.fund(edit self, turn: Turn, spare: Int) {
+  proved require @is_sound(spare)
+  claim @is_sound(spare) and @follows(old self) and @is_done_with(turn, spare)
+  claim @has_parts_of(old self)
+
   var passed_over = List<Job>()
-  for job in copy @left {
+  spec before = self
+  for done, job in copy @left {
+    invariant @left == before.left
+    invariant is_permutation(@funded + passed_over, before.funded + @left[..done])
+    invariant every it in before.funded { @funded.has(it) }
+    invariant every it in @funded { before.funded.has(it) or @left.has(it) }
+    invariant every it in passed_over { @left[..done].has(it) }
+    invariant is_upstream_first(passed_over)
+    invariant before.funded.sum(it => it.hours) <= @funded.sum(it => it.hours) <= max(0, spare)
+    invariant @has_parts_of(before)
+    invariant every it in @funded { @is_ready(it) }
+    invariant every it in passed_over {
+      it.turn() != turn
+        or it.hours + @funded.sum(other => other.hours) > spare
+        or (it.yields_to_follow_ups() and @has_a_follow_up_short())
+        or any above in it.after {
+          not finishes(@funded, above) and every later in done..@left.size {
+            @left[later].work != :start or @left[later].at != above
+          }
+        }
+    }
+
+    invariant every it in @left[..done] { it.turn() == turn or passed_over.has(it) }
+
     if job.turn() == turn and @fits(job, spare) and @hold_on(job) is none {
       @funded.push(job)
     } else {
@@ -104,18 +149,33 @@ fn Line.fund(edit self, turn: Turn, spare: Int) {
     }
   }
 
+  prove if turn == :starts {
+    every it in @left { it.work == :start or passed_over.has(it) }
+  }
+
+  spec was_short = @has_a_follow_up_short()
   @left = passed_over
+  prove if turn == :starts { @has_a_follow_up_short() == was_short }
 }
 
 // Unless there's a part already, it goes to the first marked treatment that waits only because it
 // doesn't fit.
-fn Line.give_a_part(
-  edit self,
-  statuses: [Status],
-  now: Year,
-  spare: Int,
-  to_promised_only: Bool = false,
-) {
+fn Line.give_a_part(edit self, statuses: [Status], now: Year, spare: Int, to_promised_only: Bool) {
+  proved require @is_sound(spare) and has_a_true_part_at_most(statuses, now, @funded, spare)
+  claim @is_sound(spare) and @follows(old self)
+  claim has_a_true_part_at_most(statuses, now, @funded, spare)
+  claim every turn: Turn {
+    if (old self).is_done_with(turn, spare) { @is_done_with(turn, spare) }
+  }
+
+  claim if not to_promised_only and every job in @funded { job.part is none } {
+    every job in @left {
+      not could_have_a_part(statuses, now, job, spare - @funded.sum(it => it.hours))
+        or job.hours + @funded.sum(it => it.hours) <= spare
+        or @hold_on(job) is not none
+    }
+  }
+
   if @funded.any(job => job.part is not none) { return }
   unplanned = spare - total_hours(@funded)
   place = @left.find_where(
@@ -125,6 +185,21 @@ fn Line.give_a_part(
       and @hold_on(job) is none
   ) else return
   @funded.push(largest_part(statuses, now, @left.remove(place), unplanned))
+}
+
+fn Line.with_reasons(self, spare: Int) -> Division {
+  proved require @is_sound(spare) and every turn: Turn { @is_done_with(turn, spare) }
+  claim result.funded == @funded and result.starts_are_ready() and result.has_true_reasons(spare)
+  claim every at: Size { result.times_listed(at) == @times_listed(at) }
+  claim every left in result.waiting {
+    @left.has(left.job) and (left.hold != :too_long or @hold_on(left.job) is none)
+  }
+
+  waiting = @left.map(job => Waiting { job, hold: @hold_on(job) else :too_long })
+  prove @is_done_with(:follow_ups, spare) and @is_done_with(:starts, spare)
+  prove every place, job in @left { waiting[place].job == job }
+  prove is_a_follow_up_short(@funded, waiting) == @has_a_follow_up_short()
+  Division { funded: @funded, waiting }
 }
 
 fn Line.fits(self, job: Job, spare: Int) -> Bool { job.hours + total_hours(@funded) <= spare }
@@ -170,7 +245,7 @@ pub spec fn is_upstream_first(jobs: [Job]) -> Bool {
 pub spec fn lists_all_upstream(jobs: [Job]) -> Bool {
   every job in jobs {
     every other in jobs {
-      if job.needs(other) {
+      if is_needed_for(job, other) {
         every above in other.after { job.after.has(above) }
       }
     }
@@ -203,25 +278,34 @@ pub spec fn Division.starts_are_ready(self) -> Bool {
     and every left in @waiting { left.hold != :too_long or @is_ready(left.job) }
 }
 
+// The promise can't be kept unless this job is done.
+spec fn is_needed_for(promise: Job, job: Job) -> Bool {
+  job.at == promise.at or any above in promise.after { job.at == above }
+}
+
 // A promised job that's funded whole needs this one.
 pub spec fn is_owed(funded: [Job], job: Job) -> Bool {
-  any kept in funded { kept.is_promised and kept.part is none and kept.needs(job) }
+  any kept in funded {
+    kept.is_promised and kept.part is none and is_needed_for(kept, job)
+  }
 }
 
 // What it would take to keep this promise, as well as those that are kept.
 spec fn hours_to_keep(promise: Job, jobs: [Job], funded: [Job]) -> Int {
-  jobs.sum(job => if promise.needs(job) or is_owed(funded, job) { job.hours } else { 0 })
+  jobs.sum(job => if is_needed_for(promise, job) or is_owed(funded, job) { job.hours } else { 0 })
 }
 
 // A promised job goes short only if it needs one that's been left out of `jobs`, or if it wouldn't
 // fit even with the hours of all the work that no promise needs.
+spec fn is_kept_if_it_can_be(job: Job, jobs: [Job], funded: [Job], spare: Int) -> Bool {
+  not job.is_promised
+    or finishes(funded, job.at)
+    or (any above in job.after { not finishes(jobs, above) })
+    or hours_to_keep(job, jobs, funded) > spare
+}
+
 pub spec fn puts_promises_first(jobs: [Job], funded: [Job], spare: Int) -> Bool {
-  every job in jobs {
-    if job.is_promised and not finishes(funded, job.at) {
-      (any above in job.after { not finishes(jobs, above) })
-        or hours_to_keep(job, jobs, funded) > spare
-    }
-  }
+  every job in jobs { is_kept_if_it_can_be(job, jobs, funded, spare) }
 }
 
 // No job is held without cause, so a plan can't keep within its hours by refusing everything.

@@ -2,7 +2,8 @@
 import ./board { Board }
 import ./budget {
   Division, Job, Waiting, divide, total_hours, treats, finishes, is_a_follow_up_short, is_owed,
-  is_upstream_first, lists_all_upstream, puts_promises_first,
+  is_upstream_first, lists_all_upstream, more_work_keeps_promises, promises_ignore_order,
+  puts_promises_first,
 }
 import ./history { Year }
 import ./months { onset }
@@ -83,6 +84,7 @@ pub fn plan_season(board: Board) -> Plan {
   used = board.hours_worked(board.season)
   ranked = by_priority(statuses, due.filter(job => not job.is_aside))
   proof ranks_upstream_first(board, statuses, ranked)
+  proof waits_for_all_above(board, statuses, ranked)
   division = divide(statuses, board.season, ranked, board.hours - used)
   jobs = in_field_order(statuses, division.funded)
 
@@ -98,6 +100,8 @@ pub fn plan_season(board: Board) -> Plan {
   // Sorting the jobs loses none of them, so what's true of the division is true of the plan.
   proof nothing_is_lost(statuses, now, due, ranked, divided, plan)
   proof part_carries_over(statuses, now, divided, plan)
+  proof more_work_keeps_promises(ranked, divided.funded, plan.jobs, board.hours - used)
+  proof promises_ignore_order(ranked, in_line, plan.jobs, board.hours - used)
   proof waiting_is_enough(board, statuses, divided.funded, plan.jobs)
   proof parts_hold_up_starts(board, plan.jobs)
   proof reasons_carry_over(board, statuses, divided, plan)

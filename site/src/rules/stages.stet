@@ -34,10 +34,22 @@ pub spec fn has_true_part(
   spare: Int,
 ) -> Bool {
   unplanned = spare - funded.sum(job => job.hours)
-  if every job in funded { job.part is none } {
-    return every left in waiting { not could_have_a_part(statuses, now, left, unplanned) }
-  }
+  has_a_true_part_at_most(statuses, now, funded, spare)
+    and if every job in funded { job.part is none } {
+      every left in waiting {
+        left.hold != :too_long or not could_have_a_part(statuses, now, left.job, unplanned)
+      }
+    }
+}
 
+pub spec fn has_a_true_part_at_most(
+  statuses: [Status],
+  now: Year,
+  funded: [Job],
+  spare: Int,
+) -> Bool {
+  if every job in funded { job.part is none } { return true }
+  unplanned = spare - funded.sum(job => job.hours)
   funded.count(job => job.part is not none) == 1
     and funded.sum(job => job.hours_to_finish()) > spare
     and every job in funded {
@@ -45,9 +57,9 @@ pub spec fn has_true_part(
     }
 }
 
-spec fn could_have_a_part(statuses: [Status], now: Year, left: Waiting, unplanned: Int) -> Bool {
-  status = statuses.get(left.job.at) else return false
-  (status.patch.is_staged and left.job.work.is_treatment and left.hold == :too_long)
+pub spec fn could_have_a_part(statuses: [Status], now: Year, job: Job, unplanned: Int) -> Bool {
+  status = statuses.get(job.at) else return false
+  (status.patch.is_staged and job.work.is_treatment)
     and (status.patch.area_left(now) > 1 and status.part_hours(1, now) <= unplanned)
 }
 

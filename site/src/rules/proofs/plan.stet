@@ -118,7 +118,7 @@ proof fn enough_hours_fund_everything(board: Board, statuses: [Status], plan: Pl
 proof fn ranks_upstream_first(board: Board, statuses: [Status], jobs: [Job]) {
   require is_survey_of(statuses, board) and is_ranked(statuses, jobs)
   require every job in jobs { is_job_of(statuses, board.season, job) }
-  claim is_upstream_first(jobs) and lists_all_upstream(jobs)
+  claim is_upstream_first(jobs)
 
   prove every job in jobs {
     if job.after.size > 0 { job.after.has(job.after[0]) and job.work == :start }
@@ -157,4 +157,20 @@ proof fn has_more_below(statuses: [Status], upper: Size, lower: Size) {
   claim kin_below(statuses, lower).size <= kin_below(statuses, upper).size
   claim kin_below(statuses, lower).count(it => it.is_finished())
     <= kin_below(statuses, upper).count(it => it.is_finished())
+}
+
+proof fn waits_for_all_above(board: Board, statuses: [Status], jobs: [Job]) {
+  require is_survey_of(statuses, board)
+  require every job in jobs { is_job_of(statuses, board.season, job) }
+  claim lists_all_upstream(jobs)
+
+  prove every job in jobs {
+    every other in jobs {
+      every above in other.after {
+        if job.after.has(other.at) { board.stream.can_reseed(above, job.at) }
+      }
+    }
+  } by {
+    flows_on(board.stream, above, other.at, job.at)
+  }
 }

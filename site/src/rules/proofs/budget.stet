@@ -1,0 +1,140 @@
+part of budget
+
+spec fn Line.is_ready(self, job: Job) -> Bool {
+  (every above in job.after { finishes(@funded, above) })
+    and (job.work != :start
+      or job.is_promised
+      or is_owed(@funded, job)
+      or not @has_a_follow_up_short())
+}
+
+// What each turn relies on, and leaves true.
+spec fn Line.is_sound(self, spare: Int) -> Bool {
+  @funded.sum(job => job.hours) <= max(0, spare)
+    and (every job in @funded { @is_ready(job) })
+    and (every job in @left { job.part is none })
+    and is_upstream_first(@left)
+}
+
+spec fn Line.times_listed(self, at: Size) -> Int {
+  @funded.count(job => job.at == at) + @left.count(job => job.at == at)
+}
+
+// Nothing has changed, but that some jobs have been funded, whole or in part.
+spec fn Line.follows(self, before: Line) -> Bool {
+  before.funded.sum(job => job.hours) <= @funded.sum(job => job.hours)
+    and (every job in before.funded { @funded.has(job) })
+    and (every job in @funded {
+      before.funded.has(job)
+        or before.left.has(job)
+        or any whole in before.left { job.is_part_of(whole) }
+    })
+    and (every job in @left { before.left.has(job) })
+    and every at: Size { @times_listed(at) == before.times_listed(at) }
+}
+
+spec fn Line.has_parts_of(self, before: Line) -> Bool {
+  @funded.count(job => job.part is not none) == before.funded.count(job => job.part is not none)
+    and before.funded.sum(job => job.hours_to_finish()) <= @funded.sum(job => job.hours_to_finish())
+    and every job in @funded { job.part is none or before.funded.has(job) }
+}
+
+// Each job of that turn that's left has a reason to wait.
+spec fn Line.is_done_with(self, turn: Turn, spare: Int) -> Bool {
+  every job in @left {
+    job.turn() != turn
+      or job.hours + @funded.sum(it => it.hours) > spare
+      or (job.yields_to_follow_ups() and @has_a_follow_up_short())
+      or any above in job.after { not finishes(@funded, above) }
+  }
+}
+
+spec fn Line.funds_only_promises(self, jobs: [Job], spare: Int) -> Bool {
+  is_permutation(@funded + @left, jobs)
+    and is_upstream_first(@left)
+    and @funded.sum(job => job.hours) <= max(0, spare)
+    and every job in @funded {
+      is_owed(@funded, job) and every above in job.after { finishes(@funded, above) }
+    }
+}
+
+proof fn keeps_one_more(jobs: [Job], promise: Job, line: Line, next: Line, spare: Int) {
+  require lists_all_upstream(jobs) and every job in jobs { job.part is none }
+  require jobs.has(promise) and promise.is_promised and line.funds_only_promises(jobs, spare)
+  require next.funded == line.funded + line.left.filter(job => promise.needs(job))
+  require next.left == line.left.filter(job => not promise.needs(job))
+  require next.funded.sum(job => job.hours) <= spare
+  require every above in promise.after { finishes(next.funded, above) }
+  claim next.funds_only_promises(jobs, spare) and finishes(next.funded, promise.at)
+  claim every job in jobs {
+    if is_kept_if_it_can_be(job, jobs, line.funded, spare) {
+      is_kept_if_it_can_be(job, jobs, next.funded, spare)
+    }
+  }
+
+  prove next.funded.has(promise)
+  prove every job in line.left { jobs.has(job) }
+  prove every job in next.funded {
+    line.funded.has(job) or (jobs.has(job) and promise.needs(job))
+  }
+
+  prove every job in line.funded { next.funded.has(job) }
+  prove every job in next.funded {
+    every above in job.after { finishes(next.funded, above) }
+  }
+
+  prove every job in jobs {
+    hours_to_keep(job, jobs, line.funded) <= hours_to_keep(job, jobs, next.funded)
+  } by {
+    more_is_owed(job, jobs, line.funded, next.funded)
+  }
+}
+
+proof fn cannot_be_kept(jobs: [Job], promise: Job, line: Line, spare: Int) {
+  spec together = line.funded + line.left.filter(job => promise.needs(job))
+
+  require line.funds_only_promises(jobs, spare)
+  require together.sum(job => job.hours) > spare
+    or any above in promise.after { not finishes(together, above) }
+
+  claim is_kept_if_it_can_be(promise, jobs, line.funded, spare)
+
+  prove hours_to_keep(promise, jobs, line.funded)
+    == hours_to_keep(promise, line.funded + line.left, line.funded)
+  prove hours_to_keep(promise, line.funded, line.funded) == line.funded.sum(job => job.hours)
+  prove hours_to_keep(promise, line.left, line.funded)
+    >= line.left.filter(job => promise.needs(job)).sum(job => job.hours)
+  prove every job in jobs { line.funded.has(job) or line.left.has(job) }
+  prove every job in jobs {
+    if promise.needs(job) { together.has(job) }
+  }
+}
+
+proof fn more_is_owed(promise: Job, jobs: [Job], before: [Job], after: [Job]) {
+  require every job in before { after.has(job) }
+  claim hours_to_keep(promise, jobs, before) <= hours_to_keep(promise, jobs, after)
+
+  prove every job in jobs {
+    if is_owed(before, job) { is_owed(after, job) }
+  }
+}
+
+pub proof fn more_work_keeps_promises(jobs: [Job], before: [Job], after: [Job], spare: Int) {
+  require puts_promises_first(jobs, before, spare) and every job in before { after.has(job) }
+  claim puts_promises_first(jobs, after, spare)
+
+  prove every job in jobs {
+    hours_to_keep(job, jobs, before) <= hours_to_keep(job, jobs, after)
+  } by {
+    more_is_owed(job, jobs, before, after)
+  }
+}
+
+pub proof fn promises_ignore_order(jobs: [Job], reordered: [Job], funded: [Job], spare: Int) {
+  require puts_promises_first(jobs, funded, spare) and is_permutation(jobs, reordered)
+  claim puts_promises_first(reordered, funded, spare)
+
+  prove every job in reordered {
+    jobs.has(job) and hours_to_keep(job, jobs, funded) == hours_to_keep(job, reordered, funded)
+  }
+}
