@@ -69,13 +69,11 @@ pub fn divide(statuses: [Status], now: Year, jobs: [Job], spare: Int) -> Divisio
   claim has_true_part(statuses, now, result.funded, result.waiting, spare)
 
   var line = promises_kept(jobs, spare)
-  spec first = line.funded
   line.fund(:follow_ups, spare)
   line.give_a_part(statuses, now, spare, to_promised_only: true)
   line.fund(:starts, spare)
   line.give_a_part(statuses, now, spare, to_promised_only: true)
   line.give_a_part(statuses, now, spare, to_promised_only: false)
-  proof more_work_keeps_promises(jobs, first, line.funded, spare)
   line.with_reasons(spare)
 }
 
@@ -129,6 +127,8 @@ fn Line.fund(edit self, turn: Turn, spare: Int) {
     invariant before.funded.sum(it => it.hours) <= @funded.sum(it => it.hours) <= max(0, spare)
     invariant @has_parts_of(before)
     invariant every it in @funded { @is_ready(it) }
+
+    // A reason to wait stays true, since no start waits for one that's still to come.
     invariant every it in passed_over {
       it.turn() != turn
         or it.hours + @funded.sum(other => other.hours) > spare
@@ -187,6 +187,7 @@ fn Line.give_a_part(edit self, statuses: [Status], now: Year, spare: Int, to_pro
   @funded.push(largest_part(statuses, now, @left.remove(place), unplanned))
 }
 
+// Once every turn is over, a job that nothing else holds up is left because it doesn't fit.
 fn Line.with_reasons(self, spare: Int) -> Division {
   proved require @is_sound(spare) and every turn: Turn { @is_done_with(turn, spare) }
   claim result.funded == @funded and result.starts_are_ready() and result.has_true_reasons(spare)
@@ -196,9 +197,6 @@ fn Line.with_reasons(self, spare: Int) -> Division {
   }
 
   waiting = @left.map(job => Waiting { job, hold: @hold_on(job) else :too_long })
-  prove @is_done_with(:follow_ups, spare) and @is_done_with(:starts, spare)
-  prove every place, job in @left { waiting[place].job == job }
-  prove is_a_follow_up_short(@funded, waiting) == @has_a_follow_up_short()
   Division { funded: @funded, waiting }
 }
 

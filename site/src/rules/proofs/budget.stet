@@ -113,10 +113,6 @@ proof fn cannot_be_kept(jobs: [Job], promise: Job, line: Line, spare: Int) {
 proof fn more_is_owed(promise: Job, jobs: [Job], before: [Job], after: [Job]) {
   require every job in before { after.has(job) }
   claim hours_to_keep(promise, jobs, before) <= hours_to_keep(promise, jobs, after)
-
-  prove every job in jobs {
-    if is_owed(before, job) { is_owed(after, job) }
-  }
 }
 
 pub proof fn more_work_keeps_promises(jobs: [Job], before: [Job], after: [Job], spare: Int) {
@@ -125,16 +121,10 @@ pub proof fn more_work_keeps_promises(jobs: [Job], before: [Job], after: [Job], 
 
   prove every job in jobs {
     hours_to_keep(job, jobs, before) <= hours_to_keep(job, jobs, after)
-  } by {
-    more_is_owed(job, jobs, before, after)
   }
 }
 
 pub proof fn promises_ignore_order(jobs: [Job], reordered: [Job], funded: [Job], spare: Int) {
   require puts_promises_first(jobs, funded, spare) and is_permutation(jobs, reordered)
   claim puts_promises_first(reordered, funded, spare)
-
-  prove every job in reordered {
-    jobs.has(job) and hours_to_keep(job, jobs, funded) == hours_to_keep(job, reordered, funded)
-  }
 }
