@@ -142,3 +142,36 @@ test "a saved patch's months follow a new species just if they were the old one'
   for species in ["Garlic mustard", "Himalayan balsam"] { tab.type("Species", species) }
   expect ticked_months(tab) == own
 }
+
+test "a patch that's corrected to another species takes its months, whatever the old one's are" {
+  tab = open_tab("/")
+  for button in [
+    "Species and rules",
+    "Edit Japanese stiltgrass",
+    "August",
+    "Save species",
+    "Board",
+  ] {
+    tab.click(button)
+  }
+
+  edit_patch(tab, "Trailhead ditch")
+  tab.type("Species", "Garlic mustard")
+  expect ticked_months(tab) == ["Jun", "Jul", "Aug"]
+  tab.type("Species", "Japanese stiltgrass")
+  expect ticked_months(tab) == ["Sep", "Oct", "Nov"]
+  tab.type("Species", "Garlic mustard")
+  tab.click("Save patch")
+  expect tab.texts(css(".patch-sheet header p")) == ["Garlic mustard · 700 m² · seeds Jun–Aug"]
+
+  tab.press_in(css(".patch-sheet footer button", text: "Log visit"), "enter")
+  tab.type("Month", "August")
+  expect tab.texts(css(".effect"))
+    == ["Seed falls from June, so this is too late to stop it. The card moves to Treated."]
+  tab.click("Cancel")
+
+  tab.press_in("Edit patch", "enter")
+  tab.click("May")
+  tab.type("Species", "Giant hogweed")
+  expect ticked_months(tab) == ["May", "Jun", "Jul", "Aug"]
+}
