@@ -1,7 +1,7 @@
 import test_tabs { BrowserTab, css, open_tab, role, wait }
 import ../helpers { column, enter_patch, link, on_card, open_board }
 import ../rules/helpers as sketches { board_of, patch }
-import ../rules/months { span }
+import ../rules/months { Seeding, span }
 
 with test_tabs
 
@@ -131,16 +131,40 @@ test "a saved patch keeps its own months while the arrow keys pass over other sp
   expect ticked_months(tab) == ["May", "Jul", "Aug", "Sep", "Oct"]
 }
 
-test "a saved patch's months follow a new species just if they were the old one's" {
-  seeding =
-    each(span(:july, :october), span(:july, :july), span(:june, :august), span(:may, :april))
-  tab = open_board(board_of([patch(1, seeding: seeding)]))
-  edit_patch(tab, "Patch 1")
-  own = ticked_months(tab)
-  tab.type("Species", "Japanese knotweed")
-  expect ticked_months(tab) == if seeding == span(:july, :october) { ["Sep", "Oct"] } else { own }
-  for species in ["Garlic mustard", "Himalayan balsam"] { tab.type("Species", species) }
-  expect ticked_months(tab) == own
+// Takes the steps on a form that opened on balsam with these months. A step names a species to
+// choose, or a month's box to press.
+fn expect_months_to_follow(tab: BrowserTab, opened_with: [Month], steps: [Str]) {
+  var wanted: List<Month> = opened_with, is_by_hand = false
+  for step in steps {
+    if step == "June" {
+      tab.click(step)
+      wanted = Month.all.filter(month => wanted.has(month) != (month == :june))
+      is_by_hand = true
+    } else {
+      tab.type("Species", step)
+      if not is_by_hand {
+        wanted = if step == "Garlic mustard" { span(:june, :august) } else { opened_with }
+      }
+    }
+
+    expect ticked_months(tab) == wanted.map(month => "{month.short}")
+  }
+}
+
+test "the months are the chosen species', or the saved ones, until one is changed on this form" {
+  set_time_limit(3m)
+  balsam = span(:july, :october)
+  saved: Seeding? = each(none, balsam, span(:july, :july), span(:june, :august), span(:may, :april))
+  tab = open_board(board_of([patch(1, seeding: saved else balsam)]))
+  if saved is not none { tab.click("Open Patch 1") }
+  steps = ["Garlic mustard", "Himalayan balsam", "June"]
+  for first in steps {
+    for second in steps {
+      tab.click(if saved is none { "Add patch" } else { "Edit patch" })
+      expect_months_to_follow(tab, saved else balsam, [first, second, steps[0], steps[1]])
+      tab.click("Cancel")
+    }
+  }
 }
 
 test "a patch that's corrected to another species takes its months, whatever the old one's are" {
