@@ -116,6 +116,7 @@ Decisions of detail:
 - A season is a calendar year, and stays open until a steward closes it. Visits can be filled in for earlier seasons. Dates are trusted, so visits and closed seasons may run ahead of the calendar.
 - "Inspected, and found none" is accepted only in the species' growing months, which the work order gives for each inspection and spot check. Other findings are accepted in any month. Starting species and new ones grow from April to October, and those on older boards and backups get all twelve months.
 - **The growing months are only checked as a visit is logged.** Visits that are already logged count as before, even if the months or the patch's species change. So a winter walk on an older board still counts until someone removes it.
+- Choosing another species on a patch's form ticks that species' seeding months, and going back to the saved species restores the saved months. Neither happens once a month has been changed by hand since the form was opened.
 - A skipped season starts the count again. The season in which a patch was found is never empty.
 - Clearing is a steward's choice, once it's earned. A patch can be cleared while seed is buried in it or still arriving. Its card says so, and the plan proposes spot checks until the seed is spent.
 - Seed rides past patches of other species, and past finished ones. Removing a patch removes its links, and doesn't join up its neighbors.

@@ -22,8 +22,7 @@ pub view PatchForm(saved: Patch?) {
   var species: Int = saved?.species else state.board.species[0].id
   var area: Area? = saved?.area
   var seeding: List<Month> = saved?.seeding else state.board.species[0].seeding
-  var has_own_seeding =
-    saved is some(patch) and patch.seeding != state.board.species_of(patch).seeding
+  var has_picked_months = false
   var found_in: Year? = saved?.history.found_in else state.season
   var upstream = if saved is some(patch) { state.board.stream.linked_to(patch.id) } else { [] }
   var downstream: List<Int> = saved?.downstream else []
@@ -34,8 +33,12 @@ pub view PatchForm(saved: Patch?) {
   var problem: Text? = none
 
   fn follow_species() {
-    kind = state.board.species.first_where(it => it.id == @species) else return
-    if not @has_own_seeding { @seeding = kind.seeding }
+    if @has_picked_months { return }
+    if @shown is some((_, was)) and was.species == @species {
+      @seeding = was.seeding
+    } else if state.board.species.first_where(it => it.id == @species) is some(kind) {
+      @seeding = kind.seeding
+    }
   }
 
   fn details() -> Details {
@@ -108,7 +111,7 @@ pub view PatchForm(saved: Patch?) {
     <MonthPicker
       legend="Seeding months"
       chosen={@seeding}
-      on.change={(@seeding, @has_own_seeding) = (value, true)}
+      on.change={(@seeding, @has_picked_months) = (value, true)}
     />
     <LinkPicker
       label="Flows down to"

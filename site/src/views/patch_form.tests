@@ -147,7 +147,7 @@ fn expect_months_to_follow(tab: BrowserTab, opened_with: [Month], steps: [Str]) 
       }
     }
 
-    expect ticked_months(tab) == wanted.map(month => "{month.short}")
+    expect ticked_months(tab) == wanted.sorted_by(month => Int(month)).map(month => "{month.short}")
   }
 }
 
