@@ -1,5 +1,5 @@
-import test_tabs { css, open_tab, wait }
-import ../helpers { column, last_toast, last_undo_toast, log_visit, log_visit_in, on_card }
+import test_tabs { BrowserTab, css, open_tab, wait }
+import ../helpers { column, last_toast, last_undo_toast, link, log_visit, log_visit_in, on_card }
 
 with test_tabs
 
@@ -48,6 +48,47 @@ test "removing a patch breaks the chain through it, and can be undone" {
   tab.click("Undo that")
   expect on_card(tab, "Heron flats", ".seed") == ["Resupplied by Beaver pond"]
   expect tab.count(css("dialog")) == 0
+}
+
+// Presses "Remove patch", and gives the question's words if there is one.
+fn question_on_removing(tab: BrowserTab, name: Str) -> Text? {
+  tab.click("Open {name}")
+  tab.click("Remove patch")
+  tab.texts(css("dialog.confirm p")).first()
+}
+
+test "removing a patch asks first if another would lose a patch of its own species upstream" {
+  lost = "would lose an upstream patch of the same species. Seed from there, past or future, will no longer be counted."
+  gap = "The stream would also be cut. To keep it whole, cancel and link around the gap first."
+  (name, question) = each(
+    ("Old mill race", "Footbridge bend and Heron flats {lost} {gap}"),
+    ("Beaver pond", "Footbridge bend and Heron flats {lost}"),
+    ("Heron flats", "Canoe launch {lost} {gap}"),
+  )
+  tab = open_tab("/")
+  expect question_on_removing(tab, name) == question
+  tab.click("Cancel")
+  expect tab.stored(:local, "weed-board") is none and tab.texts(css("dialog h2")) == [name]
+
+  for button in ["Remove patch", "Remove it"] { tab.click(button) }
+  expect not tab.is_visible("Open {name}") and tab.count(css("dialog")) == 0
+  expect last_undo_toast(tab) == "Removed {name} and its links." and tab.is_visible("Undo that")
+}
+
+test "a removal that costs no patch its own species upstream takes one press" {
+  tab = open_tab("/")
+  expect question_on_removing(tab, "Fern hollow") is none and tab.count(css(".patch")) == 11
+}
+
+test "a patch that has been linked around is removed with no question, and the seed still flows" {
+  tab = open_tab("/")
+  for button in ["Open Beaver pond", "Edit patch"] { tab.click(button) }
+  link(tab, "Flows down to", "Footbridge bend")
+  for button in ["Save patch", "Close"] { tab.click(button) }
+  wait(10s)
+  expect question_on_removing(tab, "Old mill race") is none and tab.count(css(".patch")) == 11
+  expect on_card(tab, "Heron flats", ".facts li")
+    == ["Buried seed may last to 2029", "Resupplied by Beaver pond"]
 }
 
 test "removing a patch says how many of its hours stay, counting just the open season's" {
