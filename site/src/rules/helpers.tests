@@ -98,6 +98,25 @@ pub fn id_of(board: Board, number: Int) -> Int {
     else panic("no such patch")
 }
 
+fn can_walk(patches: [Patch], from: Patch, to: Int) -> Bool {
+  from.downstream.has(to)
+    or patches.any(next => from.downstream.has(next.id) and can_walk(patches, next, to))
+}
+
+// Each pair of patches that a chain of links joins, and wouldn't without that patch. The lower of
+// the two is one that remains.
+pub fn severed_by_removing(patches: [Patch], id: Int) -> List<(Patch, Patch)> {
+  rest = patches.filter(it => it.id != id)
+  var pairs = List<(Patch, Patch)>()
+  for to in rest {
+    for from in patches.filter(it => can_walk(patches, it, to.id)) {
+      if from.id == id or not can_walk(rest, from, to.id) { pairs.push((from, to)) }
+    }
+  }
+
+  pairs
+}
+
 // The makings of a patch on a generated board. With no `crops`, it seeds from July to October.
 pub data Sketch {
   seasons: [u8; 4],

@@ -1,5 +1,11 @@
 import test_tabs { BrowserTab, css, open_tab, wait }
-import ../helpers { column, last_toast, last_undo_toast, link, log_visit, log_visit_in, on_card }
+import ../helpers {
+  column, last_toast, last_undo_toast, link, log_visit, log_visit_in, on_card, open_board,
+  saved_board,
+}
+import ../rules/board { Board }
+import ../rules/helpers as sketches { Sketch, sketched_board, severed_by_removing }
+import ../rules/survey { survey }
 
 with test_tabs
 
@@ -89,6 +95,39 @@ test "a patch that has been linked around is removed with no question, and the s
   expect question_on_removing(tab, "Old mill race") is none and tab.count(css(".patch")) == 11
   expect on_card(tab, "Heron flats", ".facts li")
     == ["Buried seed may last to 2029", "Resupplied by Beaver pond"]
+}
+
+// What a steward relies on to know whether to keep visiting a patch.
+fn seed_and_work(board: Board, but_for: Int) -> List<Text> {
+  survey(board)
+    .filter(it => it.patch.id != but_for)
+    .map(it => "{it.patch.name} {it.seed_until} {it.sources.size} {it.due?.name else "nothing"}")
+}
+
+test "no removal changes another patch's seed or work unless the steward was asked about it" (
+  drawn: List<Sketch>,
+  pick: u8,
+) {
+  board = sketched_board(drawn, 100)
+  patches = board.stream.patches
+  if patches.is_empty() { return }
+  (tab, gone) = (open_board(board), patches[Int(pick) % patches.size])
+  severed = severed_by_removing(patches, gone.id)
+  losers = severed.filter(((from, to)) => from.species == to.species).map(pair => pair.1.name)
+  question = question_on_removing(tab, gone.name)
+  expect (question is none) == losers.is_empty()
+  if question is some(asked) {
+    for it in patches { expect asked.contains(it.name) == losers.has(it.name) }
+    expect asked.contains("link around the gap") == severed.any(pair => pair.0.id != gone.id)
+    expect saved_board(tab) == board
+    tab.click("Remove it")
+  }
+
+  after = seed_and_work(saved_board(tab), gone.id)
+  expect saved_board(tab).patch(gone.id) is none
+  for was in seed_and_work(board, gone.id) {
+    expect after.has(was) or losers.any(name => was.starts_with(name))
+  }
 }
 
 test "removing a patch says how many of its hours stay, counting just the open season's" {
