@@ -34,9 +34,10 @@ The rules are in site/src/rules, which has no vars or views, and their longer le
    - Saving a patch leaves exactly the links that were entered for it, and removing one removes just its own. Neither changes any other link, or another patch's visits.
    - A patch is resupplied by exactly the seeding patches of its species from which a chain of links leads to it. A card's "Reseeds" list is the same the other way round, and "May be resupplied by" is the same for overdue patches.
    - The map shows seed on exactly the chains that resupply a patch. If it's narrowed to a species or a patch, it shows just theirs.
-4. **A visit is due each season while buried seed may last,** and until the patch has had its run of empty seasons. (stream.stet, survey.stet)
+4. **A visit is due each season while buried seed may last,** and until the patch has had its run of empty seasons. (stream.stet, survey.stet, removal.stet)
    - Seed lasts for the species' seed life, from the last season in which the patch, or one of its species upstream, shed any. Which kind of visit is due is proved too.
    - This goes by the patches and links that are on the board now. Removing one forgets the seed that it has already sent downstream.
+   - The patches that are found to lose by a removal are exactly those that remain and would lose an upstream patch of their own species. Whether it cuts the stream is proved too. That the page asks about it is only tested.
 5. **Proposed work, parts included, never exceeds the season's hours,** less those already worked. (plan.stet, board.stet)
    - Hours worked on removed patches still count. If the worked hours have run over, nothing is proposed.
    - Logging a visit adds its hours to its own season, and no other edit but removing a visit changes any season's worked hours.
@@ -120,6 +121,7 @@ Decisions of detail:
 - A skipped season starts the count again. The season in which a patch was found is never empty.
 - Clearing is a steward's choice, once it's earned. A patch can be cleared while seed is buried in it or still arriving. Its card says so, and the plan proposes spot checks until the seed is spent.
 - Seed rides past patches of other species, and past finished ones. Removing a patch removes its links, and doesn't join up its neighbors.
+- **Removing a patch asks first** if another would lose an upstream patch of its own species, even one whose seed is spent. The question names each that would. It also says to link around the gap if water would no longer run between two patches that remain, whatever their species. If the board changes meanwhile so that the question would differ, it's asked again. Other removals take one press.
 - A removed patch's hours stay counted as worked, each in its own season. They don't stop an earlier season from being reopened. Removing a single visit gives its hours back, so correct a mistaken visit before removing its patch.
 - A patch sets seed unless it's treated before its seeding months. A crop that runs over the new year counts from its first month, but plants seen in its January end count as seeding too, whatever is done later. A crop that starts in January can't be beaten, so that patch is re-treated until a visit finds it empty. The forecast warns of that, and a season can't start in another month.
 - A patch that was treated last season, and has no visit in this one, is **overdue** while it's set aside, and in any case from its first seeding month. That's November for a crop that runs from November to January, and it goes by the month that the work order marks. The patches that it could reseed say "May be resupplied". It's only a warning: the map's seed, the buried seed's dates and the plan stay as they are until the season is closed. A patch whose plants were seen standing after last season's treatment isn't called overdue, since it's shown as seeding already.

@@ -6,6 +6,7 @@ import ./dialogs
 import ./example { example_board }
 import ./rules/board { Board, Refusal }
 import ./rules/history { Stage, hours_in }
+import ./rules/removal { losses }
 import ./rules/survey { Status }
 import ./state
 import ./words
@@ -76,7 +77,20 @@ pub fn work_in_stages(id: Int) {
   apply("{name} can be worked in stages.", board => board.work_in_stages(id))
 }
 
-pub fn remove_patch(id: Int) {
+pub action remove_patch(id: Int) {
+  skip if running
+
+  // The board can change while the question is open, and then the answer may be to the wrong one.
+  var accepted: Text? = none
+  while warning_on_removing(id) is some(warning) and warning != accepted {
+    title = "Remove {state.board.patch(id)?.name else return}?"
+    if not await dialog.confirm(title, detail: warning, accept: "Remove it", is_destructive: true) {
+      return
+    }
+
+    accepted = warning
+  }
+
   patch = copy (state.board.patch(id) else return)
   worked = hours_in(patch.history.visits, state.season)
   stay = if worked == 1 { "stays" } else { "stay" }
@@ -88,6 +102,23 @@ pub fn remove_patch(id: Int) {
 
   dialogs.close_sheet()
   discard("Removed {patch.name} and its links.{kept}", board => board.remove_patch(id))
+}
+
+// Tries the removal on a copy of the board. There's no warning if no other patch's seed would
+// change.
+fn warning_on_removing(id: Int) -> Text? {
+  var after = copy state.board
+  after.remove_patch(id) catch _ { return none }
+  lost = losses(state.board.stream, after.stream)
+  if lost.cut_off.is_empty() { return none }
+  names = words.names(lost.cut_off.map(at => state.name_at(at)), most: lost.cut_off.size)
+  gap = if lost.is_stream_cut {
+    " The stream would also be cut. To keep it whole, cancel and link around the gap first."
+  } else {
+    ""
+  }
+
+  "{names} would lose an upstream patch of the same species. Seed from there, past or future, will no longer be counted.{gap}"
 }
 
 pub fn remove_visit(id: Int, visit_id: Int) {

@@ -1,7 +1,7 @@
 import test_tabs { BrowserTab, css, open_tab, wait }
 import ../helpers {
-  column, last_toast, last_undo_toast, link, log_visit, log_visit_in, on_card, open_board,
-  saved_board,
+  column, enter_patch, last_toast, last_undo_toast, link, log_visit, log_visit_in, on_card,
+  open_board, saved_board,
 }
 import ../rules/board { Board }
 import ../rules/helpers as sketches { Sketch, sketched_board, severed_by_removing }
@@ -49,7 +49,7 @@ test "editing a patch keeps its visits, links and months" {
 test "removing a patch breaks the chain through it, and can be undone" {
   tab = open_tab("/")
   tab.click("Open Old mill race")
-  tab.click("Remove patch")
+  for button in ["Remove patch", "Remove it"] { tab.click(button) }
   expect on_card(tab, "Heron flats", ".seed").is_empty()
   tab.click("Undo that")
   expect on_card(tab, "Heron flats", ".seed") == ["Resupplied by Beaver pond"]
@@ -59,7 +59,7 @@ test "removing a patch breaks the chain through it, and can be undone" {
 // Presses "Remove patch", and gives the question's words if there is one.
 fn question_on_removing(tab: BrowserTab, name: Str) -> Text? {
   tab.click("Open {name}")
-  tab.click("Remove patch")
+  tab.press_in("Remove patch", "enter")
   tab.texts(css("dialog.confirm p")).first()
 }
 
@@ -91,10 +91,32 @@ test "a patch that has been linked around is removed with no question, and the s
   for button in ["Open Beaver pond", "Edit patch"] { tab.click(button) }
   link(tab, "Flows down to", "Footbridge bend")
   for button in ["Save patch", "Close"] { tab.click(button) }
-  wait(10s)
   expect question_on_removing(tab, "Old mill race") is none and tab.count(css(".patch")) == 11
   expect on_card(tab, "Heron flats", ".facts li")
     == ["Buried seed may last to 2029", "Resupplied by Beaver pond"]
+}
+
+test "the question is asked again if another tab has changed who would lose by it" {
+  (tab, other) = (open_tab("/"), open_tab("/"))
+  _ = question_on_removing(tab, "Beaver pond")
+  enter_patch(other, "Ford", "Himalayan balsam", "10")
+  link(other, "Gets water from", "Heron flats")
+  other.click("Save patch")
+  wait(1s)
+  tab.click("Remove it")
+  expect tab.texts(css("dialog.confirm p"))[0].starts_with("Footbridge bend, Heron flats and Ford ")
+  expect tab.count(css(".patch")) == 13
+  tab.click("Remove it")
+  expect tab.count(css(".patch")) == 12
+}
+
+test "a yes removes nothing more if another tab has removed the patch meanwhile" {
+  (tab, other) = (open_tab("/"), open_tab("/"))
+  for it in [tab, other] { _ = question_on_removing(it, "Beaver pond") }
+  other.click("Remove it")
+  wait(1s)
+  tab.click("Remove it")
+  expect tab.count(css(".patch")) == 11 and tab.count(css("dialog")) == 0
 }
 
 // What a steward relies on to know whether to keep visiting a patch.
@@ -120,7 +142,7 @@ test "no removal changes another patch's seed or work unless the steward was ask
     for it in patches { expect asked.contains(it.name) == losers.has(it.name) }
     expect asked.contains("link around the gap") == severed.any(pair => pair.0.id != gone.id)
     expect saved_board(tab) == board
-    tab.click("Remove it")
+    tab.press_in("Remove it", "enter")
   }
 
   after = seed_and_work(saved_board(tab), gone.id)
@@ -139,6 +161,7 @@ test "removing a patch says how many of its hours stay, counting just the open s
   ] {
     tab.click("Open {name}")
     tab.press_in("Remove patch", "enter")
+    if name == "Old mill race" { tab.click("Remove it") }
     expect last_undo_toast(tab) == "Removed {name} and its links.{more}"
   }
 }
@@ -146,7 +169,7 @@ test "removing a patch says how many of its hours stay, counting just the open s
 test "an old toast's button doesn't undo a later change" {
   tab = open_tab("/")
   tab.click("Open Old mill race")
-  tab.click("Remove patch")
+  for button in ["Remove patch", "Remove it"] { tab.click(button) }
   log_visit(tab, "Beaver pond")
   tab.click("Undo that")
   expect column(tab, "treated") == ["Beaver pond", "Fern hollow"]
@@ -157,7 +180,7 @@ test "a form closes if another tab removes its patch" {
   tab.click("Log a visit to Beaver pond")
   other = open_tab("/")
   other.click("Open Beaver pond")
-  other.click("Remove patch")
+  for button in ["Remove patch", "Remove it"] { other.click(button) }
   wait(1s)
   expect tab.count(css("dialog")) == 0
 

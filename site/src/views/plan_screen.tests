@@ -161,7 +161,7 @@ fn after_beaver_pond() -> BrowserTab {
 
 test "a removed patch's hours stay counted as worked" {
   tab = after_beaver_pond()
-  tab.click("Remove patch")
+  for button in ["Remove patch", "Remove it"] { tab.click(button) }
   message = last_undo_toast(tab)
   tab.click("Season plan")
   expect shares(tab) == ["25 h", "16 h", "0 h", "9 h"]
@@ -174,7 +174,7 @@ test "a removed patch's hours stay counted as worked" {
 
 test "a removed patch's hours stay in their season, through closing, a backup and reopening" {
   tab = after_beaver_pond()
-  for button in ["Remove patch", "Season plan"] { tab.click(button) }
+  for button in ["Remove patch", "Remove it", "Season plan"] { tab.click(button) }
   close_season(tab, 2027)
   expect shares(tab)[0] == "0 h"
   pick(tab, "Back up or open a file")
@@ -193,7 +193,7 @@ test "a visit that's removed before its patch gives its hours back" {
   tab = after_beaver_pond()
   tab.click("Remove the visit in March 2027")
   tab.press_in("Remove patch", "enter")
-  tab.click("Season plan")
+  for button in ["Remove it", "Season plan"] { tab.click(button) }
   expect last_undo_toast(tab) == "Removed Beaver pond and its links."
   expect shares(tab) == ["0 h", "16 h", "21 h", "13 h"]
 }
