@@ -522,6 +522,31 @@ test "a slide through the hours is undone in one step" {
   expect tab.value("Hours available") == "80" and tab.is_visible("Bring back Beaver pond")
 }
 
+test "undoing a change of hours leaves a promise that was taken back before it" {
+  tab = open_plan_with("50")
+  for verb in ["Promise", "Take back the promise for"] { tab.click("{verb} Trailhead ditch") }
+  set_hours(tab, "60")
+  tab.click("Undo")
+  expect tab.value("Hours available") == "50" and promised_rows(tab).is_empty()
+  expect shares(tab) == ["0 h", "18 h", "25 h", "7 h"]
+}
+
+test "undoing a change of hours leaves a season that was reopened before it" {
+  tab = open_plan_with("50")
+  close_season(tab, 2027)
+  pick(tab, "Reopen the 2027 season")
+  set_hours(tab, "60")
+  tab.click("Undo")
+  expect tab.value("Hours available") == "50" and tab.is_visible("Volunteer hours in 2027")
+}
+
+test "hours that are entered twice in a row are undone in one step" {
+  tab = open_plan_with("50")
+  set_hours(tab, "60")
+  tab.click("Undo")
+  expect tab.value("Hours available") == "80"
+}
+
 test "each new start shows what it commits the stewards to" {
   tab = open_plan()
   expect tab.texts(css(".starts h3")) == [
