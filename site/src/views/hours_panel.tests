@@ -1,0 +1,62 @@
+import json
+import test_tabs { BrowserTab, wait }
+import ../helpers { close_season, open_board, pick, saved_board, set_hours }
+import ../rules/board { Board }
+import ../rules/helpers as sketches { board_of, patch }
+
+with test_tabs
+
+// Any two of these that are alike cancel out, and so do Undo and Redo.
+type Step = hours | promise | season | other_tab | undo | redo
+
+// A plain list of the boards that Undo and Redo lead to.
+type Model { boards: List<Board>, at: Int = 0, last: Step? = none }
+
+fn Model.follow(edit self, step: Step, board: Board) {
+  match step {
+    :undo if @at == 0 => return
+    :redo if @at == @boards.size - 1 => return
+    :undo => @at -= 1
+    :redo => @at += 1
+    :other_tab => (@boards, @at) = ([board], 0)
+    :hours if @last == :hours => @boards[@at] = board
+    :hours | :promise | :season => {
+      @boards.truncate(@at + 1)
+      @boards.push(board)
+      @at += 1
+    }
+  }
+
+  @last = step
+}
+
+fn take_step(tab: BrowserTab, step: Step) {
+  var board = saved_board(tab)
+  match step {
+    :hours => set_hours(tab, if board.hours == 50 { "60" } else { "50" })
+    :promise if tab.is_visible("Promised") => tab.click("Take back the promise for Patch 1")
+    :promise => tab.click("Promise Patch 1")
+    :season if board.season == 2020 => close_season(tab, 2020)
+    :season => pick(tab, "Reopen the 2020 season")
+    :other_tab => {
+      board.is_example = not board.is_example
+      tab.store(:local, "weed-board", json.encode(board))
+      wait(1s)
+    }
+    :undo => if tab.is_enabled("Undo") { tab.click("Undo") }
+    :redo => if tab.is_enabled("Redo") { tab.click("Redo") }
+  }
+}
+
+test "each Undo takes back one step, and only changes of hours in a row are one" {
+  set_time_limit(4m)
+  var model = Model { boards: [board_of([patch(1)])] }
+  tab = open_board(model.boards[0])
+  tab.click("Season plan")
+  for step in [Step.hours, each(Step.all), each(Step.all), :hours, :undo, :undo, :undo, :undo] {
+    take_step(tab, step)
+    model.follow(step, saved_board(tab))
+    expect saved_board(tab) == model.boards[model.at]
+    expect tab.is_enabled("Undo") == (model.at > 0)
+  }
+}
