@@ -16,7 +16,7 @@ It opens on an example creek. Play with that, or choose **Start your own board**
 - **Species and rules.** Set each weed's growing months, how long its seed lasts, how many empty seasons clear it, and how fast your crew treats it. The starting figures are rough guesses, and not expert guidance.
 - **Close the season** when the year's work is done.
 
-The board is kept only in this browser, so download a backup from the menu now and then. A saved board that can't be read is kept, and Backups offers each such board for download, exactly as it was saved. Ctrl+Z undoes, and Ctrl+K finds a patch or a command. If another tab changes a patch or a species while its form is open, the form has to be opened again before it's saved.
+The board is kept only in this browser, so download a backup from the menu now and then. A saved board that can't be read is kept, and Backups offers each such board for download, exactly as it was saved. Ctrl+Z undoes one step, and changes of hours with nothing between them count as one. Ctrl+K finds a patch or a command. If another tab changes a patch or a species while its form is open, the form has to be opened again before it's saved.
 
 ## The rules, and what's proved
 

@@ -16,8 +16,8 @@ const board_key = "weed-board"
 var today = local_today()
 var steps = undo.History<Board>.new(max_steps: 100)
 
-// The board as the last change to its hours left it.
-var after_hours: Board? = none
+// Whether the last thing that was done here was to change the hours.
+var is_changing_hours = false
 
 // The example needs some years of history behind it.
 pub live this_year: Year = Int(@today.year).clamp(earliest_year + 10, latest_year)
@@ -74,20 +74,27 @@ pub fn change(make_change: pure fn(edit Board) fails Refusal) fails Refusal {
     was
   })
 
-  if before != @board { @steps.record(before) }
+  if before == @board { return }
+  @steps.record(before)
+  @is_changing_hours = false
 }
 
 // A run of changes to the hours, as from the slider, is one step.
 pub fn set_hours(hours: Hours) {
   if hours == @board.hours { return }
-  if @after_hours != @board or not @can_undo or @can_redo { @steps.record(@board) }
+  if not @is_changing_hours or not @can_undo { @steps.record(@board) }
   @store.change(saved => saved.hours = hours)
-  @after_hours = @board
+  @is_changing_hours = true
+}
+
+fn restore(take version: Board) {
+  @store.set(version)
+  @is_changing_hours = false
 }
 
 pub fn undo_change() {
   var restored = copy @board
-  if @steps.undo(edit restored) { @store.set(restored) }
+  if @steps.undo(edit restored) { restore(restored) }
 }
 
 // Undoes the latest step if it's the one that led from `before` to `after`, and says whether it
@@ -100,13 +107,13 @@ pub fn take_back(before: Board, after: Board) -> Bool {
     return false
   }
 
-  @store.set(restored)
+  restore(restored)
   true
 }
 
 pub fn redo_change() {
   var restored = copy @board
-  if @steps.redo(edit restored) { @store.set(restored) }
+  if @steps.redo(edit restored) { restore(restored) }
 }
 
 pub fn status_of(id: Int) -> Status? { @statuses.first_where(status => status.patch.id == id) }
