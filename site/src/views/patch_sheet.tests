@@ -189,3 +189,28 @@ test "a form closes if another tab removes its patch" {
   wait(1s)
   expect tab.count(css("dialog")) == 0 and tab.count(css(".patch")) == 12
 }
+
+fn expect_in_view_and_uncovered(tab: BrowserTab, button: Str, height: Int) {
+  box = tab.bounding_box(button)
+  expect box.y >= 0.0 and box.y + box.height <= F64(height)
+  expect not tab.bounding_boxes(css(".toast")).any(toast => toast.overlaps(box))
+}
+
+test "patches can be removed one after another, with their toasts clear of the next one's buttons" {
+  (width, height) = each((1366, 768), (390, 800))
+  tab = open_tab("/")
+  tab.resize(width, height)
+  for button in ["Open Schoolhouse bank", "Remove patch", "Open Willow oxbow"] { tab.click(button) }
+  expect_in_view_and_uncovered(tab, "Remove patch", height)
+  tab.click("Remove patch")
+  expect tab.count(css(".patch")) == 10
+  tab.click("Open Beaver pond")
+  log = css(".patch-sheet footer button", text: "Log visit")
+  for button in ["Close", log, "Edit patch", "Remove patch"] {
+    expect_in_view_and_uncovered(tab, button, height)
+  }
+
+  tab.click(log)
+  expect_in_view_and_uncovered(tab, "Save visit", height)
+  expect tab.count(css(".toast")) == 2
+}
