@@ -1,5 +1,5 @@
 import json
-import test_tabs { css, wait }
+import test_tabs { BrowserTab, css, open_tab, wait }
 import ./helpers { open_board, saved_board }
 import ./rules/board { Board, Details }
 import ./rules/helpers as sketches { board_of, details_of, id_of, patch, visit }
@@ -95,4 +95,61 @@ test "a form with a blank for a number saves nothing, and says why" {
   tab.type(field.label, " ")
   tab.click(field.accept)
   expect saved_board(tab) == board and tab.count(css(".form-dialog [role=alert]")) == 1
+}
+
+// Between them these open each kind of dialog, alone and over another.
+table Opening | steps: Str {
+  sheet       | "Open Canoe launch"
+  visit       | "Open Canoe launch, Move to Found"
+  edit_patch  | "Open Canoe launch, Edit patch"
+  question    | "Open Heron flats, Remove patch"
+  new_patch   | "Add patch"
+  season      | "Close 2027 season"
+  backups     | "More, Back up or open a file"
+  rename      | "More, Rename the board"
+  new_board   | "More, Start a new board"
+  example     | "More, Load the example"
+  finder      | "ctrl+k"
+  species     | "Species and rules, Edit Garlic mustard"
+}
+
+// A dialog scrolls its buttons within its own box, so no toast can reach one from outside that.
+fn expect_toasts_clear_of_dialogs(tab: BrowserTab, width: Int, height: Int) {
+  (list, newest) = (tab.bounding_box(css(".toasts")), tab.bounding_boxes(css(".toast"))[0])
+  dialogs = tab.bounding_boxes(css("dialog"))
+  for box in dialogs { expect not box.overlaps(list) }
+  for box in dialogs + [newest] {
+    expect box.x >= 0.0 and box.x + box.width <= F64(width)
+    expect box.y >= 0.0 and box.y + box.height <= F64(height)
+  }
+
+  expect list.y <= newest.y and newest.y + newest.height <= list.y + list.height
+}
+
+test "however many toasts show, they keep clear of every dialog, and the newest is in view" {
+  set_time_limit(4m)
+  (width, height) =
+    each((360, 640), (390, 800), (767, 700), (844, 390), (1119, 700), (1120, 700), (1366, 768))
+  tab = open_tab("/")
+  tab.resize(width, height)
+
+  // Each of these toasts has a button, so none replaces another.
+  for name in ["Canoe launch", "Spring seep", "Schoolhouse bank"] {
+    tab.press_in("Open {name}", "enter")
+    for _ in 0..4 {
+      tab.press_in(css(".log li:has(button):not(:has(~ li button)) button"), "enter")
+    }
+
+    tab.press("escape")
+  }
+
+  for opening in Opening.all {
+    for step in opening.steps.split_text(", ") {
+      if step == "ctrl+k" { tab.press(step) } else { tab.press_in(step, "enter") }
+    }
+
+    expect tab.count(css(".toast")) == 12
+    expect_toasts_clear_of_dialogs(tab, width, height)
+    while tab.count(css("dialog")) > 0 { tab.press("escape") }
+  }
 }
