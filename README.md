@@ -132,6 +132,7 @@ Decisions of detail:
 - A start may be proposed below a patch that was treated too late.
 - **Set aside** leaves a patch out of one season's plan. If it had plants at the last look, new starts of its species below it still wait, though the plan never stops a visit from being logged.
 - The forecast assumes that later visits are all made in time, and that no more seed arrives after this season. It says when that is too hopeful: below an unstarted patch, or where a crop starts in January, so that no treatment can be in time.
+- **Toasts keep clear of an open sheet or form.** They move to the top left, and scroll there if there are too many. In a narrow window, sheets and forms always leave a strip free for them along the top, so that no button moves as a toast comes or goes. A sheet's last three buttons stay in view while its log scrolls.
 - The board stays in the browser's ordinary storage, where a crash can lose the last minute's changes. Backups cover that.
 
 ## Stet's parts

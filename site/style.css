@@ -60,6 +60,41 @@ button.name:hover { background: none; text-decoration: underline }
 .link-picker { display: grid; gap: 0.35rem }
 .effect { display: block; padding: 0.7rem 0.9rem; border-radius: var(--radius); background: var(--muted) }
 
+/* The toasts move into the dialog that's on top. They then keep to a place that no dialog uses, and
+   scroll there. That's a strip along the top, unless there's room beside the dialogs. It's left
+   free even with no toast, so that no button moves as one comes or goes. The widgets set some
+   heights inline, which only !important overrides. */
+@media screen {
+  :root { --toast-strip: min(8.75rem, 20dvh) }
+
+  dialog { top: var(--toast-strip); max-height: calc(100dvh - var(--toast-strip) - 1rem) }
+  dialog.patch-sheet { height: calc(100% - var(--toast-strip)) !important }
+  dialog.palette { margin-top: max(0rem, 14dvh - var(--toast-strip)) }
+
+  dialog > .toasts {
+    --toasts-inset: 0.25rem auto auto 0.5rem;
+    display: flex;
+    flex-direction: column-reverse;
+    width: 26rem;
+    max-width: calc(100% - 1rem);
+    max-height: calc(var(--toast-strip) - 0.5rem) !important;
+    overflow-y: auto;
+  }
+
+  dialog > .toasts > * { flex: none }
+}
+
+@media screen and (min-width: 48rem) {
+  dialog.patch-sheet { top: 0; height: 100% !important }
+  dialog > .toasts { max-width: calc(100% - 31rem) }
+}
+
+@media screen and (min-width: 70rem) {
+  :root { --toast-strip: 0rem }
+
+  dialog > .toasts { max-width: calc(50% - 19rem); max-height: calc(100dvh - 0.5rem) !important }
+}
+
 [role="tabpanel"] { padding-top: 0.9rem }
 .screen { display: grid; grid-template-columns: minmax(0, 1fr); gap: 0.9rem }
 

@@ -153,3 +153,15 @@ test "however many toasts show, they keep clear of every dialog, and the newest 
     while tab.count(css("dialog")) > 0 { tab.press("escape") }
   }
 }
+
+test "on a phone, the toasts that don't fit above a sheet are reached by scrolling" {
+  tab = open_tab("/")
+  tab.resize(390, 800)
+  tab.click("Open Canoe launch")
+  for year in 2022..=2026 { tab.click("Remove the visit in May {year}") }
+  oldest = css(".toast:last-child")
+  expect tab.bounding_box(oldest).y < 0.0
+  tab.scroll_by(css(".toast:first-child"), 0.0, -1000.0)
+  box = tab.bounding_box(oldest)
+  expect box.y >= 0.0 and not box.overlaps(tab.bounding_box(css("dialog")))
+}

@@ -188,13 +188,13 @@ test "a patch that's corrected to another species takes its months, whatever the
   tab.click("Save patch")
   expect tab.texts(css(".patch-sheet header p")) == ["Garlic mustard · 700 m² · seeds Jun–Aug"]
 
-  tab.press_in(css(".patch-sheet footer button", text: "Log visit"), "enter")
+  tab.click(css(".patch-sheet footer button", text: "Log visit"))
   tab.type("Month", "August")
   expect tab.texts(css(".effect"))
     == ["Seed falls from June, so this is too late to stop it. The card moves to Treated."]
   tab.click("Cancel")
 
-  tab.press_in("Edit patch", "enter")
+  tab.click("Edit patch")
   tab.click("May")
   tab.type("Species", "Giant hogweed")
   expect ticked_months(tab) == ["May", "Jun", "Jul", "Aug"]

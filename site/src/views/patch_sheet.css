@@ -23,3 +23,10 @@ section { display: grid; gap: 0.5rem }
 
 .patch-sheet > footer { display: flex; flex-wrap: wrap; gap: 0.5rem; margin-top: auto }
 footer .danger { margin-inline-start: auto }
+
+/* The buttons stay in view below a long log. */
+@media screen {
+  .patch-sheet { padding-bottom: 0 }
+  section button { scroll-margin-bottom: 5rem }
+  .patch-sheet > footer { position: sticky; bottom: 0; padding-block: 0.8rem 1.5rem; border-top: 1px solid var(--border); background: inherit }
+}

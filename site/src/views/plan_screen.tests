@@ -155,7 +155,6 @@ fn after_beaver_pond() -> BrowserTab {
   set_hours(tab, "50")
   log_visit(tab, "Beaver pond")
   for button in ["Board", "Open Beaver pond"] { tab.click(button) }
-  wait(10s)  // The visit's toast covers the sheet's buttons until it fades.
   tab
 }
 
@@ -192,8 +191,7 @@ test "a removed patch's hours stay in their season, through closing, a backup an
 test "a visit that's removed before its patch gives its hours back" {
   tab = after_beaver_pond()
   tab.click("Remove the visit in March 2027")
-  tab.press_in("Remove patch", "enter")
-  for button in ["Remove it", "Season plan"] { tab.click(button) }
+  for button in ["Remove patch", "Remove it", "Season plan"] { tab.click(button) }
   expect last_undo_toast(tab) == "Removed Beaver pond and its links."
   expect shares(tab) == ["0 h", "16 h", "21 h", "13 h"]
 }
