@@ -11,7 +11,7 @@ A board for land trust stewards that carries weed patches from found to cleared 
 
 It opens on an example creek. Play with that, or choose **Start your own board**.
 
-- **Board.** Add each patch with its size, species, seeding months and links. The map shows seed drifting down to the patches that it resupplies. Drag a card to another column, or press **Log visit**, to record what you did, even if it was only part of a patch. A card's name opens its log.
+- **Board.** Add each patch with its size, species, seeding months and links. The map shows seed drifting down to the patches that it resupplies. Drag a card to another column, or press **Log visit**, to record what you did, even if it was only part of a patch. A card's name opens its log, where it can be edited or removed.
 - **Season plan.** Enter the volunteer hours. You get a work order to print, the reason why anything has to wait, and the hours that each new start commits you to in later seasons. Mark a big patch **Work in stages**, and a part of it can have the hours that are left. **Promise** a job that's owed, and it's first in line for hours.
 - **Species and rules.** Set each weed's growing months, how long its seed lasts, how many empty seasons clear it, and how fast your crew treats it. The starting figures are rough guesses, and not expert guidance.
 - **Close the season** when the year's work is done.
@@ -77,6 +77,7 @@ The rules are in site/src/rules, which has no vars or views, and their longer le
 - The work order's advice on when to go, which is tried for every set of seeding months in every month.
 - That growing months change neither the plan nor the forecast, and that overdue warnings leave the plan and the map's seed alone.
 - Saving, undo and backups, opening an older board, downloading an unreadable one, and that a form is refused if another tab has changed what it shows.
+- That each Undo takes back one step, that a form's months follow its species, and that toasts keep clear of every dialog in windows of seven sizes.
 - The forms, and all that the page draws. Page tests compare the example's figures, lists and drawings with answers that were worked out by hand, and read back the cards, the map's seed and the work order on generated boards.
 
 ## Treating a patch in parts
@@ -134,6 +135,20 @@ Decisions of detail:
 - The forecast assumes that later visits are all made in time, and that no more seed arrives after this season. It says when that is too hopeful: below an unstarted patch, or where a crop starts in January, so that no treatment can be in time.
 - **Toasts keep clear of an open sheet or form.** They move to the top left, and scroll there if there are too many. In a narrow window, sheets and forms always leave a strip free for them along the top, so that no button moves as a toast comes or goes. A sheet's last three buttons stay in view while its log scrolls.
 - The board stays in the browser's ordinary storage, where a crash can lose the last minute's changes. Backups cover that.
+
+## Limits
+
+The reviews found these, and the owner has left them as they are. REVIEWS.md has an input for each.
+
+- **Another tab's change ends Undo** in this one. "Undo that" then points to an Undo that's disabled, and what was removed can't be brought back.
+- **A patch remembers only the last season that it was set aside in.** If it's set aside in 2027 and again in 2028, reopening 2027 puts it back in that plan.
+- **A whole treatment that's filled in for an earlier season** is offered the open season's hours, so check them.
+- **Nothing says when the calendar has passed the open season.** Next year's inspection can then be logged into a skipped season, and help to clear a patch. If a season is closed early, the visit form starts at the next January.
+- **A treatment in winter counts as in time,** even before the species has begun to grow.
+- **Inspections are still proposed after the growing months,** when an empty one can't be logged in the current month.
+- **Plants that keep coming up don't extend the buried seed's date,** if they're treated in time. The plan then allows hours only to inspect the patch.
+- **A start can be proposed below a job that's already too late** for this season's seed. That job's row still says that it protects the patch.
+- **Cutting a patch's size to less than the season's parts** leaves 1 m² to treat, with no warning.
 
 ## Stet's parts
 

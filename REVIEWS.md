@@ -1,5 +1,7 @@
 # Reviews
 
+Each review is as it was written. Bugs 1 and 2 of both have since been fixed. The owner has answered the first's questions 1 and 2, and removing a patch now asks first in the cases of its question 4 and the second's question 2. The other findings stay, and README.md gives them as rules or as limits.
+
 ## January 9, 2027, at 786980e
 
 The cases start from the example in March 2027, and each was seen in Chromium. A plan's four figures are its hours already worked, for follow-ups, for new starts and unplanned.
