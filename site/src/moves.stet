@@ -104,8 +104,8 @@ pub action remove_patch(id: Int) {
   discard("Removed {patch.name} and its links.{kept}", board => board.remove_patch(id))
 }
 
-// Tries the removal on a copy of the board. There's no warning if no other patch's seed would
-// change.
+// Tries the removal on a copy of the board, and warns if any patch would lose its own species
+// upstream.
 fn warning_on_removing(id: Int) -> Text? {
   var after = copy state.board
   after.remove_patch(id) catch _ { return none }
