@@ -138,7 +138,7 @@ Decisions of detail:
 
 ## Limits
 
-The reviews found these, and the owner has left them as they are. REVIEWS.md has an input for each.
+These are known, and the owner has chosen to leave them.
 
 - **Another tab's change ends Undo** in this one. "Undo that" then points to an Undo that's disabled, and what was removed can't be brought back.
 - **A patch remembers only the last season that it was set aside in.** If it's set aside in 2027 and again in 2028, reopening 2027 puts it back in that plan.
@@ -149,6 +149,8 @@ The reviews found these, and the owner has left them as they are. REVIEWS.md has
 - **Plants that keep coming up don't extend the buried seed's date,** if they're treated in time. The plan then allows hours only to inspect the patch.
 - **A start can be proposed below a job that's already too late** for this season's seed. That job's row still says that it protects the patch.
 - **Cutting a patch's size to less than the season's parts** leaves 1 m² to treat, with no warning.
+- **A double click on a one-press "Remove patch"** can land on "Undo that", and bring the patch back.
+- **The help on "Species and rules"** gives the order of hours for a board with no promises.
 
 ## Stet's parts
 
