@@ -1,6 +1,5 @@
-import json
 import test_tabs { BrowserTab, css, open_tab, wait }
-import ./helpers { open_board, saved_board }
+import ./helpers { open_board, save_from_another_tab, saved_board }
 import ./rules/board { Board, Details }
 import ./rules/helpers as sketches { board_of, details_of, id_of, patch, visit }
 import ./rules/species { Species }
@@ -63,8 +62,7 @@ test "a form never takes back what another tab did while it was open" {
 
   for step in steps { tab.click(step) }
   make(edit board, change)
-  tab.store(:local, "weed-board", json.encode(board))
-  wait(1s)
+  save_from_another_tab(tab, board)
   tab.click(if is_species_form { "Save species" } else { "Save patch" })
   expect saved_board(tab) == board
 
@@ -133,7 +131,8 @@ test "however many toasts show, they keep clear of every dialog, and the newest 
   tab = open_tab("/")
   tab.resize(width, height)
 
-  // Each of these toasts has a button, so none replaces another.
+  // Each of these toasts has a button, so none replaces another. With no dialog open they may cover
+  // the page's own buttons, so those are pressed by the keyboard.
   for name in ["Canoe launch", "Spring seep", "Schoolhouse bank"] {
     tab.press_in("Open {name}", "enter")
     for _ in 0..4 {

@@ -67,6 +67,12 @@ pub fn enter_patch(tab: BrowserTab, name: Str, species: Str, area: Str) {
   tab.type("Size in m²", area)
 }
 
+// Opens the patch's sheet, and its form over that.
+pub fn edit_patch(tab: BrowserTab, name: Str) {
+  tab.click("Open {name}")
+  tab.click("Edit patch")
+}
+
 pub fn pick(tab: BrowserTab, item: Str) {
   tab.click("More")
   tab.click(item)
@@ -75,6 +81,24 @@ pub fn pick(tab: BrowserTab, item: Str) {
 pub fn open_file(tab: BrowserTab, bytes: [u8]) {
   tab.add_file("board.json", "application/json", bytes)
   tab.type(css("input[type=file]"), "board.json")
+  wait(1s)
+}
+
+// Downloads the tab's backup, and returns a tab of another browser that has opened it.
+pub fn carry_to_another_browser(tab: BrowserTab) -> BrowserTab {
+  pick(tab, "Back up or open a file")
+  tab.click("Download a backup")
+
+  other = open_tab("/", browser: "laptop")
+  pick(other, "Back up or open a file")
+  open_file(other, tab.downloads()[0].body)
+  other.click("Replace it")
+  other
+}
+
+// Saves the board as another tab would, and waits for this one to hear of it.
+pub fn save_from_another_tab(tab: BrowserTab, board: Board) {
+  tab.store(:local, "weed-board", json.encode(board))
   wait(1s)
 }
 

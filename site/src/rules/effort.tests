@@ -12,7 +12,8 @@ fn model_covered(patch: Patch, year: Int) -> Int {
   if total >= patch.area { patch.area - 1 } else { total }
 }
 
-// The ticket's rule, a square meter at a time: the seasons of control of each that's left in `now`.
+// A slow model of README.md's rule on gaining ground, which follows each square meter. It gives the
+// seasons of control of each that's left in `now`.
 fn model_left(patch: Patch, now: Int) -> List<Int> {
   var meters = List.filled(patch.area, 0), has_plants = true
   for year in patch.history.found_in..now {

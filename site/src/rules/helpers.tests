@@ -1,7 +1,9 @@
 import ./board { Board, Details }
+import ./budget { Hold }
 import ./history { Finding, History, Visit, Year }
 import ./months { Month, Seeding, span }
 import ./patch { Patch }
+import ./plan { plan_season }
 import ./species { Species }
 
 pub fn visit(year: Year, finding: Finding, month: Month = :may) -> Visit {
@@ -196,3 +198,13 @@ pub fn sketched_board(sketches: [Sketch], hours: Int) -> Board {
 
   board
 }
+
+// Each proposed job, such as "Patch 1 start 16", or "Patch 1 start 4 for 100" if it's a part.
+pub fn proposed(board: Board) -> List<Text> {
+  plan_season(board).jobs.map(job => {
+    extent = if job.part is some(part) { " for {part.area}" } else { "" }
+    "{board.stream.patches[job.at].name} {job.work.name} {job.hours}{extent}"
+  })
+}
+
+pub fn holds(board: Board) -> List<Hold> { plan_season(board).waiting.map(it => it.hold) }

@@ -1,15 +1,7 @@
 import ./forecast { carry_out }
-import ./helpers { Sketch, board_of, id_of, patch, sketched_board, visit }
+import ./helpers { Sketch, board_of, holds, id_of, patch, proposed, sketched_board, visit }
 import ./history { Visit }
 import ./months { Month }
-
-// Each proposed job, such as "Patch 1 start 16".
-fn proposed(board: Board) -> List<Text> {
-  plan_season(board).jobs
-    .map(job => "{board.stream.patches[job.at].name} {job.work.name} {job.hours}")
-}
-
-fn holds(board: Board) -> List<budget.Hold> { plan_season(board).waiting.map(it => it.hold) }
 
 test "follow-ups are given hours before new starts" {
   patches = [patch(1), patch(2, "T"), patch(3, "TE")]

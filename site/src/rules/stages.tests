@@ -1,20 +1,11 @@
 import ./board { Board, Details }
-import ./budget { Hold }
 import ./forecast { carry_out }
-import ./helpers { Sketch, board_of, details_of, id_of, patch, sketched_board, visit }
+import ./helpers {
+  Sketch, board_of, details_of, holds, id_of, patch, proposed, sketched_board, visit,
+}
 import ./plan { plan_season }
 import ./species { Species }
 import ./survey { survey }
-
-// Each proposed job, such as "Patch 1 start 16", or "Patch 1 start 4 for 100" if it's a part.
-fn proposed(board: Board) -> List<Text> {
-  plan_season(board).jobs.map(job => {
-    extent = if job.part is some(part) { " for {part.area}" } else { "" }
-    "{board.stream.patches[job.at].name} {job.work.name} {job.hours}{extent}"
-  })
-}
-
-fn holds(board: Board) -> List<Hold> { plan_season(board).waiting.map(it => it.hold) }
 
 fn follow_the_plan(edit board: Board) {
   for job in plan_season(board).jobs { carry_out(edit board, job, :may) }

@@ -1,6 +1,5 @@
-import json
 import test_tabs { BrowserTab, css, open_tab, wait }
-import ../helpers { column, enter_patch, log_visit, on_card, open_board }
+import ../helpers { column, enter_patch, log_visit, on_card, open_board, save_from_another_tab }
 import ../rules/helpers as sketches { Sketch, board_of, id_of, patch, sketched_board }
 import ../rules/history { Stage }
 import ../rules/stream { Stream }
@@ -182,8 +181,7 @@ test "the map is never left narrowed to a patch that nobody points at" {
   tab = open_board(board)
   tab.hover(css(".marker[aria-label^='Patch {pointed}:']"))
   board.remove_patch(id_of(board, removed))
-  tab.store(:local, "weed-board", json.encode(board))
-  wait(1s)
+  save_from_another_tab(tab, board)
   tab.hover(css("h1"))
   expect tab.count(css(".marker.faded")) == 0
   expect tab.count(css(".seeds")) == if removed is 1 | 4 { 2 } else { 1 }

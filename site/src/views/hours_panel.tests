@@ -1,6 +1,5 @@
-import json
 import test_tabs { BrowserTab, wait }
-import ../helpers { close_season, open_board, pick, saved_board, set_hours }
+import ../helpers { close_season, open_board, pick, save_from_another_tab, saved_board, set_hours }
 import ../rules/board { Board }
 import ../rules/helpers as sketches { board_of, patch }
 
@@ -40,8 +39,7 @@ fn take_step(tab: BrowserTab, step: Step) {
     :season => pick(tab, "Reopen the 2020 season")
     :other_tab => {
       board.is_example = not board.is_example
-      tab.store(:local, "weed-board", json.encode(board))
-      wait(1s)
+      save_from_another_tab(tab, board)
     }
     :undo => if tab.is_enabled("Undo") { tab.click("Undo") }
     :redo => if tab.is_enabled("Redo") { tab.click("Redo") }

@@ -1,5 +1,5 @@
 import test_tabs { BrowserTab, css, open_tab, role, wait }
-import ../helpers { column, enter_patch, link, on_card, open_board }
+import ../helpers { column, edit_patch, enter_patch, link, on_card, open_board }
 import ../rules/helpers as sketches { board_of, patch }
 import ../rules/months { Seeding, span }
 
@@ -70,11 +70,6 @@ test "a form that's abandoned adds nothing, and starts afresh" {
   expect tab.count(css(".patch")) == 12
   tab.click("Add patch")
   expect tab.value("Name") == "" and tab.value("Size in m²") == ""
-}
-
-fn edit_patch(tab: BrowserTab, name: Str) {
-  tab.click("Open {name}")
-  tab.click("Edit patch")
 }
 
 test "a form that was left open doesn't erase a link that another tab has added" {

@@ -1,7 +1,7 @@
 import test_tabs { BrowserTab, css, open_tab, wait }
 import ../helpers {
-  column, enter_patch, last_toast, last_undo_toast, link, log_visit, log_visit_in, on_card,
-  open_board, saved_board,
+  column, edit_patch, enter_patch, last_toast, last_undo_toast, link, log_visit, log_visit_in,
+  on_card, open_board, saved_board,
 }
 import ../rules/board { Board }
 import ../rules/helpers as sketches { Sketch, sketched_board, severed_by_removing }
@@ -59,7 +59,7 @@ test "removing a patch breaks the chain through it, and can be undone" {
 // Presses "Remove patch", and gives the question's words if there is one.
 fn question_on_removing(tab: BrowserTab, name: Str) -> Text? {
   tab.click("Open {name}")
-  tab.press_in("Remove patch", "enter")
+  tab.click("Remove patch")
   tab.texts(css("dialog.confirm p")).first()
 }
 
@@ -88,7 +88,7 @@ test "a removal that costs no patch its own species upstream takes one press" {
 
 test "a patch that has been linked around is removed with no question, and the seed still flows" {
   tab = open_tab("/")
-  for button in ["Open Beaver pond", "Edit patch"] { tab.click(button) }
+  edit_patch(tab, "Beaver pond")
   link(tab, "Flows down to", "Footbridge bend")
   for button in ["Save patch", "Close"] { tab.click(button) }
   expect question_on_removing(tab, "Old mill race") is none and tab.count(css(".patch")) == 11
@@ -142,7 +142,7 @@ test "no removal changes another patch's seed or work unless the steward was ask
     for it in patches { expect asked.contains(it.name) == losers.has(it.name) }
     expect asked.contains("link around the gap") == severed.any(pair => pair.0.id != gone.id)
     expect saved_board(tab) == board
-    tab.press_in("Remove it", "enter")
+    tab.click("Remove it")
   }
 
   after = seed_and_work(saved_board(tab), gone.id)
@@ -160,7 +160,7 @@ test "removing a patch says how many of its hours stay, counting just the open s
     ("Canoe launch", " 1 h stays counted as worked in 2027."),
   ] {
     tab.click("Open {name}")
-    tab.press_in("Remove patch", "enter")
+    tab.click("Remove patch")
     if name == "Old mill race" { tab.click("Remove it") }
     expect last_undo_toast(tab) == "Removed {name} and its links.{more}"
   }

@@ -1,9 +1,9 @@
-import json
 import test_tabs { BrowserTab, css, open_tab, role, wait }
 import ../example { example_board }
 import ../helpers {
-  close_season, enter_patch, last_undo_toast, link, log_part, log_visit, on_card, open_board,
-  open_file, open_plan, pick, saved_board, set_hours, wait_until,
+  carry_to_another_browser, close_season, edit_patch, enter_patch, last_undo_toast, link, log_part,
+  log_visit, on_card, open_board, open_file, open_plan, pick, save_from_another_tab, saved_board,
+  set_hours, wait_until,
 }
 import ../rules/forecast { forecast }
 import ../rules/helpers as sketches { Sketch, sketched_board }
@@ -56,8 +56,7 @@ test "inspections and spot checks say when to look, by their own species' months
   var board = example_board(2027)
   board.save_species(1, Species { ..board.species[0], growing: [:may, :june, :september] })
   board.save_species(2, Species { ..board.species[1], growing: Month.all })
-  tab.store(:local, "weed-board", json.encode(board))
-  wait(1s)
+  save_from_another_tab(tab, board)
   expect shares(tab) == ["0 h", "18 h", "46 h", "16 h"]
   expect tab.texts(css("li:has(> .what .look) h3, .look")).chunks(2).map(row => row.join(": ")) == [
     "Spring seep: Look in any month",
@@ -134,8 +133,7 @@ test "a patch that has had parts is carried on, over the ground that's left" {
       expect in_job(tab, "Beaver pond", ".work") == ["Carry on · 13 h"]
     }
     else => {
-      tab.click("Open Beaver pond")
-      tab.press_in("Edit patch", "enter")
+      edit_patch(tab, "Beaver pond")
       tab.type("Size in m²", "400")
       tab.click("Save patch")
       expect in_job(tab, "Beaver pond", ".work") == ["Carry on · 1 h"]
@@ -176,13 +174,7 @@ test "a removed patch's hours stay in their season, through closing, a backup an
   for button in ["Remove patch", "Remove it", "Season plan"] { tab.click(button) }
   close_season(tab, 2027)
   expect shares(tab)[0] == "0 h"
-  pick(tab, "Back up or open a file")
-  tab.click("Download a backup")
-
-  other = open_tab("/", browser: "laptop")
-  pick(other, "Back up or open a file")
-  open_file(other, tab.downloads()[0].body)
-  other.click("Replace it")
+  other = carry_to_another_browser(tab)
   pick(other, "Reopen the 2027 season")
   other.click("Season plan")
   expect shares(other) == ["25 h", "16 h", "0 h", "9 h"]
@@ -228,7 +220,7 @@ test "a mark is made beside a waiting treatment, and lasts until the form takes 
   tab.reload()
   expect marked(tab) == ["Sycamore bar"]
 
-  for button in ["Open Sycamore bar", "Edit patch"] { tab.click(button) }
+  edit_patch(tab, "Sycamore bar")
   expect tab.is_checked("Work in stages")
   for button in ["Work in stages", "Save patch"] { tab.click(button) }
   expect marked(tab).is_empty()
@@ -248,13 +240,7 @@ test "a marked treatment gets the hours that are left, unless it waits for anoth
   tab.click("Work in stages at Sycamore bar")
   expect shares(tab) == ["0 h", "18 h", "46 h", "16 h"]
   tab.click("Work in stages at Quarry Road culvert")
-  pick(tab, "Back up or open a file")
-  tab.click("Download a backup")
-
-  other = open_tab("/", browser: "laptop")
-  pick(other, "Back up or open a file")
-  open_file(other, tab.downloads()[0].body)
-  other.click("Replace it")
+  other = carry_to_another_browser(tab)
   expect on_card(other, "Quarry Road culvert", ".planned") == ["New start · 16 h for 80 m²"]
   other.click("Season plan")
   for it in [tab, other] {
@@ -340,13 +326,7 @@ test "a promised job comes first for hours, until the promise is taken back or u
 test "promised starts take hours from follow-ups, and a backup keeps the promises" {
   tab = open_plan_with("50")
   for name in ["Trailhead ditch", "Beaver pond"] { tab.click("Promise {name}") }
-  pick(tab, "Back up or open a file")
-  tab.click("Download a backup")
-
-  other = open_tab("/", browser: "laptop")
-  pick(other, "Back up or open a file")
-  open_file(other, tab.downloads()[0].body)
-  other.click("Replace it")
+  other = carry_to_another_browser(tab)
   tab.reload()
   for it in [tab, other] {
     it.click("Season plan")
@@ -399,8 +379,7 @@ test "a promise lasts through parts and edits, and is shown just while a job is 
   tab.click("Promise Beaver pond")
   expect shares(tab) == ["0 h", "5 h", "25 h", "0 h"]
   log_part(tab, "Beaver pond", "150", hours: "6")
-  tab.click("Open Beaver pond")
-  tab.press_in("Edit patch", "enter")
+  edit_patch(tab, "Beaver pond")
   tab.type("Notes", "The grant pays for this.")
   for button in ["Save patch", "Close"] { tab.click(button) }
   expect in_job(tab, "Beaver pond", ".work, .promised") == ["Carry on · 19 h", "Promised"]

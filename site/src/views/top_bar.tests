@@ -1,5 +1,7 @@
 import test_tabs { BrowserTab, css, open_tab }
-import ../helpers { column, enter_patch, last_toast, log_visit, open_file, pick }
+import ../helpers {
+  carry_to_another_browser, column, edit_patch, enter_patch, last_toast, log_visit, open_file, pick,
+}
 import ../rules/board { read_board }
 
 with test_tabs
@@ -41,13 +43,7 @@ test "a backup carries a board to another browser" {
   pick(tab, "Rename the board")
   tab.type("Name", "Our creek")
   tab.click("Rename")
-  pick(tab, "Back up or open a file")
-  tab.click("Download a backup")
-
-  other = open_tab("/", browser: "laptop")
-  pick(other, "Back up or open a file")
-  open_file(other, tab.downloads()[0].body)
-  other.click("Replace it")
+  other = carry_to_another_browser(tab)
   expect other.texts(css("h1")) == ["Our creek"] and column(other, "treated").has("Beaver pond")
 }
 
@@ -75,7 +71,7 @@ test "an older board or backup keeps its clearings, and its species grow all yea
 
   expect column(tab, "cleared") == ["Ford"]
   expect read_board(older_backup) is some(older) and older.stream.patches[0].promised_in.is_empty()
-  for button in ["Open Ford", "Edit patch"] { tab.click(button) }
+  edit_patch(tab, "Ford")
   expect not tab.is_checked("Work in stages")
   for button in ["Cancel", "Close"] { tab.click(button) }
   tab.click("Species and rules")

@@ -1,5 +1,5 @@
 import test_tabs { BrowserTab, css, open_tab }
-import ../helpers { column, log_part, log_visit_in, on_card, saved_board }
+import ../helpers { column, edit_patch, log_part, log_visit_in, on_card, saved_board }
 import ../rules/helpers as sketches { Sketch, sketched_board, visit, within }
 
 test "what the form says of a season's seed is what the board goes by" (
@@ -29,7 +29,7 @@ test "what the form says of a season's seed is what the board goes by" (
 
 fn covered(tab: BrowserTab, name: Str) -> List<Text> { on_card(tab, name, ".covered") }
 
-// The example, after the two parts in the ticket's first case.
+// The example, after parts of 150 and 300 m² at Beaver pond, which leave 170 m².
 fn open_with_two_parts() -> BrowserTab {
   tab = open_tab("/")
   log_part(tab, "Beaver pond", "150", hours: "6")
@@ -99,8 +99,7 @@ test "removing a part takes its area off" with test_tabs {
 
 test "a patch that's made smaller than its parts has 1 m² left" with test_tabs {
   tab = open_with_two_parts()
-  tab.click("Open Beaver pond")
-  tab.press_in("Edit patch", "enter")
+  edit_patch(tab, "Beaver pond")
   tab.type("Size in m²", "400")
   tab.click("Save patch")
   expect covered(tab, "Beaver pond") == ["399 of 400 m² treated"]
