@@ -109,12 +109,18 @@ pub fn open_board(board: Board) -> BrowserTab {
   tab
 }
 
+pub fn saved_board(tab: BrowserTab) -> Board {
+  read_board(tab.stored(:local, "weed-board") else "") else panic("a board has been saved")
+}
+
 // Leaves a new page open until that month of 2027, or of 2028 for January and February.
 pub fn wait_until(month: Month) { wait(24h * 31 * ((Int(month) + 10) % 12)) }
 
-pub fn open_plan() -> BrowserTab {
+// The example's plan, with its own 80 h unless other hours are given.
+pub fn open_plan(hours: Str? = none) -> BrowserTab {
   tab = open_tab("/")
   tab.click("Season plan")
+  if hours is some(available) { set_hours(tab, available) }
   tab
 }
 
@@ -123,6 +129,21 @@ pub fn set_hours(tab: BrowserTab, hours: Str) {
   tab.press("enter")
 }
 
-pub fn saved_board(tab: BrowserTab) -> Board {
-  read_board(tab.stored(:local, "weed-board") else "") else panic("a board has been saved")
+// The plan's hours: already worked, for follow-ups, for new starts and unplanned.
+pub fn shares(tab: BrowserTab) -> List<Text> { tab.texts(css(".shares dd")) }
+
+pub fn new_starts(tab: BrowserTab) -> List<Text> {
+  tab.texts(css(".proposed [data-work=start] h3"))
 }
+
+// The text of each element that matches the selector, in one patch's row of the work order.
+pub fn in_job(tab: BrowserTab, name: Str, selector: Str) -> List<Text> {
+  tab.texts(css(".proposed li:has([aria-label='Open {name}']) :is({selector})"))
+}
+
+// Each row that waits, as its name and its reason.
+pub fn waiting(tab: BrowserTab) -> List<Text> {
+  tab.texts(css(".waiting :is(h3, .note)")).chunks(2).map(row => row.join(": "))
+}
+
+pub fn promised_rows(tab: BrowserTab) -> List<Text> { tab.texts(css(".jobs li:has(.promised) h3")) }

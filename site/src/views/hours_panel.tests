@@ -1,60 +1,42 @@
-import test_tabs { BrowserTab, wait }
-import ../helpers { close_season, open_board, pick, save_from_another_tab, saved_board, set_hours }
-import ../rules/board { Board }
-import ../rules/helpers as sketches { board_of, patch }
+import test_tabs { css }
+import ../helpers { log_visit, open_plan, set_hours, shares }
 
 with test_tabs
 
-// Any two of these that are alike cancel out, and so do Undo and Redo.
-type Step = hours | promise | season | other_tab | undo | redo
-
-// A plain list of the boards that Undo and Redo lead to.
-type Model { boards: List<Board>, at: Int = 0, last: Step? = none }
-
-fn Model.follow(edit self, step: Step, board: Board) {
-  match step {
-    :undo if @at == 0 => return
-    :redo if @at == @boards.size - 1 => return
-    :undo => @at -= 1
-    :redo => @at += 1
-    :other_tab => (@boards, @at) = ([board], 0)
-    :hours if @last == :hours => @boards[@at] = board
-    :hours | :promise | :season => {
-      @boards.truncate(@at + 1)
-      @boards.push(board)
-      @at += 1
-    }
-  }
-
-  @last = step
+test "more hours bring in more starts, and too few stop them all" {
+  tab = open_plan()
+  set_hours(tab, "150")
+  expect shares(tab) == ["0 h", "18 h", "132 h", "0 h"] and tab.count(css(".waiting")) == 0
+  set_hours(tab, "10")
+  expect shares(tab) == ["0 h", "10 h", "0 h", "0 h"]
+  expect tab.is_visible("Nothing new is started while a follow-up is short of hours.")
+  set_hours(tab, "0")
+  expect tab.is_visible("No job can be proposed. Each one's reason is below.")
 }
 
-fn take_step(tab: BrowserTab, step: Step) {
-  var board = saved_board(tab)
-  match step {
-    :hours => set_hours(tab, if board.hours == 50 { "60" } else { "50" })
-    :promise if tab.is_visible("Promised") => tab.click("Take back the promise for Patch 1")
-    :promise => tab.click("Promise Patch 1")
-    :season if board.season == 2020 => close_season(tab, 2020)
-    :season => pick(tab, "Reopen the 2020 season")
-    :other_tab => {
-      board.is_example = not board.is_example
-      save_from_another_tab(tab, board)
-    }
-    :undo => if tab.is_enabled("Undo") { tab.click("Undo") }
-    :redo => if tab.is_enabled("Redo") { tab.click("Redo") }
+test "hours that make no sense aren't taken" {
+  tab = open_plan()
+  for hours in ["-5", "lots", "", "1000000"] {
+    set_hours(tab, hours)
+    expect shares(tab) == ["0 h", "18 h", "46 h", "16 h"]
   }
 }
 
-test "each Undo takes back one step, and only changes of hours in a row are one" {
-  set_time_limit(4m)
-  var model = Model { boards: [board_of([patch(1)])] }
-  tab = open_board(model.boards[0])
-  tab.click("Season plan")
-  for step in [Step.hours, each(Step.all), each(Step.all), :hours, :undo, :undo, :undo, :undo] {
-    take_step(tab, step)
-    model.follow(step, saved_board(tab))
-    expect saved_board(tab) == model.boards[model.at]
-    expect tab.is_enabled("Undo") == (model.at > 0)
-  }
+test "work that's logged uses up hours, even when it runs over" {
+  tab = open_plan()
+  log_visit(tab, "Beaver pond")
+  expect shares(tab) == ["25 h", "18 h", "21 h", "16 h"]
+  tab.click("Log a visit to Trailhead ditch")
+  tab.type("Hours spent", "60")
+  tab.click("Save visit")
+  expect shares(tab) == ["85 h", "0 h", "0 h", "0 h"]
+  expect tab.is_visible(
+    "The visits that are logged took 5 h more than the season has, so nothing more is proposed."
+  )
+}
+
+test "the hours that would cover everything that's due include what's set aside" {
+  tab = open_plan()
+  tab.click("Set aside Quarry Road culvert")
+  expect tab.texts(css(".enough")) == ["150 h would cover everything that's due."]
 }
