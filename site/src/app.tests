@@ -54,6 +54,19 @@ test "a dragged card moves only once its visit is saved" {
     == "Beaver pond had plants this season, so its first empty season can't be before 2028."
 }
 
+test "a card that's dragged within its column goes back to its place in the stream" {
+  tab = open_tab("/")
+  tab.resize(1440, 1600)
+  before = column(tab, "found")
+  tab.drag(
+    css(".patch[aria-label='Trailhead ditch'] .about"),
+    css(".patch[aria-label='Beaver pond'] h3"),
+  )
+  wait(1s)
+  expect last_toast(tab) == "Cards in a column stay in stream order, upstream first."
+  expect column(tab, "found") == before and tab.is_disabled("Undo")
+}
+
 test "a card can't be dragged to Cleared without its run" {
   tab = open_tab("/")
   tab.resize(1440, 1600)

@@ -78,6 +78,14 @@ pub fn pick(tab: BrowserTab, item: Str) {
   tab.click(item)
 }
 
+// Replaces the example with an empty board, which has 100 h.
+pub fn start_own_board(tab: BrowserTab, season: Str? = none) {
+  tab.click("Start your own board")
+  tab.type("Name", "Mill Brook")
+  if season is some(year) { tab.type("This season", year) }
+  tab.click("Start board")
+}
+
 pub fn open_file(tab: BrowserTab, bytes: [u8]) {
   tab.add_file("board.json", "application/json", bytes)
   tab.type(css("input[type=file]"), "board.json")

@@ -1,7 +1,7 @@
 import test_tabs { BrowserTab, css, open_tab, wait }
 import ./helpers {
-  carry_to_another_browser, close_season, edit_patch, enter_patch, last_undo_toast, link, log_visit,
-  log_visit_in, on_card, open_board, open_plan, pick, saved_board, shares,
+  carry_to_another_browser, close_season, edit_patch, enter_patch, last_toast, last_undo_toast,
+  link, log_visit, log_visit_in, on_card, open_board, open_plan, pick, saved_board, shares,
 }
 import ./rules/board { Board }
 import ./rules/helpers as sketches { Sketch, severed_by_removing, sketched_board }
@@ -167,4 +167,19 @@ test "a visit that's removed before its patch gives its hours back" {
   for button in ["Remove patch", "Remove it", "Season plan"] { tab.click(button) }
   expect last_undo_toast(tab) == "Removed Beaver pond and its links."
   expect shares(tab) == ["0 h", "16 h", "21 h", "13 h"]
+}
+
+test "a species' last patch takes the filter with it, and then the species can be removed" {
+  tab = open_tab("/")
+  tab.click("Only Giant hogweed")
+  expect tab.texts(css(".patch h3")) == ["Schoolhouse bank"]
+  for button in ["Open Schoolhouse bank", "Remove patch"] { tab.click(button) }
+  expect tab.count(css(".patch")) == 11
+
+  for button in ["Species and rules", "Remove Giant hogweed"] { tab.click(button) }
+  expect last_toast(tab) == "Removed the species. Undo that" and tab.count(css("tbody tr")) == 5
+  for (keys, species) in [("ctrl+z", 6), ("ctrl+shift+z", 5)] {
+    tab.press(keys)
+    expect tab.count(css("tbody tr")) == species
+  }
 }

@@ -1,5 +1,5 @@
 import test_tabs { css, open_tab, wait }
-import ../helpers { close_season, column, log_visit, log_visit_in, on_card }
+import ../helpers { close_season, column, log_visit, log_visit_in, on_card, start_own_board }
 
 with test_tabs
 
@@ -51,4 +51,35 @@ test "a patch goes from found to cleared in the seasons that its forecast gave" 
     "Mar: Treated the plants · 25 h",
   ]
   expect column(tab, "cleared").has("Beaver pond")
+}
+
+test "the form says what closing costs each patch that's still due, with lost runs first" {
+  tab = open_tab("/")
+  tab.click("Close 2027 season")
+  expect tab.is_visible(
+    "Work is still due at 12 patches. If any was done, cancel and log it first."
+  )
+  expect tab.texts(css(".unfinished li")) == [
+    "Footbridge bend loses its run of 1 empty season.",
+    "Canoe launch loses its run of 2 empty seasons.",
+    "Beaver pond is taken to have set seed.",
+    "Spring seep misses a check.",
+    "Old mill race is taken to have set seed.",
+    "Quarry Road culvert is taken to have set seed.",
+    "Sycamore bar is taken to have set seed.",
+    "Heron flats misses a check.",
+    "Trailhead ditch is taken to have set seed.",
+    "Fern hollow is taken to have set seed.",
+    "Schoolhouse bank misses a check.",
+    "Willow oxbow misses a check.",
+  ]
+}
+
+test "the calendar's last season can't be closed, even with nothing due" {
+  tab = open_tab("/")
+  start_own_board(tab, season: "2999")
+  tab.click("Close 2999 season")
+  expect tab.is_visible("Every visit that was due has been made.")
+  tab.click("Start 3000")
+  expect tab.texts(css("dialog [role=alert]")) == ["The calendar doesn't go that far."]
 }

@@ -2,7 +2,7 @@
 import test_tabs { BrowserTab, css }
 import ../helpers {
   carry_to_another_browser, close_season, edit_patch, enter_patch, in_job, log_part, new_starts,
-  on_card, open_plan, saved_board, set_hours, shares,
+  on_card, open_plan, saved_board, set_hours, shares, start_own_board,
 }
 
 with test_tabs
@@ -116,4 +116,17 @@ test "a part's row logs that part, with its hours" {
   expect shares(tab)[0] == "16 h"
   tab.click("Board")
   expect on_card(tab, "Quarry Road culvert", ".covered") == ["80 of 340 m² treated"]
+}
+
+test "a lone patch's row says why it's proposed, before a part and after" {
+  tab = open_plan()
+  start_own_board(tab)
+  enter_patch(tab, "Ford", "Himalayan balsam", "500")
+  tab.click("Save patch")
+  expect in_job(tab, "Ford", ".work, .note")
+    == ["New start · 20 h", "Nothing upstream is left untreated."]
+  log_part(tab, "Ford", "200")
+  expect shares(tab) == ["8 h", "12 h", "0 h", "80 h"]
+  expect in_job(tab, "Ford", ".work, .note")
+    == ["Carry on · 12 h", "It sets seed until it's finished."]
 }

@@ -194,3 +194,10 @@ test "a patch that's corrected to another species takes its months, whatever the
   tab.type("Species", "Giant hogweed")
   expect ticked_months(tab) == ["May", "Jun", "Jul", "Aug"]
 }
+
+test "a patch can't be found after its first visit" {
+  tab = open_tab("/")
+  edit_patch(tab, "Willow oxbow")
+  tab.type("Year found", "2024")
+  expect problem_on_saving(tab) == ["It has a visit in 2023, so it was found by then."]
+}

@@ -203,3 +203,38 @@ test "two tabs' promises are both kept" {
   wait(1s)
   for it in [tab, other] { expect promised_rows(it) == ["Beaver pond", "Fern hollow"] }
 }
+
+test "a start that's worked in parts still holds up the promise below it" {
+  tab = open_plan(hours: "50")
+  for button in ["Work in stages at Quarry Road culvert", "Promise Sycamore bar"] {
+    tab.click(button)
+  }
+
+  expect shares(tab) == ["0 h", "18 h", "32 h", "0 h"]
+  expect in_job(tab, "Beaver pond", ".work") == ["New start · 25 h"]
+  expect in_job(tab, "Quarry Road culvert", ".work, p.muted")
+    == ["New start · 7 h", "Japanese knotweed · 35 of 340 m²"]
+  expect waiting(tab) == [
+    "Sycamore bar: Quarry Road culvert would reseed it, so that has to be treated first.",
+    "Trailhead ditch: It doesn't fit in the 0 h left.",
+  ]
+}
+
+test "a promised part is logged, and carried on next season with no promise" {
+  tab = open_plan(hours: "64")
+  for verb in ["Work in stages at", "Promise"] { tab.click("{verb} Quarry Road culvert") }
+  expect tab.texts(css(".starts > li:first-child :is(h3, p)")) == [
+    "Quarry Road culvert",
+    "46 h now, then 89 h over 7 seasons, through 2034. This assumes that it's finished in 2028, before it sets seed.",
+  ]
+
+  log_visit(tab, "Quarry Road culvert")
+  expect shares(tab) == ["46 h", "18 h", "0 h", "0 h"]
+  expect tab.texts(css(".waiting :is(h3, .work)"))[..2]
+    == ["Quarry Road culvert", "Carry on · 22 h"]
+
+  close_season(tab, 2027)
+  expect shares(tab) == ["0 h", "64 h", "0 h", "0 h"] and promised_rows(tab).is_empty()
+  expect in_job(tab, "Quarry Road culvert", ".work, p.muted")
+    == ["Carry on · 36 h", "Japanese knotweed · 295 of 340 m²"]
+}

@@ -97,3 +97,11 @@ test "a species that's in use isn't removed" {
   expect last_toast(tab) == "Some patches are of this species. Change or remove those first."
   expect tab.is_visible("Giant hogweed")
 }
+
+test "a species can't take another's name, whatever its capitals" {
+  tab = open_species()
+  tab.click("Edit Garlic mustard")
+  tab.type("Name", "himalayan BALSAM")
+  tab.click("Save species")
+  expect tab.texts(css("dialog [role=alert]")) == ["That name is already in use. Choose another."]
+}

@@ -1,16 +1,11 @@
 import test_tabs { BrowserTab, css, open_tab }
 import ../helpers {
   carry_to_another_browser, column, edit_patch, enter_patch, last_toast, log_visit, open_file, pick,
+  start_own_board,
 }
 import ../rules/board { read_board }
 
 with test_tabs
-
-fn start_own_board(tab: BrowserTab) {
-  tab.click("Start your own board")
-  tab.type("Name", "Mill Brook")
-  tab.click("Start board")
-}
 
 test "a new board is empty on every screen, and takes its first patch" {
   tab = open_tab("/")
@@ -155,4 +150,17 @@ test "opening a backup of the board as it stands doesn't offer to undo an earlie
   tab.click("Replace it")
   expect last_toast(tab) == "Opened Alder Creek Preserve." and not tab.is_visible("Undo that")
   expect column(tab, "treated").has("Beaver pond")
+}
+
+test "a board needs a name, and renaming the example ends its banner until that's undone" {
+  tab = open_tab("/")
+  pick(tab, "Rename the board")
+  tab.type("Name", " ")
+  tab.click("Rename")
+  expect tab.texts(css("dialog [role=alert]")) == ["Give the board a name."]
+  tab.type("Name", "Our creek")
+  tab.click("Rename")
+  expect (tab.texts(css("h1")), tab.count(css(".example"))) == (["Our creek"], 0)
+  tab.click("Undo")
+  expect (tab.texts(css("h1")), tab.count(css(".example"))) == (["Alder Creek Preserve"], 1)
 }

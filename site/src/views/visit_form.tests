@@ -135,3 +135,18 @@ test "the form's hours are for the ground that's left, or for the part that's en
   tab.type("Area treated in m²", "50")
   expect tab.value("Hours spent") == "9"
 }
+
+test "a visit that's filled in before the season's treatment leaves the card in Treated"
+    with test_tabs {
+  tab = open_tab("/")
+  log_visit_in(tab, "Beaver pond", "June")
+  tab.click("Log a visit to Beaver pond")
+  tab.type("Month", "May")
+  for (finding, remark) in [
+    ("Saw plants, and left them", "They were treated in time, later in 2027."),
+    ("Inspected, and found none", "It had plants in 2027, so that can't count as an empty season."),
+  ] {
+    tab.click(finding)
+    expect tab.texts(css(".effect")) == ["{remark} The card stays in Treated."]
+  }
+}
