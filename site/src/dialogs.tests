@@ -14,7 +14,7 @@ table Meanwhile   | touches_patch: Bool | touches_species: Bool {
   months          | true                | false
   found_in        | true                | false
   notes           | true                | false
-  staged          | true                | false
+  allows_parts    | true                | false
   link_down       | true                | false
   link_from_above | true                | false
   remove_above    | true                | false
@@ -34,7 +34,7 @@ fn make(edit board: Board, change: Meanwhile) {
     :months => details.seeding = [:may]
     :found_in => details.found_in = 2019
     :notes => details.notes = "Park at the gate."
-    :staged => return board.work_in_stages(second)
+    :allows_parts => return board.allow_parts(second)
     :link_down => details.downstream = [fourth]
     :link_from_above => details.upstream.push(fourth)
     :remove_above => return board.remove_patch(first)

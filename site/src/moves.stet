@@ -72,9 +72,9 @@ pub fn promise(id: Int, is_promised: Bool) {
   apply(news, board => board.promise(id, is_promised))
 }
 
-pub fn work_in_stages(id: Int) {
+pub fn allow_parts(id: Int) {
   name = state.board.patch(id)?.name else return
-  apply("{name} can be worked in stages.", board => board.work_in_stages(id))
+  apply("{name} can be worked in stages.", board => board.allow_parts(id))
 }
 
 pub action remove_patch(id: Int) {

@@ -53,7 +53,7 @@ pub data Details {
   upstream: List<Int> = [],
   downstream: List<Int> = [],
   notes: Text = "",
-  is_staged: Bool = false,
+  allows_parts: Bool = false,
 }
 
 // Reads a saved board. A file may have been edited by hand, so it's tested against Board's claims.
@@ -190,7 +190,7 @@ pub fn Board.save_patch(edit self, existing: Int?, details: Details) -> Int {
 
 // What a patch's form starts with.
 pub fn Board.details_of(self, patch: Patch) -> Details {
-  Patch { id, name, species, area, seeding, downstream, notes, history, is_staged, .. } = patch
+  Patch { id, name, species, area, seeding, downstream, notes, history, allows_parts, .. } = patch
   upstream = @stream.linked_to(id).sorted()
   Details {
     name,
@@ -201,7 +201,7 @@ pub fn Board.details_of(self, patch: Patch) -> Details {
     upstream,
     downstream,
     notes,
-    is_staged,
+    allows_parts,
   }
 }
 
@@ -246,7 +246,7 @@ spec fn is_as_saved(before: Stream, id: Int, details: Details, patch: Patch) -> 
   (patch.name, patch.species, patch.area, patch.seeding, patch.history.found_in)
       == (details.name, details.species, details.area, details.seeding, details.found_in)
     and patch.notes == details.notes
-    and patch.is_staged == details.is_staged
+    and patch.allows_parts == details.allows_parts
     and if before.has_patch(id) {
       any was in before.patches {
         was.id == id
@@ -271,13 +271,13 @@ fn new_patch(id: Int, details: Details) -> Patch {
 }
 
 fn revised(patch: Patch, details: Details) -> Patch {
-  Details { name, species, area, seeding, found_in, downstream, notes, is_staged, .. } = details
+  Details { name, species, area, seeding, found_in, downstream, notes, allows_parts, .. } = details
   if patch.history.visits.map(visit => visit.year).min() is some(first) and first < found_in {
     fail Refusal.found_after_visit(first)
   }
 
   history = History { ..patch.history, found_in }
-  Patch { ..patch, name, species, area, seeding, downstream, notes, history, is_staged }
+  Patch { ..patch, name, species, area, seeding, downstream, notes, history, allows_parts }
 }
 
 // Links just these patches to the one that has this id.
@@ -509,14 +509,14 @@ pub fn Board.promise(edit self, id: Int, is_promised: Bool) {
 }
 
 // The mark is taken off on the patch's form.
-pub fn Board.work_in_stages(edit self, id: Int) {
+pub fn Board.allow_parts(edit self, id: Int) {
   claim @keeps_hours_of(old self)
   claim @stream.patches.size == old @stream.patches.size
   claim every place, was in old @stream.patches {
-    @stream.patches[place] == Patch { ..was, is_staged: was.is_staged or was.id == id }
+    @stream.patches[place] == Patch { ..was, allows_parts: was.allows_parts or was.id == id }
   }
 
-  @stream.mark_staged(@position_of(id))
+  @stream.allow_parts(@position_of(id))
 }
 
 // Changes the species that has this id, or adds one if there's no id.

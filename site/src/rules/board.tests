@@ -216,6 +216,20 @@ test "a board reads back, unless its records don't agree" {
   expect read_board(saved.replace(`"id":10,`, `"id":9,`)) is none
 }
 
+// As the page saves a patch that has a part and a mark, was promised, and is now set aside.
+const saved_with_marks = `{"name":"Test Creek","hours":40,"is_example":false,"season":2021,`
+  + `"species":[{"id":1,"name":"Himalayan balsam","seeding":["july"],"seed_life":2,`
+  + `"empty_seasons":2,"rate":4,"growing":["may"]}],"stream":{"patches":[{"id":7,"name":"Patch 1",`
+  + `"species":1,"area":400,"seeding":["july"],"downstream":[],"notes":"","history":{`
+  + `"found_in":2020,"visits":[{"id":9,"year":2020,"month":"may","finding":{"part":100},"hours":0}]},`
+  + `"set_aside_in":2021,"is_staged":true,"promised_in":[2020]}]},"closed_hours":[1000],"next_id":11,`
+  + `"removed_patch_visits":[{"id":10,"year":2020,"month":"may","finding":"treated","hours":0}]}`
+
+test "a saved board keeps its format, whatever the code calls its fields" {
+  board = read_board(saved_with_marks) else panic("it's refused")
+  expect board.stream.patches[0].allows_parts and json.encode(board) == saved_with_marks
+}
+
 test "a backup is refused if it has no ids left to give out" {
   board = board_of([patch(1)])
   saved = json.encode(board)
@@ -230,7 +244,7 @@ type Change =
   | log(id: u8, years_ago: u8, finding: Finding, hours: u8)
   | remove_last_visit(u8)
   | clear(u8)
-  | stage(u8)
+  | allow_parts(u8)
   | set_aside(id: u8, is_aside: Bool)
   | promise(id: u8, is_promised: Bool)
   | add_species(u8)
@@ -258,7 +272,7 @@ fn make(edit board: Board, change: Change) {
     })
     :remove_last_visit(id) => board.remove_visit(some_id(id), last_visit(board, id)?.id else 0)
     :clear(id) => board.mark_cleared(some_id(id))
-    :stage(id) => board.work_in_stages(some_id(id))
+    :allow_parts(id) => board.allow_parts(some_id(id))
     :set_aside(id, is_aside) => board.set_aside(some_id(id), is_aside)
     :promise(id, is_promised) => board.promise(some_id(id), is_promised)
     :add_species(name) => board.save_species(none, Species { ..board.species[0], name: "{name}" })

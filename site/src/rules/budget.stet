@@ -2,7 +2,7 @@
 import ./effort { Estimate }
 import ./history { Year }
 import ./patch { Area }
-import ./stages {
+import ./parts {
   can_have_a_part, could_have_a_part, has_a_true_part_at_most, has_true_part, largest_part,
 }
 import ./survey { Status, Work }

@@ -100,7 +100,7 @@ fn Shares.give_all_or_none(edit self, together: [Job]) {
 fn Shares.give_a_part(edit self, board: Board, job: Job) {
   status = copy survey(board)[job.at]
   if @areas.any((_, area) => area is not none) { return }
-  if not status.patch.is_staged or not status.needs_treatment() { return }
+  if not status.patch.allows_parts or not status.needs_treatment() { return }
   for area in reverse 1..status.patch.area_left(board.season) {
     hours = status.part_hours(area, board.season)
     if hours <= @left {

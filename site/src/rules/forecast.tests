@@ -174,11 +174,11 @@ test "the largest figures can be planned and forecast, at either end of the cale
     hours = forecast(board, plan, :may).if_started[0].hours
     expect (hours.size, hours[0], hours[128]) == (129, 5_000_000, 2000)
 
-    // In stages it gets a hundredth of its area, and seeds for a season more.
-    board.work_in_stages(board.stream.patches[0].id)
-    staged = plan_season(board)
-    expect staged.jobs.map(job => (job.hours, job.part?.area else 1)) == [(100_000, 10_000)]
-    later = forecast(board, staged, :may).commitments[0].hours
+    // In parts it gets a hundredth of its area, and seeds for a season more.
+    board.allow_parts(board.stream.patches[0].id)
+    marked = plan_season(board)
+    expect marked.jobs.map(job => (job.hours, job.part?.area else 1)) == [(100_000, 10_000)]
+    later = forecast(board, marked, :may).commitments[0].hours
     expect (later.size, later[0], later[129]) == (130, 9_950_000, 2000)
   }
 }

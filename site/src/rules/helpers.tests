@@ -45,7 +45,7 @@ pub fn patch(
   to: List<Int> = [],
   area: Int = 400,
   seeding: Seeding = summer,
-  is_staged: Bool = false,
+  allows_parts: Bool = false,
 ) -> Patch {
   Patch {
     id,
@@ -55,7 +55,7 @@ pub fn patch(
     seeding,
     downstream: to,
     history: seasons(letters),
-    is_staged,
+    allows_parts,
   }
 }
 
@@ -90,8 +90,8 @@ pub fn board_of(patches: [Patch], season: Year = 2020, hours: Int = 1000) -> Boa
 
 // The patch's details, without its links.
 pub fn details_of(patch: Patch) -> Details {
-  Patch { name, species, area, seeding, is_staged, .. } = patch
-  Details { name, species, area, seeding, found_in: patch.history.found_in, is_staged }
+  Patch { name, species, area, seeding, allows_parts, .. } = patch
+  Details { name, species, area, seeding, found_in: patch.history.found_in, allows_parts }
 }
 
 // The id that a board gave to `patch(number)`.
@@ -130,7 +130,7 @@ pub data Sketch {
   more_visits: List<ExtraVisit>,
   is_found_late: Bool,
   is_signed_off: Bool,
-  is_staged: Bool,
+  allows_parts: Bool,
   is_promised: Bool,
 }
 
@@ -182,7 +182,7 @@ pub fn sketched_board(sketches: [Sketch], hours: Int) -> Board {
       ..plain,
       seeding: sketched_seeding(sketch.crops),
       history: sketched_history(sketch),
-      is_staged: sketch.is_staged,
+      allows_parts: sketch.allows_parts,
     })
   }
 

@@ -15,6 +15,7 @@ pub type Hours = Int where 0 <= it <= most_hours, "Use whole hours, from 0 to 10
 // How many empty seasons in a row it takes to clear a patch.
 pub type RunLength = Int where 1 <= it <= longest_run, "Use a whole number from 1 to 30."
 
+// The column that a patch's card is in.
 pub table Stage | label: Str {
   found         | "Found"
   treated       | "Treated"

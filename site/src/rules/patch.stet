@@ -16,11 +16,11 @@ pub data Patch {
   notes: Text = "",
   history: History,
   set_aside_in: Year? = none,    // A season whose plan leaves this patch out.
-  is_staged: Bool = false,       // Whether the plan may propose a part of it.
+  allows_parts: Bool = false,    // The page calls this mark "Work in stages".
   promised_in: List<Year> = [],  // The seasons in which its job is first in line for hours.
 }
 
-pub Patch is Json
+pub Patch is Json { allows_parts as "is_staged" }
 
 pub fn Patch.is_promised(self, year: Year) -> Bool { @promised_in.has(year) }
 

@@ -7,7 +7,7 @@ import ./budget {
 }
 import ./history { Year }
 import ./months { onset }
-import ./stages { has_true_part }
+import ./parts { has_true_part }
 import ./stream { flows_on }
 import ./survey { Status, Work, is_survey_of, kin_below, survey }
 

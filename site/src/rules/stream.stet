@@ -83,10 +83,10 @@ pub fn Stream.set_promise(edit self, at: Size, season: Year, is_promised: Bool) 
   if is_promised { @patches[at].promised_in.push(season) }
 }
 
-pub fn Stream.mark_staged(edit self, at: Size) {
+pub fn Stream.allow_parts(edit self, at: Size) {
   require at < @patches.size
 
-  @patches[at].is_staged = true
+  @patches[at].allows_parts = true
 }
 
 pub spec fn Stream.is_linked(self, from: Int, to: Int) -> Bool {

@@ -8,7 +8,7 @@ import ../helpers {
 with test_tabs
 
 fn marked(tab: BrowserTab) -> List<Text> {
-  saved_board(tab).stream.patches.filter(it => it.is_staged).map(it => it.name)
+  saved_board(tab).stream.patches.filter(it => it.allows_parts).map(it => it.name)
 }
 
 test "a patch that has had parts is carried on, over the ground that's left" {
@@ -47,9 +47,9 @@ test "a patch that has been treated before is re-treated after a part" {
 
 test "a mark is made beside a waiting treatment, and lasts until the form takes it off" {
   tab = open_plan()
-  expect tab.texts(css(".staging")) == ["Work in stages", "Work in stages"]
+  expect tab.texts(css(".parts-mark")) == ["Work in stages", "Work in stages"]
   tab.click("Work in stages at Sycamore bar")
-  expect tab.texts(css(".staging")) == ["Work in stages", "It's marked to be worked in stages."]
+  expect tab.texts(css(".parts-mark")) == ["Work in stages", "It's marked to be worked in stages."]
   tab.click("Undo")
   expect marked(tab).is_empty()
   tab.click("Redo")
@@ -69,7 +69,7 @@ test "a new patch can be marked on its form, and a waiting inspection offers no 
   for button in ["Work in stages", "Save patch"] { tab.click(button) }
   expect marked(tab) == ["Long bank"]
   set_hours(tab, "0")
-  expect (tab.count(css(".waiting li")), tab.count(css(".staging"))) == (13, 7)
+  expect (tab.count(css(".waiting li")), tab.count(css(".parts-mark"))) == (13, 7)
 }
 
 test "a marked treatment gets the hours that are left, unless it waits for another reason" {

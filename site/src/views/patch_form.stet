@@ -29,7 +29,7 @@ pub view PatchForm(saved: Patch?) {
   var upstream_search = ""
   var downstream_search = ""
   var notes: Text = saved?.notes else ""
-  var is_staged: Bool = saved?.is_staged else false
+  var allows_parts: Bool = saved?.allows_parts else false
   var problem: Text? = none
 
   fn follow_species() {
@@ -59,7 +59,7 @@ pub view PatchForm(saved: Patch?) {
       upstream: @upstream,
       downstream: @downstream,
       notes: unicode.trim(@notes),
-      is_staged: @is_staged,
+      allows_parts: @allows_parts,
     }
   }
 
@@ -128,7 +128,7 @@ pub view PatchForm(saved: Patch?) {
     <small class="muted">
       "Link only the next patches along, of any species. Seed is followed on from there."
     </small>
-    <label><input type="checkbox" checked={edit @is_staged}/>"Work in stages"</label>
+    <label><input type="checkbox" checked={edit @allows_parts}/>"Work in stages"</label>
     <small class="muted">
       "If its treatment doesn't fit, the plan may give a part of it the hours that are left."
     </small>

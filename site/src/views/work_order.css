@@ -10,7 +10,7 @@
 .what p { width: 100%; margin: 0; font-size: 0.85rem }
 h3 { margin: 0; font-size: 1.05rem }
 .work { color: var(--work); font-size: 0.85rem; font-weight: 600 }
-.what .staging { margin-top: 0.25rem }
+.what .parts-mark { margin-top: 0.25rem }
 .partial { color: var(--seed-text) }
 .look { color: var(--work) }
 
@@ -25,5 +25,5 @@ h3 { margin: 0; font-size: 1.05rem }
 .buttons { display: grid; gap: 0.3rem; width: 5.6rem; margin-inline-start: auto }
 
 @media print {
-  .buttons, .print, .staging button { display: none }
+  .buttons, .print, .parts-mark button { display: none }
 }

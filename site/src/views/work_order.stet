@@ -92,7 +92,7 @@ view JobRow(job: Job, place: Int?, note: Str) {
       if not job.work.is_treatment {
         <p class="look">{when_to_look(@status.species.growing)}</p>
       } else if place is none {
-        <Staging patch={@patch}/>
+        <PartsMark patch={@patch}/>
       }
     </div>
     <Calendar seeding={@patch.seeding}/>
@@ -140,15 +140,15 @@ view JobRow(job: Job, place: Int?, note: Str) {
   </li>
 }
 
-view Staging(patch: Patch) {
-  <p class="staging">
-    if patch.is_staged {
+view PartsMark(patch: Patch) {
+  <p class="parts-mark">
+    if patch.allows_parts {
       <span class="muted">"It's marked to be worked in stages."</span>
     } else {
       <button
         class="small"
         aria-label="Work in stages at {patch.name}"
-        on.click={moves.work_in_stages(patch.id)}
+        on.click={moves.allow_parts(patch.id)}
       >
         "Work in stages"
       </button>

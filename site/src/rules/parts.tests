@@ -13,7 +13,7 @@ fn follow_the_plan(edit board: Board) {
 }
 
 fn big_above_small() -> Board {
-  board_of([patch(1, to: [2], area: 3000, is_staged: true), patch(2, area: 50)], hours: 50)
+  board_of([patch(1, to: [2], area: 3000, allows_parts: true), patch(2, area: 50)], hours: 50)
 }
 
 test "a patch that's too big for a season is won over several, while the one below waits" {
@@ -37,7 +37,7 @@ test "a follow-up that gets only a part still holds up new starts, unless it's s
   var board =
     board_of([patch(1, "T", area: 1000), patch(2, species: 2, area: 50)], season: 2021, hours: 12)
   expect proposed(board).is_empty()
-  board.work_in_stages(id_of(board, 1))
+  board.allow_parts(id_of(board, 1))
   expect proposed(board) == ["Patch 1 follow_up 12 for 600"] and holds(board) == [:follow_ups_first]
   board.set_aside(id_of(board, 1), true)
   expect proposed(board) == ["Patch 2 start 3"]
@@ -45,7 +45,7 @@ test "a follow-up that gets only a part still holds up new starts, unless it's s
 
 test "the part goes to the first marked treatment of which a square meter fits" {
   patches = [(1, 50), (2, 500), (3, 500)].map(
-    ((id, area)) => patch(id, species: id, area: area, is_staged: true)
+    ((id, area)) => patch(id, species: id, area: area, allows_parts: true)
   )
   var board = board_of(patches, hours: 9)
   board.save_species(1, Species { ..board.species[0], rate: 1000 })
@@ -53,7 +53,11 @@ test "the part goes to the first marked treatment of which a square meter fits" 
 }
 
 test "a promised treatment is first in line for the part, but the follow-ups that fit come before it" {
-  patches = [patch(1, "T", area: 1000, is_staged: true), patch(2, is_staged: true), patch(3, "T")]
+  patches = [
+    patch(1, "T", area: 1000, allows_parts: true),
+    patch(2, allows_parts: true),
+    patch(3, "T"),
+  ]
   var board = board_of(patches, season: 2021, hours: 12)
   expect proposed(board) == ["Patch 1 follow_up 4 for 200", "Patch 3 follow_up 8"]
   board.promise(id_of(board, 2), true)
@@ -62,7 +66,7 @@ test "a promised treatment is first in line for the part, but the follow-ups tha
 
 test "a promised start gets no part below a patch that would reseed it, and doesn't follow one" {
   var board = big_above_small()
-  board.work_in_stages(id_of(board, 2))
+  board.allow_parts(id_of(board, 2))
   for number in [2, 1] {
     board.promise(id_of(board, number), true)
     expect proposed(board) == ["Patch 1 start 50 for 1250"] and holds(board) == [:upstream(0)]
@@ -73,7 +77,7 @@ test "a promised start gets no part below a patch that would reseed it, and does
 fn promised_below(letters: Str) -> Board {
   patches = [
     patch(1, letters, to: [2], area: 100),
-    patch(2, is_staged: true),
+    patch(2, allows_parts: true),
     patch(3, species: 2, area: 100),
   ]
   var board = board_of(patches, season: 2021, hours: 14)
@@ -88,16 +92,16 @@ test "a promised part goes ahead of the other starts, unless it has to wait for 
 }
 
 test "a part takes up after the season's other parts, and no less than inspecting it" {
-  var board = board_of([patch(1, "P", is_staged: true)], season: 2021, hours: 3)
+  var board = board_of([patch(1, "P", allows_parts: true)], season: 2021, hours: 3)
   board.log_visit(id_of(board, 1), visit(2021, :part(50)))
   expect proposed(board) == ["Patch 1 carry_on 3 for 100"]
-  worn = board_of([patch(1, "TTTTTTTS", area: 5000, is_staged: true)], season: 2027, hours: 3)
+  worn = board_of([patch(1, "TTTTTTTS", area: 5000, allows_parts: true)], season: 2027, hours: 3)
   expect proposed(worn) == ["Patch 1 follow_up 3 for 1500"]
 }
 
 fn unmarked(take board: Board) -> Board {
   for it in copy board.stream.patches {
-    _ = board.save_patch(it.id, Details { ..board.details_of(it), is_staged: false })
+    _ = board.save_patch(it.id, Details { ..board.details_of(it), allows_parts: false })
   }
 
   board
@@ -113,7 +117,7 @@ fn expect_the_right_part(board: Board) {
   for left in plain.waiting.sorted_by(it => not it.job.is_promised) {
     status = statuses[left.job.at]
     if wanted is not none or left.hold != :too_long { continue }
-    if not status.patch.is_staged or not status.needs_treatment() { continue }
+    if not status.patch.allows_parts or not status.needs_treatment() { continue }
     for area in 1..=status.patch.area {
       if status.part_hours(area, board.season) <= plain.spare() { wanted = (left.job.at, area) }
     }
@@ -132,7 +136,7 @@ test "marks add at most one part to the plan, which is found by trying every are
   var board = sketched_board(sketches, 0)
 
   // A promised start's part goes ahead of whole jobs, so it's left to the model in budget.tests.
-  for status in survey(board).filter(it => it.due == :start and it.patch.is_staged) {
+  for status in survey(board).filter(it => it.due == :start and it.patch.allows_parts) {
     board.promise(status.patch.id, false)
   }
 

@@ -6,7 +6,7 @@ import ./survey { Status }
 
 pub fn can_have_a_part(statuses: [Status], now: Year, job: Job, unplanned: Int) -> Bool {
   status = statuses[job.at]
-  status.patch.is_staged
+  status.patch.allows_parts
     and job.work.is_treatment
     and status.patch.area_left(now) > 1
     and status.part_hours(1, now) <= unplanned
@@ -59,7 +59,7 @@ pub spec fn has_a_true_part_at_most(
 
 pub spec fn could_have_a_part(statuses: [Status], now: Year, job: Job, unplanned: Int) -> Bool {
   status = statuses.get(job.at) else return false
-  (status.patch.is_staged and job.work.is_treatment)
+  (status.patch.allows_parts and job.work.is_treatment)
     and (status.patch.area_left(now) > 1 and status.part_hours(1, now) <= unplanned)
 }
 
@@ -67,7 +67,7 @@ pub spec fn could_have_a_part(statuses: [Status], now: Year, job: Job, unplanned
 spec fn is_as_large_as_fits(statuses: [Status], now: Year, job: Job, unplanned: Int) -> Bool {
   part = job.part else return true
   status = statuses.get(job.at) else return false
-  status.patch.is_staged
+  status.patch.allows_parts
     and job.work.is_treatment
     and job.hours == status.part_hours(part.area, now)
     and part.area < status.patch.area_left(now)
