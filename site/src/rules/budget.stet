@@ -55,48 +55,48 @@ pub spec fn treats(jobs: [Job], at: Size) -> Bool {
 }
 
 // The jobs that have hours so far, and the rest in their usual order.
-data Line { funded: List<Job> = [], left: List<Job> }
+data Line { funded: List<Job> = [], unfunded: List<Job> }
 
 // In each turn, the jobs go in the order given. One that doesn't fit is passed over, so that a
 // smaller one can use what's left.
-pub fn divide(statuses: [Status], now: Year, jobs: [Job], spare: Int) -> Division {
+pub fn divide(statuses: [Status], now: Year, jobs: [Job], budget: Int) -> Division {
   proved require is_upstream_first(jobs) and lists_all_upstream(jobs)
   proved require every job in jobs { job.part is none }
-  claim result.shares_out(jobs, spare)
+  claim result.shares_out(jobs, budget)
   claim result.starts_are_ready()
-  claim result.has_true_reasons(spare)
-  claim puts_promises_first(jobs, result.funded, spare)
-  claim has_true_part(statuses, now, result.funded, result.waiting, spare)
+  claim result.has_true_reasons(budget)
+  claim puts_promises_first(jobs, result.funded, budget)
+  claim has_true_part(statuses, now, result.funded, result.waiting, budget)
 
-  var line = promises_kept(jobs, spare)
-  line.fund(:follow_ups, spare)
-  line.give_a_part(statuses, now, spare, to_promised_only: true)
-  line.fund(:starts, spare)
-  line.give_a_part(statuses, now, spare, to_promised_only: true)
-  line.give_a_part(statuses, now, spare, to_promised_only: false)
-  line.with_reasons(spare)
+  var line = promises_kept(jobs, budget)
+  line.fund(:follow_ups, budget)
+  line.give_a_part(statuses, now, budget, to_promised_only: true)
+  line.fund(:starts, budget)
+  line.give_a_part(statuses, now, budget, to_promised_only: true)
+  line.give_a_part(statuses, now, budget, to_promised_only: false)
+  line.with_reasons(budget)
 }
 
 // Each promised job gets its hours together with the jobs that it still waits for, or not at all.
-fn promises_kept(jobs: [Job], spare: Int) -> Line {
+fn promises_kept(jobs: [Job], budget: Int) -> Line {
   proved require is_upstream_first(jobs) and lists_all_upstream(jobs)
   proved require every job in jobs { job.part is none }
-  claim result.funds_only_promises(jobs, spare)
-  claim puts_promises_first(jobs, result.funded, spare)
+  claim result.funds_only_promises(jobs, budget)
+  claim puts_promises_first(jobs, result.funded, budget)
 
-  var line = Line { left: jobs }
+  var line = Line { unfunded: jobs }
   for done, promise in jobs {
-    invariant line.funds_only_promises(jobs, spare)
-    invariant every seen in jobs[..done] { is_kept_if_it_can_be(seen, jobs, line.funded, spare) }
+    invariant line.funds_only_promises(jobs, budget)
+    invariant every seen in jobs[..done] { is_kept_if_it_can_be(seen, jobs, line.funded, budget) }
 
     if not promise.is_promised { continue }
-    funded = line.funded + line.left.filter(job => promise.needs(job))
-    if total_hours(funded) <= spare and promise.after.all(above => finishes(funded, above)) {
-      next = Line { funded, left: line.left.filter(job => not promise.needs(job)) }
-      proof keeps_one_more(jobs, promise, line, next, spare)
+    funded = line.funded + line.unfunded.filter(job => promise.needs(job))
+    if total_hours(funded) <= budget and promise.after.all(above => finishes(funded, above)) {
+      next = Line { funded, unfunded: line.unfunded.filter(job => not promise.needs(job)) }
+      proof keeps_one_more(jobs, promise, line, next, budget)
       line = next
     } else {
-      proof cannot_be_kept(jobs, promise, line, spare)
+      proof cannot_be_kept(jobs, promise, line, budget)
     }
   }
 
@@ -110,39 +110,39 @@ fn Job.turn(self) -> Turn {
 }
 
 // Gives hours to each whole job of that turn that fits, and that nothing holds up.
-fn Line.fund(edit self, turn: Turn, spare: Int) {
-  proved require @is_sound(spare)
-  claim @is_sound(spare) and @follows(old self) and @is_done_with(turn, spare)
+fn Line.fund(edit self, turn: Turn, budget: Int) {
+  proved require @is_sound(budget)
+  claim @is_sound(budget) and @follows(old self) and @is_done_with(turn, budget)
   claim @has_parts_of(old self)
 
   var passed_over = List<Job>()
   spec before = self
-  for done, job in copy @left {
-    invariant @left == before.left
-    invariant is_permutation(@funded + passed_over, before.funded + @left[..done])
+  for done, job in copy @unfunded {
+    invariant @unfunded == before.unfunded
+    invariant is_permutation(@funded + passed_over, before.funded + @unfunded[..done])
     invariant every it in before.funded { @funded.has(it) }
-    invariant every it in @funded { before.funded.has(it) or @left.has(it) }
-    invariant every it in passed_over { @left[..done].has(it) }
+    invariant every it in @funded { before.funded.has(it) or @unfunded.has(it) }
+    invariant every it in passed_over { @unfunded[..done].has(it) }
     invariant is_upstream_first(passed_over)
-    invariant before.funded.sum(it => it.hours) <= @funded.sum(it => it.hours) <= max(0, spare)
+    invariant before.funded.sum(it => it.hours) <= @funded.sum(it => it.hours) <= max(0, budget)
     invariant @has_parts_of(before)
     invariant every it in @funded { @is_ready(it) }
 
     // A reason to wait stays true, since no start waits for one that's still to come.
     invariant every it in passed_over {
       it.turn() != turn
-        or it.hours + @funded.sum(other => other.hours) > spare
+        or it.hours + @funded.sum(other => other.hours) > budget
         or (it.yields_to_follow_ups() and @has_a_follow_up_short())
         or any above in it.after {
-          not finishes(@funded, above) and every later in done..@left.size {
-            @left[later].work != :start or @left[later].at != above
+          not finishes(@funded, above) and every later in done..@unfunded.size {
+            @unfunded[later].work.is_follow_up or @unfunded[later].at != above
           }
         }
     }
 
-    invariant every it in @left[..done] { it.turn() == turn or passed_over.has(it) }
+    invariant every it in @unfunded[..done] { it.turn() == turn or passed_over.has(it) }
 
-    if job.turn() == turn and @fits(job, spare) and @hold_on(job) is none {
+    if job.turn() == turn and @fits(job, budget) and @hold_on(job) is none {
       @funded.push(job)
     } else {
       passed_over.push(job)
@@ -150,57 +150,57 @@ fn Line.fund(edit self, turn: Turn, spare: Int) {
   }
 
   prove if turn == :starts {
-    every it in @left { it.work == :start or passed_over.has(it) }
+    every it in @unfunded { it.work == :start or passed_over.has(it) }
   }
 
   spec was_short = @has_a_follow_up_short()
-  @left = passed_over
+  @unfunded = passed_over
   prove if turn == :starts { @has_a_follow_up_short() == was_short }
 }
 
 // Unless there's a part already, it goes to the first marked treatment that waits only because it
 // doesn't fit.
-fn Line.give_a_part(edit self, statuses: [Status], now: Year, spare: Int, to_promised_only: Bool) {
-  proved require @is_sound(spare) and has_a_true_part_at_most(statuses, now, @funded, spare)
-  claim @is_sound(spare) and @follows(old self)
-  claim has_a_true_part_at_most(statuses, now, @funded, spare)
+fn Line.give_a_part(edit self, statuses: [Status], now: Year, budget: Int, to_promised_only: Bool) {
+  proved require @is_sound(budget) and has_a_true_part_at_most(statuses, now, @funded, budget)
+  claim @is_sound(budget) and @follows(old self)
+  claim has_a_true_part_at_most(statuses, now, @funded, budget)
   claim every turn: Turn {
-    if (old self).is_done_with(turn, spare) { @is_done_with(turn, spare) }
+    if (old self).is_done_with(turn, budget) { @is_done_with(turn, budget) }
   }
 
   claim if not to_promised_only and every job in @funded { job.part is none } {
-    every job in @left {
-      not could_have_a_part(statuses, now, job, spare - @funded.sum(it => it.hours))
-        or job.hours + @funded.sum(it => it.hours) <= spare
+    every job in @unfunded {
+      not could_have_a_part(statuses, now, job, budget - @funded.sum(it => it.hours))
+        or job.hours + @funded.sum(it => it.hours) <= budget
         or @hold_on(job) is not none
     }
   }
 
   if @funded.any(job => job.part is not none) { return }
-  unplanned = spare - total_hours(@funded)
-  place = @left.find_where(
+  unplanned = budget - total_hours(@funded)
+  place = @unfunded.find_where(
     job => (job.is_promised or not to_promised_only)
       and can_have_a_part(statuses, now, job, unplanned)
-      and not @fits(job, spare)
+      and not @fits(job, budget)
       and @hold_on(job) is none
   ) else return
-  @funded.push(largest_part(statuses, now, @left.remove(place), unplanned))
+  @funded.push(largest_part(statuses, now, @unfunded.remove(place), unplanned))
 }
 
 // Once every turn is over, a job that nothing else holds up is left because it doesn't fit.
-fn Line.with_reasons(self, spare: Int) -> Division {
-  proved require @is_sound(spare) and every turn: Turn { @is_done_with(turn, spare) }
-  claim result.funded == @funded and result.starts_are_ready() and result.has_true_reasons(spare)
+fn Line.with_reasons(self, budget: Int) -> Division {
+  proved require @is_sound(budget) and every turn: Turn { @is_done_with(turn, budget) }
+  claim result.funded == @funded and result.starts_are_ready() and result.has_true_reasons(budget)
   claim every at: Size { result.times_listed(at) == @times_listed(at) }
-  claim every left in result.waiting {
-    @left.has(left.job) and (left.hold != :too_long or @hold_on(left.job) is none)
+  claim every held in result.waiting {
+    @unfunded.has(held.job) and (held.hold != :too_long or @hold_on(held.job) is none)
   }
 
-  waiting = @left.map(job => Waiting { job, hold: @hold_on(job) else :too_long })
+  waiting = @unfunded.map(job => Waiting { job, hold: @hold_on(job) else :too_long })
   Division { funded: @funded, waiting }
 }
 
-fn Line.fits(self, job: Job, spare: Int) -> Bool { job.hours + total_hours(@funded) <= spare }
+fn Line.fits(self, job: Job, budget: Int) -> Bool { job.hours + total_hours(@funded) <= budget }
 
 // What would keep the job waiting even if it fitted.
 fn Line.hold_on(self, job: Job) -> Hold? {
@@ -212,17 +212,17 @@ fn Line.hold_on(self, job: Job) -> Hold? {
 }
 
 fn Line.has_a_follow_up_short(self) -> Bool {
-  @left.any(job => job.work != :start)
-    or @funded.any(job => job.work != :start and job.part is not none)
+  @unfunded.any(job => job.work.is_follow_up)
+    or @funded.any(job => job.work.is_follow_up and job.part is not none)
 }
 
 // It keeps within the hours, and lists just these jobs, or parts of them.
-pub spec fn Division.shares_out(self, jobs: [Job], spare: Int) -> Bool {
-  @funded.sum(job => job.hours) <= max(0, spare)
+pub spec fn Division.shares_out(self, jobs: [Job], budget: Int) -> Bool {
+  @funded.sum(job => job.hours) <= max(0, budget)
     and (every job in @funded {
       jobs.has(job) or any whole in jobs { job.is_part_of(whole) }
     })
-    and (every left in @waiting { jobs.has(left.job) })
+    and (every held in @waiting { jobs.has(held.job) })
     and every at: Size { @times_listed(at) == jobs.count(job => job.at == at) }
 }
 
@@ -230,10 +230,10 @@ pub spec fn Division.shares_out(self, jobs: [Job], spare: Int) -> Bool {
 pub spec fn is_upstream_first(jobs: [Job]) -> Bool {
   every place, job in jobs {
     every other_place, other in jobs {
-      if job.work != :start {
+      if job.work.is_follow_up {
         job.after.is_empty()
       } else {
-        not job.after.has(other.at) or other.work != :start or other_place < place
+        not job.after.has(other.at) or other.work.is_follow_up or other_place < place
       }
     }
   }
@@ -251,20 +251,20 @@ pub spec fn lists_all_upstream(jobs: [Job]) -> Bool {
 }
 
 pub spec fn Division.times_listed(self, at: Size) -> Int {
-  @funded.count(job => job.at == at) + @waiting.count(left => left.job.at == at)
+  @funded.count(job => job.at == at) + @waiting.count(held => held.job.at == at)
 }
 
 // A follow-up is waiting, or gets only a part.
 pub spec fn is_a_follow_up_short(funded: [Job], waiting: [Waiting]) -> Bool {
-  waiting.any(left => left.job.work != :start)
-    or funded.any(job => job.work != :start and job.part is not none)
+  waiting.any(held => held.job.work.is_follow_up)
+    or funded.any(job => job.work.is_follow_up and job.part is not none)
 }
 
 // Its patches upstream are seen to, and it's started while earlier work is left to slide back only
 // for the sake of a promise.
 pub spec fn Division.is_ready(self, job: Job) -> Bool {
   (every above in job.after { finishes(@funded, above) })
-    and (job.work != :start
+    and (job.work.is_follow_up
       or job.is_promised
       or is_owed(@funded, job)
       or not is_a_follow_up_short(@funded, @waiting))
@@ -273,7 +273,7 @@ pub spec fn Division.is_ready(self, job: Job) -> Bool {
 // That's so of each job that's funded, and each that's only said not to fit.
 pub spec fn Division.starts_are_ready(self) -> Bool {
   (every job in @funded { @is_ready(job) })
-    and every left in @waiting { left.hold != :too_long or @is_ready(left.job) }
+    and every held in @waiting { held.hold != :too_long or @is_ready(held.job) }
 }
 
 // The promise can't be kept unless this job is done.
@@ -295,26 +295,26 @@ spec fn hours_to_keep(promise: Job, jobs: [Job], funded: [Job]) -> Int {
 
 // A promised job goes short only if it needs one that's been left out of `jobs`, or if it wouldn't
 // fit even with the hours of all the work that no promise needs.
-spec fn is_kept_if_it_can_be(job: Job, jobs: [Job], funded: [Job], spare: Int) -> Bool {
+spec fn is_kept_if_it_can_be(job: Job, jobs: [Job], funded: [Job], budget: Int) -> Bool {
   not job.is_promised
     or finishes(funded, job.at)
     or (any above in job.after { not finishes(jobs, above) })
-    or hours_to_keep(job, jobs, funded) > spare
+    or hours_to_keep(job, jobs, funded) > budget
 }
 
-pub spec fn puts_promises_first(jobs: [Job], funded: [Job], spare: Int) -> Bool {
-  every job in jobs { is_kept_if_it_can_be(job, jobs, funded, spare) }
+pub spec fn puts_promises_first(jobs: [Job], funded: [Job], budget: Int) -> Bool {
+  every job in jobs { is_kept_if_it_can_be(job, jobs, funded, budget) }
 }
 
 // No job is held without cause, so a plan can't keep within its hours by refusing everything.
-pub spec fn Division.has_true_reasons(self, spare: Int) -> Bool {
-  every left in @waiting {
-    match left.hold {
-      :too_long => left.job.hours + @funded.sum(job => job.hours) > spare
-      :follow_ups_first => left.job.work == :start
-        and not left.job.is_promised
+pub spec fn Division.has_true_reasons(self, budget: Int) -> Bool {
+  every held in @waiting {
+    match held.hold {
+      :too_long => held.job.hours + @funded.sum(job => job.hours) > budget
+      :follow_ups_first => held.job.work == :start
+        and not held.job.is_promised
         and is_a_follow_up_short(@funded, @waiting)
-      :upstream(above) => left.job.after.has(above) and not finishes(@funded, above)
+      :upstream(above) => held.job.after.has(above) and not finishes(@funded, above)
     }
   }
 }

@@ -15,7 +15,7 @@ fn promising(numbers: [Int], patches: [Patch], hours: Int) -> Board {
 fn outcome(board: Board) -> (List<Int>, List<Hold>) {
   plan = plan_season(board)
   funded = plan.jobs.filter_map(job => board.stream.patches[job.at].name.cut(' ').1?.to_int())
-  (funded.sorted(), plan.waiting.map(left => left.hold))
+  (funded.sorted(), plan.waiting.map(held => held.hold))
 }
 
 test "a promised start goes ahead of a follow-up, whose shortage holds up only the other starts" {
@@ -74,11 +74,11 @@ test "a promise that can't be kept doesn't cost another its place, before it or 
 // the order that they wait in when there are no hours.
 fn in_usual_order(take board: Board) -> List<Job> {
   board.hours = 0
-  plan_season(board).waiting.map(left => left.job)
+  plan_season(board).waiting.map(held => held.job)
 }
 
 // Each patch that gets hours, with its area if that's only a part.
-type Shares { areas: Map<Size, Int?> = Map(), left: Int }
+type Shares { areas: Map<Size, Int?> = Map(), unplanned: Int }
 
 fn Shares.is_finished(self, at: Size) -> Bool { @areas.get(at) is some(none) }
 
@@ -91,8 +91,8 @@ fn Shares.is_ready(self, job: Job, jobs: [Job]) -> Bool {
 
 fn Shares.give_all_or_none(edit self, together: [Job]) {
   hours = together.sum(job => job.hours)
-  if hours > @left { return }
-  @left -= hours
+  if hours > @unplanned { return }
+  @unplanned -= hours
   for job in together { @areas[job.at] = none }
 }
 
@@ -103,8 +103,8 @@ fn Shares.give_a_part(edit self, board: Board, job: Job) {
   if not status.patch.allows_parts or not status.needs_treatment() { return }
   for area in reverse 1..status.patch.area_left(board.season) {
     hours = status.part_hours(area, board.season)
-    if hours <= @left {
-      @left -= hours
+    if hours <= @unplanned {
+      @unplanned -= hours
       @areas[job.at] = some(area)
       return
     }
@@ -112,8 +112,8 @@ fn Shares.give_a_part(edit self, board: Board, job: Job) {
 }
 
 // A slow model of README.md's words on who gets hours.
-fn by_the_rules(board: Board, jobs: [Job], spare: Int) -> List<(Size, Int?)> {
-  var shares = Shares { left: spare }
+fn by_the_rules(board: Board, jobs: [Job], budget: Int) -> List<(Size, Int?)> {
+  var shares = Shares { unplanned: budget }
   promised = jobs.filter(job => job.is_promised)
   for job in promised {
     wanted = (job.after + [job.at]).filter(at => not shares.is_finished(at))
@@ -149,10 +149,10 @@ test "promises, follow-ups, new starts and the part each get hours in their turn
     var board = sketched_board(drawn, 0)
     (bare, jobs) = (plan_season(board), in_usual_order(board))
     for eighths in 0..=8 {
-      spare = total_hours(jobs) * eighths / 8 + Int(more % 4)
-      board.hours = bare.logged + spare
+      budget = total_hours(jobs) * eighths / 8 + Int(more % 4)
+      board.hours = bare.logged + budget
       shares = plan_season(board).jobs.map(job => (job.at, job.part.map(part => Int(part.area))))
-      expect shares.sorted_by(share => share.0) == by_the_rules(board, jobs, spare)
+      expect shares.sorted_by(share => share.0) == by_the_rules(board, jobs, budget)
     }
   }
 }

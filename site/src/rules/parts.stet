@@ -31,13 +31,13 @@ pub spec fn has_true_part(
   now: Year,
   funded: [Job],
   waiting: [Waiting],
-  spare: Int,
+  budget: Int,
 ) -> Bool {
-  unplanned = spare - funded.sum(job => job.hours)
-  has_a_true_part_at_most(statuses, now, funded, spare)
+  unplanned = budget - funded.sum(job => job.hours)
+  has_a_true_part_at_most(statuses, now, funded, budget)
     and if every job in funded { job.part is none } {
-      every left in waiting {
-        left.hold != :too_long or not could_have_a_part(statuses, now, left.job, unplanned)
+      every held in waiting {
+        held.hold != :too_long or not could_have_a_part(statuses, now, held.job, unplanned)
       }
     }
 }
@@ -46,12 +46,12 @@ pub spec fn has_a_true_part_at_most(
   statuses: [Status],
   now: Year,
   funded: [Job],
-  spare: Int,
+  budget: Int,
 ) -> Bool {
   if every job in funded { job.part is none } { return true }
-  unplanned = spare - funded.sum(job => job.hours)
+  unplanned = budget - funded.sum(job => job.hours)
   funded.count(job => job.part is not none) == 1
-    and funded.sum(job => job.hours_to_finish()) > spare
+    and funded.sum(job => job.hours_to_finish()) > budget
     and every job in funded {
       is_as_large_as_fits(statuses, now, job, unplanned + job.hours)
     }
@@ -77,16 +77,16 @@ spec fn is_as_large_as_fits(statuses: [Status], now: Year, job: Job, unplanned: 
 
 // One square meter fits, and all that's left doesn't. More ground never takes fewer hours.
 fn most_that_fits(status: Status, now: Year, unplanned: Int) -> Area {
-  spec left = status.patch.area_left(now)
-  proved require left > 1 and status.part_hours(1, now) <= unplanned
-  claim result < left and status.part_hours(result, now) <= unplanned
-  claim result + 1 == left or status.part_hours(result + 1, now) > unplanned
+  spec area_left = status.patch.area_left(now)
+  proved require area_left > 1 and status.part_hours(1, now) <= unplanned
+  claim result < area_left and status.part_hours(result, now) <= unplanned
+  claim result + 1 == area_left or status.part_hours(result + 1, now) > unplanned
 
   var fits: Area = 1, too_much: Area = status.patch.area_left(now)
   while too_much - fits > 1 {
     // The answer is always from `fits` up to just below `too_much`.
-    invariant fits < too_much <= left and status.part_hours(fits, now) <= unplanned
-    invariant too_much == left or status.part_hours(too_much, now) > unplanned
+    invariant fits < too_much <= area_left and status.part_hours(fits, now) <= unplanned
+    invariant too_much == area_left or status.part_hours(too_much, now) > unplanned
 
     middle: Area = (fits + too_much) / 2
     if status.part_hours(middle, now) <= unplanned { fits = middle } else { too_much = middle }

@@ -38,7 +38,8 @@ test "a follow-up that gets only a part still holds up new starts, unless it's s
     board_of([patch(1, "T", area: 1000), patch(2, species: 2, area: 50)], season: 2021, hours: 12)
   expect proposed(board).is_empty()
   board.allow_parts(id_of(board, 1))
-  expect proposed(board) == ["Patch 1 follow_up 12 for 600"] and holds(board) == [:follow_ups_first]
+  expect proposed(board) == ["Patch 1 retreatment 12 for 600"]
+    and holds(board) == [:follow_ups_first]
   board.set_aside(id_of(board, 1), true)
   expect proposed(board) == ["Patch 2 start 3"]
 }
@@ -59,9 +60,9 @@ test "a promised treatment is first in line for the part, but the follow-ups tha
     patch(3, "T"),
   ]
   var board = board_of(patches, season: 2021, hours: 12)
-  expect proposed(board) == ["Patch 1 follow_up 4 for 200", "Patch 3 follow_up 8"]
+  expect proposed(board) == ["Patch 1 retreatment 4 for 200", "Patch 3 retreatment 8"]
   board.promise(id_of(board, 2), true)
-  expect proposed(board) == ["Patch 2 start 4 for 100", "Patch 3 follow_up 8"]
+  expect proposed(board) == ["Patch 2 start 4 for 100", "Patch 3 retreatment 8"]
 }
 
 test "a promised start gets no part below a patch that would reseed it, and doesn't follow one" {
@@ -86,7 +87,7 @@ fn promised_below(letters: Str) -> Board {
 }
 
 test "a promised part goes ahead of the other starts, unless it has to wait for one of them" {
-  expect proposed(promised_below("T")) == ["Patch 1 follow_up 2", "Patch 2 start 12 for 300"]
+  expect proposed(promised_below("T")) == ["Patch 1 retreatment 2", "Patch 2 start 12 for 300"]
   expect proposed(promised_below("-"))
     == ["Patch 1 start 4", "Patch 2 start 4 for 100", "Patch 3 start 6"]
 }
@@ -96,7 +97,7 @@ test "a part takes up after the season's other parts, and no less than inspectin
   board.log_visit(id_of(board, 1), visit(2021, :part(50)))
   expect proposed(board) == ["Patch 1 carry_on 3 for 100"]
   worn = board_of([patch(1, "TTTTTTTS", area: 5000, allows_parts: true)], season: 2027, hours: 3)
-  expect proposed(worn) == ["Patch 1 follow_up 3 for 1500"]
+  expect proposed(worn) == ["Patch 1 retreatment 3 for 1500"]
 }
 
 fn unmarked(take board: Board) -> Board {
@@ -114,24 +115,24 @@ fn expect_the_right_part(board: Board) {
     == plain.jobs.sorted_by(job => job.at)
 
   var wanted: (Size, Int)? = none
-  for left in plain.waiting.sorted_by(it => not it.job.is_promised) {
-    status = statuses[left.job.at]
-    if wanted is not none or left.hold != :too_long { continue }
+  for held in plain.waiting.sorted_by(it => not it.job.is_promised) {
+    status = statuses[held.job.at]
+    if wanted is not none or held.hold != :too_long { continue }
     if not status.patch.allows_parts or not status.needs_treatment() { continue }
     for area in 1..=status.patch.area {
-      if status.part_hours(area, board.season) <= plain.spare() { wanted = (left.job.at, area) }
+      if status.part_hours(area, board.season) <= plain.unplanned() { wanted = (held.job.at, area) }
     }
   }
 
   parts = plan.jobs.filter_map(job => job.part.map(part => (job.at, Int(part.area))))
   expect parts.size <= 1 and parts.first() == wanted
-  expect plan.waiting == plain.waiting.filter(left => left.job.at != wanted?.0)
+  expect plan.waiting == plain.waiting.filter(held => held.job.at != wanted?.0)
 }
 
 // Hours that are drawn at random seldom run out at a marked job, so each board is tried with many.
 test "marks add at most one part to the plan, which is found by trying every area" (
   sketches: List<Sketch>,
-  spare: u8,
+  more: u8,
 ) {
   var board = sketched_board(sketches, 0)
 
@@ -142,7 +143,7 @@ test "marks add at most one part to the plan, which is found by trying every are
 
   bare = plan_season(board)
   for eighths in 0..8 {
-    board.hours = bare.logged + (bare.needed() - bare.logged) * eighths / 8 + Int(spare % 4)
+    board.hours = bare.logged + (bare.needed() - bare.logged) * eighths / 8 + Int(more % 4)
     expect_the_right_part(board)
   }
 }

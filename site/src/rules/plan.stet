@@ -30,8 +30,9 @@ pub fn Plan.needed(self) -> Int {
   @logged + (@jobs + @waiting.map(it => it.job) + @set_aside).sum(job => job.hours_to_finish())
 }
 
-// This is negative only if more hours have been logged than the season has.
-pub fn Plan.spare(self) -> Int {
+// The hours that no job is given. This is negative only if more hours have been logged than the
+// season has.
+pub fn Plan.unplanned(self) -> Int {
   claim result == @available - @logged - @jobs.sum(job => job.hours)
 
   @available - @logged - total_hours(@jobs)
@@ -68,7 +69,7 @@ pub fn plan_season(board: Board) -> Plan {
   claim has_true_part(surveyed, now, result.jobs, result.waiting, board.hours - logged)
 
   // No job is held without cause, so a plan can't keep the other claims by proposing nothing.
-  claim every left in result.waiting { result.has_true_reason(board, left) }
+  claim every held in result.waiting { result.has_true_reason(board, held) }
   claim if result.has_hours_for_everything() {
     result.waiting.is_empty() and every job in result.jobs { job.part is none }
   }
@@ -111,8 +112,8 @@ pub fn plan_season(board: Board) -> Plan {
 
 pub spec fn Plan.lists_what_is_due(self, statuses: [Status], now: Year) -> Bool {
   (every job in @jobs { is_job_of(statuses, now, job) and not job.is_aside })
-    and (every left in @waiting {
-      is_job_of(statuses, now, left.job) and not left.job.is_aside and left.job.part is none
+    and (every held in @waiting {
+      is_job_of(statuses, now, held.job) and not held.job.is_aside and held.job.part is none
     })
     and (every job in @set_aside {
       is_job_of(statuses, now, job) and job.is_aside and job.part is none
@@ -124,17 +125,17 @@ pub spec fn Plan.lists_what_is_due(self, statuses: [Status], now: Year) -> Bool 
 
 spec fn Plan.times_listed(self, at: Size) -> Int {
   @jobs.count(job => job.at == at)
-    + @waiting.count(left => left.job.at == at)
+    + @waiting.count(held => held.job.at == at)
     + @set_aside.count(job => job.at == at)
 }
 
-pub spec fn Plan.has_true_reason(self, board: Board, left: Waiting) -> Bool {
-  match left.hold {
-    :too_long => left.job.hours > @available - @logged - @jobs.sum(job => job.hours)
+pub spec fn Plan.has_true_reason(self, board: Board, held: Waiting) -> Bool {
+  match held.hold {
+    :too_long => held.job.hours > @available - @logged - @jobs.sum(job => job.hours)
     :follow_ups_first =>
-      left.job.work == :start and not left.job.is_promised and is_a_follow_up_short(@jobs, @waiting)
-    :upstream(above) => left.job.work == :start
-      and board.stream.can_reseed(above, left.job.at)
+      held.job.work == :start and not held.job.is_promised and is_a_follow_up_short(@jobs, @waiting)
+    :upstream(above) => held.job.work == :start
+      and board.stream.can_reseed(above, held.job.at)
       and board.stream.patches[above].seeds_unless_visited(board.season)
       and not finishes(@jobs, above)
   }
@@ -142,12 +143,14 @@ pub spec fn Plan.has_true_reason(self, board: Board, left: Waiting) -> Bool {
 
 pub spec fn Plan.has_hours_for_everything(self) -> Bool {
   @set_aside.is_empty()
-    and @logged + @jobs.sum(job => job.hours_to_finish()) + @waiting.sum(left => left.job.hours)
+    and @logged + @jobs.sum(job => job.hours_to_finish()) + @waiting.sum(held => held.job.hours)
       <= @available
 }
 
 pub spec fn starts_only_for_promises(jobs: [Job]) -> Bool {
-  every job in jobs { job.work != :start or job.is_promised or is_owed(jobs, job) }
+  every job in jobs {
+    job.work.is_follow_up or job.is_promised or is_owed(jobs, job)
+  }
 }
 
 pub spec fn is_top_down(board: Board, jobs: [Job]) -> Bool {
@@ -174,7 +177,7 @@ pub spec fn is_soonest_first(statuses: [Status], jobs: [Job]) -> Bool {
 // Each patch that could reseed a start is in the plan too: to be treated if its plants are
 // standing, and at least inspected if they may have grown back.
 pub spec fn is_safe_from_above(board: Board, jobs: [Job], job: Job) -> Bool {
-  job.work != :start or every from, patch in board.stream.patches {
+  job.work.is_follow_up or every from, patch in board.stream.patches {
     if board.stream.can_reseed(from, job.at) {
       (not patch.is_left_to_seed(board.season) or treats(jobs, from))
         and (not patch.seeds_unless_visited(board.season) or finishes(jobs, from))
@@ -183,7 +186,7 @@ pub spec fn is_safe_from_above(board: Board, jobs: [Job], job: Job) -> Bool {
 }
 
 pub spec fn waits_for_parts_above(board: Board, jobs: [Job], job: Job) -> Bool {
-  job.work != :start or every from, patch in board.stream.patches {
+  job.work.is_follow_up or every from, patch in board.stream.patches {
     if board.stream.can_reseed(from, job.at) {
       (not patch.history.has_unfinished_part(board.season) or treats(jobs, from))
     }

@@ -6,8 +6,8 @@ import ./months { Month }
 test "follow-ups are given hours before new starts" {
   patches = [patch(1), patch(2, "T"), patch(3, "TE")]
   expect proposed(board_of(patches[..2], season: 2021, hours: 24))
-    == ["Patch 1 start 16", "Patch 2 follow_up 8"]
-  expect proposed(board_of(patches[..2], season: 2021, hours: 23)) == ["Patch 2 follow_up 8"]
+    == ["Patch 1 start 16", "Patch 2 retreatment 8"]
+  expect proposed(board_of(patches[..2], season: 2021, hours: 23)) == ["Patch 2 retreatment 8"]
   expect proposed(board_of(patches, season: 2022, hours: 16)) == ["Patch 3 inspection 1"]
 }
 
@@ -50,9 +50,9 @@ test "the start that protects finished work goes first" {
 test "hours that have been logged aren't proposed again" {
   var board = board_of([patch(1), patch(2)], hours: 32)
   board.log_visit(id_of(board, 1), Visit { ..visit(2020, :treated), hours: 17 })
-  expect proposed(board).is_empty() and plan_season(board).spare() == 15
+  expect proposed(board).is_empty() and plan_season(board).unplanned() == 15
   board.hours = 10
-  expect proposed(board).is_empty() and plan_season(board).spare() == -7
+  expect proposed(board).is_empty() and plan_season(board).unplanned() == -7
 }
 
 test "a species is always worked from the top down" (sketches: List<Sketch>, hours: u8) {
@@ -82,8 +82,8 @@ test "each due job is listed once, and waits only on a patch that the plan doesn
     expect listed.count(it => it == at) == if status.due is none { 0 } else { 1 }
   }
 
-  for left in plan.waiting {
-    if left.hold is :upstream(above) {
+  for held in plan.waiting {
+    if held.hold is :upstream(above) {
       expect not plan.jobs.any(job => job.at == above and job.part is none)
     }
   }

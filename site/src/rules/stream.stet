@@ -30,17 +30,18 @@ pub fn Stream.of(patches: [Patch]) -> Stream? {
   if is_in_flow_order(ordered) { Stream { patches: ordered } } else { none }
 }
 
-// Repeatedly takes the first patch that nothing left flows into, so an order that's already right
-// is kept.
+// Repeatedly takes the first patch that no unplaced one flows into, so an order that's already
+// right is kept.
 fn upstream_first(patches: [Patch]) -> List<Patch>? {
   claim if result is some(ordered) { is_permutation(ordered, patches) }
 
-  var left: List<Patch> = patches, ordered = List<Patch>()
-  while not left.is_empty() {
-    invariant is_permutation(ordered + left, patches)
+  var unplaced: List<Patch> = patches, ordered = List<Patch>()
+  while not unplaced.is_empty() {
+    invariant is_permutation(ordered + unplaced, patches)
 
-    head = try left.find_where(patch => not left.any(other => other.downstream.has(patch.id)))
-    ordered.push(left.remove(head))
+    head =
+      try unplaced.find_where(patch => not unplaced.any(other => other.downstream.has(patch.id)))
+    ordered.push(unplaced.remove(head))
   }
 
   ordered

@@ -8,13 +8,16 @@ import ./species { Species }
 
 // The cases are in the order that they're given hours. Inspections come first, since they're quick
 // and a missed one loses a whole run.
-pub table Work | label: Str   | is_treatment: Bool {
-  inspection   | "Inspection" | false
-  follow_up    | "Re-treat"   | true
-  spot_check   | "Spot check" | false
-  carry_on     | "Carry on"   | true
-  start        | "New start"  | true
+pub table Work | label: Str   | is_treatment: Bool | is_follow_up: Bool {
+  inspection   | "Inspection" | false              | true
+  retreatment  | "Re-treat"   | true               | true
+  spot_check   | "Spot check" | false              | true
+  carry_on     | "Carry on"   | true               | true
+  start        | "New start"  | true               | false
 }
+
+// The plan and its claims both go by that column, so a slip in it has to be caught here.
+claim every work: Work { work.is_follow_up == (work != :start) }
 
 // Other patches are given by their positions in the stream, which are their positions in a survey.
 pub data Status {
@@ -96,12 +99,12 @@ pub spec fn Status.has_true_work(self, now: Year) -> Bool {
   has_seed = @seed_until >= now
   if history.was_seen_to(now) { return @due is none }
   if @patch.is_source(now) {
-    if any visit in history.visits { visit.finding == :treated } { return @due == :follow_up }
+    if any visit in history.visits { visit.finding == :treated } { return @due == :retreatment }
     was_started = any visit in history.visits { visit.finding is :part(_) }
     return if was_started { @due == :carry_on } else { @due == :start }
   }
 
-  if history.is_presumed_to_have_plants(now) and has_seed { return @due == :follow_up }
+  if history.is_presumed_to_have_plants(now) and has_seed { return @due == :retreatment }
   if not history.may_be_cleared(now, @species.empty_seasons) { return @due == :inspection }
   if has_seed { @due == :spot_check } else { @due is none }
 }
@@ -157,12 +160,12 @@ fn work_due(patch: Patch, now: Year, has_full_run: Bool, has_seed: Bool) -> Work
   history = patch.history
   if history.season(now) is :treated(_) | :empty { return none }
   if patch.is_seeding(now) {
-    if history.was_treated_before(now + 1) { return :follow_up }
+    if history.was_treated_before(now + 1) { return :retreatment }
     return if history.has_had_a_part() { :carry_on } else { :start }
   }
 
   if history.last_known(now).had_plants() {
-    return if has_seed { :follow_up } else { :inspection }
+    return if has_seed { :retreatment } else { :inspection }
   }
 
   if not has_full_run { return :inspection }

@@ -32,10 +32,10 @@ test "an overdue patch may resupply just its own species, down the entered links
 
 test "what's due follows from the history" {
   expect next_season("S").due == :start
-  expect next_season("T").due == :follow_up
-  expect next_season("TES").due == :follow_up
+  expect next_season("T").due == :retreatment
+  expect next_season("TES").due == :retreatment
   expect ["P", "P-", "PES"].all(letters => next_season(letters).due == :carry_on)
-  expect ["TP", "PT", "PTS"].all(letters => next_season(letters).due == :follow_up)
+  expect ["TP", "PT", "PTS"].all(letters => next_season(letters).due == :retreatment)
   expect next_season("PE").due == :inspection
   expect next_season("TT").due == :inspection
   expect next_season("TE").due == :inspection
@@ -45,7 +45,7 @@ test "what's due follows from the history" {
 
 test "nothing more is due once this season's visit is made, unless it left plants" {
   statuses = survey(board_of([patch(1, "TT"), patch(2, "TE"), patch(3, "TS")], season: 2021))
-  expect statuses.map(it => it.due) == [none, none, some(:follow_up)]
+  expect statuses.map(it => it.due) == [none, none, some(:retreatment)]
 }
 
 test "treatments get shorter with each season of control, and longer when one is missed" {
@@ -79,13 +79,16 @@ test "for the column, seed, clearing and warnings, a part counts as plants left 
     }
   }
 
-  var left = board_of(patches, season: board.season)
+  var as_standing = board_of(patches, season: board.season)
   for at, it in patches {
-    if it.history.signed_off is not none { left.mark_cleared(left.stream.patches[at].id) }
-    left.set_aside(left.stream.patches[at].id, it.set_aside_in is not none)
+    if it.history.signed_off is not none {
+      as_standing.mark_cleared(as_standing.stream.patches[at].id)
+    }
+
+    as_standing.set_aside(as_standing.stream.patches[at].id, it.set_aside_in is not none)
   }
 
-  [with_parts, without] = [board, left].map(
+  [with_parts, without] = [board, as_standing].map(
     it => survey(it).map(
       status => (
         (status.stage, status.run, status.has_full_run),

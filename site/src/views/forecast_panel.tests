@@ -123,7 +123,7 @@ test "the bars are drawn to scale" {
     bar => tab.bounding_box(css(bar)).height
   )
   expect heights.map(height => (18.0 * height / heights[0]).round()) == [18.0, 46.0, 24.0]
-  widths = ["follow_ups", "new_starts", "spare"].map(
+  widths = ["follow_ups", "new_starts", "unplanned"].map(
     share => tab.bounding_box(css(".bar [data-share={share}]")).width
   )
   expect widths.map(width => (18.0 * width / widths[0]).round()) == [18.0, 46.0, 16.0]

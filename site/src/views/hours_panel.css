@@ -15,4 +15,4 @@ dd { margin: 0; font-size: 1.25rem; font-weight: 600 }
 [data-share="logged"] { --share: var(--muted-foreground) }
 [data-share="follow_ups"] { --share: var(--follow-up) }
 [data-share="new_starts"] { --share: var(--new-start-fill) }
-[data-share="spare"] { --share: var(--border) }
+[data-share="unplanned"] { --share: var(--border) }

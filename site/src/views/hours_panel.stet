@@ -8,7 +8,7 @@ table Share  | label: Str {
   logged     | "Already worked"
   follow_ups | "Follow-ups"
   new_starts | "New starts"
-  spare      | "Unplanned"
+  unplanned  | "Unplanned"
 }
 
 fn Share.hours(self, plan: Plan) -> Int {
@@ -16,7 +16,7 @@ fn Share.hours(self, plan: Plan) -> Int {
     :logged => plan.logged
     :follow_ups => plan.follow_up_hours()
     :new_starts => plan.new_start_hours()
-    :spare => max(0, plan.spare())
+    :unplanned => max(0, plan.unplanned())
   }
 }
 
@@ -62,9 +62,9 @@ pub view HoursPanel() {
         </div>
       }
     </dl>
-    if @plan.spare() < 0 {
+    if @plan.unplanned() < 0 {
       <p class="alert warning" role="status">
-        "The visits that are logged took {words.hours(-@plan.spare())} more than the season has, so nothing more is proposed."
+        "The visits that are logged took {words.hours(-@plan.unplanned())} more than the season has, so nothing more is proposed."
       </p>
     }
   </section>

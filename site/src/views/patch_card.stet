@@ -66,7 +66,7 @@ view PlanNote(id: Int) {
       <span>"{job.work.label} · {words.hours(job.hours)}"</span>
       if job.part is some(part) { <span class="muted">" for {words.area(part.area)}"</span> }
     </span>
-  } else if state.plan.waiting.any(left => left.job.at == @at) {
+  } else if state.plan.waiting.any(held => held.job.at == @at) {
     <span class="planned muted">"Waiting"</span>
   } else if state.plan.set_aside.any(job => job.at == @at) {
     <span class="planned muted">"Set aside"</span>

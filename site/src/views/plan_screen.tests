@@ -47,8 +47,8 @@ test "the work order and the waiting list show the whole plan" (drawn: List<Sket
   board = sketched_board(drawn, hours)
   (tab, plan, patches) = (open_board(board), plan_season(board), board.stream.patches)
   tab.click("Season plan")
-  left_out = plan.waiting.map(it => it.job) + plan.set_aside
-  for (list, jobs) in [(".proposed", plan.jobs), (".waiting", left_out)] {
+  unfunded = plan.waiting.map(it => it.job) + plan.set_aside
+  for (list, jobs) in [(".proposed", plan.jobs), (".waiting", unfunded)] {
     expect tab.texts(css("{list} h3")) == jobs.map(job => patches[job.at].name)
     expect tab.texts(css("{list} .work")) == jobs.map(job => "{job.work.label} · {job.hours} h")
     expect tab.texts(css("{list} li:has(.promised) h3"))
@@ -64,17 +64,17 @@ test "the work order and the waiting list show the whole plan" (drawn: List<Sket
     .sum(it => it.hours)
   follow_ups = plan.jobs.filter(job => job.work != :start).sum(job => job.hours)
   starts = plan.jobs.filter(job => job.work == :start).sum(job => job.hours)
-  spare = max(0, board.hours - worked - follow_ups - starts)
-  expect shares(tab) == [worked, follow_ups, starts, spare].map(it => "{it} h")
+  unplanned = max(0, board.hours - worked - follow_ups - starts)
+  expect shares(tab) == [worked, follow_ups, starts, unplanned].map(it => "{it} h")
 
   due = survey(board).filter_map(it => it.due.map(work => it.hours_for(work, board.season)))
   expect tab.texts(css(".enough"))
     == ["{(worked + due.sum()).with_commas()} h would cover everything that's due."]
 
   notes = tab.texts(css(".waiting .note"))
-  for place, left in plan.waiting {
-    expect match left.hold {
-      :too_long => notes[place] == "It doesn't fit in the {spare} h left."
+  for place, held in plan.waiting {
+    expect match held.hold {
+      :too_long => notes[place] == "It doesn't fit in the {unplanned} h left."
       :follow_ups_first => notes[place].starts_with(
         if plan.jobs.any(job => job.work == :start and not job.is_promised) {
           "Except to keep a promise, nothing new is started"

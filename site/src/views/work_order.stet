@@ -40,8 +40,8 @@ pub view WaitingList() {
     <section class="panel">
       <header><h2>"Waiting"</h2><p>"These are due, but aren't in the plan."</p></header>
       <ul class="jobs waiting" tabindex="-1">
-        for left in state.plan.waiting key state.statuses[left.job.at].patch.id {
-          <JobRow job={left.job} place={none} note={reason(left.hold)}/>
+        for held in state.plan.waiting key state.statuses[held.job.at].patch.id {
+          <JobRow job={held.job} place={none} note={reason(held.hold)}/>
         }
         for job in state.plan.set_aside key state.statuses[job.at].patch.id {
           <JobRow job={job} place={none} note="You set this aside for {state.season}."/>
@@ -192,8 +192,8 @@ fn purpose(job: Job) -> Text {
   match job.work {
     :inspection => "If it's empty, that makes {status.run + 1} of {status.species.empty_seasons}."
     :spot_check => "It's had its run, but seed may come up until {status.seed_until}."
-    :start | :carry_on | :follow_up if not below.is_empty() => "Protects {words.names(below)}."
-    :follow_up => "Seedlings may come up until {status.seed_until}."
+    :start | :carry_on | :retreatment if not below.is_empty() => "Protects {words.names(below)}."
+    :retreatment => "Seedlings may come up until {status.seed_until}."
     :carry_on => "It sets seed until it's finished."
     :start => "Nothing upstream is left untreated."
   }
@@ -209,6 +209,6 @@ fn reason(hold: Hold) -> Text {
     :follow_ups_first if state.plan.new_start_hours() > 0 =>
       "Unless it's promised, nothing new is started while a follow-up is short of hours."
     :follow_ups_first => "Nothing new is started while a follow-up is short of hours."
-    :too_long => "It doesn't fit in the {words.hours(max(0, state.plan.spare()))} left."
+    :too_long => "It doesn't fit in the {words.hours(max(0, state.plan.unplanned()))} left."
   }
 }

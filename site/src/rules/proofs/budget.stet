@@ -2,22 +2,22 @@ part of budget
 
 spec fn Line.is_ready(self, job: Job) -> Bool {
   (every above in job.after { finishes(@funded, above) })
-    and (job.work != :start
+    and (job.work.is_follow_up
       or job.is_promised
       or is_owed(@funded, job)
       or not @has_a_follow_up_short())
 }
 
 // What each turn relies on, and leaves true.
-spec fn Line.is_sound(self, spare: Int) -> Bool {
-  @funded.sum(job => job.hours) <= max(0, spare)
+spec fn Line.is_sound(self, budget: Int) -> Bool {
+  @funded.sum(job => job.hours) <= max(0, budget)
     and (every job in @funded { @is_ready(job) })
-    and (every job in @left { job.part is none })
-    and is_upstream_first(@left)
+    and (every job in @unfunded { job.part is none })
+    and is_upstream_first(@unfunded)
 }
 
 spec fn Line.times_listed(self, at: Size) -> Int {
-  @funded.count(job => job.at == at) + @left.count(job => job.at == at)
+  @funded.count(job => job.at == at) + @unfunded.count(job => job.at == at)
 }
 
 // Nothing has changed, but that some jobs have been funded, whole or in part.
@@ -26,10 +26,10 @@ spec fn Line.follows(self, before: Line) -> Bool {
     and (every job in before.funded { @funded.has(job) })
     and (every job in @funded {
       before.funded.has(job)
-        or before.left.has(job)
-        or any whole in before.left { job.is_part_of(whole) }
+        or before.unfunded.has(job)
+        or any whole in before.unfunded { job.is_part_of(whole) }
     })
-    and (every job in @left { before.left.has(job) })
+    and (every job in @unfunded { before.unfunded.has(job) })
     and every at: Size { @times_listed(at) == before.times_listed(at) }
 }
 
@@ -40,40 +40,40 @@ spec fn Line.has_parts_of(self, before: Line) -> Bool {
 }
 
 // Each job of that turn that's left has a reason to wait.
-spec fn Line.is_done_with(self, turn: Turn, spare: Int) -> Bool {
-  every job in @left {
+spec fn Line.is_done_with(self, turn: Turn, budget: Int) -> Bool {
+  every job in @unfunded {
     job.turn() != turn
-      or job.hours + @funded.sum(it => it.hours) > spare
+      or job.hours + @funded.sum(it => it.hours) > budget
       or (job.yields_to_follow_ups() and @has_a_follow_up_short())
       or any above in job.after { not finishes(@funded, above) }
   }
 }
 
-spec fn Line.funds_only_promises(self, jobs: [Job], spare: Int) -> Bool {
-  is_permutation(@funded + @left, jobs)
-    and is_upstream_first(@left)
-    and @funded.sum(job => job.hours) <= max(0, spare)
+spec fn Line.funds_only_promises(self, jobs: [Job], budget: Int) -> Bool {
+  is_permutation(@funded + @unfunded, jobs)
+    and is_upstream_first(@unfunded)
+    and @funded.sum(job => job.hours) <= max(0, budget)
     and every job in @funded {
       is_owed(@funded, job) and every above in job.after { finishes(@funded, above) }
     }
 }
 
-proof fn keeps_one_more(jobs: [Job], promise: Job, line: Line, next: Line, spare: Int) {
+proof fn keeps_one_more(jobs: [Job], promise: Job, line: Line, next: Line, budget: Int) {
   require lists_all_upstream(jobs) and every job in jobs { job.part is none }
-  require jobs.has(promise) and promise.is_promised and line.funds_only_promises(jobs, spare)
-  require next.funded == line.funded + line.left.filter(job => promise.needs(job))
-  require next.left == line.left.filter(job => not promise.needs(job))
-  require next.funded.sum(job => job.hours) <= spare
+  require jobs.has(promise) and promise.is_promised and line.funds_only_promises(jobs, budget)
+  require next.funded == line.funded + line.unfunded.filter(job => promise.needs(job))
+  require next.unfunded == line.unfunded.filter(job => not promise.needs(job))
+  require next.funded.sum(job => job.hours) <= budget
   require every above in promise.after { finishes(next.funded, above) }
-  claim next.funds_only_promises(jobs, spare) and finishes(next.funded, promise.at)
+  claim next.funds_only_promises(jobs, budget) and finishes(next.funded, promise.at)
   claim every job in jobs {
-    if is_kept_if_it_can_be(job, jobs, line.funded, spare) {
-      is_kept_if_it_can_be(job, jobs, next.funded, spare)
+    if is_kept_if_it_can_be(job, jobs, line.funded, budget) {
+      is_kept_if_it_can_be(job, jobs, next.funded, budget)
     }
   }
 
   prove next.funded.has(promise)
-  prove every job in line.left { jobs.has(job) }
+  prove every job in line.unfunded { jobs.has(job) }
   prove every job in next.funded {
     line.funded.has(job) or (jobs.has(job) and promise.needs(job))
   }
@@ -90,21 +90,21 @@ proof fn keeps_one_more(jobs: [Job], promise: Job, line: Line, next: Line, spare
   }
 }
 
-proof fn cannot_be_kept(jobs: [Job], promise: Job, line: Line, spare: Int) {
-  spec together = line.funded + line.left.filter(job => promise.needs(job))
+proof fn cannot_be_kept(jobs: [Job], promise: Job, line: Line, budget: Int) {
+  spec together = line.funded + line.unfunded.filter(job => promise.needs(job))
 
-  require line.funds_only_promises(jobs, spare)
-  require together.sum(job => job.hours) > spare
+  require line.funds_only_promises(jobs, budget)
+  require together.sum(job => job.hours) > budget
     or any above in promise.after { not finishes(together, above) }
 
-  claim is_kept_if_it_can_be(promise, jobs, line.funded, spare)
+  claim is_kept_if_it_can_be(promise, jobs, line.funded, budget)
 
   prove hours_to_keep(promise, jobs, line.funded)
-    == hours_to_keep(promise, line.funded + line.left, line.funded)
+    == hours_to_keep(promise, line.funded + line.unfunded, line.funded)
   prove hours_to_keep(promise, line.funded, line.funded) == line.funded.sum(job => job.hours)
-  prove hours_to_keep(promise, line.left, line.funded)
-    >= line.left.filter(job => promise.needs(job)).sum(job => job.hours)
-  prove every job in jobs { line.funded.has(job) or line.left.has(job) }
+  prove hours_to_keep(promise, line.unfunded, line.funded)
+    >= line.unfunded.filter(job => promise.needs(job)).sum(job => job.hours)
+  prove every job in jobs { line.funded.has(job) or line.unfunded.has(job) }
   prove every job in jobs {
     if promise.needs(job) { together.has(job) }
   }
@@ -115,16 +115,16 @@ proof fn more_is_owed(promise: Job, jobs: [Job], before: [Job], after: [Job]) {
   claim hours_to_keep(promise, jobs, before) <= hours_to_keep(promise, jobs, after)
 }
 
-pub proof fn more_work_keeps_promises(jobs: [Job], before: [Job], after: [Job], spare: Int) {
-  require puts_promises_first(jobs, before, spare) and every job in before { after.has(job) }
-  claim puts_promises_first(jobs, after, spare)
+pub proof fn more_work_keeps_promises(jobs: [Job], before: [Job], after: [Job], budget: Int) {
+  require puts_promises_first(jobs, before, budget) and every job in before { after.has(job) }
+  claim puts_promises_first(jobs, after, budget)
 
   prove every job in jobs {
     hours_to_keep(job, jobs, before) <= hours_to_keep(job, jobs, after)
   }
 }
 
-pub proof fn promises_ignore_order(jobs: [Job], reordered: [Job], funded: [Job], spare: Int) {
-  require puts_promises_first(jobs, funded, spare) and is_permutation(jobs, reordered)
-  claim puts_promises_first(reordered, funded, spare)
+pub proof fn promises_ignore_order(jobs: [Job], reordered: [Job], funded: [Job], budget: Int) {
+  require puts_promises_first(jobs, funded, budget) and is_permutation(jobs, reordered)
+  claim puts_promises_first(reordered, funded, budget)
 }

@@ -18,7 +18,7 @@ proof fn nothing_is_lost(
     ranked.has(job) or any whole in ranked { job.is_part_of(whole) }
   }
 
-  require every left in division.waiting { ranked.has(left.job) }
+  require every held in division.waiting { ranked.has(held.job) }
   require every at: Size {
     division.times_listed(at) == ranked.count(job => job.at == at)
   }
@@ -84,16 +84,16 @@ proof fn waiting_is_enough(board: Board, statuses: [Status], funded: [Job], jobs
 
 proof fn reasons_carry_over(board: Board, statuses: [Status], division: Division, plan: Plan) {
   require is_survey_of(statuses, board)
-  require every left in plan.waiting { is_job_of(statuses, board.season, left.job) }
+  require every held in plan.waiting { is_job_of(statuses, board.season, held.job) }
   require is_permutation(plan.jobs, division.funded) and plan.waiting == division.waiting
   require division.has_true_reasons(plan.available - plan.logged)
-  claim every left in plan.waiting { plan.has_true_reason(board, left) }
+  claim every held in plan.waiting { plan.has_true_reason(board, held) }
 }
 
 // Only a patch upstream could hold a job up, and then that one would be waiting too.
 proof fn enough_hours_fund_everything(board: Board, statuses: [Status], plan: Plan) {
   require is_survey_of(statuses, board) and plan.lists_what_is_due(statuses, board.season)
-  require every left in plan.waiting { plan.has_true_reason(board, left) }
+  require every held in plan.waiting { plan.has_true_reason(board, held) }
   require has_true_part(
     statuses,
     board.season,
@@ -105,12 +105,12 @@ proof fn enough_hours_fund_everything(board: Board, statuses: [Status], plan: Pl
     plan.waiting.is_empty() and every job in plan.jobs { job.part is none }
   }
 
-  if plan.has_hours_for_everything() and plan.waiting.min_by(left => left.job.at) is some(top) {
+  if plan.has_hours_for_everything() and plan.waiting.min_by(held => held.job.at) is some(top) {
     if top.hold is :upstream(above) {
       prove above < top.job.at and statuses[above].due is not none
 
       // So `top` isn't the highest job that waits after all.
-      prove plan.waiting.any(left => left.job.at == above)
+      prove plan.waiting.any(held => held.job.at == above)
     }
   }
 }
