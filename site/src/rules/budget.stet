@@ -1,58 +1,14 @@
 // Divides a season's hours among the jobs that are due.
-import ./effort { Estimate }
 import ./history { Year }
-import ./patch { Area }
+import ./job { Hold, Job, Waiting, finishes, total_hours }
 import ./parts {
   can_have_a_part, could_have_a_part, has_a_true_part_at_most, has_true_part, largest_part,
 }
-import ./survey { Status, Work }
+import ./survey { Status }
 
 part proofs/budget
 
-// `at` is the patch's position in the stream. A new start has to wait until each of the patches in
-// `after` is getting its whole job. If a job has a `part`, its hours are for just that.
-pub data Job {
-  key at: Size,
-  work: Work,
-  hours: Estimate,
-  after: List<Size>,
-  is_aside: Bool,
-  is_promised: Bool,
-  part: Part? = none,
-}
-
-pub data Part { area: Area, hours_to_finish: Estimate }
-
-pub fn Job.hours_to_finish(self) -> Estimate { @part?.hours_to_finish else @hours }
-
-// Whether, in its own turn, it has to wait while a follow-up is short of hours.
-pub fn Job.yields_to_follow_ups(self) -> Bool { @work == :start and not @is_promised }
-
-// Whether the other job is this one, or one upstream that this one waits for.
-fn Job.needs(self, other: Job) -> Bool { other.at == @at or @after.has(other.at) }
-
-pub spec fn Job.is_part_of(self, whole: Job) -> Bool {
-  @part is not none and whole == Job { ..self, hours: @hours_to_finish(), part: none }
-}
-
-// Why a job got no hours.
-pub type Hold = upstream(Size) | follow_ups_first | too_long
-
-pub data Waiting { job: Job, hold: Hold }
 pub data Division { funded: List<Job> = [], waiting: List<Waiting> = [] }
-
-pub fn total_hours(jobs: [Job]) -> Int { jobs.sum(job => job.hours) }
-
-// Whether the patch gets the whole of the job that's due there.
-pub fn finishes(jobs: [Job], at: Size) -> Bool {
-  claim result == any job in jobs { job.at == at and job.part is none }
-
-  jobs.any(job => job.at == at and job.part is none)
-}
-
-pub spec fn treats(jobs: [Job], at: Size) -> Bool {
-  jobs.any(job => job.at == at and job.work.is_treatment and job.part is none)
-}
 
 // The jobs that have hours so far, and the rest in their usual order.
 data Line { funded: List<Job> = [], unfunded: List<Job> }
@@ -105,8 +61,8 @@ fn promises_kept(jobs: [Job], budget: Int) -> Line {
 
 type Turn = follow_ups | starts
 
-fn Job.turn(self) -> Turn {
-  if @work == :start { :starts } else { :follow_ups }
+fn turn_of(job: Job) -> Turn {
+  if job.work.is_follow_up { :follow_ups } else { :starts }
 }
 
 // Gives hours to each whole job of that turn that fits, and that nothing holds up.
@@ -130,7 +86,7 @@ fn Line.fund(edit self, turn: Turn, budget: Int) {
 
     // A reason to wait stays true, since no start waits for one that's still to come.
     invariant every it in passed_over {
-      it.turn() != turn
+      turn_of(it) != turn
         or it.hours + @funded.sum(other => other.hours) > budget
         or (it.yields_to_follow_ups() and @has_a_follow_up_short())
         or any above in it.after {
@@ -140,9 +96,9 @@ fn Line.fund(edit self, turn: Turn, budget: Int) {
         }
     }
 
-    invariant every it in @unfunded[..done] { it.turn() == turn or passed_over.has(it) }
+    invariant every it in @unfunded[..done] { turn_of(it) == turn or passed_over.has(it) }
 
-    if job.turn() == turn and @fits(job, budget) and @hold_on(job) is none {
+    if turn_of(job) == turn and @fits(job, budget) and @hold_on(job) is none {
       @funded.push(job)
     } else {
       passed_over.push(job)

@@ -2,9 +2,9 @@
 // seed may last, and assumes that from next season on every visit is made in full, before any seed
 // falls.
 import ./board { Board }
-import ./budget { Job }
 import ./effort
 import ./history { Finding, Visit }
+import ./job { Job }
 import ./months { Month, can_be_beaten }
 import ./plan { Plan }
 

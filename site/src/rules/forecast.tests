@@ -1,7 +1,7 @@
 import ./board { Details }
-import ./budget
 import ./helpers { Sketch, board_of, details_of, patch, sketched_board }
 import ./history { earliest_year, latest_year, most_hours }
+import ./job { total_hours }
 import ./months { Growing, has_seeded_by, span }
 import ./plan { plan_season }
 import ./species { Species }
@@ -111,7 +111,7 @@ test "the forecast comes true if each season's plan is followed" (
     expect (board.season, outlook.commitments.sum(it => it.hours_in(later)))
       == (load.year, load.total())
     for at in 0..board.stream.patches.size {
-      spent = budget.total_hours(jobs.filter(job => job.at == at))
+      spent = total_hours(jobs.filter(job => job.at == at))
       foreseen = outlook.for_patch(at)?.hours_in(later) else 0
       if endless.has(at) { expect spent >= foreseen } else { expect spent == foreseen }
     }
@@ -141,7 +141,7 @@ test "a forecast comes true unless it warns, even if hours are short and some ar
     board.close_season(100_000)
     jobs = plan_season(board).jobs.filter(job => job.work != :start)
     for at in 0..board.stream.patches.size {
-      spent = budget.total_hours(jobs.filter(job => job.at == at))
+      spent = total_hours(jobs.filter(job => job.at == at))
       ahead = outlook.commitments.first_where(it => it.at == at)
       foreseen = ahead?.hours_in(later) else 0
       is_warned = ahead is some(it) and (it.is_open_ended or it.is_never_in_time)

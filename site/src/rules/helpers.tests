@@ -1,6 +1,6 @@
 import ./board { Board, Details }
-import ./budget { Hold }
 import ./history { Finding, History, Visit, Year }
+import ./job { Hold }
 import ./months { Month, Seeding, span }
 import ./patch { Patch }
 import ./plan { plan_season }

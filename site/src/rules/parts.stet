@@ -1,6 +1,6 @@
 // The part of a treatment that the hours allow, when they don't cover all of it.
-import ./budget { Job, Part, Waiting }
 import ./history { Year }
+import ./job { Job, Part, Waiting }
 import ./patch { Area }
 import ./survey { Status }
 

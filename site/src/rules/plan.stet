@@ -1,11 +1,11 @@
 // The open season's plan: which jobs get the hours, and the order to do them in.
 import ./board { Board }
 import ./budget {
-  Division, Job, Waiting, divide, total_hours, treats, finishes, is_a_follow_up_short, is_owed,
-  is_upstream_first, lists_all_upstream, more_work_keeps_promises, promises_ignore_order,
-  puts_promises_first,
+  Division, divide, is_a_follow_up_short, is_owed, is_upstream_first, lists_all_upstream,
+  more_work_keeps_promises, promises_ignore_order, puts_promises_first,
 }
 import ./history { Year }
+import ./job { Job, Waiting, finishes, total_hours, treats }
 import ./months { onset }
 import ./parts { has_true_part }
 import ./stream { flows_on }

@@ -1,6 +1,6 @@
 // The hours that later seasons will need, and what each new start adds to them.
-import ../rules/budget { Job }
 import ../rules/forecast { Commitment, Load }
+import ../rules/job { Job }
 import ../state
 import ../words
 

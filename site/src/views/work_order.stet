@@ -1,8 +1,8 @@
 // The jobs that are proposed, in the order to do them, and those that have to wait.
 import ../dialogs
 import ../moves
-import ../rules/budget { Hold, Job }
 import ../rules/history { Finding }
+import ../rules/job { Hold, Job }
 import ../rules/months { Growing, Month, Seeding, describe, has_seeded_by, onset }
 import ../rules/patch { Patch }
 import ../rules/survey { Status, kin_below }
@@ -204,11 +204,17 @@ fn reason(hold: Hold) -> Text {
     :upstream(above) if state.statuses.get(above)?.due == :inspection =>
       "{state.name_at(above)} may have grown back, so that has to be inspected first."
     :upstream(above) => "{state.name_at(above)} would reseed it, so that has to be treated first."
-    :follow_ups_first if state.plan.jobs.any(job => job.yields_to_follow_ups()) =>
+    :follow_ups_first if is_a_start_brought_forward() =>
       "Except to keep a promise, nothing new is started while a follow-up is short of hours."
     :follow_ups_first if state.plan.new_start_hours() > 0 =>
       "Unless it's promised, nothing new is started while a follow-up is short of hours."
     :follow_ups_first => "Nothing new is started while a follow-up is short of hours."
     :too_long => "It doesn't fit in the {words.hours(max(0, state.plan.unplanned()))} left."
   }
+}
+
+// While a follow-up is short of hours, a start that nobody promised is only proposed because a
+// promised one below waits for it.
+fn is_a_start_brought_forward() -> Bool {
+  state.plan.jobs.any(job => job.work == :start and not job.is_promised)
 }

@@ -42,7 +42,7 @@ spec fn Line.has_parts_of(self, before: Line) -> Bool {
 // Each job of that turn that's left has a reason to wait.
 spec fn Line.is_done_with(self, turn: Turn, budget: Int) -> Bool {
   every job in @unfunded {
-    job.turn() != turn
+    turn_of(job) != turn
       or job.hours + @funded.sum(it => it.hours) > budget
       or (job.yields_to_follow_ups() and @has_a_follow_up_short())
       or any above in job.after { not finishes(@funded, above) }
