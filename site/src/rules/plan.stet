@@ -58,9 +58,7 @@ pub fn plan_season(board: Board) -> Plan {
   claim result.lists_what_is_due(surveyed, now)
 
   // Only a promise starts something new while earlier work is left to slide back.
-  claim if is_a_follow_up_short(result.jobs, result.waiting) {
-    starts_only_for_promises(result.jobs)
-  }
+  claim if result.leaves_a_follow_up_short() { starts_only_for_promises(result.jobs) }
 
   // The harm would be to break a promise for the sake of work that nobody is owed.
   claim puts_promises_first(in_line, result.jobs, board.hours - logged)
@@ -94,7 +92,7 @@ pub fn plan_season(board: Board) -> Plan {
     available: board.hours,
     logged: used,
     jobs,
-    waiting: division.waiting,
+    waiting: division.waiting(),
     set_aside: due.filter(job => job.is_aside),
   }
 
@@ -133,7 +131,7 @@ pub spec fn Plan.has_true_reason(self, board: Board, held: Waiting) -> Bool {
   match held.hold {
     :too_long => held.job.hours > @available - @logged - @jobs.sum(job => job.hours)
     :follow_ups_first =>
-      held.job.work == :start and not held.job.is_promised and is_a_follow_up_short(@jobs, @waiting)
+      held.job.work == :start and not held.job.is_promised and @leaves_a_follow_up_short()
     :upstream(above) => held.job.work == :start
       and board.stream.can_reseed(above, held.job.at)
       and board.stream.patches[above].seeds_unless_visited(board.season)
@@ -145,6 +143,10 @@ pub spec fn Plan.has_hours_for_everything(self) -> Bool {
   @set_aside.is_empty()
     and @logged + @jobs.sum(job => job.hours_to_finish()) + @waiting.sum(held => held.job.hours)
       <= @available
+}
+
+spec fn Plan.leaves_a_follow_up_short(self) -> Bool {
+  is_a_follow_up_short(@jobs, @waiting.map(held => held.job))
 }
 
 pub spec fn starts_only_for_promises(jobs: [Job]) -> Bool {

@@ -1,27 +1,15 @@
 part of budget
 
-spec fn Line.is_ready(self, job: Job) -> Bool {
-  (every above in job.after { finishes(@funded, above) })
-    and (job.work.is_follow_up
-      or job.is_promised
-      or is_owed(@funded, job)
-      or not @has_a_follow_up_short())
-}
-
 // What each turn relies on, and leaves true.
-spec fn Line.is_sound(self, budget: Int) -> Bool {
+spec fn Division.is_sound(self, budget: Int) -> Bool {
   @funded.sum(job => job.hours) <= max(0, budget)
     and (every job in @funded { @is_ready(job) })
     and (every job in @unfunded { job.part is none })
     and is_upstream_first(@unfunded)
 }
 
-spec fn Line.times_listed(self, at: Size) -> Int {
-  @funded.count(job => job.at == at) + @unfunded.count(job => job.at == at)
-}
-
 // Nothing has changed, but that some jobs have been funded, whole or in part.
-spec fn Line.follows(self, before: Line) -> Bool {
+spec fn Division.follows(self, before: Division) -> Bool {
   before.funded.sum(job => job.hours) <= @funded.sum(job => job.hours)
     and (every job in before.funded { @funded.has(job) })
     and (every job in @funded {
@@ -33,23 +21,23 @@ spec fn Line.follows(self, before: Line) -> Bool {
     and every at: Size { @times_listed(at) == before.times_listed(at) }
 }
 
-spec fn Line.has_parts_of(self, before: Line) -> Bool {
+spec fn Division.has_parts_of(self, before: Division) -> Bool {
   @funded.count(job => job.part is not none) == before.funded.count(job => job.part is not none)
     and before.funded.sum(job => job.hours_to_finish()) <= @funded.sum(job => job.hours_to_finish())
     and every job in @funded { job.part is none or before.funded.has(job) }
 }
 
-// Each job of that turn that's left has a reason to wait.
-spec fn Line.is_done_with(self, turn: Turn, budget: Int) -> Bool {
+// Each of the group's jobs that's unfunded has a reason to wait.
+spec fn Division.is_done_with(self, group: Group, budget: Int) -> Bool {
   every job in @unfunded {
-    turn_of(job) != turn
+    not group.has(job)
       or job.hours + @funded.sum(it => it.hours) > budget
       or (job.yields_to_follow_ups() and @has_a_follow_up_short())
       or any above in job.after { not finishes(@funded, above) }
   }
 }
 
-spec fn Line.funds_only_promises(self, jobs: [Job], budget: Int) -> Bool {
+spec fn Division.funds_only_promises(self, jobs: [Job], budget: Int) -> Bool {
   is_permutation(@funded + @unfunded, jobs)
     and is_upstream_first(@unfunded)
     and @funded.sum(job => job.hours) <= max(0, budget)
@@ -58,53 +46,60 @@ spec fn Line.funds_only_promises(self, jobs: [Job], budget: Int) -> Bool {
     }
 }
 
-proof fn keeps_one_more(jobs: [Job], promise: Job, line: Line, next: Line, budget: Int) {
+proof fn keeps_one_more(
+  jobs: [Job],
+  promise: Job,
+  division: Division,
+  next: Division,
+  budget: Int,
+) {
   require lists_all_upstream(jobs) and every job in jobs { job.part is none }
-  require jobs.has(promise) and promise.is_promised and line.funds_only_promises(jobs, budget)
-  require next.funded == line.funded + line.unfunded.filter(job => promise.needs(job))
-  require next.unfunded == line.unfunded.filter(job => not promise.needs(job))
+  require jobs.has(promise) and promise.is_promised and division.funds_only_promises(jobs, budget)
+  require next.funded == division.funded + division.unfunded.filter(job => promise.needs(job))
+  require next.unfunded == division.unfunded.filter(job => not promise.needs(job))
   require next.funded.sum(job => job.hours) <= budget
   require every above in promise.after { finishes(next.funded, above) }
   claim next.funds_only_promises(jobs, budget) and finishes(next.funded, promise.at)
   claim every job in jobs {
-    if is_kept_if_it_can_be(job, jobs, line.funded, budget) {
+    if is_kept_if_it_can_be(job, jobs, division.funded, budget) {
       is_kept_if_it_can_be(job, jobs, next.funded, budget)
     }
   }
 
   prove next.funded.has(promise)
-  prove every job in line.unfunded { jobs.has(job) }
+  prove every job in division.unfunded { jobs.has(job) }
   prove every job in next.funded {
-    line.funded.has(job) or (jobs.has(job) and promise.needs(job))
+    division.funded.has(job) or (jobs.has(job) and promise.needs(job))
   }
 
-  prove every job in line.funded { next.funded.has(job) }
+  prove every job in division.funded { next.funded.has(job) }
   prove every job in next.funded {
     every above in job.after { finishes(next.funded, above) }
   }
 
   prove every job in jobs {
-    hours_to_keep(job, jobs, line.funded) <= hours_to_keep(job, jobs, next.funded)
+    hours_to_keep(job, jobs, division.funded) <= hours_to_keep(job, jobs, next.funded)
   } by {
-    more_is_owed(job, jobs, line.funded, next.funded)
+    more_is_owed(job, jobs, division.funded, next.funded)
   }
 }
 
-proof fn cannot_be_kept(jobs: [Job], promise: Job, line: Line, budget: Int) {
-  spec together = line.funded + line.unfunded.filter(job => promise.needs(job))
+proof fn cannot_be_kept(jobs: [Job], promise: Job, division: Division, budget: Int) {
+  spec together = division.funded + division.unfunded.filter(job => promise.needs(job))
 
-  require line.funds_only_promises(jobs, budget)
+  require division.funds_only_promises(jobs, budget)
   require together.sum(job => job.hours) > budget
     or any above in promise.after { not finishes(together, above) }
 
-  claim is_kept_if_it_can_be(promise, jobs, line.funded, budget)
+  claim is_kept_if_it_can_be(promise, jobs, division.funded, budget)
 
-  prove hours_to_keep(promise, jobs, line.funded)
-    == hours_to_keep(promise, line.funded + line.unfunded, line.funded)
-  prove hours_to_keep(promise, line.funded, line.funded) == line.funded.sum(job => job.hours)
-  prove hours_to_keep(promise, line.unfunded, line.funded)
-    >= line.unfunded.filter(job => promise.needs(job)).sum(job => job.hours)
-  prove every job in jobs { line.funded.has(job) or line.unfunded.has(job) }
+  prove hours_to_keep(promise, jobs, division.funded)
+    == hours_to_keep(promise, division.funded + division.unfunded, division.funded)
+  prove hours_to_keep(promise, division.funded, division.funded)
+    == division.funded.sum(job => job.hours)
+  prove hours_to_keep(promise, division.unfunded, division.funded)
+    >= division.unfunded.filter(job => promise.needs(job)).sum(job => job.hours)
+  prove every job in jobs { division.funded.has(job) or division.unfunded.has(job) }
   prove every job in jobs {
     if promise.needs(job) { together.has(job) }
   }

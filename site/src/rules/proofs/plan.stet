@@ -18,12 +18,12 @@ proof fn nothing_is_lost(
     ranked.has(job) or any whole in ranked { job.is_part_of(whole) }
   }
 
-  require every held in division.waiting { ranked.has(held.job) }
+  require every job in division.unfunded { ranked.has(job) }
   require every at: Size {
     division.times_listed(at) == ranked.count(job => job.at == at)
   }
 
-  require is_permutation(plan.jobs, division.funded) and plan.waiting == division.waiting
+  require is_permutation(plan.jobs, division.funded) and plan.waiting == division.waiting()
   require plan.set_aside == due.filter(job => job.is_aside)
   claim plan.lists_what_is_due(statuses, now)
 
@@ -38,7 +38,7 @@ proof fn nothing_is_lost(
 proof fn listed_as_often(at: Size, due: [Job], ranked: [Job], division: Division, plan: Plan) {
   require is_permutation(ranked, due.filter(job => not job.is_aside))
   require division.times_listed(at) == ranked.count(job => job.at == at)
-  require is_permutation(plan.jobs, division.funded) and plan.waiting == division.waiting
+  require is_permutation(plan.jobs, division.funded) and plan.waiting == division.waiting()
   require plan.set_aside == due.filter(job => job.is_aside)
   claim plan.times_listed(at) == due.count(job => job.at == at)
 
@@ -48,17 +48,17 @@ proof fn listed_as_often(at: Size, due: [Job], ranked: [Job], division: Division
 }
 
 proof fn part_carries_over(statuses: [Status], now: Year, division: Division, plan: Plan) {
-  require is_permutation(plan.jobs, division.funded) and plan.waiting == division.waiting
+  require is_permutation(plan.jobs, division.funded) and plan.waiting == division.waiting()
   require division.starts_are_ready()
   require has_true_part(
     statuses,
     now,
     division.funded,
-    division.waiting,
+    division.waiting(),
     plan.available - plan.logged,
   )
   claim has_true_part(statuses, now, plan.jobs, plan.waiting, plan.available - plan.logged)
-  claim if is_a_follow_up_short(plan.jobs, plan.waiting) { starts_only_for_promises(plan.jobs) }
+  claim if plan.leaves_a_follow_up_short() { starts_only_for_promises(plan.jobs) }
 }
 
 proof fn parts_hold_up_starts(board: Board, jobs: [Job]) {
@@ -85,7 +85,7 @@ proof fn waiting_is_enough(board: Board, statuses: [Status], funded: [Job], jobs
 proof fn reasons_carry_over(board: Board, statuses: [Status], division: Division, plan: Plan) {
   require is_survey_of(statuses, board)
   require every held in plan.waiting { is_job_of(statuses, board.season, held.job) }
-  require is_permutation(plan.jobs, division.funded) and plan.waiting == division.waiting
+  require is_permutation(plan.jobs, division.funded) and plan.waiting == division.waiting()
   require division.has_true_reasons(plan.available - plan.logged)
   claim every held in plan.waiting { plan.has_true_reason(board, held) }
 }
