@@ -46,15 +46,17 @@ fn add_site(edit board: Board, site: Site) {
 
   for seasons, letter in site.past.bytes {
     if letter == '-' { continue }
+    year = found_in + seasons
     finding: Finding = if letter == 'E' { :empty } else { :treated }
     month: Month = if letter == 'L' { :october } else { :may }
     hours = if finding == :empty {
       effort.inspection_hours(site.area)
     } else {
-      effort.treatment_hours(site.area, species.rate, seasons)
+      patch = board.patch(id) else panic("it was just saved")
+      effort.ground_left(patch, year).hours(species.rate)
     }
 
-    board.log_visit(id, Visit { id: 0, year: found_in + seasons, month, finding, hours })
+    board.log_visit(id, Visit { id: 0, year, month, finding, hours })
   }
 
   if site is :heron | :school { board.mark_cleared(id) }

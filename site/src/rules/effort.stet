@@ -15,11 +15,6 @@ pub type Ground { strips: List<Strip> }
 
 pub fn inspection_hours(area: Int) -> Estimate { area.ceil_div(area_inspected_in_an_hour) }
 
-// For a patch that has only ever been treated whole.
-pub fn treatment_hours(area: Area, rate: Rate, seasons_of_control: Int) -> Estimate {
-  Ground { strips: [Strip { area, control: seasons_of_control }] }.hours(rate)
-}
-
 pub fn Ground.area(self) -> Int { @strips.sum(strip => strip.area) }
 
 // Each season of control halves a square meter's cost, but all the ground still has to be walked.
@@ -82,4 +77,3 @@ pub fn ground_left(patch: Patch, year: Int) -> Ground {
 }
 
 expect [1, 500, 501].map(area => inspection_hours(area)) == [1, 1, 2]
-expect [0, 1, 2, 3, 9].map(seasons => treatment_hours(620, 4, seasons)) == [25, 13, 7, 4, 2]

@@ -72,6 +72,11 @@ test "ground is gained and lost by the square meter, over many seasons of parts"
   }
 }
 
+test "each season of control halves a treatment, down to the hours for inspecting it" {
+  untouched = Ground { strips: [Strip { area: 620, control: 0 }] }
+  expect [0, 1, 2, 3, 9].map(seasons => untouched.gaining(seasons).hours(4)) == [25, 13, 7, 4, 2]
+}
+
 test "a job is rounded up once, however small the fraction that's over" {
   halves = Ground { strips: [Strip { area: 25, control: 1 }, Strip { area: 12, control: 0 }] }
   expect halves.hours(4) == 1

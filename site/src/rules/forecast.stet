@@ -84,7 +84,7 @@ fn outruns_treatment(board: Board, at: Size) -> Bool {
 
 fn is_under_way(board: Board, at: Size) -> Bool {
   history = board.stream.patches[at].history
-  history.was_treated_before(board.season + 1)
+  history.has_had_a_full_treatment()
     or history.has_had_a_part()
     or history.last_known(board.season) == :empty
 }

@@ -245,8 +245,8 @@ pub fn History.sign_off(edit self, now: Year, needed: RunLength) -> Bool {
   true
 }
 
-pub fn History.was_treated_before(self, year: Int) -> Bool {
-  @visits.any(visit => visit.year < year and visit.finding == :treated)
+pub fn History.has_had_a_full_treatment(self) -> Bool {
+  @visits.any(visit => visit.finding == :treated)
 }
 
 pub fn History.has_had_a_part(self) -> Bool { @visits.any(visit => visit.finding is :part(_)) }

@@ -48,11 +48,9 @@ pub fn plan_season(board: Board) -> Plan {
   claim result.jobs.sum(job => job.hours) <= max(0, board.hours - logged)
   claim result.available == board.hours and result.logged == logged
 
-  // The harm would be to start on a patch that's about to be reseeded from above.
+  // The harm would be to start on a patch that's about to be reseeded from above. A part up there
+  // doesn't help, whether it's proposed or logged (see `a_part_never_finishes`).
   claim every job in result.jobs { is_safe_from_above(board, result.jobs, job) }
-
-  // The harm would be to let a part pass for a whole treatment, whether it's logged or proposed.
-  claim every job in result.jobs { waits_for_parts_above(board, result.jobs, job) }
 
   // Each visit that's due is listed once: as proposed, as waiting or as set aside.
   claim result.lists_what_is_due(surveyed, now)
@@ -99,10 +97,10 @@ pub fn plan_season(board: Board) -> Plan {
   // Sorting the jobs loses none of them, so what's true of the division is true of the plan.
   proof nothing_is_lost(statuses, now, due, ranked, divided, plan)
   proof part_carries_over(statuses, now, divided, plan)
+  proof follow_ups_stay_first(divided, plan)
   proof more_work_keeps_promises(ranked, divided.funded, plan.jobs, board.hours - used)
   proof promises_ignore_order(ranked, in_line, plan.jobs, board.hours - used)
   proof waiting_is_enough(board, statuses, divided.funded, plan.jobs)
-  proof parts_hold_up_starts(board, plan.jobs)
   proof reasons_carry_over(board, statuses, divided, plan)
   proof enough_hours_fund_everything(board, statuses, plan)
   plan
@@ -183,14 +181,6 @@ pub spec fn is_safe_from_above(board: Board, jobs: [Job], job: Job) -> Bool {
     if board.stream.can_reseed(from, job.at) {
       (not patch.is_left_to_seed(board.season) or treats(jobs, from))
         and (not patch.seeds_unless_visited(board.season) or finishes(jobs, from))
-    }
-  }
-}
-
-pub spec fn waits_for_parts_above(board: Board, jobs: [Job], job: Job) -> Bool {
-  job.work.is_follow_up or every from, patch in board.stream.patches {
-    if board.stream.can_reseed(from, job.at) {
-      (not patch.history.has_unfinished_part(board.season) or treats(jobs, from))
     }
   }
 }

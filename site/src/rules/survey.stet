@@ -160,7 +160,7 @@ fn work_due(patch: Patch, now: Year, has_full_run: Bool, has_seed: Bool) -> Work
   history = patch.history
   if history.season(now) is :treated(_) | :empty { return none }
   if patch.is_seeding(now) {
-    if history.was_treated_before(now + 1) { return :retreatment }
+    if history.has_had_a_full_treatment() { return :retreatment }
     return if history.has_had_a_part() { :carry_on } else { :start }
   }
 

@@ -49,7 +49,6 @@ proof fn listed_as_often(at: Size, due: [Job], ranked: [Job], division: Division
 
 proof fn part_carries_over(statuses: [Status], now: Year, division: Division, plan: Plan) {
   require is_permutation(plan.jobs, division.funded) and plan.waiting == division.waiting()
-  require division.starts_are_ready()
   require has_true_part(
     statuses,
     now,
@@ -58,12 +57,12 @@ proof fn part_carries_over(statuses: [Status], now: Year, division: Division, pl
     plan.available - plan.logged,
   )
   claim has_true_part(statuses, now, plan.jobs, plan.waiting, plan.available - plan.logged)
-  claim if plan.leaves_a_follow_up_short() { starts_only_for_promises(plan.jobs) }
 }
 
-proof fn parts_hold_up_starts(board: Board, jobs: [Job]) {
-  require every job in jobs { is_safe_from_above(board, jobs, job) }
-  claim every job in jobs { waits_for_parts_above(board, jobs, job) }
+proof fn follow_ups_stay_first(division: Division, plan: Plan) {
+  require is_permutation(plan.jobs, division.funded) and plan.waiting == division.waiting()
+  require division.starts_are_ready()
+  claim if plan.leaves_a_follow_up_short() { starts_only_for_promises(plan.jobs) }
 }
 
 proof fn waiting_is_enough(board: Board, statuses: [Status], funded: [Job], jobs: [Job]) {
