@@ -61,30 +61,11 @@ pub fn Board.save_patch(edit self, existing: Int?, details: Details) -> Int {
   }
 
   id = existing else @next_id
-  var patches = copy @stream.patches
-  if patches.any(other => other.id != id and is_same_name(other.name, details.name)) {
-    fail Refusal.name_taken
-  }
-
-  if not @species.any(kind => kind.id == details.species) { fail Refusal.gone }
-  if details.found_in > @season { fail Refusal.found_in_the_future }
-  if existing is none { patches.push(new_patch(id, details)) }
-  at = patches.find_where(patch => patch.id == id) else fail Refusal.gone
-  patches[at] = revised(patches[at], details)
-  prove every other, patch in patches {
-    other == at or (patch.id != id and before.patches.has(patch))
-  }
-
-  prove is_as_saved(before, id, details, patches[at])
-    and patches[at].downstream == details.downstream
-  prove has_same_hours(patches, before.patches)
-  spec unlinked = patches
-  set_inflows(edit patches, id, details.upstream)
-  stream = Stream.of(patches) else fail Refusal.makes_a_loop
-  proof relinking_keeps_hours(id, details.upstream, unlinked, patches, stream)
-  proof saved_as_entered(before, id, details, at, unlinked, patches, stream)
+  @check_details(id, details)
+  was = if existing is none { new_patch(id, details) } else { @stream.patches[@position_of(id)] }
+  @stream =
+    with_patch(@stream, revised(was, details), details.upstream) else fail Refusal.makes_a_loop
   if existing is none { @next_id += 1 }
-  @stream = stream
   id
 }
 
@@ -139,6 +120,16 @@ pub fn Board.remove_patch(edit self, id: Int) {
   set_inflows(edit patches, id, [])
   @stream = Stream.of(patches) else panic("removing a patch can't make a loop")
   @removed_patch_visits += removed.history.visits
+}
+
+// Refuses details that don't agree with the rest of the board.
+fn Board.check_details(self, id: Int, details: Details) {
+  if @stream.patches.any(other => other.id != id and is_same_name(other.name, details.name)) {
+    fail Refusal.name_taken
+  }
+
+  if not @species.any(kind => kind.id == details.species) { fail Refusal.gone }
+  if details.found_in > @season { fail Refusal.found_in_the_future }
 }
 
 fn new_patch(id: Int, details: Details) -> Patch {
