@@ -5,7 +5,7 @@ import json
 import uploads
 import widgets/dialog
 import ../dialogs
-import ../moves
+import ../replacing
 import ../rules/board { read_backup }
 import ../state
 import ../words
@@ -24,8 +24,8 @@ pub view BackupDialog() {
     }
 
     detail = "The backup has {words.patches(opened.stream.patches.size)}, as of the {opened.season} season."
-    if await moves.may_replace_board(detail) {
-      moves.replace_board("Opened {opened.name}.", opened)
+    if await replacing.may_replace_board(detail) {
+      replacing.replace_board("Opened {opened.name}.", opened)
     }
   }
 

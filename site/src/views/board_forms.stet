@@ -1,7 +1,8 @@
 // The forms that start a board, and rename one.
 import unicode
+import ../changes
 import ../dialogs
-import ../moves
+import ../replacing
 import ../rules/board { Board }
 import ../rules/history { Hours, Year }
 import ../rules/species { Name, longest_name }
@@ -25,7 +26,7 @@ pub view NewBoardForm() {
       return
     }
 
-    moves.replace_board("Started {title}.", Board(title, year, available))
+    replacing.replace_board("Started {title}.", Board(title, year, available))
   }
 
   <FormDialog title="Start a new board" accept="Start board" problem={@problem} on.accept={start()}>
@@ -59,7 +60,10 @@ pub view RenameForm() {
     }
 
     // Whoever renames the example has made it their own.
-    moves.apply("Renamed the board.", board => (board.name, board.is_example) = (copy title, false))
+    changes.apply(
+      "Renamed the board.",
+      board => (board.name, board.is_example) = (copy title, false),
+    )
     dialogs.close()
   }
 

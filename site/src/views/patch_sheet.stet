@@ -3,6 +3,7 @@ import icons { Icon }
 import widgets/dialog
 import ../dialogs
 import ../moves
+import ../removals
 import ../rules/history { Stage, Visit }
 import ../rules/months { describe }
 import ../rules/patch { Patch }
@@ -61,7 +62,9 @@ pub view PatchSheet(status: Status) {
         "Log visit"
       </button>
       <button on.click={dialogs.open(:edit_patch(@patch.id))}>"Edit patch"</button>
-      <button class="ghost danger" on.click={moves.remove_patch(@patch.id)}>"Remove patch"</button>
+      <button class="ghost danger" on.click={removals.remove_patch(@patch.id)}>
+        "Remove patch"
+      </button>
     </footer>
   </dialog.Sheet>
 }
@@ -124,7 +127,7 @@ view LoggedVisit(patch: Int, visit: Visit) {
     <button
       class="ghost icon small"
       aria-label="Remove the visit in {visit.month.label} {visit.year}"
-      on.click={moves.remove_visit(patch, visit.id)}
+      on.click={removals.remove_visit(patch, visit.id)}
     >
       <Icon name={icons.trash_2}/>
     </button>

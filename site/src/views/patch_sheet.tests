@@ -1,5 +1,5 @@
 import test_tabs { BrowserTab, css, open_tab, wait }
-import ../helpers { column, last_toast, log_visit }
+import ../helpers { column, last_toast }
 
 with test_tabs
 
@@ -38,15 +38,6 @@ test "editing a patch keeps its visits, links and months" {
   expect tab.texts(css(".patch-sheet header, .patch-sheet section")) == before
   expect tab.texts(css(".notes")) == ["Park at the gate."]
     and column(tab, "cleared").has("Heron flats")
-}
-
-test "an old toast's button doesn't undo a later change" {
-  tab = open_tab("/")
-  tab.click("Open Old mill race")
-  for button in ["Remove patch", "Remove it"] { tab.click(button) }
-  log_visit(tab, "Beaver pond")
-  tab.click("Undo that")
-  expect column(tab, "treated") == ["Beaver pond", "Fern hollow"]
 }
 
 test "a form closes if another tab removes its patch" {

@@ -3,7 +3,7 @@ import fields
 import icons { Icon }
 import extra/data_table
 import ../dialogs
-import ../moves
+import ../removals
 import ../rules/effort { area_inspected_in_an_hour }
 import ../rules/months { describe }
 import ../rules/species { Species }
@@ -86,7 +86,7 @@ view RowButtons(id: Int, name: Str) {
       class="ghost icon small"
       aria-label="Remove {name}"
       data-tip="Remove"
-      on.click={moves.remove_species(id)}
+      on.click={removals.remove_species(id)}
     >
       <Icon name={icons.trash_2}/>
     </button>

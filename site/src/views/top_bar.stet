@@ -1,8 +1,9 @@
 // The board's name, and the buttons that work on all of it.
 import icons { Icon }
 import widgets/menus
+import ../changes
 import ../dialogs
-import ../moves
+import ../replacing
 import ../state
 
 pub view TopBar() {
@@ -55,12 +56,16 @@ view BoardMenu() {
     view label() { <Icon name={icons.ellipsis_vertical}/> }
     <menus.MenuItem on.click={dialogs.open(:backups)}>"Back up or open a file"</menus.MenuItem>
     <menus.MenuItem on.click={dialogs.open(:rename)}>"Rename the board"</menus.MenuItem>
-    <menus.MenuItem on.click={moves.reopen_season()}>
+    <menus.MenuItem on.click={reopen_season()}>
       "Reopen the {state.season - 1} season"
     </menus.MenuItem>
     <menus.MenuItem on.click={dialogs.open(:new_board)}>"Start a new board"</menus.MenuItem>
-    <menus.MenuItem on.click={moves.load_example()}>"Load the example"</menus.MenuItem>
+    <menus.MenuItem on.click={replacing.load_example()}>"Load the example"</menus.MenuItem>
   </menus.Menu>
+}
+
+fn reopen_season() {
+  changes.apply("The {state.season - 1} season is open again.", board => board.reopen_season())
 }
 
 pub view Banners() {

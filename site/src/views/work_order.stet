@@ -1,6 +1,6 @@
 // The jobs that are proposed, in the order to do them, and those that have to wait.
 import ../dialogs
-import ../moves
+import ../marks
 import ../rules/history { Finding }
 import ../rules/job { Hold, Job }
 import ../rules/months { Growing, Month, Seeding, describe, has_seeded_by, onset }
@@ -115,7 +115,7 @@ view JobRow(job: Job, place: Int?, note: Str) {
             "Promise {@patch.name}"
           }
         }
-        on.click={moves.promise(@patch.id, not job.is_promised)}
+        on.click={marks.promise(@patch.id, not job.is_promised)}
       >
         if job.is_promised { "Take back" } else { "Promise" }
       </button>
@@ -123,7 +123,7 @@ view JobRow(job: Job, place: Int?, note: Str) {
         <button
           class="small"
           aria-label="Bring back {@patch.name}"
-          on.click={moves.set_aside(@patch.id, false)}
+          on.click={marks.set_aside(@patch.id, false)}
         >
           "Bring back"
         </button>
@@ -131,7 +131,7 @@ view JobRow(job: Job, place: Int?, note: Str) {
         <button
           class="small ghost"
           aria-label="Set aside {@patch.name}"
-          on.click={moves.set_aside(@patch.id, true)}
+          on.click={marks.set_aside(@patch.id, true)}
         >
           "Set aside"
         </button>
@@ -148,7 +148,7 @@ view PartsMark(patch: Patch) {
       <button
         class="small"
         aria-label="Work in stages at {patch.name}"
-        on.click={moves.allow_parts(patch.id)}
+        on.click={marks.allow_parts(patch.id)}
       >
         "Work in stages"
       </button>

@@ -1,6 +1,6 @@
-import test_tabs { BrowserTab }
+import test_tabs { BrowserTab, open_tab }
 import ./example { example_board }
-import ./helpers { last_toast, open_board, saved_board }
+import ./helpers { column, last_toast, log_visit, open_board, saved_board }
 
 with test_tabs
 
@@ -44,4 +44,13 @@ test "a toast's button takes back its own change or nothing" {
   } else {
     expect saved_board(tab) == latest
   }
+}
+
+test "an old toast's button doesn't undo a later change" {
+  tab = open_tab("/")
+  tab.click("Open Old mill race")
+  for button in ["Remove patch", "Remove it"] { tab.click(button) }
+  log_visit(tab, "Beaver pond")
+  tab.click("Undo that")
+  expect column(tab, "treated") == ["Beaver pond", "Fern hollow"]
 }
