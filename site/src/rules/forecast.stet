@@ -40,8 +40,7 @@ pub fn forecast(board: Board, plan: Plan, month: Month) -> Forecast {
     if not ahead.hours.is_empty() { commitments.push(ahead) }
   }
 
-  unfunded = plan.waiting.map(held => held.job) + plan.set_aside
-  if_started = unfunded.filter(job => job.work == :start).map(job => {
+  if_started = plan.unfunded().filter(job => job.work == :start).map(job => {
     var started = copy planned
     carry_out(edit started, job, month)
     commitment(started, job.at, true)

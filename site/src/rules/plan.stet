@@ -25,9 +25,12 @@ pub fn Plan.new_start_hours(self) -> Int { total_hours(@jobs.filter(job => job.w
 
 pub fn Plan.follow_up_hours(self) -> Int { total_hours(@jobs) - @new_start_hours() }
 
+// The jobs that got no hours: those that wait, and then those that are set aside.
+pub fn Plan.unfunded(self) -> List<Job> { @waiting.map(held => held.job) + @set_aside }
+
 // What the season needs for the work that's been done, and to finish all that's still due.
 pub fn Plan.needed(self) -> Int {
-  @logged + (@jobs + @waiting.map(it => it.job) + @set_aside).sum(job => job.hours_to_finish())
+  @logged + (@jobs + @unfunded()).sum(job => job.hours_to_finish())
 }
 
 // The hours that no job is given. This is negative only if more hours have been logged than the

@@ -90,8 +90,7 @@ fn fraction(hours: Int, whole: Int) -> F64 { F64(hours) / F64(whole) }
 
 pub view CommitmentsPanel() {
   live proposed = state.plan.jobs.filter(job => job.work == :start)
-  live unfunded =
-    (state.plan.waiting.map(it => it.job) + state.plan.set_aside).filter(job => job.work == :start)
+  live unfunded = state.plan.unfunded().filter(job => job.work == :start)
 
   if not @proposed.is_empty() or not @unfunded.is_empty() {
     <section class="panel">

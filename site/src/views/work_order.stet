@@ -29,7 +29,7 @@ pub view WorkOrder() {
     }
     <ol class="jobs proposed" tabindex="-1">
       for place, job in state.plan.jobs key state.statuses[job.at].patch.id {
-        <JobRow job={job} place={place + 1} note={purpose(job)}/>
+        <ProposedRow job={job} place={place + 1}/>
       }
     </ol>
   </section>
@@ -41,103 +41,136 @@ pub view WaitingList() {
       <header><h2>"Waiting"</h2><p>"These are due, but aren't in the plan."</p></header>
       <ul class="jobs waiting" tabindex="-1">
         for held in state.plan.waiting key state.statuses[held.job.at].patch.id {
-          <JobRow job={held.job} place={none} note={reason(held.hold)}/>
+          <WaitingRow job={held.job} hold={held.hold}/>
         }
         for job in state.plan.set_aside key state.statuses[job.at].patch.id {
-          <JobRow job={job} place={none} note="You set this aside for {state.season}."/>
+          <SetAsideRow job={job}/>
         }
       </ul>
     </section>
   }
 }
 
-view JobRow(job: Job, place: Int?, note: Str) {
+view ProposedRow(job: Job, place: Int) {
   live status = state.statuses[job.at]
   live patch = @status.patch
-  live extent = if job.part is some(part) {
-    words.part_of(part.area, @patch.area)
-  } else {
-    words.area(@patch.area)
-  }
-
   live finding: Finding = if job.part is some(part) {
     :part(part.area)
   } else {
     @status.likely_finding()
   }
 
-  live covered = @patch.area_covered(state.season)
-
   <li data-hue={state.hue_of(@patch.species)} data-work={job.work.name}>
-    if place is some(number) { <span class="place">"{number}"</span> }
-    <div class="what">
-      <h3>
-        <button
-          class="plain name"
-          aria-label="Open {@patch.name}"
-          on.click={dialogs.open_sheet(@patch.id)}
-        >
-          {@patch.name}
-        </button>
-      </h3>
-      <span class="work">"{job.work.label} · {words.hours(job.hours)}"</span>
-      if job.is_promised { <span class="badge primary promised">"Promised"</span> }
-      <p class="muted">
-        <span class="species-dot"></span>"{@status.species.name} · {@extent}"
-      </p>
-      if @covered > 0 {
-        <p class="done">"Start after the {words.area(@covered)} done so far."</p>
-      }
-      <p class="note" class.partial={job.part is not none}>{note}</p>
-      if not job.work.is_treatment {
-        <p class="look">{when_to_look(@status.species.growing)}</p>
-      } else if place is none {
-        <PartsMark patch={@patch}/>
-      }
-    </div>
+    <span class="place">"{place}"</span>
+    <Summary job={job} status={@status}>
+      <p class="note" class.partial={job.part is not none}>{purpose(job)}</p>
+    </Summary>
     <Calendar seeding={@patch.seeding}/>
     <div class="buttons">
-      if place is not none {
-        <button
-          class="small"
-          aria-label="Log a visit to {@patch.name}"
-          on.click={dialogs.open(:visit(@patch.id, @finding))}
-        >
-          "Log visit"
-        </button>
-      }
       <button
         class="small"
-        aria-label={
-          if job.is_promised {
-            "Take back the promise for {@patch.name}"
-          } else {
-            "Promise {@patch.name}"
-          }
-        }
-        on.click={marks.promise(@patch.id, not job.is_promised)}
+        aria-label="Log a visit to {@patch.name}"
+        on.click={dialogs.open(:visit(@patch.id, @finding))}
       >
-        if job.is_promised { "Take back" } else { "Promise" }
+        "Log visit"
       </button>
-      if job.is_aside {
-        <button
-          class="small"
-          aria-label="Bring back {@patch.name}"
-          on.click={marks.set_aside(@patch.id, false)}
-        >
-          "Bring back"
-        </button>
-      } else {
-        <button
-          class="small ghost"
-          aria-label="Set aside {@patch.name}"
-          on.click={marks.set_aside(@patch.id, true)}
-        >
-          "Set aside"
-        </button>
-      }
+      <PromiseButton patch={@patch} is_promised={job.is_promised}/>
+      <SetAsideButton patch={@patch}/>
     </div>
   </li>
+}
+
+view WaitingRow(job: Job, hold: Hold) {
+  <UnfundedRow job={job} why={reason(hold)}>
+    <SetAsideButton patch={state.statuses[job.at].patch}/>
+  </UnfundedRow>
+}
+
+view SetAsideRow(job: Job) {
+  live patch = state.statuses[job.at].patch
+
+  <UnfundedRow job={job} why="You set this aside for {state.season}.">
+    <button
+      class="small"
+      aria-label="Bring back {@patch.name}"
+      on.click={marks.set_aside(@patch.id, false)}
+    >
+      "Bring back"
+    </button>
+  </UnfundedRow>
+}
+
+// A job that got no hours. `children` is its last button.
+view UnfundedRow(job: Job, why: Str, children: view()) {
+  live status = state.statuses[job.at]
+  live patch = @status.patch
+
+  <li data-hue={state.hue_of(@patch.species)} data-work={job.work.name}>
+    <Summary job={job} status={@status}>
+      <p class="note">{why}</p>
+      if job.work.is_treatment { <PartsMark patch={@patch}/> }
+    </Summary>
+    <Calendar seeding={@patch.seeding}/>
+    <div class="buttons">
+      <PromiseButton patch={@patch} is_promised={job.is_promised}/>
+      children()
+    </div>
+  </li>
+}
+
+// What the job is, and where. `children` says why it's in its list.
+view Summary(job: Job, status: Status, children: view()) {
+  live patch = status.patch
+  live covered = @patch.area_covered(state.season)
+  live extent = if job.part is some(part) {
+    words.part_of(part.area, @patch.area)
+  } else {
+    words.area(@patch.area)
+  }
+
+  <div class="what">
+    <h3>
+      <button
+        class="plain name"
+        aria-label="Open {@patch.name}"
+        on.click={dialogs.open_sheet(@patch.id)}
+      >
+        {@patch.name}
+      </button>
+    </h3>
+    <span class="work">"{job.work.label} · {words.hours(job.hours)}"</span>
+    if job.is_promised { <span class="badge primary promised">"Promised"</span> }
+    <p class="muted">
+      <span class="species-dot"></span>"{status.species.name} · {@extent}"
+    </p>
+    if @covered > 0 {
+      <p class="done">"Start after the {words.area(@covered)} done so far."</p>
+    }
+    children()
+    if not job.work.is_treatment { <p class="look">{when_to_look(status.species.growing)}</p> }
+  </div>
+}
+
+view PromiseButton(patch: Patch, is_promised: Bool) {
+  <button
+    class="small"
+    aria-label={
+      if is_promised { "Take back the promise for {patch.name}" } else { "Promise {patch.name}" }
+    }
+    on.click={marks.promise(patch.id, not is_promised)}
+  >
+    if is_promised { "Take back" } else { "Promise" }
+  </button>
+}
+
+view SetAsideButton(patch: Patch) {
+  <button
+    class="small ghost"
+    aria-label="Set aside {patch.name}"
+    on.click={marks.set_aside(patch.id, true)}
+  >
+    "Set aside"
+  </button>
 }
 
 view PartsMark(patch: Patch) {

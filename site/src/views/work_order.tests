@@ -102,3 +102,15 @@ test "for any seeding months, the crew is sent just while some of the year's see
     }
   }
 }
+
+test "proposed, waiting and set-aside rows each have their own note and buttons" {
+  tab = open_plan()
+  tab.click("Set aside Trailhead ditch")
+  [proposed, held, aside] = ["Beaver pond", "Quarry Road culvert", "Trailhead ditch"].map(
+    name => tab.texts(css("li:has([aria-label='Open {name}']) :is(.place, .note, button.small)"))
+  ) else panic("there are three")
+  expect proposed
+    == ["3", "Protects Footbridge bend and Heron flats.", "Log visit", "Promise", "Set aside"]
+  expect held == ["It doesn't fit in the 37 h left.", "Work in stages", "Promise", "Set aside"]
+  expect aside == ["You set this aside for 2027.", "Work in stages", "Promise", "Bring back"]
+}
