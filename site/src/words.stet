@@ -1,7 +1,7 @@
 // Sentences that more than one view shows.
 import ./rules/board { Refusal }
 import ./rules/forecast { Commitment }
-import ./rules/history { Finding, Season }
+import ./rules/history { FindingKind, Season }
 import ./rules/months { describe }
 import ./rules/survey { Status }
 
@@ -26,13 +26,6 @@ pub fn names(all: [Text], most: Int = 2) -> Text {
   if all.size == 1 { return last }
   if all.size > most { return "{all[0]} and {all.size - 1} others" }
   "{all[..all.size - 1].join(", ")} and {last}"
-}
-
-pub table finding(found: Finding) -> Str {
-  :treated  => "Treated the plants"
-  :part(_)  => "Treated part of it"
-  :empty    => "Inspected, and found none"
-  :standing => "Saw plants, and left them"
 }
 
 pub fn season_result(season: Season, is_open: Bool) -> Text {
@@ -86,7 +79,7 @@ pub fn explain(refusal: Refusal) -> Text {
     :outside_growing_months(growing) =>
       "An empty inspection can only be logged in this species' growing months, {describe(growing)}."
     :part_too_large =>
-      "That would cover the whole patch. If it's finished, choose \"{finding(:treated)}\"."
+      "That would cover the whole patch. If it's finished, choose \"{FindingKind.treated.label}\"."
     :run_too_short => "It hasn't had its run of empty seasons."
     :species_in_use => "Some patches are of this species. Change or remove those first."
     :last_species => "A board needs at least one species."

@@ -26,6 +26,38 @@ pub table Stage | label: Str {
 // A part leaves the rest of the plants standing. Only `treated` finishes a patch.
 pub type Finding = treated | part(Area) | empty | standing
 
+// A finding without its area, as the visit form offers it.
+pub table FindingKind | label: Str {
+  treated             | "Treated the plants"
+  part                | "Treated part of it"
+  empty               | "Inspected, and found none"
+  standing            | "Saw plants, and left them"
+}
+
+pub fn Finding.kind(self) -> FindingKind {
+  match self {
+    :treated => :treated
+    :part(_) => :part
+    :empty => :empty
+    :standing => :standing
+  }
+}
+
+// Only a part uses the area, and it's none without one.
+pub fn FindingKind.with_area(self, area: Area?) -> Finding? {
+  claim (result is none) == (self == :part and area is none)
+  claim if result is some(finding) {
+    finding.kind() == self and (self != :part or finding.area_of_part() == area)
+  }
+
+  match self {
+    :treated => :treated
+    :part => :part(try area)
+    :empty => :empty
+    :standing => :standing
+  }
+}
+
 pub fn Finding.area_of_part(self) -> Int {
   if self is :part(area) { area } else { 0 }
 }

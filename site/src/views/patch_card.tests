@@ -4,7 +4,6 @@ import ../rules/board { Board, Details }
 import ../rules/helpers as sketches { details_of, patch, visit }
 import ../rules/history { Finding }
 import ../rules/months { Month, Seeding, span }
-import ../words
 
 with test_tabs
 
@@ -99,7 +98,7 @@ test "any visit ends the warning" {
   wait_until(:july)
   expect shown(tab) == warned
   finding = each<Finding>(:treated, :part(10), :empty, :standing)
-  for step in ["Log a visit to Upper", words.finding(finding)] { tab.click(step) }
+  for step in ["Log a visit to Upper", finding.kind().label] { tab.click(step) }
   if finding is :part(area) { tab.type("Area treated in m²", "{area}") }
   tab.click("Save visit")
   expect tab.count(css(".overdue, dialog")) == 0 and not tab.has_text(css(".stream h2"), "overdue")

@@ -122,7 +122,7 @@ view LoggedVisit(patch: Int, visit: Visit) {
 
   <p>
     <span>
-      "{visit.month.short}: {words.finding(visit.finding)}{@extent} · {words.hours(visit.hours)}"
+      "{visit.month.short}: {visit.finding.kind().label}{@extent} · {words.hours(visit.hours)}"
     </span>
     <button
       class="ghost icon small"

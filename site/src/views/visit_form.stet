@@ -3,7 +3,7 @@ import widgets/toasts
 import ../dialogs
 import ../rules/board { Board }
 import ../rules/effort
-import ../rules/history { Finding, Hours, Visit, Year }
+import ../rules/history { Finding, FindingKind, Hours, Visit, Year }
 import ../rules/months { Month, has_seeded_by, onset }
 import ../rules/patch { Area, Patch }
 import ../rules/survey { Status, survey }
@@ -11,14 +11,11 @@ import ../state
 import ../words
 import ./form_dialog { FormDialog }
 
-// A part's area has a field of its own, so the one here only stands in for it.
-const choices: List<Finding> = [:treated, :part(1), :empty, :standing]
-
 const area_wanted =
   "Give the area in whole m², at least 1. If it's finished, choose \"Treated the plants\"."
 
 pub view VisitForm(status: Status, expected: Finding) {
-  var choice: Finding = if expected is :part(_) { :part(1) } else { expected }
+  var kind = expected.kind()
   var area: Area? = if expected is :part(planned) { planned } else { none }
   var year: Year = state.season
   var month = status.patch.history.next_visit_month(state.season, state.month)
@@ -26,11 +23,7 @@ pub view VisitForm(status: Status, expected: Finding) {
   var has_own_hours = false
   var problem: Text? = none
 
-  live finding: Finding? = if @choice is :part(_) {
-    @area.map(it => Finding.part(it))
-  } else {
-    @choice
-  }
+  live finding = @kind.with_area(@area)
 
   // The hours make no difference to a visit's effect, and are added as it's saved.
   live visit =
@@ -49,8 +42,8 @@ pub view VisitForm(status: Status, expected: Finding) {
     }
   }
 
-  fn choose(next: Finding) {
-    @choice = next
+  fn choose(next: FindingKind) {
+    @kind = next
     follow_estimate()
   }
 
@@ -83,20 +76,20 @@ pub view VisitForm(status: Status, expected: Finding) {
   >
     <fieldset class="findings">
       <legend>"What happened?"</legend>
-      for place, option in choices key place {
+      for option in FindingKind.all {
         <label>
           <input
             type="radio"
             name="finding"
-            checked={@choice == option}
-            autofocus={words.finding(option) == words.finding(expected)}
+            checked={@kind == option}
+            autofocus={option == expected.kind()}
             on.change={choose(option)}
           />
-          {words.finding(option)}
+          {option.label}
         </label>
       }
     </fieldset>
-    if @choice is :part(_) {
+    if @kind == :part {
       <label>
         "Area treated in m²"
         <input inputmode="numeric" required value={edit @area} on.input={follow_estimate()}/>

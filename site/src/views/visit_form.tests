@@ -1,5 +1,5 @@
 import test_tabs { BrowserTab, css, open_tab }
-import ../helpers { column, edit_patch, log_part, log_visit_in, on_card, saved_board }
+import ../helpers { column, edit_patch, log_part, log_visit_in, on_card, open_plan, saved_board }
 import ../rules/helpers as sketches { Sketch, sketched_board, visit, within }
 
 test "what the form says of a season's seed is what the board goes by" (
@@ -149,4 +149,18 @@ test "a visit that's filled in before the season's treatment leaves the card in 
     tab.click(finding)
     expect tab.texts(css(".effect")) == ["{remark} The card stays in Treated."]
   }
+}
+
+test "the form opens with the expected kind of finding chosen, and in focus" with test_tabs {
+  (name, expected) = each(
+    ("Beaver pond", "Treated the plants"),
+    ("Quarry Road culvert", "Treated part of it"),
+    ("Canoe launch", "Inspected, and found none"),
+  )
+  tab = open_plan()
+  for button in ["Work in stages at Quarry Road culvert", "Log a visit to {name}"] {
+    tab.click(button)
+  }
+
+  expect tab.is_checked(expected) and tab.is_focused(expected)
 }
