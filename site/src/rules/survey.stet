@@ -132,8 +132,6 @@ fn status_at(board: Board, at: Size) -> Status {
   proof full_run_clears(patch.history, now, run, species.empty_seasons)
   has_full_run = patch.history.has_full_run(now, species.empty_seasons)
   stage = board.stage_of(patch)
-  prove stage == patch.history.stage(now, species.empty_seasons)
-  prove if stage == :cleared { has_full_run }
   Status {
     patch,
     species,

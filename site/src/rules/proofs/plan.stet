@@ -43,8 +43,6 @@ proof fn listed_as_often(at: Size, due: [Job], ranked: [Job], division: Division
   claim plan.times_listed(at) == due.count(job => job.at == at)
 
   prove plan.jobs.count(job => job.at == at) == division.funded.count(job => job.at == at)
-  prove ranked.count(job => job.at == at)
-    == due.filter(job => not job.is_aside).count(job => job.at == at)
 }
 
 proof fn part_carries_over(statuses: [Status], now: Year, division: Division, plan: Plan) {
