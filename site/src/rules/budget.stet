@@ -31,7 +31,7 @@ pub fn divide(statuses: [Status], now: Year, jobs: [Job], budget: Int) -> Divisi
   // 3. A promise that doesn't fit whole takes the part, before new starts can use up the hours.
   division.fund_a_part(:promised, statuses, now, budget)
 
-  // 4. New starts have what the work that's under way doesn't need.
+  // 4. New starts add to later seasons' work, so they wait until every follow-up has its hours.
   division.fund_whole(:starts, budget)
 
   // 5. A promise may have missed turn 3 by waiting for a start upstream, so it's asked again.
